@@ -1,0 +1,205 @@
+// The checksums that a recipe can name.
+//
+// Each of them takes in a byte by `state = state * shift + term(byte)`, in an arithmetic of its
+// own. That shared shape lets the search work out what an edit does without reading the line again.
+
+pub const max_bits = 20
+pub const max_states = 1 << max_bits
+
+pub type Modulus = Int where 2 <= it <= max_states
+pub type HalfModulus = Int where 2 <= it <= 1 << (max_bits / 2)
+pub type Bits = Int where 1 <= it <= max_bits
+
+pub type Method =
+  | sum(modulus: Modulus, multiplier: Int)
+  | fletcher(modulus: HalfModulus)    // The low half is a sum, and the high half a sum of sums.
+  | crc(bits: Bits, polynomial: Int)  // High bit first, and the polynomial's top bit is left out.
+
+// Every state is below this.
+pub fn Method.range(self) -> Size {
+  match self {
+    :sum(modulus, _) => modulus
+    :fletcher(modulus) => 1 << (2 * half_bits(modulus))
+    :crc(bits, _) => 1 << bits
+  }
+}
+
+pub fn Method.is_state(self, number: Int) -> Bool {
+  if not 0 <= number < @range() { return false }
+  :fletcher(modulus) = self else return true
+  (high, low) = halves(number, modulus)
+  high < modulus and low < modulus
+}
+
+// Whether a step can be undone. A checksum whose step can't be forgets the start of a line.
+pub fn Method.is_reversible(self) -> Bool {
+  match self {
+    :sum(modulus, multiplier) => 0 < multiplier < modulus and multiplier.gcd(modulus) == 1
+    :fletcher(_) => true
+    :crc(bits, polynomial) => 0 < polynomial < 1 << bits and polynomial % 2 == 1
+  }
+}
+
+pub inline fn Method.add(self, a: Int, b: Int) -> Int {
+  match self {
+    :sum(modulus, _) => add_modulo(a, b, modulus)
+    :fletcher(modulus) => {
+      (a_high, a_low) = halves(a, modulus)
+      (b_high, b_low) = halves(b, modulus)
+      joined(add_modulo(a_high, b_high, modulus), add_modulo(a_low, b_low, modulus), modulus)
+    }
+    :crc(_, _) => a ^ b
+  }
+}
+
+pub fn Method.subtract(self, a: Int, b: Int) -> Int {
+  match self {
+    :sum(modulus, _) => add_modulo(a, modulus - b, modulus)
+    :fletcher(modulus) => @add(a, @multiply(b, modulus - 1))
+    :crc(_, _) => a ^ b
+  }
+}
+
+pub fn Method.multiply(self, a: Int, b: Int) -> Int {
+  match self {
+    :sum(modulus, _) => a * b % modulus
+    :fletcher(modulus) => {
+      (a_high, a_low) = halves(a, modulus)
+      (b_high, b_low) = halves(b, modulus)
+      joined((a_high * b_low + a_low * b_high) % modulus, a_low * b_low % modulus, modulus)
+    }
+    :crc(bits, polynomial) => multiply_polynomials(a, b, bits, polynomial)
+  }
+}
+
+fn add_modulo(a: Int, b: Int, modulus: Int) -> Int {
+  if a + b >= modulus { a + b - modulus } else { a + b }
+}
+
+fn half_bits(modulus: HalfModulus) -> Int { u64(modulus - 1).bit_width() }
+
+fn halves(state: Int, modulus: HalfModulus) -> (Int, Int) {
+  (state >> half_bits(modulus), state & ((1 << half_bits(modulus)) - 1))
+}
+
+fn joined(high: Int, low: Int, modulus: HalfModulus) -> Int { (high << half_bits(modulus)) | low }
+
+fn multiply_polynomials(a: Int, b: Int, bits: Bits, polynomial: Int) -> Int {
+  divisor = polynomial | (1 << bits)
+  var product = 0
+  for bit in reverse 0..bits {
+    carry = (product >> (bits - 1)) & 1
+    product = (product <<% 1) ^ (-carry & divisor) ^ (-((b >> bit) & 1) & a)
+  }
+
+  product
+}
+
+// Returns what one byte adds to the state.
+fn Method.term(self, byte: u8) -> Int {
+  match self {
+    :sum(modulus, _) => Int(byte) % modulus
+    :fletcher(modulus) => joined(Int(byte) % modulus, Int(byte) % modulus, modulus)
+    :crc(bits, polynomial) => polynomial_remainder(Int(byte) << bits, bits, polynomial)
+  }
+}
+
+// Returns what the state is multiplied by for each byte.
+fn Method.shift(self) -> Int {
+  match self {
+    :sum(_, multiplier) => multiplier
+    :fletcher(modulus) => joined(1, 1, modulus)
+    :crc(bits, polynomial) => polynomial_remainder(1 << 8, bits, polynomial)
+  }
+}
+
+// Returns the inverse of `shift`.
+fn Method.unshift(self) -> Int {
+  match self {
+    :sum(modulus, multiplier) => {
+      var multiple = 1
+      while multiple % multiplier != 0 { multiple += modulus }
+      multiple / multiplier
+    }
+    :fletcher(modulus) => joined(modulus - 1, 1, modulus)
+    :crc(bits, polynomial) => {
+      var inverse = 1
+      for _ in 0..8 {
+        inverse = (inverse ^ (-(inverse & 1) & (polynomial | (1 << bits)))) >> 1
+      }
+
+      inverse
+    }
+  }
+}
+
+// Reduces a polynomial that's at most a byte too wide.
+fn polynomial_remainder(wide: Int, bits: Bits, polynomial: Int) -> Int {
+  var rest = wide
+  for bit in reverse 0..8 {
+    if rest >> (bits + bit) != 0 { rest ^= (polynomial | (1 << bits)) << bit }
+  }
+
+  rest
+}
+
+// A method with its settings and tables, ready to run.
+pub type Checksum {
+  pub readonly method: Method,
+  pub readonly shift: Int,
+  pub readonly unshift: Int,
+  start: Int,
+  terms: [u32; 256],
+  counted: [Bool; 256],
+}
+
+// The checksum passes over the `ignored` bytes as if they weren't there.
+pub fn Checksum.new(method: Method, start: Int = 0, ignored: [u8] = "") -> Checksum {
+  require method.is_reversible() and method.is_state(start)
+
+  var terms = [u32(0); 256], counted = [true; 256]
+  for byte in 0..256 { terms[byte] = u32(method.term(u8(byte))) }
+  for byte in ignored { counted[byte] = false }
+  Checksum { method, shift: method.shift(), unshift: method.unshift(), start, terms, counted }
+}
+
+pub fn Checksum.counts(self, byte: u8) -> Bool { @counted[byte] }
+
+pub fn Checksum.of(self, text: [u8]) -> Int { @advance(@start, text) }
+
+// Returns the state that `before` becomes by taking in the text.
+pub fn Checksum.advance(self, before: Int, text: [u8]) -> Int {
+  // Division is slow, so the sums put it off until another byte might overflow.
+  high_water = 1 << 42
+  var state = before
+  match @method {
+    :sum(modulus, multiplier) => {
+      for byte in text {
+        if @counted[byte] { state = state * multiplier + Int(byte) }
+        if state >= high_water { state %= modulus }
+      }
+
+      state % modulus
+    }
+    :fletcher(modulus) => {
+      var (sum_of_sums, sum) = halves(state, modulus)
+      for byte in text {
+        if not @counted[byte] { continue }
+        sum += byte
+        sum_of_sums += sum
+        if sum_of_sums >= high_water { sum_of_sums %= modulus }
+      }
+
+      joined(sum_of_sums % modulus, sum % modulus, modulus)
+    }
+    :crc(bits, _) => {
+      for byte in text {
+        wide = state <<% 8
+        next = (wide & ((1 << bits) - 1)) ^ Int(@terms[u8(wide >> bits) ^ byte])
+        if @counted[byte] { state = next }
+      }
+
+      state
+    }
+  }
+}
