@@ -1,0 +1,89 @@
+// Works out what each possible fix does to the checksum of a whole line.
+//
+// Take a line's fixes from left to right. Whatever the earlier ones were, the text to the right of
+// the next is still as scanned, so that fix always changes the line's checksum by the same rule:
+// `checksum * scale + offset`. The scale is 1 unless the fix changes how many bytes are counted.
+import ./checksum { Checksum, Method }
+import ./lookalikes { Cost, Fix, Lookalikes }
+
+pub data Move {
+  fix: Fix,
+  end: Size,  // The first offset at which another fix can follow this one.
+  cost: Cost,
+  scale: Int,
+  unscale: Int,  // The inverse of `scale`.
+  offset: Int,
+}
+
+pub inline fn Move.forward(self, method: Method, state: Int) -> Int {
+  method.add(scaled(method, state, @scale), @offset)
+}
+
+pub inline fn Move.backward(self, method: Method, state: Int) -> Int {
+  scaled(method, method.subtract(state, @offset), @unscale)
+}
+
+inline fn scaled(method: Method, state: Int, scale: Int) -> Int {
+  if scale == 1 { state } else { method.multiply(state, scale) }
+}
+
+pub type MoveFinder {
+  pub readonly checksum: Checksum,
+  pub readonly lookalikes: Lookalikes,
+  scales: List<(Int, Int)>,  // The scale and its inverse, for each row of the table.
+  weights: List<Int>,  // Item n is what n more bytes multiply a state by. It grows with the lines.
+}
+
+pub fn MoveFinder.new(checksum: Checksum, lookalikes: Lookalikes) -> MoveFinder {
+  scales = lookalikes.rows.map(row => {
+    growth = counted_size(checksum, row.meant) - counted_size(checksum, row.seen)
+    (shift_by(checksum, growth), shift_by(checksum, -growth))
+  })
+
+  MoveFinder { checksum, lookalikes, scales, weights: [1] }
+}
+
+// Returns a move for every fix that the table allows in the text, from left to right.
+pub fn MoveFinder.moves_in(edit self, scanned: [u8]) -> List<Move> {
+  method = @checksum.method
+  while @weights.size <= scanned.size {
+    @weights.push(method.multiply(@weights[@weights.size - 1], @checksum.shift))
+  }
+
+  whole = @checksum.of(scanned)
+  var moves = List<Move>()
+  var done: Size = 0, state = @checksum.of(""), remaining = counted_size(@checksum, scanned)
+  for at in 0..=scanned.size {
+    @lookalikes.each_row_at(scanned, at, row => {
+      state = @checksum.advance(state, scanned[done..at])
+      remaining -= counted_size(@checksum, scanned[done..at])
+      done = at
+
+      // One point fixes the rule's offset, so find the checksum with only this fix made.
+      confusion = @lookalikes.rows[row]
+      as_meant = @checksum.advance(state, confusion.meant)
+      as_seen = @checksum.advance(state, confusion.seen)
+      weight = @weights[remaining - counted_size(@checksum, confusion.seen)]
+      alone = method.add(whole, method.multiply(method.subtract(as_meant, as_seen), weight))
+
+      (scale, unscale) = @scales[row]
+      offset = method.subtract(alone, scaled(method, whole, scale))
+      end = at + confusion.seen.size
+      moves.push(Move { fix: Fix { at, row }, end, cost: confusion.cost, scale, unscale, offset })
+    })
+  }
+
+  moves
+}
+
+fn counted_size(checksum: Checksum, text: [u8]) -> Size {
+  text.count(byte => checksum.counts(byte))
+}
+
+// Returns the checksum's shift to a power, which may be negative.
+fn shift_by(checksum: Checksum, places: Int) -> Int {
+  factor = if places < 0 { checksum.unshift } else { checksum.shift }
+  var power = 1
+  for _ in 0..places.abs() { power = checksum.method.multiply(power, factor) }
+  power
+}
