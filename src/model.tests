@@ -1,6 +1,7 @@
 // A slow and obvious version of the program, written from README.md. It calls none of the real
 // code.
 import ./checksum { Method }
+import ./lookalikes { Confusion }
 
 pub data Formula { method: Method, start: Int = 0, ignored: Text = "" }
 
@@ -41,4 +42,65 @@ pub fn checksum_of(formula: Formula, text: [u8]) -> Int {
   }
 
   state
+}
+
+// Every text that the scan could stand for within the budget, with its least cost.
+pub fn readings(rows: [Confusion], scanned: [u8], budget: Int) -> Map<List<u8>, Int> {
+  var found = Map<List<u8>, Int>()
+  add_readings(edit found, rows, [], scanned, 0, budget)
+  found
+}
+
+fn add_readings(
+  edit found: Map<List<u8>, Int>,
+  rows: [Confusion],
+  done: [u8],
+  rest: [u8],
+  cost: Int,
+  budget: Int,
+) {
+  if rest.is_empty() {
+    found.put(done, min(found.get(done) else cost, cost))
+  } else {
+    add_readings(edit found, rows, done + rest[..1], rest[1..], cost, budget)
+  }
+
+  for row in rows {
+    if cost + row.cost <= budget and rest.strip_prefix(row.seen) is some(after) {
+      add_readings(edit found, rows, done + row.meant.bytes, after, cost + row.cost, budget)
+    }
+  }
+}
+
+pub data Cheapest { cost: Int, texts: List<List<u8>> }
+
+pub fn cheapest_of(costs: Map<List<u8>, Int>) -> Cheapest? {
+  cost = try costs.values().min()
+  Cheapest { cost, texts: costs.filter((_, each) => each == cost).keys().sorted() }
+}
+
+// The least cost of each checksum that the scan can be given, with no budget. This is the textbook
+// table of offsets and states, relaxed until nothing changes.
+pub fn least_costs(formula: Formula, rows: [Confusion], scanned: [u8]) -> Map<Int, Int> {
+  var costs = Map<(Int, Int), Int>(), pending = Deque<(Int, Int, Int)>()
+  pending.push_back((0, formula.start, 0))
+  while pending.pop_front() is some((at, state, cost)) {
+    if costs.get((at, state)) is some(known) and known <= cost { continue }
+    costs[(at, state)] = cost
+    from_here = Formula { ..formula, start: state }
+    if at < scanned.size {
+      pending.push_back((at + 1, checksum_of(from_here, [scanned[at]]), cost))
+    }
+
+    for row in rows.filter(each => scanned[at..].starts_with(each.seen)) {
+      pending.push_back((at + row.seen.size, checksum_of(from_here, row.meant), cost + row.cost))
+    }
+  }
+
+  var at_end = Map<Int, Int>()
+  for (at, state), cost in costs {
+    if at == scanned.size { at_end[state] = cost }
+  }
+
+  at_end
 }

@@ -1,0 +1,71 @@
+import random
+import ./model { Cheapest }
+import ./samples
+
+fn searcher_for(formula: model.Formula, table_of_rows: Lookalikes) -> Searcher {
+  Searcher(Checksum(formula.method, formula.start, formula.ignored), table_of_rows)
+}
+
+fn Searcher.listed(edit self, scanned: [u8], target: Int, max_cost: Int?) -> Cheapest? {
+  chart = try @cheapest(scanned, target, max_cost)
+  repairs = chart.repairs(@finder.lookalikes.rows, scanned, 100_000) else panic("too many to list")
+  Cheapest { cost: chart.cost, texts: repairs.map(repair => repair.text) }
+}
+
+test "finds just the cheapest repairs that trying every reading finds" (seed: u64) {
+  var rng = random.new(seed)
+  formula = try rng.choice(model.formulas)
+  rows = samples.confusions(edit rng)
+  var searcher = searcher_for(formula, Lookalikes(rows))
+  for size in [7, 0, 4] {
+    scanned = samples.text(edit rng, size)
+    budget = rng.between(1, if rows.any(row => row.seen.is_empty()) { 3 } else { 9 })
+    var by_checksum = Map<Int, Map<List<u8>, Int>>()
+    for text, cost in model.readings(rows, scanned, budget) {
+      by_checksum.get_or_insert(model.checksum_of(formula, text), Map()).put(text, cost)
+    }
+
+    for target in rng.sample(by_checksum.keys(), 8) + [0, 1, 3] {
+      if target == model.checksum_of(formula, scanned) { continue }
+      expected = model.cheapest_of(by_checksum.get(target) else Map())
+      expect searcher.listed(scanned, target, budget) == expected
+    }
+  }
+}
+
+test "with no budget, finds the least cost of every checksum that can be reached" (seed: u64) {
+  var rng = random.new(seed)
+  formula = try rng.choice(model.formulas.filter(each => each.method.range() <= 256))
+  rows = samples.confusions(edit rng)
+  scanned = samples.text(edit rng, 12)
+  costs = model.least_costs(formula, rows, scanned)
+  var searcher = searcher_for(formula, Lookalikes(rows))
+  for _ in 0..8 {
+    target = rng.below(formula.method.range())
+    if costs.get(target) == 0 { continue }
+    expect searcher.cheapest(scanned, target, none)?.cost == costs.get(target)
+  }
+}
+
+test "a line with 10^17 cheapest repairs has a small chart" {
+  checksum = Checksum(:sum(1 << 16, 1))
+  dashes = lookalikes.parse("- _")
+  scanned = "-".repeat(60)
+  var searcher = Searcher(checksum, dashes)
+  chart = try searcher.cheapest(scanned, checksum.of("-_".repeat(30)), none)
+  expect chart.cost == 30 and chart.goal == 30 and chart.steps.size == 30 * 31
+  expect chart.repairs(dashes.rows, scanned, 1000) is none
+}
+
+test "the limit counts different texts, and not the routes to them" {
+  checksum = Checksum(:crc(16, 0x1021))
+  dots = lookalikes.parse(`. ""` + "\nO 0")
+  var searcher = Searcher(checksum, dots)
+  scanned = ".".repeat(40) + "OO"
+  chart = try searcher.cheapest(scanned, checksum.of(".".repeat(20) + "OO"), none)
+  expect chart.repairs(dots.rows, scanned, 1)?.size == 1
+
+  searcher = Searcher(Checksum(:sum(256, 1)), dots)
+  tied = try searcher.cheapest("OO", 'O' + '0', none)
+  expect tied.repairs(dots.rows, "OO", 2)?.size == 2 and tied.repairs(dots.rows, "OO", 1) is none
+}
