@@ -104,3 +104,13 @@ pub fn least_costs(formula: Formula, rows: [Confusion], scanned: [u8]) -> Map<In
 
   at_end
 }
+
+// Every way to pick a number below each of the counts.
+pub fn combinations(counts: [Int]) -> List<List<Int>> {
+  var found: List<List<Int>> = [[]]
+  for count in counts {
+    found = found.flat_map(picks => List.filled_by(count, pick => picks + [pick]))
+  }
+
+  found
+}
