@@ -34,9 +34,9 @@ pub fn Method.is_state(self, number: Int) -> Bool {
 // Whether a step can be undone. A checksum whose step can't be forgets the start of a line.
 pub fn Method.is_reversible(self) -> Bool {
   match self {
-    :sum(modulus, multiplier) => 0 < multiplier < modulus and multiplier.gcd(modulus) == 1
+    :sum(modulus, multiplier) => multiplier.gcd(modulus) == 1
     :fletcher(_) => true
-    :crc(bits, polynomial) => 0 < polynomial < 1 << bits and polynomial % 2 == 1
+    :crc(_, polynomial) => polynomial % 2 == 1
   }
 }
 
@@ -105,7 +105,7 @@ fn Method.term(self, byte: u8) -> Int {
 }
 
 // Returns what the state is multiplied by for each byte.
-fn Method.shift(self) -> Int {
+pub fn Method.shift(self) -> Int {
   match self {
     :sum(_, multiplier) => multiplier
     :fletcher(modulus) => joined(1, 1, modulus)
@@ -114,7 +114,9 @@ fn Method.shift(self) -> Int {
 }
 
 // Returns the inverse of `shift`.
-fn Method.unshift(self) -> Int {
+pub fn Method.unshift(self) -> Int {
+  require @is_reversible()
+
   match self {
     :sum(modulus, multiplier) => {
       var multiple = 1
@@ -146,8 +148,6 @@ fn polynomial_remainder(wide: Int, bits: Bits, polynomial: Int) -> Int {
 // A method with its settings and tables, ready to run.
 pub type Checksum {
   pub readonly method: Method,
-  pub readonly shift: Int,
-  pub readonly unshift: Int,
   start: Int,
   terms: [u32; 256],
   counted: [Bool; 256],
@@ -155,12 +155,12 @@ pub type Checksum {
 
 // The checksum passes over the `ignored` bytes as if they weren't there.
 pub fn Checksum.new(method: Method, start: Int = 0, ignored: [u8] = "") -> Checksum {
-  require method.is_reversible() and method.is_state(start)
+  require method.is_state(start)
 
   var terms = [u32(0); 256], counted = [true; 256]
   for byte in 0..256 { terms[byte] = u32(method.term(u8(byte))) }
   for byte in ignored { counted[byte] = false }
-  Checksum { method, shift: method.shift(), unshift: method.unshift(), start, terms, counted }
+  Checksum { method, start, terms, counted }
 }
 
 pub fn Checksum.counts(self, byte: u8) -> Bool { @counted[byte] }

@@ -35,9 +35,12 @@ pub type MoveFinder {
 }
 
 pub fn MoveFinder.new(checksum: Checksum, lookalikes: Lookalikes) -> MoveFinder {
+  method = checksum.method
+  (shift, unshift) = (method.shift(), method.unshift())
   scales = lookalikes.rows.map(row => {
     growth = counted_size(checksum, row.meant) - counted_size(checksum, row.seen)
-    (shift_by(checksum, growth), shift_by(checksum, -growth))
+    (up, down) = (power(method, shift, growth.abs()), power(method, unshift, growth.abs()))
+    if growth >= 0 { (up, down) } else { (down, up) }
   })
 
   MoveFinder { checksum, lookalikes, scales, weights: [1] }
@@ -47,7 +50,7 @@ pub fn MoveFinder.new(checksum: Checksum, lookalikes: Lookalikes) -> MoveFinder 
 pub fn MoveFinder.moves_in(edit self, scanned: [u8]) -> List<Move> {
   method = @checksum.method
   while @weights.size <= scanned.size {
-    @weights.push(method.multiply(@weights[@weights.size - 1], @checksum.shift))
+    @weights.push(method.multiply(@weights[@weights.size - 1], method.shift()))
   }
 
   whole = @checksum.of(scanned)
@@ -80,10 +83,8 @@ fn counted_size(checksum: Checksum, text: [u8]) -> Size {
   text.count(byte => checksum.counts(byte))
 }
 
-// Returns the checksum's shift to a power, which may be negative.
-fn shift_by(checksum: Checksum, places: Int) -> Int {
-  factor = if places < 0 { checksum.unshift } else { checksum.shift }
-  var power = 1
-  for _ in 0..places.abs() { power = checksum.method.multiply(power, factor) }
-  power
+fn power(method: Method, base: Int, exponent: Size) -> Int {
+  var product = 1
+  for _ in 0..exponent { product = method.multiply(product, base) }
+  product
 }

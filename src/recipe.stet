@@ -24,7 +24,7 @@ pub fn parse(text: Str) -> Recipe {
   var line: Formula? = none, page: Formula? = none
   words.each_row(text, row => {
     match row {
-      ["line", method, ..] if line is none => line = parse_formula(method, row[2..])
+      ["line", method, ..] if line is none => line = searchable(parse_formula(method, row[2..]))
       ["page", method, ..] if page is none => page = parse_formula(method, row[2..])
       ["line" | "page", _, ..] => fail Mistake { message: "there's already a {row[0]} checksum" }
       else => fail Mistake { message: "expected line or page, and then sum, fletcher or crc" }
@@ -32,6 +32,14 @@ pub fn parse(text: Str) -> Recipe {
   })
 
   Recipe { line: line else fail Mistake { message: "there's no line checksum" }, page }
+}
+
+// The search runs the line checksum backward as well as forward.
+fn searchable(take formula: Formula) -> Formula {
+  method = formula.checksum.method
+  if method.is_reversible() { return formula }
+  if method is :crc(_, _) { fail Mistake { message: "the polynomial has to be odd" } }
+  fail Mistake { message: "the multiplier can't share a factor with the modulus" }
 }
 
 fn parse_formula(method_name: Str, pairs: [Text]) -> Formula {
@@ -61,19 +69,12 @@ fn parse_method(name: Str, edit settings: Settings) -> Method {
   match name {
     "sum" => {
       modulus = settings.required("modulus", 2, max_states)
-      method = Method.sum(modulus, settings.number("multiplier", 1, modulus - 1) else 1)
-      if not method.is_reversible() {
-        fail Mistake { message: "the multiplier can't share a factor with the modulus" }
-      }
-
-      method
+      :sum(modulus, settings.number("multiplier", 1, modulus - 1) else 1)
     }
     "fletcher" => :fletcher(settings.required("modulus", 2, max_states.isqrt()))
     "crc" => {
       bits = settings.required("bits", 1, max_bits)
-      method = Method.crc(bits, settings.required("polynomial", 1, (1 << bits) - 1))
-      if not method.is_reversible() { fail Mistake { message: "the polynomial has to be odd" } }
-      method
+      :crc(bits, settings.required("polynomial", 1, (1 << bits) - 1))
     }
     else => fail Mistake { message: "expected sum, fletcher or crc, and not {name}" }
   }

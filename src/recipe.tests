@@ -15,6 +15,11 @@ test "the page checksum is optional, and a Windows file is read" {
   expect recipe.line.agrees("abcde", "C8F0") and recipe.page is none
 }
 
+test "a page checksum needn't be reversible" {
+  recipe = parse("line sum modulus 256\npage sum modulus 4096 multiplier 16")
+  expect (try recipe.page).agrees("AB", "452")
+}
+
 test "a number beyond the checksum's range isn't read" {
   formula = parse("line sum modulus 256 digits 0123456789").line
   expect formula.parse("255") == 255 and formula.parse("256") is none
