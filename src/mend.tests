@@ -1,5 +1,10 @@
+import random
+import ./checksum { Checksum }
+import ./digits { Digits }
 import ./listing
+import ./model
 import ./recipe
+import ./samples
 
 // Under this recipe "O0" and "0O" both have the checksum 7F, and add 838 and 559 to the total.
 const plain_recipe = """
@@ -8,7 +13,13 @@ const plain_recipe = """
   """
 
 fn mended(scan: Str, confusions: Str = "O 0\nB 8") -> MendedPage {
-  rules = Rules { recipe: recipe.parse(plain_recipe), lookalikes: lookalikes.parse(confusions) }
+  mended_by(
+    Rules { recipe: recipe.parse(plain_recipe), lookalikes: lookalikes.parse(confusions) },
+    scan,
+  )
+}
+
+fn mended_by(rules: Rules, scan: Str) -> MendedPage {
   var searcher = Searcher(rules.recipe.line.checksum, rules.lookalikes), pages = List<MendedPage>()
   listing.each_page(scan, (lines, _) => pages.push(mend_page(rules, edit searcher, lines)))
   pages[0]
@@ -68,4 +79,69 @@ test "a misread checksum competes with a repair by its cost" {
 
 test "no text is made up for a number that stands alone" {
   expect mended("2E", `"" .`).verdicts[0] is :kept(:unexplained)
+}
+
+fn real_formula(formula: model.Formula) -> Formula {
+  Formula {
+    checksum: Checksum(formula.method, formula.start, formula.ignored),
+    digits: Digits("01", formula.method.range()) else panic("binary digits are allowed"),
+  }
+}
+
+fn candidates_in(verdict: Verdict, scanned: [u8]) -> List<List<u8>> {
+  match verdict {
+    :repaired(repair) => [repair.text]
+    :kept(:nothing_wrong | :confirmed_but_disagrees) => [scanned]
+    :kept(:rivals(rivals)) => {
+      rivals
+        .map(rival => if rival is :repair(repair) { repair.text } else { copy scanned })
+        .sorted()
+    }
+    :kept(:unexplained) => []
+    :kept(:too_many(_, _)) => panic("a short line has few repairs")
+  }
+}
+
+test "a misread page is mended as the model mends it" (seed: u64) {
+  var rng = random.new(seed)
+  line_formula = try rng.choice(model.formulas.filter(each => model.range_of(each) <= 256))
+  page_formula = try rng.choice(model.formulas)
+  rows = samples.confusions(edit rng)
+  budget = if rows.any(row => row.seen.is_empty()) { 2 } else { 5 }
+
+  var lines = List<model.ScannedLine>(), total = 0
+  for _ in 0..rng.below(4) {
+    size = rng.below(7)
+    original = samples.text(edit rng, size)
+    total = (total + model.checksum_of(page_formula, original)) % model.range_of(page_formula)
+    true_checksum = model.printed_as(line_formula, model.checksum_of(line_formula, original))
+    var scanned = samples.misread(edit rng, true_checksum, rows, 20) + " "
+    scanned += samples.misread(edit rng, original, rows, 3)
+    if scanned.is_blank() { continue }  // The scanner lost the whole line.
+
+    // A checksum ends at the first space, even one that the scanner made up.
+    (printed, text) = scanned.trim_start().cut(' ')
+    lines.push(model.ScannedLine { is_confirmed: rng.below(8) == 0, printed, text: text else "" })
+  }
+
+  heads = lines.map(line => "{if line.is_confirmed { "[ok] " } else { "" }}{line.printed} ")
+  var scan = ""
+  for i, line in lines { scan += "{heads[i]}{line.text}\n" }
+  total_line = "TOTAL {model.printed_as(page_formula, total)}"
+  rules = Rules {
+    recipe: recipe.Recipe { line: real_formula(line_formula), page: real_formula(page_formula) },
+    lookalikes: lookalikes.Lookalikes(rows),
+    max_cost: budget,
+  }
+
+  page = mended_by(rules, scan + total_line)
+
+  magazine = model.Magazine { line: line_formula, page: page_formula, rows, budget }
+  var expected = ""
+  for i, outcome in model.outcomes(magazine, lines, total) {
+    expect candidates_in(page.verdicts[i], lines[i].text) == outcome.candidates
+    expected += "{heads[i]}{outcome.written.utf8_lossy()}\n"
+  }
+
+  expect page.text() == expected + total_line
 }

@@ -114,3 +114,65 @@ pub fn combinations(counts: [Int]) -> List<List<Int>> {
 
   found
 }
+
+// The model's magazine prints its checksums in binary, so that the samples' confusions reach them.
+pub data Magazine { line: Formula, page: Formula, rows: List<Confusion>, budget: Int }
+pub data ScannedLine { is_confirmed: Bool, printed: Text, text: Text }
+
+pub fn range_of(formula: Formula) -> Int {
+  match formula.method {
+    :sum(modulus, _) => modulus
+    :fletcher(modulus) => 1 << (2 * (modulus - 1).to_radix(2).size)
+    :crc(bits, _) => 1 << bits
+  }
+}
+
+pub fn printed_as(formula: Formula, number: Int) -> Text {
+  number.to_radix(2, (range_of(formula) - 1).to_radix(2).size)
+}
+
+// The cheapest texts that the line could be. The text as scanned stands for a misread checksum.
+fn rivals_of(magazine: Magazine, line: ScannedLine) -> List<List<u8>> {
+  actual = checksum_of(magazine.line, line.text)
+  width = printed_as(magazine.line, actual).size
+  if line.is_confirmed or value_of(line.printed, width) == actual { return [line.text.bytes] }
+
+  var costs = readings(magazine.rows, line.text, magazine.budget).filter((text, _) => {
+    not line.text.is_empty() and value_of(line.printed, width) == checksum_of(magazine.line, text)
+  })
+
+  spellings = readings(magazine.rows, line.printed, magazine.budget)
+  if cheapest_of(spellings.filter((text, _) => value_of(text, width) == actual)) is some(misread) {
+    costs.put(line.text.bytes, misread.cost)
+  }
+
+  cheapest_of(costs)?.texts else []
+}
+
+fn value_of(printed: [u8], width: Int) -> Int? {
+  if printed.size <= width { printed.parse_digits(2) } else { none }
+}
+
+// What each line could be once the total has had its say, and what's written for it.
+pub data Outcome { candidates: List<List<u8>>, written: List<u8> }
+
+pub fn outcomes(magazine: Magazine, lines: [ScannedLine], total: Int) -> List<Outcome> {
+  rivals = lines.map(line => rivals_of(magazine, line))
+  choices = combinations(rivals.map(texts => Int(texts.size)))
+  meeting = choices.filter(picks => {
+    var sum = 0
+    for i, pick in picks { sum += checksum_of(magazine.page, rivals[i][pick]) }
+    sum % range_of(magazine.page) == total
+  })
+
+  is_missed = meeting.is_empty() and not choices.is_empty()
+  List.filled_by(lines.size, i => {
+    left = Set.of(meeting.map(picks => rivals[i][picks[i]])).keys().sorted()
+    candidates = if left.is_empty() { rivals[i] } else { left }
+    is_accepted = candidates.size == 1 and not is_missed
+    Outcome {
+      candidates,
+      written: if is_accepted { candidates[0][..] } else { lines[i].text.bytes },
+    }
+  })
+}
