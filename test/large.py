@@ -1,0 +1,106 @@
+#!/usr/bin/env python3
+"""Runs the built program on a shelf of magazines, and on the inputs that search hardest.
+
+The checksums here are Python's own. Pass a number of pages to change the size of the shelf.
+"""
+import binascii
+import os
+import random
+import re
+import subprocess
+import sys
+import time
+from pathlib import Path
+
+EXAMPLE_TABLE = (Path(__file__).parent / "../example/lookalikes.txt").read_text()
+RECIPE = "line crc bits 16 polynomial 0x1021\npage sum modulus 1048573 multiplier 31"
+MISREADINGS = {"0": "O", "O": "0", "1": "l", "I": "l", "5": "S", "8": "B", "m": "rn", ":": ";"}
+STATEMENTS = ["FOR I=1 TO %d", "GOSUB %d", "S=S+SIN(I)*.%d", 'PRINT "time";T-%d', "IF B>%d THEN STOP"]
+
+rng = random.Random(1981)
+
+
+def line_checksum(text):
+    return "%04X" % binascii.crc_hqx(text.encode(), 0)
+
+
+def page_total(texts):
+    total = 0
+    for text in texts:
+        share = 0
+        for byte in text.encode():
+            share = (share * 31 + byte) % 1048573
+        total += share
+    return "TOTAL %05X" % (total % 1048573)
+
+
+def program_line(number, statements):
+    return f"{number} " + ": ".join(rng.choice(STATEMENTS) % rng.randrange(9999) for _ in range(statements))
+
+
+def misread(text, mistakes):
+    chars = list(text)
+    places = [at for at, char in enumerate(chars) if char in MISREADINGS]
+    for at in rng.sample(places, min(mistakes, len(places))):
+        chars[at] = MISREADINGS[chars[at]]
+    return "".join(chars)
+
+
+def mend(name, recipe, table, scan):
+    """Returns the lines of the repaired listing, and the indexes of those that are flagged."""
+    Path(f"{name}.recipe").write_text(recipe)
+    Path(f"{name}.table").write_text(table)
+    Path(f"{name}.scan").write_text("\n".join(scan))
+    command = [os.environ["PROGRAM"], "-r", f"{name}.recipe", "-l", f"{name}.table", f"{name}.scan"]
+    start = time.monotonic()
+    run = subprocess.run(command, capture_output=True, text=True, timeout=60)
+    print(f"{name}: {time.monotonic() - start:.2f} s, {run.stderr.splitlines()[-1]}")
+
+    flagged = {int(number) - 1 for number in re.findall(r"^line (\d+): CHECK", run.stderr, re.M)}
+    lines = run.stdout.split("\n")
+    assert run.returncode == (1 if flagged else 0) and len(lines) == len(scan)
+    return lines, flagged
+
+
+def shelf(pages):
+    printed, scan = [], []
+    for _ in range(pages):
+        texts = [program_line(10 * number, rng.randint(1, 4)) for number in range(1, 51)]
+        for text in texts:
+            mistakes = rng.choices([0, 1, 2, 3], [75, 18, 5, 2])[0]
+            printed.append(f"{line_checksum(text)} {text}")
+            scan.append(f"{line_checksum(text)} {misread(text, mistakes)}")
+        printed.append(page_total(texts))
+        scan.append(printed[-1])
+
+    lines, flagged = mend("shelf", RECIPE, EXAMPLE_TABLE, scan)
+    for index, line in enumerate(lines):
+        assert line == (scan if index in flagged else printed)[index], f"line {index + 1}: {line}"
+    assert len(flagged) < 0.02 * sum(a != b for a, b in zip(printed, scan))
+
+
+def long_line():
+    text = program_line(10, 600)
+    line = f"{line_checksum(text)} {text}"
+    scan = [f"{line_checksum(text)} {misread(text, 2)}", page_total([text])]
+    assert mend("long-line", RECIPE, EXAMPLE_TABLE, scan) == ([line, scan[1]], set())
+
+
+def every_state():
+    # These confusions all keep the checksum even, so the search runs through all that it can reach.
+    table = 'a c\na e 2\nb d\nb "" 3\n"" f 5'
+    scan = ["00001 " + "ab" * 40]
+    assert mend("every-state", "line sum modulus 1048576 multiplier 31", table, scan) == (scan, {0})
+
+
+def page_of_ties():
+    texts = [f"{number} {rng.choice(['O0', '0O'])}" for number in range(2000)]
+    scan = ["%02X %sOO" % (sum(text.encode()) % 256, text[:-2]) for text in texts] + [page_total(texts)]
+    recipe = "line sum modulus 256\npage sum modulus 1048573 multiplier 31"
+    assert mend("page-of-ties", recipe, "O 0", scan) == (scan, set(range(2000)))
+
+
+long_line()
+every_state()
+page_of_ties()
+shelf(int(sys.argv[1]) if sys.argv[1:] else 2000)
