@@ -18,6 +18,10 @@ pub fn Chart.repairs(self, rows: [Confusion], scanned: [u8], limit: Size) -> Lis
   // one route for each text: the one that ends first, since it can go on wherever the others can.
   var routes = List.filled_by(@goal + 1, _ => Map<List<u8>, Route>())
   routes[0].put(scanned, Route { fixes: [], end: 0 })
+
+  var steps_left = List.filled(@goal + 1, 0)
+  for step in @steps { steps_left[step.source] += 1 }
+
   for steps in @steps.chunks_by(step => step.target) {
     var arrived = Map<List<u8>, Route>()
     for step in steps {
@@ -32,6 +36,10 @@ pub fn Chart.repairs(self, rows: [Confusion], scanned: [u8], limit: Size) -> Lis
 
       // All of a node's texts can be finished in the same way, so the goal has at least as many.
       if arrived.size > limit { return none }
+
+      // Keeping every node's routes can take a gigabyte, for a line that needs dozens of fixes.
+      steps_left[step.source] -= 1
+      if steps_left[step.source] == 0 { routes[step.source] = Map() }
     }
 
     routes[steps[0].target] = arrived
