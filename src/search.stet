@@ -168,7 +168,8 @@ fn Searcher.label_of(self, state: Int, cost: Int) -> Size? {
   if @labels[index].cost == cost { index } else { none }
 }
 
-// Makes a chart from steps between labels, by numbering just the labels that they use.
+// Makes a chart from steps that are in order of their target labels, by numbering just the labels
+// that they use.
 fn renumbered(take steps: List<Step>, cost: Int) -> Chart {
   var used: List<Size> = [0]
   for edit step in steps {
@@ -177,5 +178,6 @@ fn renumbered(take steps: List<Step>, cost: Int) -> Chart {
     step.target = used.size - 1
   }
 
+  steps.sort_by(step => step.source)
   Chart { cost, goal: used.size - 1, steps }
 }
