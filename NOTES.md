@@ -3,6 +3,7 @@
 ## Open questions about the spec
 - **What is a page total?** A sum of the line checksums couldn't choose among rivals, since rivals share their line's checksum. So the recipe has a second checksum, and the total is the sum of that one over the page's lines.
 - **May a page total choose a dearer repair?** Here it may not: a line's rivals are its equally cheapest repairs. If no choice of them gives the total, something on the page is wrong, so none of the page's repairs is accepted and all are shown.
+- **Should a repair wait for its page total?** Here it doesn't. If the total is absent or can't be checked, a repair with no rival is accepted, and reported as unchecked.
 - **May a checksum itself be repaired?** Here it never is, since it's the evidence. If a misread checksum explains a line as cheaply as any repair does, that's one of the line's rivals, and only a person can accept it.
 - **How short is a short checksum?** Here it has at most 2^20 values: five hex digits, or six decimal ones.
 
@@ -12,5 +13,19 @@
 3. Every accepted repair uses only the confusions in my table.
 4. No repair is accepted if there's a cheaper one.
 5. Equally cheap repairs that the page total can't separate are all shown, and none is picked for me.
-6. No repair is accepted against the page total.
+6. No repair is accepted against a page total that can be checked.
 7. Apart from the accepted repairs, my listing comes back byte for byte, and I'm told of every line that still disagrees.
+
+## Other rules
+- A line with over 10,000 equally cheap repairs shows them all as a chart of edits, and not one by one.
+- A total can't be checked if its page has such a line, or one with no rival at all. That total is itself a line to check, as is one that can't be read, or that the recipe has no page checksum for.
+- A confirmed line counts toward the total as it stands. If it disagrees with its checksum, it's still a line to check.
+- Edits apply to the scanned text and don't overlap, so `l` to `1` and `1` to `I` don't add up to `l` to `I`. Any number of insertions may share a place.
+- Edits that give the same text are one repair.
+- A line whose checksum and text were both misread isn't searched for as such.
+- A checksum may leave out leading zeros. Its digits are case-sensitive.
+- No text is made up for a checksum that stands alone, since it may be a page number.
+- The listing may have any bytes, and checksums are of its bytes, without the LF or CR LF. The recipe and the table are UTF-8.
+- The search runs the line checksum backward, so its multiplier can't share a factor with its modulus, and its polynomial has to be odd.
+- A cost is from 1 to 1,000,000,000. A table can't list a confusion twice, or one whose sides are the same.
+- The report shows a tab as a space, and other control characters and invalid bytes as U+FFFD.
