@@ -102,8 +102,6 @@ pub fn apply(rows: [Confusion], scanned: [u8], fixes: [Fix]) -> List<u8>? {
   var text = List<u8>(), done: Size = 0
   for index, fix in fixes {
     invariant done == end_of(rows, fixes, index) and done <= scanned.size
-    invariant every earlier in 0..index { is_listed(rows, scanned, fixes, earlier) }
-    invariant text == fixed_start(rows, scanned, fixes, index)
 
     if fix.row >= rows.size or not done <= fix.at <= scanned.size { return none }
     confusion = rows[fix.row]

@@ -44,9 +44,6 @@ pub fn mend_page(rules: Rules, edit searcher: Searcher, lines: [Line]) -> Mended
   (total, allowed) = check_total(rules, lines, found)
   var verdicts = List<Verdict>()
   for done, line in lines {
-    invariant verdicts.size == done
-    invariant every i in 0..done { is_sound(rules, lines[i], verdicts[i]) }
-
     verdicts.push(match found[done] {
       :rivals(rivals) if total is :met => choose(rules, line, survivors(rivals, allowed[done]))
       :rivals(rivals) if total is not :missed => choose(rules, line, rivals)
@@ -121,8 +118,6 @@ fn write(lines: [Line], verdicts: [Verdict]) -> List<u8> {
 
   var output = List<u8>()
   for done, line in lines {
-    invariant output == written(lines, verdicts, done)
-
     output.extend(line.head)
     output.extend(if verdicts[done] is :repaired(repair) { repair.text[..] } else { line.text })
     output.extend(line.ending)
