@@ -47,6 +47,7 @@ you have confirmed, and `TOTAL` ends a page. Blank lines are passed over.
 1 if it's left out. A row works in one direction, and either side may be longer or empty.
 
     O   0
+    B   8
     rn  m   2
     '   ""  1
     ""  .   4
@@ -72,7 +73,7 @@ word that's empty, has a space or begins with `#` or `"`. Inside them, write `\"
 ## Speed
 A million lines (52 MB) with 16-bit checksums, a quarter of them misread, take about 4 seconds and
 56 MB. At worst, a line takes time in proportion to its possible edits times the checksum's range:
-about 5 seconds for 80 characters that no repair fits, under a 20-bit checksum. src/search.stet
+about 5 seconds to rule out every mix of 240 edits, under a 20-bit checksum. src/search.stet
 explains the search.
 
 ## What's proved, and what isn't
