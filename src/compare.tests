@@ -1,0 +1,100 @@
+// Compares all that the program prints with what the plain version in plain/ prints.
+import random { Rng }
+import ./findings { Rules }
+import ./listing
+import ./lookalikes { Confusion, Lookalikes }
+import ./mend
+import ./plain/program as plain
+import ./recipe { Recipe }
+import ./report { Report }
+import ./samples
+import ./search { Searcher }
+
+const example_recipe: [u8] = embed "../example/recipe.txt"
+const example_table: [u8] = embed "../example/lookalikes.txt"
+const example_scan: [u8] = embed "../example/sieve.txt"
+
+fn run(rules: Rules, input: [u8]) -> (List<u8>, Text) {
+  var searcher = Searcher(rules.recipe.line.checksum, rules.lookalikes), report = Report(rules)
+  var output = List<u8>(), said = ""
+  listing.each_page(input, (lines, first_number) => {
+    page = mend.mend_page(rules, edit searcher, lines)
+    output.extend(page.output)
+    said += report.on_page(lines, first_number, page)
+  })
+
+  (output, said + report.summary())
+}
+
+fn expect_same(rules: Rules, input: [u8]) {
+  (output, report) = run(rules, input)
+  (plain_output, plain_report) = plain.run(rules, input)
+  expect report == plain_report
+  expect output == plain_output
+}
+
+fn example_rules() -> Rules {
+  Rules {
+    recipe: recipe.parse(example_recipe.utf8_lossy()),
+    lookalikes: lookalikes.parse(example_table.utf8_lossy()),
+  }
+}
+
+test "the example is mended as the plain version mends it" {
+  expect_same(example_rules(), example_scan)
+}
+
+test "any bytes are mended as the plain version mends them" (text: List<u8>, more: List<u8>) {
+  expect_same(example_rules(), concat(["5A ", text, "\n", more]))
+}
+
+const methods: List<Text> = [
+  "sum modulus 7",
+  "sum modulus 256",
+  "sum modulus 251 multiplier 3 start 9",
+  "sum modulus 4096 multiplier 31",
+  "fletcher modulus 3",
+  "fletcher modulus 16",
+  "fletcher modulus 31 start 70",
+  "crc bits 5 polynomial 5",
+  "crc bits 8 polynomial 1",
+  "crc bits 11 polynomial 0x385 start 77",
+]
+
+fn any_recipe(edit rng: Rng) -> Recipe {
+  var text = ""
+  for name in ["line", "page"] {
+    ignored = ["", "", " ", ". "][rng.below(4)]
+    text += "{name} {methods[rng.below(methods.size)]} ignore \"{ignored}\"\n"
+  }
+
+  recipe.parse(text)
+}
+
+// Some lines get another line's checksum, which sends the search deep.
+fn any_page(edit rng: Rng, magazine: Recipe, rows: [Confusion]) -> Text {
+  page_formula = magazine.page else panic("the recipe has a page checksum")
+  var scan = "", total = 0
+  for _ in 0..rng.below(6) {
+    size = rng.below(11)
+    original = samples.text(edit rng, size)
+    total = (total + page_formula.checksum.of(original)) % page_formula.range()
+    summed = if rng.below(4) == 0 { samples.text(edit rng, size) } else { original }
+    printed = magazine.line.digits.print(magazine.line.checksum.of(summed))
+    if rng.below(12) == 0 { scan += "[ok] " }
+    scan += samples.misread(edit rng, printed, rows, 20) + " "
+    scan += samples.misread(edit rng, original, rows, 4) + "\n"
+  }
+
+  scan + "TOTAL {page_formula.digits.print(total)}\n"
+}
+
+test "generated pages are mended as the plain version mends them" (seed: u64) {
+  var rng = random.new(seed)
+  magazine = any_recipe(edit rng)
+  rows = samples.confusions(edit rng)
+  scan = any_page(edit rng, magazine, rows) + any_page(edit rng, magazine, rows)
+  max_cost: Int? = if rng.below(4) == 0 { rng.below(9) } else { none }
+  max_listed = Size([1, 5, 200][rng.below(3)])
+  expect_same(Rules { recipe: magazine, lookalikes: Lookalikes(rows), max_cost, max_listed }, scan)
+}

@@ -1,0 +1,20 @@
+// The program as it was before it was tuned. The real one has to print the same, byte for byte,
+// down to the numbers in a chart and which edits are named when several give one text.
+import /src/findings { Rules }
+import /src/listing
+import ./mend
+import ./report { Report }
+import ./search { Searcher }
+
+// Returns the repaired listing and the report.
+pub fn run(rules: Rules, input: [u8]) -> (List<u8>, Text) {
+  var searcher = Searcher(rules.recipe.line.checksum, rules.lookalikes), report = Report(rules)
+  var output = List<u8>(), said = ""
+  listing.each_page(input, (lines, first_number) => {
+    page = mend.mend_page(rules, edit searcher, lines)
+    output.extend(page.output)
+    said += report.on_page(lines, first_number, page)
+  })
+
+  (output, said + report.summary())
+}
