@@ -145,27 +145,136 @@ fn polynomial_remainder(wide: Int, bits: Bits, polynomial: Int) -> Int {
   rest
 }
 
+// Takes remainders by multiplying, which is quicker than dividing.
+type Divisor { value: u64, reciprocal: u64 }
+
+fn Divisor.new(value: Modulus) -> Divisor {
+  Divisor { value: u64(value), reciprocal: u64.max_value() / u64(value) }
+}
+
+inline fn Divisor.remainder(self, number: u64) -> u64 {
+  nearly = number - number.mul_high(@reciprocal) * @value  // The quotient may be one too small.
+  if nearly >= @value { nearly - @value } else { nearly }
+}
+
+// A line is taken in by blocks of this many bytes.
+const block = 8
+
 // A method with its settings and tables, ready to run.
 pub type Checksum {
   pub readonly method: Method,
-  start: Int,
-  terms: [u32; 256],
   counted: [Bool; 256],
+  counts_all: Bool,
+  divisor: Divisor,
+  starts: [u32; block + 1],    // Item n is the starting state after n zero bytes.
+  block_shift: u32,            // What the state is multiplied by for each block.
+  terms: [[u32; 256]; block],  // What a byte adds to the state, from each place in a block.
 }
 
 // The checksum passes over the `ignored` bytes as if they weren't there.
 pub fn Checksum.new(method: Method, start: Int = 0, ignored: [u8] = "") -> Checksum {
   require method.is_state(start)
 
-  var terms = [u32(0); 256], counted = [true; 256]
-  for byte in 0..256 { terms[byte] = u32(method.term(u8(byte))) }
+  var counted = [true; 256], starts = [u32(start); block + 1], terms = [[u32(0); 256]; block]
   for byte in ignored { counted[byte] = false }
-  Checksum { method, start, terms, counted }
+
+  var weight = 1
+  for place in reverse 0..block {
+    for byte in 0..256 {
+      terms[place][byte] = block_term(method, u8(byte), place, weight)
+    }
+
+    weight = method.multiply(weight, method.shift())
+    starts[block - place] = u32(method.multiply(start, weight))
+  }
+
+  divisor = match method {
+    :sum(modulus, _) => Divisor(modulus)
+    :fletcher(modulus) => Divisor(modulus)
+    :crc(bits, _) => Divisor(1 << bits)
+  }
+
+  counts_all = ignored.is_empty()
+  Checksum { method, counted, counts_all, divisor, starts, block_shift: u32(weight), terms }
 }
 
-pub fn Checksum.counts(self, byte: u8) -> Bool { @counted[byte] }
+// Fletcher's halves are kept 16 bits apart and unreduced, so that a block's terms simply add up.
+fn block_term(method: Method, byte: u8, place: Int, weight: Int) -> u32 {
+  if method is :fletcher(_) {
+    return u32(((Int(byte) * (block - place)) << 16) | Int(byte))
+  }
 
-pub fn Checksum.of(self, text: [u8]) -> Int { @advance(@start, text) }
+  u32(method.multiply(method.term(byte), weight))
+}
+
+pub inline fn Checksum.counts(self, byte: u8) -> Bool { @counted[byte] }
+
+pub fn Checksum.of(self, text: [u8]) -> Int {
+  if @counts_all { return @of_counted(text) }
+  if text.size > 255 { return @of_counted(text.filter(byte => @counted[byte])) }
+
+  var kept = [u8(0); 256], size: Size = 0
+  for byte in text {
+    kept[size] = byte
+    size += Int(@counted[byte])
+  }
+
+  @of_counted(kept[..size])
+}
+
+fn Checksum.of_counted(self, text: [u8]) -> Int {
+  if text.is_empty() { return @starts[0] }
+
+  // The first block is the short one. It's padded in front with zeros, which add nothing.
+  lead = (text.size - 1) % block + 1
+  first = text.load_le64_padded() <<% (8 * (block - lead))
+  match @method {
+    :sum(_, _) => {
+      var sum = @divisor.remainder(u64(@starts[lead]) + @added_terms(first))
+      for at in lead..text.size by block {
+        sum = @divisor.remainder(sum * u64(@block_shift) + @added_terms(text.load_le64(at)))
+      }
+
+      Int(sum)
+    }
+    :fletcher(modulus) => {
+      (start_high, start_low) = halves(@starts[lead], modulus)
+      first_terms = @added_terms(first)
+      var high = u64(start_high) + (first_terms >> 16)
+      var low = u64(start_low) + (first_terms & 0xFFFF)
+      for at in lead..text.size by block {
+        terms = @added_terms(text.load_le64(at))
+        high += block * low + (terms >> 16)
+        low += terms & 0xFFFF
+        if high >= 1 << 42 {
+          (high, low) = (@divisor.remainder(high), @divisor.remainder(low))
+        }
+      }
+
+      joined(Int(@divisor.remainder(high)), Int(@divisor.remainder(low)), modulus)
+    }
+    :crc(bits, _) => {
+      var crc = @starts[lead] ^ @xored_terms(first)
+      for at in lead..text.size by block {
+        crc = @xored_terms(text.load_le64(at) ^ (u64(crc) <<% (64 - bits)).swap_bytes())
+      }
+
+      crc
+    }
+  }
+}
+
+inline fn Checksum.added_terms(self, bytes: u64) -> u64 {
+  var sum: u64 = 0
+  for place in 0..block { sum += @terms[place][u8.wrap(bytes >> (8 * place))] }
+  sum
+}
+
+inline fn Checksum.xored_terms(self, bytes: u64) -> u32 {
+  var sum: u32 = 0
+  for place in 0..block { sum ^= @terms[place][u8.wrap(bytes >> (8 * place))] }
+  sum
+}
 
 // Returns the state that `before` becomes by taking in the text.
 pub fn Checksum.advance(self, before: Int, text: [u8]) -> Int {
@@ -195,7 +304,7 @@ pub fn Checksum.advance(self, before: Int, text: [u8]) -> Int {
     :crc(bits, _) => {
       for byte in text {
         wide = state <<% 8
-        next = (wide & ((1 << bits) - 1)) ^ Int(@terms[u8(wide >> bits) ^ byte])
+        next = (wide & ((1 << bits) - 1)) ^ Int(@terms[block - 1][u8(wide >> bits) ^ byte])
         if @counted[byte] { state = next }
       }
 

@@ -15,6 +15,16 @@ test "agrees with the model" (text: List<u8>) {
   }
 }
 
+test "agrees with the model at every length of the first block, and past the short buffer" {
+  text = List.filled_by(300, i => if i % 7 == 3 { u8(' ') } else { u8.wrap(i * i + 89 * i + 200) })
+  for formula in model.formulas {
+    checksum = Checksum(formula.method, formula.start, formula.ignored)
+    for size in List.filled_by(26, i => i) + [255, 256, 300] {
+      expect checksum.of(text[..size]) == model.checksum_of(formula, text[..size])
+    }
+  }
+}
+
 test "a step is a multiplication and an addition, and can be undone" (number: u32, byte: u8) {
   for formula in model.formulas {
     method = formula.method
