@@ -3,22 +3,21 @@ import random { Rng }
 import ./findings { Rules }
 import ./listing
 import ./lookalikes { Confusion, Lookalikes }
-import ./mend
+import ./mend { Workbench }
 import ./plain/program as plain
 import ./recipe { Recipe }
 import ./report { Report }
 import ./samples
-import ./search { Searcher }
 
 const example_recipe: [u8] = embed "../example/recipe.txt"
 const example_table: [u8] = embed "../example/lookalikes.txt"
 const example_scan: [u8] = embed "../example/sieve.txt"
 
 fn run(rules: Rules, input: [u8]) -> (List<u8>, Text) {
-  var searcher = Searcher(rules.recipe.line.checksum, rules.lookalikes), report = Report(rules)
+  var bench = Workbench(rules), report = Report(rules)
   var output = List<u8>(), said = ""
   listing.each_page(input, (lines, first_number) => {
-    page = mend.mend_page(rules, edit searcher, lines)
+    page = mend.mend_page(rules, edit bench, lines)
     output.extend(page.output)
     said += report.on_page(lines, first_number, page)
   })

@@ -5,10 +5,9 @@ import system
 import ./findings { Rules }
 import ./listing
 import ./lookalikes
-import ./mend
+import ./mend { Workbench }
 import ./recipe
 import ./report { Report }
-import ./search { Searcher }
 import ./words { Mistake }
 
 const exit_lines_to_check = 1
@@ -63,9 +62,9 @@ fn read_with<T: Owned>(file: cli.File, parse: fn(Str) -> T fails Mistake) -> T {
 
 // Returns how many lines need a human eye.
 fn mend_listing(rules: Rules, input: [u8]) -> Int {
-  var searcher = Searcher(rules.recipe.line.checksum, rules.lookalikes), report = Report(rules)
+  var bench = Workbench(rules), report = Report(rules)
   listing.each_page(input, (lines, first_number) => {
-    page = mend.mend_page(rules, edit searcher, lines)
+    page = mend.mend_page(rules, edit bench, lines)
     io.write_stdout(page.output)
     write_report(report.on_page(lines, first_number, page))
   })

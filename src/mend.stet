@@ -3,9 +3,8 @@ import ./chart { Repair }
 import ./findings { Finding, Rival, Rules, examine }
 import ./listing { Line }
 import ./lookalikes
-import ./recipe { Formula }
 import ./search { Searcher }
-import ./totals
+import ./totals { Shares, Totaler }
 
 pub type Verdict =
   | repaired(Repair)
@@ -21,13 +20,23 @@ pub type TotalCheck =
 
 pub data MendedPage { output: List<u8>, verdicts: List<Verdict>, total: TotalCheck }
 
-pub fn mend_page(rules: Rules, edit searcher: Searcher, lines: [Line]) -> MendedPage {
-  claim result.verdicts.size == lines.size
-  claim result.output == written(lines, result.verdicts, lines.size)
-  claim every i, line in lines { is_sound(rules, line, result.verdicts[i]) }
+// The tables and scratch space that are reused from page to page.
+pub type Workbench { searcher: Searcher, totaler: Totaler }
+
+pub fn Workbench.new(rules: Rules) -> Workbench {
+  Workbench {
+    searcher: Searcher(rules.recipe.line.checksum, rules.lookalikes),
+    totaler: Totaler(rules.recipe.page?.range() else 1),
+  }
+}
+
+pub fn mend_page(rules: Rules, edit bench: Workbench, lines: [Line]) -> MendedPage {
+  tested claim result.verdicts.size == lines.size
+  tested claim result.output == written(lines, result.verdicts, lines.size)
+  tested claim every i, line in lines { is_sound(rules, line, result.verdicts[i]) }
 
   // The harm: a line that the user vouched for comes out different.
-  claim every i, line in lines {
+  tested claim every i, line in lines {
     if line.role is :confirmed { written_line(line, result.verdicts[i]) == line.as_scanned() }
   }
 
@@ -38,14 +47,17 @@ pub fn mend_page(rules: Rules, edit searcher: Searcher, lines: [Line]) -> Mended
       if found[i] is :rivals(_) { lines[i].role is :code }
     }
 
-    found.push(examine(rules, edit searcher, line))
+    found.push(examine(rules, edit bench.searcher, line))
   }
 
-  (total, allowed) = check_total(rules, lines, found)
-  var verdicts = List<Verdict>()
+  (total, allowed) = check_total(rules, edit bench.totaler, lines, found)
+  var verdicts = List<Verdict>(), ties: Size = 0
   for done, line in lines {
     verdicts.push(match found[done] {
-      :rivals(rivals) if total is :met => choose(rules, line, survivors(rivals, allowed[done]))
+      :rivals(rivals) if total is :met and rivals.size > 1 => {
+        ties += 1
+        choose(rules, line, survivors(rivals, allowed[ties - 1]))
+      }
       :rivals(rivals) if total is not :missed => choose(rules, line, rivals)
       else => :kept(found[done])
     })
@@ -54,30 +66,32 @@ pub fn mend_page(rules: Rules, edit searcher: Searcher, lines: [Line]) -> Mended
   MendedPage { output: write(lines, verdicts), verdicts, total }
 }
 
-// If the total is met, this also returns which of each line's rivals can be part of it.
-fn check_total(rules: Rules, lines: [Line], found: [Finding]) -> (TotalCheck, List<List<Bool>>) {
+// If the total is met, this also returns which rivals can be part of it, for each line that has
+// more than one.
+fn check_total(
+  rules: Rules,
+  edit totaler: Totaler,
+  lines: [Line],
+  found: [Finding],
+) -> (TotalCheck, List<List<Bool>>) {
   last = lines.last() else return (:absent, [])
   if last.role is not :total { return (:absent, []) }
   formula = rules.recipe.page else return (:not_in_recipe, [])
   total = formula.parse(last.printed) else return (:unreadable, [])
+  if found.any(finding => finding is :unexplained | :too_many(_, _)) { return (:blocked, []) }
 
-  var shares = List<List<Size>>()
+  var tied = List<Shares>(), settled = 0
   for i, line in lines {
-    shares.push(shares_of(formula, line, found[i]) else return (:blocked, []))
+    match found[i] {
+      :rivals([only]) => settled += formula.checksum.of(text_of(only, line))
+      :rivals(rivals) =>
+        tied.push(rivals.map(rival => u32(formula.checksum.of(text_of(rival, line)))))
+      else => if line.role is :code | :confirmed { settled += formula.checksum.of(line.text) }
+    }
   }
 
-  allowed = totals.allowed(shares, total, formula.range())
-  (if allowed[0].has(true) { :met } else { :missed }, allowed)
-}
-
-// Returns what the line adds to the total, with an item for each rival if it has any.
-fn shares_of(formula: Formula, line: Line, finding: Finding) -> List<Size>? {
-  if line.role is :blank | :total { return [0] }
-  match finding {
-    :nothing_wrong | :confirmed_but_disagrees => [formula.checksum.of(line.text)]
-    :rivals(rivals) => rivals.map(rival => Size(formula.checksum.of(text_of(rival, line))))
-    :unexplained | :too_many(_, _) => none
-  }
+  owed = (total - settled).floor_mod(formula.range())
+  (:met, totaler.allowed(tied, owed) else return (:missed, []))
 }
 
 fn text_of(rival: Rival, line: Line) -> [u8] {
@@ -98,7 +112,7 @@ fn survivors(rivals: [Rival], allowed: [Bool]) -> List<Rival> {
 
 // Accepts a repair that has no rival. The search isn't proved, so its answer is checked here.
 fn choose(rules: Rules, line: Line, take rivals: List<Rival>) -> Verdict {
-  claim if line.role is :code { is_sound(rules, line, result) }
+  tested claim if line.role is :code { is_sound(rules, line, result) }
 
   [:repair(repair)] = rivals else return :kept(:rivals(rivals))
   if lookalikes.apply(rules.lookalikes.rows, line.text, repair.fixes) != repair.text {
@@ -114,7 +128,7 @@ fn choose(rules: Rules, line: Line, take rivals: List<Rival>) -> Verdict {
 
 fn write(lines: [Line], verdicts: [Verdict]) -> List<u8> {
   require verdicts.size == lines.size
-  claim result == written(lines, verdicts, lines.size)
+  tested claim result == written(lines, verdicts, lines.size)
 
   var output = List<u8>()
   for done, line in lines {

@@ -3,7 +3,7 @@ import ./checksum { Checksum }
 import ./digits { Digits }
 import ./listing
 import ./model
-import ./recipe
+import ./recipe { Formula }
 import ./samples
 
 // Under this recipe "O0" and "0O" both have the checksum 7F, and add 838 and 559 to the total.
@@ -20,8 +20,8 @@ fn mended(scan: Str, confusions: Str = "O 0\nB 8") -> MendedPage {
 }
 
 fn mended_by(rules: Rules, scan: Str) -> MendedPage {
-  var searcher = Searcher(rules.recipe.line.checksum, rules.lookalikes), pages = List<MendedPage>()
-  listing.each_page(scan, (lines, _) => pages.push(mend_page(rules, edit searcher, lines)))
+  var bench = Workbench(rules), pages = List<MendedPage>()
+  listing.each_page(scan, (lines, _) => pages.push(mend_page(rules, edit bench, lines)))
   pages[0]
 }
 
