@@ -1,11 +1,22 @@
 // All of a line's cheapest repairs, as a graph that stays small even when they're too many to list.
 import ./lookalikes { Confusion, Fix }
 
-pub data Step { source: Size, target: Size, fix: Fix }
+// `fix` is a place in the chart's `fixes`.
+pub data Step { target: u32, fix: u32 }
+
+// A node's steps are in order of their targets, and then from right to left. That decides which
+// fixes are named, when several routes give one text.
+pub inline fn Step.rank(self) -> u64 { (u64(@target) << 32) | u64(~@fix) }
 
 // A repair is a route from node 0 to node `goal` whose fixes go from left to right. Every step is
-// on such a route and leads to a higher node, and the steps are in order of their sources.
-pub data Chart { cost: Int, goal: Size, steps: List<Step> }
+// on such a route, and leads to a higher node.
+pub data Chart {
+  cost: Int = 0,
+  goal: Size = 0,
+  firsts: List<u32> = [],  // Where each node's steps begin, and where the last node's end.
+  steps: List<Step> = [],
+  fixes: List<Fix> = [],
+}
 
 pub data Repair { text: List<u8>, fixes: List<Fix> }
 
@@ -31,18 +42,19 @@ pub fn Chart.repairs(self, rows: [Confusion], scanned: [u8], limit: Size) -> Lis
   var finished = List<Route>(), links = List<Link>()
   while pending.pop() is some(route) {
     for step in @steps_from(route.node) {
-      if step.fix.at < route.end { continue }
-      row = rows[step.fix.row]
-      end = step.fix.at + row.seen.size
+      fix = @fixes[step.fix]
+      if fix.at < route.end { continue }
+      row = rows[fix.row]
+      end = fix.at + row.seen.size
       growth = route.text.size - scanned.size
-      text = concat([route.text[..step.fix.at + growth], row.meant, scanned[end..]])
+      text = concat([route.text[..fix.at + growth], row.meant, scanned[end..]])
 
-      key = (step.target, text)
+      key = (Size(step.target), text)
       if earliest_end.get(key) is some(earlier) and earlier <= end { continue }
       is_new = earliest_end.put(key, end) is none
 
       next = Route { node: step.target, text, end, last_link: links.size }
-      links.push(Link { fix: step.fix, previous: route.last_link })
+      links.push(Link { fix, previous: route.last_link })
       if next.node != @goal { pending.push(next) } else if is_new { finished.push(next) }
       if finished.size > limit { return none }
     }
@@ -63,7 +75,6 @@ fn Route.fixes(self, links: [Link]) -> List<Fix> {
   fixes
 }
 
-fn Chart.steps_from(self, node: Size) -> [Step] {
-  first = @steps.partition_point(step => step.source < node)
-  @steps[first..@steps.partition_point(step => step.source <= node)]
+pub inline fn Chart.steps_from(self, node: Size) -> [Step] {
+  @steps[@firsts[node]..@firsts[node + 1]]
 }

@@ -76,13 +76,15 @@ fn add_modulo(a: Int, b: Int, modulus: Int) -> Int {
   if a + b >= modulus { a + b - modulus } else { a + b }
 }
 
-fn half_bits(modulus: HalfModulus) -> Int { u64(modulus - 1).bit_width() }
+pub fn half_bits(modulus: HalfModulus) -> Int { u64(modulus - 1).bit_width() }
 
-fn halves(state: Int, modulus: HalfModulus) -> (Int, Int) {
+pub fn halves(state: Int, modulus: HalfModulus) -> (Int, Int) {
   (state >> half_bits(modulus), state & ((1 << half_bits(modulus)) - 1))
 }
 
-fn joined(high: Int, low: Int, modulus: HalfModulus) -> Int { (high << half_bits(modulus)) | low }
+pub fn joined(high: Int, low: Int, modulus: HalfModulus) -> Int {
+  (high << half_bits(modulus)) | low
+}
 
 fn multiply_polynomials(a: Int, b: Int, bits: Bits, polynomial: Int) -> Int {
   divisor = polynomial | (1 << bits)
@@ -133,6 +135,14 @@ pub fn Method.unshift(self) -> Int {
       inverse
     }
   }
+}
+
+// Returns what the state is multiplied by for this many more bytes, which may be negative.
+pub fn Method.shift_by(self, bytes: Int) -> Int {
+  step = if bytes < 0 { @unshift() } else { @shift() }
+  var product = 1
+  for _ in 0..bytes.abs() { product = @multiply(product, step) }
+  product
 }
 
 // Reduces a polynomial that's at most a byte too wide.
@@ -209,6 +219,8 @@ fn block_term(method: Method, byte: u8, place: Int, weight: Int) -> u32 {
 
 pub inline fn Checksum.counts(self, byte: u8) -> Bool { @counted[byte] }
 
+pub fn Checksum.counted_size(self, text: [u8]) -> Size { text.count(byte => @counted[byte]) }
+
 pub fn Checksum.of(self, text: [u8]) -> Int {
   if @counts_all { return @of_counted(text) }
   if text.size > 255 { return @of_counted(text.filter(byte => @counted[byte])) }
@@ -276,39 +288,14 @@ inline fn Checksum.xored_terms(self, bytes: u64) -> u32 {
   sum
 }
 
-// Returns the state that `before` becomes by taking in the text.
+// Returns the state that `before` becomes by taking in the text, a byte at a time.
 pub fn Checksum.advance(self, before: Int, text: [u8]) -> Int {
-  // Division is slow, so the sums put it off until another byte might overflow.
-  high_water = 1 << 42
   var state = before
-  match @method {
-    :sum(modulus, multiplier) => {
-      for byte in text {
-        if @counted[byte] { state = state * multiplier + Int(byte) }
-        if state >= high_water { state %= modulus }
-      }
-
-      state % modulus
-    }
-    :fletcher(modulus) => {
-      var (sum_of_sums, sum) = halves(state, modulus)
-      for byte in text {
-        if not @counted[byte] { continue }
-        sum += byte
-        sum_of_sums += sum
-        if sum_of_sums >= high_water { sum_of_sums %= modulus }
-      }
-
-      joined(sum_of_sums % modulus, sum % modulus, modulus)
-    }
-    :crc(bits, _) => {
-      for byte in text {
-        wide = state <<% 8
-        next = (wide & ((1 << bits) - 1)) ^ Int(@terms[block - 1][u8(wide >> bits) ^ byte])
-        if @counted[byte] { state = next }
-      }
-
-      state
-    }
+  for byte in text {
+    if not @counted[byte] { continue }
+    if state != 0 { state = @method.multiply(state, @method.shift()) }
+    state = @method.add(state, @method.term(byte))
   }
+
+  state
 }

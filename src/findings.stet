@@ -23,7 +23,7 @@ pub type Finding =
   | too_many(chart: Chart, or_misread_checksum: Bool)
 
 pub fn examine(rules: Rules, edit searcher: Searcher, line: Line) -> Finding {
-  claim if result is :rivals(_) { line.role is :code }
+  tested claim if result is :rivals(_) { line.role is :code }
 
   formula = rules.recipe.line
   if line.role is :blank | :total or formula.agrees(line.text, line.printed) {
@@ -33,7 +33,8 @@ pub fn examine(rules: Rules, edit searcher: Searcher, line: Line) -> Finding {
   if line.role is :confirmed { return :confirmed_but_disagrees }
 
   misread_cost = misread_checksum_cost(rules, line)
-  chart = search_line(rules, edit searcher, line, misread_cost else rules.max_cost) else {
+  var chart = Chart {}
+  if not search_line(rules, edit searcher, line, misread_cost else rules.max_cost, edit chart) {
     return if misread_cost is none { :unexplained } else { :rivals([:misread_checksum]) }
   }
 
@@ -47,12 +48,19 @@ pub fn examine(rules: Rules, edit searcher: Searcher, line: Line) -> Finding {
   :rivals(rivals)
 }
 
-fn search_line(rules: Rules, edit searcher: Searcher, line: Line, max_cost: Int?) -> Chart? {
+fn search_line(
+  rules: Rules,
+  edit searcher: Searcher,
+  line: Line,
+  max_cost: Int?,
+  edit chart: Chart,
+) -> Bool {
   // A number by itself may be a page number, so no text is made up for it.
-  if line.text.is_empty() { return none }
+  if line.text.is_empty() { return false }
 
-  // allow(slow-guard): one more checksum of the line costs little beside the search.
-  searcher.cheapest(line.text, try rules.recipe.line.parse(line.printed), max_cost)
+  formula = rules.recipe.line
+  target = formula.parse(line.printed) else return false
+  searcher.cheapest(line.text, formula.checksum.of(line.text), target, max_cost, edit chart)
 }
 
 // Returns the cost of supposing that the text is right, and that its checksum was misread.

@@ -57,6 +57,11 @@ fn parse_cost(text: Str) -> Cost {
 // Calls `visit` with each row whose `seen` is at this offset, which may be the text's end.
 pub inline fn Lookalikes.each_row_at(self, scanned: [u8], at: Size, visit: fn(Size)) {
   for row in @insertions { visit(row) }
+  @each_row_seen_at(scanned, at, visit)
+}
+
+// The same, without the insertions.
+pub inline fn Lookalikes.each_row_seen_at(self, scanned: [u8], at: Size, visit: fn(Size)) {
   byte = scanned.get(at) else return
   for row in @by_first_byte[byte] {
     seen = @rows[row].seen

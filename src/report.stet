@@ -99,10 +99,12 @@ fn Report.add_rival(edit self, line: Line, rival: Rival) {
 
 fn Report.add_chart(edit self, line: Line, chart: Chart) {
   @unsent.add("  they are the routes from #0 to #{chart.goal} whose edits go from left to right:\n")
-  for (source, target), steps in chart.steps.group_by(step => (step.source, step.target)) {
-    @unsent.add("  #{source} to #{target}, by one of ")
-    @add_fixes(line, steps.map(step => step.fix).sorted_by(fix => fix.at))
-    @unsent.add("\n")
+  for source in 0..chart.goal {
+    for steps in chart.steps_from(source).chunks_by(step => step.target) {
+      @unsent.add("  #{source} to #{steps[0].target}, by one of ")
+      @add_fixes(line, steps.map(step => chart.fixes[step.fix]).sorted_by(fix => fix.at))
+      @unsent.add("\n")
+    }
   }
 }
 

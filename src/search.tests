@@ -1,4 +1,5 @@
 import random
+import ./lookalikes
 import ./model { Cheapest }
 import ./samples
 
@@ -6,8 +7,14 @@ fn searcher_for(formula: model.Formula, table_of_rows: Lookalikes) -> Searcher {
   Searcher(Checksum(formula.method, formula.start, formula.ignored), table_of_rows)
 }
 
+fn Searcher.chart_for(edit self, scanned: [u8], target: Int, max_cost: Int?) -> Chart? {
+  var chart = Chart {}
+  actual = @finder.checksum.of(scanned)
+  if @cheapest(scanned, actual, target, max_cost, edit chart) { chart } else { none }
+}
+
 fn Searcher.listed(edit self, scanned: [u8], target: Int, max_cost: Int?) -> Cheapest? {
-  chart = try @cheapest(scanned, target, max_cost)
+  chart = try @chart_for(scanned, target, max_cost)
   repairs = chart.repairs(@finder.lookalikes.rows, scanned, 100_000) else panic("too many to list")
   Cheapest { cost: chart.cost, texts: repairs.map(repair => repair.text) }
 }
@@ -43,7 +50,7 @@ test "with no budget, finds the least cost of every checksum that can be reached
   for _ in 0..8 {
     target = rng.below(formula.method.range())
     if costs.get(target) == 0 { continue }
-    expect searcher.cheapest(scanned, target, none)?.cost == costs.get(target)
+    expect searcher.chart_for(scanned, target, none)?.cost == costs.get(target)
   }
 }
 
@@ -52,7 +59,7 @@ test "a line with 10^17 cheapest repairs has a small chart" {
   dashes = lookalikes.parse("- _")
   scanned = "-".repeat(60)
   var searcher = Searcher(checksum, dashes)
-  chart = try searcher.cheapest(scanned, checksum.of("-_".repeat(30)), none)
+  chart = try searcher.chart_for(scanned, checksum.of("-_".repeat(30)), none)
   expect chart.cost == 30 and chart.goal == 30 and chart.steps.size == 30 * 31
   expect chart.repairs(dashes.rows, scanned, 1000) is none
 }
@@ -62,10 +69,10 @@ test "the limit counts different texts, and not the routes to them" {
   dots = lookalikes.parse(`. ""` + "\nO 0")
   var searcher = Searcher(checksum, dots)
   scanned = ".".repeat(40) + "OO"
-  chart = try searcher.cheapest(scanned, checksum.of(".".repeat(20) + "OO"), none)
+  chart = try searcher.chart_for(scanned, checksum.of(".".repeat(20) + "OO"), none)
   expect chart.repairs(dots.rows, scanned, 1)?.size == 1
 
   searcher = Searcher(Checksum(:sum(256, 1)), dots)
-  tied = try searcher.cheapest("OO", 'O' + '0', none)
+  tied = try searcher.chart_for("OO", 'O' + '0', none)
   expect tied.repairs(dots.rows, "OO", 2)?.size == 2 and tied.repairs(dots.rows, "OO", 1) is none
 }
