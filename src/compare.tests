@@ -19,7 +19,7 @@ fn run(rules: Rules, input: [u8]) -> (List<u8>, Text) {
   listing.each_page(input, (lines, first_number) => {
     page = mend.mend_page(rules, edit bench, lines)
     output.extend(page.output)
-    said += report.on_page(lines, first_number, page)
+    said += report.on_page(lines, first_number, page, bench.repairs)
   })
 
   (output, said + report.summary())

@@ -1,8 +1,9 @@
 // What a line's own checksum says about it, before the page total is asked.
-import ./chart { Chart, Repair }
+import ./chart { Chart }
 import ./listing { Line }
 import ./lookalikes { Lookalikes, lower }
 import ./recipe { Recipe }
+import ./repairs { Listed, Lister, Repairs }
 import ./search { Searcher }
 
 pub data Rules {
@@ -13,7 +14,7 @@ pub data Rules {
 }
 
 // One way to explain why a line disagrees with its checksum.
-pub type Rival = repair(Repair) | misread_checksum
+pub type Rival = repair(Listed) | misread_checksum
 
 pub type Finding =
   | nothing_wrong
@@ -22,57 +23,83 @@ pub type Finding =
   | rivals(List<Rival>)  // All of the cheapest explanations.
   | too_many(chart: Chart, or_misread_checksum: Bool)
 
-pub fn examine(rules: Rules, edit searcher: Searcher, line: Line) -> Finding {
+// Its tables and lists are reused from line to line.
+pub type Examiner {
+  searcher: Searcher,
+  chart: Chart = Chart {},
+  lister: Lister = Lister(),
+  digit_lookalikes: Lookalikes,  // The rows that can have a part in a misread checksum.
+}
+
+pub fn Examiner.new(rules: Rules) -> Examiner {
+  formula = rules.recipe.line
+  Examiner {
+    searcher: Searcher(formula.checksum, rules.lookalikes),
+    digit_lookalikes: Lookalikes(
+      rules.lookalikes.rows.filter(row => formula.digits.can_spell(row.meant))
+    ),
+  }
+}
+
+// The finding's repairs are added to `repairs`.
+pub fn Examiner.examine(edit self, rules: Rules, line: Line, edit repairs: Repairs) -> Finding {
   tested claim if result is :rivals(_) { line.role is :code }
 
-  formula = rules.recipe.line
-  if line.role is :blank | :total or formula.agrees(line.text, line.printed) {
-    return :nothing_wrong
-  }
+  if line.role is :blank | :total { return :nothing_wrong }
 
+  actual = rules.recipe.line.checksum.of(line.text)
+  printed = rules.recipe.line.parse(line.printed)
+  if printed == actual { return :nothing_wrong }
   if line.role is :confirmed { return :confirmed_but_disagrees }
+  @explain(rules, line, actual, printed, edit repairs)
+}
 
-  misread_cost = misread_checksum_cost(rules, line)
-  var chart = Chart {}
-  if not search_line(rules, edit searcher, line, misread_cost else rules.max_cost, edit chart) {
+fn Examiner.explain(
+  edit self,
+  rules: Rules,
+  line: Line,
+  actual: Int,
+  printed: Int?,
+  edit repairs: Repairs,
+) -> Finding {
+  misread_cost = @misread_checksum_cost(rules, line, actual)
+  max_cost = misread_cost else rules.max_cost
+
+  // A number by itself may be a page number, so no text is made up for it.
+  is_found = printed is some(target)
+    and not line.text.is_empty()
+    and @searcher.cheapest(line.text, actual, target, max_cost, edit @chart)
+  if not is_found {
     return if misread_cost is none { :unexplained } else { :rivals([:misread_checksum]) }
   }
 
-  is_checksum_a_rival = misread_cost == chart.cost
-  repairs = chart.repairs(rules.lookalikes.rows, line.text, rules.max_listed)
-    else return :too_many(chart, is_checksum_a_rival)
-
   var rivals = List<Rival>()
-  for repair in take repairs { rivals.push(:repair(repair)) }
+  is_listed = @lister.list(
+    @chart,
+    rules.lookalikes.rows,
+    line.text,
+    rules.max_listed,
+    edit repairs,
+    repair => rivals.push(:repair(repair)),
+  )
+  is_checksum_a_rival = misread_cost == @chart.cost
+  if not is_listed {
+    return :too_many(replace(edit @chart, Chart {}), is_checksum_a_rival)
+  }
+
   if is_checksum_a_rival { rivals.push(:misread_checksum) }
   :rivals(rivals)
 }
 
-fn search_line(
-  rules: Rules,
-  edit searcher: Searcher,
-  line: Line,
-  max_cost: Int?,
-  edit chart: Chart,
-) -> Bool {
-  // A number by itself may be a page number, so no text is made up for it.
-  if line.text.is_empty() { return false }
-
-  formula = rules.recipe.line
-  target = formula.parse(line.printed) else return false
-  searcher.cheapest(line.text, formula.checksum.of(line.text), target, max_cost, edit chart)
-}
-
 // Returns the cost of supposing that the text is right, and that its checksum was misread.
-fn misread_checksum_cost(rules: Rules, line: Line) -> Int? {
-  formula = rules.recipe.line
-  actual = formula.checksum.of(line.text)
-  padded = formula.digits.print(actual)
+fn Examiner.misread_checksum_cost(self, rules: Rules, line: Line, actual: Int) -> Int? {
+  digits = rules.recipe.line.digits
+  padded = digits.spell(actual)
   var least: Int? = none
-  for zeros_left_out in 0..padded.size {
-    spelling = padded.bytes[zeros_left_out..]
-    if formula.parse(spelling) != actual { break }
-    cost = rules.lookalikes.distance(line.printed, spelling) else continue
+  for zeros_left_out in 0..digits.width {
+    spelling = padded[zeros_left_out..digits.width]
+    if digits.parse(spelling) != actual { break }
+    cost = @digit_lookalikes.distance(line.printed, spelling) else continue
     if cost <= (rules.max_cost else cost) { lower(edit least, cost) }
   }
 

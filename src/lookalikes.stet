@@ -105,6 +105,7 @@ pub fn apply(rows: [Confusion], scanned: [u8], fixes: [Fix]) -> List<u8>? {
   claim if result is some(text) { text == fixed(rows, scanned, fixes) }
 
   var text = List<u8>(), done: Size = 0
+  text.reserve(scanned.size + fixes.size)
   for index, fix in fixes {
     invariant done == end_of(rows, fixes, index) and done <= scanned.size
 

@@ -66,7 +66,7 @@ fn mend_listing(rules: Rules, input: [u8]) -> Int {
   listing.each_page(input, (lines, first_number) => {
     page = mend.mend_page(rules, edit bench, lines)
     io.write_stdout(page.output)
-    write_report(report.on_page(lines, first_number, page))
+    write_report(report.on_page(lines, first_number, page, bench.repairs))
   })
 
   write_report(report.summary())

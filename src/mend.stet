@@ -1,10 +1,11 @@
 // Decides which of a page's repairs to accept, and writes the page with them.
-import ./chart { Repair }
-import ./findings { Finding, Rival, Rules, examine }
+import ./findings { Examiner, Finding, Rival, Rules }
 import ./listing { Line }
-import ./lookalikes
-import ./search { Searcher }
+import ./lookalikes { Fix }
+import ./repairs { Repairs }
 import ./totals { Shares, Totaler }
+
+pub data Repair { text: List<u8>, fixes: List<Fix> }
 
 pub type Verdict =
   | repaired(Repair)
@@ -21,12 +22,14 @@ pub type TotalCheck =
 pub data MendedPage { output: List<u8>, verdicts: List<Verdict>, total: TotalCheck }
 
 // The tables and scratch space that are reused from page to page.
-pub type Workbench { searcher: Searcher, totaler: Totaler }
+// `repairs` has those that the last page's verdicts refer to.
+pub type Workbench { examiner: Examiner, totaler: Totaler, pub readonly repairs: Repairs }
 
 pub fn Workbench.new(rules: Rules) -> Workbench {
   Workbench {
-    searcher: Searcher(rules.recipe.line.checksum, rules.lookalikes),
+    examiner: Examiner(rules),
     totaler: Totaler(rules.recipe.page?.range() else 1),
+    repairs: Repairs(),
   }
 }
 
@@ -40,26 +43,29 @@ pub fn mend_page(rules: Rules, edit bench: Workbench, lines: [Line]) -> MendedPa
     if line.role is :confirmed { written_line(line, result.verdicts[i]) == line.as_scanned() }
   }
 
+  bench.repairs.clear()
   var found = List<Finding>()
+  found.reserve(lines.size)
   for done, line in lines {
     invariant found.size == done
     invariant every i in 0..done {
       if found[i] is :rivals(_) { lines[i].role is :code }
     }
 
-    found.push(examine(rules, edit bench.searcher, line))
+    found.push(bench.examiner.examine(rules, line, edit bench.repairs))
   }
 
-  (total, allowed) = check_total(rules, edit bench.totaler, lines, found)
+  (total, allowed) = check_total(rules, edit bench.totaler, bench.repairs, lines, found)
   var verdicts = List<Verdict>(), ties: Size = 0
+  verdicts.reserve(lines.size)
   for done, line in lines {
-    verdicts.push(match found[done] {
+    verdicts.push(match replace(edit found[done], :nothing_wrong) {
       :rivals(rivals) if total is :met and rivals.size > 1 => {
         ties += 1
-        choose(rules, line, survivors(rivals, allowed[ties - 1]))
+        choose(rules, bench.repairs, line, survivors(rivals, allowed[ties - 1]))
       }
-      :rivals(rivals) if total is not :missed => choose(rules, line, rivals)
-      else => :kept(found[done])
+      :rivals(rivals) if total is not :missed => choose(rules, bench.repairs, line, rivals)
+      finding => :kept(finding)
     })
   }
 
@@ -71,6 +77,7 @@ pub fn mend_page(rules: Rules, edit bench: Workbench, lines: [Line]) -> MendedPa
 fn check_total(
   rules: Rules,
   edit totaler: Totaler,
+  repairs: Repairs,
   lines: [Line],
   found: [Finding],
 ) -> (TotalCheck, List<List<Bool>>) {
@@ -83,9 +90,9 @@ fn check_total(
   var tied = List<Shares>(), settled = 0
   for i, line in lines {
     match found[i] {
-      :rivals([only]) => settled += formula.checksum.of(text_of(only, line))
+      :rivals([only]) => settled += formula.checksum.of(text_of(only, repairs, line))
       :rivals(rivals) =>
-        tied.push(rivals.map(rival => u32(formula.checksum.of(text_of(rival, line)))))
+        tied.push(rivals.map(rival => u32(formula.checksum.of(text_of(rival, repairs, line)))))
       else => if line.role is :code | :confirmed { settled += formula.checksum.of(line.text) }
     }
   }
@@ -94,9 +101,9 @@ fn check_total(
   (:met, totaler.allowed(tied, owed) else return (:missed, []))
 }
 
-fn text_of(rival: Rival, line: Line) -> [u8] {
+fn text_of(rival: Rival, repairs: Repairs, line: Line) -> [u8] {
   match rival {
-    :repair(repair) => repair.text
+    :repair(repair) => repairs.text_of(repair)
     :misread_checksum => line.text
   }
 }
@@ -111,19 +118,19 @@ fn survivors(rivals: [Rival], allowed: [Bool]) -> List<Rival> {
 }
 
 // Accepts a repair that has no rival. The search isn't proved, so its answer is checked here.
-fn choose(rules: Rules, line: Line, take rivals: List<Rival>) -> Verdict {
+fn choose(rules: Rules, repairs: Repairs, line: Line, take rivals: List<Rival>) -> Verdict {
   tested claim if line.role is :code { is_sound(rules, line, result) }
 
-  [:repair(repair)] = rivals else return :kept(:rivals(rivals))
-  if lookalikes.apply(rules.lookalikes.rows, line.text, repair.fixes) != repair.text {
-    panic("the search made an edit that isn't in the table")
-  }
-
-  if not rules.recipe.line.agrees(repair.text, line.printed) {
+  [:repair(listed)] = rivals else return :kept(:rivals(rivals))
+  fixes = repairs.fixes_of(listed)
+  text = lookalikes.apply(rules.lookalikes.rows, line.text, fixes)
+    else panic("the search made an edit that isn't in the table")
+  if text != repairs.text_of(listed) { panic("the search's edits don't give its text") }
+  if not rules.recipe.line.agrees(text, line.printed) {
     panic("the search made a repair that doesn't match its checksum")
   }
 
-  :repaired(repair)
+  :repaired(Repair { text, fixes })
 }
 
 fn write(lines: [Line], verdicts: [Verdict]) -> List<u8> {
@@ -131,6 +138,7 @@ fn write(lines: [Line], verdicts: [Verdict]) -> List<u8> {
   tested claim result == written(lines, verdicts, lines.size)
 
   var output = List<u8>()
+  output.reserve(lines.sum(line => line.head.size + line.text.size + 4))
   for done, line in lines {
     output.extend(line.head)
     output.extend(if verdicts[done] is :repaired(repair) { repair.text[..] } else { line.text })

@@ -13,14 +13,13 @@ const plain_recipe = """
   """
 
 fn mended(scan: Str, confusions: Str = "O 0\nB 8") -> MendedPage {
-  mended_by(
-    Rules { recipe: recipe.parse(plain_recipe), lookalikes: lookalikes.parse(confusions) },
-    scan,
-  )
+  rules = Rules { recipe: recipe.parse(plain_recipe), lookalikes: lookalikes.parse(confusions) }
+  var bench = Workbench(rules)
+  mended_by(rules, edit bench, scan)
 }
 
-fn mended_by(rules: Rules, scan: Str) -> MendedPage {
-  var bench = Workbench(rules), pages = List<MendedPage>()
+fn mended_by(rules: Rules, edit bench: Workbench, scan: Str) -> MendedPage {
+  var pages = List<MendedPage>()
   listing.each_page(scan, (lines, _) => pages.push(mend_page(rules, edit bench, lines)))
   pages[0]
 }
@@ -88,13 +87,17 @@ fn real_formula(formula: model.Formula) -> Formula {
   }
 }
 
-fn candidates_in(verdict: Verdict, scanned: [u8]) -> List<List<u8>> {
+fn candidates_in(verdict: Verdict, repairs: Repairs, scanned: [u8]) -> List<List<u8>> {
   match verdict {
     :repaired(repair) => [repair.text]
     :kept(:nothing_wrong | :confirmed_but_disagrees) => [scanned]
     :kept(:rivals(rivals)) => {
       rivals
-        .map(rival => if rival is :repair(repair) { repair.text } else { copy scanned })
+        .map(rival => if rival is :repair(repair) {
+          copy repairs.text_of(repair)
+        } else {
+          copy scanned
+        })
         .sorted()
     }
     :kept(:unexplained) => []
@@ -134,12 +137,13 @@ test "a misread page is mended as the model mends it" (seed: u64) {
     max_cost: budget,
   }
 
-  page = mended_by(rules, scan + total_line)
+  var bench = Workbench(rules)
+  page = mended_by(rules, edit bench, scan + total_line)
 
   magazine = model.Magazine { line: line_formula, page: page_formula, rows, budget }
   var expected = ""
   for i, outcome in model.outcomes(magazine, lines, total) {
-    expect candidates_in(page.verdicts[i], lines[i].text) == outcome.candidates
+    expect candidates_in(page.verdicts[i], bench.repairs, lines[i].text) == outcome.candidates
     expected += "{heads[i]}{outcome.written.utf8_lossy()}\n"
   }
 

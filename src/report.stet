@@ -5,6 +5,7 @@ import ./findings { Finding, Rival, Rules }
 import ./listing { Line }
 import ./lookalikes { Fix }
 import ./mend { MendedPage, TotalCheck }
+import ./repairs { Repairs }
 
 table total_problem(total: TotalCheck) -> Str? {
   :met or :absent => none
@@ -24,12 +25,18 @@ pub type Report {
 pub fn Report.new(rules: Rules) -> Report { Report { rules } }
 
 // Returns the report on one page, whose first line has this number in the listing.
-pub fn Report.on_page(edit self, lines: [Line], first_number: Int, page: MendedPage) -> Text {
+pub fn Report.on_page(
+  edit self,
+  lines: [Line],
+  first_number: Int,
+  page: MendedPage,
+  repairs: Repairs,
+) -> Text {
   for i, line in lines {
     number = first_number + i
     match page.verdicts[i] {
       :repaired(repair) => @add_repair(number, line, repair.fixes, page.total)
-      :kept(finding) => @add_finding(number, line, finding, page.total)
+      :kept(finding) => @add_finding(number, line, finding, page.total, repairs)
     }
 
     if line.role is :total and total_problem(page.total) is some(problem) {
@@ -52,7 +59,14 @@ fn Report.add_repair(edit self, number: Int, line: Line, fixes: [Fix], total: To
   @unsent.add("\n")
 }
 
-fn Report.add_finding(edit self, number: Int, line: Line, finding: Finding, total: TotalCheck) {
+fn Report.add_finding(
+  edit self,
+  number: Int,
+  line: Line,
+  finding: Finding,
+  total: TotalCheck,
+  repairs: Repairs,
+) {
   match finding {
     :nothing_wrong => {}
     :confirmed_but_disagrees => @flag(number, line, "it's confirmed, but {@actual(line)}")
@@ -62,12 +76,12 @@ fn Report.add_finding(edit self, number: Int, line: Line, finding: Finding, tota
     :unexplained => @flag(number, line, "no repair was found, and {@actual(line)}")
     :rivals(rivals) => {
       @flag(number, line, rivals_problem(rivals, total))
-      for rival in rivals { @add_rival(line, rival) }
+      for rival in rivals { @add_rival(line, rival, repairs) }
     }
     :too_many(chart, or_misread_checksum) => {
       @flag(number, line, "over {@rules.max_listed.with_commas()} repairs are equally cheap")
       @add_chart(line, chart)
-      if or_misread_checksum { @add_rival(line, :misread_checksum) }
+      if or_misread_checksum { @add_rival(line, :misread_checksum, repairs) }
     }
   }
 }
@@ -86,11 +100,11 @@ fn Report.flag(edit self, number: Int, line: Line, problem: Str) {
   @unsent.add("line {number}: CHECK: {problem}\n  scanned {safe(line.head)}{safe(line.text)}\n")
 }
 
-fn Report.add_rival(edit self, line: Line, rival: Rival) {
+fn Report.add_rival(edit self, line: Line, rival: Rival, repairs: Repairs) {
   match rival {
     :repair(repair) => {
-      @unsent.add("  perhaps {safe(line.head)}{safe(repair.text)}   (")
-      @add_fixes(line, repair.fixes)
+      @unsent.add("  perhaps {safe(line.head)}{safe(repairs.text_of(repair))}   (")
+      @add_fixes(line, repairs.fixes_of(repair))
       @unsent.add(")\n")
     }
     :misread_checksum => @unsent.add("  perhaps only the checksum is wrong, as {@actual(line)}\n")

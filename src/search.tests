@@ -1,6 +1,7 @@
 import random
 import ./lookalikes
 import ./model { Cheapest }
+import ./repairs { Listed, Lister, Repairs }
 import ./samples
 
 fn searcher_for(formula: model.Formula, table_of_rows: Lookalikes) -> Searcher {
@@ -13,10 +14,26 @@ fn Searcher.chart_for(edit self, scanned: [u8], target: Int, max_cost: Int?) -> 
   if @cheapest(scanned, actual, target, max_cost, edit chart) { chart } else { none }
 }
 
+fn texts_of(chart: Chart, confusions: Lookalikes, scanned: [u8], limit: Size) -> List<List<u8>>? {
+  var lister = Lister(), repairs = Repairs(), listed = List<Listed>()
+  if not lister.list(
+    chart,
+    confusions.rows,
+    scanned,
+    limit,
+    edit repairs,
+    each => listed.push(each),
+  ) {
+    return none
+  }
+
+  listed.map(each => copy repairs.text_of(each))
+}
+
 fn Searcher.listed(edit self, scanned: [u8], target: Int, max_cost: Int?) -> Cheapest? {
   chart = try @chart_for(scanned, target, max_cost)
-  repairs = chart.repairs(@finder.lookalikes.rows, scanned, 100_000) else panic("too many to list")
-  Cheapest { cost: chart.cost, texts: repairs.map(repair => repair.text) }
+  texts = texts_of(chart, @finder.lookalikes, scanned, 100_000) else panic("too many to list")
+  Cheapest { cost: chart.cost, texts }
 }
 
 test "finds just the cheapest repairs that trying every reading finds" (seed: u64) {
@@ -61,7 +78,7 @@ test "a line with 10^17 cheapest repairs has a small chart" {
   var searcher = Searcher(checksum, dashes)
   chart = try searcher.chart_for(scanned, checksum.of("-_".repeat(30)), none)
   expect chart.cost == 30 and chart.goal == 30 and chart.steps.size == 30 * 31
-  expect chart.repairs(dashes.rows, scanned, 1000) is none
+  expect texts_of(chart, dashes, scanned, 1000) is none
 }
 
 test "the limit counts different texts, and not the routes to them" {
@@ -70,9 +87,9 @@ test "the limit counts different texts, and not the routes to them" {
   var searcher = Searcher(checksum, dots)
   scanned = ".".repeat(40) + "OO"
   chart = try searcher.chart_for(scanned, checksum.of(".".repeat(20) + "OO"), none)
-  expect chart.repairs(dots.rows, scanned, 1)?.size == 1
+  expect texts_of(chart, dots, scanned, 1)?.size == 1
 
   searcher = Searcher(Checksum(:sum(256, 1)), dots)
   tied = try searcher.chart_for("OO", 'O' + '0', none)
-  expect tied.repairs(dots.rows, "OO", 2)?.size == 2 and tied.repairs(dots.rows, "OO", 1) is none
+  expect texts_of(tied, dots, "OO", 2)?.size == 2 and texts_of(tied, dots, "OO", 1) is none
 }
