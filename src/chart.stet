@@ -13,6 +13,11 @@ pub inline fn Step.rank(self) -> u64 { (u64(@target) << 32) | u64(~@fix) }
 pub data Chart {
   cost: Int = 0,
   goal: Size = 0,
+
+  // Nodes are in order of their cost. Those of equal cost are in the order that a forward search
+  // reaches them (see front.stet) if they cost less than this, and otherwise in any order.
+  numbered_below: Int = 0,
+
   firsts: List<u32> = [],  // Where each node's steps begin, and where the last node's end.
   steps: List<Step> = [],
   fixes: List<Fix> = [],

@@ -97,3 +97,14 @@ test "generated pages are mended as the plain version mends them" (seed: u64) {
   max_listed = Size([1, 5, 200][rng.below(3)])
   expect_same(Rules { recipe: magazine, lookalikes: Lookalikes(rows), max_cost, max_listed }, scan)
 }
+
+// Putting in ". " before a space gives the same text as putting in " ." after it, at the same cost.
+test "routes that give one text by different nodes are named as the plain version names them" {
+  magazine = recipe.parse("line {each("crc bits 16 polynomial 0x1021", "fletcher modulus 255")}")
+  confusions = lookalikes.parse("\"\" .\n\"\" \" \"\nO 0\nl 1")
+  for original in ["0 . 1", ". . 01", "01 . .", "0 .. 1 . 0"] {
+    printed = magazine.line.digits.print(magazine.line.checksum.of(original))
+    scanned = original.replace(". ", "").replace("0", "O").replace("1", "l")
+    expect_same(Rules { recipe: magazine, lookalikes: confusions }, "{printed} {scanned}")
+  }
+}

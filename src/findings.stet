@@ -73,22 +73,36 @@ fn Examiner.explain(
     return if misread_cost is none { :unexplained } else { :rivals([:misread_checksum]) }
   }
 
-  var rivals = List<Rival>()
-  is_listed = @lister.list(
-    @chart,
-    rules.lookalikes.rows,
-    line.text,
-    rules.max_listed,
-    edit repairs,
-    repair => rivals.push(:repair(repair)),
-  )
   is_checksum_a_rival = misread_cost == @chart.cost
-  if not is_listed {
+  var rivals = @list_repairs(rules, line, edit repairs) else {
+    if @chart.numbered_below < @chart.cost { @searcher.renumber(@chart.cost, edit @chart) }
     return :too_many(replace(edit @chart, Chart {}), is_checksum_a_rival)
   }
 
   if is_checksum_a_rival { rivals.push(:misread_checksum) }
   :rivals(rivals)
+}
+
+// Returns the chart's repairs, or none if they're too many.
+fn Examiner.list_repairs(
+  edit self,
+  rules: Rules,
+  line: Line,
+  edit repairs: Repairs,
+) -> List<Rival>? {
+  rows = rules.lookalikes.rows
+  var rivals = List<Rival>()
+  loop {
+    outcome = @lister.list(@chart, rows, line.text, rules.max_listed, edit repairs, repair => {
+      rivals.push(:repair(repair))
+    })
+
+    match outcome {
+      :listed => return rivals
+      :too_many => return none
+      :needs_numbering(through) => @searcher.renumber(through, edit @chart)
+    }
+  }
 }
 
 // Returns the cost of supposing that the text is right, and that its checksum was misread.

@@ -38,6 +38,12 @@ const block = 32
 
 const first_slots = 32
 
+pub type Outcome =
+  | listed
+  | too_many
+  // Which fixes to name depends on the order of nodes of this cost.
+  | needs_numbering(through: Int)
+
 // Its lists are reused from line to line.
 pub type Lister {
   routes: List<Route> = [],  // The first has no fixes.
@@ -51,7 +57,7 @@ pub type Lister {
 pub fn Lister.new() -> Lister { Lister {} }
 
 // Adds each different text to `repairs` once, in sorted order, and passes it to `visit`. If there
-// are more than `limit`, it adds none and returns false.
+// are more than `limit`, it adds none.
 pub fn Lister.list(
   edit self,
   chart: Chart,
@@ -60,13 +66,14 @@ pub fn Lister.list(
   limit: Size,
   edit repairs: Repairs,
   visit: fn(Listed),
-) -> Bool {
+) -> Outcome {
   if chart.steps.size == chart.goal and limit > 0 {
     visit(repairs.add_only_route(chart, rows, scanned))
-    return true
+    return :listed
   }
 
-  if not @follow_routes(chart, rows, scanned, limit) { return false }
+  outcome = @follow_routes(chart, rows, scanned, limit)
+  if outcome is not :listed { return outcome }
 
   sort_by_text(edit @finished, @routes, @texts)
   for index in @finished {
@@ -82,7 +89,7 @@ pub fn Lister.list(
     visit(Listed { text, text_end: repairs.texts.size, fixes, fixes_end: repairs.fixes.size })
   }
 
-  true
+  :listed
 }
 
 fn sort_by_text(edit indexes: [u32], routes: [Route], texts: [u8]) {
@@ -114,7 +121,7 @@ fn Lister.follow_routes(
   rows: [Confusion],
   scanned: [u8],
   limit: Size,
-) -> Bool {
+) -> Outcome {
   @restart(scanned)
   while @pending.pop() is some(parent) {
     from = @routes[parent]
@@ -139,15 +146,40 @@ fn Lister.follow_routes(
       // is only followed if it ends earlier, since otherwise it can't go anywhere new.
       slot = @slot_of(route)
       holder = @slots[slot]
+      if holder != 0 and chart.numbered_below < chart.cost {
+        cost = @cost_where_tied(chart, rows, @routes[holder], route) else 0
+        if cost >= chart.numbered_below { return :needs_numbering(cost) }
+      }
+
       if holder != 0 and (route.node == chart.goal or @routes[holder].end <= end) { continue }
 
       index = @keep(route, slot)
       if route.node != chart.goal { @pending.push(index) } else { @finished.push(index) }
-      if @finished.size > limit { return false }
+      if @finished.size > limit { return :too_many }
     }
   }
 
-  true
+  :listed
+}
+
+// Takes two routes to one node. If they part by going to different nodes of equal cost, then only
+// those nodes' numbers say which route comes first, and this returns that cost.
+fn Lister.cost_where_tied(self, chart: Chart, rows: [Confusion], one: Route, other: Route) -> Int? {
+  var a = one, b = other
+  while a.parent != b.parent {
+    if a.parent > b.parent { a = @routes[a.parent] } else { b = @routes[b.parent] }
+  }
+
+  if a.node == b.node { return none }
+
+  var cost: Int = rows[chart.fixes[a.fix].row].cost
+  if cost != rows[chart.fixes[b.fix].row].cost { return none }
+  while a.parent != 0 {
+    a = @routes[a.parent]
+    cost += rows[chart.fixes[a.fix].row].cost
+  }
+
+  cost
 }
 
 fn Lister.restart(edit self, scanned: [u8]) {

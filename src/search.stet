@@ -3,12 +3,13 @@
 // A state is the checksum of the whole line with some fixes made, so text that needs no fix costs
 // no work (see moves.stet). One front of states grows forward from the scan, in order of cost (see
 // front.stet), and another backward from the target. Every repair has one move that crosses from
-// the first to the second.
+// the first to the second. Each front only has to go half way, so it has about the square root of
+// the states that a search in one direction would.
 import ./chart { Chart }
 import ./checksum { Checksum }
 import ./front { Front, Layer, exhausted }
 import ./lookalikes { Lookalikes }
-import ./moves { Group, MoveFinder }
+import ./moves { Direction, MoveFinder }
 import ./ring { State }
 import ./tracer { Crossing, Tracer }
 
@@ -17,6 +18,8 @@ pub type Searcher {
   finder: MoveFinder,
   ahead: Front,
   behind: Front,
+  start: State = 0,
+  goal: State = 0,
   least: Int = 0,  // The cost of the repairs that the crossings are in.
   crossings: List<Crossing> = [],
   tracer: Tracer = Tracer(),
@@ -42,54 +45,110 @@ pub fn Searcher.cheapest(
   if not @finder.ring.method.is_state(target) { return false }
 
   @finder.begin(scanned)
-  (start, goal) = (@finder.ring.state_of(actual), @finder.ring.state_of(target))
-  if not @connect(start, goal, max_cost else exhausted) { return false }
-  chart.cost = @least
-  @tracer.draw(@finder, @ahead, @behind, @crossings, edit chart)
+  (@start, @goal) = (@finder.ring.state_of(actual), @finder.ring.state_of(target))
+  if not @connect(max_cost else exhausted, ahead_through: 0) { return false }
+  @draw(edit chart)
   true
 }
 
-// Grows the fronts until they meet, and returns whether they did.
-fn Searcher.connect(edit self, start: State, goal: State, max_cost: Int) -> Bool {
-  @ahead.restart(@finder, start)
-  @behind.restart(@finder, goal)
+// Draws the last chart again, with its nodes properly numbered as far as this cost.
+pub fn Searcher.renumber(edit self, through: Int, edit chart: Chart) {
+  if not @connect(chart.cost, ahead_through: through) { panic("the search lost its repairs") }
+  @draw(edit chart)
+}
+
+fn Searcher.draw(edit self, edit chart: Chart) {
+  chart.cost = @least
+  is_all_ahead = @crossings.all(crossing => crossing.behind == 0)
+  chart.numbered_below = if is_all_ahead { @least } else { @ahead.next_cost }
+  @tracer.draw(@finder, @ahead, @behind, @crossings, edit chart)
+}
+
+// Grows the fronts until they meet, and returns whether they did. The one behind waits until the
+// one ahead has gone through the given cost.
+fn Searcher.connect(edit self, max_cost: Int, ahead_through: Int) -> Bool {
+  @ahead.restart(@finder, @start)
+  @behind.restart(@finder, @goal)
   @crossings.clear()
+  var ruled_out = 0
   loop {
     if @ahead.next_cost == exhausted or @behind.next_cost == exhausted { return false }
 
     // In a repair that costs this or less, what follows the crossing is within the front behind.
     bound = min(@ahead.next_cost + @behind.next_cost - 1, max_cost)
     @finder.prepare(bound)
-    @find_crossings(bound)
+    @find_crossings(ruled_out, bound)
     if not @crossings.is_empty() { return true }
     if bound == max_cost { return false }
+    ruled_out = bound
 
-    @ahead.grow(@finder)
+    // Where the costs are finely graded, a layer adds too little to be worth another look. But no
+    // front may pass the costs that are ruled out, or a repair could lie wholly inside it.
+    enough = @label_count() * 4 / 3
+    while @label_count() <= enough {
+      is_ahead = @ahead.next_cost <= ahead_through or @ahead.labels.size <= @behind.labels.size
+      edit front = if is_ahead { @ahead } else { @behind }
+      if front.next_cost > ruled_out { break }
+      front.grow(@finder)
+    }
   }
 }
 
+fn Searcher.label_count(self) -> Int { @ahead.labels.size + @behind.labels.size }
+
 // Keeps the crossings of the cheapest repairs that cost at most `bound`.
-fn Searcher.find_crossings(edit self, bound: Int) {
+fn Searcher.find_crossings(edit self, ruled_out: Int, bound: Int) {
   @least = bound
-  for index in @finder.active {
-    group = @finder.groups[index]
-    if group.cost > @least { break }
-    @ahead.each_meeting(@behind.labels[0], group.run(:backward), @finder.size, (move, label) => {
-      cost = @ahead.cost_of(label) + group.cost
+  dearest_ahead = @ahead.layers[@ahead.layers.size - 1].cost
+  for i in 0..@finder.active.size {
+    group = @finder.active[i]
+    cost = @finder.groups[group].cost
+    if cost > @least { break }
+
+    // Any pair of layers that the group could join is covered by trying its moves from just one.
+    var a = @ahead.next_layers[i], b: Size = 0
+    while b < @behind.layers.size and dearest_ahead + cost + @behind.layers[b].cost <= ruled_out {
+      b += 1
+    }
+
+    while a < @ahead.layers.size and b < @behind.layers.size {
+      (near, far) = (@ahead.layers[a], @behind.layers[b])
+      if near.cost + cost + far.cost > @least { break }
+      if near.size() <= far.size() {
+        @cross(:forward, group, near, far.first)
+        a += 1
+      } else {
+        @cross(:backward, group, far, near.first)
+        b += 1
+      }
+    }
+  }
+}
+
+// Tries a group's moves from a layer of one front, to the other's labels from `first` on.
+fn Searcher.cross(edit self, direction: Direction, group: Size, layer: Layer, first: Size) {
+  is_forward = direction is :forward
+  from = if is_forward { @ahead } else { @behind }
+  to = if is_forward { @behind } else { @ahead }
+  run = @finder.groups[group].run(direction)
+  for source in layer.first..layer.after {
+    to.each_meeting(from.labels[source], run, @finder.size, (move, target) => {
+      if target < first { return }
+      cost = layer.cost + @finder.groups[group].cost + to.cost_of(target)
       if cost < @least {
         @least = cost
         @crossings.clear()
       }
 
-      if cost == @least {
-        @crossings.push(Crossing {
-          ahead: label,
-          behind: 0,
-          fix: move.fix,
-          at: @finder.size - move.end,
-          end: @finder.size - move.start,
-        })
-      }
+      if cost > @least { return }
+      @crossings.push(
+        if is_forward {
+          Crossing { ahead: source, behind: target, fix: move.fix, at: move.start, end: move.end }
+        } else {
+          (at, end) = (@finder.size - move.end, @finder.size - move.start)
+          Crossing { ahead: target, behind: source, fix: move.fix, at, end }
+        }
+      )
     })
   }
 }

@@ -11,22 +11,20 @@ fn searcher_for(formula: model.Formula, table_of_rows: Lookalikes) -> Searcher {
 fn Searcher.chart_for(edit self, scanned: [u8], target: Int, max_cost: Int?) -> Chart? {
   var chart = Chart {}
   actual = @finder.checksum.of(scanned)
-  if @cheapest(scanned, actual, target, max_cost, edit chart) { chart } else { none }
+  if not @cheapest(scanned, actual, target, max_cost, edit chart) { return none }
+
+  // Meeting in the middle and searching forward find the same nodes and steps.
+  sizes = (chart.cost, chart.goal, chart.steps.size)
+  @renumber(chart.cost, edit chart)
+  expect (chart.cost, chart.goal, chart.steps.size) == sizes and chart.numbered_below == chart.cost
+  chart
 }
 
 fn texts_of(chart: Chart, confusions: Lookalikes, scanned: [u8], limit: Size) -> List<List<u8>>? {
   var lister = Lister(), repairs = Repairs(), listed = List<Listed>()
-  if not lister.list(
-    chart,
-    confusions.rows,
-    scanned,
-    limit,
-    edit repairs,
-    each => listed.push(each),
-  ) {
-    return none
-  }
-
+  outcome =
+    lister.list(chart, confusions.rows, scanned, limit, edit repairs, each => listed.push(each))
+  if outcome is not :listed { return none }
   listed.map(each => copy repairs.text_of(each))
 }
 
