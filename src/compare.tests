@@ -108,3 +108,13 @@ test "routes that give one text by different nodes are named as the plain versio
     expect_same(Rules { recipe: magazine, lookalikes: confusions }, "{printed} {scanned}")
   }
 }
+
+test "deep searches under Fletcher's checksum go as the plain version's do" (seed: u64) {
+  var rng = random.new(seed)
+  magazine = recipe.parse("line fletcher modulus {[13, 32, 43][rng.below(3)]}")
+  confusions = lookalikes.parse("\"\" . {rng.between(2, 4)}\nO 0\nl 1 2\nrn m\n\" \" \"\" 3")
+  (scanned, other) = (samples.text(edit rng, 10), samples.text(edit rng, 10))
+  printed = magazine.line.digits.print(magazine.line.checksum.of(other))
+  max_listed = Size([2, 100][rng.below(2)])
+  expect_same(Rules { recipe: magazine, lookalikes: confusions, max_listed }, "{printed} {scanned}")
+}

@@ -6,6 +6,12 @@ import ./checksum { Method, half_bits, halves, joined }
 // which leaves room for a carry above each.
 pub type State = u32
 
+pub inline fn low_half(fletcher: State) -> Size { fletcher >> 16 }
+
+pub inline fn high_half(fletcher: State) -> Size { fletcher & 0xFFFF }
+
+pub inline fn with_low_half(low: Size) -> State { u32(low << 16) }
+
 type Shift = Int where 0 <= it < 32
 
 pub type Ring {

@@ -8,6 +8,7 @@
 import ./chart { Chart }
 import ./checksum { Checksum }
 import ./front { Front, Layer, exhausted }
+import ./grid { Grid }
 import ./lookalikes { Lookalikes }
 import ./moves { Direction, MoveFinder }
 import ./ring { State }
@@ -18,6 +19,8 @@ pub type Searcher {
   finder: MoveFinder,
   ahead: Front,
   behind: Front,
+  grid: Grid?,  // Only Fletcher has one.
+  is_on_grid: Bool = false,
   start: State = 0,
   goal: State = 0,
   least: Int = 0,  // The cost of the repairs that the crossings are in.
@@ -27,7 +30,13 @@ pub type Searcher {
 
 pub fn Searcher.new(checksum: Checksum, lookalikes: Lookalikes) -> Searcher {
   finder = MoveFinder(checksum, lookalikes)
-  Searcher { finder, ahead: Front(finder.ring, :forward), behind: Front(finder.ring, :backward) }
+  grid: Grid? = if checksum.method is :fletcher(modulus) { Grid(modulus) } else { none }
+  Searcher {
+    finder,
+    grid,
+    ahead: Front(finder.ring, :forward),
+    behind: Front(finder.ring, :backward),
+  }
 }
 
 // Fills the chart with all of the cheapest ways to turn the text's `actual` checksum into the
@@ -46,15 +55,44 @@ pub fn Searcher.cheapest(
 
   @finder.begin(scanned)
   (@start, @goal) = (@finder.ring.state_of(actual), @finder.ring.state_of(target))
-  if not @connect(max_cost else exhausted, ahead_through: 0) { return false }
-  @draw(edit chart)
-  true
+  @is_on_grid = false
+  @search(1, max_cost else exhausted, ahead_through: 0, edit chart)
 }
 
 // Draws the last chart again, with its nodes properly numbered as far as this cost.
 pub fn Searcher.renumber(edit self, through: Int, edit chart: Chart) {
-  if not @connect(chart.cost, ahead_through: through) { panic("the search lost its repairs") }
-  @draw(edit chart)
+  if @is_on_grid and edit @grid is some(grid) {
+    grid.draw(@finder, must_number: true, edit chart)
+  } else if not @search(chart.cost, chart.cost, ahead_through: through, edit chart) {
+    panic("the search lost its repairs")
+  }
+}
+
+// Returns whether there's a repair within `max_cost`. None costs less than `min_cost`.
+fn Searcher.search(
+  edit self,
+  min_cost: Int,
+  max_cost: Int,
+  ahead_through: Int,
+  edit chart: Chart,
+) -> Bool {
+  // A grid takes about as long to set up as this many labels do.
+  max_labels = if @grid is none { exhausted } else { 4 * @finder.ring.method.range().isqrt() }
+  var connection = @connect(max_cost, ahead_through, max_labels)
+  if connection is :too_wide(ruled_out) and edit @grid is some(grid) {
+    match grid.search(edit @finder, @start, @goal, max(min_cost, ruled_out + 1), max_cost) {
+      :found => {
+        @is_on_grid = true
+        grid.draw(@finder, must_number: ahead_through > 0, edit chart)
+        return true
+      }
+      :no_repair => return false
+      :unsuited => connection = @connect(max_cost, ahead_through, max_labels: exhausted)
+    }
+  }
+
+  if connection is :met { @draw(edit chart) }
+  connection is :met
 }
 
 fn Searcher.draw(edit self, edit chart: Chart) {
@@ -64,22 +102,25 @@ fn Searcher.draw(edit self, edit chart: Chart) {
   @tracer.draw(@finder, @ahead, @behind, @crossings, edit chart)
 }
 
-// Grows the fronts until they meet, and returns whether they did. The one behind waits until the
+type Connection = met | apart | too_wide(ruled_out: Int)
+
+// Grows the fronts until they meet. The one behind waits until the
 // one ahead has gone through the given cost.
-fn Searcher.connect(edit self, max_cost: Int, ahead_through: Int) -> Bool {
+fn Searcher.connect(edit self, max_cost: Int, ahead_through: Int, max_labels: Int) -> Connection {
   @ahead.restart(@finder, @start)
   @behind.restart(@finder, @goal)
   @crossings.clear()
   var ruled_out = 0
   loop {
-    if @ahead.next_cost == exhausted or @behind.next_cost == exhausted { return false }
+    if @ahead.next_cost == exhausted or @behind.next_cost == exhausted { return :apart }
 
     // In a repair that costs this or less, what follows the crossing is within the front behind.
     bound = min(@ahead.next_cost + @behind.next_cost - 1, max_cost)
     @finder.prepare(bound)
     @find_crossings(ruled_out, bound)
-    if not @crossings.is_empty() { return true }
-    if bound == max_cost { return false }
+    if not @crossings.is_empty() { return :met }
+    if bound == max_cost { return :apart }
+    if @label_count() > max_labels { return :too_wide(bound) }
     ruled_out = bound
 
     // Where the costs are finely graded, a layer adds too little to be worth another look. But no
