@@ -72,6 +72,8 @@ pub fn Lister.list(
     return :listed
   }
 
+  if chart.surely_has_over(limit, rows, scanned) { return :too_many }
+
   outcome = @follow_routes(chart, rows, scanned, limit)
   if outcome is not :listed { return outcome }
 

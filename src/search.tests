@@ -91,3 +91,33 @@ test "the limit counts different texts, and not the routes to them" {
   tied = try searcher.chart_for("OO", 'O' + '0', none)
   expect texts_of(tied, dots, "OO", 2)?.size == 2 and texts_of(tied, dots, "OO", 1) is none
 }
+
+test "counting never claims more texts than there are" (seed: u64) {
+  var rng = random.new(seed)
+  formula = try rng.choice(model.formulas.filter(each => each.method.range() <= 256))
+  confusions = Lookalikes(samples.confusions(edit rng))
+  scanned = samples.text(edit rng, 9)
+  var searcher = searcher_for(formula, confusions)
+  for _ in 0..8 {
+    target = rng.below(formula.method.range())
+    if target == model.checksum_of(formula, scanned) { continue }
+    chart = searcher.chart_for(scanned, target, 6) else continue
+    texts = try texts_of(chart, confusions, scanned, 1_000_000)
+    expect not chart.surely_has_over(texts.size, confusions.rows, scanned)
+  }
+}
+
+// There is no m here, since it shares its bit with the dash.
+test "counting is exact for insertions and removals that repeat each other" {
+  checksum = Checksum(:sum(1 << 16, 1))
+  confusions = lookalikes.parse(`"" .` + "\n" + `- ""`)
+  var searcher = Searcher(checksum, confusions)
+  (scanned, meant) = each(
+    ("a.b..c", "a....b..c"),
+    ("a--b-c--d-e-f-g-h-i-j-k-l-n-o-p", "a-b-c--d-e-f-g-h-i-j-k-l-n-o-p"),
+  )
+  chart = try searcher.chart_for(scanned, checksum.of(meant), none)
+  count = (try texts_of(chart, confusions, scanned, 1000)).size
+  expect chart.surely_has_over(count - 1, confusions.rows, scanned)
+  expect not chart.surely_has_over(count, confusions.rows, scanned)
+}
