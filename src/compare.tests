@@ -6,7 +6,7 @@ import ./lookalikes { Confusion, Lookalikes }
 import ./mend { Workbench }
 import ./plain/program as plain
 import ./recipe { Recipe }
-import ./report { Report }
+import ./report { Printer, Reporter }
 import ./samples
 
 const example_recipe: [u8] = embed "../example/recipe.txt"
@@ -14,15 +14,16 @@ const example_table: [u8] = embed "../example/lookalikes.txt"
 const example_scan: [u8] = embed "../example/sieve.txt"
 
 fn run(rules: Rules, input: [u8]) -> (List<u8>, Text) {
-  var bench = Workbench(rules), report = Report(rules)
-  var output = List<u8>(), said = ""
+  var bench = Workbench(rules), reporter = Reporter(rules), printer = Printer(rules)
+  var output = List<u8>(), said = List<u8>()
   listing.each_page(input, (lines, first_number) => {
     page = mend.mend_page(rules, edit bench, lines)
     output.extend(page.output)
-    said += report.on_page(lines, first_number, page, bench.repairs)
+    reporter.add_page(lines, first_number, page.verdicts, page.total, bench.repairs)
   })
 
-  (output, said + report.summary())
+  printer.print(reporter.finish(), text => said.extend(text))
+  (output, (said.into_text() else panic("a report is UTF-8")) + printer.tally.summary())
 }
 
 fn expect_same(rules: Rules, input: [u8]) {
@@ -117,4 +118,22 @@ test "deep searches under Fletcher's checksum go as the plain version's do" (see
   printed = magazine.line.digits.print(magazine.line.checksum.of(other))
   max_listed = Size([2, 100][rng.below(2)])
   expect_same(Rules { recipe: magazine, lookalikes: confusions, max_listed }, "{printed} {scanned}")
+}
+
+test "a report of many pieces, with a large chart and a long list, is the plain version's" {
+  rules = Rules {
+    recipe: recipe.parse("line sum modulus 256"),
+    lookalikes: lookalikes.parse("- _"),
+    max_listed: 1000,
+  }
+
+  // Any 50 of the first line's dashes could be underscores, and any 2 of the second's.
+  lines = [("£" + "-".repeat(100), 50), ("-".repeat(44), 2), ("-".repeat(44), 2)].map(
+    ((text, count)) => {
+      sum = rules.recipe.line.checksum.of(text) + count * ('_' - '-')
+      "{rules.recipe.line.digits.print(sum % 256)} {text}\n"
+    }
+  )
+
+  expect_same(rules, lines.join(""))
 }

@@ -7,7 +7,7 @@ import ./listing
 import ./lookalikes
 import ./mend { Workbench }
 import ./recipe
-import ./report { Report }
+import ./report { Printer, Reporter }
 import ./words { Mistake }
 
 const exit_lines_to_check = 1
@@ -62,19 +62,20 @@ fn read_with<T: Owned>(file: cli.File, parse: fn(Str) -> T fails Mistake) -> T {
 
 // Returns how many lines need a human eye.
 fn mend_listing(rules: Rules, input: [u8]) -> Int {
-  var bench = Workbench(rules), report = Report(rules)
+  var bench = Workbench(rules), reporter = Reporter(rules), printer = Printer(rules)
   listing.each_page(input, (lines, first_number) => {
     page = mend.mend_page(rules, edit bench, lines)
     io.write_stdout(page.output)
-    write_report(report.on_page(lines, first_number, page, bench.repairs))
+    reporter.add_page(lines, first_number, page.verdicts, page.total, bench.repairs)
+    printer.print(reporter.finish(), write_report)
   })
 
-  write_report(report.summary())
-  report.flagged
+  write_report(printer.tally.summary())
+  printer.tally.flagged
 }
 
-fn write_report(text: Str) {
-  if not text.is_empty() and Stderr.write(text) is not :done { fail ReportLost {} }
+fn write_report(text: [u8]) {
+  if Stderr.write(text) is not :done { fail ReportLost {} }
 }
 
 fn complain(exit_code: u8, message: Str) -> u8 {

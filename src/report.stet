@@ -1,11 +1,13 @@
 // Tells the user what was repaired, and which lines need a human eye.
-import printf
+import ./buffer { Buffer, Phrase }
 import ./chart { Chart }
 import ./findings { Finding, Rival, Rules }
 import ./listing { Line }
 import ./lookalikes { Fix }
-import ./mend { MendedPage, TotalCheck }
+import ./mend { TotalCheck, Verdict }
+import ./recipe { Formula }
 import ./repairs { Repairs }
+import ./wording { Columns, Wording, add_safely, is_plain, safe }
 
 table total_problem(total: TotalCheck) -> Str? {
   :met or :absent => none
@@ -15,131 +17,193 @@ table total_problem(total: TotalCheck) -> Str? {
   :not_in_recipe  => "this total can't be checked, since the recipe has no page checksum"
 }
 
-pub type Report {
-  rules: read Rules,
-  unsent: Text = "",
-  repaired: Int = 0,
-  pub readonly flagged: Int = 0,
-}
+// Text is passed on in pieces of about this size, which stay in the cache as they're made.
+const piece_bytes = 64 * 1024
 
-pub fn Report.new(rules: Rules) -> Report { Report { rules } }
+// A chart's text is six times the size of the chart. So one with more steps than this is only put
+// into words as it's printed.
+const max_worded_steps = 2000
 
-// Returns the report on one page, whose first line has this number in the listing.
-pub fn Report.on_page(
-  edit self,
-  lines: [Line],
-  first_number: Int,
-  page: MendedPage,
-  repairs: Repairs,
-) -> Text {
-  for i, line in lines {
-    number = first_number + i
-    match page.verdicts[i] {
-      :repaired(repair) => @add_repair(number, line, repair.fixes, page.total)
-      :kept(finding) => @add_finding(number, line, finding, page.total, repairs)
-    }
+type Piece = text(List<u8>) | chart(Chart, Columns)
 
-    if line.role is :total and total_problem(page.total) is some(problem) {
-      @flag(number, line, problem)
-    }
-  }
+pub data Tally { repaired: Int = 0, flagged: Int = 0 }
 
-  replace(edit @unsent, "")
-}
-
-pub fn Report.summary(self) -> Text {
+pub fn Tally.summary(self) -> Text {
   "{@repaired.with_noun("line")} repaired, {@flagged.with_noun("line")} to check\n"
 }
 
-fn Report.add_repair(edit self, number: Int, line: Line, fixes: [Fix], total: TotalCheck) {
-  @repaired += 1
-  @unsent.add("line {number}: repaired")
-  @unsent.add(if total is :met { ": " } else { ", unchecked by a page total: " })
-  @add_fixes(line, fixes)
-  @unsent.add("\n")
+// The report on some pages.
+pub type Report { pieces: List<Piece> = [], tally: Tally = Tally {} }
+
+// Prints reports, and adds up what they say.
+pub type Printer { wording: Wording, out: Buffer = Buffer(), pub readonly tally: Tally = Tally {} }
+
+pub fn Printer.new(rules: Rules) -> Printer { Printer { wording: Wording(rules.lookalikes) } }
+
+pub fn Printer.print<E>(edit self, take report: Report, write: fn([u8]) fails E) {
+  @tally.repaired += report.tally.repaired
+  @tally.flagged += report.tally.flagged
+  for piece in take report.pieces {
+    match piece {
+      :text(text) => write(text)
+      :chart(chart, columns) => for node in 0..chart.goal {
+        @wording.add_node(edit @out, columns, chart, node)
+        if @out.size < piece_bytes and node < chart.goal - 1 { continue }
+        write(@out.contents())
+        @out.clear()
+      }
+    }
+  }
 }
 
-fn Report.add_finding(
+// Writes a report, a page at a time.
+pub type Reporter {
+  formula: Formula,
+  too_many: Text,
+  wording: Wording,
+  is_table_plain: Bool,  // Whether repairs of text that's safe to print are safe too.
+  out: Buffer = Buffer(),
+  report: Report = Report {},
+}
+
+pub fn Reporter.new(rules: Rules) -> Reporter {
+  Reporter {
+    formula: rules.recipe.line,
+    too_many: "over {rules.max_listed.with_commas()} repairs are equally cheap",
+    wording: Wording(rules.lookalikes),
+    is_table_plain: rules.lookalikes.rows.all(row => is_plain(row.meant)),
+  }
+}
+
+// Adds a page whose first line has this number in the listing.
+pub fn Reporter.add_page(
   edit self,
-  number: Int,
-  line: Line,
-  finding: Finding,
+  lines: [Line],
+  first_number: Int,
+  take verdicts: List<Verdict>,
   total: TotalCheck,
   repairs: Repairs,
 ) {
-  match finding {
+  for i, verdict in take verdicts {
+    (line, number) = (lines[i], first_number + i)
+    match take verdict {
+      :kept(:nothing_wrong) => {}
+      :repaired(repair) => @add_repair(number, line, repair.fixes, total)
+      :kept(finding) => @add_finding(number, line, finding, total, repairs)
+    }
+
+    if line.role is :total and total_problem(total) is some(problem) {
+      @flag(number, line, problem)
+    }
+  }
+}
+
+// Returns the report so far, and begins another.
+pub fn Reporter.finish(edit self) -> Report {
+  @end_piece()
+  replace(edit @report, Report {})
+}
+
+fn Reporter.end_piece(edit self) {
+  if @out.size > 0 { @report.pieces.push(:text(@out.contents())) }
+  @out.clear()
+}
+
+inline fn Reporter.begin_line(edit self, number: Int) {
+  if @out.size >= piece_bytes { @end_piece() }
+  @out.add("line ")
+  @out.add_number(number)
+}
+
+fn Reporter.add_repair(edit self, number: Int, line: Line, fixes: [Fix], total: TotalCheck) {
+  @report.tally.repaired += 1
+  @begin_line(number)
+  @out.add(if total is :met { ": repaired: " } else { ": repaired, unchecked by a page total: " })
+  @wording.add_fixes(edit @out, Columns(line), fixes)
+  @out.add("\n")
+}
+
+fn Reporter.add_finding(
+  edit self,
+  number: Int,
+  line: Line,
+  take finding: Finding,
+  total: TotalCheck,
+  repairs: Repairs,
+) {
+  match take finding {
     :nothing_wrong => {}
     :confirmed_but_disagrees => @flag(number, line, "it's confirmed, but {@actual(line)}")
-    :unexplained if @rules.recipe.line.parse(line.printed) is none => {
+    :unexplained if @formula.parse(line.printed) is none => {
       @flag(number, line, "the checksum can't be read, and {@actual(line)}")
     }
     :unexplained => @flag(number, line, "no repair was found, and {@actual(line)}")
     :rivals(rivals) => {
-      @flag(number, line, rivals_problem(rivals, total))
-      for rival in rivals { @add_rival(line, rival, repairs) }
+      if total is :missed {
+        @flag(number, line, "it disagrees with its checksum, on a page that doesn't add up")
+      } else if rivals is [:misread_checksum] {
+        @flag(number, line, "the checksum looks misread")
+      } else {
+        @flag(number, line, "{rivals.size.with_commas()} readings are equally cheap")
+      }
+
+      @add_rivals(line, rivals, repairs)
     }
     :too_many(chart, or_misread_checksum) => {
-      @flag(number, line, "over {@rules.max_listed.with_commas()} repairs are equally cheap")
-      @add_chart(line, chart)
-      if or_misread_checksum { @add_rival(line, :misread_checksum, repairs) }
+      @flag(number, line, @too_many)
+      @add_chart(chart, Columns(line))
+      if or_misread_checksum { @add_misread_checksum(line) }
     }
   }
 }
 
-fn rivals_problem(rivals: [Rival], total: TotalCheck) -> Text {
-  if total is :missed {
-    return "it disagrees with its checksum, on a page that doesn't add up"
-  }
-
-  if rivals is [:misread_checksum] { return "the checksum looks misread" }
-  "{rivals.size.with_commas()} readings are equally cheap"
+fn Reporter.flag(edit self, number: Int, line: Line, problem: Str) {
+  @report.tally.flagged += 1
+  @begin_line(number)
+  @out.add(": CHECK: ")
+  @out.add(problem)
+  @out.add("\n  scanned ")
+  add_safely(edit @out, line.head)
+  add_safely(edit @out, line.text)
+  @out.add("\n")
 }
 
-fn Report.flag(edit self, number: Int, line: Line, problem: Str) {
-  @flagged += 1
-  @unsent.add("line {number}: CHECK: {problem}\n  scanned {safe(line.head)}{safe(line.text)}\n")
-}
-
-fn Report.add_rival(edit self, line: Line, rival: Rival, repairs: Repairs) {
-  match rival {
-    :repair(repair) => {
-      @unsent.add("  perhaps {safe(line.head)}{safe(repairs.text_of(repair))}   (")
-      @add_fixes(line, repairs.fixes_of(repair))
-      @unsent.add(")\n")
+fn Reporter.add_rivals(edit self, line: Line, rivals: [Rival], repairs: Repairs) {
+  columns = Columns(line)
+  head = if is_plain(line.head) { Phrase(line.head) } else { Phrase(safe(line.head)) }
+  are_plain = @is_table_plain and is_plain(line.text)
+  for rival in rivals {
+    :repair(repair) = rival else {
+      @add_misread_checksum(line)
+      continue
     }
-    :misread_checksum => @unsent.add("  perhaps only the checksum is wrong, as {@actual(line)}\n")
+
+    if @out.size >= piece_bytes { @end_piece() }
+    edit out = @out
+    out.add("  perhaps ")
+    out.add_phrase(head)
+    text = repairs.text_of(repair)
+    if are_plain { out.add(text) } else { add_safely(edit out, text) }
+    out.add("   (")
+    @wording.add_fixes(edit out, columns, repairs.fixes_of(repair))
+    out.add(")\n")
   }
 }
 
-fn Report.add_chart(edit self, line: Line, chart: Chart) {
-  @unsent.add("  they are the routes from #0 to #{chart.goal} whose edits go from left to right:\n")
-  for source in 0..chart.goal {
-    for steps in chart.steps_from(source).chunks_by(step => step.target) {
-      @unsent.add("  #{source} to #{steps[0].target}, by one of ")
-      @add_fixes(line, steps.map(step => chart.fixes[step.fix]).sorted_by(fix => fix.at))
-      @unsent.add("\n")
-    }
+fn Reporter.add_misread_checksum(edit self, line: Line) {
+  @out.add("  perhaps only the checksum is wrong, as {@actual(line)}\n")
+}
+
+fn Reporter.add_chart(edit self, take chart: Chart, take columns: Columns) {
+  @out.add("  they are the routes from #0 to #{chart.goal} whose edits go from left to right:\n")
+  if chart.steps.size <= max_worded_steps {
+    for node in 0..chart.goal { @wording.add_node(edit @out, columns, chart, node) }
+  } else {
+    @end_piece()
+    @report.pieces.push(:chart(chart, columns))
   }
 }
 
-fn Report.add_fixes(edit self, line: Line, fixes: [Fix]) {
-  for i, fix in fixes {
-    row = @rules.lookalikes.rows[fix.row]
-    column = char_count(line.head) + char_count(line.text[..fix.at]) + 1
-    if i > 0 { @unsent.add(", ") }
-    @unsent.add("\"{safe(row.seen)}\" to \"{safe(row.meant)}\" at {column}")
-  }
-}
-
-fn Report.actual(self, line: Line) -> Text {
-  formula = @rules.recipe.line
-  "the text gives {formula.digits.print(formula.checksum.of(line.text))}"
-}
-
-// Counts the bytes that don't continue a UTF-8 character.
-fn char_count(bytes: [u8]) -> Int { bytes.count(byte => byte is not 0x80..=0xBF) }
-
-// A scan may hold bytes that a terminal would act on.
-fn safe(bytes: [u8]) -> Text {
-  printf.replace_control_chars(bytes.utf8_lossy().replace("\t", " "))
+fn Reporter.actual(self, line: Line) -> Text {
+  "the text gives {@formula.digits.print(@formula.checksum.of(line.text))}"
 }
