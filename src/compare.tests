@@ -1,12 +1,11 @@
 // Compares all that the program prints with what the plain version in plain/ prints.
 import random { Rng }
+import ./batch { Batch, Mender }
 import ./findings { Rules }
-import ./listing
 import ./lookalikes { Confusion, Lookalikes }
-import ./mend { Workbench }
 import ./plain/program as plain
 import ./recipe { Recipe }
-import ./report { Printer, Reporter }
+import ./report { Printer }
 import ./samples
 
 const example_recipe: [u8] = embed "../example/recipe.txt"
@@ -14,16 +13,10 @@ const example_table: [u8] = embed "../example/lookalikes.txt"
 const example_scan: [u8] = embed "../example/sieve.txt"
 
 fn run(rules: Rules, input: [u8]) -> (List<u8>, Text) {
-  var bench = Workbench(rules), reporter = Reporter(rules), printer = Printer(rules)
-  var output = List<u8>(), said = List<u8>()
-  listing.each_page(input, (lines, first_number) => {
-    page = mend.mend_page(rules, edit bench, lines)
-    output.extend(page.output)
-    reporter.add_page(lines, first_number, page.verdicts, page.total, bench.repairs)
-  })
-
-  printer.print(reporter.finish(), text => said.extend(text))
-  (output, (said.into_text() else panic("a report is UTF-8")) + printer.tally.summary())
+  var mender = Mender(rules), printer = Printer(rules), said = List<u8>()
+  mended = mender.mend(rules, Batch { text: input, first_number: 1 })
+  printer.print(mended.report, text => said.extend(text))
+  (mended.output, (said.into_text() else panic("a report is UTF-8")) + printer.tally.summary())
 }
 
 fn expect_same(rules: Rules, input: [u8]) {

@@ -1,13 +1,13 @@
 // The command. It prints the repaired listing on standard output, and a report on standard error.
 import cli
+import cores
 import io
 import system
+import ./batch { Batch, Batches, MendedBatch, Mender }
 import ./findings { Rules }
-import ./listing
 import ./lookalikes
-import ./mend { Workbench }
 import ./recipe
-import ./report { Printer, Reporter }
+import ./report { Printer }
 import ./words { Mistake }
 
 const exit_lines_to_check = 1
@@ -29,17 +29,24 @@ Options is cli.Cli {
 }
 
 type ReportLost {}
+type ListingLost { error: io.Error }
+
+// Keeps each core's tables between its batches.
+locked port Menders = Spares { borrow, give_back }
+
+type Spares { menders: List<Box<Mender>> = [] }
+
+fn Spares.borrow(edit self) -> Box<Mender>? { @menders.pop() }
+
+fn Spares.give_back(edit self, take mender: Box<Mender>) { @menders.push(mender) }
 
 fn main() -> u8 {
   options = cli.read<Options>("mend") catch e { return cli.report(e) }
   rules = read_rules(options) catch e { return complain(exit_bad_input, e.message) }
-  input = io.reader_or_stdin(options.listing.path()).read_all() catch e {
-    return complain(exit_bad_input, "{e}")
-  }
-
-  flagged = mend_listing(rules, input) catch e {
+  flagged = mend_listing(rules, io.reader_or_stdin(options.listing.path())) catch e {
     return match e {
-      io.Error(error) => complain(exit_output_lost, "the listing is incomplete: {error}")
+      io.Error(error) => complain(exit_bad_input, "{error}")
+      ListingLost(lost) => complain(exit_output_lost, "the listing is incomplete: {lost.error}")
       ReportLost(_) => exit_output_lost  // There's nowhere left to say so.
     }
   }
@@ -61,17 +68,32 @@ fn read_with<T: Owned>(file: cli.File, parse: fn(Str) -> T fails Mistake) -> T {
 }
 
 // Returns how many lines need a human eye.
-fn mend_listing(rules: Rules, input: [u8]) -> Int {
-  var bench = Workbench(rules), reporter = Reporter(rules), printer = Printer(rules)
-  listing.each_page(input, (lines, first_number) => {
-    page = mend.mend_page(rules, edit bench, lines)
-    io.write_stdout(page.output)
-    reporter.add_page(lines, first_number, page.verdicts, page.total, bench.repairs)
-    printer.print(reporter.finish(), write_report)
-  })
+fn mend_listing(rules: Rules, take reader: io.Reader) -> Int {
+  with Menders = Spares {} {
+    (printer, _) = cores.fold_stream(
+      Batches(reader),
+      Batches.next,
+      :in_order,
+      Printer(rules),
+      pages => mend_batch(rules, pages),
+      (edit printer, take mended) => print_batch(edit printer, mended),
+    )
 
-  write_report(printer.tally.summary())
-  printer.tally.flagged
+    write_report(printer.tally.summary())
+    printer.tally.flagged
+  }
+}
+
+fn mend_batch(rules: Rules, pages: Batch) -> MendedBatch {
+  var mender = Menders.borrow() else Box.of(Mender(rules))
+  mended = mender.mend(rules, pages)
+  Menders.give_back(mender)
+  mended
+}
+
+fn print_batch(edit printer: Printer, take mended: MendedBatch) {
+  io.write_stdout(mended.output) catch error { fail ListingLost { error } }
+  printer.print(mended.report, write_report)
 }
 
 fn write_report(text: [u8]) {

@@ -97,6 +97,25 @@ test "a total isn't passed over when the recipe has no page checksum" with scena
   })
 }
 
+// The padding moves where a batch ends to before, inside and after a total.
+test "a listing of several batches comes out in order, with its pages whole" with scenarios {
+  padding = " ".repeat(each(0, 5, 12, 1023, 40_000))
+  var scan = "{padding}\n", mended = copy scan, report = ""
+  for page in 0..40 {
+    gap = " ".repeat(1006)
+    scan += "{gap}\n7F OO\r\nTOTAL 838\n"
+    mended += "{gap}\n7F O0\r\nTOTAL 838\n"
+    report += "line {3 * page + 3}: repaired: \"O\" to \"0\" at 5\n"
+  }
+
+  with_tool(() => {
+    expect run_on(scan + "30 0") == CommandResult {
+      stdout: mended + "30 0",
+      stderr: report + "40 lines repaired, 0 lines to check\n",
+    }
+  })
+}
+
 fn refusal(message: Str) -> CommandResult {
   CommandResult { exit_code: 2, stderr: "mend: {message}\n" }
 }

@@ -1,0 +1,73 @@
+// Cuts a listing into batches of whole pages, which can be mended apart from each other.
+import io
+import ./findings { Rules }
+import ./listing
+import ./mend { Workbench }
+import ./report { Report, Reporter }
+
+// A batch ends with the first total that's at least this far in. A hard line can take as long as a
+// hundred pages of easy ones, so small batches keep the cores evenly busy.
+const batch_bytes = 16 * 1024
+
+pub data Batch { text: List<u8>, first_number: Int }
+
+pub type Batches { reader: io.Reader, next_number: Int = 1 }
+
+pub fn Batches.new(take reader: io.Reader) -> Batches { Batches { reader } }
+
+pub fn Batches.next(edit self) -> Batch? {
+  size = min(@reader.fill(batch_bytes), batch_bytes)
+  if size == 0 { return none }
+
+  var text = List<u8>()
+  text.reserve(size + size / 4)
+  @move_to(edit text, size)
+  var line_start = if text.find_last('\n') is some(newline) { newline + 1 } else { 0 }
+  while @finish_line(edit text) and listing.parse_line(text[line_start..]).role is not :total {
+    line_start = text.size
+  }
+
+  first_number = @next_number
+  @next_number += count_lines(text)
+  Batch { text, first_number }
+}
+
+// Reads through the next newline. Returns false if the input ends first.
+fn Batches.finish_line(edit self, edit text: List<u8>) -> Bool {
+  while @reader.fill(1) > 0 {
+    newline = @reader.buffered().find('\n')
+    @move_to(edit text, if newline is some(at) { at + 1 } else { @reader.buffered().size })
+    if newline is not none { return true }
+  }
+
+  false
+}
+
+fn Batches.move_to(edit self, edit text: List<u8>, size: Size) {
+  text.extend(@reader.buffered()[..size])
+  @reader.skip(size)
+}
+
+simd fn count_lines(text: [u8]) -> Int { text.count(byte => byte == '\n') }
+
+pub data MendedBatch { output: List<u8>, report: Report }
+
+// All that one core needs to mend batches.
+pub type Mender { bench: Workbench, reporter: Reporter }
+
+pub fn Mender.new(rules: Rules) -> Mender {
+  Mender { bench: Workbench(rules), reporter: Reporter(rules) }
+}
+
+pub fn Mender.mend(edit self, rules: Rules, batch: Batch) -> MendedBatch {
+  var output = List<u8>()
+  output.reserve(batch.text.size + batch.text.size / 64)
+  listing.each_page(batch.text, (lines, number_in_batch) => {
+    page = mend.mend_page(rules, edit @bench, lines)
+    output.extend(page.output)
+    first_number = batch.first_number + number_in_batch - 1
+    @reporter.add_page(lines, first_number, page.verdicts, page.total, @bench.repairs)
+  })
+
+  MendedBatch { output, report: @reporter.finish() }
+}
