@@ -6,8 +6,11 @@
 //
 // The order of the labels shows in the report, since it numbers the nodes of a chart. Within a cost
 // it's the order in which they're first reached: by group, by source and then by move.
-import ./moves { Direction, Move, MoveFinder, Run }
+import hint
+import cpu/simd
+import ./moves { Direction, MoveFinder }
 import ./ring { Ring, State }
+import ./runs { Lanes, Run, each_lane, lanes }
 
 pub const exhausted = Int.max_value()
 pub const no_limit = u32.max_value()
@@ -26,11 +29,11 @@ pub data Layer { cost: Int, first: Size, after: Size }
 pub inline fn Layer.size(self) -> Int { @after - @first }
 
 // A bucket's `least_end` is `far` for any offset from there on, and `vacant` if it has no label.
-const far = 254
+pub const far = 254
 const vacant = 255
 
 pub type Front {
-  ring: Ring,
+  pub readonly ring: Ring,
   pub readonly direction: Direction,
   pub readonly labels: List<Label> = [],
   pub readonly layers: List<Layer> = [],
@@ -45,8 +48,7 @@ pub type Front {
   first_mask: u32,
   full_mask: u32,
 
-  scaled: List<State> = [],     // The source's state, by each of a run's scales.
-  first_moves: List<u32> = [],  // The first of a run's moves that can follow each offset.
+  scaled: List<State> = [],  // The sources' states, by each of a run's scales.
 }
 
 pub fn Front.new(ring: Ring, direction: Direction) -> Front {
@@ -79,7 +81,7 @@ fn Front.empty_table(edit self, mask: u32) {
   }
 
   @mask = mask
-  @least_end.grow_to(Int(mask) + 1, vacant)
+  @least_end.grow_to(Int(mask) + 4, vacant)  // It's read four bytes at a time.
   @newest.grow_to(Int(mask) + 1, 0)
 }
 
@@ -112,7 +114,7 @@ pub fn Front.grow(edit self, finder: MoveFinder) {
     if group.cost > cost { break }
     layer = @layers.get(@next_layers[i]) else continue
     if layer.cost + group.cost != cost { continue }
-    @expand(layer, group.run(@direction), finder.size, first)
+    @expand(layer, group.run(@direction), first)
     @next_layers[i] += 1
   }
 
@@ -127,43 +129,52 @@ pub fn Front.grow(edit self, finder: MoveFinder) {
 
 // Tries the moves from each label in the layer, apart from those that a cheaper label can take.
 // The labels from `first_new` on are those of the cost that this reaches.
-fn Front.expand(edit self, layer: Layer, run: Run, line_size: u32, first_new: Size) {
+simd fn Front.expand(edit self, layer: Layer, run: Run, first_new: Size) {
+  hint.no_inline()
+  simd.enable_gathers()
   ring = @ring
-  is_indexed = layer.size() * 8 > line_size
-  if is_indexed { @index_moves(run.moves, line_size) }
-  @scaled.grow_to(run.scales.size, 0)
-
+  var all_scaled = @scaled.take()
+  run.scale_all(ring, layer.size(), edit all_scaled, i => @labels[layer.first + i].state)
   for index in layer.first..layer.after {
     if @labels.size > @mask / 4 and @mask != @full_mask { @enlarge_table() }
 
     label = @labels[index]
-    for i, scale in run.scales { @scaled[i] = ring.times(label.state, scale) }
-    first = if is_indexed {
-      @first_moves[label.end]
-    } else {
-      run.moves.partition_point(move => move.start < label.end)
-    }
+    scaled = all_scaled.chunk(index - layer.first, run.scales.size)
+    var first = run.blocks.size - 1
+    while run.blocks[first].earlier_reach > label.end { first -= 1 }
 
     // With a bucket for each state, `least_end` is enough to turn most moves away.
-    sure_below = if @mask == @full_mask { far } else { 0 }
-    for move in run.moves[first..] {
-      if move.start >= label.limit { break }
-      state = ring.add(@scaled[move.scale], move.offset)
-      bucket = @bucket_of(state)
-      least = @least_end[bucket]
-      if least == vacant {
-        @add(bucket, Label { state, end: move.end })
-      } else if least > move.end or least >= sure_below {
-        @reach_again(bucket, state, move.end, first_new)
-      }
+    sure_below: u32 = if @mask == @full_mask { far } else { 0 }
+    for block in run.blocks[first..] {
+      states = block.results(ring, scaled)
+      least = @least_ends(states)
+      may_gain = block.lanes_where(label.end, k => {
+        (block.starts[k] < label.limit) & ((least[k] > block.ends[k]) | (least[k] >= sure_below))
+      })
+
+      each_lane(may_gain, lane => @reach(states[lane], block.ends[lane], first_new))
     }
   }
+
+  @scaled = all_scaled
 }
 
-fn Front.index_moves(edit self, moves: [Move], line_size: u32) {
-  @first_moves.clear()
-  for index, move in moves { @first_moves.grow_to(Int(move.start) + 1, u32(index)) }
-  @first_moves.grow_to(Int(line_size) + 1, u32(moves.size))
+pub inline fn Front.least_ends(self, states: Lanes) -> Lanes {
+  bytes = @least_end[..Int(@mask) + 4]
+  var ends = [u32(0); lanes]
+  for k in 0..lanes { ends[k] = @ring.hash(states[k]) }
+  for k in 0..lanes { ends[k] = bytes.load_le32(ends[k] & @mask) }
+  for k in 0..lanes { ends[k] &= 255 }
+  ends
+}
+
+inline fn Front.reach(edit self, state: State, end: u32, first_new: Size) {
+  bucket = @bucket_of(state)
+  if @least_end[bucket] == vacant {
+    @add(bucket, Label { state, end })
+  } else {
+    @reach_again(bucket, state, end, first_new)
+  }
 }
 
 inline fn Front.reach_again(edit self, bucket: u32, state: State, end: u32, first_new: Size) {
@@ -180,41 +191,19 @@ inline fn Front.reach_again(edit self, bucket: u32, state: State, end: u32, firs
   }
 }
 
-// Takes a label that faces this front, and calls `visit` with each move that leads from there to
-// one of this front's labels. Of a state's labels, it's given the cheapest that leaves room for the
-// move. `run` is in the opposite direction to this front's.
-pub inline fn Front.each_meeting(
-  self,
-  from: Label,
-  run: Run,
-  line_size: u32,
-  visit: fn(Move, Size),
-) {
-  ring = @ring
-  var scale = no_limit, scaled: State = 0
-  for move in reverse run.moves {
-    if move.start < from.end { break }
-    if move.scale != scale {
-      scale = move.scale
-      scaled = ring.times(from.state, run.scales[scale])
+// Returns the state's cheapest label that ends at `room` or before. Its bucket can't be vacant.
+pub inline fn Front.cheapest_within(self, state: State, room: u32) -> u32? {
+  var index = @newest[@bucket_of(state)]
+  while index != no_limit {
+    label = @labels[index]
+    if label.state == state and room < label.limit {
+      return if label.end <= room { index } else { none }
     }
 
-    state = ring.add(scaled, move.offset)
-    room = line_size - move.end
-    bucket = @bucket_of(state)
-    if @least_end[bucket] > min(room, far) { continue }
-
-    var index = @newest[bucket]
-    while index != no_limit {
-      label = @labels[index]
-      if label.state == state and room < label.limit {
-        if label.end <= room { visit(move, index) }
-        break
-      }
-
-      index = label.older
-    }
+    index = label.older
   }
+
+  none
 }
 
 pub fn Front.cost_of(self, label: Size) -> Int {

@@ -8,6 +8,7 @@
 // in them, and only those that lead to the target are worked out.
 import ./moves { MoveFinder }
 import ./ring { State, high_half, low_half, with_low_half }
+import ./runs { Move }
 
 part grid_chart
 
@@ -44,6 +45,8 @@ pub type Grid {
   cells: List<Cell> = [],
   rows: List<u8> = [],  // Each cell's row of high halves.
   edges: List<Edge> = [],
+  // The backward moves of each active group that the search has come to.
+  moves: List<List<Move>> = [],
   goal_cell: Size = 0,
   goal_high: Size = 0,
   drawing: Drawing = Drawing {},
@@ -61,14 +64,18 @@ pub fn Grid.search(
   max_cost: Int,
 ) -> Answer {
   if finder.size >= vacant - 1 { return :unsuited }
-  finder.prepare(max_cost)
-  if finder.fixes.size > u16.max_value() { return :unsuited }
 
   @restart(start)
   var next_layers = List.filled(finder.active.size, Size(0))
   while @costs.size < max_layers and @rows.size < max_row_bytes {
     cost = @next_cost(finder, next_layers) else return :no_repair
     if cost > max_cost { return :no_repair }
+
+    finder.prepare(cost)
+    if finder.fixes.size > u16.max_value() { return :unsuited }
+    while finder.active.get(@moves.size) is some(group) and finder.groups[group].cost <= cost {
+      @moves.push(finder.groups[group].run(:backward).moves())
+    }
 
     layer = @costs.size
     if not @add_layer(finder, cost, edit next_layers) { continue }
@@ -84,6 +91,7 @@ pub fn Grid.search(
 fn Grid.restart(edit self, start: State) {
   (@costs, @cells) = ([0], [Cell { layer: 0, low: low_half(start), first_edge: 0, after_edge: 0 }])
   @edges.clear()
+  @moves.clear()
   @cell_at.clear()
   @cell_at.grow_to(@modulus, no_cell)
   @cell_at[low_half(start)] = 0
@@ -119,7 +127,7 @@ simd fn Grid.add_layer(edit self, finder: MoveFinder, cost: Int, edit next_layer
   for i, index in finder.active {
     group = finder.groups[index]
     if @costs.get(next_layers[i]) != cost - group.cost { continue }
-    for move in group.run(:backward).moves {
+    for move in @moves[i] {
       from = next_layers[i] * stride + low_half(move.offset)
       (at, end) = (u8(finder.size - move.end), u8(finder.size - move.start))
       take_move(edit @low_rows[first..][..@lanes], @low_rows[..first][from..][..@lanes], at, end)
@@ -206,7 +214,6 @@ fn Grid.add_cell(edit self, finder: MoveFinder, layer: Size, low: Size) -> Size 
 // Adds the moves that lead to a cell. For now, their sources are places in `cell_at`.
 fn Grid.add_edges(edit self, finder: MoveFinder, layer: Size, low: Size) {
   ring = finder.ring
-  first = @edges.size
   for i, index in finder.active {
     group = finder.groups[index]
     source_cost = @costs[layer] - group.cost
@@ -216,7 +223,7 @@ fn Grid.add_edges(edit self, finder: MoveFinder, layer: Size, low: Size) {
 
     run = group.run(:backward)
     ends = @low_rows.chunk(source_layer, 2 * @lanes)[low..]
-    for move in reverse run.moves {
+    for move in reverse @moves[i] {
       at = finder.size - move.end
       if ends[low_half(move.offset)] > at { continue }
       source = ring.add(ring.times(with_low_half(low), run.scales[move.scale]), move.offset)
@@ -230,9 +237,6 @@ fn Grid.add_edges(edit self, finder: MoveFinder, layer: Size, low: Size) {
       })
     }
   }
-
-  edit added = @edges[first..]
-  if not added.is_sorted_by(edge => edge.fix) { added.sort_by(edge => edge.fix) }
 }
 
 simd fn fill_row(edit row: [u8], rows: [u8], edges: [Edge]) {

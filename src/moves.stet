@@ -8,24 +8,14 @@
 // line, a search backward from the target is then the same as one forward from the scan.
 import ./checksum { Checksum }
 import ./lookalikes { Cost, Fix, Lookalikes }
-import ./ring { Ring, Scale, State }
+import ./ring { Ring, State }
+import ./runs { Move, Run }
 
 pub type Direction = forward | backward
 
 pub inline fn Direction.opposite(self) -> Direction {
   if self is :forward { :backward } else { :forward }
 }
-
-pub data Move {
-  start: u32,
-  end: u32,  // The first offset at which another move can follow this one.
-  offset: State,
-  scale: u32,  // Which of its group's scales it has.
-  fix: u32,    // Its place in the line's `fixes`.
-}
-
-// A group's moves in one direction, in order of their starts.
-pub data Run { scales: List<Scale> = [], moves: List<Move> = [] }
 
 // The rows of the table that have one cost, and their moves in the present line.
 pub type Group {
@@ -172,42 +162,36 @@ fn MoveFinder.make_moves(edit self, index: Size) {
     @sum_tails()
   }
 
-  var forward = @groups[index].runs[0].moves.take(), backward = @groups[index].runs[1].moves.take()
-  blank = Move { start: 0, end: 0, offset: 0, scale: 0, fix: 0 }
-  resize(edit forward, count, blank)
-  resize(edit backward, count, blank)
+  var forward = replace(edit @groups[index].runs[0], Run {})
+  var backward = replace(edit @groups[index].runs[1], Run {})
+  place = forward.resize(count)
+  _ = backward.resize(count)
 
   ring = @ring
-  scales = @groups[index].runs[0].scales[..]
-  inverses = @groups[index].runs[1].scales[..]
   for i, fix in @fixes[first..] {
     row = @rows[fix.row]
     (start, end) = (u32(fix.at), u32(fix.at + row.seen_size))
     var offset = @weighted(tabled + fix.row, row.change, @counted_after[end])
-    if not scales[row.scale].is_one {
+    if not forward.scales[row.scale].is_one {
       // The bytes to the right of the fix stay where they are, so take back their scaling.
       tail = @tails[end]
-      offset = ring.add(offset, ring.subtract(tail, ring.times(tail, scales[row.scale])))
+      offset = ring.add(offset, ring.subtract(tail, ring.times(tail, forward.scales[row.scale])))
     }
 
-    forward[i] = Move { start, end, offset, scale: row.scale, fix: u32(first + i) }
-    backward[count - 1 - i] = Move {
+    forward.put(place + i, Move { start, end, offset, scale: row.scale, fix: u32(first + i) })
+    backward.put(place + count - 1 - i, Move {
       start: @size - end,
       end: @size - start,
-      offset: ring.subtract(0, ring.times(offset, inverses[row.scale])),
+      offset: ring.subtract(0, ring.times(offset, backward.scales[row.scale])),
       scale: row.scale,
       fix: u32(first + i),
-    }
+    })
   }
 
-  if not backward.is_sorted_by(move => move.start) { backward.sort_by(move => move.start) }
-  @groups[index].runs[0].moves = forward
-  @groups[index].runs[1].moves = backward
-}
-
-inline fn resize(edit moves: List<Move>, size: Size, blank: Move) {
-  moves.truncate(size)
-  moves.grow_to(size, blank)
+  forward.seal(place)
+  backward.seal(place)
+  @groups[index].runs[0] = forward
+  @groups[index].runs[1] = backward
 }
 
 // Adds the fixes from left to right. At each offset, the insertions come first.

@@ -11,8 +11,8 @@ fn MoveFinder.made(self, direction: Direction, index: Size, move: Move, number: 
 fn MoveFinder.all_moves(edit self, scanned: [u8]) -> List<(Size, Move, Move)> {
   @begin(scanned)
   @prepare(Int.max_value())
-  @active.flat_map(index => @groups[index].run(:forward).moves.map(move => {
-    undoing = @groups[index].run(:backward).moves.first_where(each => each.fix == move.fix)
+  @active.flat_map(index => @groups[index].run(:forward).moves().map(move => {
+    undoing = @groups[index].run(:backward).moves().first_where(each => each.fix == move.fix)
     (index, move, undoing else panic("each move can be undone"))
   }))
 }

@@ -62,6 +62,17 @@ pub inline fn Ring.add(self, a: State, b: State) -> State {
   if @is_xor { a ^ b } else { @reduced(a +% b) }
 }
 
+pub inline fn Ring.add_lanes<n>(self, a: [State; n], b: [State; n]) -> [State; n] {
+  var sums = a
+  if @is_xor {
+    for k in 0..n { sums[k] ^= b[k] }
+  } else {
+    for k in 0..n { sums[k] = @reduced(sums[k] +% b[k]) }
+  }
+
+  sums
+}
+
 pub inline fn Ring.subtract(self, a: State, b: State) -> State {
   if @is_xor { a ^ b } else { @reduced(a +% @modulus *% @ones -% b) }
 }

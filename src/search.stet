@@ -10,6 +10,7 @@ import ./checksum { Checksum }
 import ./front { Front, Layer, exhausted }
 import ./grid { Grid }
 import ./lookalikes { Lookalikes }
+import ./meetings { Meetings }
 import ./moves { Direction, MoveFinder }
 import ./ring { State }
 import ./tracer { Crossing, Tracer }
@@ -25,6 +26,7 @@ pub type Searcher {
   goal: State = 0,
   least: Int = 0,  // The cost of the repairs that the crossings are in.
   crossings: List<Crossing> = [],
+  meetings: Meetings = Meetings(),
   tracer: Tracer = Tracer(),
 }
 
@@ -172,24 +174,24 @@ fn Searcher.cross(edit self, direction: Direction, group: Size, layer: Layer, fi
   from = if is_forward { @ahead } else { @behind }
   to = if is_forward { @behind } else { @ahead }
   run = @finder.groups[group].run(direction)
-  for source in layer.first..layer.after {
-    to.each_meeting(from.labels[source], run, @finder.size, (move, target) => {
-      if target < first { return }
-      cost = layer.cost + @finder.groups[group].cost + to.cost_of(target)
-      if cost < @least {
-        @least = cost
-        @crossings.clear()
-      }
+  @meetings.find(from.labels[layer.first..layer.after], run, to, @finder.size)
+  for meeting in @meetings.found {
+    (source, target, move) = (layer.first + meeting.source, meeting.target, meeting.move)
+    if target < first { continue }
+    cost = layer.cost + @finder.groups[group].cost + to.cost_of(target)
+    if cost > @least { continue }
+    if cost < @least {
+      @least = cost
+      @crossings.clear()
+    }
 
-      if cost > @least { return }
-      @crossings.push(
-        if is_forward {
-          Crossing { ahead: source, behind: target, fix: move.fix, at: move.start, end: move.end }
-        } else {
-          (at, end) = (@finder.size - move.end, @finder.size - move.start)
-          Crossing { ahead: target, behind: source, fix: move.fix, at, end }
-        }
-      )
-    })
+    @crossings.push(
+      if is_forward {
+        Crossing { ahead: source, behind: target, fix: move.fix, at: move.start, end: move.end }
+      } else {
+        (at, end) = (@finder.size - move.end, @finder.size - move.start)
+        Crossing { ahead: target, behind: source, fix: move.fix, at, end }
+      }
+    )
   }
 }

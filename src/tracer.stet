@@ -1,6 +1,7 @@
 // Makes a chart of the routes that pass through a search's crossings.
 import ./chart { Chart, Step }
 import ./front { Front, Label }
+import ./meetings { Meetings }
 import ./moves { MoveFinder }
 
 // A move from a label of the front ahead to one of the front behind. It replaces `at..end`.
@@ -15,7 +16,9 @@ pub type Tracer {
   // end at, if the route is to go on. The other slots have 0.
   deadlines: List<u32> = [],
   links: List<Link> = [],
-  marked: List<u32> = [],
+  marked: List<u32> = [],    // The slots of one layer's labels that are on routes.
+  turned: List<Label> = [],  // Those labels, facing back.
+  meetings: Meetings = Meetings(),
 }
 
 pub fn Tracer.new() -> Tracer { Tracer {} }
@@ -57,8 +60,15 @@ fn Tracer.trace(edit self, finder: MoveFinder, front: Front) {
   last = @deadlines.size - 1
   for layer in reverse front.layers[1..] {
     @marked.clear()
+    @turned.clear()
     for label in reverse layer.first..layer.after {
-      if @deadlines[if is_ahead { label } else { last - label }] != 0 { @marked.push(u32(label)) }
+      slot = if is_ahead { label } else { last - label }
+      if @deadlines[slot] == 0 { continue }
+      @marked.push(u32(slot))
+      @turned.push(Label {
+        state: front.labels[label].state,
+        end: finder.size + 1 - @deadlines[slot],
+      })
     }
 
     if @marked.is_empty() { continue }
@@ -66,20 +76,16 @@ fn Tracer.trace(edit self, finder: MoveFinder, front: Front) {
       group = finder.groups[index]
       if group.cost > layer.cost { break }
       sources = front.layer_at(layer.cost - group.cost) else continue
-      run = group.run(front.direction.opposite())
-      for i in 0..@marked.size {
-        label = Int(@marked[i])
-        slot = if is_ahead { label } else { last - label }
-        facing = Label { state: front.labels[label].state, end: finder.size + 1 - @deadlines[slot] }
-        front.each_meeting(facing, run, finder.size, (move, source) => {
-          if source >= sources.after { return }
-          earlier = if is_ahead { source } else { last - source }
-          @postpone(earlier, finder.size - move.end)
-          @links.push(Link {
-            source: u32(min(earlier, slot)),
-            target: u32(max(earlier, slot)),
-            fix: move.fix,
-          })
+      @meetings.find(@turned, group.run(front.direction.opposite()), front, finder.size)
+      for meeting in @meetings.found {
+        if meeting.target >= sources.after { continue }
+        slot = @marked[meeting.source]
+        earlier = if is_ahead { meeting.target } else { u32(last) - meeting.target }
+        @deadlines[earlier] = max(@deadlines[earlier], finder.size - meeting.move.end + 1)
+        @links.push(Link {
+          source: min(earlier, slot),
+          target: max(earlier, slot),
+          fix: meeting.move.fix,
         })
       }
     }
