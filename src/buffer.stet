@@ -7,13 +7,57 @@ import hint
 
 const block = 32
 
-// A text that's padded, so that it can be read in whole blocks.
-pub type Phrase { padded: List<u8>, size: Size }
+pub type Phrase { first: [u8; block], rest: List<u8>, pub readonly size: Size }
 
 pub fn Phrase.new(text: [u8]) -> Phrase {
-  var padded = copy text
-  padded.grow_to(text.size / block * block + block, 0)
-  Phrase { padded, size: text.size }
+  var first = [u8(0); block]
+  size = min(text.size, block)
+  first[..size].copy_from(text[..size])
+  Phrase { first, rest: text[size..], size: text.size }
+}
+
+// No number takes more room than this.
+pub const number_room = 20
+
+// Each of these puts something in `room` at an offset, and returns the offset after it.
+pub inline fn put(edit room: [u8], at: Size, text: [u8]) -> Size {
+  room[at..][..text.size].copy_from(text)
+  at + text.size
+}
+
+pub inline fn put_phrase(edit room: [u8], at: Size, phrase: Phrase) -> Size {
+  room[at..][..block].copy_from(phrase.first)
+  if phrase.size > block { _ = put(edit room, at + block, phrase.rest) }
+  at + phrase.size
+}
+
+pub inline fn put_number(edit room: [u8], at: Size, number: Size) -> Size {
+  if number < 1000 { return put_short_number(edit room, at, number) }
+  if number >= 1_000_000 { return put_long_number(edit room, at, number) }
+  next = put_short_number(edit room, at, number / 1000)
+  room.store_le32(next, triples[number % 1000])
+  next + 3
+}
+
+inline fn put_short_number(edit room: [u8], at: Size, number: Size) -> Size {
+  zeros = Int(number < 10) + Int(number < 100)
+  room.store_le32(at, triples[number] >> (8 * zeros))
+  at + 3 - zeros
+}
+
+fn put_long_number(edit room: [u8], at: Size, number: Size) -> Size {
+  hint.no_inline()
+  put(edit room, at, "{number}")
+}
+
+// Each number below 1,000 as three digits, with the first in the lowest byte.
+const triples: [u32; 1000] = {
+  var digits = [u32(0); 1000]
+  for n in 0..1000 {
+    digits[n] = u32(0x30_3030 + n / 100 + ((n / 10 % 10) << 8) + ((n % 10) << 16))
+  }
+
+  digits
 }
 
 pub type Buffer { bytes: List<u8> = [], pub readonly size: Size = 0 }
@@ -24,8 +68,11 @@ pub inline fn Buffer.contents(self) -> [u8] { @bytes[..@size] }
 
 pub inline fn Buffer.clear(edit self) { @size = 0 }
 
-inline fn Buffer.room_for(edit self, size: Size) {
-  if @size + size + block > @bytes.size { @enlarge(size) }
+// Gives `fill` room for at least `most` bytes. It returns how many it put there.
+pub inline fn Buffer.write(edit self, most: Size, fill: fn(edit [u8]) -> Size) {
+  if @size + most + block > @bytes.size { @enlarge(most) }
+  size = fill(edit @bytes[@size..])
+  @size += size
 }
 
 fn Buffer.enlarge(edit self, size: Size) {
@@ -34,47 +81,18 @@ fn Buffer.enlarge(edit self, size: Size) {
 }
 
 pub inline fn Buffer.add(edit self, text: [u8]) {
-  @room_for(text.size)
-  @bytes[@size..][..text.size].copy_from(text)
-  @size += text.size
+  @write(text.size, (edit room) => put(edit room, 0, text))
 }
-
-pub inline fn Buffer.add_phrase(edit self, phrase: Phrase) {
-  @room_for(phrase.size)
-  @bytes[@size..][..block].copy_from(phrase.padded[..block])
-  if phrase.size > block {
-    @bytes[@size..][..phrase.size].copy_from(phrase.padded[..phrase.size])
-  }
-
-  @size += phrase.size
-}
-
-// Each number below 1,000 as three digits, with the first in the lowest byte.
-const triples =
-  List.filled_by(1000, n => u32(0x30_3030 + n / 100 + ((n / 10 % 10) << 8) + ((n % 10) << 16)))
 
 pub inline fn Buffer.add_number(edit self, number: Size) {
-  if number < 1000 {
-    @add_digits(number, 1 + Int(number >= 10) + Int(number >= 100))
-  } else if number < 1_000_000 {
-    @add_digits(number / 1000, 1 + Int(number >= 10_000) + Int(number >= 100_000))
-    @add_digits(number % 1000, 3)
-  } else {
-    @add("{number}")
-  }
-}
-
-inline fn Buffer.add_digits(edit self, number: Size, count: Int) {
-  @room_for(count)
-  @bytes.store_le32(@size, triples[number] >> (8 * (3 - count)))
-  @size += count
+  @write(number_room, (edit room) => put_number(edit room, 0, number))
 }
 
 test "holds what was added, in order" (pieces: List<(List<u8>, u32, u8)>) {
   var buffer = Buffer(), expected = List<u8>()
   for (text, drawn, shift) in pieces {
     number = Size(drawn >> (shift % 32))
-    buffer.add_phrase(Phrase(text))
+    buffer.write(text.size, (edit room) => put_phrase(edit room, 0, Phrase(text)))
     buffer.add_number(number)
     buffer.add(text)
     expected.extend(concat([text, "{number}", text]))

@@ -13,7 +13,7 @@ const example_table: [u8] = embed "../example/lookalikes.txt"
 const example_scan: [u8] = embed "../example/sieve.txt"
 
 fn run(rules: Rules, input: [u8]) -> (List<u8>, Text) {
-  var mender = Mender(rules), printer = Printer(rules), said = List<u8>()
+  var mender = Mender(rules), printer = Printer(), said = List<u8>()
   mended = mender.mend(rules, Batch { text: input, first_number: 1 })
   printer.print(mended.report, text => said.extend(text))
   (mended.output, (said.into_text() else panic("a report is UTF-8")) + printer.tally.summary())

@@ -74,7 +74,7 @@ fn mend_listing(rules: Rules, take reader: io.Reader) -> Int {
       Batches(reader),
       Batches.next,
       :in_order,
-      Printer(rules),
+      Printer(),
       pages => mend_batch(rules, pages),
       (edit printer, take mended) => print_batch(edit printer, mended),
     )

@@ -7,7 +7,7 @@ import ./lookalikes { Fix }
 import ./mend { TotalCheck, Verdict }
 import ./recipe { Formula }
 import ./repairs { Repairs }
-import ./wording { Columns, Wording, add_safely, is_plain, safe }
+import ./wording { Columns, WordedChart, Wording, add_safely, is_plain, safe }
 
 table total_problem(total: TotalCheck) -> Str? {
   :met or :absent => none
@@ -20,11 +20,11 @@ table total_problem(total: TotalCheck) -> Str? {
 // Text is passed on in pieces of about this size, which stay in the cache as they're made.
 const piece_bytes = 64 * 1024
 
-// A chart's text is six times the size of the chart. So one with more steps than this is only put
-// into words as it's printed.
+// A chart's text is six times the size of the chart. So one with more steps than this is only
+// written out as it's printed.
 const max_worded_steps = 2000
 
-type Piece = text(List<u8>) | chart(Chart, Columns)
+type Piece = text(List<u8>) | chart(WordedChart)
 
 pub data Tally { repaired: Int = 0, flagged: Int = 0 }
 
@@ -36,9 +36,9 @@ pub fn Tally.summary(self) -> Text {
 pub type Report { pieces: List<Piece> = [], tally: Tally = Tally {} }
 
 // Prints reports, and adds up what they say.
-pub type Printer { wording: Wording, out: Buffer = Buffer(), pub readonly tally: Tally = Tally {} }
+pub type Printer { out: Buffer = Buffer(), pub readonly tally: Tally = Tally {} }
 
-pub fn Printer.new(rules: Rules) -> Printer { Printer { wording: Wording(rules.lookalikes) } }
+pub fn Printer.new() -> Printer { Printer {} }
 
 pub fn Printer.print<E>(edit self, take report: Report, write: fn([u8]) fails E) {
   @tally.repaired += report.tally.repaired
@@ -46,9 +46,9 @@ pub fn Printer.print<E>(edit self, take report: Report, write: fn([u8]) fails E)
   for piece in take report.pieces {
     match piece {
       :text(text) => write(text)
-      :chart(chart, columns) => for node in 0..chart.goal {
-        @wording.add_node(edit @out, columns, chart, node)
-        if @out.size < piece_bytes and node < chart.goal - 1 { continue }
+      :chart(worded) => for node in 0..worded.chart.goal {
+        worded.add_node(edit @out, node)
+        if @out.size < piece_bytes and node < worded.chart.goal - 1 { continue }
         write(@out.contents())
         @out.clear()
       }
@@ -179,14 +179,12 @@ fn Reporter.add_rivals(edit self, line: Line, rivals: [Rival], repairs: Repairs)
     }
 
     if @out.size >= piece_bytes { @end_piece() }
-    edit out = @out
-    out.add("  perhaps ")
-    out.add_phrase(head)
-    text = repairs.text_of(repair)
-    if are_plain { out.add(text) } else { add_safely(edit out, text) }
-    out.add("   (")
-    @wording.add_fixes(edit out, columns, repairs.fixes_of(repair))
-    out.add(")\n")
+    (text, fixes) = (repairs.text_of(repair), repairs.fixes_of(repair))
+    if are_plain {
+      @wording.add_rival(edit @out, head, text, columns, fixes)
+    } else {
+      @wording.add_rival(edit @out, head, safe(text), columns, fixes)
+    }
   }
 }
 
@@ -194,13 +192,14 @@ fn Reporter.add_misread_checksum(edit self, line: Line) {
   @out.add("  perhaps only the checksum is wrong, as {@actual(line)}\n")
 }
 
-fn Reporter.add_chart(edit self, take chart: Chart, take columns: Columns) {
+fn Reporter.add_chart(edit self, take chart: Chart, columns: Columns) {
   @out.add("  they are the routes from #0 to #{chart.goal} whose edits go from left to right:\n")
-  if chart.steps.size <= max_worded_steps {
-    for node in 0..chart.goal { @wording.add_node(edit @out, columns, chart, node) }
+  worded = @wording.worded(chart, columns)
+  if worded.chart.steps.size <= max_worded_steps {
+    for node in 0..worded.chart.goal { worded.add_node(edit @out, node) }
   } else {
     @end_piece()
-    @report.pieces.push(:chart(chart, columns))
+    @report.pieces.push(:chart(worded))
   }
 }
 

@@ -1,6 +1,7 @@
 // Puts a line's fixes and charts into words.
+import hint
 import printf
-import ./buffer { Buffer, Phrase }
+import ./buffer { Buffer, Phrase, number_room, put, put_number, put_phrase }
 import ./chart { Chart, Step }
 import ./listing { Line }
 import ./lookalikes { Fix, Lookalikes }
@@ -40,62 +41,122 @@ inline fn Columns.at(self, offset: Size) -> Size {
   @first + offset - (if @continuations.is_empty() { 0 } else { @continuations[offset] })
 }
 
-// What's said of each row of the table, up to its column.
-pub type Wording { rows: List<Phrase> }
+// `rows` has what's said of each row of the table, up to its column.
+pub type Wording { rows: List<Phrase>, fix_room: Size }
 
 pub fn Wording.new(lookalikes: Lookalikes) -> Wording {
-  Wording {
-    rows: lookalikes.rows.map(row => Phrase("\"{safe(row.seen)}\" to \"{safe(row.meant)}\" at ")),
-  }
+  rows = lookalikes.rows.map(row => Phrase("\"{safe(row.seen)}\" to \"{safe(row.meant)}\" at "))
+  Wording { rows, fix_room: (rows.map(row => row.size).max() else 0) + number_room + ", ".size }
 }
 
-pub inline fn Wording.add_fixes(self, edit out: Buffer, columns: Columns, fixes: [Fix]) {
-  for i, fix in fixes {
-    if i > 0 { out.add(", ") }
-    @add_fix(edit out, columns, fix)
-  }
+pub fn Wording.add_fixes(self, edit out: Buffer, columns: Columns, fixes: [Fix]) {
+  out.write(fixes.size * @fix_room, (edit room) => @put_fixes(edit room, 0, columns, fixes))
 }
 
-inline fn Wording.add_fix(self, edit out: Buffer, columns: Columns, fix: Fix) {
-  out.add_phrase(@rows[fix.row])
-  out.add_number(columns.at(fix.at))
+// Adds a line that offers one repair. Its head and its text have to be safe to print.
+pub inline fn Wording.add_rival(
+  self,
+  edit out: Buffer,
+  head: Phrase,
+  text: [u8],
+  columns: Columns,
+  fixes: [Fix],
+) {
+  out.write(
+    "  perhaps    ()\n".size + head.size + text.size + fixes.size * @fix_room,
+    (edit room) => {
+      var at = put(edit room, 0, "  perhaps ")
+      at = put_phrase(edit room, at, head)
+      at = put(edit room, at, text)
+      at = put(edit room, at, "   (")
+      at = @put_fixes(edit room, at, columns, fixes)
+      put(edit room, at, ")\n")
+    },
+  )
+}
+
+// There has to be a fix.
+inline fn Wording.put_fixes(
+  self,
+  edit room: [u8],
+  start: Size,
+  columns: Columns,
+  fixes: [Fix],
+) -> Size {
+  var at = start
+  for fix in fixes {
+    at = put_phrase(edit room, at, @rows[fix.row])
+    at = put_number(edit room, at, columns.at(fix.at))
+    at = put(edit room, at, ", ")
+  }
+
+  at - ", ".size
+}
+
+// A chart, with each of its fixes in words.
+pub type WordedChart { pub readonly chart: Chart, fixes: List<Phrase>, fix_room: Size }
+
+pub fn Wording.worded(self, take chart: Chart, columns: Columns) -> WordedChart {
+  var words = Buffer()
+  fixes = chart.fixes.map(fix => {
+    words.clear()
+    @add_fixes(edit words, columns, [fix])
+    Phrase(words.contents())
+  })
+
+  WordedChart { chart, fixes, fix_room: @fix_room }
 }
 
 // Adds a line for each node that this one has steps to.
-pub fn Wording.add_node(self, edit out: Buffer, columns: Columns, chart: Chart, node: Size) {
-  var rest = chart.steps_from(node)
-  while rest.first() is some(step) {
-    out.add("  #")
-    out.add_number(node)
-    out.add(" to #")
-    out.add_number(step.target)
-    out.add(", by one of ")
+pub fn WordedChart.add_node(self, edit out: Buffer, node: Size) {
+  steps = @chart.steps_from(node)
+  step_room = "  # to #, by one of \n".size + 2 * number_room + @fix_room
+  out.write(steps.size * step_room, (edit room) => @put_steps(edit room, node, steps))
+}
 
-    count = rest.find_where(each => each.target != step.target) else rest.size
-    if count == 1 {
-      @add_fix(edit out, columns, chart.fixes[step.fix])
+fn WordedChart.put_steps(self, edit room: [u8], node: Size, steps: [Step]) -> Size {
+  hint.no_inline()
+  var opening = [u8(0); 32]
+  opening_size =
+    put(edit opening, put_number(edit opening, put(edit opening, 0, "  #"), node), " to #")
+
+  var at: Size = 0, next: Size = 0
+  while next < steps.size {
+    step = steps[next]
+    _ = put(edit room, at, opening)
+    at = put_number(edit room, at + opening_size, step.target)
+    at = put(edit room, at, ", by one of ")
+    first = next
+    next += 1
+    while next < steps.size and steps[next].target == step.target { next += 1 }
+    at = if next == first + 1 {
+      put_phrase(edit room, at, @fixes[step.fix])
     } else {
-      @add_steps(edit out, columns, chart, rest[..count])
+      @put_choices(edit room, at, steps[first..next])
     }
 
-    out.add("\n")
-    rest = rest[count..]
+    at = put(edit room, at, "\n")
   }
+
+  at
 }
 
 // The steps come from right to left. They're named from left to right, but those at one offset keep
 // their order.
-fn Wording.add_steps(self, edit out: Buffer, columns: Columns, chart: Chart, steps: [Step]) {
-  var after = steps.size
+fn WordedChart.put_choices(self, edit room: [u8], start: Size, steps: [Step]) -> Size {
+  hint.no_inline()
+  var at = start, after = steps.size
   while after > 0 {
-    at = chart.fixes[steps[after - 1].fix].at
+    offset = @chart.fixes[steps[after - 1].fix].at
     var first = after - 1
-    while first > 0 and chart.fixes[steps[first - 1].fix].at == at { first -= 1 }
-    for i in first..after {
-      if i > first or after < steps.size { out.add(", ") }
-      @add_fix(edit out, columns, chart.fixes[steps[i].fix])
+    while first > 0 and @chart.fixes[steps[first - 1].fix].at == offset { first -= 1 }
+    for step in steps[first..after] {
+      at = put_phrase(edit room, at, @fixes[step.fix])
+      at = put(edit room, at, ", ")
     }
 
     after = first
   }
+
+  at - ", ".size
 }
