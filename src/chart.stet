@@ -1,4 +1,5 @@
 // All of a line's cheapest repairs, as a graph that stays small even when they're too many to list.
+import hint
 import ./lookalikes { Confusion, Fix }
 
 // `fix` is a place in the chart's `fixes`.
@@ -27,44 +28,79 @@ pub inline fn Chart.steps_from(self, node: Size) -> [Step] {
   @steps[@firsts[node]..@firsts[node + 1]]
 }
 
-// Returns true if it can show, without listing them, that the routes give over `limit` texts.
+// What a fix does to the count of texts: it puts out the byte that has this bit, and goes on from
+// offset `next`. One with no bit isn't counted.
+type Choice { at: Size, next: Size, bit: u64 }
+
+// Returns a number that the routes' different texts aren't fewer than, without listing them. It's
+// usually exact, but stops growing once it's over `limit`.
 //
 // At each node and offset, a route either keeps the scanned byte or takes a step. This counts only
 // one choice for each byte that could come out next, so the routes that it counts all give
 // different texts. Those that it leaves out nearly all repeat one of them.
-pub fn Chart.surely_has_over(self, limit: Size, rows: [Confusion], scanned: [u8]) -> Bool {
-  if @steps.size < u64(limit).bit_width() { return false }
+pub fn Chart.least_texts(self, limit: Size, rows: [Confusion], scanned: [u8]) -> Int {
+  if @steps.size < u64(limit).bit_width() { return 1 }
+
+  choices = @fixes.map(fix => choice_of(fix, rows[fix.row], scanned))
+  var kept_bits = scanned.map(bit_for)
+  kept_bits.push(0)
 
   // For each node from the goal back, and each offset: how many ways there are to go on from there.
-  width = scanned.size + 1
-  var ways = List.filled(width, 1), next_bytes = List.filled(width, u64(0))
+  width = kept_bits.size
+  var ways = List.filled(width, 1), taken_bits = copy kept_bits, most = 1
   for node in reverse 0..@goal {
-    if ways.size > 64 * @steps.size { return false }  // On a long line, listing is quicker.
+    // On a long line with few steps, listing is quicker.
+    if most > limit or ways.size > 64 * @steps.size { break }
 
     first = ways.size
     ways.grow_by(width, 0)
-    for at, byte in scanned { next_bytes[at] = bit_for(byte) }
-    next_bytes[scanned.size] = 0
-    for step in @steps_from(node) {
-      fix = @fixes[step.fix]
-      row = rows[fix.row]
-      var end = fix.at + row.seen.size
-
-      // A removal counts only with the byte after it kept.
-      byte = row.meant.get(0) else scanned.get(end) else continue
-      end += Int(row.meant.is_empty())
-      if next_bytes[fix.at] & bit_for(byte) != 0 { continue }
-      next_bytes[fix.at] |= bit_for(byte)
-      ways[first + fix.at] += ways[(@goal - step.target) * width + end]
-    }
-
-    for at in reverse 0..scanned.size { ways[first + at] += ways[first + at + 1] }
+    taken_bits.copy_from(kept_bits)
+    count_ways(
+      edit ways[first..],
+      ways[..first],
+      edit taken_bits,
+      @steps_from(node),
+      choices,
+      @goal,
+    )
 
     // Some route comes to this node in time for all of its steps.
-    if ways[first] > limit { return true }
+    most = max(most, ways[first])
   }
 
-  false
+  most
+}
+
+fn count_ways(
+  edit ways: [Int],
+  later: [Int],
+  edit taken_bits: [u64],
+  steps: [Step],
+  choices: [Choice],
+  goal: Size,
+) {
+  hint.no_inline()
+  for step in steps {
+    choice = choices[step.fix]
+    is_new = choice.bit & ~taken_bits[choice.at] != 0
+    taken_bits[choice.at] |= choice.bit
+    ways[choice.at] += later[(goal - step.target) * ways.size + choice.next] * Int(is_new)
+  }
+
+  var sum = 0
+  for at in reverse 0..ways.size {
+    sum += ways[at]
+    ways[at] = sum
+  }
+}
+
+fn choice_of(fix: Fix, row: Confusion, scanned: [u8]) -> Choice {
+  end = fix.at + row.seen.size
+  if row.meant.get(0) is some(byte) { return Choice { at: fix.at, next: end, bit: bit_for(byte) } }
+
+  // A removal counts only with the byte after it kept.
+  byte = scanned.get(end) else return Choice { at: fix.at, next: end, bit: 0 }
+  Choice { at: fix.at, next: end + 1, bit: bit_for(byte) }
 }
 
 // Bytes that share a bit are taken to be the same, which can only lower the count.

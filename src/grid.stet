@@ -26,7 +26,14 @@ const max_row_bytes = 4 << 20
 const no_cell = u32.max_value()
 
 // A move into a cell. It leads from high half `h + turn` of its source to high half `h`.
-type Edge { source: u32, turn: u16, group: u16, fix: u16, at: u8, end: u8 }
+type Edge {
+  source: u32,
+  turn: u16,
+  fix: u16,
+  at: u8,
+  end: u8,
+  after_group: u16 = 0,  // How many of the cell's edges cost as much as this one, or less.
+}
 
 // Its edges are in the order of their fixes, and their sources are earlier cells.
 type Cell { layer: Size, low: Size, first_edge: Size, after_edge: Size }
@@ -214,6 +221,7 @@ fn Grid.add_cell(edit self, finder: MoveFinder, layer: Size, low: Size) -> Size 
 // Adds the moves that lead to a cell. For now, their sources are places in `cell_at`.
 fn Grid.add_edges(edit self, finder: MoveFinder, layer: Size, low: Size) {
   ring = finder.ring
+  first_edge = @edges.size
   for i, index in finder.active {
     group = finder.groups[index]
     source_cost = @costs[layer] - group.cost
@@ -223,6 +231,7 @@ fn Grid.add_edges(edit self, finder: MoveFinder, layer: Size, low: Size) {
 
     run = group.run(:backward)
     ends = @low_rows.chunk(source_layer, 2 * @lanes)[low..]
+    first_in_group = @edges.size
     for move in reverse @moves[i] {
       at = finder.size - move.end
       if ends[low_half(move.offset)] > at { continue }
@@ -230,12 +239,14 @@ fn Grid.add_edges(edit self, finder: MoveFinder, layer: Size, low: Size) {
       @edges.push(Edge {
         source: u32(source_layer * @modulus + low_half(source)),
         turn: u16(high_half(source)),
-        group: u16(i),
         fix: u16(move.fix),
         at: u8(at),
         end: u8(finder.size - move.start),
       })
     }
+
+    after_group = u16(@edges.size - first_edge)
+    for edit edge in @edges[first_in_group..] { edge.after_group = after_group }
   }
 }
 

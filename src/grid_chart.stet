@@ -1,6 +1,9 @@
 // Draws the chart of the repairs that a Grid has found.
 part of grid
 
+import hint
+import cpu/simd
+import sorted/numbers
 import ./chart { Chart, Step }
 
 // A chart with this many steps usually has to be printed, so it's numbered before anyone asks.
@@ -9,10 +12,9 @@ const steps_to_number_at_once = 8192
 // A state at one cost: a high half of a cell. Its slot is `cell * lanes + high`.
 type Node { cell: u32, high: u32 }
 
-// A node whose place in the forward search's order is needed. That search first reaches it by an
-// edge of the same group as `first_edge`, which is the first that does better than its cheaper
-// ways.
-type Ranked { node: Node, first_edge: u32, limit: u8, key: Int = 0 }
+// A node whose place in the forward search's order is needed. That search first reaches it by
+// one of these edges, which are of the first group to end before its cheaper ways do, at `limit`.
+type Ranked { node: Node, first_edge: u32, after_edge: u32, limit: u8 }
 
 // These are reused from line to line, and most have an item for each slot.
 type Drawing {
@@ -23,11 +25,17 @@ type Drawing {
   numbers: List<u32> = [],
   nodes: List<Node> = [],  // Those of the chart, in order.
   ranked: List<Ranked> = [],
+
+  // Each edge's place in `rows` for high half 0, and its `at` and `end`, to be read as vectors.
+  edge_rows: List<u32> = [],
+  edge_ats: List<u32> = [],
+  edge_ends: List<u32> = [],
 }
 
 // Draws the repairs that the last search found. Numbering the nodes properly takes longer.
 pub fn Grid.draw(edit self, finder: MoveFinder, must_number: Bool, edit chart: Chart) {
   var drawing = replace(edit @drawing, Drawing {})
+  @spread_edges(edit drawing)
   step_count = @mark_routes(edit drawing)
   is_numbered = must_number or step_count >= steps_to_number_at_once
   if is_numbered { @order_nodes(finder, edit drawing) } else { @list_nodes(edit drawing) }
@@ -52,9 +60,50 @@ inline fn Grid.source_slot(self, edge: Edge, high: u32) -> Size {
   Int(edge.source) * @lanes + turned - Int(turned >= @modulus) * @modulus
 }
 
-// Whether the edge's move can be made from the state that it needs.
-inline fn Grid.is_open(self, edge: Edge, high: u32) -> Bool {
-  @rows[Int(edge.source) * 2 * @lanes + Int(edge.turn) + Int(high)] <= edge.at
+fn Grid.spread_edges(self, edit drawing: Drawing) {
+  drawing.edge_rows = @edges.map(edge => u32(Int(edge.source) * 2 * @lanes + Int(edge.turn)))
+  drawing.edge_ats = @edges.map(edge => u32(edge.at))
+  drawing.edge_ends = @edges.map(edge => u32(edge.end))
+  drawing.edge_rows.grow_by(8, 0)
+  drawing.edge_ats.grow_by(8, 0)
+  drawing.edge_ends.grow_by(8, 0)
+}
+
+// Returns a bit for each of up to 64 edges, which is set if its move can be made from the state
+// that it needs, and ends before `deadline`.
+inline fn Grid.open_edges(
+  self,
+  drawing: Drawing,
+  first: Size,
+  after: Size,
+  high: u32,
+  deadline: u32,
+) -> u64 {
+  count = min(after - first, 64)
+  var open: u64 = 0
+  for done in 0..count by 8 {
+    rows = drawing.edge_rows[first + done..][..8]
+    (ats, ends) = (drawing.edge_ats[first + done..][..8], drawing.edge_ends[first + done..][..8])
+    var reached = [u32(0); 8], bits: u32 = 0
+    for k in 0..8 { reached[k] = rows[k] +% high }
+    for k in 0..8 { reached[k] = @rows.load_le32(reached[k]) }
+    for k in 0..8 { reached[k] &= 255 }
+    for k in 0..8 {
+      bits |= if (reached[k] <= ats[k]) & (ends[k] < deadline) { u32(1) << k } else { 0 }
+    }
+
+    open |= u64(bits) <<% done
+  }
+
+  open & (u64.max_value() >> (64 - count))
+}
+
+inline fn Grid.each_edge_in(self, bits: u64, first: Size, visit: fn(Edge)) {
+  var rest = bits
+  while rest != 0 {
+    visit(@edges[first + rest.trailing_zeros()])
+    rest &= rest - 1
+  }
 }
 
 // Works back from the goal, giving each node its deadline and counting its steps. Returns their
@@ -118,11 +167,15 @@ inline fn mark_sources(
 // Lists the chart's nodes in order of cost.
 fn Grid.list_nodes(self, edit drawing: Drawing) {
   drawing.nodes.clear()
-  for cell in @cells[..@goal_cell + 1].sorted_indexes((a, b) => a.layer < b.layer) {
+  for cell in @cells_by_cost() {
     each_nonzero(drawing.deadlines.chunk(cell, @lanes), @modulus, high => {
       drawing.nodes.push(Node { cell: u32(cell), high: u32(high) })
     })
   }
+}
+
+fn Grid.cells_by_cost(self) -> List<Int> {
+  @cells[..@goal_cell + 1].sorted_indexes((a, b) => a.layer < b.layer)
 }
 
 inline fn each_nonzero(row: [u8], size: Size, visit: fn(Size)) {
@@ -137,58 +190,80 @@ inline fn each_nonzero(row: [u8], size: Size, visit: fn(Size)) {
 // Lists the chart's nodes in the order that a forward search would reach them (see front.stet).
 fn Grid.order_nodes(edit self, finder: MoveFinder, edit drawing: Drawing) {
   @find_ranked(finder, edit drawing)
-  drawing.ranked.sort_by_int(ranked => @cells[ranked.node.cell].layer)
+  drawing.ranked.reverse()
   drawing.nodes.clear()
   start = Node { cell: 0, high: u32(@row(0).find(0) else panic("the first cell has the start")) }
   drawing.nodes.push(start)
   drawing.numbers[@slot(start)] = 0
 
-  var first: Size = 0
-  while first < drawing.ranked.size {
-    layer = @cells[drawing.ranked[first].node.cell].layer
-    size = drawing.ranked[first..].partition_point(each => @cells[each.node.cell].layer == layer)
-    edit peers = drawing.ranked[first..][..size]
-    for edit ranked in peers { ranked.key = @key_of(ranked, drawing.numbers) }
-    peers.sort_by_int(ranked => ranked.key)
-    for rank, ranked in peers {
-      slot = @slot(ranked.node)
-      drawing.numbers[slot] = u32(rank)
-      if drawing.deadlines[slot] != 0 { drawing.nodes.push(ranked.node) }
+  for peers in drawing.ranked.chunks_by(ranked => @cells[ranked.node.cell].layer) {
+    var keys = @keys_of(peers, drawing)
+    numbers.sort_u64s(edit keys)
+    for rank, key in keys {
+      node = peers[key % (1 << 20)].node
+      drawing.numbers[@slot(node)] = u32(rank)
+      if drawing.deadlines[@slot(node)] != 0 { drawing.nodes.push(node) }
     }
-
-    first += size
   }
 
   drawing.nodes.push(Node { cell: u32(@goal_cell), high: u32(@goal_high) })
 }
 
 // A node's place depends on those of the nodes that it may first be reached from, even if they
-// aren't in the chart. This finds them all.
+// aren't in the chart. This finds them all, from the dearest to the cheapest.
 fn Grid.find_ranked(edit self, finder: MoveFinder, edit drawing: Drawing) {
-  drawing.ranked.clear()
-  var is_wanted = copy drawing.deadlines, highs = List<u32>(), limits = List.filled(@lanes, u8(0))
-  for cell in reverse 1..@goal_cell {
+  var ranked = drawing.ranked.take(), is_wanted = copy drawing.deadlines
+  var highs = List<u32>(), limits = List.filled(@lanes, u8(0))
+  ranked.clear()
+  for cell in reverse @cells_by_cost() {
+    if cell == 0 or cell == @goal_cell { continue }
     highs.clear()
     each_nonzero(is_wanted.chunk(cell, @lanes), @modulus, high => highs.push(u32(high)))
     if highs.is_empty() { continue }
 
     @find_limits(finder, @cells[cell], edit limits)
-    edges = @edges_into(cell)
-    for high in highs {
-      limit = limits[high]
-      first = edges.find_where(edge => @is_open(edge, high) & (edge.end < limit))
-        else panic("a node does better than its cheaper ways")
-      for edge in edges[first..] {
-        if edge.group != edges[first].group or edge.at >= limit { break }
-        is_wanted[@source_slot(edge, high)] |= u8(@is_open(edge, high) & (edge.end < limit))
-      }
+    @add_ranked(drawing, cell, highs, limits, edit ranked, edit is_wanted)
+  }
 
-      drawing.ranked.push(Ranked {
-        node: Node { cell: u32(cell), high },
-        first_edge: u32(first),
-        limit,
-      })
+  drawing.ranked = ranked
+}
+
+simd fn Grid.add_ranked(
+  self,
+  drawing: Drawing,
+  cell: Size,
+  highs: [u32],
+  limits: [u8],
+  edit ranked: List<Ranked>,
+  edit is_wanted: [u8],
+) {
+  hint.no_inline()
+  simd.enable_gathers()
+  Cell { first_edge, after_edge, .. } = @cells[cell]
+  for high in highs {
+    limit = limits[high]
+    var start = first_edge, open = @open_edges(drawing, start, after_edge, high, limit)
+    while open == 0 {
+      start += 64
+      open = @open_edges(drawing, start, after_edge, high, limit)
     }
+
+    first = start + open.trailing_zeros()
+    after = first_edge + @edges[first].after_group
+    loop {
+      in_group = open & (u64.max_value() >> (64 - min(after - start, 64)))
+      @each_edge_in(in_group, start, edge => is_wanted[@source_slot(edge, high)] = 1)
+      start += 64
+      if start >= after { break }
+      open = @open_edges(drawing, start, after, high, limit)
+    }
+
+    ranked.push(Ranked {
+      node: Node { cell: u32(cell), high },
+      first_edge: u32(first),
+      after_edge: u32(after),
+      limit,
+    })
   }
 }
 
@@ -203,19 +278,28 @@ fn Grid.find_limits(edit self, finder: MoveFinder, cell: Cell, edit limits: [u8]
   }
 }
 
-// Returns the group, the source's rank and the fix of the first way to a node, as one number.
-inline fn Grid.key_of(self, ranked: Ranked, ranks: [u32]) -> Int {
-  edges = @edges_into(ranked.node.cell)[ranked.first_edge..]
-  high = ranked.node.high
-  var least = Int.max_value()
-  for edge in edges {
-    if edge.group != edges[0].group or edge.at >= ranked.limit { break }
-    is_closed = not (@is_open(edge, high) & (edge.end < ranked.limit))
-    way = (Int(is_closed) << 60) | (Int(ranks[@source_slot(edge, high)]) << 16) | Int(edge.fix)
-    least = min(least, way)
+// Returns a number for each node of one cost, that sorts it by the first way to it. Its bits are
+// the cost of that move as a count of layers, the source's rank, the fix, and the node's place in
+// `peers`.
+simd fn Grid.keys_of(self, peers: [Ranked], drawing: Drawing) -> List<u64> {
+  hint.no_inline()
+  simd.enable_gathers()
+  var keys = List.filled(peers.size, u64(0))
+  for place, ranked in peers {
+    high = ranked.node.high
+    var way = u64.max_value()
+    for first in ranked.first_edge..ranked.after_edge by 64 {
+      open = @open_edges(drawing, first, ranked.after_edge, high, ranked.limit)
+      @each_edge_in(open, first, edge => {
+        way = min(way, (u64(drawing.numbers[@source_slot(edge, high)]) << 16) | u64(edge.fix))
+      })
+    }
+
+    layers = @cells[ranked.node.cell].layer - @cells[@edges[ranked.first_edge].source].layer
+    keys[place] = (u64(layers) << 56) | (way << 20) | u64(place)
   }
 
-  (Int(edges[0].group) << 40) | least
+  keys
 }
 
 // Filling each node's steps from the back, by targets from the last, leaves them in order.
@@ -231,24 +315,21 @@ fn Grid.add_steps(self, edit drawing: Drawing, edit chart: Chart) {
   chart.firsts.push(count)
   chart.steps.truncate(count)
   chart.steps.grow_to(count, Step { target: 0, fix: 0 })
-  var taken = List<u32>()
+  @fill_steps(drawing, edit chart.firsts, edit chart.steps)
+}
+
+simd fn Grid.fill_steps(self, drawing: Drawing, edit firsts: [u32], edit steps: [Step]) {
+  hint.no_inline()
+  simd.enable_gathers()
   for target, node in reverse drawing.nodes {
-    edges = @edges_into(node.cell)
+    Cell { first_edge, after_edge, .. } = @cells[node.cell]
     deadline = drawing.deadlines[@slot(node)]
-    taken.grow_to(edges.size, 0)
-
-    // There's no telling which edges are steps, so they're picked out with no branch.
-    var size: Size = 0
-    for index, edge in edges {
-      taken[size] = u32(index)
-      size += Int(@is_open(edge, node.high) & (edge.end < deadline))
-    }
-
-    for index in taken[..size] {
-      edge = edges[index]
-      edit first = chart.firsts[drawing.numbers[@source_slot(edge, node.high)]]
-      first -= 1
-      chart.steps[first] = Step { target: u32(target), fix: edge.fix }
+    for first in first_edge..after_edge by 64 {
+      @each_edge_in(@open_edges(drawing, first, after_edge, node.high, deadline), first, edge => {
+        edit place = firsts[drawing.numbers[@source_slot(edge, node.high)]]
+        place -= 1
+        steps[place] = Step { target: u32(target), fix: edge.fix }
+      })
     }
   }
 }

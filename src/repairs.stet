@@ -72,7 +72,7 @@ pub fn Lister.list(
     return :listed
   }
 
-  if chart.surely_has_over(limit, rows, scanned) { return :too_many }
+  if chart.least_texts(limit, rows, scanned) > limit { return :too_many }
 
   outcome = @follow_routes(chart, rows, scanned, limit)
   if outcome is not :listed { return outcome }

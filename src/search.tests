@@ -103,7 +103,7 @@ test "counting never claims more texts than there are" (seed: u64) {
     if target == model.checksum_of(formula, scanned) { continue }
     chart = searcher.chart_for(scanned, target, 6) else continue
     texts = try texts_of(chart, confusions, scanned, 1_000_000)
-    expect not chart.surely_has_over(texts.size, confusions.rows, scanned)
+    expect chart.least_texts(texts.size, confusions.rows, scanned) <= texts.size
   }
 }
 
@@ -118,6 +118,5 @@ test "counting is exact for insertions and removals that repeat each other" {
   )
   chart = try searcher.chart_for(scanned, checksum.of(meant), none)
   count = (try texts_of(chart, confusions, scanned, 1000)).size
-  expect chart.surely_has_over(count - 1, confusions.rows, scanned)
-  expect not chart.surely_has_over(count, confusions.rows, scanned)
+  expect chart.least_texts(count, confusions.rows, scanned) == count
 }
