@@ -5,7 +5,7 @@
 
 import hint
 
-const block = 32
+pub const block = 32
 
 pub type Phrase { first: [u8; block], rest: List<u8>, pub readonly size: Size }
 
@@ -23,6 +23,16 @@ pub const number_room = 20
 pub inline fn put(edit room: [u8], at: Size, text: [u8]) -> Size {
   room[at..][..text.size].copy_from(text)
   at + text.size
+}
+
+// Puts the first `size` bytes of a text that has a block of room after those.
+pub inline fn put_blocks(edit room: [u8], at: Size, padded: [u8], size: Size) -> Size {
+  room[at..][..block].copy_from(padded[..block])
+  for done in block..size by block {
+    room[at + done..][..block].copy_from(padded[done..][..block])
+  }
+
+  at + size
 }
 
 pub inline fn put_phrase(edit room: [u8], at: Size, phrase: Phrase) -> Size {
@@ -60,13 +70,18 @@ const triples: [u32; 1000] = {
   digits
 }
 
-pub type Buffer { bytes: List<u8> = [], pub readonly size: Size = 0 }
+pub type Buffer { bytes: List<u8> = List.filled(block, 0), pub readonly size: Size = 0 }
 
 pub fn Buffer.new() -> Buffer { Buffer {} }
 
 pub inline fn Buffer.contents(self) -> [u8] { @bytes[..@size] }
 
+// Returns the contents, and at least a block of other bytes after them.
+pub inline fn Buffer.padded(self) -> [u8] { @bytes }
+
 pub inline fn Buffer.clear(edit self) { @size = 0 }
+
+pub inline fn Buffer.truncate(edit self, size: Size) { @size = min(@size, size) }
 
 // Gives `fill` room for at least `most` bytes. It returns how many it put there.
 pub inline fn Buffer.write(edit self, most: Size, fill: fn(edit [u8]) -> Size) {

@@ -1,9 +1,10 @@
 // What a line's own checksum says about it, before the page total is asked.
 import ./chart { Chart }
+import ./lister { Lister }
 import ./listing { Line }
 import ./lookalikes { Lookalikes, lower }
 import ./recipe { Recipe }
-import ./repairs { Listed, Lister, Repairs }
+import ./repairs { Listed, Repairs }
 import ./search { Searcher }
 
 pub data Rules {
@@ -27,7 +28,7 @@ pub type Finding =
 pub type Examiner {
   searcher: Searcher,
   chart: Chart = Chart {},
-  lister: Lister = Lister(),
+  lister: Lister,
   digit_lookalikes: Lookalikes,  // The rows that can have a part in a misread checksum.
 }
 
@@ -35,6 +36,7 @@ pub fn Examiner.new(rules: Rules) -> Examiner {
   formula = rules.recipe.line
   Examiner {
     searcher: Searcher(formula.checksum, rules.lookalikes),
+    lister: Lister(rules.lookalikes.rows),
     digit_lookalikes: Lookalikes(
       rules.lookalikes.rows.filter(row => formula.digits.can_spell(row.meant))
     ),
@@ -90,10 +92,9 @@ fn Examiner.list_repairs(
   line: Line,
   edit repairs: Repairs,
 ) -> List<Rival>? {
-  rows = rules.lookalikes.rows
   var rivals = List<Rival>()
   loop {
-    outcome = @lister.list(@chart, rows, line.text, rules.max_listed, edit repairs, repair => {
+    outcome = @lister.list(@chart, line.text, rules.max_listed, edit repairs, repair => {
       rivals.push(:repair(repair))
     })
 

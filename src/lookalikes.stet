@@ -9,7 +9,7 @@ pub type Cost = Int where 1 <= it <= max_cost
 pub data Confusion { seen: Text, meant: Text, cost: Cost = 1 }
 
 // One edit. It undoes the table's confusion number `row`, at a byte offset in the scanned text.
-pub data Fix { at: Size, row: Size }
+pub data Fix { at: u32, row: u32 }
 
 pub type Lookalikes {
   pub readonly rows: List<Confusion>,

@@ -29,7 +29,7 @@ pub fn Workbench.new(rules: Rules) -> Workbench {
   Workbench {
     examiner: Examiner(rules),
     totaler: Totaler(rules.recipe.page?.range() else 1),
-    repairs: Repairs(),
+    repairs: Repairs {},
   }
 }
 

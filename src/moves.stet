@@ -128,7 +128,7 @@ pub fn MoveFinder.begin(edit self, scanned: [u8]) {
 
   for at in @places[first + 1..scanned.size + 1] {
     @lookalikes.each_row_seen_at(scanned, at, row => {
-      @groups[@rows[row].group].matches.push(Fix { at, row })
+      @groups[@rows[row].group].matches.push(Fix { at, row: u32(row) })
     })
   }
 
@@ -170,7 +170,7 @@ fn MoveFinder.make_moves(edit self, index: Size) {
   ring = @ring
   for i, fix in @fixes[first..] {
     row = @rows[fix.row]
-    (start, end) = (u32(fix.at), u32(fix.at + row.seen_size))
+    (start, end) = (fix.at, u32(fix.at + row.seen_size))
     var offset = @weighted(tabled + fix.row, row.change, @counted_after[end])
     if not forward.scales[row.scale].is_one {
       // The bytes to the right of the fix stay where they are, so take back their scaling.
@@ -203,7 +203,7 @@ fn Group.list_fixes(self, edit fixes: List<Fix>, line_size: u32) {
 
   var next: Size = 0
   for at in 0..=Int(line_size) {
-    for row in @insertions { fixes.push(Fix { at, row }) }
+    for row in @insertions { fixes.push(Fix { at: u32(at), row: u32(row) }) }
     while next < @matches.size and @matches[next].at == at {
       fixes.push(@matches[next])
       next += 1

@@ -1,7 +1,8 @@
 import random
+import ./lister { Lister }
 import ./lookalikes
 import ./model { Cheapest }
-import ./repairs { Listed, Lister, Repairs }
+import ./repairs { Listed, Repairs }
 import ./samples
 
 fn searcher_for(formula: model.Formula, table_of_rows: Lookalikes) -> Searcher {
@@ -21,9 +22,8 @@ fn Searcher.chart_for(edit self, scanned: [u8], target: Int, max_cost: Int?) -> 
 }
 
 fn texts_of(chart: Chart, confusions: Lookalikes, scanned: [u8], limit: Size) -> List<List<u8>>? {
-  var lister = Lister(), repairs = Repairs(), listed = List<Listed>()
-  outcome =
-    lister.list(chart, confusions.rows, scanned, limit, edit repairs, each => listed.push(each))
+  var lister = Lister(confusions.rows), repairs = Repairs {}, listed = List<Listed>()
+  outcome = lister.list(chart, scanned, limit, edit repairs, each => listed.push(each))
   if outcome is not :listed { return none }
   listed.map(each => copy repairs.text_of(each))
 }

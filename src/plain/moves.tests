@@ -72,7 +72,14 @@ pub fn MoveFinder.moves_in(edit self, scanned: [u8]) -> List<Move> {
       (scale, unscale) = @scales[row]
       offset = method.subtract(alone, scaled(method, whole, scale))
       end = at + confusion.seen.size
-      moves.push(Move { fix: Fix { at, row }, end, cost: confusion.cost, scale, unscale, offset })
+      moves.push(Move {
+        fix: Fix { at: u32(at), row: u32(row) },
+        end,
+        cost: confusion.cost,
+        scale,
+        unscale,
+        offset,
+      })
     })
   }
 
