@@ -28,6 +28,9 @@ pub inline fn Chart.steps_from(self, node: Size) -> [Step] {
   @steps[@firsts[node]..@firsts[node + 1]]
 }
 
+// Counts stop here, so that one for each of 64 bits can be added up in a u32.
+const max_ways = 1 << 24
+
 // What a fix does to the count of texts: it puts out the byte that has this bit, and goes on from
 // offset `next`. One with no bit isn't counted.
 type Choice { at: Size, next: Size, bit: u64 }
@@ -47,7 +50,7 @@ pub fn Chart.least_texts(self, limit: Size, rows: [Confusion], scanned: [u8]) ->
 
   // For each node from the goal back, and each offset: how many ways there are to go on from there.
   width = kept_bits.size
-  var ways = List.filled(width, 1), taken_bits = copy kept_bits, most = 1
+  var ways = List.filled(width, u32(1)), taken_bits = copy kept_bits, most = 1
   for node in reverse 0..@goal {
     // On a long line with few steps, listing is quicker.
     if most > limit or ways.size > 64 * @steps.size { break }
@@ -72,8 +75,8 @@ pub fn Chart.least_texts(self, limit: Size, rows: [Confusion], scanned: [u8]) ->
 }
 
 fn count_ways(
-  edit ways: [Int],
-  later: [Int],
+  edit ways: [u32],
+  later: [u32],
   edit taken_bits: [u64],
   steps: [Step],
   choices: [Choice],
@@ -84,13 +87,13 @@ fn count_ways(
     choice = choices[step.fix]
     is_new = choice.bit & ~taken_bits[choice.at] != 0
     taken_bits[choice.at] |= choice.bit
-    ways[choice.at] += later[(goal - step.target) * ways.size + choice.next] * Int(is_new)
+    ways[choice.at] += later[(goal - step.target) * ways.size + choice.next] * u32(is_new)
   }
 
   var sum = 0
   for at in reverse 0..ways.size {
     sum += ways[at]
-    ways[at] = sum
+    ways[at] = u32(min(sum, max_ways))
   }
 }
 

@@ -15,6 +15,14 @@ pub inline fn Repairs.fixes_of(self, repair: Listed) -> [Fix] {
   @fixes[repair.fixes..repair.fixes_end]
 }
 
+// A long list is read in another order than it was written in, and won't be in the cache.
+pub inline fn Repairs.prefetch(self, repair: Listed) {
+  @texts.padded().prefetch(repair.text)
+  @texts.padded().prefetch(repair.text_end)
+  @fixes.prefetch(repair.fixes)
+  @fixes.prefetch(repair.fixes_end - 1)
+}
+
 pub fn Repairs.clear(edit self) {
   @texts.clear()
   @fixes.clear()

@@ -172,7 +172,8 @@ fn Reporter.add_rivals(edit self, line: Line, rivals: [Rival], repairs: Repairs)
   columns = Columns(line)
   head = if is_plain(line.head) { Phrase(line.head) } else { Phrase(safe(line.head)) }
   are_plain = @is_table_plain and is_plain(line.text)
-  for rival in rivals {
+  for i, rival in rivals {
+    if rivals.get(i + 8) is some(:repair(later)) { repairs.prefetch(later) }
     :repair(repair) = rival else {
       @add_misread_checksum(line)
       continue
