@@ -7,13 +7,15 @@ import ./report { Report, Reporter }
 
 // A batch ends with the first total that's at least this far in. A hard line can take as long as a
 // hundred pages of easy ones, so small batches keep the cores evenly busy.
-const batch_bytes = 16 * 1024
+const batch_bytes = 32 * 1024
 
 pub data Batch { text: List<u8>, first_number: Int }
 
 pub type Batches { reader: io.Reader, next_number: Int = 1 }
 
 pub fn Batches.new(take reader: io.Reader) -> Batches { Batches { reader } }
+
+pub fn Batches.has_several(edit self) -> Bool { @reader.fill(batch_bytes + 1) > batch_bytes }
 
 pub fn Batches.next(edit self) -> Batch? {
   size = min(@reader.fill(batch_bytes), batch_bytes)

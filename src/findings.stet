@@ -22,7 +22,7 @@ pub type Finding =
   | confirmed_but_disagrees
   | unexplained
   | rivals(List<Rival>)  // All of the cheapest explanations.
-  | too_many(chart: Chart, or_misread_checksum: Bool)
+  | too_many(chart: Box<Chart>, or_misread_checksum: Bool)
 
 // Its tables and lists are reused from line to line.
 pub type Examiner {
@@ -78,7 +78,7 @@ fn Examiner.explain(
   is_checksum_a_rival = misread_cost == @chart.cost
   var rivals = @list_repairs(rules, line, edit repairs) else {
     if @chart.numbered_below < @chart.cost { @searcher.renumber(@chart.cost, edit @chart) }
-    return :too_many(replace(edit @chart, Chart {}), is_checksum_a_rival)
+    return :too_many(Box.of(replace(edit @chart, Chart {})), is_checksum_a_rival)
   }
 
   if is_checksum_a_rival { rivals.push(:misread_checksum) }

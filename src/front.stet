@@ -143,14 +143,15 @@ simd fn Front.expand(edit self, layer: Layer, run: Run, first_new: Size) {
     var first = run.blocks.size - 1
     while run.blocks[first].earlier_reach > label.end { first -= 1 }
 
-    // With a bucket for each state, `least_end` is enough to turn most moves away.
-    sure_below: u32 = if @mask == @full_mask { far } else { 0 }
     for block in run.blocks[first..] {
       states = block.results(ring, scaled)
-      least = @least_ends(states)
-      may_gain = block.lanes_where(label.end, k => {
-        (block.starts[k] < label.limit) & ((least[k] > block.ends[k]) | (least[k] >= sure_below))
-      })
+      var may_gain = block.lanes_where(label.end, k => block.starts[k] < label.limit)
+
+      // With a bucket for each state, `least_end` is enough to turn most moves away.
+      if @mask == @full_mask {
+        least = @least_ends(states)
+        may_gain &= block.lanes_where(0, k => (least[k] > block.ends[k]) | (least[k] >= far))
+      }
 
       each_lane(may_gain, lane => @reach(states[lane], block.ends[lane], first_new))
     }

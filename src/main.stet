@@ -69,9 +69,11 @@ fn read_with<T: Owned>(file: cli.File, parse: fn(Str) -> T fails Mistake) -> T {
 
 // Returns how many lines need a human eye.
 fn mend_listing(rules: Rules, take reader: io.Reader) -> Int {
+  var batches = Batches(reader)
+  if not batches.has_several() { cores.at_most(1) }
   with Menders = Spares {} {
     (printer, _) = cores.fold_stream(
-      Batches(reader),
+      batches,
       Batches.next,
       :in_order,
       Printer(),

@@ -28,7 +28,8 @@ pub type Group {
 pub inline fn Group.run(self, direction: Direction) -> read Run { @runs[Int(direction)] }
 
 // `change` is what the row adds to the checksum, apart from scaling it, if it's at the line's end.
-type Row { group: Size, scale: u32, seen_size: Size, change: Int }
+// An idle row, such as one that inserts an ignored byte, can't be part of a cheapest repair.
+type Row { group: Size, scale: u32, seen_size: Size, change: Int, is_idle: Bool }
 
 // Products are looked up for this many ASCII bytes and distances from the end of a line, and worked
 // out for the rest.
@@ -74,13 +75,17 @@ pub fn MoveFinder.new(checksum: Checksum, lookalikes: Lookalikes) -> MoveFinder 
     }
 
     as_seen = method.multiply(checksum.advance(0, row.seen), method.shift_by(growth))
+    change = method.subtract(checksum.advance(0, row.meant), as_seen)
+    is_idle = growth == 0 and change == 0
     rows.push(Row {
       group,
       scale: u32(growths[group].find(growth) else panic("it was just added")),
       seen_size: row.seen.size,
-      change: method.subtract(checksum.advance(0, row.meant), as_seen),
+      change,
+      is_idle,
     })
 
+    if is_idle { continue }
     if row.seen.get(0) is some(byte) {
       begins_a_row[byte] = true
     } else {
@@ -128,6 +133,7 @@ pub fn MoveFinder.begin(edit self, scanned: [u8]) {
 
   for at in @places[first + 1..scanned.size + 1] {
     @lookalikes.each_row_seen_at(scanned, at, row => {
+      if @rows[row].is_idle { return }
       @groups[@rows[row].group].matches.push(Fix { at, row: u32(row) })
     })
   }

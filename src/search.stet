@@ -79,7 +79,7 @@ fn Searcher.search(
   edit chart: Chart,
 ) -> Bool {
   // A grid takes about as long to set up as this many labels do.
-  max_labels = if @grid is none { exhausted } else { 4 * @finder.ring.method.range().isqrt() }
+  max_labels = if @grid is none { exhausted } else { 2 * @finder.ring.method.range().isqrt() }
   var connection = @connect(max_cost, ahead_through, max_labels)
   if connection is :too_wide(ruled_out) and edit @grid is some(grid) {
     match grid.search(edit @finder, @start, @goal, max(min_cost, ruled_out + 1), max_cost) {
@@ -112,6 +112,9 @@ fn Searcher.connect(edit self, max_cost: Int, ahead_through: Int, max_labels: In
   @ahead.restart(@finder, @start)
   @behind.restart(@finder, @goal)
   @crossings.clear()
+
+  // Fronts this large that haven't met may never do so, and one is enough to show that.
+  most_behind = @finder.ring.method.range() / 8
   var ruled_out = 0
   loop {
     if @ahead.next_cost == exhausted or @behind.next_cost == exhausted { return :apart }
@@ -129,7 +132,8 @@ fn Searcher.connect(edit self, max_cost: Int, ahead_through: Int, max_labels: In
     // front may pass the costs that are ruled out, or a repair could lie wholly inside it.
     enough = @label_count() * 4 / 3
     while @label_count() <= enough {
-      is_ahead = @ahead.next_cost <= ahead_through or @ahead.labels.size <= @behind.labels.size
+      is_ahead = @ahead.next_cost <= ahead_through
+        or @behind.labels.size >= min(@ahead.labels.size, most_behind)
       edit front = if is_ahead { @ahead } else { @behind }
       if front.next_cost > ruled_out { break }
       front.grow(@finder)
