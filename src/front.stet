@@ -101,7 +101,7 @@ inline fn Front.link(edit self, bucket: u32, index: Size) {
 }
 
 fn Front.enlarge_table(edit self) {
-  @empty_table(min(@mask * 4 + 3, @full_mask))
+  @empty_table(min(@mask * 2 + 1, @full_mask))
   for index in 0..@labels.size { @link(@bucket_of(@labels[index].state), index) }
 }
 
@@ -136,7 +136,7 @@ simd fn Front.expand(edit self, layer: Layer, run: Run, first_new: Size) {
   var all_scaled = @scaled.take()
   run.scale_all(ring, layer.size(), edit all_scaled, i => @labels[layer.first + i].state)
   for index in layer.first..layer.after {
-    if @labels.size > @mask / 4 and @mask != @full_mask { @enlarge_table() }
+    if @labels.size > @mask / 2 and @mask != @full_mask { @enlarge_table() }
 
     label = @labels[index]
     scaled = all_scaled.chunk(index - layer.first, run.scales.size)

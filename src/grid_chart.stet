@@ -314,6 +314,7 @@ fn Grid.add_steps(self, edit drawing: Drawing, edit chart: Chart) {
 
   chart.firsts.push(count)
   chart.steps.truncate(count)
+  chart.steps.reserve_exact(count - chart.steps.size)
   chart.steps.grow_to(count, Step { target: 0, fix: 0 })
   @fill_steps(drawing, edit chart.firsts, edit chart.steps)
 }

@@ -295,7 +295,7 @@ fn Lister.last_cost(self, chart: Chart, route: Route) -> Int {
 
 fn Lister.add_slots(edit self) {
   hint.no_inline()
-  size = @slots.size * 4
+  size = @slots.size * 2
   @slots.clear()
   @slots.grow_to(size, 0)
   mask = @slot_mask()
