@@ -130,3 +130,33 @@ test "a report of many pieces, with a large chart and a long list, is the plain 
 
   expect_same(rules, lines.join(""))
 }
+
+// In turn: cells with over 64 edges, rows of several blocks, a chart that's numbered at once, a
+// line too long for a row's bytes, costs too finely graded, and a low half that's out of reach.
+test "the edges of Fletcher's grid are searched as the plain version searches them" {
+  set_time_limit(120s)
+  (modulus, table_text, size, max_listed) = each(
+    (17, "\"\" . 2", 80, 5),
+    (70, "\"\" . 2\n\"\" - 3\nO 0", 9, 50),
+    (41, "\"\" . 2", 22, 50),
+    (19, "O 0", 260, 50),
+    (17, "\"\" . 1001\n\"\" ? 1010\n\"\" P 1100\n\"\" a 1333", 6, 50),
+    (32, "\"\" . 2\nN P", 12, 50),
+  )
+  magazine = recipe.parse("line fletcher modulus {modulus}")
+  rules = Rules { recipe: magazine, lookalikes: lookalikes.parse(table_text), max_listed }
+  scanned = "NO GO TO 1".repeat(size / 10 + 1)[..size]
+  lines = ["a", "bc", "def"].map(tail => {
+    "{magazine.line.digits.print(magazine.line.checksum.of(scanned + tail))} {scanned}\n"
+  })
+
+  expect_same(rules, lines.join(""))
+}
+
+test "a grid's nodes are numbered properly when one group has over 64 moves" {
+  magazine = recipe.parse("line fletcher modulus 101")
+  rules = Rules { recipe: magazine, lookalikes: lookalikes.parse(`"" .`), max_listed: 5 }
+  scanned = "10 FOR I=1 TO 9: ".repeat(5)
+  printed = magazine.line.digits.print(magazine.line.checksum.of(scanned + "...."))
+  expect_same(rules, "{printed} {scanned}")
+}

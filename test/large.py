@@ -12,6 +12,10 @@ import sys
 import time
 from pathlib import Path
 
+sys.dont_write_bytecode = True
+sys.path.insert(0, str(Path(__file__).parent / "../bench"))
+import shelf as ticket
+
 EXAMPLE_TABLE = (Path(__file__).parent / "../example/lookalikes.txt").read_text()
 RECIPE = "line crc bits 16 polynomial 0x1021\npage sum modulus 1048573 multiplier 31"
 MISREADINGS = {"0": "O", "O": "0", "1": "l", "I": "l", "5": "S", "8": "B", "m": "rn", ":": ";"}
@@ -100,7 +104,21 @@ def page_of_ties():
     assert mend("page-of-ties", recipe, "O 0", scan) == (scan, set(range(2000)))
 
 
+def on_any_number_of_cores():
+    # The cores share the input, their spare tables and the output. Hard lines make them finish out of turn.
+    for name, (line, page, share) in ticket.MAGAZINES.items():
+        ticket.write_magazine(rng, name, line, page, int(200 * share))
+        command = [os.environ["PROGRAM"], "-r", f"{name}.recipe", "-l", f"{name}.table", f"{name}.scan"]
+        alone, together = [
+            subprocess.run(command, capture_output=True, timeout=60, env={**os.environ, "STET_CORES": cores})
+            for cores in ["1", "4"]
+        ]
+        assert alone.returncode == together.returncode == 1, name
+        assert alone.stdout == together.stdout and alone.stderr == together.stderr, name
+
+
 long_line()
 every_state()
 page_of_ties()
+on_any_number_of_cores()
 shelf(int(sys.argv[1]) if sys.argv[1:] else 2000)
