@@ -191,12 +191,15 @@ fn Remainders.is_full(self) -> Bool {
     and @words[last] & @last_word_mask() == @last_word_mask()
 }
 
+// Rotating a set this many times takes no longer than counting its bits and going through them.
+const few_shares = 4
+
 // Returns all that can be left of these numbers by subtracting one share for each line.
 fn Remainders.less_lines(self, lines: [Shares]) -> Remainders {
   var left = copy self, before = List.filled(2 * @words.size + 1, u64(0))
   for shares in lines {
     if left.is_full() { break }
-    if has_few_bits(left.words) {
+    if shares.size > few_shares and has_few_bits(left.words) {
       left.subtract_singly(shares, edit before[..@words.size])
     } else {
       left.subtract_by_rotating(shares, edit before)
