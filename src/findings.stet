@@ -45,7 +45,7 @@ pub fn Examiner.new(rules: Rules) -> Examiner {
 
 // The finding's repairs are added to `repairs`.
 pub fn Examiner.examine(edit self, rules: Rules, line: Line, edit repairs: Repairs) -> Finding {
-  tested claim if result is :rivals(_) { line.role is :code }
+  claim if result is :rivals(_) { line.role is :code }
 
   if line.role is :blank | :total { return :nothing_wrong }
 

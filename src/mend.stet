@@ -34,12 +34,12 @@ pub fn Workbench.new(rules: Rules) -> Workbench {
 }
 
 pub fn mend_page(rules: Rules, edit bench: Workbench, lines: [Line]) -> MendedPage {
-  tested claim result.verdicts.size == lines.size
-  tested claim result.output == written(lines, result.verdicts, lines.size)
-  tested claim every i, line in lines { is_sound(rules, line, result.verdicts[i]) }
+  claim result.verdicts.size == lines.size
+  claim result.output == written(lines, result.verdicts, lines.size)
+  claim every i, line in lines { is_sound(rules, line, result.verdicts[i]) }
 
   // The harm: a line that the user vouched for comes out different.
-  tested claim every i, line in lines {
+  claim every i, line in lines {
     if line.role is :confirmed { written_line(line, result.verdicts[i]) == line.as_scanned() }
   }
 
@@ -119,7 +119,7 @@ fn survivors(rivals: [Rival], allowed: [Bool]) -> List<Rival> {
 
 // Accepts a repair that has no rival. The search isn't proved, so its answer is checked here.
 fn choose(rules: Rules, repairs: Repairs, line: Line, take rivals: List<Rival>) -> Verdict {
-  tested claim if line.role is :code { is_sound(rules, line, result) }
+  claim if line.role is :code { is_sound(rules, line, result) }
 
   [:repair(listed)] = rivals else return :kept(:rivals(rivals))
   fixes = repairs.fixes_of(listed)
@@ -135,7 +135,7 @@ fn choose(rules: Rules, repairs: Repairs, line: Line, take rivals: List<Rival>) 
 
 fn write(lines: [Line], verdicts: [Verdict]) -> List<u8> {
   require verdicts.size == lines.size
-  tested claim result == written(lines, verdicts, lines.size)
+  claim result == written(lines, verdicts, lines.size)
 
   var output = List<u8>()
   output.reserve(lines.sum(line => line.head.size + line.text.size + 4))
