@@ -3,8 +3,6 @@
 // Each piece is copied as whole blocks, and what runs past its end is overwritten by the next. So
 // there's always a block's room to spare.
 
-import hint
-
 pub const block = 32
 
 pub type Phrase { first: [u8; block], rest: List<u8>, pub readonly size: Size }
@@ -56,7 +54,6 @@ inline fn put_short_number(edit room: [u8], at: Size, number: Size) -> Size {
 }
 
 fn put_long_number(edit room: [u8], at: Size, number: Size) -> Size {
-  hint.no_inline()
   put(edit room, at, "{number}")
 }
 
@@ -90,10 +87,7 @@ pub inline fn Buffer.write(edit self, most: Size, fill: fn(edit [u8]) -> Size) {
   @size += size
 }
 
-fn Buffer.enlarge(edit self, size: Size) {
-  hint.no_inline()
-  @bytes.grow_to(@size + size + 4096, 0)
-}
+fn Buffer.enlarge(edit self, size: Size) { @bytes.grow_to(@size + size + 4096, 0) }
 
 pub inline fn Buffer.add(edit self, text: [u8]) {
   @write(text.size, (edit room) => put(edit room, 0, text))

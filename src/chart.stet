@@ -1,5 +1,4 @@
 // All of a line's cheapest repairs, as a graph that stays small even when they're too many to list.
-import hint
 import ./lookalikes { Confusion, Fix }
 
 // `fix` is a place in the chart's `fixes`.
@@ -82,7 +81,6 @@ fn count_ways(
   choices: [Choice],
   goal: Size,
 ) {
-  hint.no_inline()
   for step in steps {
     choice = choices[step.fix]
     is_new = choice.bit & ~taken_bits[choice.at] != 0

@@ -6,7 +6,6 @@
 //
 // The order of the labels shows in the report, since it numbers the nodes of a chart. Within a cost
 // it's the order in which they're first reached: by group, by source and then by move.
-import hint
 import cpu/simd
 import ./moves { Direction, MoveFinder }
 import ./ring { Ring, State }
@@ -130,7 +129,6 @@ pub fn Front.grow(edit self, finder: MoveFinder) {
 // Tries the moves from each label in the layer, apart from those that a cheaper label can take.
 // The labels from `first_new` on are those of the cost that this reaches.
 simd fn Front.expand(edit self, layer: Layer, run: Run, first_new: Size) {
-  hint.no_inline()
   simd.enable_gathers()
   ring = @ring
   var all_scaled = @scaled.take()

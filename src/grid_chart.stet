@@ -1,7 +1,6 @@
 // Draws the chart of the repairs that a Grid has found.
 part of grid
 
-import hint
 import cpu/simd
 import sorted/numbers
 import ./chart { Chart, Step }
@@ -237,7 +236,6 @@ simd fn Grid.add_ranked(
   edit ranked: List<Ranked>,
   edit is_wanted: [u8],
 ) {
-  hint.no_inline()
   simd.enable_gathers()
   Cell { first_edge, after_edge, .. } = @cells[cell]
   for high in highs {
@@ -282,7 +280,6 @@ fn Grid.find_limits(edit self, finder: MoveFinder, cell: Cell, edit limits: [u8]
 // the cost of that move as a count of layers, the source's rank, the fix, and the node's place in
 // `peers`.
 simd fn Grid.keys_of(self, peers: [Ranked], drawing: Drawing) -> List<u64> {
-  hint.no_inline()
   simd.enable_gathers()
   var keys = List.filled(peers.size, u64(0))
   for place, ranked in peers {
@@ -320,7 +317,6 @@ fn Grid.add_steps(self, edit drawing: Drawing, edit chart: Chart) {
 }
 
 simd fn Grid.fill_steps(self, drawing: Drawing, edit firsts: [u32], edit steps: [Step]) {
-  hint.no_inline()
   simd.enable_gathers()
   for target, node in reverse drawing.nodes {
     Cell { first_edge, after_edge, .. } = @cells[node.cell]

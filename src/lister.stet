@@ -1,5 +1,4 @@
 // Lists the different texts that a chart's routes give.
-import hint
 import ./buffer { Buffer, Phrase, block, put_blocks, put_phrase }
 import ./chart { Chart }
 import ./lookalikes { Confusion, Fix }
@@ -188,7 +187,6 @@ inline fn Lister.take_steps(
 
 // Lists the route that's being followed, with one more fix.
 fn Lister.finish(edit self, parent_end: Size, fix: Fix, end: Size, edit repairs: Repairs) {
-  hint.no_inline()
   (text, fixes) = (repairs.texts.size, repairs.fixes.size)
   repairs.fixes.extend(@fixes)
   repairs.fixes.push(fix)
@@ -226,7 +224,6 @@ inline fn Lister.slot_of(edit self, chart: Chart, route: Route) -> Size {
 }
 
 fn Lister.is_same(edit self, chart: Chart, one: Route, other: Route) -> Bool {
-  hint.no_inline()
   if one.key != other.key or one.node != other.node { return false }
 
   // Up to where they part, they're the same.
@@ -274,7 +271,6 @@ inline fn Lister.parting(
 // those nodes' numbers say which route comes first. This returns that cost, if the chart doesn't
 // have their proper numbers.
 fn Lister.unsettled_cost(self, chart: Chart, one: Route, other: Route) -> Int? {
-  hint.no_inline()
   if chart.numbered_below == chart.cost { return none }
 
   (a, b) = @parting(one, other, _ => {}, _ => {})
@@ -294,7 +290,6 @@ fn Lister.last_cost(self, chart: Chart, route: Route) -> Int {
 }
 
 fn Lister.add_slots(edit self) {
-  hint.no_inline()
   size = @slots.size * 2
   @slots.clear()
   @slots.grow_to(size, 0)

@@ -1,6 +1,5 @@
 // Finds the moves that lead from some labels into a front that faces them. A hard line tries tens
 // of thousands, and nearly all of them miss.
-import hint
 import cpu/simd
 import ./front { Front, Label, far }
 import ./ring { State }
@@ -28,7 +27,6 @@ simd fn add_meetings(
   front: Front,
   line_size: u32,
 ) {
-  hint.no_inline()
   simd.enable_gathers()
   ring = front.ring
   run.scale_all(ring, sources.size, edit all_scaled, i => sources[i].state)
@@ -39,7 +37,6 @@ simd fn add_meetings(
       least = front.least_ends(states)
       near = block.lanes_where(source.end, k => least[k] <= min(line_size -% block.ends[k], far))
       each_lane(near, lane => {
-        hint.cold_path()
         target = front.cheapest_within(states[lane], line_size - block.ends[lane]) else return
         found.push(Meeting { source: u32(index), target, move: block.move(lane) })
       })

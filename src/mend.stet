@@ -21,8 +21,8 @@ pub type TotalCheck =
 
 pub data MendedPage { output: List<u8>, verdicts: List<Verdict>, total: TotalCheck }
 
-// The tables and scratch space that are reused from page to page.
-// `repairs` has those that the last page's verdicts refer to.
+// The tables and scratch space that are reused from page to page. `repairs` has those that the last
+// page's verdicts refer to.
 pub type Workbench { examiner: Examiner, totaler: Totaler, pub readonly repairs: Repairs }
 
 pub fn Workbench.new(rules: Rules) -> Workbench {

@@ -106,8 +106,8 @@ fn Searcher.draw(edit self, edit chart: Chart) {
 
 type Connection = met | apart | too_wide(ruled_out: Int)
 
-// Grows the fronts until they meet. The one behind waits until the
-// one ahead has gone through the given cost.
+// Grows the fronts until they meet. The one behind waits until the one ahead has gone through the
+// given cost.
 fn Searcher.connect(edit self, max_cost: Int, ahead_through: Int, max_labels: Int) -> Connection {
   @ahead.restart(@finder, @start)
   @behind.restart(@finder, @goal)

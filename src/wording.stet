@@ -1,5 +1,4 @@
 // Puts a line's fixes and charts into words.
-import hint
 import printf
 import ./buffer { Buffer, Phrase, number_room, put, put_number, put_phrase }
 import ./chart { Chart, Step }
@@ -115,7 +114,6 @@ pub fn WordedChart.add_node(self, edit out: Buffer, node: Size) {
 }
 
 fn WordedChart.put_steps(self, edit room: [u8], node: Size, steps: [Step]) -> Size {
-  hint.no_inline()
   var opening = [u8(0); 32]
   opening_size =
     put(edit opening, put_number(edit opening, put(edit opening, 0, "  #"), node), " to #")
@@ -144,7 +142,6 @@ fn WordedChart.put_steps(self, edit room: [u8], node: Size, steps: [Step]) -> Si
 // The steps come from right to left. They're named from left to right, but those at one offset keep
 // their order.
 fn WordedChart.put_choices(self, edit room: [u8], start: Size, steps: [Step]) -> Size {
-  hint.no_inline()
   var at = start, after = steps.size
   while after > 0 {
     offset = @chart.fixes[steps[after - 1].fix].at
