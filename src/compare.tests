@@ -155,9 +155,9 @@ test "the edges of Fletcher's grid are searched as the plain version searches th
 
 test "a grid's nodes are numbered properly when one group has over 64 moves" {
   set_time_limit(120s)
-  magazine = recipe.parse("line fletcher modulus 163")
+  magazine = recipe.parse("line fletcher modulus 127")
   rules = Rules { recipe: magazine, lookalikes: lookalikes.parse(`"" .`), max_listed: 5 }
   scanned = "10 FOR I=1 TO 9: ".repeat(9)
-  printed = magazine.line.digits.print(magazine.line.checksum.of(scanned + "....."))
+  printed = magazine.line.digits.print(magazine.line.checksum.of(scanned + "......"))
   expect_same(rules, "{printed} {scanned}")
 }
