@@ -71,10 +71,27 @@ In the table and the recipe, a line that begins with `#` is a comment. Put doubl
 word that's empty, has a space or begins with `#` or `"`. Inside them, write `\"`, `\\` and `\t`.
 
 ## Speed
-A million lines (52 MB) with 16-bit checksums, a quarter of them misread, take about 4 seconds and
-56 MB. At worst, a line takes time in proportion to its possible edits times the checksum's range:
-about 5 seconds to rule out every mix of 240 edits, under a 20-bit checksum. src/search.stet
-explains the search.
+Pages are mended on every core as the listing is read, and `STET_CORES=1` keeps it to one. These are
+for 2,000 pages (4 MB) on four cores, with a quarter of the lines misread and no `--max-cost`:
+
+| Line checksum | Time | Memory | Report |
+|-|-|-|-|
+| Sum modulo 251, with a multiplier | 0.03 s | 9 MB | 6 MB |
+| Plain sum modulo 256 | 0.14 s | 34 MB | 107 MB |
+| 16-bit CRC | 0.06 s | 10 MB | 5 MB |
+| Fletcher modulo 255 | 0.42 s | 75 MB | 548 MB |
+| 20-bit CRC, for 200 pages | 0.03 s | 11 MB | 0.5 MB |
+
+    python3 bench/shelf.py tmp/shelf
+    python3 bench/time.py tmp/shelf tmp/mend
+
+The large reports come from lines whose real mistake isn't in the table, which a plain sum or
+Fletcher can match in thousands of ways. `--max-cost` leaves those out.
+
+A million lines (52 MB) whose mistakes are all in the table take about 0.2 seconds and 11 MB, under a
+16-bit CRC. At worst, a line takes time in proportion to its possible edits times the checksum's
+range: about 6 seconds to rule out every mix of 240 edits, under a 20-bit checksum. src/search.stet
+explains the search, and src/grid.stet the one for Fletcher's hardest lines.
 
 ## What's proved, and what isn't
 Proved, for every page:
@@ -87,5 +104,8 @@ Proved, for every page:
 Only tested:
 - That repairs are the cheapest, that no rival is missed, and that the total drops just the rivals
   that it should. These are compared with a slow model that tries every reading and combination.
-- Cutting the file into lines and pages, reading the recipe and the table, and all that's printed.
-- The built program, on the example and on 100,000 lines whose true text is known.
+- That the listing and the report are just those of the plain, untuned version in src/plain.
+- Cutting the file into batches, pages and lines, putting the batches back in order, reading the
+  recipe and the table, and all that's printed.
+- The built program, on the example, on 100,000 lines whose true text is known, and on one core
+  against four.
