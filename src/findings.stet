@@ -24,6 +24,20 @@ pub type Finding =
   | rivals(List<Rival>)  // All of the cheapest explanations.
   | too_many(chart: Box<Chart>, or_misread_checksum: Bool)
 
+// Whether the line has a text to check, and its checksum isn't that text's or can't be read.
+pub spec fn disagrees(rules: Rules, line: Line) -> Bool {
+  line.role is :code | :confirmed and not rules.recipe.line.agrees(line.text, line.printed)
+}
+
+// Just the lines that disagree have something wrong, and a confirmed one gets no rivals.
+pub spec fn Finding.is_true_of(self, rules: Rules, line: Line) -> Bool {
+  match self {
+    :nothing_wrong => not disagrees(rules, line)
+    :confirmed_but_disagrees => disagrees(rules, line) and line.role is :confirmed
+    :unexplained | :rivals(_) | :too_many(_, _) => disagrees(rules, line) and line.role is :code
+  }
+}
+
 // Its tables and lists are reused from line to line.
 pub type Examiner {
   searcher: Searcher,
@@ -45,7 +59,7 @@ pub fn Examiner.new(rules: Rules) -> Examiner {
 
 // The finding's repairs are added to `repairs`.
 pub fn Examiner.examine(edit self, rules: Rules, line: Line, edit repairs: Repairs) -> Finding {
-  claim if result is :rivals(_) { line.role is :code }
+  claim result.is_true_of(rules, line)
 
   if line.role is :blank | :total { return :nothing_wrong }
 
@@ -64,6 +78,8 @@ fn Examiner.explain(
   printed: Int?,
   edit repairs: Repairs,
 ) -> Finding {
+  claim result is :unexplained | :rivals(_) | :too_many(_, _)
+
   misread_cost = @misread_checksum_cost(rules, line, actual)
   max_cost = misread_cost else rules.max_cost
 

@@ -1,5 +1,5 @@
 // Decides which of a page's repairs to accept, and writes the page with them.
-import ./findings { Examiner, Finding, Rival, Rules }
+import ./findings { Examiner, Finding, Rival, Rules, disagrees }
 import ./listing { Line }
 import ./lookalikes { Fix }
 import ./repairs { Repairs }
@@ -43,14 +43,17 @@ pub fn mend_page(rules: Rules, edit bench: Workbench, lines: [Line]) -> MendedPa
     if line.role is :confirmed { written_line(line, result.verdicts[i]) == line.as_scanned() }
   }
 
+  // The harm: a line that was right is changed, or one that's wrong passes for right.
+  claim every i, line in lines {
+    (result.verdicts[i] is :kept(:nothing_wrong)) == not disagrees(rules, line)
+  }
+
   bench.repairs.clear()
   var found = List<Finding>()
   found.reserve(lines.size)
   for done, line in lines {
     invariant found.size == done
-    invariant every i in 0..done {
-      if found[i] is :rivals(_) { lines[i].role is :code }
-    }
+    invariant every i in 0..done { found[i].is_true_of(rules, lines[i]) }
 
     found.push(bench.examiner.examine(rules, line, edit bench.repairs))
   }
@@ -119,7 +122,7 @@ fn survivors(rivals: [Rival], allowed: [Bool]) -> List<Rival> {
 
 // Accepts a repair that has no rival. The search isn't proved, so its answer is checked here.
 fn choose(rules: Rules, repairs: Repairs, line: Line, take rivals: List<Rival>) -> Verdict {
-  claim if line.role is :code { is_sound(rules, line, result) }
+  claim if line.role is :code and disagrees(rules, line) { is_sound(rules, line, result) }
 
   [:repair(listed)] = rivals else return :kept(:rivals(rivals))
   fixes = repairs.fixes_of(listed)
@@ -148,13 +151,19 @@ fn write(lines: [Line], verdicts: [Verdict]) -> List<u8> {
   output
 }
 
-// A repair is only for an unconfirmed line, matches its checksum and uses only listed confusions.
+// A repair is only for an unconfirmed line that disagrees. It matches that line's checksum, and
+// uses only listed confusions.
 spec fn is_sound(rules: Rules, line: Line, verdict: Verdict) -> Bool {
-  :repaired(repair) = verdict else return true
-  line.role is :code
-    and rules.recipe.line.agrees(repair.text, line.printed)
-    and lookalikes.are_listed(rules.lookalikes.rows, line.text, repair.fixes)
-    and repair.text == lookalikes.fixed(rules.lookalikes.rows, line.text, repair.fixes)
+  match verdict {
+    :kept(finding) => finding.is_true_of(rules, line)
+    :repaired(repair) => {
+      line.role is :code
+        and disagrees(rules, line)
+        and rules.recipe.line.agrees(repair.text, line.printed)
+        and lookalikes.are_listed(rules.lookalikes.rows, line.text, repair.fixes)
+        and repair.text == lookalikes.fixed(rules.lookalikes.rows, line.text, repair.fixes)
+    }
+  }
 }
 
 // The output for the first `count` lines.
