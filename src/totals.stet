@@ -2,6 +2,7 @@
 //
 // A page with few combinations of rivals is cut in two, and the sums of one half are looked up
 // among those of the other. A page with more has its sums kept as sets of bits.
+import ./remainders { Remainders, added }
 
 // A line's rivals, given as what each would add to the total.
 pub type Shares = List<u32>
@@ -128,10 +129,6 @@ inline fn add_to_each(edit target: [u32], source: [u32], term: u32, range: u32) 
   for i in 0..source.size { target[i] = added(source[i], term, range) }
 }
 
-inline fn added(a: u32, b: u32, range: u32) -> u32 {
-  if a + b >= range { a + b - range } else { a + b }
-}
-
 // `met` says which combinations are part of the total, in the order of `sums`.
 fn Half.answer(self, lines: [Shares], take met: List<Bool>, edit answers: [List<Bool>]) {
   var size = @combinations
@@ -161,106 +158,17 @@ fn judge(lines: [Shares], owed: Remainders, edit answers: List<List<Bool>>) {
   }
 
   middle = lines.size / 2
-  judge(lines[..middle], owed.less_lines(lines[middle..]), edit answers)
-  judge(lines[middle..], owed.less_lines(lines[..middle]), edit answers)
+  judge(lines[..middle], less_lines(owed, lines[middle..]), edit answers)
+  judge(lines[middle..], less_lines(owed, lines[..middle]), edit answers)
 }
-
-// A set of numbers modulo `range`, with a bit for each. The bits beyond the range are clear.
-type Remainders { range: Size, words: List<u64> }
-
-fn Remainders.new(range: Size) -> Remainders {
-  Remainders { range, words: List.filled(range.ceil_div(64), u64(0)) }
-}
-
-inline fn Remainders.has(self, number: u32) -> Bool {
-  (@words[number / 64] >> (number % 64)) & 1 == 1
-}
-
-inline fn Remainders.add(edit self, number: u32) { @words[number / 64] |= u64(1) << (number % 64) }
-
-// Empties a set that has only these numbers.
-fn Remainders.clear_around(edit self, numbers: [u32]) {
-  for number in numbers { @words[number / 64] = 0 }
-}
-
-fn Remainders.last_word_mask(self) -> u64 { u64.max_value() >> (64 * @words.size - @range) }
-
-fn Remainders.is_full(self) -> Bool {
-  last = @words.size - 1
-  @words[..last].all(word => word == u64.max_value())
-    and @words[last] & @last_word_mask() == @last_word_mask()
-}
-
-// Rotating a set this many times takes no longer than counting its bits and going through them.
-const few_shares = 4
 
 // Returns all that can be left of these numbers by subtracting one share for each line.
-fn Remainders.less_lines(self, lines: [Shares]) -> Remainders {
-  var left = copy self, before = List.filled(2 * @words.size + 1, u64(0))
+fn less_lines(numbers: Remainders, lines: [Shares]) -> Remainders {
+  var left = copy numbers, scratch = numbers.scratch()
   for shares in lines {
     if left.is_full() { break }
-    if shares.size > few_shares and has_few_bits(left.words) {
-      left.subtract_singly(shares, edit before[..@words.size])
-    } else {
-      left.subtract_by_rotating(shares, edit before)
-    }
+    left.subtract_each(shares, edit scratch)
   }
 
   left
-}
-
-// Whether it's quicker to visit each bit that's set than each word.
-simd fn has_few_bits(words: [u64]) -> Bool {
-  var count = 0
-  for word in words {
-    count += word.count_ones()
-    if count > words.size / 4 { return false }
-  }
-
-  true
-}
-
-fn Remainders.subtract_singly(edit self, shares: [u32], edit before: [u64]) {
-  range = u32(@range)
-  before.copy_from(@words)
-  @words.fill(0)
-  for index, word in before {
-    var bits = word
-    while bits != 0 {
-      number = u32(64 * index + bits.trailing_zeros())
-      for share in shares { @add(added(number, range - share, range)) }
-      bits &= bits - 1
-    }
-  }
-}
-
-fn Remainders.subtract_by_rotating(edit self, shares: [u32], edit doubled: [u64]) {
-  // With the set written twice in a row, each rotation of it is one run of bits.
-  doubled[..@words.size].copy_from(@words)
-  doubled[@words.size..].fill(0)
-  add_shifted_up(edit doubled, @words, @range)
-
-  @words.fill(0)
-  for share in shares {
-    add_shifted_down(edit @words, doubled, share)
-    if @is_full() { break }
-  }
-
-  @words[@words.size - 1] &= @last_word_mask()
-}
-
-// These two shift the carried bits in two steps, since one step would be by 64 when `bits` is 0.
-simd fn add_shifted_up(edit target: [u64], source: [u64], places: Size) {
-  bits = places % 64
-  edit window = target[places / 64..][..source.size + 1]
-  for i in 0..source.size { window[i] |= source[i] <<% bits }
-  for i in 0..source.size { window[i + 1] |= (source[i] >> 1) >> (63 - bits) }
-}
-
-simd fn add_shifted_down(edit target: [u64], source: [u64], places: Size) {
-  bits = places % 64
-  window = source[places / 64..][..target.size + 1]
-  for i in 0..target.size {
-    target[i] |= (window[i] >> bits) | ((window[i + 1] <<% 1) <<% (63 - bits))
-  }
 }
