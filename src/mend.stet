@@ -1,9 +1,10 @@
 // Decides which of a page's repairs to accept, and writes the page with them.
+import ./choices { Shares }
 import ./findings { Examiner, Finding, Rival, Rules, disagrees }
 import ./listing { Line }
 import ./lookalikes { Fix }
 import ./repairs { Repairs }
-import ./totals { Shares, Totaler }
+import ./totals { Totaler }
 
 pub data Repair { text: List<u8>, fixes: List<Fix> }
 

@@ -2,10 +2,9 @@
 //
 // A page with few combinations of rivals is cut in two, and the sums of one half are looked up
 // among those of the other. A page with more has its sums kept as sets of bits.
+import ./choices { Shares }
 import ./remainders { Remainders, added }
-
-// A line's rivals, given as what each would add to the total.
-pub type Shares = List<u32>
+import ./totals_by_sets
 
 // It has a bit for each possible total, so one is reused for every page.
 pub type Totaler { range: Size, marks: Remainders }
@@ -26,7 +25,7 @@ pub fn Totaler.allowed(edit self, lines: [Shares], total: Size) -> List<List<Boo
   answers = if @halves(distinct) is some((left, right)) {
     @judge_by_halves(distinct, left, right, total)
   } else {
-    judge_by_sets(distinct, total, @range)
+    totals_by_sets.allowed(distinct, total, @range)
   }
 
   if not answers[0].has(true) { return none }
@@ -140,35 +139,4 @@ fn Half.answer(self, lines: [Shares], take met: List<Bool>, edit answers: [List<
       for k in 0..size { met[k] |= met[i * size + k] }
     }
   }
-}
-
-fn judge_by_sets(lines: [Shares], total: Size, range: Size) -> List<List<Bool>> {
-  var owed = Remainders(range), answers = List<List<Bool>>()
-  owed.add(u32(total))
-  judge(lines, owed, edit answers)
-  answers
-}
-
-// `owed` is what the rest of the page can leave for these lines to make up. Halving them gives each
-// line the set for all of the others, while only a few sets are alive at once.
-fn judge(lines: [Shares], owed: Remainders, edit answers: List<List<Bool>>) {
-  if lines.size == 1 or owed.is_full() {
-    for shares in lines { answers.push(shares.map(share => owed.has(share))) }
-    return
-  }
-
-  middle = lines.size / 2
-  judge(lines[..middle], less_lines(owed, lines[middle..]), edit answers)
-  judge(lines[middle..], less_lines(owed, lines[..middle]), edit answers)
-}
-
-// Returns all that can be left of these numbers by subtracting one share for each line.
-fn less_lines(numbers: Remainders, lines: [Shares]) -> Remainders {
-  var left = copy numbers, scratch = numbers.scratch()
-  for shares in lines {
-    if left.is_full() { break }
-    left.subtract_each(shares, edit scratch)
-  }
-
-  left
 }

@@ -54,5 +54,5 @@ test "the widest total separates twenty pairs of rivals" {
 
   var totaler = Totaler(1 << 20)
   expect totaler.allowed(lines, total) == expected
-  expect judge_by_sets(lines, total, 1 << 20) == expected
+  expect totals_by_sets.allowed(lines, total, 1 << 20) == expected
 }
