@@ -3,7 +3,8 @@
 // A page with few combinations of rivals is cut in two, and the sums of one half are looked up
 // among those of the other. A page with more has its sums kept as sets of bits.
 import ./choices { Shares }
-import ./remainders { Remainders, added }
+import ./halves { Half }
+import ./remainders { Remainders }
 import ./totals_by_sets
 
 // It has a bit for each possible total, so one is reused for every page.
@@ -22,7 +23,10 @@ pub fn Totaler.allowed(edit self, lines: [Shares], total: Size) -> List<List<Boo
 
   // Under a weak page checksum, many rivals add the same.
   distinct = lines.map(shares => @without_repeats(shares))
-  answers = if @halves(distinct) is some((left, right)) {
+
+  // With more combinations than this in a half, sets of bits are quicker.
+  most = @range / 8 + distinct.sum(shares => shares.size)
+  answers = if halves.deal(distinct, most) is some((left, right)) {
     @judge_by_halves(distinct, left, right, total)
   } else {
     totals_by_sets.allowed(distinct, total, @range)
@@ -63,23 +67,6 @@ fn chosen(numbers: [u32], flags: [Bool]) -> List<u32> {
   kept
 }
 
-type Half { lines: List<Size> = [], combinations: Int = 1 }
-
-// Deals the lines into halves with about as many combinations each. Returns none if those are so
-// many that sets of bits would be quicker.
-fn Totaler.halves(self, lines: [Shares]) -> (Half, Half)? {
-  most = @range / 8 + lines.sum(shares => shares.size)
-  var left = Half {}, right = Half {}
-  for line in lines.sorted_indexes((a, b) => a.size > b.size) {
-    edit half = if left.combinations <= right.combinations { left } else { right }
-    half.lines.push(line)
-    half.combinations *= lines[line].size
-    if half.combinations > most { return none }
-  }
-
-  (left, right)
-}
-
 fn Totaler.judge_by_halves(
   edit self,
   lines: [Shares],
@@ -88,8 +75,8 @@ fn Totaler.judge_by_halves(
   total: Size,
 ) -> List<List<Bool>> {
   range = u32(@range)
-  owed = left.sums(lines, u32(total), range, share => range - share)
-  paid = right.sums(lines, 0, range, share => share)
+  owed = left.sums(lines, u32(total), :minus, range)
+  paid = right.sums(lines, 0, :plus, range)
   left_met = @among(owed, paid)
   right_met = @among(paid, chosen(owed, left_met))
 
@@ -97,46 +84,4 @@ fn Totaler.judge_by_halves(
   left.answer(lines, left_met, edit answers)
   right.answer(lines, right_met, edit answers)
   answers
-}
-
-// Returns the sum for each combination of shares. The first line's share changes fastest.
-inline fn Half.sums(
-  self,
-  lines: [Shares],
-  start: u32,
-  range: u32,
-  term: fn(u32) -> u32,
-) -> List<u32> {
-  var sums = List.filled(@combinations, start), size: Size = 1
-  for line in @lines {
-    shares = lines[line]
-    for i in 1..shares.size {
-      at = i * size
-      add_to_each(edit sums[at..][..size], sums[..at][..size], term(shares[i]), range)
-    }
-
-    for edit sum in sums[..size] { sum = added(sum, term(shares[0]), range) }
-    size *= shares.size
-  }
-
-  sums
-}
-
-inline fn add_to_each(edit target: [u32], source: [u32], term: u32, range: u32) {
-  require target.size == source.size
-
-  for i in 0..source.size { target[i] = added(source[i], term, range) }
-}
-
-// `met` says which combinations are part of the total, in the order of `sums`.
-fn Half.answer(self, lines: [Shares], take met: List<Bool>, edit answers: [List<Bool>]) {
-  var size = @combinations
-  for line in reverse @lines {
-    count = lines[line].size
-    size /= count
-    answers[line] = List.filled_by(count, i => met[i * size..(i + 1) * size].has(true))
-    for i in 1..count {
-      for k in 0..size { met[k] |= met[i * size + k] }
-    }
-  }
 }
