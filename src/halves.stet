@@ -4,7 +4,7 @@ import ./choices {
 }
 import ./remainders { added }
 
-part proofs/combinations
+part proofs/combinations, proofs/halves
 
 // `members` are places in the page's lines.
 pub type Half { members: List<Int> = [], combinations: Int = 1 }
