@@ -1,8 +1,8 @@
 // Decides which of a page's repairs to accept, and writes the page with them.
-import ./choices { Shares }
 import ./findings { Examiner, Finding, Rival, Rules, disagrees }
 import ./listing { Line }
 import ./lookalikes { Fix }
+import ./page_total { TotalCheck }
 import ./repairs { Repairs }
 import ./totals { Totaler }
 
@@ -11,14 +11,6 @@ pub data Repair { text: List<u8>, fixes: List<Fix> }
 pub type Verdict =
   | repaired(Repair)
   | kept(Finding)  // The line stays as scanned. Rivals that lost to others are left out.
-
-pub type TotalCheck =
-  | met
-  | missed   // No choice of rivals gives the total.
-  | blocked  // Some line has no list of rivals, so the page can't be added up.
-  | unreadable
-  | not_in_recipe
-  | absent
 
 pub data MendedPage { output: List<u8>, verdicts: List<Verdict>, total: TotalCheck }
 
@@ -59,7 +51,7 @@ pub fn mend_page(rules: Rules, edit bench: Workbench, lines: [Line]) -> MendedPa
     found.push(bench.examiner.examine(rules, line, edit bench.repairs))
   }
 
-  (total, allowed) = check_total(rules, edit bench.totaler, bench.repairs, lines, found)
+  (total, allowed) = page_total.check(rules, edit bench.totaler, bench.repairs, lines, found)
   var verdicts = List<Verdict>(), ties: Size = 0
   verdicts.reserve(lines.size)
   for done, line in lines {
@@ -74,42 +66,6 @@ pub fn mend_page(rules: Rules, edit bench: Workbench, lines: [Line]) -> MendedPa
   }
 
   MendedPage { output: write(lines, verdicts), verdicts, total }
-}
-
-// If the total is met, this also returns which rivals can be part of it, for each line that has
-// more than one.
-fn check_total(
-  rules: Rules,
-  edit totaler: Totaler,
-  repairs: Repairs,
-  lines: [Line],
-  found: [Finding],
-) -> (TotalCheck, List<List<Bool>>) {
-  last = lines.last() else return (:absent, [])
-  if last.role is not :total { return (:absent, []) }
-  formula = rules.recipe.page else return (:not_in_recipe, [])
-  total = formula.parse(last.printed) else return (:unreadable, [])
-  if found.any(finding => finding is :unexplained | :too_many(_, _)) { return (:blocked, []) }
-
-  var tied = List<Shares>(), settled = 0
-  for i, line in lines {
-    match found[i] {
-      :rivals([only]) => settled += formula.checksum.of(text_of(only, repairs, line))
-      :rivals(rivals) =>
-        tied.push(rivals.map(rival => u32(formula.checksum.of(text_of(rival, repairs, line)))))
-      else => if line.role is :code | :confirmed { settled += formula.checksum.of(line.text) }
-    }
-  }
-
-  owed = (total - settled).floor_mod(formula.range())
-  (:met, totaler.allowed(tied, owed) else return (:missed, []))
-}
-
-fn text_of(rival: Rival, repairs: Repairs, line: Line) -> [u8] {
-  match rival {
-    :repair(repair) => repairs.text_of(repair)
-    :misread_checksum => line.text
-  }
 }
 
 fn survivors(rivals: [Rival], allowed: [Bool]) -> List<Rival> {

@@ -4,7 +4,8 @@ import ./chart { Chart }
 import ./findings { Finding, Rival, Rules }
 import ./listing { Line }
 import ./lookalikes { Fix }
-import ./mend { TotalCheck, Verdict }
+import ./mend { Verdict }
+import ./page_total { TotalCheck }
 import ./recipe { Formula }
 import ./repairs { Repairs }
 import ./wording { Columns, WordedChart, Wording, add_safely, is_plain, safe }

@@ -1,0 +1,141 @@
+// Checks a page's lines and their rivals against its total.
+import ./choices { Choice, Shares, are_right, can_meet, can_meet_with, offers, reduced_first }
+import ./findings { Finding, Rival, Rules }
+import ./listing { Line }
+import ./repairs { Repairs }
+import ./totals { Totaler }
+
+part proofs/page_total
+
+pub type TotalCheck =
+  | met      // Some choice of rivals gives the total.
+  | missed   // No choice of rivals does.
+  | blocked  // Some line has no list of rivals, so the page can't be added up.
+  | unreadable
+  | not_in_recipe
+  | absent
+
+// If the total is met, this also returns which rivals can be part of it, for each line that has
+// more than one.
+pub fn check(
+  rules: Rules,
+  edit totaler: Totaler,
+  repairs: Repairs,
+  lines: [Line],
+  found: [Finding],
+) -> (TotalCheck, List<List<Bool>>) {
+  require found.size == lines.size
+  spec sum = sum_for(rules, repairs, lines, found)
+  claim (result.0 is :met | :missed) == can_be_checked(rules, lines, found)
+  claim if result.0 is :met | :missed { (result.0 is :met) == sum.can_be_met() }
+  claim if result.0 is :met { sum.is_answered_by(result.1) }
+
+  last = lines.last() else return (:absent, [])
+  if last.role is not :total { return (:absent, []) }
+  formula = rules.recipe.page else return (:not_in_recipe, [])
+  total = formula.parse(last.printed) else return (:unreadable, [])
+  if found.any(finding => finding is :unexplained | :too_many(_, _)) { return (:blocked, []) }
+  if totaler.range != formula.range() { panic("the totaler is for another recipe") }
+
+  var tied = List<Shares>(), settled = 0
+  for done, line in lines {
+    invariant tied == tied_lines(sum.lines, done) and settled == settled_sum(sum.lines, done)
+
+    match found[done] {
+      :rivals([only]) => settled += u32(formula.checksum.of(text_of(only, repairs, line)))
+      :rivals(rivals) => {
+        shares = rivals.map(rival => u32(formula.checksum.of(text_of(rival, repairs, line))))
+        prove shares == sum.lines[done]
+        tied.push(shares)
+      }
+      else => if line.role is :code | :confirmed { settled += u32(formula.checksum.of(line.text)) }
+    }
+  }
+
+  owed = (total - settled).floor_mod(totaler.range)
+  allowed = totaler.allowed(tied, owed)
+  proof only_ties_matter(sum, owed, allowed)
+  (:met, allowed else return (:missed, []))
+}
+
+fn text_of(rival: Rival, repairs: Repairs, line: Line) -> [u8] {
+  match rival {
+    :repair(repair) => repairs.text_of(repair)
+    :misread_checksum => line.text
+  }
+}
+
+// The rest is only for claims. Its first three functions have optional results, so that a proof
+// needn't show that they return.
+fn page_checksum(rules: Rules, text: [u8]) -> u32? {
+  u32((try rules.recipe.page).checksum.of(text))
+}
+
+fn rival_checksum(rules: Rules, repairs: Repairs, line: Line, rival: Rival) -> u32? {
+  page_checksum(rules, if rival is :repair(repair) { repairs.text_of(repair) } else { line.text })
+}
+
+// The page's total and its range, if it has one that can be read.
+fn printed_total(rules: Rules, lines: [Line]) -> (Int, Int)? {
+  (last, formula) = (try lines.last(), try rules.recipe.page)
+  if last.role is :total { (try formula.parse(last.printed), formula.range()) } else { none }
+}
+
+pub spec fn can_be_checked(rules: Rules, lines: [Line], found: [Finding]) -> Bool {
+  printed_total(rules, lines) is not none
+    and every finding in found { finding is not :unexplained | :too_many(_, _) }
+}
+
+// A page's arithmetic: what each line may add, and what they have to come to.
+pub spec data Sum { lines: List<Shares>, total: Int, range: Int }
+
+pub spec fn sum_for(rules: Rules, repairs: Repairs, lines: [Line], found: [Finding]) -> Sum {
+  require found.size == lines.size
+  claim result.lines.size == lines.size
+  claim every i, line in lines {
+    result.lines[i] == shares_for(rules, repairs, line, found[i])
+  }
+
+  (total, range) = printed_total(rules, lines) else (0, 0)
+  shares = range_list(0, lines.size).map(i => {
+    if 0 <= i < lines.size { shares_for(rules, repairs, lines[i], found[i]) } else { [] }
+  })
+
+  Sum { lines: shares, total, range }
+}
+
+// A line adds the page checksum of one of its rivals, or else of its own text if it has one.
+pub spec fn shares_for(rules: Rules, repairs: Repairs, line: Line, finding: Finding) -> Shares {
+  if finding is :rivals(rivals) {
+    rivals.map(rival => rival_checksum(rules, repairs, line, rival) else 0)
+  } else if line.role is :code | :confirmed {
+    [page_checksum(rules, line.text) else 0]
+  } else {
+    [0]
+  }
+}
+
+pub spec fn Sum.can_be_met(self) -> Bool { can_meet(@lines, @total, @range) }
+
+// Whether the other lines can make up the total with this rival of this line.
+pub spec fn Sum.allows(self, line: Int, rival: Int) -> Bool {
+  (@lines.get(line) else []).get(rival) is some(share)
+    and can_meet_with(@lines, @total, @range, line, share)
+}
+
+// Whether `allowed` has the right answers for each tied line in turn.
+pub spec fn Sum.is_answered_by(self, allowed: [List<Bool>]) -> Bool {
+  every i, shares in @lines {
+    if shares.size != 1 {
+      allowed.get(tied_lines(@lines, i).size) is some(answers)
+        and every k in 0..shares.size { answers.get(k) == @allows(i, k) }
+    }
+  }
+}
+
+// Those of the first `count` lines that don't have just one share.
+pub spec fn tied_lines(lines: [Shares], count: Int) -> List<Shares> {
+  if not 1 <= count <= lines.size { return [] }
+  earlier = tied_lines(lines, count - 1)
+  if lines[count - 1].size == 1 { earlier } else { earlier + [lines[count - 1]] }
+}
