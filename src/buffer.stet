@@ -73,6 +73,10 @@ pub fn Buffer.new() -> Buffer { Buffer {} }
 
 pub inline fn Buffer.contents(self) -> [u8] { @bytes[..@size] }
 
+pub spec fn Buffer.between(self, start: Int, end: Int) -> [u8] {
+  if 0 <= start <= end <= @size <= @bytes.size { @bytes[start..end] } else { [] }
+}
+
 // Returns the contents, and at least a block of other bytes after them.
 pub inline fn Buffer.padded(self) -> [u8] { @bytes }
 

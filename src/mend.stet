@@ -1,10 +1,13 @@
 // Decides which of a page's repairs to accept, and writes the page with them.
+import ./choices { Choice, can_meet_with, offers }
 import ./findings { Examiner, Finding, Rival, Rules, disagrees }
 import ./listing { Line }
 import ./lookalikes { Fix }
-import ./page_total { TotalCheck }
-import ./repairs { Repairs }
+import ./page_total { Sum, TotalCheck }
+import ./repairs { Listed, Repairs }
 import ./totals { Totaler }
+
+part proofs/mend
 
 pub data Repair { text: List<u8>, fixes: List<Fix> }
 
@@ -41,6 +44,9 @@ pub fn mend_page(rules: Rules, edit bench: Workbench, lines: [Line]) -> MendedPa
     (result.verdicts[i] is :kept(:nothing_wrong)) == not disagrees(rules, line)
   }
 
+  // The harm: a page is repaired in a way that its total rules out.
+  claim respects_total(rules, bench.repairs, lines, result.verdicts, result.total)
+
   bench.repairs.clear()
   var found = List<Finding>()
   found.reserve(lines.size)
@@ -51,24 +57,73 @@ pub fn mend_page(rules: Rules, edit bench: Workbench, lines: [Line]) -> MendedPa
     found.push(bench.examiner.examine(rules, line, edit bench.repairs))
   }
 
-  (total, allowed) = page_total.check(rules, edit bench.totaler, bench.repairs, lines, found)
-  var verdicts = List<Verdict>(), ties: Size = 0
-  verdicts.reserve(lines.size)
-  for done, line in lines {
-    verdicts.push(match replace(edit found[done], :nothing_wrong) {
-      :rivals(rivals) if total is :met and rivals.size > 1 => {
-        ties += 1
-        choose(rules, bench.repairs, line, survivors(rivals, allowed[ties - 1]))
-      }
-      :rivals(rivals) if total is not :missed => choose(rules, bench.repairs, line, rivals)
-      finding => :kept(finding)
-    })
-  }
-
+  (verdicts, total) = judge(rules, edit bench.totaler, bench.repairs, lines, found)
   MendedPage { output: write(lines, verdicts), verdicts, total }
 }
 
+// Turns each line's finding into its verdict, by the page's total.
+fn judge(
+  rules: Rules,
+  edit totaler: Totaler,
+  repairs: Repairs,
+  lines: [Line],
+  take found: List<Finding>,
+) -> (List<Verdict>, TotalCheck) {
+  require found.size == lines.size
+  proved require every i, line in lines { found[i].is_true_of(rules, line) }
+  spec findings = old found
+  spec sum = page_total.sum_for(rules, repairs, lines, findings)
+  claim result.0.size == lines.size
+  claim every i, line in lines { is_sound(rules, line, result.0[i]) }
+  claim every i, finding in findings { follows(result.0[i], finding, i, sum, result.1, repairs) }
+  claim respects_total(rules, repairs, lines, result.0, result.1)
+
+  // The harm: one of two rivals that the total can't separate is picked, or isn't shown.
+  claim every i, finding in findings {
+    if finding is :rivals(rivals) {
+      every a in 0..rivals.size {
+        every b in 0..rivals.size {
+          if a != b and (result.1 is not :met or sum.allows(i, a) and sum.allows(i, b)) {
+            result.0[i] is :kept(:rivals(shown)) and shown.has(rivals[a])
+          }
+        }
+      }
+    }
+  }
+
+  (total, allowed) = page_total.check(rules, edit totaler, repairs, lines, found)
+  var verdicts = List<Verdict>(), ties: Size = 0
+  verdicts.reserve(lines.size)
+  for done, line in lines {
+    invariant verdicts.size == done and found.size == lines.size
+    invariant every i in done..lines.size { identical(found[i], findings[i]) }
+    invariant if total is :met { ties == page_total.tied_lines(sum.lines, done).size }
+    invariant every i in 0..done { is_sound(rules, lines[i], verdicts[i]) }
+    invariant every i in 0..done { follows(verdicts[i], findings[i], i, sum, total, repairs) }
+
+    proof lone_rival_is_allowed(sum, done, findings[done])
+    verdict: Verdict = match replace(edit found[done], :nothing_wrong) {
+      :rivals(rivals) if total is :met and rivals.size != 1 => {
+        left = survivors(rivals, allowed[ties])
+        proof flags_as_allowed(rivals, allowed[ties], sum, done, rivals.size)
+        ties += 1
+        choose(rules, repairs, line, left)
+      }
+      :rivals(rivals) if total is not :missed => choose(rules, repairs, line, rivals)
+      finding => :kept(finding)
+    }
+
+    prove follows(verdict, findings[done], done, sum, total, repairs)
+    verdicts.push(verdict)
+  }
+
+  proof total_is_respected(rules, repairs, lines, findings, verdicts, total)
+  (verdicts, total)
+}
+
 fn survivors(rivals: [Rival], allowed: [Bool]) -> List<Rival> {
+  claim result == flagged_rivals(rivals, allowed, rivals.size)
+
   var left = List<Rival>()
   for i, rival in rivals {
     if allowed[i] { left.push(rival) }
@@ -80,6 +135,7 @@ fn survivors(rivals: [Rival], allowed: [Bool]) -> List<Rival> {
 // Accepts a repair that has no rival. The search isn't proved, so its answer is checked here.
 fn choose(rules: Rules, repairs: Repairs, line: Line, take rivals: List<Rival>) -> Verdict {
   claim if line.role is :code and disagrees(rules, line) { is_sound(rules, line, result) }
+  claim is_chosen_from(repairs, old rivals, result)
 
   [:repair(listed)] = rivals else return :kept(:rivals(rivals))
   fixes = repairs.fixes_of(listed)
@@ -120,6 +176,95 @@ spec fn is_sound(rules: Rules, line: Line, verdict: Verdict) -> Bool {
         and lookalikes.are_listed(rules.lookalikes.rows, line.text, repair.fixes)
         and repair.text == lookalikes.fixed(rules.lookalikes.rows, line.text, repair.fixes)
     }
+  }
+}
+
+// Whether this is the verdict that line `i`'s finding calls for.
+spec fn follows(
+  verdict: Verdict,
+  finding: Finding,
+  i: Int,
+  sum: Sum,
+  total: TotalCheck,
+  repairs: Repairs,
+) -> Bool {
+  match finding {
+    :rivals(rivals) if total is :met =>
+      is_chosen_from(repairs, allowed_rivals(rivals, sum, i, rivals.size), verdict)
+    :rivals(rivals) if total is not :missed => is_chosen_from(repairs, rivals, verdict)
+    else => verdict is :kept(kept) and identical(kept, finding)
+  }
+}
+
+// A repair that stands alone is accepted. Otherwise all of the rivals are kept, to be shown.
+spec fn is_chosen_from(repairs: Repairs, rivals: [Rival], verdict: Verdict) -> Bool {
+  if rivals is [:repair(only)] {
+    verdict is :repaired(repair) and repair.text == repairs.listed_text(only)
+  } else {
+    verdict is :kept(:rivals(kept)) and kept == rivals
+  }
+}
+
+// Those of line `i`'s first `count` rivals that can be part of the total.
+spec fn allowed_rivals(rivals: [Rival], sum: Sum, i: Int, count: Int) -> List<Rival> {
+  claim if count <= rivals.size {
+    every a in 0..count {
+      if sum.allows(i, a) { result.has(rivals[a]) }
+    }
+  }
+
+  claim if count <= rivals.size {
+    every a in 0..count {
+      every b in 0..a {
+        if sum.allows(i, a) and sum.allows(i, b) { result.size > 1 }
+      }
+    }
+  }
+
+  if not 1 <= count <= rivals.size { return [] }
+  earlier = allowed_rivals(rivals, sum, i, count - 1)
+  if sum.allows(i, count - 1) { earlier + [rivals[count - 1]] } else { earlier }
+}
+
+// A total is checked unless it can't be. If it's missed, nothing is repaired. If it's met, the page
+// adds up to it as it's written, with one of the rivals that are shown for each line that has any.
+spec fn respects_total(
+  rules: Rules,
+  repairs: Repairs,
+  lines: [Line],
+  verdicts: [Verdict],
+  total: TotalCheck,
+) -> Bool {
+  match total {
+    :met => verdicts.size == lines.size
+      and any choice: Choice { adds_up(choice, rules, repairs, lines, verdicts) }
+    :missed => every verdict in verdicts { verdict is :kept(_) }
+    :blocked | :unreadable | :not_in_recipe | :absent => {
+      page_total.printed_total(rules, lines) is none
+        or any verdict in verdicts { verdict is :kept(:unexplained | :too_many(_, _)) }
+    }
+  }
+}
+
+spec fn adds_up(
+  choice: Choice,
+  rules: Rules,
+  repairs: Repairs,
+  lines: [Line],
+  verdicts: [Verdict],
+) -> Bool {
+  page_total.printed_total(rules, lines) is some((total, range))
+    and choice.total(range) == total
+    and choice.shares.size == lines.size == verdicts.size
+    and every i, line in lines {
+      offers(shares_after(rules, repairs, line, verdicts[i]), choice.shares[i])
+    }
+}
+
+spec fn shares_after(rules: Rules, repairs: Repairs, line: Line, verdict: Verdict) -> List<u32> {
+  match verdict {
+    :repaired(repair) => [page_total.share_of(rules, repair.text)]
+    :kept(finding) => page_total.shares_for(rules, repairs, line, finding)
   }
 }
 

@@ -37,6 +37,7 @@ pub fn check(
   if found.any(finding => finding is :unexplained | :too_many(_, _)) { return (:blocked, []) }
   if totaler.range != formula.range() { panic("the totaler is for another recipe") }
 
+  prove sum.total == total and sum.range == totaler.range and 0 <= total < sum.range
   var tied = List<Shares>(), settled = 0
   for done, line in lines {
     invariant tied == tied_lines(sum.lines, done) and settled == settled_sum(sum.lines, done)
@@ -65,18 +66,14 @@ fn text_of(rival: Rival, repairs: Repairs, line: Line) -> [u8] {
   }
 }
 
-// The rest is only for claims. Its first three functions have optional results, so that a proof
+// The rest is only for claims. Its first two functions have optional results, so that a proof
 // needn't show that they return.
 fn page_checksum(rules: Rules, text: [u8]) -> u32? {
   u32((try rules.recipe.page).checksum.of(text))
 }
 
-fn rival_checksum(rules: Rules, repairs: Repairs, line: Line, rival: Rival) -> u32? {
-  page_checksum(rules, if rival is :repair(repair) { repairs.text_of(repair) } else { line.text })
-}
-
 // The page's total and its range, if it has one that can be read.
-fn printed_total(rules: Rules, lines: [Line]) -> (Int, Int)? {
+pub fn printed_total(rules: Rules, lines: [Line]) -> (Int, Int)? {
   (last, formula) = (try lines.last(), try rules.recipe.page)
   if last.role is :total { (try formula.parse(last.printed), formula.range()) } else { none }
 }
@@ -107,12 +104,22 @@ pub spec fn sum_for(rules: Rules, repairs: Repairs, lines: [Line], found: [Findi
 // A line adds the page checksum of one of its rivals, or else of its own text if it has one.
 pub spec fn shares_for(rules: Rules, repairs: Repairs, line: Line, finding: Finding) -> Shares {
   if finding is :rivals(rivals) {
-    rivals.map(rival => rival_checksum(rules, repairs, line, rival) else 0)
+    rivals.map(rival => share_of(rules, rival_text(repairs, line, rival)))
   } else if line.role is :code | :confirmed {
-    [page_checksum(rules, line.text) else 0]
+    [share_of(rules, line.text)]
   } else {
     [0]
   }
+}
+
+pub spec fn share_of(rules: Rules, text: [u8]) -> u32 {
+  opaque
+  if text.size > Size.max_items() { return 0 }  // No real text is that long.
+  page_checksum(rules, text) else 0
+}
+
+pub spec fn rival_text(repairs: Repairs, line: Line, rival: Rival) -> [u8] {
+  if rival is :repair(repair) { repairs.listed_text(repair) } else { line.text }
 }
 
 pub spec fn Sum.can_be_met(self) -> Bool { can_meet(@lines, @total, @range) }

@@ -12,6 +12,8 @@ pub fn Formula.range(self) -> Size { @checksum.method.range() }
 
 // Returns the number that's printed, or none if the magazine couldn't have printed it.
 pub fn Formula.parse(self, printed: [u8]) -> Int? {
+  claim if result is some(value) { 0 <= value < @range() }
+
   number = try @digits.parse(printed)
   if number < @range() { number } else { none }
 }

@@ -8,7 +8,13 @@ pub data Listed { text: Size, text_end: Size, fixes: Size, fixes_end: Size }
 pub data Repairs { texts: Buffer = Buffer(), fixes: List<Fix> = [] }
 
 pub inline fn Repairs.text_of(self, repair: Listed) -> [u8] {
+  claim result == @listed_text(repair)
+
   @texts.contents()[repair.text..repair.text_end]
+}
+
+pub spec fn Repairs.listed_text(self, repair: Listed) -> [u8] {
+  @texts.between(repair.text, repair.text_end)
 }
 
 pub inline fn Repairs.fixes_of(self, repair: Listed) -> [Fix] {
