@@ -1,7 +1,7 @@
 // Cuts a listing into batches of whole pages, which can be mended apart from each other.
 import io
 import ./findings { Rules }
-import ./listing
+import ./listing { Line }
 import ./mend { Workbench }
 import ./report { Report, Reporter }
 
@@ -64,12 +64,14 @@ pub fn Mender.new(rules: Rules) -> Mender {
 pub fn Mender.mend(edit self, rules: Rules, batch: Batch) -> MendedBatch {
   var output = List<u8>()
   output.reserve(batch.text.size + batch.text.size / 64)
-  listing.each_page(batch.text, (lines, number_in_batch) => {
+  var lines = List<Line>(), done: Size = 0, first_number = batch.first_number
+  while done < batch.text.size {
+    done += listing.read_page(batch.text[done..], edit lines)
     page = mend.mend_page(rules, edit @bench, lines)
     output.extend(page.output)
-    first_number = batch.first_number + number_in_batch - 1
     @reporter.add_page(lines, first_number, page.verdicts, page.total, @bench.repairs)
-  })
+    first_number += lines.size
+  }
 
   MendedBatch { output, report: @reporter.finish() }
 }

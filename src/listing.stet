@@ -9,44 +9,68 @@ const confirmed_mark = "[ok]"
 
 pub type Role = blank | code | confirmed | total
 
-pub data Line {
-  role: Role,
-  head: [u8],     // All that comes before the text: any mark, the checksum and one space or tab.
-  printed: [u8],  // The checksum or the total, as it was scanned.
-  text: [u8],
-  ending: [u8],
+pub type Line {
+  pub readonly role: Role,
+  pub readonly head: [u8],     // All before the text: any mark, the checksum and one space or tab.
+  pub readonly printed: [u8],  // The checksum or the total, as it was scanned.
+  pub readonly text: [u8],
+  pub readonly ending: [u8],
 }
+  claim @role == role_of(@head + @text + @ending)
 
 pub spec fn Line.as_scanned(self) -> [u8] { @head + @text + @ending }
 
-// Calls `visit` with each page and the number of its first line. A page ends with its total, or
-// with the listing.
-pub fn each_page<E>(input: [u8], visit: fn([Line], Int) fails E) {
-  var page = List<Line>(), first_number = 1, rest: [u8] = input
-  while not rest.is_empty() {
+// Replaces `page` with the input's first page, and returns its size in bytes. A page ends with its
+// total, or with the input.
+pub fn read_page(input: [u8], edit page: List<Line>) -> Size {
+  from input
+
+  claim result <= input.size and scanned(page) == input[..result]
+  claim every i in 0..page.size - 1 { page[i].role is not :total }
+  claim result == input.size or page.last() is some(last) and last.role is :total
+  claim are_whole(page, is_at_end: result == input.size)
+
+  page.clear()
+  var done: Size = 0
+  while done < input.size {
+    invariant done <= input.size and scanned(page) == input[..done]
+    invariant are_whole(page, is_at_end: done == input.size)
+    invariant every line in page { line.role is not :total }
+
+    rest = input[done..]
     size = if rest.find('\n') is some(newline) { newline + 1 } else { rest.size }
     line = parse_line(rest[..size])
-    rest = rest[size..]
+    done += size
     page.push(line)
-    if line.role is :total or rest.is_empty() {
-      visit(page, first_number)
-      first_number += page.size
-      page.clear()
-    }
+    if line.role is :total { break }
   }
+
+  done
 }
 
 pub fn parse_line(raw: [u8]) -> Line {
   claim result.as_scanned() == raw
-  claim if raw.starts_with("[ok]") { result.role is not :code }
+
+  // The harm: a line that the user marked is open to repair, because of what's before the mark.
+  claim every at in indent_start(raw)..raw.size {
+    if appears_at(raw, "[ok]", at) and every i in indent_start(raw)..at { raw[i] is ' ' | '\t' } {
+      result.role is :confirmed | :total
+    }
+  }
+
+  // A repair can't touch a line's ending, since that's not part of its text.
+  claim result.ending.size == if raw.ends_with("\r\n") { 2 } else { Int(raw.ends_with("\n")) }
 
   unindented = skip_blanks(raw.strip_prefix(byte_order_mark) else raw)
   after_mark = unindented.strip_prefix(confirmed_mark)
   (body, ending) = cut_ending(skip_blanks(after_mark else unindented))
 
+  prove unindented == raw[raw.skip(indent_start(raw), blanks)..]
+  prove body + ending == raw[word_start(raw)..]
   word = body[..body.find_in(blanks) else body.size]
   text = body[min(word.size + 1, body.size)..]
   head = raw[..raw.size - ending.size - text.size]
+  prove head + text + ending == raw
   if word == total_label.bytes {
     return Line { role: :total, head, printed: text.trim(), text, ending }
   }
@@ -67,4 +91,44 @@ fn skip_blanks(bytes: [u8]) -> [u8] { bytes[bytes.skip(0, blanks)..] }
 fn cut_ending(bytes: [u8]) -> ([u8], [u8]) {
   body = bytes.strip_suffix("\r\n") else bytes.strip_suffix("\n") else bytes
   (body, bytes[body.size..])
+}
+
+pub spec fn scanned(lines: [Line]) -> [u8] { lines.flat_map(line => line.as_scanned()) }
+
+// Each line ends at its first newline. Only the last of the input may have none.
+pub spec fn are_whole(lines: [Line], is_at_end: Bool) -> Bool {
+  every i, line in lines {
+    is_one_line(line.as_scanned(), is_at_end and i == lines.size - 1)
+  }
+}
+
+spec fn is_one_line(raw: [u8], is_last: Bool) -> Bool {
+  raw.size > 0
+    and (is_last or raw[raw.size - 1] == '\n')
+    and every i in 0..raw.size - 1 { raw[i] != '\n' }
+}
+
+pub spec fn role_of(raw: [u8]) -> Role {
+  opaque
+  rest = raw[word_start(raw)..]
+  if rest.starts_with("TOTAL") and (is_ending(rest[5..]) or rest[5] is ' ' | '\t') { return :total }
+  if is_marked(raw) { :confirmed } else if is_ending(rest) { :blank } else { :code }
+}
+
+spec fn indent_start(raw: [u8]) -> Int {
+  if raw.starts_with("\u{FEFF}") { 3 } else { 0 }
+}
+
+spec fn is_marked(raw: [u8]) -> Bool {
+  appears_at(raw, "[ok]", raw.skip(indent_start(raw), blanks))
+}
+
+// Where the checksum or the word TOTAL begins.
+spec fn word_start(raw: [u8]) -> Int {
+  at = raw.skip(indent_start(raw), blanks)
+  if is_marked(raw) { raw.skip(at + 4, blanks) } else { at }
+}
+
+spec fn is_ending(bytes: [u8]) -> Bool {
+  bytes.size == 0 or bytes == "\n".bytes or bytes == "\r\n".bytes
 }

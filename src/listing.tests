@@ -16,17 +16,25 @@ test "the mark confirms a line, however it's spaced" {
   expect parts(raw) == (:confirmed, "3F", "END")
 }
 
+fn pages_of(input: [u8]) -> List<List<Line>> {
+  var pages = List<List<Line>>(), page = List<Line>(), done: Size = 0
+  while done < input.size {
+    done += read_page(input[done..], edit page)
+    pages.push(page)
+  }
+
+  pages
+}
+
 test "a page ends with its total, or with the listing" {
-  var pages = List<(Int, Int)>()
-  each_page("01 A\n\nTOTAL 1\nTOTAL 0\n02 B", (lines, first) => pages.push((first, lines.size)))
-  expect pages == [(1, 3), (4, 1), (5, 1)]
+  expect pages_of("01 A\n\nTOTAL 1\nTOTAL 0\n02 B").map(page => page.size) == [3, 1, 1]
 }
 
 test "the pages hold every byte of the input" (input: List<u8>) {
   var joined = List<u8>()
-  each_page(input, (lines, _) => {
-    for line in lines { joined.append(line.head + line.text + line.ending) }
-  })
+  for page in pages_of(input) {
+    for line in page { joined.append(line.head + line.text + line.ending) }
+  }
 
   expect joined == input
 }

@@ -19,9 +19,9 @@ fn mended(scan: Str, confusions: Str = "O 0\nB 8") -> MendedPage {
 }
 
 fn mended_by(rules: Rules, edit bench: Workbench, scan: Str) -> MendedPage {
-  var pages = List<MendedPage>()
-  listing.each_page(scan, (lines, _) => pages.push(mend_page(rules, edit bench, lines)))
-  pages[0]
+  var lines = List<Line>()
+  _ = listing.read_page(scan, edit lines)
+  mend_page(rules, edit bench, lines)
 }
 
 fn MendedPage.text(self) -> Text { @output.utf8_lossy() }

@@ -1,7 +1,7 @@
 // The program as it was before it was tuned. The real one has to print the same, byte for byte,
 // down to the numbers in a chart and which edits are named when several give one text.
 import /src/findings { Rules }
-import /src/listing
+import ./listing
 import ./mend
 import ./report { Report }
 import ./search { Searcher }
