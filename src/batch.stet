@@ -1,9 +1,11 @@
 // Cuts a listing into batches of whole pages, which can be mended apart from each other.
 import io
-import ./findings { Rules }
+import ./findings { Rules, disagrees }
 import ./listing { Line }
-import ./mend { Workbench }
+import ./mend { Verdict, Workbench }
 import ./report { Report, Reporter }
+
+part proofs/batch
 
 // A batch ends with the first total that's at least this far in. A hard line can take as long as a
 // hundred pages of easy ones, so small batches keep the cores evenly busy.
@@ -62,16 +64,62 @@ pub fn Mender.new(rules: Rules) -> Mender {
 }
 
 pub fn Mender.mend(edit self, rules: Rules, batch: Batch) -> MendedBatch {
+  claim result.is_mended_from(rules, batch)
+
   var output = List<u8>()
   output.reserve(batch.text.size + batch.text.size / 64)
   var lines = List<Line>(), done: Size = 0, first_number = batch.first_number
+  spec var account = Account { lines: [], verdicts: [] }
   while done < batch.text.size {
+    invariant done <= batch.text.size and first_number == batch.first_number + account.lines.size
+    invariant listing.are_whole(account.lines, is_at_end: done == batch.text.size)
+    invariant account.explains(rules, batch.text[..done], output)
+    invariant account.is_told(rules, batch.first_number, @reporter.report.flagged)
+
+    spec before = (batch.text[..done], output, @reporter.report.flagged[..])
     done += listing.read_page(batch.text[done..], edit lines)
     page = mend.mend_page(rules, edit @bench, lines)
+    spec added = Account { lines, verdicts: page.verdicts }
+    proof explains_more(account, added, rules, before.0, before.1)
     output.extend(page.output)
     @reporter.add_page(lines, first_number, page.verdicts, page.total, @bench.repairs)
     first_number += lines.size
+    proof tells_more(account, added, rules, batch.first_number, before.2, @reporter.report.flagged)
+    prove batch.text[..done] == before.0 + listing.scanned(lines)
+    spec account = account.followed_by(added)
   }
 
-  MendedBatch { output, report: @reporter.finish() }
+  mended = MendedBatch { output, report: @reporter.finish() }
+  prove account.is_of(rules, batch, mended)
+  mended
+}
+
+pub spec fn MendedBatch.is_mended_from(self, rules: Rules, batch: Batch) -> Bool {
+  any account: Account { account.is_of(rules, batch, self) }
+}
+
+// Some lines of a listing, and what was decided for each.
+spec data Account { lines: List<Line>, verdicts: List<Verdict> }
+
+spec fn Account.is_of(self, rules: Rules, batch: Batch, mended: MendedBatch) -> Bool {
+  listing.are_whole(@lines, is_at_end: true)
+    and @explains(rules, batch.text, mended.output)
+    and @is_told(rules, batch.first_number, mended.report.flagged)
+}
+
+// The output is the input, byte for byte, apart from sound repairs.
+spec fn Account.explains(self, rules: Rules, input: [u8], output: [u8]) -> Bool {
+  @verdicts.size == @lines.size
+    and input == listing.scanned(@lines)
+    and output == mend.written(@lines, @verdicts, @lines.size)
+    and every i, line in @lines { mend.is_sound(rules, line, @verdicts[i]) }
+}
+
+// Each line that still disagrees is flagged, under its own number.
+spec fn Account.is_told(self, rules: Rules, first_number: Int, flagged: [Int]) -> Bool {
+  @verdicts.size == @lines.size and every i, line in @lines {
+    if disagrees(rules, line) {
+      @verdicts[i] is :repaired(_) or flagged.has(first_number + i)
+    }
+  }
 }

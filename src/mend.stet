@@ -166,7 +166,7 @@ fn write(lines: [Line], verdicts: [Verdict]) -> List<u8> {
 
 // A repair is only for an unconfirmed line that disagrees. It matches that line's checksum, and
 // uses only listed confusions.
-spec fn is_sound(rules: Rules, line: Line, verdict: Verdict) -> Bool {
+pub spec fn is_sound(rules: Rules, line: Line, verdict: Verdict) -> Bool {
   match verdict {
     :kept(finding) => finding.is_true_of(rules, line)
     :repaired(repair) => {
@@ -269,12 +269,12 @@ spec fn shares_after(rules: Rules, repairs: Repairs, line: Line, verdict: Verdic
 }
 
 // The output for the first `count` lines.
-spec fn written(lines: [Line], verdicts: [Verdict], count: Int) -> [u8] {
+pub spec fn written(lines: [Line], verdicts: [Verdict], count: Int) -> [u8] {
   if not 1 <= count <= min(lines.size, verdicts.size) { return [] }
   written(lines, verdicts, count - 1) + written_line(lines[count - 1], verdicts[count - 1])
 }
 
-spec fn written_line(line: Line, verdict: Verdict) -> [u8] {
+pub spec fn written_line(line: Line, verdict: Verdict) -> [u8] {
   if verdict is :repaired(repair) {
     line.head + repair.text + line.ending
   } else {

@@ -33,8 +33,13 @@ pub fn Tally.summary(self) -> Text {
   "{@repaired.with_noun("line")} repaired, {@flagged.with_noun("line")} to check\n"
 }
 
-// The report on some pages.
-pub type Report { pieces: List<Piece> = [], tally: Tally = Tally {} }
+// The report on some pages. `flagged` has the numbers of the lines that it says to check.
+pub type Report {
+  pieces: List<Piece> = [],
+  pub readonly tally: Tally = Tally {},
+  pub readonly flagged: ProofOnly<List<Int>> = proof_only([]),
+}
+  claim @tally.flagged == @flagged.size
 
 // Prints reports, and adds up what they say.
 pub type Printer { out: Buffer = Buffer(), pub readonly tally: Tally = Tally {} }
@@ -42,6 +47,8 @@ pub type Printer { out: Buffer = Buffer(), pub readonly tally: Tally = Tally {} 
 pub fn Printer.new() -> Printer { Printer {} }
 
 pub fn Printer.print<E>(edit self, take report: Report, write: fn([u8]) fails E) {
+  claim @tally.flagged == old @tally.flagged + (old report).flagged.size
+
   @tally.repaired += report.tally.repaired
   @tally.flagged += report.tally.flagged
   for piece in take report.pieces {
@@ -64,7 +71,7 @@ pub type Reporter {
   wording: Wording,
   is_table_plain: Bool,  // Whether repairs of text that's safe to print are safe too.
   out: Buffer = Buffer(),
-  report: Report = Report {},
+  pub readonly report: Report = Report {},
 }
 
 pub fn Reporter.new(rules: Rules) -> Reporter {
@@ -85,7 +92,26 @@ pub fn Reporter.add_page(
   total: TotalCheck,
   repairs: Repairs,
 ) {
+  claim every number in old @report.flagged { @report.flagged.has(number) }
+  claim every i, verdict in old verdicts {
+    if needs_an_eye(verdict) { @report.flagged.has(first_number + i) }
+  }
+
+  claim every i in 0..min(lines.size, (old verdicts).size) {
+    if lines[i].role is :total and total is not :met | :absent {
+      @report.flagged.has(first_number + i)
+    }
+  }
+
   for i, verdict in take verdicts {
+    invariant every number in old @report.flagged { @report.flagged.has(number) }
+    invariant i <= lines.size and every k in 0..i {
+      if needs_an_eye((old verdicts)[k])
+          or lines[k].role is :total and total is not :met | :absent {
+        @report.flagged.has(first_number + k)
+      }
+    }
+
     (line, number) = (lines[i], first_number + i)
     match take verdict {
       :kept(:nothing_wrong) => {}
@@ -97,6 +123,10 @@ pub fn Reporter.add_page(
       @flag(number, line, problem)
     }
   }
+}
+
+pub spec fn needs_an_eye(verdict: Verdict) -> Bool {
+  verdict is not :repaired(_) | :kept(:nothing_wrong)
 }
 
 // Returns the report so far, and begins another.
@@ -132,6 +162,13 @@ fn Reporter.add_finding(
   total: TotalCheck,
   repairs: Repairs,
 ) {
+  claim @report.flagged
+    == if old finding is :nothing_wrong {
+      old @report.flagged
+    } else {
+      old @report.flagged + [number]
+    }
+
   match take finding {
     :nothing_wrong => {}
     :confirmed_but_disagrees => @flag(number, line, "it's confirmed, but {@actual(line)}")
@@ -159,7 +196,11 @@ fn Reporter.add_finding(
 }
 
 fn Reporter.flag(edit self, number: Int, line: Line, problem: Str) {
+  claim @report.flagged == old @report.flagged + [number]
+  claim Reporter.begin_line(number: number) called
+
   @report.tally.flagged += 1
+  @report.flagged = proof_only(@report.flagged + [number])
   @begin_line(number)
   @out.add(": CHECK: ")
   @out.add(problem)
