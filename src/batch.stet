@@ -1,5 +1,6 @@
 // Cuts a listing into batches of whole pages, which can be mended apart from each other.
 import io
+import system
 import ./findings { Rules, disagrees }
 import ./listing { Line }
 import ./mend { Verdict, Workbench }
@@ -19,7 +20,24 @@ pub fn Batches.new(take reader: io.Reader) -> Batches { Batches { reader } }
 
 pub fn Batches.has_several(edit self) -> Bool { @reader.fill(batch_bytes + 1) > batch_bytes }
 
-pub fn Batches.next(edit self) -> Batch? {
+pub fn Batches.next(edit self) -> Batch? fails io.Error {
+  claim never uses files except [files.read]
+  claim @reader.name == old @reader.name and @reader.end == old @reader.end
+
+  // The batches are the input in order, with nothing left out. No page is cut in two.
+  claim every input: List<u8> {
+    if succeeds and @reads(input) and (old @reader).position() <= input.size {
+      @has_taken(result?.text else [], (old @reader).position(), input)
+        and (@reader.position() == input.size
+          or result is some(batch) and ends_with_total(batch.text))
+    }
+  }
+
+  claim if succeeds and result is some(batch) {
+    batch.first_number == old @next_number
+      and @next_number == batch.first_number + batch.text.count(byte => byte == '\n')
+  }
+
   size = min(@reader.fill(batch_bytes), batch_bytes)
   if size == 0 { return none }
 
@@ -28,6 +46,12 @@ pub fn Batches.next(edit self) -> Batch? {
   @move_to(edit text, size)
   var line_start = if text.find_last('\n') is some(newline) { newline + 1 } else { 0 }
   while @finish_line(edit text) and listing.parse_line(text[line_start..]).role is not :total {
+    invariant @reader.name == old @reader.name and @reader.end == old @reader.end
+    invariant is_last_line_start(text, line_start)
+    invariant every input: List<u8> {
+      if @reads(input) { @has_taken(text, (old @reader).position(), input) }
+    }
+
     line_start = text.size
   }
 
@@ -36,9 +60,53 @@ pub fn Batches.next(edit self) -> Batch? {
   Batch { text, first_number }
 }
 
+spec fn Batches.reads(self, input: [u8]) -> Bool {
+  io.holds(@reader.name, input) and @reader.end == system.no_limit
+}
+
+// Whether the text is the input from `start` to where the reader is now.
+spec fn Batches.has_taken(self, text: [u8], start: Int, input: [u8]) -> Bool {
+  0 <= start <= @reader.position() <= input.size and text == input[start..@reader.position()]
+}
+
+spec fn ends_with_total(text: [u8]) -> Bool {
+  text.last() == '\n' and any start in 0..text.size {
+    is_last_line_start(text[..text.size - 1], start) and listing.role_of(text[start..]) is :total
+  }
+}
+
+spec fn is_last_line_start(text: [u8], start: Int) -> Bool {
+  0 <= start <= text.size
+    and (start == 0 or text[start - 1] == '\n')
+    and every i in start..text.size { text[i] != '\n' }
+}
+
 // Reads through the next newline. Returns false if the input ends first.
-fn Batches.finish_line(edit self, edit text: List<u8>) -> Bool {
+fn Batches.finish_line(edit self, edit text: List<u8>) -> Bool fails io.Error {
+  spec start = (old @reader).position() - (old text).size
+  claim @reader.name == old @reader.name and @reader.end == old @reader.end
+  claim if succeeds {
+    (old text).is_prefix_of(text)
+      and (not result or text.size > (old text).size and text.last() == '\n')
+      and every i in (old text).size..text.size - Int(result) { text[i] != '\n' }
+  }
+
+  claim every input: List<u8> {
+    if succeeds and @reads(input) and (old self).has_taken(old text, start, input) {
+      @has_taken(text, start, input) and (result or @reader.position() == input.size)
+    }
+  }
+
   while @reader.fill(1) > 0 {
+    invariant @reader.name == old @reader.name and @reader.end == old @reader.end
+    invariant (old text).is_prefix_of(text)
+      and every i in (old text).size..text.size { text[i] != '\n' }
+    invariant every input: List<u8> {
+      if @reads(input) and (old self).has_taken(old text, start, input) {
+        @has_taken(text, start, input)
+      }
+    }
+
     newline = @reader.buffered().find('\n')
     @move_to(edit text, if newline is some(at) { at + 1 } else { @reader.buffered().size })
     if newline is not none { return true }
@@ -54,7 +122,7 @@ fn Batches.move_to(edit self, edit text: List<u8>, size: Size) {
 
 simd fn count_lines(text: [u8]) -> Int { text.count(byte => byte == '\n') }
 
-pub data MendedBatch { output: List<u8>, report: Report }
+pub type MendedBatch { pub readonly output: List<u8>, pub readonly report: Report }
 
 // All that one core needs to mend batches.
 pub type Mender { bench: Workbench, reporter: Reporter }

@@ -41,6 +41,10 @@ fn Spares.borrow(edit self) -> Box<Mender>? { @menders.pop() }
 fn Spares.give_back(edit self, take mender: Box<Mender>) { @menders.push(mender) }
 
 fn main() -> u8 {
+  // Apart from --help, it exits with 0 only if the mending finished with no line to check.
+  claim if result == 0 { after read_rules(_) returned _ { mend_listing returned 0 } }
+  claim if (mend_listing failed io.Error) { result == 2 }
+
   options = cli.read<Options>("mend") catch e { return cli.report(e) }
   rules = read_rules(options) catch e { return complain(exit_bad_input, e.message) }
   flagged = mend_listing(rules, io.reader_or_stdin(options.listing.path())) catch e {
@@ -51,7 +55,7 @@ fn main() -> u8 {
     }
   }
 
-  if flagged > 0 { exit_lines_to_check } else { 0 }
+  if flagged == 0 { 0 } else { exit_lines_to_check }
 }
 
 fn read_rules(options: Options) -> Rules {
@@ -69,6 +73,8 @@ fn read_with<T: Owned>(file: cli.File, parse: fn(Str) -> T fails Mistake) -> T {
 
 // Returns how many lines need a human eye.
 fn mend_listing(rules: Rules, take reader: io.Reader) -> Int {
+  claim never uses Stdout except [print_batch]
+
   var batches = Batches(reader)
   if not batches.has_several() { cores.at_most(1) }
   with Menders = Spares {} {
@@ -87,6 +93,8 @@ fn mend_listing(rules: Rules, take reader: io.Reader) -> Int {
 }
 
 fn mend_batch(rules: Rules, pages: Batch) -> MendedBatch {
+  claim result.is_mended_from(rules, pages)
+
   var mender = Menders.borrow() else Box.of(Mender(rules))
   mended = mender.mend(rules, pages)
   Menders.give_back(mender)
@@ -94,6 +102,9 @@ fn mend_batch(rules: Rules, pages: Batch) -> MendedBatch {
 }
 
 fn print_batch(edit printer: Printer, take mended: MendedBatch) {
+  claim if succeeds { io.printed() == (old mended).output }
+  claim if succeeds { printer.tally.flagged == old printer.tally.flagged + (old mended).report.flagged.size }
+
   io.write_stdout(mended.output) catch error { fail ListingLost { error } }
   printer.print(mended.report, write_report)
 }
