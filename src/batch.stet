@@ -14,11 +14,22 @@ const batch_bytes = 32 * 1024
 
 pub data Batch { text: List<u8>, first_number: Int }
 
-pub type Batches { reader: io.Reader, next_number: Int = 1 }
+pub type Batches {
+  reader: io.Reader,
+  next_number: Int = 1,
+  failure: io.Error? = none,  // It's held back until the pages that were read in full are out.
+}
 
 pub fn Batches.new(take reader: io.Reader) -> Batches { Batches { reader } }
 
-pub fn Batches.has_several(edit self) -> Bool { @reader.fill(batch_bytes + 1) > batch_bytes }
+pub fn Batches.has_several(edit self) -> Bool {
+  size = @reader.fill(batch_bytes + 1) catch error {
+    @failure = error
+    return false
+  }
+
+  size > batch_bytes
+}
 
 pub fn Batches.next(edit self) -> Batch? fails io.Error {
   claim never uses files except [files.read]
@@ -26,7 +37,7 @@ pub fn Batches.next(edit self) -> Batch? fails io.Error {
 
   // The batches are the input in order, with nothing left out. No page is cut in two.
   claim every input: List<u8> {
-    if succeeds and @reads(input) and (old @reader).position() <= input.size {
+    if succeeds and @failure is none and @reads(input) and (old @reader).position() <= input.size {
       @has_taken(result?.text else [], (old @reader).position(), input)
         and (@reader.position() == input.size
           or result is some(batch) and ends_with_total(batch.text))
@@ -38,10 +49,54 @@ pub fn Batches.next(edit self) -> Batch? fails io.Error {
       and @next_number == batch.first_number + batch.text.count(byte => byte == '\n')
   }
 
-  size = min(@reader.fill(batch_bytes), batch_bytes)
-  if size == 0 { return none }
+  // The harm: a failed read passes for the end of the listing.
+  claim if old @failure is not none or io.Reader.fill failed _ {
+    @failure is not none and (fails or result is not none)
+  }
 
   var text = List<u8>()
+  if @failure is none {
+    @read_batch(edit text) catch error { @failure = error }
+  }
+
+  if copy @failure is some(error) {
+    @move_to(edit text, @reader.buffered().size)
+    text.truncate(whole_pages_size(text))
+    if text.is_empty() { fail error }
+  }
+
+  if text.is_empty() { return none }
+  first_number = @next_number
+  @next_number += count_lines(text)
+  Batch { text, first_number }
+}
+
+// A total that has no newline yet may have been cut short.
+fn whole_pages_size(text: [u8]) -> Size {
+  var size: Size = 0, done: Size = 0
+  while text[done..].find('\n') is some(newline) {
+    line = listing.parse_line(text[done..][..newline + 1])
+    done += newline + 1
+    if line.role is :total { size = done }
+  }
+
+  size
+}
+
+fn Batches.read_batch(edit self, edit text: List<u8>) fails io.Error {
+  proved require text.is_empty()
+  claim if succeeds { io.Reader.fill never failed }
+  claim @reader.name == old @reader.name and @reader.end == old @reader.end
+  claim every input: List<u8> {
+    if succeeds and @reads(input) and (old @reader).position() <= input.size {
+      @has_taken(text, (old @reader).position(), input)
+        and (@reader.position() == input.size or ends_with_total(text))
+    }
+  }
+
+  size = min(@reader.fill(batch_bytes), batch_bytes)
+  if size == 0 { return }
+
   text.reserve(size + size / 4)
   @move_to(edit text, size)
   var line_start = if text.find_last('\n') is some(newline) { newline + 1 } else { 0 }
@@ -54,10 +109,6 @@ pub fn Batches.next(edit self) -> Batch? fails io.Error {
 
     line_start = text.size
   }
-
-  first_number = @next_number
-  @next_number += count_lines(text)
-  Batch { text, first_number }
 }
 
 spec fn Batches.reads(self, input: [u8]) -> Bool {
@@ -84,6 +135,7 @@ spec fn is_last_line_start(text: [u8], start: Int) -> Bool {
 // Reads through the next newline. Returns false if the input ends first.
 fn Batches.finish_line(edit self, edit text: List<u8>) -> Bool fails io.Error {
   spec start = (old @reader).position() - (old text).size
+  claim if succeeds { io.Reader.fill never failed }
   claim @reader.name == old @reader.name and @reader.end == old @reader.end
   claim if succeeds {
     (old text).is_prefix_of(text)

@@ -1,14 +1,14 @@
 // These tests run the real main on a simulated machine.
+import system { FakeStdout }
 import server/scenarios { CommandResult, run_command, write_file }
+
+const sample_recipe = "line sum modulus 256\npage sum modulus 1000 multiplier 10 digits 0123456789"
 
 fn with_tool(scene: fn()) {
   scenarios.run(
     main,
     autostart: false,
-    files: [
-      ("recipe", "line sum modulus 256\npage sum modulus 1000 multiplier 10 digits 0123456789"),
-      ("table", "O 0\nB 8\nrn m 2\n- _"),
-    ],
+    files: [("recipe", sample_recipe), ("table", "O 0\nB 8\nrn m 2\n- _")],
     scene,
   )
 }
@@ -114,6 +114,102 @@ test "a listing of several batches comes out in order, with its pages whole" wit
       stderr: report + "40 lines repaired, 0 lines to check\n",
     }
   })
+}
+
+// A listing of this many pages, each of 1,000 bytes with one misreading, and what's printed for it.
+fn long_pages(count: Int) -> (Text, CommandResult) {
+  gap = " ".repeat(983)
+  repairs = List.filled_by(count, page => "line {3 * page + 2}: repaired: \"O\" to \"0\" at 5\n")
+  (
+    "{gap}\n7F OO\nTOTAL 838\n".repeat(count),
+    CommandResult { stdout: "{gap}\n7F O0\nTOTAL 838\n".repeat(count), stderr: repairs.join("") },
+  )
+}
+
+test "a disk that fails partway gives exit code 2, after the earlier pages" with scenarios {
+  with_tool(() => {
+    write_file("scan", long_pages(100).0)
+    var pages_printed = Set<Int>()
+    for calls in 0..100 {
+      scenarios.main_host().edit_disk((edit disk) => disk.failing_calls = [calls])
+      outcome = run_command("-r recipe -l table scan")
+      pages = outcome.stdout.size / 1000
+      expected = long_pages(pages).1
+      expect outcome.stdout == expected.stdout and outcome.stderr.starts_with(expected.stderr)
+      last_words = outcome.stderr[expected.stderr.size..]
+      pages_printed.add(pages)
+      if scenarios.main_host().edit_disk((edit disk) => disk.failing_calls.size > 0) {
+        expect outcome.exit_code == 0 and last_words == "100 lines repaired, 0 lines to check\n"
+        break
+      }
+
+      expect outcome.exit_code == 2
+        and last_words.starts_with("mend: ")
+        and last_words.lines().size == 1
+    }
+
+    expect pages_printed.has(100) and pages_printed.any(pages => 33 < pages < 100)
+  })
+}
+
+// Gives its bytes a few at a time, and then ends or fails.
+shared type Trickle { rest: List<u8>, piece: Size, is_broken: Bool }
+
+Trickle is Stdin {
+  fn read(edit self, max_bytes: Int) -> Stdin.read {
+    if @rest.is_empty() {
+      return if @is_broken { :failed(:denied) } else { :closed }
+    }
+
+    later = @rest.split_off(min(min(max_bytes, @piece), @rest.size))
+    :ok(replace(edit @rest, later))
+  }
+
+  fn read_into(edit self, edit into: [u8]) -> Stdin.read_into {
+    match @read(into.size) {
+      :ok(bytes) => {
+        into[..bytes.size].copy_from(bytes)
+        :ok(bytes.size)
+      }
+      :failed(reason) => :failed(reason)
+      else => :closed
+    }
+  }
+
+  fn open_file(self) -> Stdin.open_file { :stream }
+
+  fn stat_file(self) -> Stdin.stat_file { :stream }
+}
+
+shared type Transcript { said: List<u8> = [] }
+
+Transcript is Stderr {
+  fn write(edit self, bytes: [u8]) -> Stderr.write {
+    @said.extend(bytes)
+    :done
+  }
+}
+
+// The read fails in the first batch, around a batch's end, around a later total, or not at all.
+test "every page that was read in full is printed, however the input arrives or fails"
+    with Stdout = FakeStdout.new(),
+      Stderr = Transcript {},
+      Fs, Disk, FileInfo, FileControl = system.FakeDisk.new() {
+  size = each(0, 2500, 32_768, 32_900, 32_999, 33_000, 40_995, 40_999, 41_000, 70_000)
+  is_broken = size < 70_000
+  rules = Rules { recipe: recipe.parse(sample_recipe), lookalikes: lookalikes.parse("O 0") }
+  with Stdin = Trickle {
+    rest: long_pages(70).0.bytes[..size],
+    piece: each(333, 65_536),
+    is_broken,
+  } {
+    flagged: Int? = mend_listing(rules, io.stdin()) catch io.Error { reason: :denied, .. } { none }
+    expect flagged == if is_broken { none } else { 0 }
+  }
+
+  expected = long_pages(size / 1000).1
+  summary = if is_broken { "" } else { "70 lines repaired, 0 lines to check\n" }
+  expect Stdout.out == expected.stdout.bytes and Stderr.said == concat([expected.stderr, summary])
 }
 
 fn refusal(message: Str) -> CommandResult {
