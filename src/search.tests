@@ -120,3 +120,14 @@ test "counting is exact for insertions and removals that repeat each other" {
   count = (try texts_of(chart, confusions, scanned, 1000)).size
   expect chart.least_texts(count, confusions.rows, scanned) == count
 }
+
+// A Thue-Morse word and its opposite have the same polynomial hash modulo 2^64, for any odd base.
+test "two repairs whose texts have the same hash are both listed" {
+  var word = "a", opposite = "b"
+  for _ in 0..11 { (word, opposite) = (word + opposite, opposite + word) }
+
+  checksum = Checksum(:sum(251, 1))
+  var searcher = Searcher(checksum, lookalikes.parse("x {word}\nx {opposite}"))
+  expect searcher.listed("x", checksum.of(word), none)
+    == Cheapest { cost: 1, texts: [word.bytes, opposite.bytes] }
+}
