@@ -161,3 +161,62 @@ test "a grid's nodes are numbered properly when one group has over 64 moves" {
   printed = magazine.line.digits.print(magazine.line.checksum.of(scanned + "......"))
   expect_same(rules, "{printed} {scanned}")
 }
+
+// Compares on one line that has the checksum of `meant`, and expects it to have some repair.
+fn expect_same_under_fletcher(modulus: Int, table_text: Str, scanned: Str, meant: Str) {
+  magazine = recipe.parse("line fletcher modulus {modulus}")
+  rules = Rules { recipe: magazine, lookalikes: lookalikes.parse(table_text), max_listed: 5 }
+  scan = "{magazine.line.digits.print(magazine.line.checksum.of(meant))} {scanned}"
+  expect_same(rules, scan)
+  expect not run(rules, scan).1.contains("no repair was found")
+}
+
+test "the longest line that fits a grid, and the next few, can be fixed at their ends" {
+  start = "#".repeat(each(253, 254, 255, 256) - 24)
+  expect_same_under_fletcher(17, "O 0", start + "O".repeat(24), start + "O0".repeat(12))
+}
+
+test "a grid's rows can be wider than a byte can count" {
+  expect_same_under_fletcher(
+    each(257, 300, 1024),
+    "O 0\nl 1\nS 5",
+    "OlS".repeat(7),
+    "0lSO1S015".repeat(2) + "015",
+  )
+}
+
+test "a line with more fixes than a grid can number is still repaired" {
+  set_time_limit(120s)
+  insertions = List.filled_by(270, i => "\"\" {i} 9\n").join("")
+  start = "#".repeat(226)
+  expect_same_under_fletcher(
+    17,
+    insertions + "O 0",
+    start + "O".repeat(24),
+    start + "O0".repeat(12),
+  )
+}
+
+test "a grid that runs out of layers after it reaches the low half hands the line back" {
+  set_time_limit(120s)
+  rows =
+    List.filled_by(12, i => "{Char(u8('a' + i))} {Char(u8('A' + i * i % 26))} {10_000 + (1 << i)}")
+  for first in 0..8 {
+    meant = List.filled_by(12, i => if first <= i < first + 5 {
+      u8('A' + i * i % 26)
+    } else {
+      u8('a' + i)
+    })
+
+    expect_same_under_fletcher(31, rows.join("\n"), "abcdefghijkl", meant.utf8_lossy())
+  }
+}
+
+test "a grid's nodes are numbered properly when only a group's last moves reach them" {
+  set_time_limit(120s)
+  scanned = "IF O=1 GOTO l0: ".repeat(each(5, 8))
+  modulus = each(61, 101)
+  for extra in ["...", "....", ".....", "..-", "...--"] {
+    expect_same_under_fletcher(modulus, "\"\" .\n\"\" - 2", scanned, scanned + extra)
+  }
+}
