@@ -1,0 +1,186 @@
+# Bugs for plant_bugs.py. Each has a module and what goes wrong, some code that's in that module
+# once, and what to put in its place.
+
+search: the fronts skip a cost
+@ahead.next_cost + @behind.next_cost - 1
+@ahead.next_cost + @behind.next_cost
+
+search: a front passes the costs that are ruled out
+if front.next_cost > ruled_out { break }
+if front.next_cost > ruled_out + 1 { break }
+
+search: a crossing into a layer's first label is lost
+if target < first { continue }
+if target < first or target == first and first > 0 { continue }
+
+search: dearer crossings are kept
+if cost < @least {
+if cost < @least and @crossings.is_empty() {
+
+search: the grid starts one cost too late
+ruled_out + 1), max_cost)
+ruled_out + 2), max_cost)
+
+search: a line that doesn't suit the grid is given up
+max_labels: exhausted)
+max_labels)
+
+front: a label is lost as the table grows
+for index in 0..@labels.size { @link
+for index in 0..@labels.size - 1 { @link
+
+front: states that share a bucket are turned away
+if @mask == @full_mask {
+if @mask > 0 {
+
+front: states that share a bucket are taken for one
+while index != no_limit and @labels[index].state != state {
+while index != no_limit and @labels[index].state > state {
+
+front: a move that ends far along the line is turned away
+(least[k] >= far))
+(least[k] > far))
+
+front: a dearer way that ends earlier is dropped
+if limit <= end { return }
+if limit <= end or index < first_new { return }
+
+meetings: a label that ends far along the line is missed
+block.ends[k], far))
+block.ends[k], far - 1))
+
+meetings: an earlier block of moves is skipped
+block.earlier_reach <= source.end
+block.earlier_reach <= source.end + 1
+
+moves: a fix far from the line's end has the wrong weight
+else { @multiplied(number, distance) }
+else { @multiplied(number, distance - 1) }
+
+grid: a repair at just the greatest cost is refused
+if cost > max_cost { return :no_repair }
+if cost >= max_cost { return :no_repair }
+
+grid: a line too long for a row's bytes is let in
+finder.size >= vacant - 1
+finder.size > vacant
+
+grid: a line with over 65,535 fixes is given up
+u16.max_value() { return :unsuited }
+u16.max_value() { return :no_repair }
+
+grid: a low half that may yet be reached is given up
+low_half(goal)) == false
+low_half(goal)) != true
+
+grid: a low half that has been reached is given up
+if least_ends[low] != vacant { return true }
+if least_ends[low] != vacant { return false }
+
+grid: a move can't follow straight after another
+if ends[low_half(move.offset)] > at { continue }
+if ends[low_half(move.offset)] >= max(at, 1) { continue }
+
+grid: only the first four blocks of a row are moved
+for first in 0..target.size / block {
+for first in 0..min(target.size / block, 4) {
+
+grid_chart: only the first two blocks of a row are traced
+for first in 0..ends.size / block {
+for first in 0..min(ends.size / block, 2) {
+
+grid_chart: a node's edges after its first 64 are lost
+for first in first_edge..after_edge by 64 {
+for first in first_edge..after_edge by 128 {
+
+grid_chart: a group's edges after its first 64 aren't ranked
+if start >= after { break }
+if start + 64 >= after { break }
+
+grid_chart: an unnumbered chart passes for a numbered one
+{ chart.cost } else { 0 }
+{ chart.cost } else { chart.cost + 1 }
+
+chart: texts that repeat each other are counted
+taken_bits[choice.at] |= choice.bit
+taken_bits[choice.at] &= ~choice.bit
+
+chart: a removal is counted without the byte after it
+next: end + 1, bit
+next: end, bit
+
+lister: a count of just the limit is too many
+if least_texts > limit {
+if least_texts >= limit {
+
+lister: a list of just the limit is too many
+if @finished.size > limit {
+if @finished.size >= limit {
+
+lister: a list that the count missed passes the limit
+if @finished.size > limit {
+if @finished.size > limit + 1 {
+
+lister: texts with one hash are taken for one
+@compared.text_of(first) == @compared.text_of(second)
+@compared.text_of(first).size == @compared.text_of(second).size
+
+lister: a route that ends earlier isn't followed
+or @routes[holder].end <= end { continue }
+or @routes[holder].end <= end + 1 { continue }
+
+lister: routes are lost as the table grows
+if index == 0 or route.is_outdone { continue }
+if index % 2 == 0 or route.is_outdone { continue }
+
+lister: a long list loses its end
+for entry in @entries { visit
+for entry in @entries.first_items(8192) { visit
+
+text_hash: one text has two hashes
+weight: hash.weight *% row.scale
+weight: row.scale
+
+findings: the limit is one too low
+max_listed: Size = 10_000
+max_listed: Size = 9_999
+
+findings: a misread checksum is left out beside a chart
+Chart {})), is_checksum_a_rival)
+Chart {})), false)
+
+halves: a half forgets some combinations
+met[k] |= met[at + k]
+met[k] = met[at + k]
+
+remainders: a sum of just the range isn't reduced
+if a + b >= range {
+if a + b > range {
+
+totals: one page's marks are left for the next
+@marks.clear_around(wanted)
+@marks.clear_around(numbers)
+
+remainders: a set passes for full without its last word
+and words[last] & mask == mask
+and (last > 0 or words[last] & mask == mask)
+
+remainders: a sparse set loses a share
+@subtract_singly(shares, edit
+@subtract_singly(shares[1..], edit
+
+remainders: a rotation loses its carried bits
+(source[i] >> 1) >> (63 - bits)
+(source[i] >> 2) >> (63 - bits)
+
+report: a large chart loses its end
+and node < worded.chart.goal - 1 { continue }
+{ continue }
+
+batch: a line that comes in two reads is cut
+if newline is not none { return true }
+if newline is not none or @reader.buffered().is_empty() { return true }
+
+batch: a failed read passes for the end of the listing
+min(@reader.fill(batch_bytes), batch_bytes)
+min(@reader.fill(batch_bytes) catch _ { 0 }, batch_bytes)
