@@ -58,7 +58,13 @@ pub fn parse_line(raw: [u8]) -> Line {
     }
   }
 
-  // A repair can't touch a line's ending, since that's not part of its text.
+  // A repair can't touch a line's checksum or its ending, since they're not part of its text.
+  claim if result.role is :code { appears_at(result.head, result.printed, word_start(raw)) }
+  claim if result.role is :code and not result.text.is_empty() {
+    result.head.size == word_start(raw) + result.printed.size + 1
+      and raw[result.head.size - 1] is ' ' | '\t'
+  }
+
   claim result.ending.size == if raw.ends_with("\r\n") { 2 } else { Int(raw.ends_with("\n")) }
 
   unindented = skip_blanks(raw.strip_prefix(byte_order_mark) else raw)

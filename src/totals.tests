@@ -26,6 +26,7 @@ test "allows just the rivals that trying every combination allows" (seed: u64) {
 }
 
 test "pages with many combinations are judged as the plain version judges them" (seed: u64) {
+  set_time_limit(120s)  // With --coverage, the claims on each set are run too.
   var rng = random.new(seed)
   range = try rng.choice([100, 1000, 4096])
   var totaler = Totaler(range)
