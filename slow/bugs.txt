@@ -133,6 +133,14 @@ lister: routes are lost as the table grows
 if index == 0 or route.is_outdone { continue }
 if index % 2 == 0 or route.is_outdone { continue }
 
+lister: a later route that ends as early is named
+or @routes[holder].end <= end { continue }
+or @routes[holder].end < end { continue }
+
+lister: a route is named by nodes that aren't numbered yet
+if cost >= chart.numbered_below {
+if cost > chart.numbered_below {
+
 lister: a long list loses its end
 for entry in @entries { visit
 for entry in @entries.first_items(8192) { visit

@@ -103,6 +103,28 @@ test "routes that give one text by different nodes are named as the plain versio
   }
 }
 
+test "rows that overlap to give one text are named as the plain version names them" {
+  magazine = recipe.parse("line crc bits 16 polynomial 0x1021")
+  rules = Rules { recipe: magazine, lookalikes: lookalikes.parse("rn m\narn am\nO 0") }
+  expect_same(rules, "{magazine.line.digits.print(magazine.line.checksum.of("name0"))} narneO")
+}
+
+test "routes that part just beyond the front ahead are named as the plain version names them" {
+  confusions = lookalikes.parse("""
+    0 " ." 3
+    "" m
+    £ l 2
+    ££ ""
+    .n ""
+    0 n 3
+    . l 3
+    "" O
+    """)
+  magazine = recipe.parse("line sum modulus 4096 multiplier 31")
+  scan = "CC4 .n£n££r.nmmO.nn\nA5E  nn.nO0m.n01.nO.n \n"
+  expect_same(Rules { recipe: magazine, lookalikes: confusions }, scan)
+}
+
 test "deep searches under Fletcher's checksum go as the plain version's do" (seed: u64) {
   var rng = random.new(seed)
   magazine = recipe.parse("line fletcher modulus {[13, 32, 43][rng.below(3)]}")
