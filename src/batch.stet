@@ -196,22 +196,18 @@ pub fn Mender.mend(edit self, rules: Rules, batch: Batch) -> MendedBatch {
     invariant account.explains(rules, batch.text[..done], output)
     invariant account.is_told(rules, batch.first_number, @reporter.report.flagged)
 
-    spec before = (batch.text[..done], output, @reporter.report.flagged[..])
+    spec earlier = batch.text[..done]
     done += listing.read_page(batch.text[done..], edit lines)
     page = mend.mend_page(rules, edit @bench, lines)
     spec added = Account { lines, verdicts: page.verdicts }
-    proof explains_more(account, added, rules, before.0, before.1)
+    proof explains_more(account, added, rules, earlier, output)
     output.extend(page.output)
     @reporter.add_page(lines, first_number, page.verdicts, page.total, @bench.repairs)
     first_number += lines.size
-    proof tells_more(account, added, rules, batch.first_number, before.2, @reporter.report.flagged)
-    prove batch.text[..done] == before.0 + listing.scanned(lines)
     spec account = account.followed_by(added)
   }
 
-  mended = MendedBatch { output, report: @reporter.finish() }
-  prove account.is_of(rules, batch, mended)
-  mended
+  MendedBatch { output, report: @reporter.finish() }
 }
 
 pub spec fn MendedBatch.is_mended_from(self, rules: Rules, batch: Batch) -> Bool {

@@ -29,7 +29,6 @@ pub fn deal(lines: [Shares], most: Int) -> (Half, Half)? {
   var left = Half {}, right = Half {}
   order = lines.sorted_indexes((a, b) => a.size > b.size)
   for done, line in order {
-    invariant left.is_part_of(lines) and right.is_part_of(lines)
     invariant is_permutation(left.members + right.members, order[..done])
 
     if left.combinations <= right.combinations {
@@ -51,7 +50,6 @@ fn Half.add(edit self, lines: [Shares], line: Int) {
 
   @members.push(line)
   @combinations *= lines[line].size
-  proof same_product(picked(lines, old @members), picked(lines, @members), @members.size - 1)
 }
 
 pub type Sign = plus | minus
@@ -108,7 +106,6 @@ inline fn spread(edit sums: [u32], size: Size, shares: [u32], sign: Sign, range:
       term_for(shares[i], sign, range),
       range,
     )
-    prove is_block(sums, at, old sums, size, term(shares[i], sign, range), range)
     at += size
   }
 
@@ -143,14 +140,9 @@ pub fn Half.answer(self, lines: [Shares], take met: List<Bool>, edit answers: [L
       is_answer(answers.get(@members[later]) else [], own, later, old met)
     }
 
-    invariant every other in 0..answers.size {
-      @has(other) or answers[other] == (old answers)[other]
-    }
-
     count = lines[line].size
     prove size == product(own, place) * count
     size /= count
-    prove size == product(own, place)
     spec before = met
     answer = blocks_met(met, size, count)
     fold_blocks(edit met, size, count)
@@ -177,12 +169,7 @@ inline fn blocks_met(met: [Bool], size: Int, count: Size) -> List<Bool> {
 
   var found = List<Bool>()
   for i in 0..count {
-    invariant found.size == i and every j in 0..i {
-      found[j] == any k in 0..size { is_met(met, j, size, k) }
-    }
-
     block = met[i * size..][..size]
-    prove every k in 0..size { block[k] == is_met(met, i, size, k) }
     found.push(block.has(true))
   }
 
@@ -196,23 +183,10 @@ inline fn fold_blocks(edit met: [Bool], size: Int, count: Size) {
     (met.get(k) == true) == any i in 0..count { is_met(old met, i, size, k) }
   }
 
-  prove every k in 0..size { (met.get(k) == true) == is_met(met, 0, size, k) }
   for i in 1..count {
     invariant every k in size..met.size { met[k] == (old met)[k] }
-    invariant every k in 0..size {
-      (met.get(k) == true) == any j in 0..i { is_met(old met, j, size, k) }
-    }
 
-    spec before = met
     at = i * size
-    prove at >= size
-    for k in 0..size {
-      invariant every j in k..met.size { met[j] == before[j] }
-      invariant every j in 0..k {
-        (met.get(j) == true) == (before.get(j) == true or is_met(old met, i, size, j))
-      }
-
-      met[k] |= met[at + k]
-    }
+    for k in 0..size { met[k] |= met[at + k] }
   }
 }

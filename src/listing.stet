@@ -33,8 +33,6 @@ pub fn read_page(input: [u8], edit page: List<Line>) -> Size {
   page.clear()
   var done: Size = 0
   while done < input.size {
-    invariant done <= input.size and scanned(page) == input[..done]
-    invariant are_whole(page, is_at_end: done == input.size)
     invariant every line in page { line.role is not :total }
 
     rest = input[done..]

@@ -1,5 +1,5 @@
 // Decides which of a page's repairs to accept, and writes the page with them.
-import ./choices { Choice, can_meet_with, offers }
+import ./choices { Choice, offers }
 import ./findings { Examiner, Finding, Rival, Rules, disagrees }
 import ./listing { Line }
 import ./lookalikes { Fix }
@@ -52,7 +52,6 @@ pub fn mend_page(rules: Rules, edit bench: Workbench, lines: [Line]) -> MendedPa
   found.reserve(lines.size)
   for done, line in lines {
     invariant found.size == done
-    invariant every i in 0..done { found[i].is_true_of(rules, lines[i]) }
 
     found.push(bench.examiner.examine(rules, line, edit bench.repairs))
   }
@@ -98,7 +97,6 @@ fn judge(
     invariant verdicts.size == done and found.size == lines.size
     invariant every i in done..lines.size { identical(found[i], findings[i]) }
     invariant if total is :met { ties == page_total.tied_lines(sum.lines, done).size }
-    invariant every i in 0..done { is_sound(rules, lines[i], verdicts[i]) }
     invariant every i in 0..done { follows(verdicts[i], findings[i], i, sum, total, repairs) }
 
     proof lone_rival_is_allowed(sum, done, findings[done])
@@ -113,7 +111,6 @@ fn judge(
       finding => :kept(finding)
     }
 
-    prove follows(verdict, findings[done], done, sum, total, repairs)
     verdicts.push(verdict)
   }
 

@@ -1,5 +1,5 @@
 // Checks a page's lines and their rivals against its total.
-import ./choices { Choice, Shares, are_right, can_meet, can_meet_with, offers, reduced_first }
+import ./choices { Choice, Shares, are_right, can_meet, can_meet_with, reduced_first }
 import ./findings { Finding, Rival, Rules }
 import ./listing { Line }
 import ./repairs { Repairs }

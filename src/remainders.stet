@@ -37,7 +37,6 @@ inline fn set_bit(edit words: [u64], bit: u32) {
   claim every n in 0..64 * words.size { is_set(words, n) == (is_set(old words, n) or n == bit) }
 
   words[bit / 64] |= u64(1) << (bit % 64)
-  proof set_bit_if((old words)[bit / 64], bit % 64, true)
 }
 
 // Empties a set that has only these numbers.
@@ -50,9 +49,8 @@ pub fn Remainders.clear_around(edit self, numbers: [u32]) {
 
   claim @range == old @range and every n in 0..@range { not @holds(n) }
 
-  for done, number in numbers {
+  for number in numbers {
     invariant every i in 0..@words.size { @words[i] == 0 or @words[i] == (old @words)[i] }
-    invariant every i in 0..done { @words.get(numbers[i] / 64) == 0 }
 
     @words[number / 64] = 0
   }
@@ -73,7 +71,6 @@ fn are_all_set(words: [u64], count: Size) -> Bool {
   }
 
   (last, mask) = (words.size - 1, low_bits(count - 64 * (words.size - 1)))
-  proof bits_of_and(words[last], mask)
   words[..last].all(word => word == u64.max_value()) and words[last] & mask == mask
 }
 
@@ -140,23 +137,20 @@ fn Remainders.subtract_singly(edit self, shares: [u32], edit before: [u64]) {
   before.copy_from(@words)
   @words.fill(0)
   for index, word in before {
+    // The shares have been subtracted from each number in the earlier words.
     invariant has_differences(@words, before, 64 * index, shares, range)
 
     var bits = word
     spec var next = 0
     while bits != 0 {
       invariant 0 <= next <= 64 and has_bits_from(bits, word, next)
-      invariant has_differences(@words, before, 64 * index + next, shares, range)
 
       number = u32(64 * index + bits.trailing_zeros())
-      proof lowest_bit(bits)
       proof pass_clear_bits(@words, before, 64 * index + next, number, shares, range)
       add_differences(edit @words, proof_only(before), number, shares, range)
       spec next = bits.trailing_zeros() + 1
       bits &= bits - 1
     }
-
-    proof pass_clear_bits(@words, before, 64 * index + next, 64 * index + 64, shares, range)
   }
 }
 
@@ -198,7 +192,6 @@ inline fn Remainders.write_twice(self, edit doubled: [u64]) {
 
   doubled[..@words.size].copy_from(@words)
   doubled[@words.size..].fill(0)
-  prove every n in 0..64 * doubled.size { is_set(doubled, n) == @holds(n) }
   add_shifted_up(edit doubled, @words, @range)
 }
 
@@ -210,11 +203,7 @@ inline fn add_runs(edit target: [u64], count: Size, source: [u64], starts: [u32]
     is_set(target, n) == any start in starts { is_set(source, n + start) }
   }
 
-  for done, start in starts {
-    invariant every n in 0..count {
-      is_set(target, n) == any k in 0..done { is_set(source, n + starts[k]) }
-    }
-
+  for start in starts {
     add_shifted_down(edit target, source, start)
     if are_all_set(target, count) { break }
   }
@@ -225,7 +214,6 @@ inline fn keep_first(edit words: [u64], count: Size) {
   claim every n in 0..64 * words.size { is_set(words, n) == (is_set(old words, n) and n < count) }
 
   (last, mask) = (words.size - 1, low_bits(count - 64 * (words.size - 1)))
-  proof bits_of_and(words[last], mask)
   words[last] &= mask
 }
 

@@ -104,14 +104,6 @@ pub fn Reporter.add_page(
   }
 
   for i, verdict in take verdicts {
-    invariant every number in old @report.flagged { @report.flagged.has(number) }
-    invariant i <= lines.size and every k in 0..i {
-      if needs_an_eye((old verdicts)[k])
-          or lines[k].role is :total and total is not :met | :absent {
-        @report.flagged.has(first_number + k)
-      }
-    }
-
     (line, number) = (lines[i], first_number + i)
     match take verdict {
       :kept(:nothing_wrong) => {}

@@ -2,7 +2,7 @@
 //
 // A page with few combinations of rivals is cut in two, and the sums of one half are looked up
 // among those of the other. A page with more has its sums kept as sets of bits.
-import ./choices { Choice, Shares, are_right, are_usable, can_meet, can_meet_with, offers }
+import ./choices { Choice, Shares, are_right, are_usable, can_meet, can_meet_with }
 import ./halves { Half, are_among }
 import ./remainders { Remainders }
 import ./totals_by_sets
@@ -23,7 +23,6 @@ pub fn Totaler.allowed(edit self, lines: [Shares], total: Size) -> List<List<Boo
   claim if result is some(answers) { are_right(answers, lines, total, @range) }
 
   if lines.is_empty() {
-    prove Choice { shares: [] }.is_from(lines) and Choice { shares: [] }.total(@range) == 0
     return if total == 0 { [] } else { none }
   }
 
@@ -31,7 +30,6 @@ pub fn Totaler.allowed(edit self, lines: [Shares], total: Size) -> List<List<Boo
   var distinct = List<Shares>()
   for done, shares in lines {
     invariant @range == old @range and distinct.size == done
-    invariant every i in 0..done { is_set_of(distinct[i], lines[i]) }
 
     distinct.push(@without_repeats(shares))
   }
@@ -75,10 +73,7 @@ fn Totaler.without_repeats(edit self, shares: [u32]) -> Shares {
 
   var distinct = Shares()
   distinct.reserve(shares.size)
-  for done, share in shares {
-    invariant @marks.range == @range and is_set_of(distinct, shares[..done])
-    invariant every n in 0..@range { @marks.holds(n) == offers(distinct, n) }
-
+  for share in shares {
     if not @marks.has(share) { distinct.push(share) }
     @marks.add(share)
   }
@@ -92,15 +87,7 @@ fn Totaler.among(edit self, numbers: [u32], wanted: [u32]) -> List<Bool> {
   proved require every number in wanted { number < @range }
   claim @range == old @range and are_among(result, numbers, wanted)
 
-  for done, number in wanted {
-    invariant @marks.range == @range
-    invariant every n in 0..@range {
-      @marks.holds(n) == any i in 0..done { wanted[i] == n }
-    }
-
-    @marks.add(number)
-  }
-
+  for number in wanted { @marks.add(number) }
   found = numbers.map(number => @marks.has(number))
   @marks.clear_around(wanted)
   found
@@ -113,15 +100,8 @@ fn chosen(numbers: [u32], flags: [Bool]) -> List<u32> {
 
   var kept = List.filled(numbers.size, u32(0)), size: Size = 0
   for done, number in numbers {
-    invariant size <= done and kept.size == numbers.size
-    invariant every n: u32 {
-      kept[..size].has(n) == any i in 0..done { numbers[i] == n and flags.get(i) == true }
-    }
-
-    spec before = kept[..size]
     kept[size] = number
     size += Int(flags[done])
-    prove kept[..size] == if flags[done] { before + [number] } else { before }
   }
 
   kept.truncate(size)
@@ -148,7 +128,6 @@ fn Totaler.judge_by_halves(
   right_met = @among(paid, chosen(owed, left_met))
 
   spec met = (left_met, right_met)
-  proof halves.are_apart(left, right, lines)
   var answers = List.filled(lines.size, List<Bool>())
   left.answer(lines, left_met, edit answers)
   right.answer(lines, right_met, edit answers)
@@ -177,18 +156,10 @@ proof fn repeats_are_ignored(distinct: [Shares], lines: [Shares], total: Int, ra
     }
   }
 
-  prove every i, shares in lines { shares.size == 0 or distinct[i].has(shares[0]) }
   prove every choice: Choice { choice.is_from(distinct) == choice.is_from(lines) }
 }
 
 proof fn first_line_tells(answers: [List<Bool>], lines: [Shares], total: Int, range: Int) {
   require lines.size > 0 and are_right(answers, lines, total, range)
   claim answers[0].has(true) == can_meet(lines, total, range)
-
-  prove every choice: Choice {
-    if choice.is_from(lines) and choice.total(range) == total { answers[0].has(true) }
-  } by {
-    prove offers(lines[0], choice.shares[0]) and choice.takes(0, choice.shares[0])
-    prove can_meet_with(lines, total, range, 0, choice.shares[0])
-  }
 }

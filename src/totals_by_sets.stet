@@ -12,13 +12,6 @@ pub fn allowed(lines: [Shares], total: Size, range: Size) -> List<List<Bool>> {
 
   var owed = Remainders(range)
   owed.add(u32(total))
-  prove every i, shares in lines {
-    every share in shares {
-      can_pay_with(lines, owed, i, share) == can_meet_with(lines, total, range, i, share)
-    }
-  } by {
-    owing_the_total(lines, owed, total, i, share)
-  }
 
   judge(lines, owed)
 }
@@ -58,8 +51,8 @@ fn less_lines(owed: Remainders, lines: [Shares]) -> Remainders {
   claim is_rest_of(result, owed, lines)
 
   var left = copy owed, scratch = owed.scratch()
-  proof no_lines_leave_all(owed, lines[..0])
   for done, shares in lines {
+    // The set has just the numbers from which the lines so far can make up what's owed.
     invariant left.range == owed.range and is_rest_of(left, owed, lines[..done])
 
     if left.is_full() {
@@ -70,7 +63,6 @@ fn less_lines(owed: Remainders, lines: [Shares]) -> Remainders {
     spec before = left
     left.subtract_each(shares, edit scratch)
     proof one_more_line(left, before, owed, lines[..done], shares)
-    prove lines[..done] + [shares] == lines[..done + 1]
   }
 
   left

@@ -28,17 +28,3 @@ proof fn written_in_turn(first: Account, next: Account, count: Int) {
 
   if count > 0 { written_in_turn(first, next, count - 1) }
 }
-
-proof fn tells_more(
-  first: Account,
-  next: Account,
-  rules: Rules,
-  first_number: Int,
-  before: [Int],
-  flagged: [Int],
-) {
-  require first.is_told(rules, first_number, before)
-    and every number in before { flagged.has(number) }
-  require next.is_told(rules, first_number + first.lines.size, flagged)
-  claim first.followed_by(next).is_told(rules, first_number, flagged)
-}

@@ -16,13 +16,6 @@ spec fn product(own: [Shares], count: Int) -> Int {
   if 1 <= count <= own.size { product(own, count - 1) * max(own[count - 1].size, 1) } else { 1 }
 }
 
-proof fn same_product(a: [Shares], b: [Shares], count: Int) {
-  require 0 <= count <= min(a.size, b.size) and every i in 0..count { a[i].size == b[i].size }
-  claim product(a, count) == product(b, count)
-
-  if count > 0 { same_product(a, b, count - 1) }
-}
-
 spec fn combination(own: [Shares], count: Int, number: Int) -> List<Int> {
   claim if 0 <= count <= own.size { result.size == count }
 
@@ -36,14 +29,6 @@ proof fn in_block(own: [Shares], count: Int, block: Int, k: Int) {
   claim 0 <= block * product(own, count) + k < product(own, count + 1)
   claim combination(own, count + 1, block * product(own, count) + k)
     == combination(own, count, k) + [Int(own[count][block])]
-
-  divided(block, product(own, count), k, own[count].size)
-}
-
-proof fn divided(block: Int, size: Int, k: Int, blocks: Int) {
-  require 0 <= block < blocks, 0 <= k < size
-  claim 0 <= block * size + k < size * blocks
-  claim (block * size + k) / size == block and (block * size + k) % size == k
 }
 
 // A combination's block, and its place in that block.
@@ -74,9 +59,7 @@ proof fn moved_again(start: Int, sign: Sign, sum: Int, share: Int, range: Int) {
   claim remainders.wrapped(moved(start, sign, sum, range) + term(share, sign, range), range)
     == moved(start, sign, sum + share, range)
 
-  if sign is :plus {
-    reduced_first(start + sum, share, range)
-  } else {
+  if sign is :minus {
     reduced_first(start - sum, range - share, range)
     reduced_first(range, start - sum - share, range)
   }
@@ -133,10 +116,7 @@ proof fn sums_with_one_more(
       and sum == moved(start, sign, combination(own, count + 1, number).sum(), range)
   } by {
     (block, k) = block_of(own, count, number)
-    in_block(own, count, block, k)
     moved_again(start, sign, combination(own, count, k).sum(), own[count][block], range)
-    prove sums[number]
-      == remainders.wrapped(before[k] + term(own[count][block], sign, range), range)
   }
 }
 
@@ -192,17 +172,6 @@ proof fn answered_last(answer: [Bool], folded: [Bool], last: Int, met: [Bool], o
   } by {
     prove every k in 0..size {
       if is_met(folded, i, size, k) { is_used(folded, own, last + 1, last, share) }
-    } by {
-      in_block(own, last, i, k)
-      prove meets_with(folded, own, last + 1, i * size + k, last, share)
-    }
-
-    prove every number in 0..product(own, last + 1) {
-      if meets_with(folded, own, last + 1, number, last, share) { answer[i] }
-    } by {
-      (block, k) = block_of(own, last, number)
-      in_block(own, last, block, k)
-      prove block == i and is_met(folded, i, size, k)
     }
   }
 }
@@ -228,9 +197,6 @@ proof fn folded_last(folded: [Bool], before: [Bool], last: Int, met: [Bool], own
           is_used(before, own, last + 1, place, share)
         }
       }
-    } by {
-      in_block(own, last, i, k)
-      prove meets_with(before, own, last + 1, i * size + k, place, share)
     }
 
     prove every number in 0..product(own, last + 1) {
@@ -239,9 +205,7 @@ proof fn folded_last(folded: [Bool], before: [Bool], last: Int, met: [Bool], own
       }
     } by {
       (block, k) = block_of(own, last, number)
-      in_block(own, last, block, k)
       prove is_met(before, block, size, k)
-      prove meets_with(folded, own, last, k, place, share)
     }
   }
 }

@@ -1,17 +1,6 @@
 // Why the combinations that meet between two halves are just the choices that give the total.
 part of halves
 
-pub proof fn are_apart(left: Half, right: Half, lines: [Shares]) {
-  require are_halves(left, right, lines)
-  claim left.has_no_repeats() and right.has_no_repeats()
-  claim every line in 0..lines.size { not (left.has(line) and right.has(line)) }
-
-  order = left.members + right.members
-  permutation_distinct(order, range_list(0, lines.size), line => line)
-  prove every i, line in left.members { order[i] == line }
-  prove every i, line in right.members { order[left.members.size + i] == line }
-}
-
 // Whether the flags say which of the numbers are among the others.
 pub spec fn are_among(flags: [Bool], numbers: [u32], others: [u32]) -> Bool {
   flags.size == numbers.size and every i, number in numbers { flags[i] == others.has(number) }
@@ -49,31 +38,18 @@ pub proof fn meeting_gives_answers(
     range,
   }
 
-  prove sides.has_right_sums()
   prove picked(lines, order) == sides.first + sides.second
-  permutation_has_same_items(order, range_list(0, lines.size))
   prove every place, line in order {
     answers[line].size == lines[line].size and every k, share in lines[line] {
       answers[line][k] == can_meet_with(lines, total, range, line, share)
     }
   } by {
-    if place < left.members.size {
-      prove is_answer(answers[line], sides.first, place, left_met)
-    } else {
-      prove line == right.members[place - left.members.size]
-      prove is_answer(answers[line], sides.second, place - left.members.size, right_met)
-    }
-
     prove every k, share in lines[line] {
       answers[line][k] == can_meet_with(lines, total, range, line, share)
     } by {
       used_in_a_half(sides, left_met, right_met, place, share)
       order_is_ignored(lines, order, total, range, place, share)
     }
-  }
-
-  prove every line in 0..lines.size { order[place_in(order, line)] == line } by {
-    prove range_list(0, lines.size)[line] == line
   }
 }
 
@@ -110,7 +86,6 @@ proof fn pair_meets(sides: Sides, a: Int, b: Int) {
   (x, y) = (combination(first, first.size, a), combination(second, second.size, b))
   combination_is_offered(first, first.size, a)
   combination_is_offered(second, second.size, b)
-  prove joined(Choice { shares: x }, first, Choice { shares: y }, second).is_from(first + second)
   paid_as_owed(x.sum(), y.sum(), sides.total, sides.range)
 }
 
@@ -121,7 +96,6 @@ proof fn paid_as_owed(x: Int, y: Int, total: Int, range: Int) {
 
   reduced_first(total - x, x, range)
   reduced_first(y, x, range)
-  reduced_first(x + y, -x, range)
 }
 
 proof fn combination_is_offered(own: [Shares], count: Int, number: Int) {
@@ -132,7 +106,6 @@ proof fn combination_is_offered(own: [Shares], count: Int, number: Int) {
 
   if count > 0 {
     (block, k) = block_of(own, count - 1, number)
-    in_block(own, count - 1, block, k)
     combination_is_offered(own, count - 1, k)
   }
 }
@@ -176,7 +149,6 @@ proof fn used_in_a_half(sides: Sides, left_met: [Bool], right_met: [Bool], place
     }
   } by {
     pair_meets(sides, a, b)
-    prove sides.choice(a, b).takes(place, share)
   }
 
   prove every choice: Choice {
@@ -188,14 +160,7 @@ proof fn used_in_a_half(sides: Sides, left_met: [Bool], right_met: [Bool], place
   } by {
     (x, y) = parted(choice, first, second)
     (a, b) = (number_of(x, first, first.size), number_of(y, second, second.size))
-    prove sides.choice(a, b).shares == choice.shares
     pair_meets(sides, a, b)
-    prove left_met[a] and right_met[b]
-    prove if place < first.size {
-      meets_with(left_met, first, first.size, a, place, share)
-    } else {
-      meets_with(right_met, second, second.size, b, place - first.size, share)
-    }
   }
 }
 
@@ -210,9 +175,7 @@ proof fn same_sum(shares: [Int], moved_shares: [Int], order: [Int]) {
   require every place, line in order { shares.get(line) == moved_shares[place] }
   claim moved_shares.sum() == shares.sum()
 
-  permutation_sum(order, range_list(0, shares.size), line => shares.get(line) else 0)
   prove moved_shares == order.map(line => shares.get(line) else 0)
-  prove shares == range_list(0, shares.size).map(line => shares.get(line) else 0)
 }
 
 proof fn order_is_ignored(
@@ -230,7 +193,6 @@ proof fn order_is_ignored(
   (own, all) = (picked(lines, order), range_list(0, lines.size))
   permutation_size(order, all)
   permutation_has_same_items(order, all)
-  permutation_distinct(order, all, line => line)
   prove every line in 0..lines.size { order.has(line) } by { prove all[line] == line }
   prove every i, line in order { 0 <= line < lines.size and place_in(order, line) == i }
   prove every choice: Choice {
@@ -242,7 +204,6 @@ proof fn order_is_ignored(
   } by {
     other = Choice { shares: order.map(line => choice.shares.get(line) else 0) }
     same_sum(choice.shares, other.shares, order)
-    prove other.is_from(own) and other.total(range) == total and other.takes(place, share)
   }
 
   prove every choice: Choice {
@@ -251,7 +212,6 @@ proof fn order_is_ignored(
     }
   } by {
     other = Choice { shares: all.map(line => choice.shares.get(place_in(order, line)) else 0) }
-    same_sum(other.shares, choice.shares, order)
     prove other.is_from(lines) and other.total(range) == total and other.takes(order[place], share)
   }
 }

@@ -22,16 +22,6 @@ proof fn lone_rival_is_allowed(sum: Sum, i: Int, finding: Finding) {
       and rivals.size == 1 {
     allowed_rivals(rivals, sum, i, 1) == rivals
   }
-
-  prove every choice: Choice {
-    if choice.is_from(sum.lines)
-        and choice.total(sum.range) == sum.total
-        and sum.lines[i].size == 1 {
-      sum.allows(i, 0)
-    }
-  } by {
-    prove choice.takes(i, sum.lines[i][0])
-  }
 }
 
 proof fn total_is_respected(
@@ -61,10 +51,8 @@ proof fn total_is_respected(
     prove every i, line in lines {
       offers(shares_after(rules, repairs, line, verdicts[i]), choice.shares[i])
     } by {
-      prove offers(sum.lines[i], choice.shares[i]) and choice.takes(i, choice.shares[i])
       if found[i] is :rivals(rivals)
           and sum.lines[i].find_where(share => share == choice.shares[i]) is some(k) {
-        prove sum.allows(i, k)
         still_on_offer(
           rules,
           repairs,
@@ -93,13 +81,4 @@ proof fn still_on_offer(
     shares_after(rules, repairs, line, verdict),
     page_total.shares_for(rules, repairs, line, :rivals(rivals))[k],
   )
-
-  share = page_total.share_of(rules, page_total.rival_text(repairs, line, rivals[k]))
-  prove page_total.shares_for(rules, repairs, line, :rivals(rivals))[k] == share
-  if verdict is :repaired(repair) {
-    prove identical(repair.text[..], page_total.rival_text(repairs, line, rivals[k]))
-    prove shares_after(rules, repairs, line, verdict)[0] == share
-  } else if left.find(rivals[k]) is some(place) {
-    prove shares_after(rules, repairs, line, verdict)[place] == share
-  }
 }

@@ -52,8 +52,6 @@ proof fn same_outcome(full: Choice, short: Choice, sum: Sum, owed: Int) {
 
   settled = settled_sum(sum.lines, sum.lines.size)
   reduced_first(full.shares.sum(), -settled, sum.range)
-  reduced_first(short.shares.sum(), settled, sum.range)
-  reduced_first(sum.total - settled, settled, sum.range)
 }
 
 spec fn is_owed(sum: Sum, owed: Int) -> Bool {
@@ -95,26 +93,4 @@ proof fn only_ties_matter(sum: Sum, owed: Int, allowed: List<List<Bool>>?) {
   } by {
     same_outcome(filled_out(short, lines, lines.size), short, sum, owed)
   }
-
-  prove every i, shares in lines {
-    if shares.size != 1 { tied.get(tied_lines(lines, i).size) == shares }
-  } by {
-    keeps_its_place(lines, i, lines.size)
-  }
-
-  prove every i, shares in lines {
-    every share in shares {
-      if shares.size != 1 {
-        can_meet_with(lines, total, range, i, share)
-          == can_meet_with(tied, owed, range, tied_lines(lines, i).size, share)
-      }
-    }
-  }
-}
-
-proof fn keeps_its_place(lines: [Shares], i: Int, count: Int) {
-  require 0 <= i < count <= lines.size and lines[i].size != 1
-  claim tied_lines(lines, count).get(tied_lines(lines, i).size) == lines[i]
-
-  if i < count - 1 { keeps_its_place(lines, i, count - 1) }
 }

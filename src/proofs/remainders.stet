@@ -1,10 +1,6 @@
 // What the operations on whole words do to each bit.
 part of remainders
 
-proof fn bits_of_and(a: u64, b: u64) {
-  claim every k in 0..64 { has_bit(a & b, k) == (has_bit(a, k) and has_bit(b, k)) } by bits
-}
-
 proof fn bit_of_or(a: u64, b: u64, k: Int) {
   require 0 <= k < 64
   claim has_bit(a | b, k) == (has_bit(a, k) or has_bit(b, k)) by bits
@@ -33,7 +29,6 @@ proof fn shifted_up(before: [u64], after: [u64], source: [u64], places: Int, n: 
   bit_of_or(before[n / 64] | (own <<% bits), (lower >> 1) >> (63 - bits), k)
   bit_of_shifts(own, bits, k)
   bit_of_shifts(lower, bits, k)
-  zero_has_no_bits()
 }
 
 spec fn word_at(words: [u64], i: Int) -> u64 { words.get(i) else 0 }
@@ -50,25 +45,12 @@ proof fn shifted_down(before: [u64], after: [u64], source: [u64], places: Int, n
   (i, bits, k) = (n / 64 + places / 64, places % 64, n % 64)
   (own, carried) = (source[i] >> bits, (source[i + 1] <<% 1) <<% (63 - bits))
   bit_of_or(own, carried, k)
-  bit_of_or(before[n / 64], own | carried, k)
   bit_of_shifts(source[i], bits, k)
   bit_of_shifts(source[i + 1], bits, k)
 }
 
 spec fn has_bits_from(bits: u64, word: u64, first: Int) -> Bool {
   every k in 0..64 { has_bit(bits, k) == (has_bit(word, k) and k >= first) }
-}
-
-proof fn lowest_bit(bits: u64) {
-  require bits != 0
-  claim has_bit(bits, bits.trailing_zeros()) by bits
-  claim every k in 0..64 {
-    if k < bits.trailing_zeros() { not has_bit(bits, k) }
-  } by bits
-
-  claim every k in 0..64 {
-    has_bit(bits & (bits -% 1), k) == (has_bit(bits, k) and k > bits.trailing_zeros())
-  } by bits
 }
 
 // The words have just what's left by subtracting a share from a number of `before` that's below

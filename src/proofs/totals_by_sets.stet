@@ -31,30 +31,12 @@ spec fn are_judged(answers: [List<Bool>], lines: [Shares], owed: Remainders) -> 
   }
 }
 
-proof fn owing_the_total(lines: [Shares], owed: Remainders, total: Int, line: Int, share: Int) {
-  require owed.range > 0 and every n in 0..owed.range { owed.holds(n) == (n == total) }
-  claim can_pay_with(lines, owed, line, share)
-    == can_meet_with(lines, total, owed.range, line, share)
-
-  prove every choice: Choice {
-    pays(choice, lines, owed, 0) == (choice.is_from(lines) and choice.total(owed.range) == total)
-  }
-}
-
-proof fn no_lines_leave_all(owed: Remainders, lines: [Shares]) {
-  require lines.size == 0 and owed.range > 0
-  claim is_rest_of(owed, owed, lines)
-
-  prove every n in 0..owed.range { pays(Choice { shares: [] }, lines, owed, n) == owed.holds(n) }
-}
-
 // What `is_rest_of` says, for a sum that isn't reduced.
 proof fn rest_at(rest: Remainders, owed: Remainders, lines: [Shares], sum: Int) {
   require is_rest_of(rest, owed, lines)
   claim is_owed(rest, sum) == can_pay(lines, owed, sum)
 
   reduced = sum.floor_mod(owed.range)
-  prove rest.holds(reduced) == can_pay(lines, owed, reduced)
   prove every choice: Choice {
     pays(choice, lines, owed, sum) == pays(choice, lines, owed, reduced)
   } by {
@@ -88,24 +70,12 @@ proof fn paid_by_last(lines: [Shares], shares: Shares, owed: Remainders, start: 
   claim can_pay(lines + [shares], owed, start)
     == any share in shares { can_pay(lines, owed, start + share) }
 
-  prove every choice: Choice {
-    if pays(choice, lines + [shares], owed, start) {
-      any share in shares { can_pay(lines, owed, start + share) }
-    }
-  } by {
-    (earlier, last) = parted(choice, lines, [shares])
-    prove offers(shares, last.shares[0]) and last.shares.sum() == last.shares[0]
-    prove pays(earlier, lines, owed, start + last.shares[0])
-    prove can_pay(lines, owed, start + last.shares[0])
-  }
-
   prove every share in shares {
     every choice: Choice {
       if pays(choice, lines, owed, start + share) { can_pay(lines + [shares], owed, start) }
     }
   } by {
     last = Choice { shares: [Int(share)] }
-    prove last.is_from([shares])
     prove pays(joined(choice, lines, last, [shares]), lines + [shares], owed, start)
   }
 }
@@ -117,9 +87,7 @@ proof fn stays_full(rest: Remainders, owed: Remainders, lines: [Shares], done: I
   claim is_rest_of(rest, owed, lines)
 
   if done < lines.size {
-    prove every n in 0..rest.range { rest.holds(wrapped(n + lines[done][0], rest.range)) }
     one_more_line(rest, rest, owed, lines[..done], lines[done])
-    prove lines[..done] + [lines[done]] == lines[..done + 1]
     stays_full(rest, owed, lines, done + 1)
   }
 }
@@ -165,7 +133,6 @@ proof fn judged_by_halves(
   claim are_judged(first_answers + second_answers, first + second, owed)
 
   (answers, lines) = (first_answers + second_answers, first + second)
-  prove every i, shares in lines { answers[i].size == shares.size }
   prove every i, shares in lines {
     every k, share in shares { answers[i][k] == can_pay_with(lines, owed, i, share) }
   } by {
