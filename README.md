@@ -94,18 +94,40 @@ range: about 6 seconds to rule out every mix of 240 edits, under a 20-bit checks
 explains the search, and src/grid.stet the one for Fletcher's hardest lines.
 
 ## What's proved, and what isn't
-Proved, for every page:
-- A line that begins with `[ok]` comes out exactly as it went in.
-- So does every other line that has no accepted repair, and a repair changes only its line's text.
+**Proved of each page** (src/mend.stet), given the rivals that the search found:
+- A confirmed line comes out exactly as it went in, whatever indent or byte order mark is before its
+  `[ok]`. So does a line that agrees with its checksum.
 - Every accepted repair matches its line's checksum and uses only listed confusions. This is
   **checked on every repair** as the program runs: what's proved is that no repair gets around the
-  check, and that its test of the confusions is exact. Computing and reading checksums is only tested.
+  check, and that its test of the confusions is exact.
+- A total that can be checked is checked, and it's met just when some choice of rivals adds up to it.
+  If it's missed, nothing on the page is repaired. If it's met, the page adds up to it with the
+  accepted repairs, and one of the rivals that are left for each line that has any.
+- A total that's met drops just the rivals that can't be part of it. Unless the total is missed, a
+  repair that's left alone is accepted. If several rivals are left, none is accepted, and all of them
+  are passed to the report.
 
-Only tested:
-- That repairs are the cheapest, that no rival is missed, and that the total drops just the rivals
-  that it should. These are compared with a slow model that tries every reading and combination.
-- That the listing and the report are just those of the plain, untuned version in src/plain.
-- Cutting the file into batches, pages and lines, putting the batches back in order, reading the
-  recipe and the table, and all that's printed.
+**Proved of the listing** (src/batch.stet, src/listing.stet and src/main.stet):
+- It's cut into batches with no byte lost or repeated, as long as it doesn't change and no read fails.
+  A batch ends only after a total or at the end, a page at its total, and a line at its newline.
+- What's printed for a batch is that batch byte for byte, apart from the accepted repairs. A repair
+  changes only its line's text, and not its checksum or its ending.
+- Each line of a batch that still disagrees is flagged under its own number, and added to the count of
+  lines to check. So is a total that's missed or can't be checked.
+- A read that fails while a batch is being cut isn't taken for the end of the listing.
+
+**Only tested:**
+- The search: that its repairs are the cheapest, and that it misses no rival. Nothing notices a lost
+  rival as the program runs. The tests compare it with a slow model that tries every reading, and
+  with the plain, untuned version in src/plain. They reach each of its paths, and both sides of the
+  limit of 10,000.
+- Computing and reading checksums and totals. The claims call the same code for those as the program.
+- The report's text, which has to be just that of the plain version. The proofs stop where a line is
+  flagged, so it's only tested that its CHECK and each of its rivals are really written out.
+- That each batch is printed once and in order, and that the exit code goes by the final count.
+- Which pages are printed when a read fails, and reading the recipe and the table.
 - The built program, on the example, on 100,000 lines whose true text is known, and on one core
   against four.
+
+`slow/plant_bugs.py` plants each of the bugs in slow/bugs.txt, most of them in the search, and checks
+that a test fails. It takes a few minutes. Run it after you change the search or its tests.
