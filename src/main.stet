@@ -42,8 +42,12 @@ fn Spares.give_back(edit self, take mender: Box<Mender>) { @menders.push(mender)
 
 fn main() -> u8 {
   // Apart from --help, it exits with 0 only if the mending finished with no line to check.
-  claim if result == 0 { after read_rules(_) returned _ { mend_listing returned 0 } }
-  claim if (mend_listing failed io.Error) { result == 2 }
+  claim if result == 0 {
+    after read_rules(_) returned _ { mend_listing returned 0 }
+  }
+
+  // A read that fails gives exit code 2.
+  claim result == 2 or mend_listing never failed io.Error
 
   options = cli.read<Options>("mend") catch e { return cli.report(e) }
   rules = read_rules(options) catch e { return complain(exit_bad_input, e.message) }
@@ -103,7 +107,9 @@ fn mend_batch(rules: Rules, pages: Batch) -> MendedBatch {
 
 fn print_batch(edit printer: Printer, take mended: MendedBatch) {
   claim if succeeds { io.printed() == (old mended).output }
-  claim if succeeds { printer.tally.flagged == old printer.tally.flagged + (old mended).report.flagged.size }
+  claim if succeeds {
+    printer.tally.flagged == old printer.tally.flagged + (old mended).report.flagged.size
+  }
 
   io.write_stdout(mended.output) catch error { fail ListingLost { error } }
   printer.print(mended.report, write_report)
