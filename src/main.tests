@@ -66,6 +66,27 @@ test "shows each kind of line that needs a human eye" with scenarios {
   })
 }
 
+// In each scan, changing the O after the mark to 0 happens to give the first checksum.
+test "a confirmed line is left alone, even if its mark doesn't follow a newline" with scenarios {
+  (scan, problem) = each(
+    ("D7 A\r[ok] 4F O\r", "it has a carriage return inside, so it may be several lines"),
+    ("BD A[ok] 4F O", "it has [ok] after its checksum, so it may be confirmed"),
+    ("E2 O [ok]", "it has [ok] after its checksum, so it may be confirmed"),
+  )
+  with_tool(() => {
+    expect run_on(scan) == CommandResult {
+      exit_code: 1,
+      stdout: scan,
+      stderr: """
+        line 1: CHECK: {problem}
+          scanned {scan.replace("\r", "\u{FFFD}")}
+        0 lines repaired, 1 line to check
+
+        """,
+    }
+  })
+}
+
 test "shows a chart of repairs that are too many to list" with scenarios {
   with_tool(() => {
     // Any 30 of these 60 dashes could be underscores.
