@@ -39,6 +39,14 @@ pub fn mend_page(rules: Rules, edit bench: Workbench, lines: [Line]) -> MendedPa
     if line.role is :confirmed { written_line(line, result.verdicts[i]) == line.as_scanned() }
   }
 
+  // The harm: the same, because its mark is out of place, or because lines that end with a carriage
+  // return are taken for one.
+  claim every i, line in lines {
+    if line.text.contains("[ok]") or line.text.has('\r') {
+      written_line(line, result.verdicts[i]) == line.as_scanned()
+    }
+  }
+
   // The harm: a line that was right is changed, or one that's wrong passes for right.
   claim every i, line in lines {
     (result.verdicts[i] is :kept(:nothing_wrong)) == not disagrees(rules, line)
