@@ -36,8 +36,9 @@ checksum by chance, as when its real mistake isn't in your table or the recipe i
 `--max-cost N` leaves a line to you if its repair would cost more than N.
 
 ## The three files
-**The listing** has a checksum, one space or tab, and then the line's text. `[ok]` marks a line that
-you have confirmed, and `TOTAL` ends a page. Blank lines are passed over.
+**The listing** has a checksum, one space or tab, and then the line's text. `[ok]` before the checksum
+marks a line that you have confirmed, and `TOTAL` ends a page. Lines end with LF or CR LF, and blank
+ones are passed over.
 
     E7 20 N=B19O
     [ok] 6A 30 DIM F(N)
@@ -96,7 +97,8 @@ explains the search, and src/grid.stet the one for Fletcher's hardest lines.
 ## What's proved, and what isn't
 **Proved of each page** (src/mend.stet), given the rivals that the search found:
 - A confirmed line comes out exactly as it went in, whatever indent or byte order mark is before its
-  `[ok]`. So does a line that agrees with its checksum.
+  `[ok]`. So does a line that agrees with its checksum, and one with `[ok]` or a carriage return in
+  its text.
 - Every accepted repair matches its line's checksum and uses only listed confusions. This is
   **checked on every repair** as the program runs: what's proved is that no repair gets around the
   check, and that its test of the confusions is exact.

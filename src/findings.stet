@@ -29,12 +29,18 @@ pub spec fn disagrees(rules: Rules, line: Line) -> Bool {
   line.role is :code | :confirmed and not rules.recipe.line.agrees(line.text, line.printed)
 }
 
-// Just the lines that disagree have something wrong, and a confirmed one gets no rivals.
+// Whether the line disagrees, and is surely just one line that the user hasn't confirmed.
+pub spec fn is_open_to_repair(rules: Rules, line: Line) -> Bool {
+  disagrees(rules, line) and line.role is :code and not listing.is_doubtful(line.text)
+}
+
+// Just the lines that disagree have something wrong, and only one that's open to repair has rivals.
 pub spec fn Finding.is_true_of(self, rules: Rules, line: Line) -> Bool {
   match self {
     :nothing_wrong => not disagrees(rules, line)
     :confirmed_but_disagrees => disagrees(rules, line) and line.role is :confirmed
-    :unexplained | :rivals(_) | :too_many(_, _) => disagrees(rules, line) and line.role is :code
+    :unexplained => disagrees(rules, line) and line.role is :code
+    :rivals(_) | :too_many(_, _) => is_open_to_repair(rules, line)
   }
 }
 
@@ -67,6 +73,7 @@ pub fn Examiner.examine(edit self, rules: Rules, line: Line, edit repairs: Repai
   printed = rules.recipe.line.parse(line.printed)
   if printed == actual { return :nothing_wrong }
   if line.role is :confirmed { return :confirmed_but_disagrees }
+  if listing.doubt_about(line.text) is not none { return :unexplained }
   @explain(rules, line, actual, printed, edit repairs)
 }
 

@@ -20,6 +20,18 @@ pub type Line {
 
 pub spec fn Line.as_scanned(self) -> [u8] { @head + @text + @ending }
 
+// A sign that some of a line's text may be confirmed, or may belong to other lines.
+pub type Doubt = carriage_return | stray_mark
+
+pub fn doubt_about(text: [u8]) -> Doubt? {
+  claim (result is not none) == is_doubtful(text)
+
+  if text.has('\r') { return :carriage_return }
+  if text.contains(confirmed_mark) { :stray_mark } else { none }
+}
+
+pub spec fn is_doubtful(text: [u8]) -> Bool { text.has('\r') or text.contains("[ok]") }
+
 // Replaces `page` with the input's first page, and returns its size in bytes. A page ends with its
 // total, or with the input.
 pub fn read_page(input: [u8], edit page: List<Line>) -> Size {

@@ -1,6 +1,6 @@
 // Decides which of a page's repairs to accept, and writes the page with them.
 import ./choices { Choice, offers }
-import ./findings { Examiner, Finding, Rival, Rules, disagrees }
+import ./findings { Examiner, Finding, Rival, Rules, disagrees, is_open_to_repair }
 import ./listing { Line }
 import ./lookalikes { Fix }
 import ./page_total { Sum, TotalCheck }
@@ -139,7 +139,7 @@ fn survivors(rivals: [Rival], allowed: [Bool]) -> List<Rival> {
 
 // Accepts a repair that has no rival. The search isn't proved, so its answer is checked here.
 fn choose(rules: Rules, repairs: Repairs, line: Line, take rivals: List<Rival>) -> Verdict {
-  claim if line.role is :code and disagrees(rules, line) { is_sound(rules, line, result) }
+  claim if is_open_to_repair(rules, line) { is_sound(rules, line, result) }
   claim is_chosen_from(repairs, old rivals, result)
 
   [:repair(listed)] = rivals else return :kept(:rivals(rivals))
@@ -169,14 +169,13 @@ fn write(lines: [Line], verdicts: [Verdict]) -> List<u8> {
   output
 }
 
-// A repair is only for an unconfirmed line that disagrees. It matches that line's checksum, and
-// uses only listed confusions.
+// A repair is only for a line that's open to one. It matches that line's checksum, and uses only
+// listed confusions.
 pub spec fn is_sound(rules: Rules, line: Line, verdict: Verdict) -> Bool {
   match verdict {
     :kept(finding) => finding.is_true_of(rules, line)
     :repaired(repair) => {
-      line.role is :code
-        and disagrees(rules, line)
+      is_open_to_repair(rules, line)
         and rules.recipe.line.agrees(repair.text, line.printed)
         and lookalikes.are_listed(rules.lookalikes.rows, line.text, repair.fixes)
         and repair.text == lookalikes.fixed(rules.lookalikes.rows, line.text, repair.fixes)

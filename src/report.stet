@@ -2,13 +2,18 @@
 import ./buffer { Buffer, Phrase }
 import ./chart { Chart }
 import ./findings { Finding, Rival, Rules }
-import ./listing { Line }
+import ./listing { Doubt, Line }
 import ./lookalikes { Fix }
 import ./mend { Verdict }
 import ./page_total { TotalCheck }
 import ./recipe { Formula }
 import ./repairs { Repairs }
 import ./wording { Columns, WordedChart, Wording, add_safely, is_plain, safe }
+
+table doubt_problem(doubt: Doubt) -> Str {
+  :carriage_return => "it has a carriage return inside, so it may be several lines"
+  :stray_mark      => "it has [ok] after its checksum, so it may be confirmed"
+}
 
 table total_problem(total: TotalCheck) -> Str? {
   :met or :absent => none
@@ -164,6 +169,9 @@ fn Reporter.add_finding(
   match take finding {
     :nothing_wrong => {}
     :confirmed_but_disagrees => @flag(number, line, "it's confirmed, but {@actual(line)}")
+    :unexplained if listing.doubt_about(line.text) is some(doubt) => {
+      @flag(number, line, doubt_problem(doubt))
+    }
     :unexplained if @formula.parse(line.printed) is none => {
       @flag(number, line, "the checksum can't be read, and {@actual(line)}")
     }

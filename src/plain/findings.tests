@@ -22,6 +22,7 @@ pub fn examine(rules: Rules, edit searcher: Searcher, line: Line) -> Finding {
   }
 
   if line.role is :confirmed { return :confirmed_but_disagrees }
+  if line.text.has('\r') or line.text.contains("[ok]") { return :unexplained }
 
   misread_cost = misread_checksum_cost(rules, line)
   chart = search_line(rules, edit searcher, line, misread_cost else rules.max_cost) else {
