@@ -80,6 +80,19 @@ test "no text is made up for a number that stands alone" {
   expect mended("2E", `"" .`).verdicts[0] is :kept(:unexplained)
 }
 
+// Only a dot between the arrow's first two bytes gives the first checksum.
+test "nothing is inserted inside a character" {
+  rules = Rules {
+    recipe: recipe.parse("line crc bits 16 polynomial 0x1021"),
+    lookalikes: lookalikes.parse(`"" .`),
+    max_cost: 1,
+  }
+
+  var bench = Workbench(rules)
+  expect mended_by(rules, edit bench, "C6C2 ←").output == "C6C2 ←".bytes
+  expect mended("93 £", `"" .`).verdicts[0] is :kept(:rivals([_, _]))
+}
+
 fn real_formula(formula: model.Formula) -> Formula {
   Formula {
     checksum: Checksum(formula.method, formula.start, formula.ignored),
