@@ -123,7 +123,7 @@ pub fn apply(rows: [Confusion], scanned: [u8], fixes: [Fix]) -> List<u8>? {
 }
 
 // Each fix is a row of the table, at a place that has the row's `seen`, and after the fix before
-// it.
+// it. That place isn't inside a character.
 pub spec fn are_listed(rows: [Confusion], scanned: [u8], fixes: [Fix]) -> Bool {
   every index in 0..fixes.size { is_listed(rows, scanned, fixes, index) }
 }
@@ -133,6 +133,13 @@ spec fn is_listed(rows: [Confusion], scanned: [u8], fixes: [Fix], index: Int) ->
   confusion = rows.get(fix.row) else return false
   end_of(rows, fixes, index) <= fix.at <= scanned.size
     and scanned[fix.at..].starts_with(confusion.seen)
+    and not splits_a_char(scanned, fix.at)
+}
+
+spec fn splits_a_char(text: [u8], at: Int) -> Bool {
+  any start in 0..text.size {
+    utf8_whole(text, start) and start < at < start + utf8_width(text[start])
+  }
 }
 
 // The text in which each fix's `seen` is replaced by its `meant`, and all else is as scanned.

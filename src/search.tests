@@ -69,6 +69,19 @@ test "with no budget, finds the least cost of every checksum that can be reached
   }
 }
 
+test "every repair of a UTF-8 line is UTF-8" (seed: u64, line: Text) {
+  var rng = random.new(seed)
+  formula = try rng.choice(model.formulas.filter(each => each.method.range() <= 256))
+  var searcher = searcher_for(formula, Lookalikes(samples.confusions(edit rng)))
+  scanned = line.first_bytes(8) + samples.text(edit rng, 4)
+  for _ in 0..8 {
+    target = rng.below(formula.method.range())
+    if target == model.checksum_of(formula, scanned) { continue }
+    found = searcher.listed(scanned, target, 3) else continue
+    for text in found.texts { expect text.utf8() is not none }
+  }
+}
+
 test "a line with 10^17 cheapest repairs has a small chart" {
   checksum = Checksum(:sum(1 << 16, 1))
   dashes = lookalikes.parse("- _")
