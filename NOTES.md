@@ -21,7 +21,7 @@
 - A total can't be checked if its page has such a line, or one with no rival at all. That total is itself a line to check, as is one that can't be read, or that the recipe has no page checksum for.
 - A confirmed line counts toward the total as it stands. If it disagrees with its checksum, it's still a line to check.
 - A line with `[ok]` or a carriage return in its text gets no rivals, since it may be confirmed, or be several lines run together. If it disagrees, it's a line to check.
-- Edits apply to the scanned text and don't overlap, so `l` to `1` and `1` to `I` don't add up to `l` to `I`. Any number of insertions may share a place.
+- Edits apply to the scanned text and don't overlap, so `l` to `1` and `1` to `I` don't add up to `l` to `I`. Any number of insertions may share a place, but none goes inside a UTF-8 character.
 - Edits that give the same text are one repair.
 - A line whose checksum and text were both misread isn't searched for as such.
 - A checksum may leave out leading zeros. Its digits are case-sensitive.

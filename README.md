@@ -99,9 +99,9 @@ explains the search, and src/grid.stet the one for Fletcher's hardest lines.
 - A confirmed line comes out exactly as it went in, whatever indent or byte order mark is before its
   `[ok]`. So does a line that agrees with its checksum, and one with `[ok]` or a carriage return in
   its text.
-- Every accepted repair matches its line's checksum and uses only listed confusions. This is
-  **checked on every repair** as the program runs: what's proved is that no repair gets around the
-  check, and that its test of the confusions is exact.
+- Every accepted repair matches its line's checksum and uses only listed confusions, none of them
+  inside a character. This is **checked on every repair** as the program runs: what's proved is that
+  no repair gets around the check, and that its test of the confusions is exact.
 - A total that can be checked is checked, and it's met just when some choice of rivals adds up to it.
   If it's missed, nothing on the page is repaired. If it's met, the page adds up to it with the
   accepted repairs, and one of the rivals that are left for each line that has any.

@@ -1,4 +1,5 @@
 // The table of characters that the scanner confuses, and the edits that it allows.
+import ./chars { is_inside_char, splits_a_char }
 import ./words { Mistake }
 
 const max_cost = 1_000_000_000  // This keeps the cost of a whole repair far from overflowing.
@@ -14,7 +15,7 @@ pub data Fix { at: u32, row: u32 }
 pub type Lookalikes {
   pub readonly rows: List<Confusion>,
   by_first_byte: List<List<Size>>,
-  insertions: List<Size>,  // The rows whose `seen` is empty, which fit anywhere.
+  insertions: List<Size>,  // The rows whose `seen` is empty, which fit between any characters.
 }
 
 pub fn Lookalikes.new(take rows: List<Confusion>) -> Lookalikes {
@@ -56,6 +57,7 @@ fn parse_cost(text: Str) -> Cost {
 
 // Calls `visit` with each row whose `seen` is at this offset, which may be the text's end.
 pub inline fn Lookalikes.each_row_at(self, scanned: [u8], at: Size, visit: fn(Size)) {
+  if is_inside_char(scanned, at) { return }
   for row in @insertions { visit(row) }
   @each_row_seen_at(scanned, at, visit)
 }
@@ -110,6 +112,7 @@ pub fn apply(rows: [Confusion], scanned: [u8], fixes: [Fix]) -> List<u8>? {
     invariant done == end_of(rows, fixes, index) and done <= scanned.size
 
     if fix.row >= rows.size or not done <= fix.at <= scanned.size { return none }
+    if is_inside_char(scanned, fix.at) { return none }
     confusion = rows[fix.row]
     if not scanned[fix.at..].starts_with(confusion.seen) { return none }
 
@@ -134,12 +137,6 @@ spec fn is_listed(rows: [Confusion], scanned: [u8], fixes: [Fix], index: Int) ->
   end_of(rows, fixes, index) <= fix.at <= scanned.size
     and scanned[fix.at..].starts_with(confusion.seen)
     and not splits_a_char(scanned, fix.at)
-}
-
-spec fn splits_a_char(text: [u8], at: Int) -> Bool {
-  any start in 0..text.size {
-    utf8_whole(text, start) and start < at < start + utf8_width(text[start])
-  }
 }
 
 // The text in which each fix's `seen` is replaced by its `meant`, and all else is as scanned.

@@ -65,12 +65,16 @@ fn add_readings(
     add_readings(edit found, rows, done + rest[..1], rest[1..], cost, budget)
   }
 
+  if is_mid_char(rest) { return }
   for row in rows {
     if cost + row.cost <= budget and rest.strip_prefix(row.seen) is some(after) {
       add_readings(edit found, rows, done + row.meant.bytes, after, cost + row.cost, budget)
     }
   }
 }
+
+// The model's scans are UTF-8.
+fn is_mid_char(rest: [u8]) -> Bool { rest.utf8() is none }
 
 pub data Cheapest { cost: Int, texts: List<List<u8>> }
 
@@ -92,6 +96,7 @@ pub fn least_costs(formula: Formula, rows: [Confusion], scanned: [u8]) -> Map<In
       pending.push_back((at + 1, checksum_of(from_here, [scanned[at]]), cost))
     }
 
+    if is_mid_char(scanned[at..]) { continue }
     for row in rows.filter(each => scanned[at..].starts_with(each.seen)) {
       pending.push_back((at + row.seen.size, checksum_of(from_here, row.meant), cost + row.cost))
     }

@@ -6,6 +6,7 @@
 //
 // Undoing a fix has a rule of the same form. With its offsets counted from the right end of the
 // line, a search backward from the target is then the same as one forward from the scan.
+import ./chars { is_inside_char }
 import ./checksum { Checksum }
 import ./lookalikes { Cost, Fix, Lookalikes }
 import ./ring { Ring, State }
@@ -162,7 +163,7 @@ pub inline fn MoveFinder.prepare(edit self, cost: Int) {
 
 fn MoveFinder.make_moves(edit self, index: Size) {
   first = @fixes.size
-  @groups[index].list_fixes(edit @fixes, @size)
+  @groups[index].list_fixes(edit @fixes, @text)
   count = @fixes.size - first
   if @tails.is_empty() and @groups[index].runs[0].scales.any(scale => not scale.is_one) {
     @sum_tails()
@@ -201,14 +202,15 @@ fn MoveFinder.make_moves(edit self, index: Size) {
 }
 
 // Adds the fixes from left to right. At each offset, the insertions come first.
-fn Group.list_fixes(self, edit fixes: List<Fix>, line_size: u32) {
+fn Group.list_fixes(self, edit fixes: List<Fix>, text: [u8]) {
   if @insertions.is_empty() {
     fixes.extend(@matches)
     return
   }
 
   var next: Size = 0
-  for at in 0..=Int(line_size) {
+  for at in 0..=text.size {
+    if is_inside_char(text, at) { continue }
     for row in @insertions { fixes.push(Fix { at: u32(at), row: u32(row) }) }
     while next < @matches.size and @matches[next].at == at {
       fixes.push(@matches[next])

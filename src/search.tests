@@ -82,6 +82,22 @@ test "every repair of a UTF-8 line is UTF-8" (seed: u64, line: Text) {
   }
 }
 
+test "a byte that isn't part of a UTF-8 character can have an insertion on either side" {
+  var searcher = searcher_for(model.Formula { method: :sum(256, 1) }, lookalikes.parse(`"" .`))
+
+  // Latin-1 pound signs, a character that's cut short, and whole ones with a stray byte.
+  scans: List<List<u8>> = [
+    [0xA3, 0xA3],
+    [0xE2, 0x86],
+    [0xC2, 0xA3, 0xA3],
+    [0xA3, 0xF0, 0x9F, 0x98, 0x80],
+  ]
+  for scanned in scans {
+    target = (scanned.sum(byte => Int(byte)) + '.') % 256
+    expect searcher.listed(scanned, target, 1)?.texts.size == 3
+  }
+}
+
 test "a line with 10^17 cheapest repairs has a small chart" {
   checksum = Checksum(:sum(1 << 16, 1))
   dashes = lookalikes.parse("- _")
