@@ -33,6 +33,18 @@ test "prints the repaired listing, and says what it changed" with scenarios {
   })
 }
 
+test "a byte order mark takes no column, and a Latin-1 pound sign takes one" with scenarios {
+  with_tool(() => {
+    write_file("scan", concat(["\u{FEFF}30 O\n76 ", [0xA3, 0xA3], "O\n"]))
+    expect run_command("-r recipe -l table scan").stderr == """
+      line 1: repaired, unchecked by a page total: "O" to "0" at 4
+      line 2: repaired, unchecked by a page total: "O" to "0" at 6
+      2 lines repaired, 0 lines to check
+
+      """
+  })
+}
+
 test "shows each kind of line that needs a human eye" with scenarios {
   scan = "7F OO\n5B X\n[ok] 30 O\n00 \u{1B}c\nPage 7\nTOTAL 1\n30 O\nTOTAL 49\nTOTAL x\n"
   report = """
