@@ -29,6 +29,7 @@
 - The listing may have any bytes, and checksums are of its bytes, without the LF or CR LF. The recipe and the table are UTF-8.
 - The search runs the line checksum backward, so its multiplier can't share a factor with its modulus, and its polynomial has to be odd.
 - A cost is from 1 to 1,000,000,000. A table can't list a confusion twice, or one whose sides are the same.
+- A column is a UTF-8 character, or a byte that isn't part of one. A tab is one column, and a byte order mark at a line's start is none.
 - The report shows a tab as a space, and other control characters and invalid bytes as U+FFFD.
 - The listing is printed as it's read, about 32 KB of whole pages at a time, and each batch's report follows it. If reading fails partway, every page that was read through its total's newline is printed and reported, nothing after it is, and the exit code is 2.
 - When several sets of edits give one text, the report names the one that src/plain/chart.tests finds first. A chart's nodes are numbered as src/plain/search.tests reaches them.

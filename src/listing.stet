@@ -1,7 +1,7 @@
 // Splits a scanned listing into lines and pages. It takes any bytes, and loses none of them.
 
 const blanks = ascii_set(" \t")
-const byte_order_mark = "\u{FEFF}"
+pub const byte_order_mark = "\u{FEFF}"
 const total_label = "TOTAL"
 
 // No scanner is likely to make this up, as it might a single ! or *.

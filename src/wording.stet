@@ -2,7 +2,8 @@
 import printf
 import ./buffer { Buffer, Phrase, number_room, put, put_number, put_phrase }
 import ./chart { Chart, Step }
-import ./listing { Line }
+import ./chars { is_inside_char }
+import ./listing { Line, byte_order_mark }
 import ./lookalikes { Fix, Lookalikes }
 
 const printable = ascii_set_where(byte => byte is ' '..='~')
@@ -28,13 +29,15 @@ pub fn Columns.new(line: Line) -> Columns {
   var continuations = List<Size>()
   if not line.text.is_ascii() {
     continuations.push(0)
-    for at, byte in line.text { continuations.push(continuations[at] + Int(continues(byte))) }
+    for at in 0..line.text.size {
+      continuations.push(continuations[at] + Int(is_inside_char(line.text, at)))
+    }
   }
 
-  Columns { first: line.head.count(byte => not continues(byte)) + 1, continuations }
+  // A line only has fixes if its checksum can be read, so the rest of its head is ASCII.
+  head = line.head.strip_prefix(byte_order_mark) else line.head
+  Columns { first: head.size + 1, continuations }
 }
-
-inline fn continues(byte: u8) -> Bool { byte is 0x80..=0xBF }
 
 inline fn Columns.at(self, offset: Size) -> Size {
   @first + offset - (if @continuations.is_empty() { 0 } else { @continuations[offset] })

@@ -116,9 +116,10 @@ fn Report.add_chart(edit self, line: Line, chart: Chart) {
 }
 
 fn Report.add_fixes(edit self, line: Line, fixes: [Fix]) {
+  head = line.head.strip_prefix("\u{FEFF}") else line.head
   for i, fix in fixes {
     row = @rules.lookalikes.rows[fix.row]
-    column = char_count(line.head) + char_count(line.text[..fix.at]) + 1
+    column = char_count(head) + char_count(line.text[..fix.at]) + 1
     if i > 0 { @unsent.add(", ") }
     @unsent.add("\"{safe(row.seen)}\" to \"{safe(row.meant)}\" at {column}")
   }
@@ -129,8 +130,16 @@ fn Report.actual(self, line: Line) -> Text {
   "the text gives {formula.digits.print(formula.checksum.of(line.text))}"
 }
 
-// Counts the bytes that don't continue a UTF-8 character.
-fn char_count(bytes: [u8]) -> Int { bytes.count(byte => byte is not 0x80..=0xBF) }
+// A byte that isn't part of a UTF-8 character counts as one.
+fn char_count(bytes: [u8]) -> Int {
+  var count = 0, at = 0
+  while at < bytes.size {
+    at += if bytes.decode_char(at) is some((_, size)) { size } else { 1 }
+    count += 1
+  }
+
+  count
+}
 
 // A scan may hold bytes that a terminal would act on.
 fn safe(bytes: [u8]) -> Text {
