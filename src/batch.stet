@@ -186,6 +186,11 @@ pub fn Mender.new(rules: Rules) -> Mender {
 pub fn Mender.mend(edit self, rules: Rules, batch: Batch) -> MendedBatch {
   claim result.is_mended_from(rules, batch)
 
+  // The harm: the report isn't told of a page's rivals, or of what became of its total.
+  claim after mend.mend_page(_, _, _) returned decided {
+    Reporter.add_page(verdicts: decided.verdicts, total: decided.total) called
+  }
+
   var output = List<u8>()
   output.reserve(batch.text.size + batch.text.size / 64)
   var lines = List<Line>(), done: Size = 0, first_number = batch.first_number
