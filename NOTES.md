@@ -3,7 +3,10 @@
 ## Open questions about the spec
 - **What is a page total?** A sum of the line checksums couldn't choose among rivals, since rivals share their line's checksum. So the recipe has a second checksum, and the total is the sum of that one over the page's lines.
 - **May a page total choose a dearer repair?** Here it may not: a line's rivals are its equally cheapest repairs. If no choice of them gives the total, something on the page is wrong, so none of the page's repairs is accepted and all are shown.
-- **Should a repair wait for its page total?** Here it doesn't. If the total is absent or can't be checked, a repair with no rival is accepted, and reported as unchecked.
+- **Should a repair wait for its page total?** Here it doesn't. If the total is absent or can't be checked, a repair with no rival is accepted, and reported as unchecked. So a listing with no last total, even one that was cut short, can exit with 0. If a line's mistake isn't in the table, or its checksum was misread too, such a repair is wrong, and the example's table finds one for over half of those lines. The alternative is to make each unchecked repair a line to check.
+- **Should there be a limit on a repair's cost by default?** Here there's none, since costs have no set scale. A limit would stop most of those chance repairs. It would also stop the charts of hundreds of megabytes, and the minutes that they can take, under a wide plain sum or Fletcher.
+- **Should a form feed be passed over?** Some scanning programs put one between pages. Here it's an ordinary byte, so its line is a line to check, and its page's total can't be checked.
+- **May a lone carriage return end a line?** Here it doesn't, so a listing with such endings has to be converted before it can be mended.
 - **May a checksum itself be repaired?** Here it never is, since it's the evidence. If a misread checksum explains a line as cheaply as any repair does, that's one of the line's rivals, and only a person can accept it.
 - **How short is a short checksum?** Here it has at most 2^20 values: five hex digits, or six decimal ones.
 

@@ -31,9 +31,11 @@ is, 2 for input that it can't use, and 3 if output was lost. Give `-` to read st
 If no choice of rivals gives the total, nothing on that page is changed, and all of them are shown.
 
 If there's no total, or it can't be checked, step 2 is skipped and each repair is reported as
-"unchecked by a page total". Read those with care. Enough edits can make a line match a short
-checksum by chance, as when its real mistake isn't in your table or the recipe is wrong.
-`--max-cost N` leaves a line to you if its repair would cost more than N.
+"unchecked by a page total". One line with no rival, such as a heading, is enough to stop a total
+from being checked. Read those repairs with care, even if the exit code is 0. Enough edits can make a
+line match a short checksum by chance, as when its real mistake isn't in your table, the file was cut
+short or the recipe is wrong. `--max-cost N` leaves a line to you if its repair would cost more
+than N.
 
 ## The three files
 **The listing** has a checksum, one space or tab, and then the line's text. `[ok]` before the checksum
@@ -90,9 +92,14 @@ The large reports come from lines whose real mistake isn't in the table, which a
 Fletcher can match in thousands of ways. `--max-cost` leaves those out.
 
 A million lines (52 MB) whose mistakes are all in the table take about 0.2 seconds and 11 MB, under a
-16-bit CRC. At worst, a line takes time in proportion to its possible edits times the checksum's
-range: about 6 seconds to rule out every mix of 240 edits, under a 20-bit checksum. src/search.stet
-explains the search, and src/grid.stet the one for Fletcher's hardest lines.
+16-bit CRC. With no totals they're all one page, which takes about 290 MB.
+
+Ruling a line out takes time in proportion to its possible edits times the checksum's range: about 6
+seconds for 240 edits, under a 20-bit checksum. Charting a line's repairs can take much longer. Under
+a plain 16-bit sum, a line of 110 zeros whose mistake isn't in the table took 43 seconds, and had a
+chart of 275 MB. So give `--max-cost` with a wide plain sum or a wide Fletcher.
+
+src/search.stet explains the search, and src/grid.stet the one for Fletcher's hardest lines.
 
 ## What's proved, and what isn't
 **Proved of each page** (src/mend.stet), given the rivals that the search found:
