@@ -78,6 +78,104 @@ test "shows each kind of line that needs a human eye" with scenarios {
   })
 }
 
+// The example's recipe, and part of its table.
+const monthly_line = `line sum modulus 251 multiplier 3 ignore " "`
+const monthly_page = `page crc bits 16 polynomial 0x1021 ignore " "`
+const monthly_table = "O 0\nB 8\nl 1\nrn m\n\"\" . 4"
+
+fn with_monthly(scene: fn()) {
+  with_tool(() => {
+    write_file("recipe", "{monthly_line}\n{monthly_page}")
+    write_file("table", monthly_table)
+    scene()
+  })
+}
+
+const sieve_scan = "47 10 REM Prirne sieve benchmark\nE7 20 N=B19O\n"
+const sieve_mended = "47 10 REM Prime sieve benchmark\nE7 20 N=8190\n"
+
+// The report on those two lines while they wait, if the first has this number.
+fn sieve_waiting(first: Int) -> Text {
+  """
+    line {first}: CHECK: its repair waits for the page's total
+      scanned 47 10 REM Prirne sieve benchmark
+      perhaps 47 10 REM Prime sieve benchmark   ("rn" to "m" at 14)
+    line {first + 1}: CHECK: its repair waits for the page's total
+      scanned E7 20 N=B19O
+      perhaps E7 20 N=8190   ("B" to "8" at 9, "O" to "0" at 12)
+
+    """
+}
+
+test "a running head after the last total comes back unchanged, as a line to check" with scenarios {
+  ending = "TOTAL B9DF\n12 Benchmark Monthly, March 1983\n"
+  with_monthly(() => {
+    expect run_on(sieve_scan + ending) == CommandResult {
+      exit_code: 1,
+      stdout: sieve_mended + ending,
+      stderr: """
+        line 1: repaired: "rn" to "m" at 14
+        line 2: repaired: "B" to "8" at 9, "O" to "0" at 12
+        line 4: CHECK: its repair waits for the page's total
+          scanned 12 Benchmark Monthly, March 1983
+          perhaps 12 .Benchmark Monthly, March 1983   ("" to "." at 4)
+        2 lines repaired, 1 line to check
+
+        """,
+    }
+  })
+}
+
+test "a heading holds back the repairs on its own page, and the total names it" with scenarios {
+  page = "Listing\n{sieve_scan}TOTAL B9DF\n"
+  with_monthly(() => {
+    expect run_on("{page}1E 100 C=C+l\nTOTAL 2548\n") == CommandResult {
+      exit_code: 1,
+      stdout: "{page}1E 100 C=C+1\nTOTAL 2548\n",
+      stderr: """
+        line 1: CHECK: the checksum can't be read, and the text gives 00
+          scanned Listing
+        {sieve_waiting(2)}line 4: CHECK: this total can't be checked until line 1 is put right
+          scanned TOTAL B9DF
+        line 5: repaired: "l" to "1" at 12
+        1 line repaired, 4 lines to check
+
+        """,
+    }
+  })
+}
+
+test "repairs wait for a total that can't be read" with scenarios {
+  scan = "{sieve_scan}TOTAL ????\n"
+  with_monthly(() => {
+    expect run_on(scan) == CommandResult {
+      exit_code: 1,
+      stdout: scan,
+      stderr: """
+        {sieve_waiting(1)}line 3: CHECK: this total can't be read
+          scanned TOTAL ????
+        0 lines repaired, 3 lines to check
+
+        """,
+    }
+  })
+}
+
+test "with no page checksum in the recipe, lone repairs are accepted as unchecked" with scenarios {
+  with_monthly(() => {
+    write_file("recipe", monthly_line)
+    expect run_on(sieve_scan) == CommandResult {
+      stdout: sieve_mended,
+      stderr: """
+        line 1: repaired, unchecked by a page total: "rn" to "m" at 14
+        line 2: repaired, unchecked by a page total: "B" to "8" at 9, "O" to "0" at 12
+        2 lines repaired, 0 lines to check
+
+        """,
+    }
+  })
+}
+
 // In each scan, changing the O after the mark to 0 happens to give the first checksum.
 test "a confirmed line is left alone, even if its mark doesn't follow a newline" with scenarios {
   (scan, problem) = each(
