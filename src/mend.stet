@@ -55,6 +55,11 @@ pub fn mend_page(rules: Rules, edit bench: Workbench, lines: [Line]) -> MendedPa
   // The harm: a page is repaired in a way that its total rules out.
   claim respects_total(rules, bench.repairs, lines, result.verdicts, result.total)
 
+  // The harm: the magazine printed totals, and a page is changed with none to vouch for it.
+  claim if rules.recipe.page is not none and result.total is not :met {
+    every i, line in lines { written_line(line, result.verdicts[i]) == line.as_scanned() }
+  }
+
   bench.repairs.clear()
   var found = List<Finding>()
   found.reserve(lines.size)
