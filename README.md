@@ -30,12 +30,18 @@ is, 2 for input that it can't use, and 3 if output was lost. Give `-` to read st
 
 If no choice of rivals gives the total, nothing on that page is changed, and all of them are shown.
 
-If there's no total, or it can't be checked, step 2 is skipped and each repair is reported as
-"unchecked by a page total". One line with no rival, such as a heading, is enough to stop a total
-from being checked. Read those repairs with care, even if the exit code is 0. Enough edits can make a
-line match a short checksum by chance, as when its real mistake isn't in your table, the file was cut
-short or the recipe is wrong. `--max-cost N` leaves a line to you if its repair would cost more
-than N.
+Nor is anything changed if the page has no total, or its total can't be read or checked. A line with
+just one repair is then a line to check, whose repair "waits for the page's total". One line with no
+rival, such as a heading, is enough to stop a total from being checked, and the total's CHECK names
+all such lines. Put those right, and the next run can accept the repairs that waited.
+
+For a listing that was printed without totals, leave out the recipe's `page` line. Step 2 is then
+skipped, and each repair is accepted as "unchecked by a page total". **Such a repair may be wrong,
+even if the exit code is 0,** and once it's in your listing the line agrees, so keep the report and
+read it with care. Enough edits can make a line match a short checksum by chance, as when it's a
+heading, its real mistake isn't in your table, the file was cut short or the recipe is wrong.
+
+`--max-cost N` leaves a line to you if its repair would cost more than N.
 
 ## The three files
 **The listing** has a checksum, one space or tab, and then the line's text. `[ok]` before the checksum
@@ -110,11 +116,12 @@ src/search.stet explains the search, and src/grid.stet the one for Fletcher's ha
   inside a character. This is **checked on every repair** as the program runs: what's proved is that
   no repair gets around the check, and that its test of the confusions is exact.
 - A total that can be checked is checked, and it's met just when some choice of rivals adds up to it.
-  If it's missed, nothing on the page is repaired. If it's met, the page adds up to it with the
-  accepted repairs, and one of the rivals that are left for each line that has any.
-- A total that's met drops just the rivals that can't be part of it. Unless the total is missed, a
-  repair that's left alone is accepted. If several rivals are left, none is accepted, and all of them
-  are passed to the report.
+  If it's met, the page adds up to it with the accepted repairs, and one of the rivals that are left
+  for each line that has any.
+- If the recipe has a page checksum, nothing changes on a page unless its total is met.
+- A total that's met drops just the rivals that can't be part of it. If the total is met, or the
+  recipe has no page checksum, a repair that's left alone is accepted. If several rivals are left,
+  none is accepted, and all of them are passed to the report.
 
 **Proved of the listing** (src/batch.stet, src/listing.stet and src/main.stet):
 - It's cut into batches with no byte lost or repeated, as long as it doesn't change and no read fails.

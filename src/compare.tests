@@ -89,7 +89,9 @@ test "generated pages are mended as the plain version mends them" (seed: u64) {
   scan = any_page(edit rng, magazine, rows) + any_page(edit rng, magazine, rows)
   max_cost: Int? = if rng.below(4) == 0 { rng.below(9) } else { none }
   max_listed = Size([1, 5, 200][rng.below(3)])
-  expect_same(Rules { recipe: magazine, lookalikes: Lookalikes(rows), max_cost, max_listed }, scan)
+  rules = Rules { recipe: magazine, lookalikes: Lookalikes(rows), max_cost, max_listed }
+  expect_same(rules, scan)
+  expect_same(Rules { ..rules, recipe: Recipe { ..magazine, page: none } }, scan)
 }
 
 // Putting in ". " before a space gives the same text as putting in " ." after it, at the same cost.

@@ -3,7 +3,8 @@ import system { FakeStdout }
 import server/scenarios { CommandResult, run_command, write_file }
 import ./model
 
-const sample_recipe = "line sum modulus 256\npage sum modulus 1000 multiplier 10 digits 0123456789"
+const line_recipe = "line sum modulus 256"
+const sample_recipe = "{line_recipe}\npage sum modulus 1000 multiplier 10 digits 0123456789"
 
 fn with_tool(scene: fn()) {
   scenarios.run(
@@ -18,12 +19,12 @@ fn run_on(scan: Str) -> CommandResult { run_command("-r recipe -l table -", inpu
 
 test "prints the repaired listing, and says what it changed" with scenarios {
   with_tool(() => {
-    write_file("scan", "7F OO\nTOTAL 838\n\n02 £rnO\n")
+    write_file("scan", "7F OO\nTOTAL 838\n\n02 £rnO\nTOTAL 438\n")
     expect run_command("-r recipe -l table scan") == CommandResult {
-      stdout: "7F O0\nTOTAL 838\n\n02 £m0\n",
+      stdout: "7F O0\nTOTAL 838\n\n02 £m0\nTOTAL 438\n",
       stderr: """
         line 1: repaired: "O" to "0" at 5
-        line 4: repaired, unchecked by a page total: "rn" to "m" at 5, "O" to "0" at 7
+        line 4: repaired: "rn" to "m" at 5, "O" to "0" at 7
         2 lines repaired, 0 lines to check
 
         """,
@@ -35,6 +36,7 @@ test "prints the repaired listing, and says what it changed" with scenarios {
 
 test "a byte order mark takes no column, and a Latin-1 pound sign takes one" with scenarios {
   with_tool(() => {
+    write_file("recipe", line_recipe)
     write_file("scan", concat(["\u{FEFF}30 O\n76 ", [0xA3, 0xA3], "O\n"]))
     expect run_command("-r recipe -l table scan").stderr == """
       line 1: repaired, unchecked by a page total: "O" to "0" at 4
@@ -61,7 +63,7 @@ test "shows each kind of line that needs a human eye" with scenarios {
       scanned 00 \u{FFFD}c
     line 5: CHECK: the checksum can't be read, and the text gives 37
       scanned Page 7
-    line 6: CHECK: this total can't be checked until the lines above are put right
+    line 6: CHECK: this total can't be checked until lines 4, 5 are put right
       scanned TOTAL 1
     line 7: CHECK: it disagrees with its checksum, on a page that doesn't add up
       scanned 30 O
@@ -142,6 +144,18 @@ test "a heading holds back the repairs on its own page, and the total names it" 
 
         """,
     }
+  })
+}
+
+test "a total names the lines that block it by their numbers, in a later batch too" with scenarios {
+  earlier = each(0, 40)
+  with_tool(() => {
+    outcome = run_on(long_pages(earlier).0 + "30 O\n00 X\n\n7F OO\nPage 7\nTOTAL 1\n")
+    first = 3 * earlier + 1
+    expect outcome.stderr.lines().has(
+      "line {first + 5}: CHECK: this total can't be checked until "
+        + "lines {first + 1}, {first + 4} are put right"
+    )
   })
 }
 
@@ -259,7 +273,7 @@ test "10,000 repairs are all listed, and 10,001 are a chart" with scenarios {
         they are the routes from #0 to #2 whose edits go from left to right:
         #0 to #1, by one of {dashes}
         #1 to #2, by one of {letters}
-      line 2: CHECK: this total can't be checked until the lines above are put right
+      line 2: CHECK: this total can't be checked until line 1 is put right
         scanned TOTAL 1
       0 lines repaired, 2 lines to check
 
@@ -306,6 +320,7 @@ test "a checksum that may be misread is offered beside a chart" with scenarios {
 
 test "--max-cost leaves a dearer repair to the user" with scenarios {
   with_tool(() => {
+    write_file("recipe", line_recipe)
     expect run_command("-r recipe -l table --max-cost 3 -", input: "9D rnO").stdout == "9D m0"
     outcome = run_command("-r recipe -l table --max-cost 2 -", input: "9D rnO")
     expect outcome.stdout == "9D rnO" and outcome.exit_code == 1
@@ -314,7 +329,7 @@ test "--max-cost leaves a dearer repair to the user" with scenarios {
 
 test "a total isn't passed over when the recipe has no page checksum" with scenarios {
   with_tool(() => {
-    write_file("recipe", "line sum modulus 256")
+    write_file("recipe", line_recipe)
     outcome = run_on("30 0\nTOTAL 48")
     expect outcome.exit_code == 1 and outcome.stderr.contains("the recipe has no page checksum")
   })

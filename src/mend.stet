@@ -87,8 +87,14 @@ fn judge(
   spec sum = page_total.sum_for(rules, repairs, lines, findings)
   claim result.0.size == lines.size
   claim every i, line in lines { is_sound(rules, line, result.0[i]) }
-  claim every i, finding in findings { follows(result.0[i], finding, i, sum, result.1, repairs) }
+  claim every i, finding in findings {
+    follows(rules, result.0[i], finding, i, sum, result.1, repairs)
+  }
+
   claim respects_total(rules, repairs, lines, result.0, result.1)
+  claim if rules.recipe.page is not none and result.1 is not :met {
+    every verdict in result.0 { verdict is :kept(_) }
+  }
 
   // The harm: one of two rivals that the total can't separate is picked, or isn't shown.
   claim every i, finding in findings {
@@ -110,7 +116,9 @@ fn judge(
     invariant verdicts.size == done and found.size == lines.size
     invariant every i in done..lines.size { identical(found[i], findings[i]) }
     invariant if total is :met { ties == page_total.tied_lines(sum.lines, done).size }
-    invariant every i in 0..done { follows(verdicts[i], findings[i], i, sum, total, repairs) }
+    invariant every i in 0..done {
+      follows(rules, verdicts[i], findings[i], i, sum, total, repairs)
+    }
 
     proof lone_rival_is_allowed(sum, done, findings[done])
     verdict: Verdict = match replace(edit found[done], :nothing_wrong) {
@@ -120,7 +128,8 @@ fn judge(
         ties += 1
         choose(rules, repairs, line, left)
       }
-      :rivals(rivals) if total is not :missed => choose(rules, repairs, line, rivals)
+      :rivals(rivals) if total is :met or rules.recipe.page is none =>
+        choose(rules, repairs, line, rivals)
       finding => :kept(finding)
     }
 
@@ -190,6 +199,7 @@ pub spec fn is_sound(rules: Rules, line: Line, verdict: Verdict) -> Bool {
 
 // Whether this is the verdict that line `i`'s finding calls for.
 spec fn follows(
+  rules: Rules,
   verdict: Verdict,
   finding: Finding,
   i: Int,
@@ -200,7 +210,7 @@ spec fn follows(
   match finding {
     :rivals(rivals) if total is :met =>
       is_chosen_from(repairs, allowed_rivals(rivals, sum, i, rivals.size), verdict)
-    :rivals(rivals) if total is not :missed => is_chosen_from(repairs, rivals, verdict)
+    :rivals(rivals) if rules.recipe.page is none => is_chosen_from(repairs, rivals, verdict)
     else => verdict is :kept(kept) and identical(kept, finding)
   }
 }
@@ -248,7 +258,7 @@ spec fn respects_total(
     :met => verdicts.size == lines.size
       and any choice: Choice { adds_up(choice, rules, repairs, lines, verdicts) }
     :missed => every verdict in verdicts { verdict is :kept(_) }
-    :blocked | :unreadable | :not_in_recipe | :absent => {
+    :blocked(_) | :unreadable | :not_in_recipe | :absent => {
       page_total.printed_total(rules, lines) is none
         or any verdict in verdicts { verdict is :kept(:unexplained | :too_many(_, _)) }
     }

@@ -12,8 +12,10 @@ const plain_recipe = """
   page sum modulus 1000 multiplier 10 digits 0123456789
   """
 
-fn mended(scan: Str, confusions: Str = "O 0\nB 8") -> MendedPage {
-  rules = Rules { recipe: recipe.parse(plain_recipe), lookalikes: lookalikes.parse(confusions) }
+const line_recipe = "line sum modulus 256"
+
+fn mended(scan: Str, confusions: Str = "O 0\nB 8", recipe_text: Str = plain_recipe) -> MendedPage {
+  rules = Rules { recipe: recipe.parse(recipe_text), lookalikes: lookalikes.parse(confusions) }
   var bench = Workbench(rules)
   mended_by(rules, edit bench, scan)
 }
@@ -47,13 +49,24 @@ test "a total notices a mistake that the line's checksum misses" {
   expect mended("7F O0\nTOTAL 559").total is :missed
 }
 
-test "with no total to go by, only a repair that has no rival is accepted" {
+test "with no total to go by, even a repair that has no rival waits" {
   (tail, total) = each(
     ("", TotalCheck.absent),
     ("TOTAL 1O", TotalCheck.unreadable),
-    ("00 X\nTOTAL 1", TotalCheck.blocked),
+    ("00 X\nTOTAL 1", TotalCheck.blocked([2])),
   )
   page = mended("30 O\n7F OO\n{tail}")
+  expect page.text() == "30 O\n7F OO\n{tail}" and page.total == total
+  expect page.verdicts[0] is :kept(:rivals([:repair(_)]))
+}
+
+test "with no page checksum in the recipe, only a repair that has no rival is accepted" {
+  (tail, total) = each(
+    ("", TotalCheck.absent),
+    ("TOTAL 1O", TotalCheck.not_in_recipe),
+    ("00 X\nTOTAL 1", TotalCheck.not_in_recipe),
+  )
+  page = mended("30 O\n7F OO\n{tail}", recipe_text: line_recipe)
   expect page.text() == "30 0\n7F OO\n{tail}" and page.total == total
 }
 
@@ -70,7 +83,7 @@ test "a misread checksum is left as it is, and doesn't block the total" {
 }
 
 test "a misread checksum competes with a repair by its cost" {
-  expect mended("5B X", "X [ 1\nB 8 2").text() == "5B ["
+  expect mended("5B X", "X [ 1\nB 8 2", line_recipe).text() == "5B ["
   expect mended("5B X", "X [ 2\nB 8 1").verdicts[0] is :kept(:rivals([:misread_checksum]))
   expect mended("5B X", "X [\nB 8").verdicts[0] is :kept(:rivals([:repair(_), :misread_checksum]))
   expect mended("5B X\nTOTAL 91", "X [\nB 8").text() == "5B [\nTOTAL 91"
@@ -143,9 +156,13 @@ test "a misread page is mended as the model mends it" (seed: u64) {
   heads = lines.map(line => "{if line.is_confirmed { "[ok] " } else { "" }}{line.printed} ")
   var scan = ""
   for i, line in lines { scan += "{heads[i]}{line.text}\n" }
-  total_line = "TOTAL {model.printed_as(page_formula, total)}"
+
+  // The total may be there, be left out or be smudged, and the recipe may have no page checksum.
+  true_line = "TOTAL {model.printed_as(page_formula, total)}"
+  total_line = each(true_line[..], "", "TOTAL ?")
+  in_recipe: model.Formula? = if each(true, false) { page_formula } else { none }
   rules = Rules {
-    recipe: recipe.Recipe { line: real_formula(line_formula), page: real_formula(page_formula) },
+    recipe: recipe.Recipe { line: real_formula(line_formula), page: in_recipe.map(real_formula) },
     lookalikes: lookalikes.Lookalikes(rows),
     max_cost: budget,
   }
@@ -153,9 +170,10 @@ test "a misread page is mended as the model mends it" (seed: u64) {
   var bench = Workbench(rules)
   page = mended_by(rules, edit bench, scan + total_line)
 
-  magazine = model.Magazine { line: line_formula, page: page_formula, rows, budget }
+  magazine = model.Magazine { line: line_formula, page: in_recipe, rows, budget }
+  legible: Int? = if total_line == true_line { total } else { none }
   var expected = ""
-  for i, outcome in model.outcomes(magazine, lines, total) {
+  for i, outcome in model.outcomes(magazine, lines, legible) {
     expect candidates_in(page.verdicts[i], bench.repairs, lines[i].text) == outcome.candidates
     expected += "{heads[i]}{outcome.written.utf8_lossy()}\n"
   }

@@ -121,7 +121,7 @@ pub fn combinations(counts: [Int]) -> List<List<Int>> {
 }
 
 // The model's magazine prints its checksums in binary, so that the samples' confusions reach them.
-pub data Magazine { line: Formula, page: Formula, rows: List<Confusion>, budget: Int }
+pub data Magazine { line: Formula, page: Formula?, rows: List<Confusion>, budget: Int }
 pub data ScannedLine { is_confirmed: Bool, printed: Text, text: Text }
 
 pub fn range_of(formula: Formula) -> Int {
@@ -161,20 +161,22 @@ fn value_of(printed: [u8], width: Int) -> Int? {
 // What each line could be once the total has had its say, and what's written for it.
 pub data Outcome { candidates: List<List<u8>>, written: List<u8> }
 
-pub fn outcomes(magazine: Magazine, lines: [ScannedLine], total: Int) -> List<Outcome> {
+// `total` is none if the page has no total that can be read.
+pub fn outcomes(magazine: Magazine, lines: [ScannedLine], total: Int?) -> List<Outcome> {
   rivals = lines.map(line => rivals_of(magazine, line))
   choices = combinations(rivals.map(texts => Int(texts.size)))
   meeting = choices.filter(picks => {
+    page = magazine.page else return false
     var sum = 0
-    for i, pick in picks { sum += checksum_of(magazine.page, rivals[i][pick]) }
-    sum % range_of(magazine.page) == total
+    for i, pick in picks { sum += checksum_of(page, rivals[i][pick]) }
+    total == sum % range_of(page)
   })
 
-  is_missed = meeting.is_empty() and not choices.is_empty()
+  may_change = magazine.page is none or not meeting.is_empty()
   List.filled_by(lines.size, i => {
     left = Set.of(meeting.map(picks => rivals[i][picks[i]])).keys().sorted()
     candidates = if left.is_empty() { rivals[i] } else { left }
-    is_accepted = candidates.size == 1 and not is_missed
+    is_accepted = candidates.size == 1 and may_change
     Outcome {
       candidates,
       written: if is_accepted { candidates[0][..] } else { lines[i].text.bytes },

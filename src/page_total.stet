@@ -8,9 +8,9 @@ import ./totals { Totaler }
 part proofs/page_total
 
 pub type TotalCheck =
-  | met      // Some choice of rivals gives the total.
-  | missed   // No choice of rivals does.
-  | blocked  // Some line has no list of rivals, so the page can't be added up.
+  | met                  // Some choice of rivals gives the total.
+  | missed               // No choice of rivals does.
+  | blocked(List<Size>)  // These lines have no list of rivals, so the page can't be added up.
   | unreadable
   | not_in_recipe
   | absent
@@ -29,12 +29,14 @@ pub fn check(
   claim (result.0 is :met | :missed) == can_be_checked(rules, lines, found)
   claim if result.0 is :met | :missed { (result.0 is :met) == sum.can_be_met() }
   claim if result.0 is :met { sum.is_answered_by(result.1) }
+  claim if result.0 is :blocked(blocking) { are_blocking(blocking, found) }
 
   last = lines.last() else return (:absent, [])
   if last.role is not :total { return (:absent, []) }
   formula = rules.recipe.page else return (:not_in_recipe, [])
   total = formula.parse(last.printed) else return (:unreadable, [])
-  if found.any(finding => finding is :unexplained | :too_many(_, _)) { return (:blocked, []) }
+  blocking = blocking_lines(found)
+  if not blocking.is_empty() { return (:blocked(blocking), []) }
   if totaler.range != formula.range() { panic("the totaler is for another recipe") }
 
   prove sum.total == total and sum.range == totaler.range and 0 <= total < sum.range
@@ -59,6 +61,21 @@ pub fn check(
   (:met, allowed else return (:missed, []))
 }
 
+fn blocking_lines(found: [Finding]) -> List<Size> {
+  claim are_blocking(result, found)
+  claim result.is_empty()
+    == every finding in found { finding is not :unexplained | :too_many(_, _) }
+
+  var blocking = List<Size>()
+  for i, finding in found {
+    invariant are_blocking(blocking, found[..i])
+
+    if finding is :unexplained | :too_many(_, _) { blocking.push(i) }
+  }
+
+  blocking
+}
+
 fn text_of(rival: Rival, repairs: Repairs, line: Line) -> [u8] {
   match rival {
     :repair(repair) => repairs.text_of(repair)
@@ -81,6 +98,13 @@ pub fn printed_total(rules: Rules, lines: [Line]) -> (Int, Int)? {
 pub spec fn can_be_checked(rules: Rules, lines: [Line], found: [Finding]) -> Bool {
   printed_total(rules, lines) is not none
     and every finding in found { finding is not :unexplained | :too_many(_, _) }
+}
+
+// Whether these are just the lines that have no list of rivals.
+spec fn are_blocking(blocking: [Size], found: [Finding]) -> Bool {
+  (every i in blocking { i < found.size }) and every i, finding in found {
+    blocking.has(i) == (finding is :unexplained | :too_many(_, _))
+  }
 }
 
 // A page's arithmetic: what each line may add, and what they have to come to.

@@ -15,12 +15,19 @@ table doubt_problem(doubt: Doubt) -> Str {
   :stray_mark      => "it has [ok] after its checksum, so it may be confirmed"
 }
 
-table total_problem(total: TotalCheck) -> Str? {
-  :met or :absent => none
-  :missed         => "the page doesn't add up to this total, so none of its repairs was accepted"
-  :blocked        => "this total can't be checked until the lines above are put right"
-  :unreadable     => "this total can't be read"
-  :not_in_recipe  => "this total can't be checked, since the recipe has no page checksum"
+// The page's first line has this number in the listing.
+fn total_problem(total: TotalCheck, first_number: Int) -> Text? {
+  match total {
+    :met | :absent => none
+    :missed => "the page doesn't add up to this total, so none of its repairs was accepted"
+    :blocked(blocking) => {
+      numbers = blocking.map(i => "{first_number + i}").join(", ")
+      subject = if blocking.size == 1 { "line {numbers} is" } else { "lines {numbers} are" }
+      "this total can't be checked until {subject} put right"
+    }
+    :unreadable => "this total can't be read"
+    :not_in_recipe => "this total can't be checked, since the recipe has no page checksum"
+  }
 }
 
 // Text is passed on in pieces of about this size, which stay in the cache as they're made.
@@ -116,7 +123,7 @@ pub fn Reporter.add_page(
       :kept(finding) => @add_finding(number, line, finding, total, repairs)
     }
 
-    if line.role is :total and total_problem(total) is some(problem) {
+    if line.role is :total and total_problem(total, first_number) is some(problem) {
       @flag(number, line, problem)
     }
   }
@@ -181,6 +188,8 @@ fn Reporter.add_finding(
         @flag(number, line, "it disagrees with its checksum, on a page that doesn't add up")
       } else if rivals is [:misread_checksum] {
         @flag(number, line, "the checksum looks misread")
+      } else if rivals is [:repair(_)] {
+        @flag(number, line, "its repair waits for the page's total")
       } else {
         @flag(number, line, "{rivals.size.with_commas()} readings are equally cheap")
       }

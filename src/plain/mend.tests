@@ -31,7 +31,7 @@ pub fn mend_page(rules: Rules, edit searcher: Searcher, lines: [Line]) -> Mended
   for done, line in lines {
     verdicts.push(match found[done] {
       :rivals(rivals) if total is :met => choose(rules, line, survivors(rivals, allowed[done]))
-      :rivals(rivals) if total is not :missed => choose(rules, line, rivals)
+      :rivals(rivals) if rules.recipe.page is none => choose(rules, line, rivals)
       else => :kept(found[done])
     })
   }

@@ -12,12 +12,23 @@ table doubt_problem(doubt: Doubt) -> Str {
   :stray_mark      => "it has [ok] after its checksum, so it may be confirmed"
 }
 
-table total_problem(total: TotalCheck) -> Str? {
-  :met or :absent => none
-  :missed         => "the page doesn't add up to this total, so none of its repairs was accepted"
-  :blocked        => "this total can't be checked until the lines above are put right"
-  :unreadable     => "this total can't be read"
-  :not_in_recipe  => "this total can't be checked, since the recipe has no page checksum"
+fn total_problem(page: MendedPage, first_number: Int) -> Text? {
+  match page.total {
+    :met | :absent => none
+    :missed => "the page doesn't add up to this total, so none of its repairs was accepted"
+    :blocked => "this total can't be checked until {blocking_lines(page, first_number)} put right"
+    :unreadable => "this total can't be read"
+    :not_in_recipe => "this total can't be checked, since the recipe has no page checksum"
+  }
+}
+
+fn blocking_lines(page: MendedPage, first_number: Int) -> Text {
+  var numbers = List<Text>()
+  for i, verdict in page.verdicts {
+    if verdict is :kept(:unexplained | :too_many(_, _)) { numbers.push("{first_number + i}") }
+  }
+
+  if numbers is [only] { "line {only} is" } else { "lines {numbers.join(", ")} are" }
 }
 
 pub type Report {
@@ -38,7 +49,7 @@ pub fn Report.on_page(edit self, lines: [Line], first_number: Int, page: MendedP
       :kept(finding) => @add_finding(number, line, finding, page.total)
     }
 
-    if line.role is :total and total_problem(page.total) is some(problem) {
+    if line.role is :total and total_problem(page, first_number) is some(problem) {
       @flag(number, line, problem)
     }
   }
@@ -87,6 +98,7 @@ fn rivals_problem(rivals: [Rival], total: TotalCheck) -> Text {
   }
 
   if rivals is [:misread_checksum] { return "the checksum looks misread" }
+  if rivals is [:repair(_)] { return "its repair waits for the page's total" }
   "{rivals.size.with_commas()} readings are equally cheap"
 }
 

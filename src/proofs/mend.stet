@@ -38,7 +38,7 @@ proof fn total_is_respected(
 
   require (total is :met | :missed) == page_total.can_be_checked(rules, lines, found)
   require if total is :met { sum.can_be_met() }
-  require every i, finding in found { follows(verdicts[i], finding, i, sum, total, repairs) }
+  require every i, finding in found { follows(rules, verdicts[i], finding, i, sum, total, repairs) }
 
   claim respects_total(rules, repairs, lines, verdicts, total)
 
