@@ -327,6 +327,57 @@ test "--max-cost leaves a dearer repair to the user" with scenarios {
   })
 }
 
+const wide_recipe = "line sum modulus 65536"
+
+test "a repair may cost ten times the table's cheapest cost, unless --max-cost allows more"
+    with scenarios {
+  scan = "0527 10 DATA O,O,O,O,O,O,O,O,O,O\n0583 10 DATA O,O,O,O,O,O,O,O,O,O,O\n"
+  with_tool(() => {
+    write_file("recipe", wide_recipe)
+    write_file("table", "O 0")
+    limited = run_on(scan)
+    expect limited.exit_code == 1
+    expect limited.stdout
+      == "0527 10 DATA 0,0,0,0,0,0,0,0,0,0\n0583 10 DATA O,O,O,O,O,O,O,O,O,O,O\n"
+    expect limited.stderr.lines()[1]
+      == "line 2: CHECK: no repair was found within a cost of 10, and the text gives 06D8"
+
+    raised = run_command("-r recipe -l table --max-cost 11 -", input: scan)
+    expect raised.exit_code == 0 and raised.stdout == scan.replace("O", "0")
+  })
+}
+
+test "a repair may cost as much as the table's dearest row" with scenarios {
+  with_tool(() => {
+    write_file("recipe", wide_recipe)
+    write_file("table", "O 0 2\n? 7 25")
+    outcome = run_on("013B 15 A=?\n016D 25 B=?O\n")
+    expect outcome.exit_code == 1 and outcome.stdout == "013B 15 A=7\n016D 25 B=?O\n"
+    expect outcome.stderr.contains("line 2: CHECK: no repair was found within a cost of 25,")
+  })
+}
+
+test "the report gives the limit that's in force" with scenarios {
+  (table_text, option, limit) = each(
+    ("", "", "0"),
+    ("O 0 1000000000", "", "10000000000"),
+    ("O 0", "--max-cost 0 ", "0"),
+    ("O 0", "--max-cost 9223372036854775807 ", "9223372036854775807"),
+  )
+  with_tool(() => {
+    write_file("table", table_text)
+    expect run_command("-r recipe -l table {option}-", input: "00 O").stderr.lines()[0]
+      == "line 1: CHECK: no repair was found within a cost of {limit}, and the text gives 4F"
+  })
+}
+
+test "the help gives the default limit" with scenarios {
+  with_tool(() => {
+    help = run_command("--help").stdout.words().list().join(" ")
+    expect help.contains("ten times the table's cheapest cost, or its dearest cost if that's more")
+  })
+}
+
 test "a total isn't passed over when the recipe has no page checksum" with scenarios {
   with_tool(() => {
     write_file("recipe", line_recipe)

@@ -37,6 +37,14 @@ sed 's/^lE/1E/' mended > finished
 expect_exit 0 - < finished > again 2> report
 cmp finished again
 
+# One of these 110 zeros was an 8, which the table can't put right. It's a line to check at once.
+echo 'line sum modulus 65536' > wide
+printf '14A8 %0110d\n' 0 > zeros
+"$PROGRAM" -r wide -l "$example/lookalikes.txt" zeros > again 2> report || [ $? = 1 ]
+cmp zeros again
+[ "$(wc -l < report)" -eq 3 ] || { echo "the zeros have a report of $(wc -c < report) bytes"; exit 1; }
+grep -q '^line 1: CHECK: no repair was found within a cost of 10,' report
+
 # Neither the listing nor the report is lost silently.
 if [ -w /dev/full ]; then
   expect_exit 3 finished > /dev/full 2> report
