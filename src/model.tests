@@ -44,6 +44,12 @@ pub fn checksum_of(formula: Formula, text: [u8]) -> Int {
   state
 }
 
+// The budget if the user gives none.
+pub fn default_budget(rows: [Confusion]) -> Int {
+  costs = rows.map(row => Int(row.cost)).sorted()
+  if costs.is_empty() { 0 } else { max(10 * costs[0], costs[costs.size - 1]) }
+}
+
 // Every text that the scan could stand for within the budget, with its least cost.
 pub fn readings(rows: [Confusion], scanned: [u8], budget: Int) -> Map<List<u8>, Int> {
   var found = Map<List<u8>, Int>()
