@@ -3,7 +3,6 @@
 ## Open questions about the spec
 - **What is a page total?** A sum of the line checksums couldn't choose among rivals, since rivals share their line's checksum. So the recipe has a second checksum, and the total is the sum of that one over the page's lines.
 - **May a page total choose a dearer repair?** Here it may not: a line's rivals are its equally cheapest repairs. If no choice of them gives the total, something on the page is wrong, so none of the page's repairs is accepted and all are shown.
-- **Should there be a limit on a repair's cost by default?** Here there's none, since costs have no set scale. A limit would stop most of those chance repairs. It would also stop the charts of hundreds of megabytes, and the minutes that they can take, under a wide plain sum or Fletcher.
 - **Should a form feed be passed over?** Some scanning programs put one between pages. Here it's an ordinary byte, so its line is a line to check, and its page's total can't be checked.
 - **May a lone carriage return end a line?** Here it doesn't, so a listing with such endings has to be converted before it can be mended.
 - **May a checksum itself be repaired?** Here it never is, since it's the evidence. If a misread checksum explains a line as cheaply as any repair does, that's one of the line's rivals, and only a person can accept it.
@@ -17,10 +16,12 @@
 5. Equally cheap repairs that the page total can't separate are all shown, and none is picked for me.
 6. If my recipe has a page checksum, nothing changes on a page unless its total is met.
 7. Apart from the accepted repairs, my listing comes back byte for byte, and I'm told of every line that still disagrees.
+8. No repair that's accepted or shown costs more than the limit in force.
 
 ## Other rules
 - A line with over 10,000 equally cheap repairs shows them all as a chart of edits, and not one by one.
 - A total can't be checked if its page has such a line, or one with no rival at all. That total is itself a line to check, which names those lines and none that only waits. So is one that can't be read, or that the recipe has no page checksum for.
+- The limit on a repair's cost also applies to supposing that a checksum was misread. It's for each line, and not for a page.
 - A confirmed line counts toward the total as it stands. If it disagrees with its checksum, it's still a line to check.
 - A line with `[ok]` or a carriage return in its text gets no rivals, since it may be confirmed, or be several lines run together. If it disagrees, it's a line to check.
 - Edits apply to the scanned text and don't overlap, so `l` to `1` and `1` to `I` don't add up to `l` to `I`. Any number of insertions may share a place, but none goes inside a UTF-8 character.

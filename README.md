@@ -41,7 +41,9 @@ even if the exit code is 0,** and once it's in your listing the line agrees, so 
 read it with care. Enough edits can make a line match a short checksum by chance, as when it's a
 heading, its real mistake isn't in your table, the file was cut short or the recipe is wrong.
 
-`--max-cost N` leaves a line to you if its repair would cost more than N.
+A line is left to you if its repair would cost more than the limit. By default that's ten times the
+table's cheapest cost, or its dearest cost if that's more, and 0 for an empty table. `--max-cost N`
+replaces it, upward or downward. A repair that costs exactly the limit is allowed.
 
 ## The three files
 **The listing** has a checksum, one space or tab, and then the line's text. `[ok]` before the checksum
@@ -81,29 +83,31 @@ word that's empty, has a space or begins with `#` or `"`. Inside them, write `\"
 
 ## Speed
 Pages are mended on every core as the listing is read, and `STET_CORES=1` keeps it to one. These are
-for 2,000 pages (4 MB) on four cores, with a quarter of the lines misread and no `--max-cost`:
+for 2,000 pages (4 MB) on four cores, with a quarter of the lines misread and the default limit of 10:
 
 | Line checksum | Time | Memory | Report |
 |-|-|-|-|
 | Sum modulo 251, with a multiplier | 0.03 s | 9 MB | 6 MB |
-| Plain sum modulo 256 | 0.14 s | 34 MB | 107 MB |
-| 16-bit CRC | 0.06 s | 10 MB | 5 MB |
-| Fletcher modulo 255 | 0.42 s | 75 MB | 548 MB |
-| 20-bit CRC, for 200 pages | 0.03 s | 11 MB | 0.5 MB |
+| Plain sum modulo 256 | 0.04 s | 19 MB | 25 MB |
+| 16-bit CRC | 0.04 s | 10 MB | 5 MB |
+| Fletcher modulo 255 | 0.04 s | 16 MB | 6 MB |
+| 20-bit CRC, for 200 pages | 0.01 s | 10 MB | 0.5 MB |
 
     python3 bench/shelf.py tmp/shelf
     python3 bench/time.py tmp/shelf tmp/mend
 
-The large reports come from lines whose real mistake isn't in the table, which a plain sum or
-Fletcher can match in thousands of ways. `--max-cost` leaves those out.
+The large report comes from lines whose real mistake isn't in the table, which a plain sum can match
+in thousands of ways. A lower `--max-cost` leaves more of those out.
 
 A million lines (52 MB) whose mistakes are all in the table take about 0.2 seconds and 11 MB, under a
 16-bit CRC. With no totals they're all one page, which takes about 290 MB.
 
-Ruling a line out takes time in proportion to its possible edits times the checksum's range: about 6
-seconds for 240 edits, under a 20-bit checksum. Charting a line's repairs can take much longer. Under
-a plain 16-bit sum, a line of 110 zeros whose mistake isn't in the table took 43 seconds, and had a
-chart of 275 MB. So give `--max-cost` with a wide plain sum or a wide Fletcher.
+A high limit can be slow, whether it comes from `--max-cost` or from one very dear row in the table.
+Ruling a line out then takes time in proportion to its possible edits times the checksum's range:
+about 6 seconds for 240 edits, under a 20-bit checksum. Charting a line's repairs can take much longer.
+Under a plain 16-bit sum and the example's table, a line of 110 zeros whose mistake isn't in the table
+takes a few milliseconds by default. With a high limit it can take 43 seconds, and have a chart of
+275 MB.
 
 src/search.stet explains the search, and src/grid.stet the one for Fletcher's hardest lines.
 

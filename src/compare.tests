@@ -6,7 +6,7 @@ import ./lookalikes { Confusion, Lookalikes }
 import ./plain/program as plain
 import ./recipe { Recipe }
 import ./report { Printer }
-import ./samples
+import ./samples { any_cost }
 
 const example_recipe: [u8] = embed "../example/recipe.txt"
 const example_table: [u8] = embed "../example/lookalikes.txt"
@@ -26,10 +26,19 @@ fn expect_same(rules: Rules, input: [u8]) {
   expect output == plain_output
 }
 
+fn unlimited(
+  take magazine: Recipe,
+  take confusions: Lookalikes,
+  max_listed: Size = 10_000,
+) -> Rules {
+  Rules { recipe: magazine, lookalikes: confusions, max_cost: any_cost, max_listed }
+}
+
 fn example_rules() -> Rules {
   Rules {
     recipe: recipe.parse(example_recipe.utf8_lossy()),
     lookalikes: lookalikes.parse(example_table.utf8_lossy()),
+    max_cost: any_cost,
   }
 }
 
@@ -87,7 +96,7 @@ test "generated pages are mended as the plain version mends them" (seed: u64) {
   magazine = any_recipe(edit rng)
   rows = samples.confusions(edit rng)
   scan = any_page(edit rng, magazine, rows) + any_page(edit rng, magazine, rows)
-  max_cost: Int? = if rng.below(4) == 0 { rng.below(9) } else { none }
+  max_cost = if rng.below(4) == 0 { rng.below(9) } else { any_cost }
   max_listed = Size([1, 5, 200][rng.below(3)])
   rules = Rules { recipe: magazine, lookalikes: Lookalikes(rows), max_cost, max_listed }
   expect_same(rules, scan)
@@ -101,13 +110,13 @@ test "routes that give one text by different nodes are named as the plain versio
   for original in ["0 . 1", ". . 01", "01 . .", "0 .. 1 . 0"] {
     printed = magazine.line.digits.print(magazine.line.checksum.of(original))
     scanned = original.replace(". ", "").replace("0", "O").replace("1", "l")
-    expect_same(Rules { recipe: magazine, lookalikes: confusions }, "{printed} {scanned}")
+    expect_same(unlimited(magazine, confusions), "{printed} {scanned}")
   }
 }
 
 test "rows that overlap to give one text are named as the plain version names them" {
   magazine = recipe.parse("line crc bits 16 polynomial 0x1021")
-  rules = Rules { recipe: magazine, lookalikes: lookalikes.parse("rn m\narn am\nO 0") }
+  rules = unlimited(magazine, lookalikes.parse("rn m\narn am\nO 0"))
   expect_same(rules, "{magazine.line.digits.print(magazine.line.checksum.of("name0"))} narneO")
 }
 
@@ -124,7 +133,7 @@ test "routes that part just beyond the front ahead are named as the plain versio
     """)
   magazine = recipe.parse("line sum modulus 4096 multiplier 31")
   scan = "CC4 .n£n££r.nmmO.nn\nA5E  nn.nO0m.n01.nO.n \n"
-  expect_same(Rules { recipe: magazine, lookalikes: confusions }, scan)
+  expect_same(unlimited(magazine, confusions), scan)
 }
 
 test "deep searches under Fletcher's checksum go as the plain version's do" (seed: u64) {
@@ -134,13 +143,14 @@ test "deep searches under Fletcher's checksum go as the plain version's do" (see
   (scanned, other) = (samples.text(edit rng, 10), samples.text(edit rng, 10))
   printed = magazine.line.digits.print(magazine.line.checksum.of(other))
   max_listed = Size([2, 100][rng.below(2)])
-  expect_same(Rules { recipe: magazine, lookalikes: confusions, max_listed }, "{printed} {scanned}")
+  expect_same(unlimited(magazine, confusions, max_listed), "{printed} {scanned}")
 }
 
 test "a report of many pieces, with a large chart and a long list, is the plain version's" {
   rules = Rules {
     recipe: recipe.parse("line sum modulus 256"),
     lookalikes: lookalikes.parse("- _"),
+    max_cost: any_cost,
     max_listed: 1000,
   }
 
@@ -168,7 +178,7 @@ test "the edges of Fletcher's grid are searched as the plain version searches th
     (32, "\"\" . 2\nN P", 12, 50),
   )
   magazine = recipe.parse("line fletcher modulus {modulus}")
-  rules = Rules { recipe: magazine, lookalikes: lookalikes.parse(table_text), max_listed }
+  rules = unlimited(magazine, lookalikes.parse(table_text), max_listed)
   scanned = "NO GO TO 1".repeat(size / 10 + 1)[..size]
   lines = ["a", "bc", "def"].map(tail => {
     "{magazine.line.digits.print(magazine.line.checksum.of(scanned + tail))} {scanned}\n"
@@ -180,7 +190,7 @@ test "the edges of Fletcher's grid are searched as the plain version searches th
 test "a grid's nodes are numbered properly when one group has over 64 moves" {
   set_time_limit(120s)
   magazine = recipe.parse("line fletcher modulus 127")
-  rules = Rules { recipe: magazine, lookalikes: lookalikes.parse(`"" .`), max_listed: 5 }
+  rules = unlimited(magazine, lookalikes.parse(`"" .`), max_listed: 5)
   scanned = "10 FOR I=1 TO 9: ".repeat(9)
   printed = magazine.line.digits.print(magazine.line.checksum.of(scanned + "......"))
   expect_same(rules, "{printed} {scanned}")
@@ -189,7 +199,7 @@ test "a grid's nodes are numbered properly when one group has over 64 moves" {
 // Compares on one line that has the checksum of `meant`, and expects it to have some repair.
 fn expect_same_under_fletcher(modulus: Int, table_text: Str, scanned: Str, meant: Str) {
   magazine = recipe.parse("line fletcher modulus {modulus}")
-  rules = Rules { recipe: magazine, lookalikes: lookalikes.parse(table_text), max_listed: 5 }
+  rules = unlimited(magazine, lookalikes.parse(table_text), max_listed: 5)
   scan = "{magazine.line.digits.print(magazine.line.checksum.of(meant))} {scanned}"
   expect_same(rules, scan)
   expect not run(rules, scan).1.contains("no repair was found")

@@ -10,7 +10,7 @@ import ./search { Searcher }
 pub data Rules {
   recipe: Recipe,
   lookalikes: Lookalikes,
-  max_cost: Int? = none,
+  max_cost: Int,              // The most that a repair, or a misread checksum, may cost.
   max_listed: Size = 10_000,  // A line with more repairs than this keeps them as a chart.
 }
 
@@ -138,7 +138,7 @@ fn Examiner.misread_checksum_cost(self, rules: Rules, line: Line, actual: Int) -
     spelling = padded[zeros_left_out..digits.width]
     if digits.parse(spelling) != actual { break }
     cost = @digit_lookalikes.distance(line.printed, spelling) else continue
-    if cost <= (rules.max_cost else cost) { lower(edit least, cost) }
+    if cost <= rules.max_cost { lower(edit least, cost) }
   }
 
   least

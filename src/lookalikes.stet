@@ -55,6 +55,13 @@ fn parse_cost(text: Str) -> Cost {
   fail Mistake { message: "a cost has to be a whole number from 1 to {max_cost}" }
 }
 
+// The most that a repair may cost, unless the user says otherwise.
+pub fn Lookalikes.default_limit(self) -> Int {
+  costs = @rows.map(row => row.cost)
+  cheapest = costs.min() else return 0
+  max(10 * cheapest, costs.max() else cheapest)
+}
+
 // Calls `visit` with each row whose `seen` is at this offset, which may be the text's end.
 pub inline fn Lookalikes.each_row_at(self, scanned: [u8], at: Size, visit: fn(Size)) {
   if is_inside_char(scanned, at) { return }

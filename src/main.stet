@@ -18,9 +18,11 @@ type Budget = Int where it >= 0
 
 // Repairs misread characters in a scanned listing, by its line checksums and page totals.
 data Options {
-  recipe: cli.File,         // how the magazine worked out its checksums
-  lookalikes: cli.File,     // the confusions that a repair may undo
-  max_cost: Budget?,        // leave a line alone if its repair would cost more than N
+  recipe: cli.File,      // how the magazine worked out its checksums
+  lookalikes: cli.File,  // the confusions that a repair may undo
+  // leave a line alone if its repair would cost more than N, which by default is ten times the
+  // table's cheapest cost, or its dearest cost if that's more
+  max_cost: Budget?,
   listing: cli.FileOrDash,  // the recognized text, or - for standard input
 }
 
@@ -63,11 +65,10 @@ fn main() -> u8 {
 }
 
 fn read_rules(options: Options) -> Rules {
-  Rules {
-    recipe: read_with(options.recipe, text => recipe.parse(text)),
-    lookalikes: read_with(options.lookalikes, text => lookalikes.parse(text)),
-    max_cost: options.max_cost,
-  }
+  magazine = read_with(options.recipe, text => recipe.parse(text))
+  confusions = read_with(options.lookalikes, text => lookalikes.parse(text))
+  max_cost = options.max_cost else confusions.default_limit()
+  Rules { recipe: magazine, lookalikes: confusions, max_cost }
 }
 
 fn read_with<T: Owned>(file: cli.File, parse: fn(Str) -> T fails Mistake) -> T {

@@ -62,7 +62,7 @@ test "shows each kind of line that needs a human eye" with scenarios {
       perhaps only the checksum is wrong, as the text gives 58
     line 3: CHECK: it's confirmed, but the text gives 4F
       scanned [ok] 30 O
-    line 4: CHECK: no repair was found, and the text gives 7E
+    line 4: CHECK: no repair was found within a cost of 10, and the text gives 7E
       scanned 00 \u{FFFD}c
     line 5: CHECK: the checksum can't be read, and the text gives 37
       scanned Page 7
@@ -218,7 +218,7 @@ test "shows a chart of repairs that are too many to list" with scenarios {
   with_tool(() => {
     // Any 30 of these 60 dashes could be underscores.
     scan = "68 {"-".repeat(60)}"
-    outcome = run_on(scan)
+    outcome = run_command("-r recipe -l table --max-cost 30 -", input: scan)
     lines = outcome.stderr.lines()
     expect outcome.exit_code == 1 and outcome.stdout == scan and lines.size == 34
     expect lines[0] == "line 1: CHECK: over 10,000 repairs are equally cheap"
@@ -551,7 +551,12 @@ test "every page that was read in full is printed, however the input arrives or 
       Fs, Disk, FileInfo, FileControl = system.FakeDisk.new() {
   size = each(0, 2500, 32_768, 32_900, 32_999, 33_000, 40_995, 40_999, 41_000, 70_000)
   is_broken = size < 70_000
-  rules = Rules { recipe: recipe.parse(sample_recipe), lookalikes: lookalikes.parse("O 0") }
+  rules = Rules {
+    recipe: recipe.parse(sample_recipe),
+    lookalikes: lookalikes.parse("O 0"),
+    max_cost: 10,
+  }
+
   with Stdin = Trickle {
     rest: long_pages(70).0.bytes[..size],
     piece: each(333, 65_536),

@@ -15,7 +15,12 @@ const plain_recipe = """
 const line_recipe = "line sum modulus 256"
 
 fn mended(scan: Str, confusions: Str = "O 0\nB 8", recipe_text: Str = plain_recipe) -> MendedPage {
-  rules = Rules { recipe: recipe.parse(recipe_text), lookalikes: lookalikes.parse(confusions) }
+  rules = Rules {
+    recipe: recipe.parse(recipe_text),
+    lookalikes: lookalikes.parse(confusions),
+    max_cost: samples.any_cost,
+  }
+
   var bench = Workbench(rules)
   mended_by(rules, edit bench, scan)
 }

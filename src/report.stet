@@ -80,6 +80,7 @@ pub fn Printer.print<E>(edit self, take report: Report, write: fn([u8]) fails E)
 pub type Reporter {
   formula: Formula,
   too_many: Text,
+  no_repair: Text,
   wording: Wording,
   is_table_plain: Bool,  // Whether repairs of text that's safe to print are safe too.
   out: Buffer = Buffer(),
@@ -90,6 +91,7 @@ pub fn Reporter.new(rules: Rules) -> Reporter {
   Reporter {
     formula: rules.recipe.line,
     too_many: "over {rules.max_listed.with_commas()} repairs are equally cheap",
+    no_repair: "no repair was found within a cost of {rules.max_cost}",
     wording: Wording(rules.lookalikes),
     is_table_plain: rules.lookalikes.rows.all(row => is_plain(row.meant)),
   }
@@ -182,7 +184,7 @@ fn Reporter.add_finding(
     :unexplained if @formula.parse(line.printed) is none => {
       @flag(number, line, "the checksum can't be read, and {@actual(line)}")
     }
-    :unexplained => @flag(number, line, "no repair was found, and {@actual(line)}")
+    :unexplained => @flag(number, line, "{@no_repair}, and {@actual(line)}")
     :rivals(rivals) => {
       if total is :missed {
         @flag(number, line, "it disagrees with its checksum, on a page that doesn't add up")

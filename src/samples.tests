@@ -2,6 +2,9 @@
 import random { Rng }
 import ./lookalikes { Confusion }
 
+// A limit on the cost that lets the search go as deep as it can.
+pub const any_cost = Int.max_value()
+
 const pieces: List<Text> = ["O", "0", "l", "1", "r", "n", "m", ".", " ", "£"]
 
 pub fn text(edit rng: Rng, size: Int) -> Text {

@@ -48,7 +48,7 @@ pub fn Searcher.cheapest(
   scanned: [u8],
   actual: Int,
   target: Int,
-  max_cost: Int?,
+  max_cost: Int,
   edit chart: Chart,
 ) -> Bool {
   require actual != target
@@ -58,7 +58,7 @@ pub fn Searcher.cheapest(
   @finder.begin(scanned)
   (@start, @goal) = (@finder.ring.state_of(actual), @finder.ring.state_of(target))
   @is_on_grid = false
-  @search(1, max_cost else exhausted, ahead_through: 0, edit chart)
+  @search(1, max_cost, ahead_through: 0, edit chart)
 }
 
 // Draws the last chart again, with its nodes properly numbered as far as this cost.

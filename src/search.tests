@@ -3,13 +3,13 @@ import ./lister { Lister }
 import ./lookalikes
 import ./model { Cheapest }
 import ./repairs { Listed, Repairs }
-import ./samples
+import ./samples { any_cost }
 
 fn searcher_for(formula: model.Formula, table_of_rows: Lookalikes) -> Searcher {
   Searcher(Checksum(formula.method, formula.start, formula.ignored), table_of_rows)
 }
 
-fn Searcher.chart_for(edit self, scanned: [u8], target: Int, max_cost: Int?) -> Chart? {
+fn Searcher.chart_for(edit self, scanned: [u8], target: Int, max_cost: Int) -> Chart? {
   var chart = Chart {}
   actual = @finder.checksum.of(scanned)
   if not @cheapest(scanned, actual, target, max_cost, edit chart) { return none }
@@ -28,7 +28,7 @@ fn texts_of(chart: Chart, confusions: Lookalikes, scanned: [u8], limit: Size) ->
   listed.map(each => copy repairs.text_of(each))
 }
 
-fn Searcher.listed(edit self, scanned: [u8], target: Int, max_cost: Int?) -> Cheapest? {
+fn Searcher.listed(edit self, scanned: [u8], target: Int, max_cost: Int) -> Cheapest? {
   chart = try @chart_for(scanned, target, max_cost)
   texts = texts_of(chart, @finder.lookalikes, scanned, 100_000) else panic("too many to list")
   Cheapest { cost: chart.cost, texts }
@@ -65,7 +65,7 @@ test "with no budget, finds the least cost of every checksum that can be reached
   for _ in 0..8 {
     target = rng.below(formula.method.range())
     if costs.get(target) == 0 { continue }
-    expect searcher.chart_for(scanned, target, none)?.cost == costs.get(target)
+    expect searcher.chart_for(scanned, target, any_cost)?.cost == costs.get(target)
   }
 }
 
@@ -103,7 +103,7 @@ test "a line with 10^17 cheapest repairs has a small chart" {
   dashes = lookalikes.parse("- _")
   scanned = "-".repeat(60)
   var searcher = Searcher(checksum, dashes)
-  chart = try searcher.chart_for(scanned, checksum.of("-_".repeat(30)), none)
+  chart = try searcher.chart_for(scanned, checksum.of("-_".repeat(30)), any_cost)
   expect chart.cost == 30 and chart.goal == 30 and chart.steps.size == 30 * 31
   expect texts_of(chart, dashes, scanned, 1000) is none
 }
@@ -113,11 +113,11 @@ test "the limit counts different texts, and not the routes to them" {
   dots = lookalikes.parse(`. ""` + "\nO 0")
   var searcher = Searcher(checksum, dots)
   scanned = ".".repeat(40) + "OO"
-  chart = try searcher.chart_for(scanned, checksum.of(".".repeat(20) + "OO"), none)
+  chart = try searcher.chart_for(scanned, checksum.of(".".repeat(20) + "OO"), any_cost)
   expect texts_of(chart, dots, scanned, 1)?.size == 1
 
   searcher = Searcher(Checksum(:sum(256, 1)), dots)
-  tied = try searcher.chart_for("OO", 'O' + '0', none)
+  tied = try searcher.chart_for("OO", 'O' + '0', any_cost)
   expect texts_of(tied, dots, "OO", 2)?.size == 2 and texts_of(tied, dots, "OO", 1) is none
 }
 
@@ -145,7 +145,7 @@ test "counting is exact for insertions and removals that repeat each other" {
     ("a.b..c", "a....b..c"),
     ("a--b-c--d-e-f-g-h-i-j-k-l-n-o-p", "a-b-c--d-e-f-g-h-i-j-k-l-n-o-p"),
   )
-  chart = try searcher.chart_for(scanned, checksum.of(meant), none)
+  chart = try searcher.chart_for(scanned, checksum.of(meant), any_cost)
   count = (try texts_of(chart, confusions, scanned, 1000)).size
   expect chart.least_texts(count, confusions.rows, scanned) == count
 }
@@ -157,6 +157,6 @@ test "two repairs whose texts have the same hash are both listed" {
 
   checksum = Checksum(:sum(251, 1))
   var searcher = Searcher(checksum, lookalikes.parse("x {word}\nx {opposite}"))
-  expect searcher.listed("x", checksum.of(word), none)
+  expect searcher.listed("x", checksum.of(word), any_cost)
     == Cheapest { cost: 1, texts: [word.bytes, opposite.bytes] }
 }

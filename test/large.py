@@ -19,6 +19,7 @@ import shelf as ticket
 EXAMPLE_TABLE = (Path(__file__).parent / "../example/lookalikes.txt").read_text()
 RECIPE = "line crc bits 16 polynomial 0x1021\npage sum modulus 1048573 multiplier 31"
 MISREADINGS = {"0": "O", "O": "0", "1": "l", "I": "l", "5": "S", "8": "B", "m": "rn", ":": ";"}
+ANY_COST = ["--max-cost", str(2**63 - 1)]
 STATEMENTS = ["FOR I=1 TO %d", "GOSUB %d", "S=S+SIN(I)*.%d", 'PRINT "time";T-%d', "IF B>%d THEN STOP"]
 
 rng = random.Random(1981)
@@ -50,14 +51,14 @@ def misread(text, mistakes):
     return "".join(chars)
 
 
-def mend(name, recipe, table, scan):
+def mend(name, recipe, table, scan, options=()):
     """Returns the lines of the repaired listing, and the indexes of those that are flagged."""
     Path(f"{name}.recipe").write_text(recipe)
     Path(f"{name}.table").write_text(table)
     Path(f"{name}.scan").write_text("\n".join(scan))
     command = [os.environ["PROGRAM"], "-r", f"{name}.recipe", "-l", f"{name}.table", f"{name}.scan"]
     start = time.monotonic()
-    run = subprocess.run(command, capture_output=True, text=True, timeout=60)
+    run = subprocess.run([*command, *options], capture_output=True, text=True, timeout=60)
     print(f"{name}: {time.monotonic() - start:.2f} s, {run.stderr.splitlines()[-1]}")
 
     flagged = {int(number) - 1 for number in re.findall(r"^line (\d+): CHECK", run.stderr, re.M)}
@@ -94,7 +95,7 @@ def every_state():
     # These confusions all keep the checksum even, so the search runs through all that it can reach.
     table = 'a c\na e 2\nb d\nb "" 3\n"" f 5'
     scan = ["00001 " + "ab" * 40]
-    assert mend("every-state", "line sum modulus 1048576 multiplier 31", table, scan) == (scan, {0})
+    assert mend("every-state", "line sum modulus 1048576 multiplier 31", table, scan, ANY_COST) == (scan, {0})
 
 
 def page_of_ties():
@@ -109,12 +110,15 @@ def on_any_number_of_cores():
     for name, (line, page, share) in ticket.MAGAZINES.items():
         ticket.write_magazine(rng, name, line, page, int(200 * share))
         command = [os.environ["PROGRAM"], "-r", f"{name}.recipe", "-l", f"{name}.table", f"{name}.scan"]
-        alone, together = [
-            subprocess.run(command, capture_output=True, timeout=60, env={**os.environ, "STET_CORES": cores})
-            for cores in ["1", "4"]
-        ]
-        assert alone.returncode == together.returncode == 1, name
-        assert alone.stdout == together.stdout and alone.stderr == together.stderr, name
+        for options in [[], ANY_COST]:
+            alone, together = [
+                subprocess.run(
+                    command + options, capture_output=True, timeout=60, env={**os.environ, "STET_CORES": cores}
+                )
+                for cores in ["1", "4"]
+            ]
+            assert alone.returncode == together.returncode == 1, name
+            assert alone.stdout == together.stdout and alone.stderr == together.stderr, name
 
 
 long_line()

@@ -39,7 +39,7 @@ pub fn examine(rules: Rules, edit searcher: Searcher, line: Line) -> Finding {
   :rivals(rivals)
 }
 
-fn search_line(rules: Rules, edit searcher: Searcher, line: Line, max_cost: Int?) -> Chart? {
+fn search_line(rules: Rules, edit searcher: Searcher, line: Line, max_cost: Int) -> Chart? {
   // A number by itself may be a page number, so no text is made up for it.
   if line.text.is_empty() { return none }
 
@@ -56,7 +56,7 @@ fn misread_checksum_cost(rules: Rules, line: Line) -> Int? {
     spelling = padded.bytes[zeros_left_out..]
     if formula.parse(spelling) != actual { break }
     cost = rules.lookalikes.distance(line.printed, spelling) else continue
-    if cost <= (rules.max_cost else cost) { lower(edit least, cost) }
+    if cost <= rules.max_cost { lower(edit least, cost) }
   }
 
   least

@@ -79,7 +79,10 @@ fn Report.add_finding(edit self, number: Int, line: Line, finding: Finding, tota
     :unexplained if @rules.recipe.line.parse(line.printed) is none => {
       @flag(number, line, "the checksum can't be read, and {@actual(line)}")
     }
-    :unexplained => @flag(number, line, "no repair was found, and {@actual(line)}")
+    :unexplained => {
+      problem = "no repair was found within a cost of {@rules.max_cost}, and {@actual(line)}"
+      @flag(number, line, problem)
+    }
     :rivals(rivals) => {
       @flag(number, line, rivals_problem(rivals, total))
       for rival in rivals { @add_rival(line, rival) }

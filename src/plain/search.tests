@@ -50,7 +50,7 @@ pub fn Searcher.new(checksum: Checksum, lookalikes: Lookalikes) -> Searcher {
 
 // Returns all of the cheapest ways to give the text this checksum, or none if there's no way within
 // `max_cost`.
-pub fn Searcher.cheapest(edit self, scanned: [u8], target: Int, max_cost: Int?) -> Chart? {
+pub fn Searcher.cheapest(edit self, scanned: [u8], target: Int, max_cost: Int) -> Chart? {
   require @finder.checksum.of(scanned) != target
 
   if not @method.is_state(target) { return none }
@@ -59,7 +59,7 @@ pub fn Searcher.cheapest(edit self, scanned: [u8], target: Int, max_cost: Int?) 
   moves.sort_by(move => move.cost)
 
   @restart(@finder.checksum.of(scanned))
-  cost = try @least_cost(moves, target, max_cost else Int.max_value())
+  cost = try @least_cost(moves, target, max_cost)
   @trace_back(moves, target, cost)
 }
 
