@@ -116,9 +116,10 @@ src/search.stet explains the search, and src/grid.stet the one for Fletcher's ha
 - A confirmed line comes out exactly as it went in, whatever indent or byte order mark is before its
   `[ok]`. So does a line that agrees with its checksum, and one with `[ok]` or a carriage return in
   its text.
-- Every accepted repair matches its line's checksum and uses only listed confusions, none of them
-  inside a character. This is **checked on every repair** as the program runs: what's proved is that
-  no repair gets around the check, and that its test of the confusions is exact.
+- Every accepted repair matches its line's checksum, costs no more than the limit, and uses only
+  listed confusions, none of them inside a character. This is **checked on every repair** as the
+  program runs: what's proved is that no repair gets around the check, and that its tests of the cost
+  and the confusions are exact.
 - A total that can be checked is checked, and it's met just when some choice of rivals adds up to it.
   If it's met, the page adds up to it with the accepted repairs, and one of the rivals that are left
   for each line that has any.
@@ -141,6 +142,7 @@ src/search.stet explains the search, and src/grid.stet the one for Fletcher's ha
   rival as the program runs. The tests compare it with a slow model that tries every reading, and
   with the plain, untuned version in src/plain. They reach each of its paths, and both sides of the
   limit of 10,000.
+- That a repair that's only shown is within the limit on its cost, and which limit is in force.
 - Computing and reading checksums and totals. The claims call the same code for those as the program.
 - The report's text, which has to be just that of the plain version. The proofs stop where a line is
   flagged, so it's only tested that its CHECK and each of its rivals are really written out.

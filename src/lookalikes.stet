@@ -57,6 +57,9 @@ fn parse_cost(text: Str) -> Cost {
 
 // The most that a repair may cost, unless the user says otherwise.
 pub fn Lookalikes.default_limit(self) -> Int {
+  // The harm: a confusion that the user listed can never be undone.
+  claim every row in @rows { row.cost <= result }
+
   costs = @rows.map(row => row.cost)
   cheapest = costs.min() else return 0
   max(10 * cheapest, costs.max() else cheapest)
@@ -130,6 +133,17 @@ pub fn apply(rows: [Confusion], scanned: [u8], fixes: [Fix]) -> List<u8>? {
 
   text.extend(scanned[done..])
   text
+}
+
+// What the fixes cost together. They have to be rows of the table.
+pub fn cost_of(rows: [Confusion], fixes: [Fix]) -> Int {
+  claim result == total_cost(rows, fixes)
+
+  fixes.sum(fix => rows[fix.row].cost)
+}
+
+pub spec fn total_cost(rows: [Confusion], fixes: [Fix]) -> Int {
+  fixes.sum(fix => rows.get(fix.row)?.cost else 0)
 }
 
 // Each fix is a row of the table, at a place that has the row's `seen`, and after the fix before

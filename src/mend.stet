@@ -165,6 +165,10 @@ fn choose(rules: Rules, repairs: Repairs, line: Line, take rivals: List<Rival>) 
     panic("the search made a repair that doesn't match its checksum")
   }
 
+  if lookalikes.cost_of(rules.lookalikes.rows, fixes) > rules.max_cost {
+    panic("the search made a repair that costs more than the limit")
+  }
+
   :repaired(Repair { text, fixes })
 }
 
@@ -183,8 +187,8 @@ fn write(lines: [Line], verdicts: [Verdict]) -> List<u8> {
   output
 }
 
-// A repair is only for a line that's open to one. It matches that line's checksum, and uses only
-// listed confusions.
+// A repair is only for a line that's open to one. It matches that line's checksum, uses only
+// listed confusions, and costs no more than the limit.
 pub spec fn is_sound(rules: Rules, line: Line, verdict: Verdict) -> Bool {
   match verdict {
     :kept(finding) => finding.is_true_of(rules, line)
@@ -193,6 +197,7 @@ pub spec fn is_sound(rules: Rules, line: Line, verdict: Verdict) -> Bool {
         and rules.recipe.line.agrees(repair.text, line.printed)
         and lookalikes.are_listed(rules.lookalikes.rows, line.text, repair.fixes)
         and repair.text == lookalikes.fixed(rules.lookalikes.rows, line.text, repair.fixes)
+        and lookalikes.total_cost(rules.lookalikes.rows, repair.fixes) <= rules.max_cost
     }
   }
 }
