@@ -16,6 +16,14 @@ test "the mark confirms a line, however it's spaced" {
   expect parts(raw) == (:confirmed, "3F", "END")
 }
 
+test "a form feed that isn't in the indent is an ordinary byte" {
+  expect parts("[ok] \u{C}3F END") == (:confirmed, "\u{C}3F", "END")
+  expect parts("[ok]\u{C}TOTAL 1") == (:confirmed, "\u{C}TOTAL", "1")
+  expect parts("3F\u{C}END") == (:code, "3F\u{C}END", "")
+  expect parts("3F \u{C}END\u{C}\n") == (:code, "3F", "\u{C}END\u{C}")
+  expect parts("TOTAL\u{C}1") == (:code, "TOTAL\u{C}1", "")
+}
+
 fn pages_of(input: [u8]) -> List<List<Line>> {
   var pages = List<List<Line>>(), page = List<Line>(), done: Size = 0
   while done < input.size {

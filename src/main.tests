@@ -193,6 +193,43 @@ test "with no page checksum in the recipe, lone repairs are accepted as unchecke
   })
 }
 
+test "form feeds between pages are passed over and kept, and each is one column" with scenarios {
+  scan = """
+    47 10 REM Prirne sieve benchmark
+    TOTAL 34AE
+    ^E7 20 N=B19O
+    TOTAL 8531
+    ^[ok] 6A 30 DIM F(N)
+     ^
+    1E 100 C=C+l
+    ^TOTAL 9202
+    ^
+    """.replace("^", "\u{C}")
+  with_monthly(() => {
+    expect run_on(scan) == CommandResult {
+      stdout: scan.replace("Prirne", "Prime").replace("B19O", "8190").replace("C+l", "C+1"),
+      stderr: """
+        line 1: repaired: "rn" to "m" at 14
+        line 3: repaired: "B" to "8" at 10, "O" to "0" at 13
+        line 7: repaired: "l" to "1" at 12
+        3 lines repaired, 0 lines to check
+
+        """,
+    }
+  })
+}
+
+test "a confirmed line is left alone after form feeds, though its total would take a repair"
+    with scenarios {
+  indent = each("\u{C}", "\u{C}\u{C}", " \u{C}\t", "\u{FEFF}\u{C}")
+  scan = "{indent}[ok] 30 O\nTOTAL 48\n"
+  with_tool(() => {
+    outcome = run_on(scan)
+    expect outcome.exit_code == 1 and outcome.stdout == scan
+    expect outcome.stderr.starts_with("line 1: CHECK: it's confirmed, but the text gives 4F\n")
+  })
+}
+
 // In each scan, changing the O after the mark to 0 happens to give the first checksum.
 test "a confirmed line is left alone, even if its mark doesn't follow a newline" with scenarios {
   (scan, problem) = each(
