@@ -103,6 +103,27 @@ test "generated pages are mended as the plain version mends them" (seed: u64) {
   expect_same(Rules { ..rules, recipe: Recipe { ..magazine, page: none } }, scan)
 }
 
+// The plain version cuts lines with the same code, so this compares the program with itself.
+test "a form feed in any line's indent does just what a space does" (seed: u64) {
+  var rng = random.new(seed)
+  magazine = any_recipe(edit rng)
+  rows = samples.confusions(edit rng)
+  pages = any_page(edit rng, magazine, rows) + any_page(edit rng, magazine, rows)
+  indents = ["", "\u{C}", " \u{C}\t", "\u{C}\u{C} ", "\u{C}\n", "\t\u{C}\r\n\u{C}"]
+  var scan = ""
+  for line in pages.split('\n') {
+    if not scan.is_empty() { scan += "\n" }
+    scan += indents[rng.below(indents.size)] + line
+  }
+
+  rules = Rules { recipe: magazine, lookalikes: Lookalikes(rows), max_cost: 4 }
+  (output, report) = run(rules, scan)
+  (spaced_output, spaced_report) = run(rules, scan.replace("\u{C}", " "))
+  expect report.replace("\u{FFFD}", " ") == spaced_report
+  expect output.replace("\u{C}", " ") == spaced_output
+  expect output.count(byte => byte == '\u{C}') == scan.count("\u{C}")
+}
+
 // Putting in ". " before a space gives the same text as putting in " ." after it, at the same cost.
 test "routes that give one text by different nodes are named as the plain version names them" {
   magazine = recipe.parse("line {each("crc bits 16 polynomial 0x1021", "fletcher modulus 255")}")

@@ -63,9 +63,15 @@ pub fn parse_line(raw: [u8]) -> Line {
 
   // The harm: a line that the user marked is open to repair, because of what's before the mark.
   claim every at in indent_start(raw)..raw.size {
-    if appears_at(raw, "[ok]", at) and every i in indent_start(raw)..at { raw[i] is ' ' | '\t' } {
+    if appears_at(raw, "[ok]", at)
+        and every i in indent_start(raw)..at { raw[i] is ' ' | '\t' | '\u{C}' } {
       result.role is :confirmed | :total
     }
+  }
+
+  // The harm: a line with only an indent, as between two pages, is flagged and blocks a total.
+  claim if every byte in raw[..raw.size - result.ending.size] { byte is ' ' | '\t' | '\u{C}' } {
+    result.role is :blank
   }
 
   // A repair can't touch a line's checksum or its ending, since they're not part of its text.
