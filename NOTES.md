@@ -3,13 +3,12 @@
 ## Open questions about the spec
 - **What is a page total?** A sum of the line checksums couldn't choose among rivals, since rivals share their line's checksum. So the recipe has a second checksum, and the total is the sum of that one over the page's lines.
 - **May a page total choose a dearer repair?** Here it may not: a line's rivals are its equally cheapest repairs. If no choice of them gives the total, something on the page is wrong, so none of the page's repairs is accepted and all are shown.
-- **Should a form feed be passed over?** Some scanning programs put one between pages. Here it's an ordinary byte, so its line is a line to check, and its page's total can't be checked.
 - **May a lone carriage return end a line?** Here it doesn't, so a listing with such endings has to be converted before it can be mended.
 - **May a checksum itself be repaired?** Here it never is, since it's the evidence. If a misread checksum explains a line as cheaply as any repair does, that's one of the line's rivals, and only a person can accept it.
 - **How short is a short checksum?** Here it has at most 2^20 values: five hex digits, or six decimal ones.
 
 ## Rules that must always hold
-1. A line that I have confirmed is never changed.
+1. A line that I have confirmed is never changed, whatever form feeds come before its mark.
 2. Every accepted repair matches its line's checksum.
 3. Every accepted repair uses only the confusions in my table.
 4. No repair is accepted if there's a cheaper one.
@@ -24,6 +23,7 @@
 - The limit on a repair's cost also applies to supposing that a checksum was misread. It's for each line, and not for a page.
 - A confirmed line counts toward the total as it stands. If it disagrees with its checksum, it's still a line to check.
 - A line with `[ok]` or a carriage return in its text gets no rivals, since it may be confirmed, or be several lines run together. If it disagrees, it's a line to check.
+- A form feed is indent only at a line's start. Anywhere else, even between `[ok]` and the checksum, it's an ordinary byte.
 - Edits apply to the scanned text and don't overlap, so `l` to `1` and `1` to `I` don't add up to `l` to `I`. Any number of insertions may share a place, but none goes inside a UTF-8 character.
 - Edits that give the same text are one repair.
 - A line whose checksum and text were both misread isn't searched for as such.
@@ -32,7 +32,7 @@
 - The listing may have any bytes, and checksums are of its bytes, without the LF or CR LF. The recipe and the table are UTF-8.
 - The search runs the line checksum backward, so its multiplier can't share a factor with its modulus, and its polynomial has to be odd.
 - A cost is from 1 to 1,000,000,000. A table can't list a confusion twice, or one whose sides are the same.
-- A column is a UTF-8 character, or a byte that isn't part of one. A tab is one column, and a byte order mark at a line's start is none.
+- A column is a UTF-8 character, or a byte that isn't part of one. A tab or a form feed is one column, and a byte order mark at a line's start is none.
 - The report shows a tab as a space, and other control characters and invalid bytes as U+FFFD.
 - The listing is printed as it's read, about 32 KB of whole pages at a time, and each batch's report follows it. If reading fails partway, every page that was read through its total's newline is printed and reported, nothing after it is, and the exit code is 2.
 - When several sets of edits give one text, the report names the one that src/plain/chart.tests finds first. A chart's nodes are numbered as src/plain/search.tests reaches them.

@@ -48,7 +48,8 @@ replaces it, upward or downward. A repair that costs exactly the limit is allowe
 ## The three files
 **The listing** has a checksum, one space or tab, and then the line's text. `[ok]` before the checksum
 marks a line that you have confirmed, and `TOTAL` ends a page. Lines end with LF or CR LF, and blank
-ones are passed over.
+ones are passed over. Any line may be indented by spaces, tabs and form feeds, so a form feed between
+pages does no harm. It's kept, and doesn't end a page.
 
     E7 20 N=B19O
     [ok] 6A 30 DIM F(N)
@@ -113,9 +114,9 @@ src/search.stet explains the search, and src/grid.stet the one for Fletcher's ha
 
 ## What's proved, and what isn't
 **Proved of each page** (src/mend.stet), given the rivals that the search found:
-- A confirmed line comes out exactly as it went in, whatever indent or byte order mark is before its
-  `[ok]`. So does a line that agrees with its checksum, and one with `[ok]` or a carriage return in
-  its text.
+- A confirmed line comes out exactly as it went in, whatever spaces, tabs and form feeds are
+  before its `[ok]`, and with or without a byte order mark before those. So does a line that agrees
+  with its checksum, and one with `[ok]` or a carriage return in its text.
 - Every accepted repair matches its line's checksum, costs no more than the limit, and uses only
   listed confusions, none of them inside a character. This is **checked on every repair** as the
   program runs: what's proved is that no repair gets around the check, and that its tests of the cost

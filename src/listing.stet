@@ -1,6 +1,7 @@
 // Splits a scanned listing into lines and pages. It takes any bytes, and loses none of them.
 
 const blanks = ascii_set(" \t")
+const indent = ascii_set(" \t\u{C}")  // Scanning programs put a form feed between pages.
 pub const byte_order_mark = "\u{FEFF}"
 const total_label = "TOTAL"
 
@@ -83,11 +84,11 @@ pub fn parse_line(raw: [u8]) -> Line {
 
   claim result.ending.size == if raw.ends_with("\r\n") { 2 } else { Int(raw.ends_with("\n")) }
 
-  unindented = skip_blanks(raw.strip_prefix(byte_order_mark) else raw)
+  unindented = skip_indent(raw.strip_prefix(byte_order_mark) else raw)
   after_mark = unindented.strip_prefix(confirmed_mark)
   (body, ending) = cut_ending(skip_blanks(after_mark else unindented))
 
-  prove unindented == raw[raw.skip(indent_start(raw), blanks)..]
+  prove unindented == raw[raw.skip(indent_start(raw), indent)..]
   prove body + ending == raw[word_start(raw)..]
   word = body[..body.find_in(blanks) else body.size]
   text = body[min(word.size + 1, body.size)..]
@@ -107,6 +108,8 @@ pub fn parse_line(raw: [u8]) -> Line {
 
   Line { role, head, printed: word, text, ending }
 }
+
+fn skip_indent(bytes: [u8]) -> [u8] { bytes[bytes.skip(0, indent)..] }
 
 fn skip_blanks(bytes: [u8]) -> [u8] { bytes[bytes.skip(0, blanks)..] }
 
@@ -142,12 +145,12 @@ spec fn indent_start(raw: [u8]) -> Int {
 }
 
 spec fn is_marked(raw: [u8]) -> Bool {
-  appears_at(raw, "[ok]", raw.skip(indent_start(raw), blanks))
+  appears_at(raw, "[ok]", raw.skip(indent_start(raw), indent))
 }
 
 // Where the checksum or the word TOTAL begins.
 spec fn word_start(raw: [u8]) -> Int {
-  at = raw.skip(indent_start(raw), blanks)
+  at = raw.skip(indent_start(raw), indent)
   if is_marked(raw) { raw.skip(at + 4, blanks) } else { at }
 }
 
