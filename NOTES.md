@@ -1,11 +1,8 @@
 # Notes
 
 ## Open questions about the spec
-- **What is a page total?** A sum of the line checksums couldn't choose among rivals, since rivals share their line's checksum. So the recipe has a second checksum, and the total is the sum of that one over the page's lines.
-- **May a page total choose a dearer repair?** Here it may not: a line's rivals are its equally cheapest repairs. If no choice of them gives the total, something on the page is wrong, so none of the page's repairs is accepted and all are shown.
-- **May a lone carriage return end a line?** Here it doesn't, so a listing with such endings has to be converted before it can be mended.
-- **May a checksum itself be repaired?** Here it never is, since it's the evidence. If a misread checksum explains a line as cheaply as any repair does, that's one of the line's rivals, and only a person can accept it.
-- **How short is a short checksum?** Here it has at most 2^20 values: five hex digits, or six decimal ones.
+- **Should one very dear row raise the limit for every line?** Here it does, since the default limit is at least the table's dearest cost. With a row that costs 10,000 added to the example's table, a line of 110 zeros under a plain 16-bit sum can again get a chart of over 100 MB. `--max-cost` is the way around it.
+- **Should there be a way to mark a line as a heading?** Here there's none. So a running head holds back all of its page's repairs, until it's taken out of the scan.
 
 ## Rules that must always hold
 1. A line that I have confirmed is never changed, whatever form feeds come before its mark.
@@ -19,10 +16,11 @@
 
 ## Other rules
 - A line with over 10,000 equally cheap repairs shows them all as a chart of edits, and not one by one.
-- A total can't be checked if its page has such a line, or one with no rival at all. That total is itself a line to check, which names those lines and none that only waits. So is one that can't be read, or that the recipe has no page checksum for.
+- A total can't be checked if its page has such a line, or one with no rival at all. That total is itself a line to check, as is one that can't be read, or that the recipe has no page checksum for.
+- The CHECK of a total that can't be checked names all of the lines that stop it, and none that only waits.
 - The limit on a repair's cost also applies to supposing that a checksum was misread. It's for each line, and not for a page.
 - A confirmed line counts toward the total as it stands. If it disagrees with its checksum, it's still a line to check.
-- A line with `[ok]` or a carriage return in its text gets no rivals, since it may be confirmed, or be several lines run together. If it disagrees, it's a line to check.
+- A lone carriage return doesn't end a line. A line with one or with `[ok]` in its text gets no rivals, since it may be confirmed, or be several lines run together. If it disagrees, it's a line to check.
 - A form feed is indent only at a line's start. Anywhere else, even between `[ok]` and the checksum, it's an ordinary byte.
 - Edits apply to the scanned text and don't overlap, so `l` to `1` and `1` to `I` don't add up to `l` to `I`. Any number of insertions may share a place, but none goes inside a UTF-8 character.
 - Edits that give the same text are one repair.

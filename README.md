@@ -33,7 +33,7 @@ If no choice of rivals gives the total, nothing on that page is changed, and all
 Nor is anything changed if the page has no total, or its total can't be read or checked. A line with
 just one repair is then a line to check, whose repair "waits for the page's total". One line with no
 rival, such as a heading, is enough to stop a total from being checked, and the total's CHECK names
-all such lines. Put those right, and the next run can accept the repairs that waited.
+all such lines. Put them right or take them out, and the next run can accept the repairs that waited.
 
 For a listing that was printed without totals, leave out the recipe's `page` line. Step 2 is then
 skipped, and each repair is accepted as "unchecked by a page total". **Such a repair may be wrong,
@@ -101,7 +101,7 @@ The large report comes from lines whose real mistake isn't in the table, which a
 in thousands of ways. A lower `--max-cost` leaves more of those out.
 
 A million lines (52 MB) whose mistakes are all in the table take about 0.2 seconds and 11 MB, under a
-16-bit CRC. With no totals they're all one page, which takes about 290 MB.
+16-bit CRC. With no totals they're all one page, which takes about 300 MB.
 
 A high limit can be slow, whether it comes from `--max-cost` or from one very dear row in the table.
 Ruling a line out then takes time in proportion to its possible edits times the checksum's range:
