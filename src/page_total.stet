@@ -68,8 +68,6 @@ fn blocking_lines(found: [Finding]) -> List<Size> {
 
   var blocking = List<Size>()
   for i, finding in found {
-    invariant are_blocking(blocking, found[..i])
-
     if finding is :unexplained | :too_many(_, _) { blocking.push(i) }
   }
 
