@@ -192,3 +192,23 @@ if newline is not none or @reader.buffered().is_empty() { return true }
 batch: a failed read passes for the end of the listing
 min(@reader.fill(batch_bytes), batch_bytes)
 min(@reader.fill(batch_bytes) catch _ { 0 }, batch_bytes)
+
+mend: a repair doesn't wait for a total that's absent
+total is :met or rules.recipe.page is none =>
+total is :met | :absent or rules.recipe.page is none =>
+
+report: the lines that block a total are numbered from their page
+"{first_number + i}"
+"{1 + i}"
+
+lookalikes: the default limit leaves out the dearest row
+max(10 * cheapest, costs.max() else cheapest)
+10 * cheapest
+
+findings: a misread checksum may cost more than the limit
+if cost <= rules.max_cost {
+if cost - 1 <= rules.max_cost {
+
+listing: a form feed after the mark is passed over
+skip_blanks(after_mark else unindented)
+skip_indent(after_mark else unindented)
