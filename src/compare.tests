@@ -26,6 +26,12 @@ fn expect_same(rules: Rules, input: [u8]) {
   expect output == plain_output
 }
 
+// Without the page checksum, the repairs that would wait for a total are accepted.
+fn expect_same_either_way(rules: Rules, input: [u8]) {
+  expect_same(rules, input)
+  expect_same(Rules { ..rules, recipe: Recipe { ..rules.recipe, page: none } }, input)
+}
+
 fn unlimited(
   take magazine: Recipe,
   take confusions: Lookalikes,
@@ -47,7 +53,7 @@ test "the example is mended as the plain version mends it" {
 }
 
 test "any bytes are mended as the plain version mends them" (text: List<u8>, more: List<u8>) {
-  expect_same(example_rules(), concat(["5A ", text, "\n", more]))
+  expect_same_either_way(example_rules(), concat(["5A ", text, "\n", more]))
 }
 
 const methods: List<Text> = [
@@ -99,8 +105,7 @@ test "generated pages are mended as the plain version mends them" (seed: u64) {
   max_cost = if rng.below(4) == 0 { rng.below(9) } else { any_cost }
   max_listed = Size([1, 5, 200][rng.below(3)])
   rules = Rules { recipe: magazine, lookalikes: Lookalikes(rows), max_cost, max_listed }
-  expect_same(rules, scan)
-  expect_same(Rules { ..rules, recipe: Recipe { ..magazine, page: none } }, scan)
+  expect_same_either_way(rules, scan)
 }
 
 // The plain version cuts lines with the same code, so this compares the program with itself.
