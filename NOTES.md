@@ -1,24 +1,31 @@
 # Notes
 
 ## Open questions about the spec
-- **Should one very dear row raise the limit for every line?** Here it does, since the default limit is at least the table's dearest cost. With a row that costs 10,000 added to the example's table, a line of 110 zeros under a plain 16-bit sum can again get a chart of over 100 MB. `--max-cost` is the way around it.
-- **Should there be a way to mark a line as a heading?** Here there's none. So a running head holds back all of its page's repairs, until it's taken out of the scan.
+- **Should `[ok]` before `TOTAL` stop slack from reading the total as another value?** Here it doesn't, since the mark has never meant anything on a total. So once you've looked up a total that "may be misread" and found it right, it's one of the page's lines that you have to put right.
 
 ## Rules that must always hold
 1. A line that I have confirmed is never changed, whatever form feeds come before its mark.
 2. Every accepted repair matches its line's checksum.
 3. Every accepted repair uses only the confusions in my table.
-4. No repair is accepted if there's a cheaper one.
+4. A dearer repair is accepted only if no cheaper reading of its page adds up, and all equally cheap ones that do share it.
 5. Equally cheap repairs that the page total can't separate are all shown, and none is picked for me.
 6. If my recipe has a page checksum, nothing changes on a page unless its total is met.
 7. Apart from the accepted repairs, my listing comes back byte for byte, and I'm told of every line that still disagrees.
 8. No repair that's accepted or shown costs more than the limit in force.
+9. Slack never changes a page whose readings, up to the winners' extra, outnumber a hundredth of the page checksum's range.
+10. A page that meets its total without slack comes out, and is reported, the same with any slack.
 
 ## Other rules
 - A line with over 10,000 equally cheap repairs shows them all as a chart of edits, and not one by one.
 - A total can't be checked if its page has such a line, or one with no rival at all. That total is itself a line to check, as is one that can't be read, or that the recipe has no page checksum for.
 - The CHECK of a total that can't be checked names all of the lines that stop it, and none that only waits.
 - The limit on a repair's cost also applies to supposing that a checksum was misread. It's for each line, and not for a page.
+- One very dear row raises the default limit for every line.
+- The listing has no mark for a heading, so a running head holds back its page's repairs until it's taken out of the scan.
+- Under slack, a repair's edits needn't all change the checksum. One more space, where spaces are ignored, makes another reading.
+- A page's slack counts as cut if its readings within `--slack` are too many. A total that can't be read, and of which the table makes no value within the slack, leaves its page no readings, so that isn't cut.
+- The readings that fit a total are shown one by one, however many they are, in the order of their texts and with a misread checksum last.
+- A line whose only winning reading is a misread checksum has the reason "the checksum looks misread".
 - A confirmed line counts toward the total as it stands. If it disagrees with its checksum, it's still a line to check.
 - A lone carriage return doesn't end a line. A line with one or with `[ok]` in its text gets no rivals, since it may be confirmed, or be several lines run together. If it disagrees, it's a line to check.
 - A form feed is indent only at a line's start. Anywhere else, even between `[ok]` and the checksum, it's an ordinary byte.
@@ -33,5 +40,5 @@
 - A column is a UTF-8 character, or a byte that isn't part of one. A tab or a form feed is one column, and a byte order mark at a line's start is none.
 - The report shows a tab as a space, and other control characters and invalid bytes as U+FFFD.
 - The listing is printed as it's read, about 32 KB of whole pages at a time, and each batch's report follows it. If reading fails partway, every page that was read through its total's newline is printed and reported, nothing after it is, and the exit code is 2.
-- When several sets of edits give one text, the report names the one that src/plain/chart.tests finds first. A chart's nodes are numbered as src/plain/search.tests reaches them.
+- When several sets of edits give one text, the report names the one that src/plain/chart.tests finds first. For a dearer repair, it names any one of the cheapest sets. A chart's nodes are numbered as src/plain/search.tests reaches them.
 - The search keeps a line's offsets in 32 bits, so a misread line has to be under 4 GB.
