@@ -205,6 +205,12 @@ pub inline fn Front.cheapest_within(self, state: State, room: u32) -> u32? {
   none
 }
 
+// Returns the cost of that label, for any state.
+pub fn Front.least_cost(self, state: State, room: u32) -> Int? {
+  if @least_end[@bucket_of(state)] == vacant { return none }
+  @cost_of(try @cheapest_within(state, room))
+}
+
 pub fn Front.cost_of(self, label: Size) -> Int {
   @layers[@layers.partition_point(layer => layer.after <= label)].cost
 }

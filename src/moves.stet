@@ -29,8 +29,9 @@ pub type Group {
 pub inline fn Group.run(self, direction: Direction) -> read Run { @runs[Int(direction)] }
 
 // `change` is what the row adds to the checksum, apart from scaling it, if it's at the line's end.
-// An idle row, such as one that inserts an ignored byte, can't be part of a cheapest repair.
-type Row { group: Size, scale: u32, seen_size: Size, change: Int, is_idle: Bool }
+// An idle row, such as one that inserts an ignored byte, can't be part of a cheapest repair, so
+// the search for those skips it.
+type Row { group: Size, scale: u32, seen_size: Size, change: Int, is_skipped: Bool }
 
 // Products are looked up for this many ASCII bytes and distances from the end of a line, and worked
 // out for the rest.
@@ -57,7 +58,11 @@ pub type MoveFinder {
   tails: List<State> = [],        // What those bytes add to the checksum, once that's needed.
 }
 
-pub fn MoveFinder.new(checksum: Checksum, lookalikes: Lookalikes) -> MoveFinder {
+pub fn MoveFinder.new(
+  checksum: Checksum,
+  lookalikes: Lookalikes,
+  skips_idle_rows: Bool = true,
+) -> MoveFinder {
   method = checksum.method
   ring = Ring(method)
   var costs = lookalikes.rows.map(row => row.cost).sorted()
@@ -77,16 +82,16 @@ pub fn MoveFinder.new(checksum: Checksum, lookalikes: Lookalikes) -> MoveFinder 
 
     as_seen = method.multiply(checksum.advance(0, row.seen), method.shift_by(growth))
     change = method.subtract(checksum.advance(0, row.meant), as_seen)
-    is_idle = growth == 0 and change == 0
+    is_skipped = skips_idle_rows and growth == 0 and change == 0
     rows.push(Row {
       group,
       scale: u32(growths[group].find(growth) else panic("it was just added")),
       seen_size: row.seen.size,
       change,
-      is_idle,
+      is_skipped,
     })
 
-    if is_idle { continue }
+    if is_skipped { continue }
     if row.seen.get(0) is some(byte) {
       begins_a_row[byte] = true
     } else {
@@ -134,7 +139,7 @@ pub fn MoveFinder.begin(edit self, scanned: [u8]) {
 
   for at in @places[first + 1..scanned.size + 1] {
     @lookalikes.each_row_seen_at(scanned, at, row => {
-      if @rows[row].is_idle { return }
+      if @rows[row].is_skipped { return }
       @groups[@rows[row].group].matches.push(Fix { at, row: u32(row) })
     })
   }
