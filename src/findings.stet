@@ -130,7 +130,7 @@ fn Examiner.list_repairs(
 }
 
 // Returns the cost of supposing that the text is right, and that its checksum was misread.
-fn Examiner.misread_checksum_cost(self, rules: Rules, line: Line, actual: Int) -> Int? {
+pub fn Examiner.misread_checksum_cost(self, rules: Rules, line: Line, actual: Int) -> Int? {
   digits = rules.recipe.line.digits
   padded = digits.spell(actual)
   var least: Int? = none
