@@ -188,7 +188,7 @@ pub fn Mender.mend(edit self, rules: Rules, batch: Batch) -> MendedBatch {
 
   // The harm: the report isn't told of a page's rivals, or of what became of its total.
   claim after mend.mend_page(_, _, _) returned decided {
-    Reporter.add_page(verdicts: decided.verdicts, total: decided.total) called
+    Reporter.add_page(verdicts: decided.verdicts, total: decided.total, slack: decided.slack) called
   }
 
   var output = List<u8>()
@@ -207,7 +207,7 @@ pub fn Mender.mend(edit self, rules: Rules, batch: Batch) -> MendedBatch {
     spec added = Account { lines, verdicts: page.verdicts }
     proof explains_more(account, added, rules, earlier, output)
     output.extend(page.output)
-    @reporter.add_page(lines, first_number, page.verdicts, page.total, @bench.repairs)
+    @reporter.add_page(lines, first_number, page.verdicts, page.total, page.slack, @bench.repairs)
     first_number += lines.size
     spec account = account.followed_by(added)
   }

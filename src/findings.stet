@@ -11,6 +11,7 @@ pub data Rules {
   recipe: Recipe,
   lookalikes: Lookalikes,
   max_cost: Int,              // The most that a repair, or a misread checksum, may cost.
+  slack: Int = 0,             // The most extra that a page's total may choose.
   max_listed: Size = 10_000,  // A line with more repairs than this keeps them as a chart.
 }
 

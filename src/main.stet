@@ -23,6 +23,9 @@ data Options {
   // leave a line alone if its repair would cost more than N, which by default is ten times the
   // table's cheapest cost, or its dearest cost if that's more
   max_cost: Budget?,
+  // if a page misses its total or the total can't be read, let the total choose readings that cost
+  // up to N more than the cheapest, over the whole page
+  slack: Budget = 0,
   listing: cli.FileOrDash,  // the recognized text, or - for standard input
 }
 
@@ -67,8 +70,14 @@ fn main() -> u8 {
 fn read_rules(options: Options) -> Rules {
   magazine = read_with(options.recipe, text => recipe.parse(text))
   confusions = read_with(options.lookalikes, text => lookalikes.parse(text))
+  if options.slack > 0 and magazine.page is none {
+    fail Mistake {
+      message: "{options.recipe.text()}: there's no page checksum, which --slack needs",
+    }
+  }
+
   max_cost = options.max_cost else confusions.default_limit()
-  Rules { recipe: magazine, lookalikes: confusions, max_cost }
+  Rules { recipe: magazine, lookalikes: confusions, max_cost, slack: options.slack }
 }
 
 fn read_with<T: Owned>(file: cli.File, parse: fn(Str) -> T fails Mistake) -> T {

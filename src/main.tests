@@ -473,10 +473,149 @@ test "the report gives the limit that's in force" with scenarios {
   })
 }
 
-test "the help gives the default limit" with scenarios {
+test "the help gives the default limit, and explains slack" with scenarios {
   with_tool(() => {
     help = run_command("--help").stdout.words().list().join(" ")
     expect help.contains("ten times the table's cheapest cost, or its dearest cost if that's more")
+    expect help.contains("let the total choose readings that cost up to N more than the cheapest")
+  })
+}
+
+const slack_table = "O 0\n0 O\nl 1\nB 8\n8 B\nS 5\n5 S\n"
+
+fn with_page_checksum(page: Str, scene: fn()) {
+  with_tool(() => {
+    write_file("recipe", "{monthly_line}\n{page}")
+    write_file("table", slack_table)
+    scene()
+  })
+}
+
+fn run_with(options: Str, scan: Str) -> CommandResult {
+  run_command("-r recipe -l table {options} -", input: scan)
+}
+
+// The first page needs a slack of 1, and the second a slack of 2.
+const near_page = "14 10 C=C+l\n60 20 GOSU8 6B3\n[ok] 6A 30 DIM F(N)\nTOTAL 2012\n"
+const near_mended = "14 10 C=C+1\n60 20 GOSUB 683\n[ok] 6A 30 DIM F(N)\nTOTAL 2012\n"
+const far_page = "CC 60 GO5U8 1751\n5D 70 GO5UB 3B4\nTOTAL 3EAE\n"
+const far_mended = "CC 60 GOSUB 1751\n5D 70 GOSUB 384\nTOTAL 3EAE\n"
+
+test "a total chooses dearer repairs, as far as the slack goes" with scenarios {
+  with_page_checksum(monthly_page, () => {
+    unmended = run_on(near_page + far_page)
+    expect unmended.stdout == near_page + far_page
+    expect run_with("--slack 0", near_page + far_page) == unmended
+
+    partly = run_with("--slack 1", near_page + far_page)
+    expect partly.exit_code == 1 and partly.stdout == near_mended + far_page
+    expect partly.stderr.lines().filter(line => line.contains("CHECK"))
+      == unmended.stderr.lines().filter(line => line.contains("CHECK"))[3..]
+
+    slack = each(2, Int.max_value())
+    expect run_with("--slack {slack}", near_page + far_page) == CommandResult {
+      stdout: near_mended + far_mended,
+      stderr: """
+        line 1: repaired: "l" to "1" at 11
+        line 2: repaired, though not the cheapest: "8" to "B" at 11, "B" to "8" at 14
+        line 5: repaired, though not the cheapest: "5" to "S" at 9, "8" to "B" at 11
+        line 6: repaired, though not the cheapest: "5" to "S" at 9, "B" to "8" at 14
+        4 lines repaired, 0 lines to check
+
+        """,
+    }
+  })
+}
+
+test "slack doesn't reach past the limit on a line's cost, or on the total's" with scenarios {
+  with_page_checksum(monthly_page, () => {
+    outcome = run_with("--slack 2 --max-cost 1", near_page)
+    expect outcome == run_with("--max-cost 1", near_page) and outcome.stdout == near_page
+    expect outcome.exit_code == 1 and outcome.stderr.contains("doesn't add up")
+
+    scan = "E7 20 N=8190\nTOTAL BS31\n"
+    expect run_with("--slack 2 --max-cost 1", scan) == run_on(scan)
+    expect run_with("--slack 2 --max-cost 2", scan).stderr.contains("perhaps TOTAL 8531")
+  })
+}
+
+// With a slack of 1, these lines have three page readings.
+const three_ways = "60 20 GOSU8 6B3\nEA 40 GOSUB l00\nCC 60 GO5U8 1751\n"
+
+test "a page may have as many readings as a hundredth of its total's range" with scenarios {
+  with_page_checksum("page sum modulus 300 multiplier 7 digits 0123456789", () => {
+    outcome = run_with("--slack 1", three_ways + "TOTAL 118\n")
+    expect outcome.stdout == "60 20 GOSUB 683\nEA 40 GOSUB 100\nCC 60 GO5U8 17S1\nTOTAL 118\n"
+    expect outcome.exit_code == 0 and outcome.stderr.contains("though not the cheapest")
+  })
+}
+
+test "with one more, its slack is cut, and the total says so" with scenarios {
+  with_page_checksum("page sum modulus 299 multiplier 7 digits 0123456789", () => {
+    scan = three_ways + "TOTAL 060\n"
+    note = "  scanned TOTAL 060\n  more slack would leave this total to chance\n"
+    expect run_with("--slack 1", scan) == CommandResult {
+      exit_code: 1,
+      stdout: scan,
+      stderr: run_on(scan).stderr.replace("  scanned TOTAL 060\n", note),
+    }
+  })
+}
+
+test "a total that may be misread changes nothing, whether or not it can be read" with scenarios {
+  total = each("B531", "8S31")
+  scan = "E7 20 N=B19O\nTOTAL {total}\n"
+  with_page_checksum(monthly_page, () => {
+    expect run_with("--slack 1", scan) == CommandResult {
+      exit_code: 1,
+      stdout: scan,
+      stderr: """
+        line 1: CHECK: its repair waits for the page's total
+          scanned E7 20 N=B19O
+          perhaps E7 20 N=8190   ("B" to "8" at 9, "O" to "0" at 12)
+        line 2: CHECK: the total may be misread
+          scanned TOTAL {total}
+          perhaps TOTAL 8531
+        0 lines repaired, 2 lines to check
+
+        """,
+    }
+  })
+}
+
+test "lines on which the winners differ stay as scanned, and the rest are repaired" with scenarios {
+  scan = "14 10 C=C+l\n34 70 GO5UB 10S\n9B 160 GO5UB 87S\nTOTAL 074E\n"
+  with_page_checksum("page sum modulus 65536", () => {
+    expect run_with("--slack 1", scan) == CommandResult {
+      exit_code: 1,
+      stdout: scan.replace("C+l", "C+1"),
+      stderr: """
+        line 1: repaired: "l" to "1" at 11
+        line 2: CHECK: 2 readings fit the total
+          scanned 34 70 GO5UB 10S
+          perhaps 34 70 GO5U8 10S   ("B" to "8" at 11)
+          perhaps 34 70 GOSUB 105   ("5" to "S" at 9, "S" to "5" at 15)
+        line 3: CHECK: 2 readings fit the total
+          scanned 9B 160 GO5UB 87S
+          perhaps 9B 160 GO5U8 87S   ("B" to "8" at 12)
+          perhaps 9B 160 GOSUB 875   ("5" to "S" at 10, "S" to "5" at 16)
+        1 line repaired, 2 lines to check
+
+        """,
+    }
+  })
+}
+
+test "slack is refused if the recipe has no page checksum, or if it's not a whole number from 0"
+    with scenarios {
+  with_page_checksum("", () => {
+    scan = "E7 20 N=B19O\n"
+    expect run_with("--slack 1", scan)
+      == refusal("recipe: there's no page checksum, which --slack needs")
+    expect run_with("--slack 0", scan) == run_on(scan)
+
+    write_file("recipe", "{monthly_line}\n{monthly_page}")
+    expect run_with("--slack {each("-1", "1.5", "x")}", scan).exit_code == 2
   })
 }
 

@@ -4,7 +4,9 @@ import ./findings { Examiner, Finding, Rival, Rules, disagrees, is_open_to_repai
 import ./listing { Line }
 import ./lookalikes { Fix }
 import ./page_total { Sum, TotalCheck }
+import ./ranker { Ranker }
 import ./repairs { Listed, Repairs }
+import ./slack { SlackOutcome }
 import ./totals { Totaler }
 
 part proofs/mend
@@ -15,16 +17,31 @@ pub type Verdict =
   | repaired(Repair)
   | kept(Finding)  // The line stays as scanned. Rivals that lost to others are left out.
 
-pub data MendedPage { output: List<u8>, verdicts: List<Verdict>, total: TotalCheck }
+pub data MendedPage {
+  output: List<u8>,
+  verdicts: List<Verdict>,
+  total: TotalCheck,
+  slack: SlackOutcome,
+}
 
 // The tables and scratch space that are reused from page to page. `repairs` has those that the last
 // page's verdicts refer to.
-pub type Workbench { examiner: Examiner, totaler: Totaler, pub readonly repairs: Repairs }
+pub type Workbench {
+  examiner: Examiner,
+  totaler: Totaler,
+  ranker: Ranker?,  // Only slack needs one.
+  pub readonly repairs: Repairs,
+}
 
 pub fn Workbench.new(rules: Rules) -> Workbench {
   Workbench {
     examiner: Examiner(rules),
     totaler: Totaler(rules.recipe.page?.range() else 1),
+    ranker: if rules.slack > 0 {
+      Ranker(rules.recipe.line.checksum, rules.lookalikes)
+    } else {
+      none
+    },
     repairs: Repairs {},
   }
 }
@@ -69,8 +86,41 @@ pub fn mend_page(rules: Rules, edit bench: Workbench, lines: [Line]) -> MendedPa
     found.push(bench.examiner.examine(rules, line, edit bench.repairs))
   }
 
-  (verdicts, total) = judge(rules, edit bench.totaler, bench.repairs, lines, found)
-  MendedPage { output: write(lines, verdicts), verdicts, total }
+  var (verdicts, total) = judge(rules, edit bench.totaler, bench.repairs, lines, found)
+  outcome = reconsider(rules, edit bench, lines, edit verdicts, edit total)
+  MendedPage { output: write(lines, verdicts), verdicts, total, slack: outcome }
+}
+
+// Gives slack to a page whose total is missed or can't be read.
+fn reconsider(
+  rules: Rules,
+  edit bench: Workbench,
+  lines: [Line],
+  edit verdicts: List<Verdict>,
+  edit total: TotalCheck,
+) -> SlackOutcome {
+  if rules.slack == 0 or total is not :missed | :unreadable { return :unused }
+
+  var found = verdicts.map(verdict => {
+    :kept(finding) = verdict else panic("a page was changed without its total")
+    finding
+  })
+
+  if not page_total.blocking_lines(found).is_empty() { return :unused }
+
+  edit ranker = bench.ranker else panic("the workbench is for rules with no slack")
+  outcome = slack.narrow(rules, bench.examiner, edit ranker, lines, edit found, edit bench.repairs)
+  match outcome {
+    :unused | :cut => {}
+    :misread(_) => verdicts = found.map(finding => :kept(finding))
+    :met(_) => {
+      // The winning readings are judged as any rivals are, so their repairs get the same checks.
+      (verdicts, total) = judge(rules, edit bench.totaler, bench.repairs, lines, found)
+      if total is not :met { panic("the winners don't add up") }
+    }
+  }
+
+  outcome
 }
 
 // Turns each line's finding into its verdict, by the page's total.

@@ -61,7 +61,7 @@ pub fn check(
   (:met, allowed else return (:missed, []))
 }
 
-fn blocking_lines(found: [Finding]) -> List<Size> {
+pub fn blocking_lines(found: [Finding]) -> List<Size> {
   claim are_blocking(result, found)
   claim result.is_empty()
     == every finding in found { finding is not :unexplained | :too_many(_, _) }
@@ -74,7 +74,7 @@ fn blocking_lines(found: [Finding]) -> List<Size> {
   blocking
 }
 
-fn text_of(rival: Rival, repairs: Repairs, line: Line) -> [u8] {
+pub fn text_of(rival: Rival, repairs: Repairs, line: Line) -> [u8] {
   match rival {
     :repair(repair) => repairs.text_of(repair)
     :misread_checksum => line.text

@@ -1,6 +1,7 @@
 // Tells the user what was repaired, and which lines need a human eye.
 import ./buffer { Buffer, Phrase }
 import ./chart { Chart }
+import ./digits { Digits }
 import ./findings { Finding, Rival, Rules }
 import ./listing { Doubt, Line }
 import ./lookalikes { Fix }
@@ -8,6 +9,7 @@ import ./mend { Verdict }
 import ./page_total { TotalCheck }
 import ./recipe { Formula }
 import ./repairs { Repairs }
+import ./slack { SlackOutcome }
 import ./wording { Columns, WordedChart, Wording, add_safely, is_plain, safe }
 
 table doubt_problem(doubt: Doubt) -> Str {
@@ -16,9 +18,10 @@ table doubt_problem(doubt: Doubt) -> Str {
 }
 
 // The page's first line has this number in the listing.
-fn total_problem(total: TotalCheck, first_number: Int) -> Text? {
+fn total_problem(total: TotalCheck, slack: SlackOutcome, first_number: Int) -> Text? {
   match total {
     :met | :absent => none
+    :missed | :unreadable if slack is :misread(_) => "the total may be misread"
     :missed => "the page doesn't add up to this total, so none of its repairs was accepted"
     :blocked(blocking) => {
       numbers = blocking.map(i => "{first_number + i}").join(", ")
@@ -79,6 +82,7 @@ pub fn Printer.print<E>(edit self, take report: Report, write: fn([u8]) fails E)
 // Writes a report, a page at a time.
 pub type Reporter {
   formula: Formula,
+  total_digits: Digits?,
   too_many: Text,
   no_repair: Text,
   wording: Wording,
@@ -90,6 +94,7 @@ pub type Reporter {
 pub fn Reporter.new(rules: Rules) -> Reporter {
   Reporter {
     formula: rules.recipe.line,
+    total_digits: rules.recipe.page?.digits,
     too_many: "over {rules.max_listed.with_commas()} repairs are equally cheap",
     no_repair: "no repair was found within a cost of {rules.max_cost}",
     wording: Wording(rules.lookalikes),
@@ -104,6 +109,7 @@ pub fn Reporter.add_page(
   first_number: Int,
   take verdicts: List<Verdict>,
   total: TotalCheck,
+  slack: SlackOutcome,
   repairs: Repairs,
 ) {
   claim every number in old @report.flagged { @report.flagged.has(number) }
@@ -121,12 +127,16 @@ pub fn Reporter.add_page(
     (line, number) = (lines[i], first_number + i)
     match take verdict {
       :kept(:nothing_wrong) => {}
-      :repaired(repair) => @add_repair(number, line, repair.fixes, total)
-      :kept(finding) => @add_finding(number, line, finding, total, repairs)
+      :repaired(repair) => {
+        is_dearer = slack is :met(dearer) and dearer.has(i)
+        @add_repair(number, line, repair.fixes, total, is_dearer)
+      }
+      :kept(finding) => @add_finding(number, line, finding, total, slack, repairs)
     }
 
-    if line.role is :total and total_problem(total, first_number) is some(problem) {
+    if line.role is :total and total_problem(total, slack, first_number) is some(problem) {
       @flag(number, line, problem)
+      @add_slack_notes(slack)
     }
   }
 }
@@ -152,10 +162,22 @@ inline fn Reporter.begin_line(edit self, number: Int) {
   @out.add_number(number)
 }
 
-fn Reporter.add_repair(edit self, number: Int, line: Line, fixes: [Fix], total: TotalCheck) {
+fn Reporter.add_repair(
+  edit self,
+  number: Int,
+  line: Line,
+  fixes: [Fix],
+  total: TotalCheck,
+  is_dearer: Bool,
+) {
   @report.tally.repaired += 1
   @begin_line(number)
-  @out.add(if total is :met { ": repaired: " } else { ": repaired, unchecked by a page total: " })
+  if is_dearer {
+    @out.add(": repaired, though not the cheapest: ")
+  } else {
+    @out.add(if total is :met { ": repaired: " } else { ": repaired, unchecked by a page total: " })
+  }
+
   @wording.add_fixes(edit @out, Columns(line), fixes)
   @out.add("\n")
 }
@@ -166,6 +188,7 @@ fn Reporter.add_finding(
   line: Line,
   take finding: Finding,
   total: TotalCheck,
+  slack: SlackOutcome,
   repairs: Repairs,
 ) {
   claim @report.flagged
@@ -186,12 +209,15 @@ fn Reporter.add_finding(
     }
     :unexplained => @flag(number, line, "{@no_repair}, and {@actual(line)}")
     :rivals(rivals) => {
-      if total is :missed {
+      are_winners = slack is :met(_) | :misread(_)
+      if total is :missed and not are_winners {
         @flag(number, line, "it disagrees with its checksum, on a page that doesn't add up")
       } else if rivals is [:misread_checksum] {
         @flag(number, line, "the checksum looks misread")
       } else if rivals is [:repair(_)] {
         @flag(number, line, "its repair waits for the page's total")
+      } else if are_winners {
+        @flag(number, line, "{rivals.size.with_commas()} readings fit the total")
       } else {
         @flag(number, line, "{rivals.size.with_commas()} readings are equally cheap")
       }
@@ -244,6 +270,17 @@ fn Reporter.add_rivals(edit self, line: Line, rivals: [Rival], repairs: Repairs)
 
 fn Reporter.add_misread_checksum(edit self, line: Line) {
   @out.add("  perhaps only the checksum is wrong, as {@actual(line)}\n")
+}
+
+fn Reporter.add_slack_notes(edit self, slack: SlackOutcome) {
+  match slack {
+    :unused | :met(_) => {}
+    :cut => @out.add("  more slack would leave this total to chance\n")
+    :misread(values) => {
+      digits = @total_digits else panic("slack needs a page checksum")
+      for value in values { @out.add("  perhaps TOTAL {digits.print(value)}\n") }
+    }
+  }
 }
 
 fn Reporter.add_chart(edit self, take chart: Chart, columns: Columns) {

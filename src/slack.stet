@@ -1,0 +1,124 @@
+// Lets the total of a page that doesn't add up choose among dearer readings.
+import ./contest { Contest, Offer, PageReading }
+import ./findings { Examiner, Finding, Rival, Rules }
+import ./listing { Line }
+import ./page_total
+import ./ranker { Ranker }
+import ./readings { LineReading, TotalReading }
+import ./recipe { Formula }
+import ./repairs { Repairs }
+
+pub type SlackOutcome =
+  | unused  // It didn't apply to the page, or there was no winner.
+  | cut  // There was no winner within what was left of it.
+  | met(dearer: List<Size>)  // The winners share a reading with an extra for each of these lines.
+  | misread(values: List<Int>)  // Some winners read the total as these, from the lowest on.
+
+// The readings of the page's line number `line`.
+type OpenLine { line: Size, readings: List<LineReading> }
+
+// What came of trying some slack. The total is part 0 of each winner, and the open lines follow.
+type Round {
+  totals: List<TotalReading>,
+  open_lines: List<OpenLine>,
+  winners: List<PageReading>,
+  is_cut: Bool,
+}
+
+// If there are winners, this replaces each line's rivals with its winning readings. The page has to
+// end with a total, and have no line that blocks it.
+pub fn narrow(
+  rules: Rules,
+  examiner: Examiner,
+  edit ranker: Ranker,
+  lines: [Line],
+  edit found: List<Finding>,
+  edit repairs: Repairs,
+) -> SlackOutcome {
+  for slack in slacks_to_try(rules) {
+    round = play(rules, examiner, edit ranker, lines, found, slack, edit repairs)
+    if not round.winners.is_empty() { return round.keep_winners(edit found, repairs) }
+    if round.is_cut { return :cut }
+  }
+
+  :unused
+}
+
+// Winners or a cut that are found with less slack are the same with more, and most pages need
+// little. So a large slack is worked up to, which saves searching deep in a page's first lines.
+fn slacks_to_try(rules: Rules) -> List<Int> {
+  cheapest = rules.lookalikes.rows.min_by(row => row.cost) else return [rules.slack]
+  [1, 2, 4, 8].map(times => times * cheapest.cost).filter(less => less < rules.slack)
+    + [rules.slack]
+}
+
+fn play(
+  rules: Rules,
+  examiner: Examiner,
+  edit ranker: Ranker,
+  lines: [Line],
+  found: [Finding],
+  slack: Int,
+  edit repairs: Repairs,
+) -> Round {
+  formula = rules.recipe.page else panic("slack needs a page checksum")
+
+  // This many readings of any one part are too many, so the slack is cut short of any dearer ones.
+  count = contest.most_readings(formula.range()) + 1
+  printed = lines[lines.size - 1].printed
+  totals = readings.of_total(formula, rules.lookalikes, printed, min(slack, rules.max_cost), count)
+  settled = settled_sum(formula, lines, found)
+  var field = Contest(formula.range(), slack), open_lines = List<OpenLine>()
+  field.add(totals.map(total => Offer { extra: total.extra, share: settled - total.value }))
+  for i, line in lines {
+    :rivals(rivals) = found[i] else continue
+    room = field.room() else break
+    options =
+      readings.of_line(rules, examiner, edit ranker, line, rivals, room, count, edit repairs)
+    field.add(options.map(option => Offer {
+      extra: option.extra,
+      share: formula.checksum.of(page_total.text_of(option.rival, repairs, line)),
+    }))
+
+    open_lines.push(OpenLine { line: i, readings: options })
+  }
+
+  Round { totals, open_lines, winners: field.winners(), is_cut: field.slack < slack }
+}
+
+// What the lines that stand as they are add to the total.
+fn settled_sum(formula: Formula, lines: [Line], found: [Finding]) -> Int {
+  var sum = 0
+  for i, line in lines {
+    if line.role is :code | :confirmed and found[i] is not :rivals(_) {
+      sum += formula.checksum.of(line.text)
+    }
+  }
+
+  sum
+}
+
+// Returns each offer that some winner takes for this part.
+fn Round.picks(self, part: Size) -> List<Size> {
+  Set.of(@winners.map(winner => winner.pick(part))).keys()
+}
+
+fn Round.keep_winners(self, edit found: List<Finding>, repairs: Repairs) -> SlackOutcome {
+  var dearer = List<Size>()
+  for i, open in @open_lines {
+    winning = @picks(i + 1).map(pick => open.readings[pick])
+    if winning is [only] and only.extra > 0 { dearer.push(open.line) }
+    found[open.line] = :rivals(in_shown_order(winning.map(reading => reading.rival), repairs))
+  }
+
+  others = @picks(0).map(pick => @totals[pick]).filter(total => total.extra > 0)
+  if others.is_empty() { :met(dearer) } else { :misread(others.map(total => total.value).sorted()) }
+}
+
+// Repairs are shown in the order of their texts, and a misread checksum after them.
+fn in_shown_order(rivals: [Rival], repairs: Repairs) -> List<Rival> {
+  rivals.sorted_by(rival => match rival {
+    :repair(repair) => (0, repairs.text_of(repair))
+    :misread_checksum => (1, "".bytes)
+  })
+}
