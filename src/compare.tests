@@ -108,6 +108,22 @@ test "generated pages are mended as the plain version mends them" (seed: u64) {
   expect_same_either_way(rules, scan)
 }
 
+test "slack does nothing to a page that meets its total, or that has a line which blocks it" (
+  seed: u64,
+) {
+  var rng = random.new(seed)
+  magazine = any_recipe(edit rng)
+  rows = samples.confusions(edit rng)
+  rules = Rules { recipe: magazine, lookalikes: Lookalikes(rows), max_cost: 6 }
+  for _ in 0..4 {
+    scan = any_page(edit rng, magazine, rows)
+    without = run(rules, scan)
+    if without.1.contains("the page doesn't add up") { continue }
+    slack = [1, 3, any_cost][rng.below(3)]
+    expect run(Rules { ..rules, slack }, scan) == without
+  }
+}
+
 // The plain version cuts lines with the same code, so this compares the program with itself.
 test "a form feed in any line's indent does just what a space does" (seed: u64) {
   var rng = random.new(seed)

@@ -606,6 +606,58 @@ test "lines on which the winners differ stay as scanned, and the rest are repair
   })
 }
 
+// Each of the three winners has an extra of 1, and just one reads the total as it's printed.
+test "if any winner reads the total otherwise, the other values are listed, lowest first"
+    with scenarios {
+  scan = "1 X\nTOTAL 0067\n"
+  with_tool(() => {
+    write_file("recipe", "line sum modulus 2\npage sum modulus 10000 digits 0123456789")
+    write_file("table", "X c\nX A\nX C 2\n67 99\n7 5")
+    expect run_with("--slack 1", scan) == CommandResult {
+      exit_code: 1,
+      stdout: scan,
+      stderr: """
+        line 1: CHECK: 3 readings fit the total
+          scanned 1 X
+          perhaps 1 A   ("X" to "A" at 3)
+          perhaps 1 C   ("X" to "C" at 3)
+          perhaps 1 c   ("X" to "c" at 3)
+        line 2: CHECK: the total may be misread
+          scanned TOTAL 0067
+          perhaps TOTAL 0065
+          perhaps TOTAL 0099
+        0 lines repaired, 2 lines to check
+
+        """,
+    }
+  })
+}
+
+test "a total can choose a misread checksum over a cheaper repair" with scenarios {
+  with_tool(() => {
+    write_file("table", "X [\nB 8 2\nO 0")
+    expect run_with("--slack 1", "5B X\n30 O\nTOTAL 136\n") == CommandResult {
+      exit_code: 1,
+      stdout: "5B X\n30 0\nTOTAL 136\n",
+      stderr: """
+        line 1: CHECK: the checksum looks misread
+          scanned 5B X
+          perhaps only the checksum is wrong, as the text gives 58
+        line 2: repaired: "O" to "0" at 4
+        1 line repaired, 1 line to check
+
+        """,
+    }
+  })
+}
+
+test "slack passes over a page with no total, or with a line that would block it" with scenarios {
+  ending = each("", "Listing\nTOTAL 8531\n", "Listing\nTOTAL 8S31\n", "TOTAL ????\n")
+  with_page_checksum(monthly_page, () => {
+    expect run_with("--slack 3", "E7 20 N=B19O\n{ending}") == run_on("E7 20 N=B19O\n{ending}")
+  })
+}
+
 test "slack is refused if the recipe has no page checksum, or if it's not a whole number from 0"
     with scenarios {
   with_page_checksum("", () => {

@@ -136,15 +136,16 @@ fn candidates_in(verdict: Verdict, repairs: Repairs, scanned: [u8]) -> List<List
   }
 }
 
-test "a misread page is mended as the model mends it" (seed: u64) {
-  var rng = random.new(seed)
-  line_formula = try rng.choice(model.formulas.filter(each => model.range_of(each) <= 256))
-  page_formula = try rng.choice(model.formulas)
-  rows = samples.confusions(edit rng)
-  budget = if rows.any(row => row.seen.is_empty()) { 2 } else { 5 }
-
+// Returns fewer than `limit` scanned lines, and their true total.
+fn misread_page(
+  edit rng: random.Rng,
+  line_formula: model.Formula,
+  page_formula: model.Formula,
+  rows: [lookalikes.Confusion],
+  limit: Int,
+) -> (List<model.ScannedLine>, Int) {
   var lines = List<model.ScannedLine>(), total = 0
-  for _ in 0..rng.below(4) {
+  for _ in 0..rng.below(limit) {
     size = rng.below(7)
     original = samples.text(edit rng, size)
     total = (total + model.checksum_of(page_formula, original)) % model.range_of(page_formula)
@@ -158,7 +159,22 @@ test "a misread page is mended as the model mends it" (seed: u64) {
     lines.push(model.ScannedLine { is_confirmed: rng.below(8) == 0, printed, text: text else "" })
   }
 
-  heads = lines.map(line => "{if line.is_confirmed { "[ok] " } else { "" }}{line.printed} ")
+  (lines, total)
+}
+
+fn head_of(line: model.ScannedLine) -> Text {
+  "{if line.is_confirmed { "[ok] " } else { "" }}{line.printed} "
+}
+
+test "a misread page is mended as the model mends it" (seed: u64) {
+  var rng = random.new(seed)
+  line_formula = try rng.choice(model.formulas.filter(each => model.range_of(each) <= 256))
+  page_formula = try rng.choice(model.formulas)
+  rows = samples.confusions(edit rng)
+  budget = if rows.any(row => row.seen.is_empty()) { 2 } else { 5 }
+
+  (lines, total) = misread_page(edit rng, line_formula, page_formula, rows, 4)
+  heads = lines.map(head_of)
   var scan = ""
   for i, line in lines { scan += "{heads[i]}{line.text}\n" }
 
@@ -184,4 +200,44 @@ test "a misread page is mended as the model mends it" (seed: u64) {
   }
 
   expect page.text() == expected + total_line
+}
+
+// Short line checksums make cheap wrong repairs common.
+test "with slack, a misread page is mended as the model mends it" (seed: u64) {
+  set_time_limit(120s)
+  var rng = random.new(seed)
+  line_formula = try rng.choice(model.formulas.filter(each => model.range_of(each) <= 32))
+  page_formula = try rng.choice(model.formulas.filter(each => model.range_of(each) >= 256))
+  rows = samples.confusions(edit rng)
+  budget = if rows.any(row => row.seen.is_empty()) { 2 } else { 4 }
+  magazine = model.Magazine { line: line_formula, page: page_formula, rows, budget }
+  rules = Rules {
+    recipe: recipe.Recipe { line: real_formula(line_formula), page: real_formula(page_formula) },
+    lookalikes: lookalikes.Lookalikes(rows),
+    max_cost: budget,
+    slack: rng.between(1, 4),
+  }
+
+  var bench = Workbench(rules)
+  for _ in 0..6 {
+    (lines, total) = misread_page(edit rng, line_formula, page_formula, rows, 5)
+    printed = samples.misread(edit rng, model.printed_as(page_formula, total), rows, 40)
+    scan = lines.map(line => "{head_of(line)}{line.text}\n").join("")
+    page = mended_by(rules, edit bench, "{scan}TOTAL {printed}")
+
+    expected = model.with_slack(magazine, page_formula, lines, printed.trim(), rules.slack)
+    var text = ""
+    for i, outcome in expected.outcomes {
+      expect candidates_in(page.verdicts[i], bench.repairs, lines[i].text) == outcome.candidates
+      text += "{head_of(lines[i])}{outcome.written.utf8_lossy()}\n"
+    }
+
+    expect page.text() == "{text}TOTAL {printed}" and (page.total is :met) == expected.is_met
+    match page.slack {
+      :unused => expect not expected.is_cut and expected.dearer + expected.other_totals == []
+      :cut => expect expected.is_cut
+      :met(dearer) => expect dearer.map(line => Int(line)) == expected.dearer
+      :misread(values) => expect values == expected.other_totals
+    }
+  }
 }

@@ -142,11 +142,14 @@ pub fn printed_as(formula: Formula, number: Int) -> Text {
   number.to_radix(2, (range_of(formula) - 1).to_radix(2).size)
 }
 
-// The cheapest texts that the line could be. The text as scanned stands for a misread checksum.
-fn rivals_of(magazine: Magazine, line: ScannedLine) -> List<List<u8>> {
+// Each text that the line could be, with its least cost. The text as scanned stands for a misread
+// checksum.
+fn costs_of(magazine: Magazine, line: ScannedLine) -> Map<List<u8>, Int> {
   actual = checksum_of(magazine.line, line.text)
   width = printed_as(magazine.line, actual).size
-  if line.is_confirmed or value_of(line.printed, width) == actual { return [line.text.bytes] }
+  if line.is_confirmed or value_of(line.printed, width) == actual {
+    return Map.of_pairs([(copy line.text.bytes, 0)])
+  }
 
   var costs = readings(magazine.rows, line.text, magazine.budget).filter((text, _) => {
     not line.text.is_empty() and value_of(line.printed, width) == checksum_of(magazine.line, text)
@@ -157,7 +160,7 @@ fn rivals_of(magazine: Magazine, line: ScannedLine) -> List<List<u8>> {
     costs.put(line.text.bytes, misread.cost)
   }
 
-  cheapest_of(costs)?.texts else []
+  costs
 }
 
 fn value_of(printed: [u8], width: Int) -> Int? {
@@ -169,7 +172,7 @@ pub data Outcome { candidates: List<List<u8>>, written: List<u8> }
 
 // `total` is none if the page has no total that can be read.
 pub fn outcomes(magazine: Magazine, lines: [ScannedLine], total: Int?) -> List<Outcome> {
-  rivals = lines.map(line => rivals_of(magazine, line))
+  rivals = lines.map(line => cheapest_of(costs_of(magazine, line))?.texts else [])
   choices = combinations(rivals.map(texts => Int(texts.size)))
   meeting = choices.filter(picks => {
     page = magazine.page else return false
@@ -188,4 +191,91 @@ pub fn outcomes(magazine: Magazine, lines: [ScannedLine], total: Int?) -> List<O
       written: if is_accepted { candidates[0][..] } else { lines[i].text.bytes },
     }
   })
+}
+
+// A text for each line and a value for the total, with the extra of each line and of them all.
+data PageReading { texts: List<List<u8>>, line_extras: List<Int>, total: Int, extra: Int }
+
+// Every page reading with this much extra or less.
+fn page_readings(
+  magazine: Magazine,
+  page: Formula,
+  lines: [ScannedLine],
+  total: Str,
+  slack: Int,
+) -> List<PageReading> {
+  var totals = Map<Int, Int>()
+  for text, cost in readings(magazine.rows, total, min(slack, magazine.budget)) {
+    value = value_of(text, printed_as(page, 0).size) else continue
+    if value < range_of(page) { totals[value] = min(totals.get(value) else cost, cost) }
+  }
+
+  var all = totals.keys()
+    .map(value => PageReading { texts: [], line_extras: [], total: value, extra: totals[value] })
+  for line in lines {
+    costs = costs_of(magazine, line)
+    least = costs.values().min() else return []
+    all = all
+      .flat_map(reading => costs.keys().map(text => PageReading {
+        texts: reading.texts + [text],
+        line_extras: reading.line_extras + [costs[text] - least],
+        total: reading.total,
+        extra: reading.extra + costs[text] - least,
+      }))
+      .filter(reading => reading.extra <= slack)
+  }
+
+  all
+}
+
+// `dearer` has the lines on which all of the winners have one reading, with an extra.
+pub data Slackened {
+  outcomes: List<Outcome>,
+  is_met: Bool = false,
+  is_cut: Bool = false,
+  dearer: List<Int> = [],
+  other_totals: List<Int> = [],
+}
+
+// What becomes of a page with this slack. `total` is the total as it was scanned.
+pub fn with_slack(
+  magazine: Magazine,
+  page: Formula,
+  lines: [ScannedLine],
+  total: Str,
+  slack: Int,
+) -> Slackened {
+  printed = value_of(total, printed_as(page, 0).size)
+  without = outcomes(magazine, lines, printed)
+  all = page_readings(magazine, page, lines, total, slack)
+  fitting = all.filter(reading => {
+    reading.texts.sum(text => checksum_of(page, text)) % range_of(page) == reading.total
+  })
+
+  if fitting.any(reading => reading.extra == 0) {
+    return Slackened { outcomes: without, is_met: true }
+  }
+
+  var left = slack
+  while left > 0 and 100 * all.count(reading => reading.extra <= left) > range_of(page) {
+    left -= 1
+  }
+
+  winners = fitting.filter(
+    reading => reading.extra <= left and fitting.all(other => other.extra >= reading.extra)
+  )
+  if winners.is_empty() { return Slackened { outcomes: without, is_cut: left < slack } }
+
+  other_totals =
+    Set.of(winners.map(winner => winner.total)).keys().filter(value => printed != value).sorted()
+  var result = Slackened { outcomes: [], is_met: other_totals.is_empty(), other_totals }
+  for i, line in lines {
+    candidates = Set.of(winners.map(winner => winner.texts[i])).keys().sorted()
+    is_accepted = candidates.size == 1 and result.is_met
+    if is_accepted and winners[0].line_extras[i] > 0 { result.dearer.push(i) }
+    written = if is_accepted { candidates[0][..] } else { line.text.bytes }
+    result.outcomes.push(Outcome { candidates, written })
+  }
+
+  result
 }
