@@ -84,6 +84,39 @@ def shelf(pages):
     assert len(flagged) < 0.02 * sum(a != b for a, b in zip(printed, scan))
 
 
+def shelf_with_slack(pages):
+    # Under the example's short line checksum, a wrong repair is often the cheapest.
+    recipe = (Path(__file__).parent / "../example/recipe.txt").read_text()
+    _, _, short_checksum = ticket.weighted_sum(251, 3)
+    printed, scan = [], []
+    for _ in range(pages):
+        texts = [program_line(10 * number, rng.randint(1, 2)) for number in range(1, 51)]
+        counted = [text.replace(" ", "") for text in texts]
+        for text, checksum in zip(texts, map(short_checksum, counted)):
+            printed.append(f"{checksum:02X} {text}")
+            scan.append(f"{checksum:02X} {misread(text, rng.choices([0, 1, 2, 3], [75, 18, 5, 2])[0])}")
+        printed.append("TOTAL %04X" % (sum(binascii.crc_hqx(text.encode(), 0) for text in counted) % 65536))
+        scan.append(printed[-1])
+
+    def pages_of(lines):
+        return [lines[first : first + 51] for first in range(0, len(lines), 51)]
+
+    without, flagged = mend("no-slack", recipe, EXAMPLE_TABLE, scan)
+    missed = {index // 51 for index in flagged if index % 51 == 50}
+    for slack in [3, 2**63 - 1]:
+        lines, flagged = mend(f"slack-{slack}", recipe, EXAMPLE_TABLE, scan, ["--slack", str(slack), *ANY_COST])
+        right = wrong = 0
+        for page, (mended, before, true) in enumerate(zip(*map(pages_of, [lines, without, printed]))):
+            if page not in missed or 51 * page + 50 in flagged:
+                assert mended == before, f"page {page + 1}"
+            elif all(line == true[at] or 51 * page + at in flagged for at, line in enumerate(mended)):
+                right += 1
+            else:
+                wrong += 1
+        print(f"  of {len(missed)} pages that missed their totals, {right} are right now, and {wrong} wrong")
+        assert right > len(missed) / 2 and wrong <= len(missed) / 100
+
+
 def long_line():
     text = program_line(10, 600)
     line = f"{line_checksum(text)} {text}"
@@ -110,7 +143,7 @@ def on_any_number_of_cores():
     for name, (line, page, share) in ticket.MAGAZINES.items():
         ticket.write_magazine(rng, name, line, page, int(200 * share))
         command = [os.environ["PROGRAM"], "-r", f"{name}.recipe", "-l", f"{name}.table", f"{name}.scan"]
-        for options in [[], ANY_COST]:
+        for options in [[], ANY_COST, ["--slack", "3"]]:
             alone, together = [
                 subprocess.run(
                     command + options, capture_output=True, timeout=60, env={**os.environ, "STET_CORES": cores}
@@ -126,3 +159,4 @@ every_state()
 page_of_ties()
 on_any_number_of_cores()
 shelf(int(sys.argv[1]) if sys.argv[1:] else 2000)
+shelf_with_slack(int(sys.argv[1]) if sys.argv[1:] else 2000)
