@@ -26,7 +26,10 @@ pub type Contest {
   range: Size,
   pub readonly slack: Int,  // It's -1 if even the readings with no extra are too many.
   part_count: Size,
-  readings: List<PageReading>,  // All of those within the slack, of the parts so far.
+  settled: Int = 0,  // What the parts with no choice add, which the readings' sums leave out.
+
+  // All of the readings within the slack, of the parts so far. None has less extra than the first.
+  readings: List<PageReading>,
 }
 
 pub fn Contest.new(range: Size, slack: Int) -> Contest {
@@ -41,24 +44,32 @@ pub fn Contest.new(range: Size, slack: Int) -> Contest {
 }
 
 // Returns the most extra that the next part can have, or none if no reading is left.
-pub fn Contest.room(self) -> Int? {
-  @slack - (try @readings.min_by(reading => reading.extra)).extra
-}
+pub fn Contest.room(self) -> Int? { @slack - (try @readings.first()).extra }
 
 // Adds a part, with its offers in order of their extras. Each part after the first has to have an
 // offer with no extra, or the slack might have been cut for readings that come to nothing.
 pub fn Contest.add(edit self, offers: [Offer]) {
-  @slack = @cut_slack(offers)
+  if offers is [only] and only.extra == 0 and @readings.size <= most_readings(@range) {
+    @settled += only.share
+  } else {
+    @slack = @cut_slack(offers)
+    @readings = @extended(offers)
+  }
+
+  @part_count += 1
+}
+
+// Returns each reading with each offer that the slack has room for.
+fn Contest.extended(self, offers: [Offer]) -> List<PageReading> {
   var longer = List<PageReading>()
-  for reading in replace(edit @readings, []) {
+  for reading in @readings {
     for pick, offer in offers {
       if offer.extra > @slack - reading.extra { break }
       longer.push(reading.with_offer(@part_count, pick, offer))
     }
   }
 
-  @readings = longer
-  @part_count += 1
+  longer
 }
 
 // Returns the most slack that leaves few enough readings, once they have one of these offers.
@@ -82,7 +93,7 @@ fn Contest.is_crowded(self, offers: [Offer], slack: Int) -> Bool {
 
 // Returns the readings that add up with the least extra.
 pub fn Contest.winners(self) -> List<PageReading> {
-  fitting = @readings.filter(reading => reading.sum.floor_mod(@range) == 0)
+  fitting = @readings.filter(reading => (reading.sum + @settled).floor_mod(@range) == 0)
   best = fitting.min_by(reading => reading.extra) else return []
   fitting.filter(reading => reading.extra == best.extra)
 }
