@@ -99,6 +99,23 @@ fn reconsider(
   edit verdicts: List<Verdict>,
   edit total: TotalCheck,
 ) -> SlackOutcome {
+  proved require verdicts.size == lines.size
+  proved require every i, line in lines { is_sound(rules, line, verdicts[i]) }
+  proved require respects_total(rules, bench.repairs, lines, verdicts, total)
+  claim verdicts.size == lines.size
+  claim every i, line in lines { is_sound(rules, line, verdicts[i]) }
+  claim respects_total(rules, bench.repairs, lines, verdicts, total)
+
+  // The harm: slack is used where it wasn't asked for, or upsets a page that met its total.
+  claim if rules.slack == 0 or old total is not :missed | :unreadable { result is :unused }
+  claim if result is :unused | :cut { identical(verdicts, old verdicts) }
+  claim if result is :met(_) { total is :met } else { total == old total }
+
+  // The harm: a page is changed on the word of a total that may be misread.
+  claim if result is :misread(_) {
+    every verdict in verdicts { verdict is :kept(_) }
+  }
+
   if rules.slack == 0 or total is not :missed | :unreadable { return :unused }
 
   var found = verdicts.map(verdict => {

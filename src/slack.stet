@@ -35,6 +35,8 @@ pub fn narrow(
   edit found: List<Finding>,
   edit repairs: Repairs,
 ) -> SlackOutcome {
+  claim differ_only_in_rivals(found, old found)
+
   for slack in slacks_to_try(rules) {
     round = play(rules, examiner, edit ranker, lines, found, slack, edit repairs)
     if not round.winners.is_empty() { return round.keep_winners(edit found, repairs) }
@@ -104,8 +106,13 @@ fn Round.picks(self, part: Size) -> List<Size> {
 }
 
 fn Round.keep_winners(self, edit found: List<Finding>, repairs: Repairs) -> SlackOutcome {
+  claim differ_only_in_rivals(found, old found)
+
   var dearer = List<Size>()
   for i, open in @open_lines {
+    invariant differ_only_in_rivals(found, old found)
+
+    if found[open.line] is not :rivals(_) { panic("a line with no rivals was given readings") }
     winning = @picks(i + 1).map(pick => open.readings[pick])
     if winning is [only] and only.extra > 0 { dearer.push(open.line) }
     found[open.line] = :rivals(in_shown_order(winning.map(reading => reading.rival), repairs))
@@ -121,4 +128,10 @@ fn in_shown_order(rivals: [Rival], repairs: Repairs) -> List<Rival> {
     :repair(repair) => (0, repairs.text_of(repair))
     :misread_checksum => (1, "".bytes)
   })
+}
+
+spec fn differ_only_in_rivals(after: [Finding], before: [Finding]) -> Bool {
+  after.size == before.size and every i, finding in before {
+    if finding is :rivals(_) { after[i] is :rivals(_) } else { identical(after[i], finding) }
+  }
 }
