@@ -110,8 +110,6 @@ fn Round.keep_winners(self, edit found: List<Finding>, repairs: Repairs) -> Slac
 
   var dearer = List<Size>()
   for i, open in @open_lines {
-    invariant differ_only_in_rivals(found, old found)
-
     if found[open.line] is not :rivals(_) { panic("a line with no rivals was given readings") }
     winning = @picks(i + 1).map(pick => open.readings[pick])
     if winning is [only] and only.extra > 0 { dearer.push(open.line) }

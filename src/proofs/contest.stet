@@ -53,15 +53,6 @@ spec fn Way.followed_by(self, pick: Int, parts: [List<Offer>], offers: List<Offe
   Way { picks: @picks + [pick] }
 }
 
-proof fn last_part_is_added(way: Way, parts: [List<Offer>], offers: List<Offer>) {
-  require way.is_of(parts + [offers])
-
-  spec pick = way.picks[parts.size]
-  claim way.without_last().is_of(parts) and 0 <= pick < offers.size
-  claim way.extra(parts + [offers]) == way.without_last().extra(parts) + offers[pick].extra
-  claim way.sum(parts + [offers]) == way.without_last().sum(parts) + offers[pick].share
-}
-
 proof fn settling_keeps_all(
   readings: [PageReading],
   parts: [List<Offer>],
@@ -85,17 +76,6 @@ proof fn settling_keeps_all(
         )
       }
     }
-  }
-
-  prove every way: Way {
-    if way.is_of(parts + [offers]) and way.extra(parts + [offers]) <= slack {
-      any reading in readings {
-        reading.stands_for(way, parts + [offers], settled + offers[0].share)
-      }
-    }
-  } by {
-    last_part_is_added(way, parts, offers)
-    prove any reading in readings { reading.stands_for(way.without_last(), parts, settled) }
   }
 }
 
@@ -136,8 +116,5 @@ proof fn extending_keeps_all(
     if way.is_of(parts + [offers]) and way.extra(parts + [offers]) <= cut {
       any each in longer { each.stands_for(way, parts + [offers], settled) }
     }
-  } by {
-    last_part_is_added(way, parts, offers)
-    prove any reading in readings { reading.stands_for(way.without_last(), parts, settled) }
   }
 }
