@@ -212,3 +212,43 @@ if cost - 1 <= rules.max_cost {
 listing: a form feed after the mark is passed over
 skip_blanks(after_mark else unindented)
 skip_indent(after_mark else unindented)
+
+ranker: edits that the checksum ignores are skipped
+skips_idle_rows: false
+skips_idle_rows: true
+
+ranker: a route that ends earlier is taken for a repeat
+other.cost <= route.cost and other.end <= route.end
+other.cost <= route.cost
+
+ranker: a route that the front hasn't reached is given up
+@finder.size - route.end) else @behind.next_cost
+@finder.size - route.end) else front.exhausted
+
+readings: slack reaches past the limit on a line's cost
+least + min(slack, rules.max_cost - least)
+least + min(slack, 1000)
+
+readings: a misread checksum at the edge of the slack is lost
+least < cost <= max_cost
+least < cost < max_cost
+
+contest: the slack is cut at exactly a hundredth
+count > most_readings(@range)
+count >= most_readings(@range)
+
+slack: a line's readings stop one short of too many
+contest.most_readings(formula.range()) + 1
+contest.most_readings(formula.range())
+
+slack: a confirmed line is left out of the total
+line.role is :code | :confirmed and found[i]
+line.role is :code and found[i]
+
+slack: a total is met if just one winner reads it as printed
+if others.is_empty() {
+if others.size < @picks(0).size {
+
+slack: a misread checksum is shown before the repairs
+:misread_checksum => (1,
+:misread_checksum => (-1,

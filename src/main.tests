@@ -651,6 +651,22 @@ test "a total can choose a misread checksum over a cheaper repair" with scenario
   })
 }
 
+test "a misread checksum that fits the total is shown after the repairs that do" with scenarios {
+  scan = "5B X\n5B X\nTOTAL 179\n"
+  with_tool(() => {
+    write_file("table", "X [ 2\nB 8")
+    outcome = run_with("--slack 1", scan)
+    expect outcome.exit_code == 1 and outcome.stdout == scan
+    expect outcome.stderr.starts_with("""
+      line 1: CHECK: 2 readings fit the total
+        scanned 5B X
+        perhaps 5B [   ("X" to "[" at 4)
+        perhaps only the checksum is wrong, as the text gives 58
+      line 2: CHECK: 2 readings fit the total
+      """)
+  })
+}
+
 test "slack passes over a page with no total, or with a line that would block it" with scenarios {
   ending = each("", "Listing\nTOTAL 8531\n", "Listing\nTOTAL 8S31\n", "TOTAL ????\n")
   with_page_checksum(monthly_page, () => {

@@ -69,6 +69,12 @@ test "an edit that the checksum ignores makes another repair" {
   expect ranker.ranked("O", '0', 4, 10).sorted() == [(1, "0"), (3, " 0"), (3, "0 ")]
 }
 
+test "a dearer way to a text is followed if it leaves room for another edit" {
+  formula = model.Formula { method: :sum(256, 1), ignored: "by" }
+  var ranker = ranker_for(formula, lookalikes.parse("ab xb\na x 2\nb y"))
+  expect ranker.ranked("ab", 'x', 9, 10) == [(1, "xb"), (3, "xy")]
+}
+
 test "a few of 10^17 equally cheap repairs are found at once" {
   formula = model.Formula { method: :sum(1 << 16, 1) }
   var ranker = ranker_for(formula, lookalikes.parse("- _"))
