@@ -29,6 +29,7 @@ is, 2 for input that it can't use, and 3 if output was lost. Give `-` to read st
    that's left is shown. A checksum is never rewritten.
 
 If no choice of rivals gives the total, nothing on that page is changed, and all of them are shown.
+`--slack`, below, can then look further.
 
 Nor is anything changed if the page has no total, or its total can't be read or checked. A line with
 just one repair is then a line to check, whose repair "waits for the page's total". One line with no
@@ -44,6 +45,36 @@ heading, its real mistake isn't in your table, the file was cut short or the rec
 A line is left to you if its repair would cost more than the limit. By default that's ten times the
 table's cheapest cost, or its dearest cost if that's more, and 0 for an empty table. `--max-cost N`
 replaces it, upward or downward. A repair that costs exactly the limit is allowed.
+
+**A total can be met by chance, even without slack.** Each combination of rivals is one more try at
+it, and a 16-bit total is met by about one wrong try in 65,536. Without slack nothing limits the
+tries, so take care with a short total, or a page that has many lines with several rivals.
+
+## Slack
+Under a short line checksum, a wrong repair is often cheaper than the right one, and the page then
+misses its total. `--slack N` lets the total choose among dearer readings. It's 0 by default, and
+above 0 the recipe needs a page checksum. It applies only to a page whose total is missed or can't be
+read, and that has no line which stops a total from being checked.
+
+- A line with rivals may be read as any repair that matches its checksum, or as having only its
+  checksum misread. A reading's *extra* is how much more it costs than the line's rivals.
+- The total may be read as printed, or as any other value that the table makes of its digits, whose
+  cost is its extra. The limit on costs still applies to each line, and to the total.
+- A *page reading* has one reading for each line and for the total, and their extras add up. The
+  *winners* are those that meet their total with the least extra, which has to be N or less.
+
+| The winners | What happens |
+|-|-|
+| All read the total as printed | It's met, and a repair that they all share is accepted. One with an extra is "repaired, though not the cheapest". |
+| Some read the total otherwise | Nothing changes. "The total may be misread", and its other values are shown. A repair that they all share waits. |
+| There are none | The page comes out and is reported as it is without slack. |
+
+A line on which the winners differ stays as scanned, and just their readings of it are shown.
+
+Enough tries will meet any total. So each page's slack is cut until its page readings number at most
+a hundredth of the page checksum's range, which is 655 for 16 bits. If that leaves no winner, the
+total's CHECK says "more slack would leave this total to chance". Even so, up to about one page in a
+hundred whose true reading is out of reach can get wrong repairs, so read the report's dearer ones.
 
 ## The three files
 **The listing** has a checksum, one space or tab, and then the line's text. `[ok]` before the checksum
@@ -110,7 +141,14 @@ Under a plain 16-bit sum and the example's table, a line of 110 zeros whose mist
 takes a few milliseconds by default. With a high limit it can take 43 seconds, and have a chart of
 275 MB.
 
-src/search.stet explains the search, and src/grid.stet the one for Fletcher's hardest lines.
+Slack costs time only on the pages that it applies to. With the example's recipe and table, 2,000 pages
+of which half miss their totals take about 0.2 seconds with `--slack 3`, and four in five of those are
+then met. Each shelf above takes under 2 seconds. A large slack is slow where no winner is near and the
+checksums are long: 2,000 pages with wrong 20-bit totals take 40 seconds with `--slack 100`, under a
+16-bit CRC. Raising `--max-cost` as well can take minutes.
+
+src/search.stet explains the search, src/grid.stet the one for Fletcher's hardest lines, and
+src/ranker.stet the one for dearer repairs.
 
 ## What's proved, and what isn't
 **Proved of each page** (src/mend.stet), given the rivals that the search found:
@@ -121,13 +159,21 @@ src/search.stet explains the search, and src/grid.stet the one for Fletcher's ha
   listed confusions, none of them inside a character. This is **checked on every repair** as the
   program runs: what's proved is that no repair gets around the check, and that its tests of the cost
   and the confusions are exact.
-- A total that can be checked is checked, and it's met just when some choice of rivals adds up to it.
-  If it's met, the page adds up to it with the accepted repairs, and one of the rivals that are left
-  for each line that has any.
+- A total that can be checked is checked. Without slack, it's met just when some choice of rivals
+  adds up to it. If it's met, with slack or without, the page adds up to it with the accepted repairs,
+  and one of the readings that are left for each line that has any.
 - If the recipe has a page checksum, nothing changes on a page unless its total is met.
-- A total that's met drops just the rivals that can't be part of it. If the total is met, or the
-  recipe has no page checksum, a repair that's left alone is accepted. If several rivals are left,
-  none is accepted, and all of them are passed to the report.
+- Without slack, a total that's met drops just the rivals that can't be part of it. If the total is
+  met, or the recipe has no page checksum, a repair that's left alone is accepted. If several rivals
+  are left, none is accepted, and all of them are passed to the report.
+- Once a page has been judged by its rivals, slack leaves it as it is, unless its total was missed or
+  can't be read. Nothing changes on a page where slack finds that the total may be misread.
+
+**Proved of the winners** (src/contest.stet), given the readings of each line and of the total:
+- Each winner adds up within the page's slack, no cheaper page reading adds up, and every equally
+  cheap one that does is a winner too. There's a winner if any reading within that slack adds up.
+- There are no winners if the page readings up to their extra outnumber a hundredth of the range. This
+  is **checked on every page** that slack applies to: what's proved is that the count misses none.
 
 **Proved of the listing** (src/batch.stet, src/listing.stet and src/main.stet):
 - It's cut into batches with no byte lost or repeated, as long as it doesn't change and no read fails.
@@ -143,14 +189,19 @@ src/search.stet explains the search, and src/grid.stet the one for Fletcher's ha
   rival as the program runs. The tests compare it with a slow model that tries every reading, and
   with the plain, untuned version in src/plain. They reach each of its paths, and both sides of the
   limit of 10,000.
+- Under slack: finding the readings and their extras, that the slack is cut no further than it has to
+  be, and what's made of the winners, which is that only a repair they all share is accepted, and that
+  the total is met only if they all read it as printed. The tests compare whole pages with the slow
+  model, and a met page's report with the one that it has without slack.
 - That a repair that's only shown is within the limit on its cost, and which limit is in force.
 - Computing and reading checksums and totals. The claims call the same code for those as the program.
-- The report's text, which has to be just that of the plain version. The proofs stop where a line is
-  flagged, so it's only tested that its CHECK and each of its rivals are really written out.
+- The report's text, which has to be just that of the plain version. That has no slack, so what slack
+  adds to the report is tested on examples. The proofs stop where a line is flagged, so it's only
+  tested that its CHECK and each of its rivals are really written out.
 - That each batch is printed once and in order, and that the exit code goes by the final count.
 - Which pages are printed when a read fails, and reading the recipe and the table.
-- The built program, on the example, on 100,000 lines whose true text is known, and on one core
-  against four.
+- The built program, on the example, on 100,000 lines whose true text is known, with slack and
+  without, and on one core against four.
 
 `slow/plant_bugs.py` plants each of the bugs in slow/bugs.txt, most of them in the search, and checks
 that a test fails. It takes a few minutes. Run it after you change the search or its tests.

@@ -1,5 +1,6 @@
 // The program as it was before it was tuned. The real one has to print the same, byte for byte,
-// down to the numbers in a chart and which edits are named when several give one text.
+// down to the numbers in a chart and which edits are named when several give one text. It has no
+// slack, for which model.tests is the reference.
 import /src/findings { Rules }
 import ./listing
 import ./mend
