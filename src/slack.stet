@@ -71,12 +71,16 @@ fn play(
   totals = readings.of_total(formula, rules.lookalikes, printed, min(slack, rules.max_cost), count)
   settled = settled_sum(formula, lines, found)
   var field = Contest(formula.range(), slack), open_lines = List<OpenLine>()
+
+  // allow(slow-guard): checking that the offers are in order costs less than making them.
   field.add(totals.map(total => Offer { extra: total.extra, share: settled - total.value }))
   for i, line in lines {
     :rivals(rivals) = found[i] else continue
     room = field.room() else break
     options =
       readings.of_line(rules, examiner, edit ranker, line, rivals, room, count, edit repairs)
+
+    // allow(slow-guard): the same goes for these.
     field.add(options.map(option => Offer {
       extra: option.extra,
       share: formula.checksum.of(page_total.text_of(option.rival, repairs, line)),
