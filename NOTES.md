@@ -1,7 +1,8 @@
 # Notes
 
 ## Open questions about the spec
-- **Should `[ok]` before `TOTAL` stop slack from reading the total as another value?** Here it doesn't, since the mark has never meant anything on a total. So once you've looked up a total that "may be misread" and found it right, it's one of the page's lines that you have to put right.
+- **Should a line with `[ok]` ever be left out as a heading?** The ticket for `--heading` excepts only totals and lines that agree, but it doesn't lift rule 1. So here a line with `[ok]` anywhere in it is never a heading, and is a line to check if it disagrees.
+- **Should a line with a lone carriage return be spared too?** Here it isn't, unless it has `[ok]`. So any lines that are run together with a heading are left out and reported with it, and that's the whole listing if all of its lines end that way.
 
 ## Rules that must always hold
 1. A line that I have confirmed is never changed, whatever form feeds come before its mark.
@@ -9,11 +10,13 @@
 3. Every accepted repair uses only the confusions in my table.
 4. A dearer repair is accepted only if no cheaper reading of its page adds up, and all equally cheap ones that do share it.
 5. Equally cheap repairs that the page total can't separate are all shown, and none is picked for me.
-6. If my recipe has a page checksum, nothing changes on a page unless its total is met.
-7. Apart from the accepted repairs, my listing comes back byte for byte, and I'm told of every line that still disagrees.
+6. If my recipe has a page checksum, nothing changes on a page unless its total is met, except that its headings are left out.
+7. Apart from the accepted repairs and the headings that are left out, my listing comes back byte for byte, and I'm told of every line that still disagrees.
 8. No repair that's accepted or shown costs more than the limit in force.
 9. Slack never changes a page whose readings, up to the winners' extra, outnumber a hundredth of the page checksum's range.
 10. A page that meets its total without slack comes out, and is reported, the same with any slack.
+11. Every line that's left out contains one of my `--heading` texts, and is in the report.
+12. The other lines are mended just as if I had deleted those by hand.
 
 ## Other rules
 - A line with over 10,000 equally cheap repairs shows them all as a chart of edits, and not one by one.
@@ -21,13 +24,15 @@
 - The CHECK of a total that can't be checked names all of the lines that stop it, and none that only waits.
 - The limit on a repair's cost also applies to supposing that a checksum was misread. It's for each line, and not for a page.
 - One very dear row raises the default limit for every line.
-- The listing has no mark for a heading, so a running head holds back its page's repairs until it's taken out of the scan.
+- A heading's text is looked for in the whole line, including its indent and what would be its checksum. A byte order mark or a form feed at a heading's start is left out with it.
+- A `--heading` text may have any bytes, and may begin with a dash. It's refused if it has only white space, which includes Unicode's spaces and zero-width characters.
+- Slack reads a total that has `[ok]` before it only as printed. If that can't be read, its page has no readings.
 - Under slack, a repair's edits needn't all change the checksum. One more space, where spaces are ignored, makes another reading.
 - A page's slack counts as cut if its readings within `--slack` are too many. A total that can't be read, and of which the table makes no value within the slack, leaves its page no readings, so that isn't cut.
 - The readings that fit a total are shown one by one, however many they are, in the order of their texts and with a misread checksum last.
 - A line whose only winning reading is a misread checksum has the reason "the checksum looks misread".
 - A confirmed line counts toward the total as it stands. If it disagrees with its checksum, it's still a line to check.
-- A lone carriage return doesn't end a line. A line with one or with `[ok]` in its text gets no rivals, since it may be confirmed, or be several lines run together. If it disagrees, it's a line to check.
+- A lone carriage return doesn't end a line. A line with one or with `[ok]` in its text gets no rivals, since it may be confirmed, or be several lines run together. If it disagrees and isn't a heading, it's a line to check.
 - A form feed is indent only at a line's start. Anywhere else, even between `[ok]` and the checksum, it's an ordinary byte.
 - Edits apply to the scanned text and don't overlap, so `l` to `1` and `1` to `I` don't add up to `l` to `I`. Any number of insertions may share a place, but none goes inside a UTF-8 character.
 - Edits that give the same text are one repair.
