@@ -59,7 +59,8 @@ read, and that has no line which stops a total from being checked.
 - A line with rivals may be read as any repair that matches its checksum, or as having only its
   checksum misread. A reading's *extra* is how much more it costs than the line's rivals.
 - The total may be read as printed, or as any other value that the table makes of its digits, whose
-  cost is its extra. The limit on costs still applies to each line, and to the total.
+  cost is its extra. The limit on costs still applies to each line, and to the total. Once you've
+  put `[ok]` before a total, it's read only as printed.
 - A *page reading* has one reading for each line and for the total, and their extras add up. The
   *winners* are those that meet their total with the least extra, which has to be N or less.
 

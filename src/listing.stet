@@ -21,6 +21,9 @@ pub type Line {
 
 pub spec fn Line.as_scanned(self) -> [u8] { @head + @text + @ending }
 
+// Whether the mark comes before the line's text, as it may on a total too.
+pub fn Line.has_mark(self) -> Bool { @head.contains(confirmed_mark) }
+
 // A sign that some of a line's text may be confirmed, or may belong to other lines.
 pub type Doubt = carriage_return | stray_mark
 

@@ -583,6 +583,28 @@ test "a total that may be misread changes nothing, whether or not it can be read
   })
 }
 
+test "slack reads a confirmed total only as printed, whether or not it can be read" with scenarios {
+  mark = each("[ok] ", "[ok]", "\u{C} [ok]\t")
+  (total, problem) = each(("B531", "doesn't add up"), ("8S31", "this total can't be read"))
+  scan = "E7 20 N=B19O\n{mark}TOTAL {total}\n"
+  with_page_checksum(monthly_page, () => {
+    outcome = run_with("--slack 1", scan)
+    expect outcome.exit_code == 1 and outcome.stdout == scan and outcome.stderr.contains(problem)
+    expect outcome == run_on(scan)
+  })
+}
+
+// Unless it's confirmed, this total's other readings are enough to cut the slack.
+test "a confirmed total still chooses dearer repairs, and counts as one reading" with scenarios {
+  with_page_checksum("page sum modulus 300 multiplier 7 digits 0123456789", () => {
+    write_file("table", slack_table + "18 19")
+    expect run_with("--slack 1", three_ways + "TOTAL 118\n").stderr.contains("to chance")
+    outcome = run_with("--slack 1", three_ways + "[ok] TOTAL 118\n")
+    expect outcome.exit_code == 0
+    expect outcome.stdout == "60 20 GOSUB 683\nEA 40 GOSUB 100\nCC 60 GO5U8 17S1\n[ok] TOTAL 118\n"
+  })
+}
+
 test "lines on which the winners differ stay as scanned, and the rest are repaired" with scenarios {
   scan = "14 10 C=C+l\n34 70 GO5UB 10S\n9B 160 GO5UB 87S\nTOTAL 074E\n"
   with_page_checksum("page sum modulus 65536", () => {

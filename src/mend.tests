@@ -218,21 +218,24 @@ test "with slack, a misread page is mended as the model mends it" (seed: u64) {
     slack: rng.between(1, 4),
   }
 
+  is_confirmed = each(false, true)
+  label = if is_confirmed { "[ok] TOTAL" } else { "TOTAL" }
   var bench = Workbench(rules)
   for _ in 0..6 {
     (lines, total) = misread_page(edit rng, line_formula, page_formula, rows, 5)
     printed = samples.misread(edit rng, model.printed_as(page_formula, total), rows, 40)
     scan = lines.map(line => "{head_of(line)}{line.text}\n").join("")
-    page = mended_by(rules, edit bench, "{scan}TOTAL {printed}")
+    page = mended_by(rules, edit bench, "{scan}{label} {printed}")
 
-    expected = model.with_slack(magazine, page_formula, lines, printed.trim(), rules.slack)
+    scanned_total = model.ScannedTotal { is_confirmed, printed: printed.trim() }
+    expected = model.with_slack(magazine, page_formula, lines, scanned_total, rules.slack)
     var text = ""
     for i, outcome in expected.outcomes {
       expect candidates_in(page.verdicts[i], bench.repairs, lines[i].text) == outcome.candidates
       text += "{head_of(lines[i])}{outcome.written.utf8_lossy()}\n"
     }
 
-    expect page.text() == "{text}TOTAL {printed}" and (page.total is :met) == expected.is_met
+    expect page.text() == "{text}{label} {printed}" and (page.total is :met) == expected.is_met
     match page.slack {
       :unused => expect not expected.is_cut and expected.dearer + expected.other_totals == []
       :cut => expect expected.is_cut

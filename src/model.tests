@@ -129,6 +129,7 @@ pub fn combinations(counts: [Int]) -> List<List<Int>> {
 // The model's magazine prints its checksums in binary, so that the samples' confusions reach them.
 pub data Magazine { line: Formula, page: Formula?, rows: List<Confusion>, budget: Int }
 pub data ScannedLine { is_confirmed: Bool, printed: Text, text: Text }
+pub data ScannedTotal { is_confirmed: Bool, printed: Text }
 
 pub fn range_of(formula: Formula) -> Int {
   match formula.method {
@@ -201,11 +202,12 @@ fn page_readings(
   magazine: Magazine,
   page: Formula,
   lines: [ScannedLine],
-  total: Str,
+  total: ScannedTotal,
   slack: Int,
 ) -> List<PageReading> {
   var totals = Map<Int, Int>()
-  for text, cost in readings(magazine.rows, total, min(slack, magazine.budget)) {
+  for text, cost in readings(magazine.rows, total.printed, min(slack, magazine.budget)) {
+    if total.is_confirmed and text != total.printed.bytes { continue }
     value = value_of(text, printed_as(page, 0).size) else continue
     if value < range_of(page) { totals[value] = min(totals.get(value) else cost, cost) }
   }
@@ -237,15 +239,15 @@ pub data Slackened {
   other_totals: List<Int> = [],
 }
 
-// What becomes of a page with this slack. `total` is the total as it was scanned.
+// What becomes of a page with this slack.
 pub fn with_slack(
   magazine: Magazine,
   page: Formula,
   lines: [ScannedLine],
-  total: Str,
+  total: ScannedTotal,
   slack: Int,
 ) -> Slackened {
-  printed = value_of(total, printed_as(page, 0).size)
+  printed = value_of(total.printed, printed_as(page, 0).size)
   without = outcomes(magazine, lines, printed)
   all = page_readings(magazine, page, lines, total, slack)
   fitting = all.filter(reading => {

@@ -67,8 +67,11 @@ fn play(
 
   // This many readings of any one part are too many, so the slack is cut short of any dearer ones.
   count = contest.most_readings(formula.range()) + 1
-  printed = lines[lines.size - 1].printed
-  totals = readings.of_total(formula, rules.lookalikes, printed, min(slack, rules.max_cost), count)
+
+  // Every edit has a cost, so a total that the user has confirmed is read only as printed.
+  last = lines[lines.size - 1]
+  max_cost = if last.has_mark() { 0 } else { min(slack, rules.max_cost) }
+  totals = readings.of_total(formula, rules.lookalikes, last.printed, max_cost, count)
   settled = settled_sum(formula, lines, found)
   var field = Contest(formula.range(), slack), open_lines = List<OpenLine>()
 
