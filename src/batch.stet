@@ -228,7 +228,7 @@ spec fn Account.is_of(self, rules: Rules, batch: Batch, mended: MendedBatch) -> 
     and @is_told(rules, batch.first_number, mended.report.flagged)
 }
 
-// The output is the input, byte for byte, apart from sound repairs.
+// The output is the input, byte for byte, apart from sound repairs and headings.
 spec fn Account.explains(self, rules: Rules, input: [u8], output: [u8]) -> Bool {
   @verdicts.size == @lines.size
     and input == listing.scanned(@lines)
@@ -236,11 +236,11 @@ spec fn Account.explains(self, rules: Rules, input: [u8], output: [u8]) -> Bool 
     and every i, line in @lines { mend.is_sound(rules, line, @verdicts[i]) }
 }
 
-// Each line that still disagrees is flagged, under its own number.
+// Each line that's kept and still disagrees is flagged, under its own number.
 spec fn Account.is_told(self, rules: Rules, first_number: Int, flagged: [Int]) -> Bool {
   @verdicts.size == @lines.size and every i, line in @lines {
     if disagrees(rules, line) {
-      @verdicts[i] is :repaired(_) or flagged.has(first_number + i)
+      @verdicts[i] is :repaired(_) | :left_out or flagged.has(first_number + i)
     }
   }
 }

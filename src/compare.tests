@@ -124,6 +124,65 @@ test "slack does nothing to a page that meets its total, or that has a line whic
   }
 }
 
+// Returns the report with the number of each line that it names replaced by its entry in `numbers`.
+fn renumbered(report: Str, numbers: [Int]) -> Text {
+  var result = ""
+  for line in report.lines() {
+    var words = line.split(' ').map(word => copy word)
+    if line.starts_with("line ") {
+      for i, word in copy words {
+        if i != 1 and not line.contains("can't be checked until") { continue }
+        digits = word.trim_chars(ascii_set(",:"))
+        if digits.to_int() is some(number) {
+          words[i] = word.replace(digits, "{numbers[number - 1]}")
+        }
+      }
+    }
+
+    result += words.join(" ") + "\n"
+  }
+
+  result
+}
+
+// No sample has an M. This covers slack too, since it compares the program with itself.
+test "the other lines are mended and reported as if the headings had been deleted" (seed: u64) {
+  var rng = random.new(seed)
+  magazine = any_recipe(edit rng)
+  rows = samples.confusions(edit rng)
+  pages = any_page(edit rng, magazine, rows) + any_page(edit rng, magazine, rows)
+  deleted = pages + ["", "0 O\n"][rng.below(2)]
+
+  var scan = "", numbers = List<Int>(), notices = List<Text>()
+  for line in deleted.lines() {
+    while rng.below(3) == 0 {
+      printed = magazine.line.digits.print(rng.below(magazine.line.range()))
+      text = samples.text(edit rng, 3) + ["MAG", "May 84"][rng.below(2)]
+      if magazine.line.agrees(text, printed) { continue }
+      scan += "{printed} {text}\n"
+      notices.push("line {scan.count("\n")}: heading left out: {printed} {text}")
+    }
+
+    scan += "{line}\n"
+    numbers.push(scan.count("\n"))
+  }
+
+  (page, slack) = each((magazine.page, 0), (magazine.page, 3), (none, 0))
+  rules = Rules {
+    recipe: Recipe { ..magazine, page },
+    lookalikes: Lookalikes(rows),
+    max_cost: 4,
+    slack,
+  }
+
+  (output, report) = run(Rules { ..rules, headings: ["MAG".bytes, "May 84".bytes] }, scan)
+  (deleted_output, deleted_report) = run(rules, deleted)
+  expect output == deleted_output
+  expect report.lines().filter(line => line.contains("heading")).map(line => copy line) == notices
+  expect report.lines().filter(line => not line.contains("heading"))
+    == renumbered(deleted_report, numbers).lines()
+}
+
 // The plain version cuts lines with the same code, so this compares the program with itself.
 test "a form feed in any line's indent does just what a space does" (seed: u64) {
   var rng = random.new(seed)

@@ -10,9 +10,10 @@ import ./search { Searcher }
 pub data Rules {
   recipe: Recipe,
   lookalikes: Lookalikes,
-  max_cost: Int,              // The most that a repair, or a misread checksum, may cost.
-  slack: Int = 0,             // The most extra that a page's total may choose.
-  max_listed: Size = 10_000,  // A line with more repairs than this keeps them as a chart.
+  max_cost: Int,                  // The most that a repair, or a misread checksum, may cost.
+  slack: Int = 0,                 // The most extra that a page's total may choose.
+  headings: List<List<u8>> = [],  // The texts that a heading is known by.
+  max_listed: Size = 10_000,      // A line with more repairs than this keeps them as a chart.
 }
 
 // One way to explain why a line disagrees with its checksum.
@@ -21,6 +22,7 @@ pub type Rival = repair(Listed) | misread_checksum
 pub type Finding =
   | nothing_wrong
   | confirmed_but_disagrees
+  | heading
   | unexplained
   | rivals(List<Rival>)  // All of the cheapest explanations.
   | too_many(chart: Box<Chart>, or_misread_checksum: Bool)
@@ -30,9 +32,21 @@ pub spec fn disagrees(rules: Rules, line: Line) -> Bool {
   line.role is :code | :confirmed and not rules.recipe.line.agrees(line.text, line.printed)
 }
 
-// Whether the line disagrees, and is surely just one line that the user hasn't confirmed.
+// A heading disagrees, and has one of the user's texts before its ending. It can't be confirmed.
+pub spec fn is_heading(rules: Rules, line: Line) -> Bool {
+  whole = line.head + line.text
+  disagrees(rules, line)
+    and line.role is :code
+    and not whole.contains("[ok]")
+    and any text in rules.headings { whole.contains(text) }
+}
+
+// Whether the line disagrees, and is surely just one program line that the user hasn't confirmed.
 pub spec fn is_open_to_repair(rules: Rules, line: Line) -> Bool {
-  disagrees(rules, line) and line.role is :code and not listing.is_doubtful(line.text)
+  disagrees(rules, line)
+    and line.role is :code
+    and not listing.is_doubtful(line.text)
+    and not is_heading(rules, line)
 }
 
 // Just the lines that disagree have something wrong, and only one that's open to repair has rivals.
@@ -40,7 +54,8 @@ pub spec fn Finding.is_true_of(self, rules: Rules, line: Line) -> Bool {
   match self {
     :nothing_wrong => not disagrees(rules, line)
     :confirmed_but_disagrees => disagrees(rules, line) and line.role is :confirmed
-    :unexplained => disagrees(rules, line) and line.role is :code
+    :heading => is_heading(rules, line)
+    :unexplained => disagrees(rules, line) and line.role is :code and not is_heading(rules, line)
     :rivals(_) | :too_many(_, _) => is_open_to_repair(rules, line)
   }
 }
@@ -74,6 +89,7 @@ pub fn Examiner.examine(edit self, rules: Rules, line: Line, edit repairs: Repai
   printed = rules.recipe.line.parse(line.printed)
   if printed == actual { return :nothing_wrong }
   if line.role is :confirmed { return :confirmed_but_disagrees }
+  if line.looks_like_heading(rules.headings) { return :heading }
   if listing.doubt_about(line.text) is not none { return :unexplained }
   @explain(rules, line, actual, printed, edit repairs)
 }

@@ -24,6 +24,14 @@ pub spec fn Line.as_scanned(self) -> [u8] { @head + @text + @ending }
 // Whether the mark comes before the line's text, as it may on a total too.
 pub fn Line.has_mark(self) -> Bool { @head.contains(confirmed_mark) }
 
+// Whether one of the texts is in the line, before its ending. A line that has the mark anywhere may
+// be confirmed, so it never passes for a heading.
+pub fn Line.looks_like_heading(self, texts: [List<u8>]) -> Bool {
+  if texts.is_empty() { return false }
+  whole = @head + @text
+  texts.any(text => whole.contains(text)) and not whole.contains(confirmed_mark)
+}
+
 // A sign that some of a line's text may be confirmed, or may belong to other lines.
 pub type Doubt = carriage_return | stray_mark
 

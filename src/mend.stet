@@ -1,6 +1,6 @@
 // Decides which of a page's repairs to accept, and writes the page with them.
 import ./choices { Choice, offers }
-import ./findings { Examiner, Finding, Rival, Rules, disagrees, is_open_to_repair }
+import ./findings { Examiner, Finding, Rival, Rules, disagrees, is_heading, is_open_to_repair }
 import ./listing { Line }
 import ./lookalikes { Fix }
 import ./page_total { Sum, TotalCheck }
@@ -15,7 +15,8 @@ pub data Repair { text: List<u8>, fixes: List<Fix> }
 
 pub type Verdict =
   | repaired(Repair)
-  | kept(Finding)  // The line stays as scanned. Rivals that lost to others are left out.
+  | kept(Finding)  // The line stays as scanned. Rivals that lost to others are dropped.
+  | left_out       // The line is a heading.
 
 pub data MendedPage {
   output: List<u8>,
@@ -59,7 +60,7 @@ pub fn mend_page(rules: Rules, edit bench: Workbench, lines: [Line]) -> MendedPa
   // The harm: the same, because its mark is out of place, or because lines that end with a carriage
   // return are taken for one.
   claim every i, line in lines {
-    if line.text.contains("[ok]") or line.text.has('\r') {
+    if line.text.contains("[ok]") or line.text.has('\r') and not is_heading(rules, line) {
       written_line(line, result.verdicts[i]) == line.as_scanned()
     }
   }
@@ -74,7 +75,9 @@ pub fn mend_page(rules: Rules, edit bench: Workbench, lines: [Line]) -> MendedPa
 
   // The harm: the magazine printed totals, and a page is changed with none to vouch for it.
   claim if rules.recipe.page is not none and result.total is not :met {
-    every i, line in lines { written_line(line, result.verdicts[i]) == line.as_scanned() }
+    every i, line in lines {
+      is_heading(rules, line) or written_line(line, result.verdicts[i]) == line.as_scanned()
+    }
   }
 
   bench.repairs.clear()
@@ -113,14 +116,15 @@ fn reconsider(
 
   // The harm: a page is changed on the word of a total that may be misread.
   claim if result is :misread(_) {
-    every verdict in verdicts { verdict is :kept(_) }
+    every verdict in verdicts { verdict is not :repaired(_) }
   }
 
   if rules.slack == 0 or total is not :missed | :unreadable { return :unused }
 
-  var found = verdicts.map(verdict => {
-    :kept(finding) = verdict else panic("a page was changed without its total")
-    finding
+  var found = verdicts.map(verdict => match verdict {
+    :kept(finding) => finding
+    :left_out => Finding.heading
+    :repaired(_) => panic("a page was changed without its total")
   })
 
   if not page_total.blocking_lines(found).is_empty() { return :unused }
@@ -129,7 +133,7 @@ fn reconsider(
   outcome = slack.narrow(rules, bench.examiner, edit ranker, lines, edit found, edit bench.repairs)
   match outcome {
     :unused | :cut => {}
-    :misread(_) => verdicts = found.map(finding => :kept(finding))
+    :misread(_) => verdicts = found.map(finding => unrepaired(finding))
     :met(_) => {
       // The winning readings are judged as any rivals are, so their repairs get the same checks.
       (verdicts, total) = judge(rules, edit bench.totaler, bench.repairs, lines, found)
@@ -160,7 +164,7 @@ fn judge(
 
   claim respects_total(rules, repairs, lines, result.0, result.1)
   claim if rules.recipe.page is not none and result.1 is not :met {
-    every verdict in result.0 { verdict is :kept(_) }
+    every verdict in result.0 { verdict is not :repaired(_) }
   }
 
   // The harm: one of two rivals that the total can't separate is picked, or isn't shown.
@@ -197,7 +201,7 @@ fn judge(
       }
       :rivals(rivals) if total is :met or rules.recipe.page is none =>
         choose(rules, repairs, line, rivals)
-      finding => :kept(finding)
+      finding => unrepaired(finding)
     }
 
     verdicts.push(verdict)
@@ -205,6 +209,10 @@ fn judge(
 
   proof total_is_respected(rules, repairs, lines, findings, verdicts, total)
   (verdicts, total)
+}
+
+fn unrepaired(take finding: Finding) -> Verdict {
+  if finding is :heading { :left_out } else { :kept(finding) }
 }
 
 fn survivors(rivals: [Rival], allowed: [Bool]) -> List<Rival> {
@@ -246,6 +254,7 @@ fn write(lines: [Line], verdicts: [Verdict]) -> List<u8> {
   var output = List<u8>()
   output.reserve(lines.sum(line => line.head.size + line.text.size + 4))
   for done, line in lines {
+    if verdicts[done] is :left_out { continue }
     output.extend(line.head)
     output.extend(if verdicts[done] is :repaired(repair) { repair.text[..] } else { line.text })
     output.extend(line.ending)
@@ -255,10 +264,11 @@ fn write(lines: [Line], verdicts: [Verdict]) -> List<u8> {
 }
 
 // A repair is only for a line that's open to one. It matches that line's checksum, uses only
-// listed confusions, and costs no more than the limit.
+// listed confusions, and costs no more than the limit. Just the headings are left out.
 pub spec fn is_sound(rules: Rules, line: Line, verdict: Verdict) -> Bool {
   match verdict {
-    :kept(finding) => finding.is_true_of(rules, line)
+    :kept(finding) => finding is not :heading and finding.is_true_of(rules, line)
+    :left_out => is_heading(rules, line)
     :repaired(repair) => {
       is_open_to_repair(rules, line)
         and rules.recipe.line.agrees(repair.text, line.printed)
@@ -283,6 +293,7 @@ spec fn follows(
     :rivals(rivals) if total is :met =>
       is_chosen_from(repairs, allowed_rivals(rivals, sum, i, rivals.size), verdict)
     :rivals(rivals) if rules.recipe.page is none => is_chosen_from(repairs, rivals, verdict)
+    :heading => verdict is :left_out
     else => verdict is :kept(kept) and identical(kept, finding)
   }
 }
@@ -329,7 +340,7 @@ spec fn respects_total(
   match total {
     :met => verdicts.size == lines.size
       and any choice: Choice { adds_up(choice, rules, repairs, lines, verdicts) }
-    :missed => every verdict in verdicts { verdict is :kept(_) }
+    :missed => every verdict in verdicts { verdict is not :repaired(_) }
     :blocked(_) | :unreadable | :not_in_recipe | :absent => {
       page_total.printed_total(rules, lines) is none
         or any verdict in verdicts { verdict is :kept(:unexplained | :too_many(_, _)) }
@@ -356,6 +367,7 @@ spec fn shares_after(rules: Rules, repairs: Repairs, line: Line, verdict: Verdic
   match verdict {
     :repaired(repair) => [page_total.share_of(rules, repair.text)]
     :kept(finding) => page_total.shares_for(rules, repairs, line, finding)
+    :left_out => [0]
   }
 }
 
@@ -366,9 +378,9 @@ pub spec fn written(lines: [Line], verdicts: [Verdict], count: Int) -> [u8] {
 }
 
 pub spec fn written_line(line: Line, verdict: Verdict) -> [u8] {
-  if verdict is :repaired(repair) {
-    line.head + repair.text + line.ending
-  } else {
-    line.as_scanned()
+  match verdict {
+    :repaired(repair) => line.head + repair.text + line.ending
+    :kept(_) => line.as_scanned()
+    :left_out => []
   }
 }

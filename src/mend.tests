@@ -94,6 +94,48 @@ test "a misread checksum competes with a repair by its cost" {
   expect mended("5B X\nTOTAL 91", "X [\nB 8").text() == "5B [\nTOTAL 91"
 }
 
+fn mended_without(heading: Str, scan: Str, recipe_text: Str = plain_recipe) -> MendedPage {
+  rules = Rules {
+    recipe: recipe.parse(recipe_text),
+    lookalikes: lookalikes.parse("O 0"),
+    max_cost: samples.any_cost,
+    headings: [heading.bytes],
+  }
+
+  var bench = Workbench(rules)
+  mended_by(rules, edit bench, scan)
+}
+
+test "a heading is left out whole, and its page meets its total without it" {
+  heading = each("7 MAG\n", "\u{FEFF}\u{C} 7 MAG\r\n", "7 MAGAZINE\n", "17 MAG\rMay\n")
+  page = mended_without("7 MAG", "{heading}7F OO\nTOTAL 838")
+  expect page.text() == "7F O0\nTOTAL 838" and page.verdicts[0] is :left_out
+}
+
+test "a heading is left out whatever becomes of its page's total" {
+  tail = each("", "TOTAL 49", "TOTAL ?", "00 X\nTOTAL 48")
+  expect mended_without("MAG", "30 O\nMAG\n{tail}").text() == "30 O\n{tail}"
+  expect mended_without("MAG", "30 O\nMAG\n{tail}", line_recipe).text() == "30 0\n{tail}"
+}
+
+test "a total is no heading, nor is a line that agrees or that may be confirmed" {
+  scan = each(
+    "TOTAL MAG",
+    "D5 MAG",
+    "[ok] 00 MAG",
+    "\u{C}[ok]MAG",
+    "00 MAG [ok]",
+    "7 MAG\r[ok] 4F O",
+    "MAG\r[ok] 4F O",
+  )
+  expect mended_without("MAG", scan).text() == scan
+}
+
+test "a heading's text may be in its indent, but not in its ending" {
+  expect mended_without("\u{C}MAG", "\u{C}MAG\nMAG\n").text() == "MAG\n"
+  expect mended_without(each("MAG\r", "MAG\r\n"), "MAG\r\n").text() == "MAG\r\n"
+}
+
 test "no text is made up for a number that stands alone" {
   expect mended("2E", `"" .`).verdicts[0] is :kept(:unexplained)
 }
@@ -133,6 +175,7 @@ fn candidates_in(verdict: Verdict, repairs: Repairs, scanned: [u8]) -> List<List
     }
     :kept(:unexplained) => []
     :kept(:too_many(_, _)) => panic("a short line has few repairs")
+    :kept(:heading) | :left_out => panic("the model's pages have no headings")
   }
 }
 

@@ -51,6 +51,7 @@ pub fn check(
         prove shares == sum.lines[done]
         tied.push(shares)
       }
+      :heading => {}
       else => if line.role is :code | :confirmed { settled += u32(formula.checksum.of(line.text)) }
     }
   }
@@ -123,11 +124,12 @@ pub spec fn sum_for(rules: Rules, repairs: Repairs, lines: [Line], found: [Findi
   Sum { lines: shares, total, range }
 }
 
-// A line adds the page checksum of one of its rivals, or else of its own text if it has one.
+// A line adds the page checksum of one of its rivals, or else of its own text if it has one. A
+// heading adds nothing.
 pub spec fn shares_for(rules: Rules, repairs: Repairs, line: Line, finding: Finding) -> Shares {
   if finding is :rivals(rivals) {
     rivals.map(rival => share_of(rules, rival_text(repairs, line, rival)))
-  } else if line.role is :code | :confirmed {
+  } else if line.role is :code | :confirmed and finding is not :heading {
     [share_of(rules, line.text)]
   } else {
     [0]

@@ -1,4 +1,4 @@
-// Tells the user what was repaired, and which lines need a human eye.
+// Tells the user what was repaired or left out, and which lines need a human eye.
 import ./buffer { Buffer, Phrase }
 import ./chart { Chart }
 import ./digits { Digits }
@@ -131,6 +131,7 @@ pub fn Reporter.add_page(
         is_dearer = slack is :met(dearer) and dearer.has(i)
         @add_repair(number, line, repair.fixes, total, is_dearer)
       }
+      :left_out => @add_heading(number, line)
       :kept(finding) => @add_finding(number, line, finding, total, slack, repairs)
     }
 
@@ -142,7 +143,7 @@ pub fn Reporter.add_page(
 }
 
 pub spec fn needs_an_eye(verdict: Verdict) -> Bool {
-  verdict is not :repaired(_) | :kept(:nothing_wrong)
+  verdict is not :repaired(_) | :left_out | :kept(:nothing_wrong)
 }
 
 // Returns the report so far, and begins another.
@@ -182,6 +183,12 @@ fn Reporter.add_repair(
   @out.add("\n")
 }
 
+fn Reporter.add_heading(edit self, number: Int, line: Line) {
+  @begin_line(number)
+  @out.add(": heading left out: ")
+  @add_scanned(line)
+}
+
 fn Reporter.add_finding(
   edit self,
   number: Int,
@@ -200,6 +207,7 @@ fn Reporter.add_finding(
 
   match take finding {
     :nothing_wrong => {}
+    :heading => panic("a heading was kept")
     :confirmed_but_disagrees => @flag(number, line, "it's confirmed, but {@actual(line)}")
     :unexplained if listing.doubt_about(line.text) is some(doubt) => {
       @flag(number, line, doubt_problem(doubt))
@@ -242,6 +250,10 @@ fn Reporter.flag(edit self, number: Int, line: Line, problem: Str) {
   @out.add(": CHECK: ")
   @out.add(problem)
   @out.add("\n  scanned ")
+  @add_scanned(line)
+}
+
+inline fn Reporter.add_scanned(edit self, line: Line) {
   add_safely(edit @out, line.head)
   add_safely(edit @out, line.text)
   @out.add("\n")

@@ -99,7 +99,7 @@ fn play(
 fn settled_sum(formula: Formula, lines: [Line], found: [Finding]) -> Int {
   var sum = 0
   for i, line in lines {
-    if line.role is :code | :confirmed and found[i] is not :rivals(_) {
+    if line.role is :code | :confirmed and found[i] is not :rivals(_) | :heading {
       sum += formula.checksum.of(line.text)
     }
   }
