@@ -26,11 +26,17 @@ data Options {
   // if a page misses its total or the total can't be read, let the total choose readings that cost
   // up to N more than the cheapest, over the whole page
   slack: Budget = 0,
+  // leave out each line that contains TEXT, such as a running head, unless it's a total, agrees
+  // with its checksum or has [ok] in it
+  headings: List<cli.AnyText>,
   listing: cli.FileOrDash,  // the recognized text, or - for standard input
 }
 
 Options is cli.Cli {
-  recipe as "-r --recipe", lookalikes as "-l --lookalikes", listing as "LISTING"
+  recipe as "-r --recipe",
+  lookalikes as "-l --lookalikes",
+  headings as "--heading TEXT",
+  listing as "LISTING"
 }
 
 type ReportLost {}
@@ -68,6 +74,11 @@ fn main() -> u8 {
 }
 
 fn read_rules(options: Options) -> Rules {
+  if options.headings.any(heading => heading.text().is_blank()) {
+    fail Mistake { message: "--heading can't be empty or only white space" }
+  }
+
+  headings = options.headings.map(heading => system.raw_name_bytes(heading.text()))
   magazine = read_with(options.recipe, text => recipe.parse(text))
   confusions = read_with(options.lookalikes, text => lookalikes.parse(text))
   if options.slack > 0 and magazine.page is none {
@@ -77,7 +88,7 @@ fn read_rules(options: Options) -> Rules {
   }
 
   max_cost = options.max_cost else confusions.default_limit()
-  Rules { recipe: magazine, lookalikes: confusions, max_cost, slack: options.slack }
+  Rules { recipe: magazine, lookalikes: confusions, max_cost, slack: options.slack, headings }
 }
 
 fn read_with<T: Owned>(file: cli.File, parse: fn(Str) -> T fails Mistake) -> T {

@@ -37,6 +37,11 @@ sed 's/^lE/1E/' mended > finished
 expect_exit 0 - < finished > again 2> report
 cmp finished again
 
+# A heading's text is matched byte for byte, even if it isn't UTF-8. This has a Latin-1 pound sign.
+{ printf '42 MONTHLY \2431\n'; cat finished; } > headed
+expect_exit 0 --heading "$(printf 'Y \243')" headed > again 2> report
+cmp finished again
+
 # One of these 110 zeros was an 8, which the table can't put right. It's a line to check at once.
 echo 'line sum modulus 65536' > wide
 printf '14A8 %0110d\n' 0 > zeros
