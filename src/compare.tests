@@ -108,6 +108,26 @@ test "generated pages are mended as the plain version mends them" (seed: u64) {
   expect_same_either_way(rules, scan)
 }
 
+// The texts are so short that lines of every kind have them, in their checksums too.
+test "headings are left out as the plain version leaves them out" (seed: u64) {
+  var rng = random.new(seed)
+  magazine = any_recipe(edit rng)
+  rows = samples.confusions(edit rng)
+  scan = any_page(edit rng, magazine, rows) + any_page(edit rng, magazine, rows) + "0 O"
+  texts = ["O", "0", "1 ", " r", "£", "m.", "TOTAL", "ok"]
+  headings = List.filled_by(rng.between(1, 3), _ => copy texts[rng.below(texts.size)].bytes)
+  rules = Rules { recipe: magazine, lookalikes: Lookalikes(rows), max_cost: 4, headings }
+  expect_same_either_way(rules, scan)
+}
+
+test "headings of any bytes are left out as the plain version leaves them out" (
+  before: List<u8>,
+  after: List<u8>,
+) {
+  rules = Rules { ..example_rules(), headings: ["MAG".bytes] }
+  expect_same_either_way(rules, concat([before, "MAG", after, "\nE7 20 N=B19O\nTOTAL 8531"]))
+}
+
 test "slack does nothing to a page that meets its total, or that has a line which blocks it" (
   seed: u64,
 ) {

@@ -10,7 +10,8 @@ import ./totals
 
 pub type Verdict =
   | repaired(Repair)
-  | kept(Finding)  // The line stays as scanned. Rivals that lost to others are left out.
+  | kept(Finding)  // The line stays as scanned. Rivals that lost to others are dropped.
+  | left_out
 
 pub type TotalCheck =
   | met
@@ -22,7 +23,23 @@ pub type TotalCheck =
 
 pub data MendedPage { output: List<u8>, verdicts: List<Verdict>, total: TotalCheck }
 
+// The headings are deleted first, so the rest of the page is mended without them.
 pub fn mend_page(rules: Rules, edit searcher: Searcher, lines: [Line]) -> MendedPage {
+  var page = mend_lines(rules, edit searcher, lines.filter(line => not is_heading(rules, line)))
+  for i, line in lines {
+    if is_heading(rules, line) { page.verdicts.insert(i, :left_out) }
+  }
+
+  page
+}
+
+fn is_heading(rules: Rules, line: Line) -> Bool {
+  if line.role is :total or rules.recipe.line.agrees(line.text, line.printed) { return false }
+  scanned = concat([line.head, line.text])
+  not scanned.contains("[ok]") and rules.headings.any(text => scanned.contains(text))
+}
+
+fn mend_lines(rules: Rules, edit searcher: Searcher, lines: [Line]) -> MendedPage {
   var found = List<Finding>()
   for line in lines { found.push(examine(rules, edit searcher, line)) }
 

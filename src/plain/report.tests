@@ -47,6 +47,9 @@ pub fn Report.on_page(edit self, lines: [Line], first_number: Int, page: MendedP
     match page.verdicts[i] {
       :repaired(repair) => @add_repair(number, line, repair.fixes, page.total)
       :kept(finding) => @add_finding(number, line, finding, page.total)
+      :left_out => {
+        @unsent.add("line {number}: heading left out: {safe(line.head)}{safe(line.text)}\n")
+      }
     }
 
     if line.role is :total and total_problem(page, first_number) is some(problem) {
