@@ -199,7 +199,7 @@ pub fn Mender.mend(edit self, rules: Rules, batch: Batch) -> MendedBatch {
     invariant done <= batch.text.size and first_number == batch.first_number + account.lines.size
     invariant listing.are_whole(account.lines, is_at_end: done == batch.text.size)
     invariant account.explains(rules, batch.text[..done], output)
-    invariant account.is_told(rules, batch.first_number, @reporter.report.flagged)
+    invariant account.is_told(rules, batch.first_number, @reporter.report)
 
     spec earlier = batch.text[..done]
     done += listing.read_page(batch.text[done..], edit lines)
@@ -225,7 +225,7 @@ spec data Account { lines: List<Line>, verdicts: List<Verdict> }
 spec fn Account.is_of(self, rules: Rules, batch: Batch, mended: MendedBatch) -> Bool {
   listing.are_whole(@lines, is_at_end: true)
     and @explains(rules, batch.text, mended.output)
-    and @is_told(rules, batch.first_number, mended.report.flagged)
+    and @is_told(rules, batch.first_number, mended.report)
 }
 
 // The output is the input, byte for byte, apart from sound repairs and headings.
@@ -236,11 +236,13 @@ spec fn Account.explains(self, rules: Rules, input: [u8], output: [u8]) -> Bool 
     and every i, line in @lines { mend.is_sound(rules, line, @verdicts[i]) }
 }
 
-// Each line that's kept and still disagrees is flagged, under its own number.
-spec fn Account.is_told(self, rules: Rules, first_number: Int, flagged: [Int]) -> Bool {
+// Each line that still disagrees is flagged, or is shown as left out, under its own number.
+spec fn Account.is_told(self, rules: Rules, first_number: Int, report: Report) -> Bool {
   @verdicts.size == @lines.size and every i, line in @lines {
-    if disagrees(rules, line) {
-      @verdicts[i] is :repaired(_) | :left_out or flagged.has(first_number + i)
+    match @verdicts[i] {
+      :repaired(_) => true
+      :kept(_) => not disagrees(rules, line) or report.flagged.has(first_number + i)
+      :left_out => report.left_out.has(first_number + i)
     }
   }
 }

@@ -65,6 +65,17 @@ pub fn mend_page(rules: Rules, edit bench: Workbench, lines: [Line]) -> MendedPa
     }
   }
 
+  claim every i, line in lines { (result.verdicts[i] is :left_out) == is_heading(rules, line) }
+
+  // The harm: a total, a line that was right or one that the user didn't name is lost.
+  claim every i, line in lines {
+    if result.verdicts[i] is :left_out {
+      line.role is not :total
+        and not rules.recipe.line.agrees(line.text, line.printed)
+        and any text in rules.headings { (line.head + line.text).contains(text) }
+    }
+  }
+
   // The harm: a line that was right is changed, or one that's wrong passes for right.
   claim every i, line in lines {
     (result.verdicts[i] is :kept(:nothing_wrong)) == not disagrees(rules, line)

@@ -48,11 +48,13 @@ pub fn Tally.summary(self) -> Text {
   "{@repaired.with_noun("line")} repaired, {@flagged.with_noun("line")} to check\n"
 }
 
-// The report on some pages. `flagged` has the numbers of the lines that it says to check.
+// The report on some pages. `flagged` has the numbers of the lines that it says to check, and
+// `left_out` those of the headings that it shows.
 pub type Report {
   pieces: List<Piece> = [],
   pub readonly tally: Tally = Tally {},
   pub readonly flagged: ProofOnly<List<Int>> = proof_only([]),
+  pub readonly left_out: ProofOnly<List<Int>> = proof_only([]),
 }
   claim @tally.flagged == @flagged.size
 
@@ -115,6 +117,11 @@ pub fn Reporter.add_page(
   claim every number in old @report.flagged { @report.flagged.has(number) }
   claim every i, verdict in old verdicts {
     if needs_an_eye(verdict) { @report.flagged.has(first_number + i) }
+  }
+
+  claim every number in old @report.left_out { @report.left_out.has(number) }
+  claim every i, verdict in old verdicts {
+    if verdict is :left_out { @report.left_out.has(first_number + i) }
   }
 
   claim every i in 0..min(lines.size, (old verdicts).size) {
@@ -184,6 +191,13 @@ fn Reporter.add_repair(
 }
 
 fn Reporter.add_heading(edit self, number: Int, line: Line) {
+  claim @report.left_out == old @report.left_out + [number]
+  claim Reporter.begin_line(number: number) called
+
+  // The harm: a heading counts as repaired, or as a line to check, which sets the exit code.
+  claim @report.tally == old @report.tally
+
+  @report.left_out = proof_only(@report.left_out + [number])
   @begin_line(number)
   @out.add(": heading left out: ")
   @add_scanned(line)
