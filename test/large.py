@@ -117,6 +117,34 @@ def shelf_with_slack(pages):
         assert right > len(missed) / 2 and wrong <= len(missed) / 100
 
 
+def shelf_with_headings(pages):
+    # The running heads are all through the shelf, so the line numbers have to hold across batches.
+    ticket.write_magazine(rng, "headed", *ticket.MAGAZINES["sum251"][:2], pages)
+    deleted = Path("headed.scan").read_text().splitlines(keepends=True)
+    scan, numbers, notices = [], [], []
+    for line in deleted:
+        if rng.randrange(50) == 0:
+            scan.append(f"Page {len(scan)} BENCHMARK MONTHLY\n")
+            notices.append(f"line {len(scan)}: heading left out: {scan[-1][:-1]}")
+        scan.append(line)
+        numbers.append(len(scan))
+
+    def run(lines, *options):
+        command = [os.environ["PROGRAM"], "-r", "headed.recipe", "-l", "headed.table", "--slack", "2", *options, "-"]
+        return subprocess.run(command, input="".join(lines), capture_output=True, text=True, timeout=60)
+
+    def renumbered(match):
+        return re.sub(r"\d+", lambda number: str(numbers[int(number[0]) - 1]), match[0])
+
+    mended, by_hand = run(scan, "--heading", "BENCHMARK MONTHLY"), run(deleted)
+    assert mended.returncode == by_hand.returncode == 1 and mended.stdout == by_hand.stdout
+    report = mended.stderr.splitlines()
+    assert [line for line in report if "heading left out" in line] == notices
+    expected = re.sub(r"^line \d+|until lines? [\d, ]+", renumbered, by_hand.stderr, flags=re.M)
+    assert [line for line in report if "heading left out" not in line] == expected.splitlines()
+    print(f"headed: {len(notices)} headings left out, {report[-1]}")
+
+
 def long_line():
     text = program_line(10, 600)
     line = f"{line_checksum(text)} {text}"
@@ -160,3 +188,4 @@ page_of_ties()
 on_any_number_of_cores()
 shelf(int(sys.argv[1]) if sys.argv[1:] else 2000)
 shelf_with_slack(int(sys.argv[1]) if sys.argv[1:] else 2000)
+shelf_with_headings(int(sys.argv[1]) if sys.argv[1:] else 2000)
