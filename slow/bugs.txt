@@ -252,3 +252,27 @@ if others.size < @picks(0).size {
 slack: a misread checksum is shown before the repairs
 :misread_checksum => (1,
 :misread_checksum => (-1,
+
+slack: a confirmed total is read as other values
+if last.has_mark() { 0 }
+if last.has_mark() { 1 }
+
+slack: a heading counts toward the total
+found[i] is not :rivals(_) | :heading {
+found[i] is not :rivals(_) {
+
+listing: a heading's text isn't looked for in its checksum
+text => whole.contains(text)
+text => @text.contains(text)
+
+listing: a heading's text is looked for in its ending
+whole = @head + @text
+whole = @head + @text + @ending
+
+listing: a heading has a mark before its text
+not whole.contains(confirmed_mark)
+not @text.contains(confirmed_mark)
+
+report: a heading is numbered from its page
+@add_heading(number, line)
+@add_heading(i + 1, line)
