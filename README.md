@@ -28,13 +28,14 @@ is, 2 for input that it can't use, and 3 if output was lost. Give `-` to read st
 3. If just one repair is left, it's accepted. Otherwise the line stays as scanned, and every rival
    that's left is shown. A checksum is never rewritten.
 
-If no choice of rivals gives the total, nothing on that page is changed, and all of them are shown.
+If no choice of rivals gives the total, nothing on that page is repaired, and all of them are shown.
 `--slack`, below, can then look further.
 
-Nor is anything changed if the page has no total, or its total can't be read or checked. A line with
+Nor is anything repaired if the page has no total, or its total can't be read or checked. A line with
 just one repair is then a line to check, whose repair "waits for the page's total". One line with no
 rival, such as a heading, is enough to stop a total from being checked, and the total's CHECK names
 all such lines. Put them right or take them out, and the next run can accept the repairs that waited.
+`--heading`, below, takes running heads out for you.
 
 For a listing that was printed without totals, leave out the recipe's `page` line. Step 2 is then
 skipped, and each repair is accepted as "unchecked by a page total". **Such a repair may be wrong,
@@ -49,6 +50,28 @@ replaces it, upward or downward. A repair that costs exactly the limit is allowe
 **A total can be met by chance, even without slack.** Each combination of rivals is one more try at
 it, and a 16-bit total is met by about one wrong try in 65,536. Without slack nothing limits the
 tries, so take care with a short total, or a page that has many lines with several rivals.
+
+## Headings
+`--heading TEXT` leaves running heads out of the listing. Give it once for each text that they have:
+
+    tmp/mend -r recipe.txt -l lookalikes.txt --heading "BENCHMARK MONTHLY" --heading Listings scan.txt
+
+A *heading* is a line that contains any TEXT, anywhere before its ending, byte for byte and in the same
+case. A total is never one, nor is a line that agrees with its checksum, or one with `[ok]` anywhere in
+it. A TEXT can't be empty or only white space.
+
+A heading is left out whole, with its indent and its ending, whatever becomes of its page's total. The
+other lines are mended as if you had deleted it. It isn't counted as repaired or as a line to check,
+and doesn't affect the exit code. The report shows each one, and keeps the scanned file's line numbers:
+
+    line 1: heading left out: 42 BENCHMARK MONTHLY March 1984
+
+- **A misread program line that contains TEXT is taken for a heading,** and left out. Its page should
+  then miss its total, but without totals only the report tells you. So choose a TEXT that the program
+  is unlikely to have, and read what was left out. To keep such a line, put it right or mark it `[ok]`.
+- A lone carriage return doesn't end a line, so lines that it joins to a heading are left out too.
+- **A misread heading may be missed,** since TEXT isn't matched by the table of lookalikes. It's then
+  treated as a program line, and so is a heading whose page number happens to be its checksum.
 
 ## Slack
 Under a short line checksum, a wrong repair is often cheaper than the right one, and the page then
@@ -67,7 +90,7 @@ read, and that has no line which stops a total from being checked.
 | The winners | What happens |
 |-|-|
 | All read the total as printed | It's met, and a repair that they all share is accepted. One with an extra is "repaired, though not the cheapest". |
-| Some read the total otherwise | Nothing changes. "The total may be misread", and its other values are shown. A repair that they all share waits. |
+| Some read the total otherwise | Nothing is repaired. "The total may be misread", and its other values are shown. A repair that they all share waits. |
 | There are none | The page comes out and is reported as it is without slack. |
 
 A line on which the winners differ stays as scanned, and just their readings of it are shown.
@@ -155,20 +178,25 @@ src/ranker.stet the one for dearer repairs.
 **Proved of each page** (src/mend.stet), given the rivals that the search found:
 - A confirmed line comes out exactly as it went in, whatever spaces, tabs and form feeds are
   before its `[ok]`, and with or without a byte order mark before those. So does a line that agrees
-  with its checksum, and one with `[ok]` or a carriage return in its text.
+  with its checksum, one with `[ok]` in its text, and one with a carriage return there that isn't a
+  heading.
+- Just the headings are left out. So each line that's left out contains one of your TEXTs, isn't a
+  total and disagrees with its checksum.
 - Every accepted repair matches its line's checksum, costs no more than the limit, and uses only
   listed confusions, none of them inside a character. This is **checked on every repair** as the
   program runs: what's proved is that no repair gets around the check, and that its tests of the cost
   and the confusions are exact.
 - A total that can be checked is checked. Without slack, it's met just when some choice of rivals
   adds up to it. If it's met, with slack or without, the page adds up to it with the accepted repairs,
-  and one of the readings that are left for each line that has any.
-- If the recipe has a page checksum, nothing changes on a page unless its total is met.
+  and one of the readings that are left for each line that has any. A heading adds nothing to it, and
+  doesn't stop it from being checked.
+- If the recipe has a page checksum, nothing changes on a page unless its total is met, except that
+  its headings are left out.
 - Without slack, a total that's met drops just the rivals that can't be part of it. If the total is
   met, or the recipe has no page checksum, a repair that's left alone is accepted. If several rivals
   are left, none is accepted, and all of them are passed to the report.
 - Once a page has been judged by its rivals, slack leaves it as it is, unless its total was missed or
-  can't be read. Nothing changes on a page where slack finds that the total may be misread.
+  can't be read. Nothing is repaired on a page where slack finds that the total may be misread.
 
 **Proved of the winners** (src/contest.stet), given the readings of each line and of the total:
 - Each winner adds up within the page's slack, no cheaper page reading adds up, and every equally
@@ -179,10 +207,11 @@ src/ranker.stet the one for dearer repairs.
 **Proved of the listing** (src/batch.stet, src/listing.stet and src/main.stet):
 - It's cut into batches with no byte lost or repeated, as long as it doesn't change and no read fails.
   A batch ends only after a total or at the end, a page at its total, and a line at its newline.
-- What's printed for a batch is that batch byte for byte, apart from the accepted repairs. A repair
-  changes only its line's text, and not its checksum or its ending.
-- Each line of a batch that still disagrees is flagged under its own number, and added to the count of
-  lines to check. So is a total that's missed or can't be checked.
+- What's printed for a batch is that batch byte for byte, apart from the accepted repairs and the
+  headings. A repair changes only its line's text, and not its checksum or its ending.
+- Each line of a batch that's kept and still disagrees is flagged under its own number, and added to
+  the count of lines to check. So is a total that's missed or can't be checked.
+- Each heading is passed to the report under its own number, and showing it adds to neither count.
 - A read that fails while a batch is being cut isn't taken for the end of the listing.
 
 **Only tested:**
@@ -193,16 +222,19 @@ src/ranker.stet the one for dearer repairs.
 - Under slack: finding the readings and their extras, that the slack is cut no further than it has to
   be, and what's made of the winners, which is that only a repair they all share is accepted, and that
   the total is met only if they all read it as printed. The tests compare whole pages with the slow
-  model, and a met page's report with the one that it has without slack.
+  model, and a met page's report with the one that it has without slack. That a total with `[ok]` is
+  read only as printed is tested in the same way.
+- That the other lines are mended and reported just as if the headings had been deleted. The tests
+  compare the two on generated pages, with slack and without. Reading `--heading` is only tested too.
 - That a repair that's only shown is within the limit on its cost, and which limit is in force.
 - Computing and reading checksums and totals. The claims call the same code for those as the program.
 - The report's text, which has to be just that of the plain version. That has no slack, so what slack
-  adds to the report is tested on examples. The proofs stop where a line is flagged, so it's only
-  tested that its CHECK and each of its rivals are really written out.
+  adds to the report is tested on examples. The proofs stop where a line is passed to the report, so
+  it's only tested that a CHECK, each of its rivals and each heading are really written out, and once.
 - That each batch is printed once and in order, and that the exit code goes by the final count.
 - Which pages are printed when a read fails, and reading the recipe and the table.
 - The built program, on the example, on 100,000 lines whose true text is known, with slack and
-  without, and on one core against four.
+  without, on as many with running heads, and on one core against four.
 
 `slow/plant_bugs.py` plants each of the bugs in slow/bugs.txt, most of them in the search, and checks
 that a test fails. It takes a few minutes. Run it after you change the search or its tests.
