@@ -176,33 +176,37 @@ src/ranker.stet the one for dearer repairs.
 
 ## What's proved, and what isn't
 **Proved of each page** (src/mend.stet), given the rivals that the search found:
-- A confirmed line comes out exactly as it went in, whatever spaces, tabs and form feeds are
-  before its `[ok]`, and with or without a byte order mark before those. So does a line that agrees
-  with its checksum, one with `[ok]` in its text, and one with a carriage return there that isn't a
-  heading.
+- A confirmed line comes out exactly as it went in, even with an indent or a byte order mark before
+  its `[ok]`. So does a line that agrees with its checksum, or has `[ok]` in its text. A line with a
+  lone carriage return in its text is never repaired, though it may be left out as a heading.
 - Just the headings are left out. So each line that's left out contains one of your TEXTs, isn't a
   total and disagrees with its checksum.
 - Every accepted repair matches its line's checksum, costs no more than the limit, and uses only
   listed confusions, none of them inside a character. This is **checked on every repair** as the
   program runs: what's proved is that no repair gets around the check, and that its tests of the cost
   and the confusions are exact.
-- A total that can be checked is checked. Without slack, it's met just when some choice of rivals
-  adds up to it. If it's met, with slack or without, the page adds up to it with the accepted repairs,
-  and one of the readings that are left for each line that has any. A heading adds nothing to it, and
-  doesn't stop it from being checked.
+- A total that can be checked is checked. A heading adds nothing to it, and doesn't block it.
+- If a total is met, the page adds up to it, with the accepted repairs and one of the readings shown
+  for each line that's still in doubt. That doesn't prove them right, as a total can be met by chance.
 - If the recipe has a page checksum, nothing changes on a page unless its total is met, except that
   its headings are left out.
-- Without slack, a total that's met drops just the rivals that can't be part of it. If the total is
-  met, or the recipe has no page checksum, a repair that's left alone is accepted. If several rivals
-  are left, none is accepted, and all of them are passed to the report.
-- Once a page has been judged by its rivals, slack leaves it as it is, unless its total was missed or
-  can't be read. Nothing is repaired on a page where slack finds that the total may be misread.
+
+**Proved of each step in judging a page** (src/page_total.stet and src/mend.stet). That each step's
+answer is passed on unchanged is only tested.
+- Without slack, a total is met just when some choice of rivals adds up to it. Just the rivals that
+  can't be part of it are then dropped.
+- If one repair is all that's left for a line, it's accepted, as long as the total is met or the recipe
+  has no page checksum. If several rivals are left, none is accepted, and all are kept to be shown.
+- Slack leaves a page as it is, unless its total was missed or can't be read. Nothing is repaired on a
+  page where slack finds that the total may be misread.
 
 **Proved of the winners** (src/contest.stet), given the readings of each line and of the total:
 - Each winner adds up within the page's slack, no cheaper page reading adds up, and every equally
   cheap one that does is a winner too. There's a winner if any reading within that slack adds up.
 - There are no winners if the page readings up to their extra outnumber a hundredth of the range. This
   is **checked on every page** that slack applies to: what's proved is that the count misses none.
+  It limits the tries, and not the chance that a wrong one wins. Under a plain-sum total, that chance
+  can be far above one in a hundred (see REVIEWS.md).
 
 **Proved of the listing** (src/batch.stet, src/listing.stet and src/main.stet):
 - It's cut into batches with no byte lost or repeated, as long as it doesn't change and no read fails.
@@ -210,7 +214,8 @@ src/ranker.stet the one for dearer repairs.
 - What's printed for a batch is that batch byte for byte, apart from the accepted repairs and the
   headings. A repair changes only its line's text, and not its checksum or its ending.
 - Each line of a batch that's kept and still disagrees is flagged under its own number, and added to
-  the count of lines to check. So is a total that's missed or can't be checked.
+  the count of lines to check. So is a total that's missed. That the same goes for a total that can't
+  be read or checked is only tested.
 - Each heading is passed to the report under its own number, and showing it adds to neither count.
 - A read that fails while a batch is being cut isn't taken for the end of the listing.
 
@@ -230,7 +235,7 @@ src/ranker.stet the one for dearer repairs.
 - Computing and reading checksums and totals. The claims call the same code for those as the program.
 - The report's text, which has to be just that of the plain version. That has no slack, so what slack
   adds to the report is tested on examples. The proofs stop where a line is passed to the report, so
-  it's only tested that a CHECK, each of its rivals and each heading are really written out, and once.
+  it's only tested that each repair, CHECK, rival and heading is really written out, and once.
 - That each batch is printed once and in order, and that the exit code goes by the final count.
 - Which pages are printed when a read fails, and reading the recipe and the table.
 - The built program, on the example, on 100,000 lines whose true text is known, with slack and
