@@ -710,6 +710,69 @@ test "slack is refused if the recipe has no page checksum, or if it's not a whol
   })
 }
 
+const example_table: [u8] = embed "../example/lookalikes.txt"
+const by_chance = "this total may be met by chance, as its page has too many readings"
+
+// The entries of a report that are about these lines.
+fn entries_for(report: Str, first: Int, last: Int) -> List<Text> {
+  var entries = List<Text>(), is_wanted = false
+  for line in report.lines() {
+    if not line.starts_with(" ") {
+      is_wanted = line.strip_prefix("line ")?.cut(':').0.to_int() is some(n) and first <= n <= last
+    }
+
+    if is_wanted { entries.push(line) }
+  }
+
+  entries
+}
+
+// The rivals of these lines combine in 2,880 ways, and a wrong one gives the total.
+test "a dirty page that adds up is reported as if it had no total, which is a line to check"
+    with scenarios {
+  lines = """
+    7D 10 DATA l8,813,205,6O: F0R l=1 TO 7S1: 5-S+SIN(I)*.7II
+    32 20 FOR I=l TO 944; 5=S+SIN(I)*.l65
+    52 30 A(I.J)-B(J,1)/SZ3
+    AA 40 GO5U8 6: PR1NT "TIME";T-806: S=S+5IN(I)*.126
+    82 5O FOR I=l TO 850: G0SU8 248: A(I,J)-B(J,I)/I
+    4E GO A(l.J)=B(J,1)/687: GOSU8 53O: IF B>97 THEN 5TOP
+
+    """
+  with_monthly(() => {
+    write_file("table", example_table)
+    expect run_with(each("", "--slack 3"), "{lines}TOTAL 5A8C\n") == CommandResult {
+      exit_code: 1,
+      stdout: "{lines}TOTAL 5A8C\n",
+      stderr: """
+        {entries_for(run_on(lines).stderr, 1, 6).join("\n")}
+        line 7: CHECK: {by_chance}
+          scanned TOTAL 5A8C
+        0 lines repaired, 7 lines to check
+
+        """,
+    }
+  })
+}
+
+// The first page has three tries, and the second has four.
+test "a page may have as many tries as a hundredth of its total's range, and no more"
+    with scenarios {
+  clean = "14 10 C=C+l\n4F 20 GOSU8 5l84: GOTO 39O\nTOTAL 047\n"
+  dirty = "14 10 C=C+l\n60 S0 GOSU8 8359: GOT0 640\nB6 2O GO5UB 4ll5: GOTO 290\nTOTAL 278\n"
+  with_page_checksum("page sum modulus 300 multiplier 7 digits 0123456789", () => {
+    outcome = run_with("--slack 1", clean + dirty)
+    expect outcome.stdout == "14 10 C=C+1\n4F 20 GOSUB 5184: GOTO 390\nTOTAL 047\n" + dirty
+    expect outcome.exit_code == 1 and outcome == run_on(clean + dirty)
+    expect outcome.stderr.lines().filter(line => line.contains("CHECK")) == [
+      "line 4: CHECK: its repair waits for the page's total",
+      "line 5: CHECK: 2 readings are equally cheap",
+      "line 6: CHECK: 2 readings are equally cheap",
+      "line 7: CHECK: {by_chance}",
+    ]
+  })
+}
+
 const monthly_heading = `--heading "BENCHMARK MONTHLY"`
 
 test "a running head is left out and reported, and holds nothing back" with scenarios {
