@@ -69,11 +69,19 @@ const methods: List<Text> = [
   "crc bits 11 polynomial 0x385 start 77",
 ]
 
+// Only a long total may choose among many rivals.
+const long_methods: List<Text> = [
+  "sum modulus 65536",
+  "sum modulus 1048573 multiplier 31",
+  "fletcher modulus 255",
+  "crc bits 16 polynomial 0x1021",
+]
+
 fn any_recipe(edit rng: Rng) -> Recipe {
   var text = ""
-  for name in ["line", "page"] {
+  for (name, choices) in [("line", copy methods), ("page", methods + long_methods)] {
     ignored = ["", "", " ", ". "][rng.below(4)]
-    text += "{name} {methods[rng.below(methods.size)]} ignore \"{ignored}\"\n"
+    text += "{name} {choices[rng.below(choices.size)]} ignore \"{ignored}\"\n"
   }
 
   recipe.parse(text)

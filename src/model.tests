@@ -171,6 +171,9 @@ fn value_of(printed: [u8], width: Int) -> Int? {
 // What each line could be once the total has had its say, and what's written for it.
 pub data Outcome { candidates: List<List<u8>>, written: List<u8> }
 
+// Whether a page with this many tries could be expected to add up by chance.
+fn are_too_many(tries: Int, page: Formula) -> Bool { tries > 1 and 100 * tries > range_of(page) }
+
 // `total` is none if the page has no total that can be read.
 pub fn outcomes(magazine: Magazine, lines: [ScannedLine], total: Int?) -> List<Outcome> {
   rivals = lines.map(line => cheapest_of(costs_of(magazine, line))?.texts else [])
@@ -179,7 +182,7 @@ pub fn outcomes(magazine: Magazine, lines: [ScannedLine], total: Int?) -> List<O
     page = magazine.page else return false
     var sum = 0
     for i, pick in picks { sum += checksum_of(page, rivals[i][pick]) }
-    total == sum % range_of(page)
+    total == sum % range_of(page) and not are_too_many(choices.size, page)
   })
 
   may_change = magazine.page is none or not meeting.is_empty()
@@ -255,7 +258,8 @@ pub fn with_slack(
   })
 
   if fitting.any(reading => reading.extra == 0) {
-    return Slackened { outcomes: without, is_met: true }
+    tries = all.count(reading => reading.extra == 0)
+    return Slackened { outcomes: without, is_met: not are_too_many(tries, page) }
   }
 
   var left = slack

@@ -16,6 +16,7 @@ sys.dont_write_bytecode = True
 sys.path.insert(0, str(Path(__file__).parent / "../bench"))
 import shelf as ticket
 
+EXAMPLE_RECIPE = (Path(__file__).parent / "../example/recipe.txt").read_text()
 EXAMPLE_TABLE = (Path(__file__).parent / "../example/lookalikes.txt").read_text()
 RECIPE = "line crc bits 16 polynomial 0x1021\npage sum modulus 1048573 multiplier 31"
 MISREADINGS = {"0": "O", "O": "0", "1": "l", "I": "l", "5": "S", "8": "B", "m": "rn", ":": ";"}
@@ -84,27 +85,32 @@ def shelf(pages):
     assert len(flagged) < 0.02 * sum(a != b for a, b in zip(printed, scan))
 
 
-def shelf_with_slack(pages):
-    # Under the example's short line checksum, a wrong repair is often the cheapest.
-    recipe = (Path(__file__).parent / "../example/recipe.txt").read_text()
+def monthly_shelf(pages, page_lines, mistakes_in):
+    """Returns pages under the example's recipe, as they were printed and as they were scanned."""
     _, _, short_checksum = ticket.weighted_sum(251, 3)
     printed, scan = [], []
     for _ in range(pages):
-        texts = [program_line(10 * number, rng.randint(1, 2)) for number in range(1, 51)]
+        texts = [program_line(10 * number, rng.randint(1, 2)) for number in range(1, page_lines + 1)]
         counted = [text.replace(" ", "") for text in texts]
         for text, checksum in zip(texts, map(short_checksum, counted)):
             printed.append(f"{checksum:02X} {text}")
-            scan.append(f"{checksum:02X} {misread(text, rng.choices([0, 1, 2, 3], [75, 18, 5, 2])[0])}")
+            scan.append(f"{checksum:02X} {misread(text, mistakes_in(text))}")
         printed.append("TOTAL %04X" % (sum(binascii.crc_hqx(text.encode(), 0) for text in counted) % 65536))
         scan.append(printed[-1])
+    return printed, scan
+
+
+def shelf_with_slack(pages):
+    # Under the example's short line checksum, a wrong repair is often the cheapest.
+    printed, scan = monthly_shelf(pages, 50, lambda _: rng.choices([0, 1, 2, 3], [75, 18, 5, 2])[0])
 
     def pages_of(lines):
         return [lines[first : first + 51] for first in range(0, len(lines), 51)]
 
-    without, flagged = mend("no-slack", recipe, EXAMPLE_TABLE, scan)
+    without, flagged = mend("no-slack", EXAMPLE_RECIPE, EXAMPLE_TABLE, scan)
     missed = {index // 51 for index in flagged if index % 51 == 50}
     for slack in [3, 2**63 - 1]:
-        lines, flagged = mend(f"slack-{slack}", recipe, EXAMPLE_TABLE, scan, ["--slack", str(slack), *ANY_COST])
+        lines, flagged = mend(f"slack-{slack}", EXAMPLE_RECIPE, EXAMPLE_TABLE, scan, ["--slack", str(slack), *ANY_COST])
         right = wrong = 0
         for page, (mended, before, true) in enumerate(zip(*map(pages_of, [lines, without, printed]))):
             if page not in missed or 51 * page + 50 in flagged:
@@ -115,6 +121,17 @@ def shelf_with_slack(pages):
                 wrong += 1
         print(f"  of {len(missed)} pages that missed their totals, {right} are right now, and {wrong} wrong")
         assert right > len(missed) / 2 and wrong <= len(missed) / 100
+
+
+def dirty_shelf(pages):
+    # However badly it's scanned, hardly a page may get a wrong repair. Nothing here counts tries.
+    for share in [0.02, 0.1, 0.3]:
+        printed, scan = monthly_shelf(
+            pages, 20, lambda text: sum(rng.random() < share for char in text if char in MISREADINGS)
+        )
+        lines, _ = mend(f"dirty-{share}", EXAMPLE_RECIPE, EXAMPLE_TABLE, scan)
+        wrong = {index // 21 for index, line in enumerate(lines) if line not in (scan[index], printed[index])}
+        assert len(wrong) <= pages / 100, f"{len(wrong)} of {pages} pages got wrong repairs"
 
 
 def shelf_with_headings(pages):
@@ -189,3 +206,4 @@ on_any_number_of_cores()
 shelf(int(sys.argv[1]) if sys.argv[1:] else 2000)
 shelf_with_slack(int(sys.argv[1]) if sys.argv[1:] else 2000)
 shelf_with_headings(int(sys.argv[1]) if sys.argv[1:] else 2000)
+dirty_shelf(int(sys.argv[1]) if sys.argv[1:] else 2000)

@@ -15,6 +15,7 @@ pub type Verdict =
 
 pub type TotalCheck =
   | met
+  | by_chance
   | missed   // No choice of rivals gives the total.
   | blocked  // Some line has no list of rivals, so the page can't be added up.
   | unreadable
@@ -69,7 +70,15 @@ fn check_total(rules: Rules, lines: [Line], found: [Finding]) -> (TotalCheck, Li
   }
 
   allowed = totals.allowed(shares, total, formula.range())
-  (if allowed[0].has(true) { :met } else { :missed }, allowed)
+  if not allowed[0].has(true) { return (:missed, []) }
+
+  var tries = 1
+  for choices in shares {
+    tries *= choices.size
+    if tries > 1 and 100 * tries > formula.range() { return (:by_chance, []) }
+  }
+
+  (:met, allowed)
 }
 
 // Returns what the line adds to the total, with an item for each rival if it has any.

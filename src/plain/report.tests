@@ -15,6 +15,7 @@ table doubt_problem(doubt: Doubt) -> Str {
 fn total_problem(page: MendedPage, first_number: Int) -> Text? {
   match page.total {
     :met | :absent => none
+    :by_chance => "this total may be met by chance, as its page has too many readings"
     :missed => "the page doesn't add up to this total, so none of its repairs was accepted"
     :blocked => "this total can't be checked until {blocking_lines(page, first_number)} put right"
     :unreadable => "this total can't be read"
