@@ -17,10 +17,12 @@
 10. A page that meets its total without slack comes out, and is reported, the same with any slack.
 11. Every line that's left out contains one of my `--heading` texts, and is in the report.
 12. The other lines are mended just as if I had deleted those by hand.
+13. Nothing is repaired on a page with too many tries for its total.
 
 ## Other rules
 - A line with over 10,000 equally cheap repairs shows them all as a chart of edits, and not one by one.
 - A total can't be checked if its page has such a line, or one with no rival at all. That total is itself a line to check, as is one that can't be read, or that the recipe has no page checksum for.
+- A page's tries count every rival, even a misread checksum, or two that add the same to the total. Slack's dearer readings aren't tries, and have only their own limit.
 - The CHECK of a total that can't be checked names all of the lines that stop it, and none that only waits.
 - The limit on a repair's cost also applies to supposing that a checksum was misread. It's for each line, and not for a page.
 - One very dear row raises the default limit for every line.

@@ -47,9 +47,13 @@ A line is left to you if its repair would cost more than the limit. By default t
 table's cheapest cost, or its dearest cost if that's more, and 0 for an empty table. `--max-cost N`
 replaces it, upward or downward. A repair that costs exactly the limit is allowed.
 
-**A total can be met by chance, even without slack.** Each combination of rivals is one more try at
-it, and a 16-bit total is met by about one wrong try in 65,536. Without slack nothing limits the
-tries, so take care with a short total, or a page that has many lines with several rivals.
+## How far to trust a total
+**A total can be met by chance.** A page's *tries* are the product of its misread lines' numbers of
+rivals. They're too many if they're more than one, and more than a hundredth of the page checksum's
+range, which is 655 for 16 bits. If such a page adds up, its total doesn't count as met, with any slack
+or none. Its lines come out and are reported as if it had no total, and the total is a line to check:
+"this total may be met by chance, as its page has too many readings". Put right some of the lines that
+have several rivals, and the next run has fewer tries.
 
 ## Headings
 `--heading TEXT` leaves running heads out of the listing. Give it once for each text that they have:
@@ -190,11 +194,14 @@ src/ranker.stet the one for dearer repairs.
   for each line that's still in doubt. That doesn't prove them right, as a total can be met by chance.
 - If the recipe has a page checksum, nothing changes on a page unless its total is met, except that
   its headings are left out.
+- A total is never met, with slack or without, once its page is found to have too many tries. Under
+  slack this is **checked on every page** that has winners.
 
 **Proved of each step in judging a page** (src/page_total.stet and src/mend.stet). That each step's
 answer is passed on unchanged is only tested.
-- Without slack, a total is met just when some choice of rivals adds up to it. Just the rivals that
-  can't be part of it are then dropped.
+- A page is found to have too many tries just when it has, however large their product is.
+- Without slack, a total is met just when some choice of rivals adds up to it and the tries aren't too
+  many. Just the rivals that can't be part of it are then dropped.
 - If one repair is all that's left for a line, it's accepted, as long as the total is met or the recipe
   has no page checksum. If several rivals are left, none is accepted, and all are kept to be shown.
 - Slack leaves a page as it is, unless its total was missed or can't be read. Nothing is repaired on a
@@ -239,7 +246,7 @@ answer is passed on unchanged is only tested.
 - That each batch is printed once and in order, and that the exit code goes by the final count.
 - Which pages are printed when a read fails, and reading the recipe and the table.
 - The built program, on the example, on 100,000 lines whose true text is known, with slack and
-  without, on as many with running heads, and on one core against four.
+  without, on as many with running heads, on 6,000 dirty pages, and on one core against four.
 
 `slow/plant_bugs.py` plants each of the bugs in slow/bugs.txt, most of them in the search, and checks
 that a test fails. It takes a few minutes. Run it after you change the search or its tests.

@@ -91,6 +91,9 @@ pub fn mend_page(rules: Rules, edit bench: Workbench, lines: [Line]) -> MendedPa
     }
   }
 
+  // The harm: a page has so many tries that a wrong one adds up, and its total counts as met.
+  claim page_total.has_too_many_tries returned false or result.total is not :met
+
   bench.repairs.clear()
   var found = List<Finding>()
   found.reserve(lines.size)
@@ -100,8 +103,9 @@ pub fn mend_page(rules: Rules, edit bench: Workbench, lines: [Line]) -> MendedPa
     found.push(bench.examiner.examine(rules, line, edit bench.repairs))
   }
 
-  var (verdicts, total) = judge(rules, edit bench.totaler, bench.repairs, lines, found)
-  outcome = reconsider(rules, edit bench, lines, edit verdicts, edit total)
+  is_crowded = page_total.has_too_many_tries(rules, found)
+  var (verdicts, total) = judge(rules, edit bench.totaler, bench.repairs, lines, found, is_crowded)
+  outcome = reconsider(rules, edit bench, lines, is_crowded, edit verdicts, edit total)
   MendedPage { output: write(lines, verdicts), verdicts, total, slack: outcome }
 }
 
@@ -110,6 +114,7 @@ fn reconsider(
   rules: Rules,
   edit bench: Workbench,
   lines: [Line],
+  is_crowded: Bool,
   edit verdicts: List<Verdict>,
   edit total: TotalCheck,
 ) -> SlackOutcome {
@@ -123,7 +128,7 @@ fn reconsider(
   // The harm: slack is used where it wasn't asked for, or upsets a page that met its total.
   claim if rules.slack == 0 or old total is not :missed | :unreadable { result is :unused }
   claim if result is :unused | :cut { identical(verdicts, old verdicts) }
-  claim if result is :met(_) { total is :met } else { total == old total }
+  claim if result is :met(_) { total is :met and not is_crowded } else { total == old total }
 
   // The harm: a page is changed on the word of a total that may be misread.
   claim if result is :misread(_) {
@@ -147,8 +152,9 @@ fn reconsider(
     :misread(_) => verdicts = found.map(finding => unrepaired(finding))
     :met(_) => {
       // The winning readings are judged as any rivals are, so their repairs get the same checks.
-      (verdicts, total) = judge(rules, edit bench.totaler, bench.repairs, lines, found)
-      if total is not :met { panic("the winners don't add up") }
+      // Choices that mix several winners were never tried, so the tries aren't counted again.
+      (verdicts, total) = judge(rules, edit bench.totaler, bench.repairs, lines, found, is_crowded)
+      if total is not :met { panic("the winners don't meet the total") }
     }
   }
 
@@ -162,6 +168,7 @@ fn judge(
   repairs: Repairs,
   lines: [Line],
   take found: List<Finding>,
+  is_crowded: Bool,
 ) -> (List<Verdict>, TotalCheck) {
   require found.size == lines.size
   proved require every i, line in lines { found[i].is_true_of(rules, line) }
@@ -174,6 +181,7 @@ fn judge(
   }
 
   claim respects_total(rules, repairs, lines, result.0, result.1)
+  claim if is_crowded { result.1 is not :met }
   claim if rules.recipe.page is not none and result.1 is not :met {
     every verdict in result.0 { verdict is not :repaired(_) }
   }
@@ -191,7 +199,7 @@ fn judge(
     }
   }
 
-  (total, allowed) = page_total.check(rules, edit totaler, repairs, lines, found)
+  (total, allowed) = page_total.check(rules, edit totaler, repairs, lines, found, is_crowded)
   var verdicts = List<Verdict>(), ties: Size = 0
   verdicts.reserve(lines.size)
   for done, line in lines {
@@ -339,8 +347,9 @@ spec fn allowed_rivals(rivals: [Rival], sum: Sum, i: Int, count: Int) -> List<Ri
   if sum.allows(i, count - 1) { earlier + [rivals[count - 1]] } else { earlier }
 }
 
-// A total is checked unless it can't be. If it's missed, nothing is repaired. If it's met, the page
-// adds up to it as it's written, with one of the rivals that are shown for each line that has any.
+// A total is checked unless it can't be. If it's missed or may be met by chance, nothing is
+// repaired. If it's met, the page adds up to it as it's written, with one of the rivals that are
+// shown for each line that has any.
 spec fn respects_total(
   rules: Rules,
   repairs: Repairs,
@@ -351,7 +360,7 @@ spec fn respects_total(
   match total {
     :met => verdicts.size == lines.size
       and any choice: Choice { adds_up(choice, rules, repairs, lines, verdicts) }
-    :missed => every verdict in verdicts { verdict is not :repaired(_) }
+    :missed | :by_chance => every verdict in verdicts { verdict is not :repaired(_) }
     :blocked(_) | :unreadable | :not_in_recipe | :absent => {
       page_total.printed_total(rules, lines) is none
         or any verdict in verdicts { verdict is :kept(:unexplained | :too_many(_, _)) }

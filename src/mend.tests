@@ -50,6 +50,24 @@ test "a total that's missed holds back even a repair that has no rival" {
   expect page.verdicts[0] is :kept(:rivals([:repair(_)]))
 }
 
+// Under this total a page may have ten tries. The line with a B may have only its checksum misread.
+test "tries are counted over all of a page's rivals, however many, and one is never too many" {
+  expect mended("7F OO\n7F OO\n7F OO\nTOTAL 514").text() == "7F O0\n7F O0\n7F O0\nTOTAL 514"
+
+  ties = each(4, 64, 200)
+  scan = "7F OO\n".repeat(ties) + "TOTAL {838 * ties % 1000}"
+  expect mended(scan).text() == scan and mended(scan).total is :by_chance
+  expect mended("7F OO\n".repeat(4) + "TOTAL 1").total is :missed
+
+  with_checksum = "7F OO\n7F OO\n7F OO\n5B X\nTOTAL 605"
+  expect mended(with_checksum, "O 0\nX [").total is :met
+  expect mended(with_checksum, "O 0\nX [\nB 8").total is :by_chance
+
+  short_recipe = "{line_recipe}\npage sum modulus 7 multiplier 2"
+  expect mended("30 O\nTOTAL 6", recipe_text: short_recipe).total is :met
+  expect mended("7F OO\nTOTAL 3", recipe_text: short_recipe).total is :by_chance
+}
+
 test "a total notices a mistake that the line's checksum misses" {
   expect mended("7F O0\nTOTAL 559").total is :missed
 }

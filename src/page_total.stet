@@ -1,5 +1,6 @@
 // Checks a page's lines and their rivals against its total.
 import ./choices { Choice, Shares, are_right, can_meet, can_meet_with, reduced_first }
+import ./contest
 import ./findings { Finding, Rival, Rules }
 import ./listing { Line }
 import ./repairs { Repairs }
@@ -9,11 +10,31 @@ part proofs/page_total
 
 pub type TotalCheck =
   | met                  // Some choice of rivals gives the total.
+  | by_chance            // Some choice does, but there are so many that it may well be a wrong one.
   | missed               // No choice of rivals does.
   | blocked(List<Size>)  // These lines have no list of rivals, so the page can't be added up.
   | unreadable
   | not_in_recipe
   | absent
+
+// Each choice of rivals is one try at the total. One try is never too many.
+pub fn has_too_many_tries(rules: Rules, found: [Finding]) -> Bool {
+  spec all_tries = tries_of(found, found.size)
+  claim result
+    == (rules.recipe.page is some(page) and all_tries > 1 and 100 * all_tries > page.range())
+
+  formula = rules.recipe.page else return false
+  most = max(contest.most_readings(formula.range()), 1)
+  var tries = 1
+  for done, finding in found {
+    invariant tries == tries_of(found, done) and tries <= most
+
+    if finding is :rivals(rivals) and rivals.size > 1 { tries *= rivals.size }
+    if tries > most { return true }
+  }
+
+  false
+}
 
 // If the total is met, this also returns which rivals can be part of it, for each line that has
 // more than one.
@@ -23,11 +44,13 @@ pub fn check(
   repairs: Repairs,
   lines: [Line],
   found: [Finding],
+  is_crowded: Bool,  // Whether the page has too many tries.
 ) -> (TotalCheck, List<List<Bool>>) {
   require found.size == lines.size
   spec sum = sum_for(rules, repairs, lines, found)
-  claim (result.0 is :met | :missed) == can_be_checked(rules, lines, found)
-  claim if result.0 is :met | :missed { (result.0 is :met) == sum.can_be_met() }
+  claim (result.0 is :met | :by_chance | :missed) == can_be_checked(rules, lines, found)
+  claim if result.0 is :met | :by_chance | :missed { (result.0 is :missed) != sum.can_be_met() }
+  claim if result.0 is :met | :by_chance { (result.0 is :by_chance) == is_crowded }
   claim if result.0 is :met { sum.is_answered_by(result.1) }
   claim if result.0 is :blocked(blocking) { are_blocking(blocking, found) }
 
@@ -59,7 +82,8 @@ pub fn check(
   owed = (total - settled).floor_mod(totaler.range)
   allowed = totaler.allowed(tied, owed)
   proof only_ties_matter(sum, owed, allowed)
-  (:met, allowed else return (:missed, []))
+  answers = allowed else return (:missed, [])
+  if is_crowded { (:by_chance, []) } else { (:met, answers) }
 }
 
 pub fn blocking_lines(found: [Finding]) -> List<Size> {
@@ -97,6 +121,18 @@ pub fn printed_total(rules: Rules, lines: [Line]) -> (Int, Int)? {
 pub spec fn can_be_checked(rules: Rules, lines: [Line], found: [Finding]) -> Bool {
   printed_total(rules, lines) is not none
     and every finding in found { finding is not :unexplained | :too_many(_, _) }
+}
+
+// The product of the numbers of rivals that the first `count` lines have, if they have any.
+spec fn tries_of(found: [Finding], count: Int) -> Int {
+  claim result >= 1
+  claim if count <= found.size {
+    every fewer in 0..count { tries_of(found, fewer) <= result }
+  }
+
+  if not 1 <= count <= found.size { return 1 }
+  earlier = tries_of(found, count - 1)
+  if found[count - 1] is :rivals(rivals) { earlier * max(rivals.size, 1) } else { earlier }
 }
 
 // Whether these are just the lines that have no list of rivals.

@@ -21,6 +21,7 @@ table doubt_problem(doubt: Doubt) -> Str {
 fn total_problem(total: TotalCheck, slack: SlackOutcome, first_number: Int) -> Text? {
   match total {
     :met | :absent => none
+    :by_chance => "this total may be met by chance, as its page has too many readings"
     :missed | :unreadable if slack is :misread(_) => "the total may be misread"
     :missed => "the page doesn't add up to this total, so none of its repairs was accepted"
     :blocked(blocking) => {

@@ -180,7 +180,7 @@ def page_of_ties():
     texts = [f"{number} {rng.choice(['O0', '0O'])}" for number in range(2000)]
     scan = ["%02X %sOO" % (sum(text.encode()) % 256, text[:-2]) for text in texts] + [page_total(texts)]
     recipe = "line sum modulus 256\npage sum modulus 1048573 multiplier 31"
-    assert mend("page-of-ties", recipe, "O 0", scan) == (scan, set(range(2000)))
+    assert mend("page-of-ties", recipe, "O 0", scan) == (scan, set(range(2001)))
 
 
 def on_any_number_of_cores():

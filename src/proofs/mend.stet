@@ -36,7 +36,7 @@ proof fn total_is_respected(
 
   spec sum = page_total.sum_for(rules, repairs, lines, found)
 
-  require (total is :met | :missed) == page_total.can_be_checked(rules, lines, found)
+  require (total is :met | :by_chance | :missed) == page_total.can_be_checked(rules, lines, found)
   require if total is :met { sum.can_be_met() }
   require every i, finding in found { follows(rules, verdicts[i], finding, i, sum, total, repairs) }
 
