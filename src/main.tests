@@ -773,6 +773,59 @@ test "a page may have as many tries as a hundredth of its total's range, and no 
   })
 }
 
+// The U of GOSUB was read as a V, which isn't in the table.
+test "a total that uses the lines' own checksum doesn't vouch for a repair" with scenarios {
+  crc = "crc bits 16 polynomial 0x1021"
+  with_tool(() => {
+    write_file("recipe", "line {crc}\npage {crc}")
+    write_file("table", example_table)
+    wrong = run_on("487B 10 IF B>50 THEN GOSVB 1850\nTOTAL 487B\n")
+    expect wrong.stdout == "487B 1O IF 8>50 T.HEN GOSVB 1850\nTOTAL 487B\n"
+    expect wrong.stderr.starts_with("line 1: repaired, unchecked by a page total: ")
+
+    write_file("recipe", "line {crc}\npage {crc} start 65535")
+    write_file("table", slack_table)
+    expect run_on("A7F7 10 G0SUB 1850\nTOTAL 8FFB\n") == CommandResult {
+      stdout: "A7F7 10 GOSUB 1850\nTOTAL 8FFB\n",
+      stderr: """
+        line 1: repaired, unchecked by a page total: "0" to "O" at 10
+        1 line repaired, 0 lines to check
+
+        """,
+    }
+  })
+}
+
+test "nor does a plain sum, though a page that misses it is held back" with scenarios {
+  lines = "14 10 C=C+l\nE7 20 N=B19O\n"
+  with_page_checksum("page sum modulus 50 digits 0123456789", () => {
+    expect run_on("{lines}TOTAL 45\n") == CommandResult {
+      stdout: "14 10 C=C+1\nE7 20 N=8190\nTOTAL 45\n",
+      stderr: """
+        line 1: repaired, unchecked by a page total: "l" to "1" at 11
+        line 2: repaired, unchecked by a page total: "B" to "8" at 9, "O" to "0" at 12
+        2 lines repaired, 0 lines to check
+
+        """,
+    }
+
+    missed = run_on("{lines}TOTAL 46\n")
+    expect missed.exit_code == 1 and missed.stdout == "{lines}TOTAL 46\n"
+  })
+}
+
+const weak_refusal =
+  "recipe: --slack can't use a weak page checksum, since wrong repairs often meet a total that's "
+    + "a plain sum, or that's worked out like the line checksum"
+
+test "slack is refused under a weak total" with scenarios {
+  scan = "14 10 C=C+l\n34 70 GO5UB 10S\n9B 160 GO5UB 87S\nTOTAL 074E\n"
+  with_page_checksum("page sum modulus 65536", () => {
+    expect run_with("--slack 1", scan) == refusal(weak_refusal)
+    expect run_with("--slack 0", scan) == run_on(scan) and run_on(scan).exit_code == 1
+  })
+}
+
 const monthly_heading = `--heading "BENCHMARK MONTHLY"`
 
 test "a running head is left out and reported, and holds nothing back" with scenarios {
