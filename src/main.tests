@@ -826,6 +826,45 @@ test "slack is refused under a weak total" with scenarios {
   })
 }
 
+// Each of these differs from some other in just one thing.
+const plain_sums: List<Text> = ["sum modulus 251", "sum modulus 256 multiplier 1"]
+
+const other_methods: List<Text> = [
+  "sum modulus 251 multiplier 3",
+  "sum modulus 251 multiplier 250",
+  "sum modulus 253 multiplier 3",
+  "fletcher modulus 251",
+  "fletcher modulus 253",
+  "crc bits 8 polynomial 1",
+  "crc bits 8 polynomial 7",
+  "crc bits 9 polynomial 7",
+]
+
+test "under any two checksums, a total vouches for repairs and takes slack just if it isn't weak"
+    with scenarios {
+  set_time_limit(120s)
+  methods = plain_sums + other_methods
+  page_method = methods[each(0..methods.size)]
+  settings = each("", "start 1", `ignore " "`, "digits 0123456789")
+  with_tool(() => {
+    for line_method in methods {
+      text = "line {line_method}\npage {page_method} {settings}"
+      magazine = recipe.parse(text)
+      [checksum, total] = [magazine.line, magazine.page else panic("it has a page checksum")].map(
+        formula => formula.digits.print(formula.checksum.of("1 0"))
+      ) else panic("there are two")
+
+      write_file("recipe", text)
+      scan = "{checksum} 1 O\nTOTAL {total}\n"
+      is_weak = plain_sums.has(page_method) or page_method == line_method
+      outcome = run_on(scan)
+      expect outcome.exit_code == 0 and outcome.stdout == "{checksum} 1 0\nTOTAL {total}\n"
+      expect outcome.stderr.contains("unchecked by a page total") == is_weak
+      expect run_with("--slack 1", scan) == if is_weak { refusal(weak_refusal) } else { outcome }
+    }
+  })
+}
+
 const monthly_heading = `--heading "BENCHMARK MONTHLY"`
 
 test "a running head is left out and reported, and holds nothing back" with scenarios {

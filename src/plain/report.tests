@@ -5,6 +5,7 @@ import /src/findings as tuned { Rules }
 import ./findings { Finding, Rival }
 import /src/listing { Doubt, Line }
 import /src/lookalikes { Fix }
+import /src/recipe { Recipe }
 import ./mend { MendedPage, TotalCheck }
 
 table doubt_problem(doubt: Doubt) -> Str {
@@ -68,9 +69,21 @@ pub fn Report.summary(self) -> Text {
 fn Report.add_repair(edit self, number: Int, line: Line, fixes: [Fix], total: TotalCheck) {
   @repaired += 1
   @unsent.add("line {number}: repaired")
-  @unsent.add(if total is :met { ": " } else { ", unchecked by a page total: " })
+  is_checked = total is :met and not is_weak(@rules.recipe)
+  @unsent.add(if is_checked { ": " } else { ", unchecked by a page total: " })
   @add_fixes(line, fixes)
   @unsent.add("\n")
+}
+
+fn is_weak(recipe: Recipe) -> Bool {
+  page = recipe.page else return false
+  match (page.checksum.method, recipe.line.checksum.method) {
+    (:sum(_, 1), _) => true
+    (:sum(a, b), :sum(c, d)) => a == c and b == d
+    (:crc(a, b), :crc(c, d)) => a == c and b == d
+    (:fletcher(a), :fletcher(b)) => a == b
+    else => false
+  }
 }
 
 fn Report.add_finding(edit self, number: Int, line: Line, finding: Finding, total: TotalCheck) {
