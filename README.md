@@ -55,6 +55,17 @@ or none. Its lines come out and are reported as if it had no total, and the tota
 "this total may be met by chance, as its page has too many readings". Put right some of the lines that
 have several rivals, and the next run has fewer tries.
 
+**A weak total vouches for little.** A page checksum is *weak* if it's a `sum` with multiplier 1, or has
+the same method, modulus, multiplier, bits and polynomial as the line checksum, whatever its `start`,
+`ignore` and `digits`. A wrong repair that matches its line often meets such a total too. It's used as
+any other, but each accepted repair is "repaired, unchecked by a page total", and may be wrong even if
+the exit code is 0. `--slack` above 0 is refused, with exit code 2.
+
+**Some risk remains.** A page that's within these rules can still meet its total with wrong repairs,
+and have them reported as plainly "repaired". That's likelier if the total is short, or if the two
+checksums are related in some other way, as a plain sum for the lines is to Fletcher's for the page. So
+keep the report.
+
 ## Headings
 `--heading TEXT` leaves running heads out of the listing. Give it once for each text that they have:
 
@@ -80,8 +91,8 @@ and doesn't affect the exit code. The report shows each one, and keeps the scann
 ## Slack
 Under a short line checksum, a wrong repair is often cheaper than the right one, and the page then
 misses its total. `--slack N` lets the total choose among dearer readings. It's 0 by default, and
-above 0 the recipe needs a page checksum. It applies only to a page whose total is missed or can't be
-read, and that has no line which stops a total from being checked.
+above 0 the recipe needs a page checksum that isn't weak. It applies only to a page whose total is
+missed or can't be read, and that has no line which stops a total from being checked.
 
 - A line with rivals may be read as any repair that matches its checksum, or as having only its
   checksum misread. A reading's *extra* is how much more it costs than the line's rivals.
@@ -101,8 +112,8 @@ A line on which the winners differ stays as scanned, and just their readings of 
 
 Enough tries will meet any total. So each page's slack is cut until its page readings number at most
 a hundredth of the page checksum's range, which is 655 for 16 bits. If that leaves no winner, the
-total's CHECK says "more slack would leave this total to chance". Even so, up to about one page in a
-hundred whose true reading is out of reach can get wrong repairs, so read the report's dearer ones.
+total's CHECK says "more slack would leave this total to chance". Even so, a page whose true reading is
+out of reach can get wrong repairs, so read the report's dearer ones.
 
 ## The three files
 **The listing** has a checksum, one space or tab, and then the line's text. `[ok]` before the checksum
@@ -212,8 +223,7 @@ answer is passed on unchanged is only tested.
   cheap one that does is a winner too. There's a winner if any reading within that slack adds up.
 - There are no winners if the page readings up to their extra outnumber a hundredth of the range. This
   is **checked on every page** that slack applies to: what's proved is that the count misses none.
-  It limits the tries, and not the chance that a wrong one wins. Under a plain-sum total, that chance
-  can be far above one in a hundred (see REVIEWS.md).
+  It limits the tries, and not the chance that a wrong one wins.
 
 **Proved of the listing** (src/batch.stet, src/listing.stet and src/main.stet):
 - It's cut into batches with no byte lost or repeated, as long as it doesn't change and no read fails.
@@ -239,6 +249,7 @@ answer is passed on unchanged is only tested.
 - That the other lines are mended and reported just as if the headings had been deleted. The tests
   compare the two on generated pages, with slack and without. Reading `--heading` is only tested too.
 - That a repair that's only shown is within the limit on its cost, and which limit is in force.
+- Which totals are weak, that their repairs are called unchecked, and that slack is refused with them.
 - Computing and reading checksums and totals. The claims call the same code for those as the program.
 - The report's text, which has to be just that of the plain version. That has no slack, so what slack
   adds to the report is tested on examples. The proofs stop where a line is passed to the report, so

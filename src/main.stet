@@ -87,6 +87,14 @@ fn read_rules(options: Options) -> Rules {
     }
   }
 
+  if options.slack > 0 and magazine.has_weak_total() {
+    why = "wrong repairs often meet a total that's a plain sum, or that's worked out like the line "
+      + "checksum"
+    fail Mistake {
+      message: "{options.recipe.text()}: --slack can't use a weak page checksum, since {why}",
+    }
+  }
+
   max_cost = options.max_cost else confusions.default_limit()
   Rules { recipe: magazine, lookalikes: confusions, max_cost, slack: options.slack, headings }
 }

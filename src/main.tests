@@ -607,8 +607,8 @@ test "a confirmed total still chooses dearer repairs, and counts as one reading"
 }
 
 test "lines on which the winners differ stay as scanned, and the rest are repaired" with scenarios {
-  scan = "14 10 C=C+l\n34 70 GO5UB 10S\n9B 160 GO5UB 87S\nTOTAL 074E\n"
-  with_page_checksum("page sum modulus 65536", () => {
+  scan = "14 10 C=C+l\n34 70 GO5UB 10S\n9B 160 GO5UB 87S\nTOTAL 00B6\n"
+  with_page_checksum(`page sum modulus 65536 multiplier 65535 ignore " "`, () => {
     expect run_with("--slack 1", scan) == CommandResult {
       exit_code: 1,
       stdout: scan.replace("C+l", "C+1"),
@@ -634,7 +634,10 @@ test "if any winner reads the total otherwise, the other values are listed, lowe
     with scenarios {
   scan = "1 X\nTOTAL 0067\n"
   with_tool(() => {
-    write_file("recipe", "line sum modulus 2\npage sum modulus 10000 digits 0123456789")
+    write_file(
+      "recipe",
+      "line sum modulus 2\npage sum modulus 10000 multiplier 3 digits 0123456789",
+    )
     write_file("table", "X c\nX A\nX C 2\n67 99\n7 5")
     expect run_with("--slack 1", scan) == CommandResult {
       exit_code: 1,

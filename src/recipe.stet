@@ -8,6 +8,13 @@ pub data Formula { checksum: Checksum, digits: Digits }
 // A page's total is the sum of its lines' `page` checksums, modulo that checksum's range.
 pub data Recipe { line: Formula, page: Formula? }
 
+// Whether a repair that matches its line's checksum is likely to meet the total too, even if it's
+// wrong. A plain sum is blind to where the edits are, and the line's own method asks nothing new.
+pub fn Recipe.has_weak_total(self) -> Bool {
+  page = @page else return false
+  page.checksum.method is :sum(_, 1) or page.checksum.method == @line.checksum.method
+}
+
 pub fn Formula.range(self) -> Size { @checksum.method.range() }
 
 // Returns the number that's printed, or none if the magazine couldn't have printed it.

@@ -86,6 +86,7 @@ pub fn Printer.print<E>(edit self, take report: Report, write: fn([u8]) fails E)
 pub type Reporter {
   formula: Formula,
   total_digits: Digits?,
+  is_total_weak: Bool,
   too_many: Text,
   no_repair: Text,
   wording: Wording,
@@ -98,6 +99,7 @@ pub fn Reporter.new(rules: Rules) -> Reporter {
   Reporter {
     formula: rules.recipe.line,
     total_digits: rules.recipe.page?.digits,
+    is_total_weak: rules.recipe.has_weak_total(),
     too_many: "over {rules.max_listed.with_commas()} repairs are equally cheap",
     no_repair: "no repair was found within a cost of {rules.max_cost}",
     wording: Wording(rules.lookalikes),
@@ -183,8 +185,10 @@ fn Reporter.add_repair(
   @begin_line(number)
   if is_dearer {
     @out.add(": repaired, though not the cheapest: ")
+  } else if total is :met and not @is_total_weak {
+    @out.add(": repaired: ")
   } else {
-    @out.add(if total is :met { ": repaired: " } else { ": repaired, unchecked by a page total: " })
+    @out.add(": repaired, unchecked by a page total: ")
   }
 
   @wording.add_fixes(edit @out, Columns(line), fixes)
