@@ -963,6 +963,17 @@ test "slack applies to a page that has a heading" with scenarios {
   })
 }
 
+test "a listing whose lines end with carriage returns isn't left out as one heading"
+    with scenarios {
+  scan = "42 BENCHMARK MONTHLY\rE7 20 N=B19O\rTOTAL 8531\r"
+  with_page_checksum(monthly_page, () => {
+    outcome = run_with(monthly_heading, scan)
+    expect outcome.exit_code == 1 and outcome.stdout == scan
+    expect outcome.stderr.starts_with("line 1: CHECK: it has a carriage return inside,")
+    expect outcome == run_on(scan)
+  })
+}
+
 test "a heading's text may begin with a dash" with scenarios {
   with_tool(() => {
     expect run_with("--heading --Listings--", "--Listings--\t7\n") == CommandResult {
