@@ -136,6 +136,15 @@ test "headings of any bytes are left out as the plain version leaves them out" (
   expect_same_either_way(rules, concat([before, "MAG", after, "\nE7 20 N=B19O\nTOTAL 8531"]))
 }
 
+test "a line with a lone carriage return anywhere in it comes out as scanned" {
+  line = each("42 MAG", " \u{C}MAG 42", "E7 20 N=B19O", "[ok] E7 20 N=B19O", "TOTAL 8531 MAG")
+  at = each(0..=line.size)
+  scan = "{line[..at]}\r{line[at..]}" + each("", "\r\n", "\r\nTOTAL 8531")
+  rules = Rules { ..example_rules(), max_cost: 10, headings: ["MAG".bytes] }
+  expect run(rules, scan).0 == scan.bytes
+  expect_same_either_way(rules, scan)
+}
+
 test "slack does nothing to a page that meets its total, or that has a line which blocks it" (
   seed: u64,
 ) {

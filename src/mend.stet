@@ -60,7 +60,7 @@ pub fn mend_page(rules: Rules, edit bench: Workbench, lines: [Line]) -> MendedPa
   // The harm: the same, because its mark is out of place, or because lines that end with a carriage
   // return are taken for one.
   claim every i, line in lines {
-    if line.text.contains("[ok]") or line.text.has('\r') and not is_heading(rules, line) {
+    if line.text.contains("[ok]") or (line.head + line.text).has('\r') {
       written_line(line, result.verdicts[i]) == line.as_scanned()
     }
   }

@@ -37,7 +37,8 @@ pub fn mend_page(rules: Rules, edit searcher: Searcher, lines: [Line]) -> Mended
 fn is_heading(rules: Rules, line: Line) -> Bool {
   if line.role is :total or rules.recipe.line.agrees(line.text, line.printed) { return false }
   scanned = concat([line.head, line.text])
-  not scanned.contains("[ok]") and rules.headings.any(text => scanned.contains(text))
+  if scanned.contains("[ok]") or scanned.has('\r') { return false }
+  rules.headings.any(text => scanned.contains(text))
 }
 
 fn mend_lines(rules: Rules, edit searcher: Searcher, lines: [Line]) -> MendedPage {
