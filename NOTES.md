@@ -1,8 +1,7 @@
 # Notes
 
 ## Open questions about the spec
-- **Should a line with `[ok]` ever be left out as a heading?** The ticket for `--heading` excepts only totals and lines that agree, but it doesn't lift rule 1. So here a line with `[ok]` anywhere in it is never a heading, and is a line to check if it disagrees.
-- **Should a line with a lone carriage return be spared too?** Here it isn't, unless it has `[ok]`. So any lines that are run together with a heading are left out and reported with it, and that's the whole listing if all of its lines end that way.
+None.
 
 ## Rules that must always hold
 1. A line that I have confirmed is never changed, whatever form feeds come before its mark.
@@ -18,6 +17,7 @@
 11. Every line that's left out contains one of my `--heading` texts, and is in the report.
 12. The other lines are mended just as if I had deleted those by hand.
 13. Nothing is repaired on a page with too many tries for its total.
+14. A line with a lone carriage return comes out exactly as scanned.
 
 ## Other rules
 - A line with over 10,000 equally cheap repairs shows them all as a chart of edits, and not one by one.
@@ -34,7 +34,7 @@
 - The readings that fit a total are shown one by one, however many they are, in the order of their texts and with a misread checksum last.
 - A line whose only winning reading is a misread checksum has the reason "the checksum looks misread".
 - A confirmed line counts toward the total as it stands. If it disagrees with its checksum, it's still a line to check.
-- A lone carriage return doesn't end a line. A line with one or with `[ok]` in its text gets no rivals, since it may be confirmed, or be several lines run together. If it disagrees and isn't a heading, it's a line to check.
+- A lone carriage return doesn't end a line. A line with one or with `[ok]` in its text gets no rivals, since it may be confirmed, or be several lines run together. If it disagrees, it's a line to check.
 - A form feed is indent only at a line's start. Anywhere else, even between `[ok]` and the checksum, it's an ordinary byte.
 - Edits apply to the scanned text and don't overlap, so `l` to `1` and `1` to `I` don't add up to `l` to `I`. Any number of insertions may share a place, but none goes inside a UTF-8 character.
 - Edits that give the same text are one repair.

@@ -72,8 +72,8 @@ keep the report.
     tmp/mend -r recipe.txt -l lookalikes.txt --heading "BENCHMARK MONTHLY" --heading Listings scan.txt
 
 A *heading* is a line that contains any TEXT, anywhere before its ending, byte for byte and in the same
-case. A total is never one, nor is a line that agrees with its checksum, or one with `[ok]` anywhere in
-it. A TEXT can't be empty or only white space.
+case. A total is never one, nor is a line that agrees with its checksum, or one with `[ok]` or a lone
+carriage return anywhere in it. A TEXT can't be empty or only white space.
 
 A heading is left out whole, with its indent and its ending, whatever becomes of its page's total. The
 other lines are mended as if you had deleted it. It isn't counted as repaired or as a line to check,
@@ -84,7 +84,6 @@ and doesn't affect the exit code. The report shows each one, and keeps the scann
 - **A misread program line that contains TEXT is taken for a heading,** and left out. Its page should
   then miss its total, but without totals only the report tells you. So choose a TEXT that the program
   is unlikely to have, and read what was left out. To keep such a line, put it right or mark it `[ok]`.
-- A lone carriage return doesn't end a line, so lines that it joins to a heading are left out too.
 - **A misread heading may be missed,** since TEXT isn't matched by the table of lookalikes. It's then
   treated as a program line, and so is a heading whose page number happens to be its checksum.
 
@@ -192,8 +191,8 @@ src/ranker.stet the one for dearer repairs.
 ## What's proved, and what isn't
 **Proved of each page** (src/mend.stet), given the rivals that the search found:
 - A confirmed line comes out exactly as it went in, even with an indent or a byte order mark before
-  its `[ok]`. So does a line that agrees with its checksum, or has `[ok]` in its text. A line with a
-  lone carriage return in its text is never repaired, though it may be left out as a heading.
+  its `[ok]`. So does a line that agrees with its checksum, has `[ok]` in its text, or has a lone
+  carriage return anywhere in it.
 - Just the headings are left out. So each line that's left out contains one of your TEXTs, isn't a
   total and disagrees with its checksum.
 - Every accepted repair matches its line's checksum, costs no more than the limit, and uses only

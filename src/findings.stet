@@ -32,12 +32,14 @@ pub spec fn disagrees(rules: Rules, line: Line) -> Bool {
   line.role is :code | :confirmed and not rules.recipe.line.agrees(line.text, line.printed)
 }
 
-// A heading disagrees, and has one of the user's texts before its ending. It can't be confirmed.
+// A heading disagrees, and has one of the user's texts before its ending. It can't be confirmed, or
+// be several lines.
 pub spec fn is_heading(rules: Rules, line: Line) -> Bool {
   whole = line.head + line.text
   disagrees(rules, line)
     and line.role is :code
     and not whole.contains("[ok]")
+    and not whole.has('\r')
     and any text in rules.headings { whole.contains(text) }
 }
 
@@ -45,6 +47,7 @@ pub spec fn is_heading(rules: Rules, line: Line) -> Bool {
 pub spec fn is_open_to_repair(rules: Rules, line: Line) -> Bool {
   disagrees(rules, line)
     and line.role is :code
+    and not line.head.has('\r')
     and not listing.is_doubtful(line.text)
     and not is_heading(rules, line)
 }
@@ -89,6 +92,7 @@ pub fn Examiner.examine(edit self, rules: Rules, line: Line, edit repairs: Repai
   printed = rules.recipe.line.parse(line.printed)
   if printed == actual { return :nothing_wrong }
   if line.role is :confirmed { return :confirmed_but_disagrees }
+  if line.may_be_several() { return :unexplained }
   if line.looks_like_heading(rules.headings) { return :heading }
   if listing.doubt_about(line.text) is not none { return :unexplained }
   @explain(rules, line, actual, printed, edit repairs)

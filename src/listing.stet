@@ -24,6 +24,9 @@ pub spec fn Line.as_scanned(self) -> [u8] { @head + @text + @ending }
 // Whether the mark comes before the line's text, as it may on a total too.
 pub fn Line.has_mark(self) -> Bool { @head.contains(confirmed_mark) }
 
+// A lone carriage return doesn't end a line here, but it may have been meant to.
+pub fn Line.may_be_several(self) -> Bool { @head.has('\r') or @text.has('\r') }
+
 // Whether one of the texts is in the line, before its ending. A line that has the mark anywhere may
 // be confirmed, so it never passes for a heading.
 pub fn Line.looks_like_heading(self, texts: [List<u8>]) -> Bool {

@@ -27,7 +27,7 @@ data Options {
   // up to N more than the cheapest, over the whole page
   slack: Budget = 0,
   // leave out each line that contains TEXT, such as a running head, unless it's a total, agrees
-  // with its checksum or has [ok] in it
+  // with its checksum, or has [ok] or a lone carriage return in it
   headings: List<cli.AnyText>,
   listing: cli.FileOrDash,  // the recognized text, or - for standard input
 }

@@ -125,7 +125,7 @@ fn mended_without(heading: Str, scan: Str, recipe_text: Str = plain_recipe) -> M
 }
 
 test "a heading is left out whole, and its page meets its total without it" {
-  heading = each("7 MAG\n", "\u{FEFF}\u{C} 7 MAG\r\n", "7 MAGAZINE\n", "17 MAG\rMay\n")
+  heading = each("7 MAG\n", "\u{FEFF}\u{C} 7 MAG\r\n", "7 MAGAZINE\n", "17 MAG May\n")
   page = mended_without("7 MAG", "{heading}7F OO\nTOTAL 838")
   expect page.text() == "7F O0\nTOTAL 838" and page.verdicts[0] is :left_out
 }
@@ -136,7 +136,7 @@ test "a heading is left out whatever becomes of its page's total" {
   expect mended_without("MAG", "30 O\nMAG\n{tail}", line_recipe).text() == "30 0\n{tail}"
 }
 
-test "a total is no heading, nor is a line that agrees or that may be confirmed" {
+test "a total is no heading, nor is a line that agrees, or may be confirmed or be several" {
   scan = each(
     "TOTAL MAG",
     "D5 MAG",
@@ -145,6 +145,7 @@ test "a total is no heading, nor is a line that agrees or that may be confirmed"
     "00 MAG [ok]",
     "7 MAG\r[ok] 4F O",
     "MAG\r[ok] 4F O",
+    "17 MAG\rMay\n",
   )
   expect mended_without("MAG", scan).text() == scan
 }
