@@ -998,6 +998,41 @@ test "a total isn't passed over when the recipe has no page checksum" with scena
   })
 }
 
+// The report's entry for a listing of this many lines that ends without a total.
+fn no_total(line_count: Int) -> Text {
+  "line {line_count + 1}: CHECK: the last page has no total\n"
+}
+
+test "a last page with no total is one more line to check, just past the scan's end"
+    with scenarios {
+  (ending, line_count) = each(("", 1), ("\n", 1), ("\r\n\n", 2), ("\n\n\u{C}", 3))
+  scan = "{each("", "[ok] ")}A1 50 FOR I=0 TO N{ending}"
+  with_monthly(() => {
+    expect run_on(scan) == CommandResult {
+      exit_code: 1,
+      stdout: scan,
+      stderr: "{no_total(line_count)}0 lines repaired, 1 line to check\n",
+    }
+  })
+}
+
+test "the missing total is the report's last entry, even after a heading" with scenarios {
+  scan = "14 10 C=C+l\nTOTAL 9C26\nE7 20 N=8190\n43 BENCHMARK MONTHLY\n"
+  with_page_checksum(monthly_page, () => {
+    expect run_with(monthly_heading, scan) == CommandResult {
+      exit_code: 1,
+      stdout: "14 10 C=C+1\nTOTAL 9C26\nE7 20 N=8190\n",
+      stderr: """
+        line 1: repaired: "l" to "1" at 11
+        line 4: heading left out: 43 BENCHMARK MONTHLY
+        line 5: CHECK: the last page has no total
+        1 line repaired, 1 line to check
+
+        """,
+    }
+  })
+}
+
 // The padding moves where a batch ends to before, inside and after a total.
 test "a listing of several batches comes out in order, with its pages whole" with scenarios {
   padding = " ".repeat(each(0, 5, 12, 1023, 40_000))
