@@ -1,7 +1,7 @@
 // Cuts a listing into batches of whole pages, which can be mended apart from each other.
 import io
 import system
-import ./findings { Rules, disagrees }
+import ./findings { Rules, disagrees, is_heading }
 import ./listing { Line }
 import ./mend { Verdict, Workbench }
 import ./report { Report, Reporter }
@@ -189,6 +189,14 @@ pub fn Mender.mend(edit self, rules: Rules, batch: Batch) -> MendedBatch {
   // The harm: the report isn't told of a page's rivals, or of what became of its total.
   claim after mend.mend_page(_, _, _) returned decided {
     Reporter.add_page(verdicts: decided.verdicts, total: decided.total, slack: decided.slack) called
+  }
+
+  // The harm: there's nothing to check, though a line is printed that no total vouches for.
+  claim every mend.mend_page(_, _, page_lines) returned decided {
+    if rules.recipe.page is not none and result.report.tally.flagged == 0 {
+      decided.total is :met
+        or every line in page_lines { line.role is :blank or is_heading(rules, line) }
+    }
   }
 
   var output = List<u8>()

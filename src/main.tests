@@ -1033,6 +1033,20 @@ test "the missing total is the report's last entry, even after a heading" with s
   })
 }
 
+test "a scan that's cut at any byte passes just if no program line is left without its total"
+    with scenarios {
+  set_time_limit(120s)
+  pages = ["E7 20 N=B19O\n\nTOTAL 8531", "[ok] 6A 30 DIM F(N)\n1E 100 C=C+1\nTOTAL 9202"]
+  scan = pages.map(page => "\u{C} #1\n{page}\n\n").join("")
+  with_monthly(() => {
+    for size in 0..=scan.size {
+      left = scan[..size].replace("#1", "").replace("#", "").trim_chars(ascii_set(" \n\u{C}"))
+      is_whole = left.is_empty() or pages.any(page => left.ends_with(page))
+      expect run_with("--heading '#'", scan[..size]).exit_code == if is_whole { 0 } else { 1 }
+    }
+  })
+}
+
 // The padding moves where a batch ends to before, inside and after a total.
 test "a listing of several batches comes out in order, with its pages whole" with scenarios {
   padding = " ".repeat(each(0, 5, 12, 1023, 40_000))

@@ -33,6 +33,12 @@ fn blocking_lines(page: MendedPage, first_number: Int) -> Text {
   if numbers is [only] { "line {only} is" } else { "lines {numbers.join(", ")} are" }
 }
 
+fn lacks_total(lines: [Line], page: MendedPage) -> Bool {
+  headings = page.verdicts.count(verdict => verdict is :left_out)
+  lines.all(line => line.role is not :total)
+    and lines.count(line => line.role is :blank) + headings < lines.size
+}
+
 pub type Report {
   rules: read Rules,
   unsent: Text = "",
@@ -57,6 +63,11 @@ pub fn Report.on_page(edit self, lines: [Line], first_number: Int, page: MendedP
     if line.role is :total and total_problem(page, first_number) is some(problem) {
       @flag(number, line, problem)
     }
+  }
+
+  if @rules.recipe.page is not none and lacks_total(lines, page) {
+    @flagged += 1
+    @unsent.add("line {first_number + lines.size}: CHECK: the last page has no total\n")
   }
 
   replace(edit @unsent, "")
