@@ -18,6 +18,7 @@ None.
 12. The other lines are mended just as if I had deleted those by hand.
 13. Nothing is repaired on a page with too many tries for its total.
 14. A line with a lone carriage return comes out exactly as scanned.
+15. With a page checksum, exit code 0 means that every line I get back is blank or on a page whose total is met.
 
 ## Other rules
 - A line with over 10,000 equally cheap repairs shows them all as a chart of edits, and not one by one.

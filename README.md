@@ -37,6 +37,12 @@ rival, such as a heading, is enough to stop a total from being checked, and the 
 all such lines. Put them right or take them out, and the next run can accept the repairs that waited.
 `--heading`, below, takes running heads out for you.
 
+If the recipe has a page checksum, and the listing ends with a page that has no total and has more than
+blank lines and headings, the report's last entry is "the last page has no total". It's numbered one
+past the scan's last line, and counts as one more line to check. So exit code 0 then means that every
+line you get back is blank, or on a page whose total is met. But **a scan that's cut just after a total
+goes unnoticed, and so do lines that are out of order,** since a total is a sum.
+
 For a listing that was printed without totals, leave out the recipe's `page` line. Step 2 is then
 skipped, and each repair is accepted as "unchecked by a page total". **Such a repair may be wrong,
 even if the exit code is 0,** and once it's in your listing the line agrees, so keep the report and
@@ -230,8 +236,9 @@ answer is passed on unchanged is only tested.
 - What's printed for a batch is that batch byte for byte, apart from the accepted repairs and the
   headings. A repair changes only its line's text, and not its checksum or its ending.
 - Each line of a batch that's kept and still disagrees is flagged under its own number, and added to
-  the count of lines to check. So is a total that's missed. That the same goes for a total that can't
-  be read or checked is only tested.
+  the count of lines to check. So is a total that isn't met, or that the last page lacks.
+- If the recipe has a page checksum and a batch has no line to check, then each of its pages met its
+  total, or has only blank lines and headings.
 - Each heading is passed to the report under its own number, and showing it adds to neither count.
 - A read that fails while a batch is being cut isn't taken for the end of the listing.
 

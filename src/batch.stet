@@ -192,12 +192,7 @@ pub fn Mender.mend(edit self, rules: Rules, batch: Batch) -> MendedBatch {
   }
 
   // The harm: there's nothing to check, though a line is printed that no total vouches for.
-  claim every mend.mend_page(_, _, page_lines) returned decided {
-    if rules.recipe.page is not none and result.report.tally.flagged == 0 {
-      decided.total is :met
-        or every line in page_lines { line.role is :blank or is_heading(rules, line) }
-    }
-  }
+  claim result.report.tally.flagged > 0 or are_pages_vouched_for(rules)
 
   var output = List<u8>()
   output.reserve(batch.text.size + batch.text.size / 64)
@@ -208,6 +203,7 @@ pub fn Mender.mend(edit self, rules: Rules, batch: Batch) -> MendedBatch {
     invariant listing.are_whole(account.lines, is_at_end: done == batch.text.size)
     invariant account.explains(rules, batch.text[..done], output)
     invariant account.is_told(rules, batch.first_number, @reporter.report)
+    invariant @reporter.report.flagged.size > 0 or are_pages_vouched_for(rules)
 
     spec earlier = batch.text[..done]
     done += listing.read_page(batch.text[done..], edit lines)
@@ -215,12 +211,23 @@ pub fn Mender.mend(edit self, rules: Rules, batch: Batch) -> MendedBatch {
     spec added = Account { lines, verdicts: page.verdicts }
     proof explains_more(account, added, rules, earlier, output)
     output.extend(page.output)
+    spec flagged_before = @reporter.report.flagged
     @reporter.add_page(lines, first_number, page.verdicts, page.total, page.slack, @bench.repairs)
+    proof flags_stay(flagged_before, @reporter.report.flagged)
     first_number += lines.size
     spec account = account.followed_by(added)
   }
 
   MendedBatch { output, report: @reporter.finish() }
+}
+
+// Whether each page that has been mended met its total, or had no line that needs one.
+spec fn are_pages_vouched_for(rules: Rules) -> Bool {
+  every mend.mend_page(_, _, lines) returned page {
+    rules.recipe.page is none
+      or page.total is :met
+      or every line in lines { line.role is :blank or is_heading(rules, line) }
+  }
 }
 
 pub spec fn MendedBatch.is_mended_from(self, rules: Rules, batch: Batch) -> Bool {

@@ -204,6 +204,7 @@ test "the other lines are mended and reported as if the headings had been delete
     numbers.push(scan.count("\n"))
   }
 
+  numbers.push(scan.count("\n") + 1)  // A missing total is numbered one past the last line.
   (page, slack) = each((magazine.page, 0), (magazine.page, 3), (none, 0))
   rules = Rules {
     recipe: Recipe { ..magazine, page },

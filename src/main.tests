@@ -124,7 +124,8 @@ test "a running head after the last total comes back unchanged, as a line to che
         line 4: CHECK: its repair waits for the page's total
           scanned 12 Benchmark Monthly, March 1983
           perhaps 12 .Benchmark Monthly, March 1983   ("" to "." at 4)
-        2 lines repaired, 1 line to check
+        line 5: CHECK: the last page has no total
+        2 lines repaired, 2 lines to check
 
         """,
     }
@@ -244,7 +245,8 @@ test "a confirmed line is left alone, even if its mark doesn't follow a newline"
       stderr: """
         line 1: CHECK: {problem}
           scanned {scan.replace("\r", "\u{FFFD}")}
-        0 lines repaired, 1 line to check
+        line 2: CHECK: the last page has no total
+        0 lines repaired, 2 lines to check
 
         """,
     }
@@ -257,7 +259,8 @@ test "shows a chart of repairs that are too many to list" with scenarios {
     scan = "68 {"-".repeat(60)}"
     outcome = run_command("-r recipe -l table --max-cost 30 -", input: scan)
     lines = outcome.stderr.lines()
-    expect outcome.exit_code == 1 and outcome.stdout == scan and lines.size == 34
+    expect outcome.exit_code == 1 and outcome.stdout == scan and lines.size == 35
+    expect lines[33] == "line 2: CHECK: the last page has no total"
     expect lines[0] == "line 1: CHECK: over 10,000 repairs are equally cheap"
     expect lines[2] == "  they are the routes from #0 to #30 whose edits go from left to right:"
     for node in 0..30 {
@@ -354,7 +357,7 @@ test "a checksum that may be misread is offered beside a chart" with scenarios {
     write_file("table", "- _\n22 8C 3")
     lines = run_on("22 {"-".repeat(60)}").stderr.lines()
     expect lines[0] == "line 1: CHECK: over 10,000 repairs are equally cheap"
-    expect lines[lines.size - 2] == "  perhaps only the checksum is wrong, as the text gives 8C"
+    expect lines[lines.size - 3] == "  perhaps only the checksum is wrong, as the text gives 8C"
   })
 }
 
@@ -1060,8 +1063,9 @@ test "a listing of several batches comes out in order, with its pages whole" wit
 
   with_tool(() => {
     expect run_on(scan + "30 0") == CommandResult {
+      exit_code: 1,
       stdout: mended + "30 0",
-      stderr: report + "40 lines repaired, 0 lines to check\n",
+      stderr: report + no_total(122) + "40 lines repaired, 1 line to check\n",
     }
   })
 }

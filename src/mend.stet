@@ -94,6 +94,8 @@ pub fn mend_page(rules: Rules, edit bench: Workbench, lines: [Line]) -> MendedPa
   // The harm: a page has so many tries that a wrong one adds up, and its total counts as met.
   claim page_total.has_too_many_tries returned false or result.total is not :met
 
+  claim accounts_for_ending(rules, lines, result.total)
+
   bench.repairs.clear()
   var found = List<Finding>()
   found.reserve(lines.size)
@@ -182,6 +184,7 @@ fn judge(
 
   claim respects_total(rules, repairs, lines, result.0, result.1)
   claim if is_crowded { result.1 is not :met }
+  claim accounts_for_ending(rules, lines, result.1)
   claim if rules.recipe.page is not none and result.1 is not :met {
     every verdict in result.0 { verdict is not :repaired(_) }
   }
@@ -361,11 +364,20 @@ spec fn respects_total(
     :met => verdicts.size == lines.size
       and any choice: Choice { adds_up(choice, rules, repairs, lines, verdicts) }
     :missed | :by_chance => every verdict in verdicts { verdict is not :repaired(_) }
-    :blocked(_) | :unreadable | :not_in_recipe | :absent => {
+    :blocked(_) | :unreadable | :not_in_recipe | :unfinished | :absent => {
       page_total.printed_total(rules, lines) is none
         or any verdict in verdicts { verdict is :kept(:unexplained | :too_many(_, _)) }
     }
   }
+}
+
+// A page with no total is unfinished, unless it has nothing for one to check or the recipe has no
+// page checksum.
+spec fn accounts_for_ending(rules: Rules, lines: [Line], total: TotalCheck) -> Bool {
+  if lines.last()?.role == :total { return total is not :unfinished | :absent }
+  is_needed = rules.recipe.page is not none
+    and any line in lines { line.role is not :blank and not is_heading(rules, line) }
+  if is_needed { total is :unfinished } else { total is :absent }
 }
 
 spec fn adds_up(

@@ -74,7 +74,7 @@ test "a total notices a mistake that the line's checksum misses" {
 
 test "with no total to go by, even a repair that has no rival waits" {
   (tail, total) = each(
-    ("", TotalCheck.absent),
+    ("", TotalCheck.unfinished),
     ("TOTAL 1O", TotalCheck.unreadable),
     ("00 X\nTOTAL 1", TotalCheck.blocked([2])),
   )

@@ -15,7 +15,8 @@ pub type TotalCheck =
   | blocked(List<Size>)  // These lines have no list of rivals, so the page can't be added up.
   | unreadable
   | not_in_recipe
-  | absent
+  | unfinished  // The listing ends without the total that this page needs.
+  | absent      // It has none, and needs none.
 
 // Each choice of rivals is one try at the total. One try is never too many.
 pub fn has_too_many_tries(rules: Rules, found: [Finding]) -> Bool {
@@ -53,9 +54,18 @@ pub fn check(
   claim if result.0 is :met | :by_chance { (result.0 is :by_chance) == is_crowded }
   claim if result.0 is :met { sum.is_answered_by(result.1) }
   claim if result.0 is :blocked(blocking) { are_blocking(blocking, found) }
+  claim (result.0 is :unfinished | :absent) == (lines.last()?.role != :total)
+  claim if result.0 is :unfinished | :absent {
+    (result.0 is :absent)
+      == (rules.recipe.page is none
+        or every i, line in lines { line.role is :blank or found[i] is :heading })
+  }
 
   last = lines.last() else return (:absent, [])
-  if last.role is not :total { return (:absent, []) }
+  if last.role is not :total {
+    return (if needs_total(rules, lines, found) { :unfinished } else { :absent }, [])
+  }
+
   formula = rules.recipe.page else return (:not_in_recipe, [])
   total = formula.parse(last.printed) else return (:unreadable, [])
   blocking = blocking_lines(found)
@@ -84,6 +94,15 @@ pub fn check(
   proof only_ties_matter(sum, owed, allowed)
   answers = allowed else return (:missed, [])
   if is_crowded { (:by_chance, []) } else { (:met, answers) }
+}
+
+fn needs_total(rules: Rules, lines: [Line], found: [Finding]) -> Bool {
+  if rules.recipe.page is none { return false }
+  for i, line in lines {
+    if line.role is not :blank and found[i] is not :heading { return true }
+  }
+
+  false
 }
 
 pub fn blocking_lines(found: [Finding]) -> List<Size> {

@@ -20,7 +20,7 @@ table doubt_problem(doubt: Doubt) -> Str {
 // The page's first line has this number in the listing.
 fn total_problem(total: TotalCheck, slack: SlackOutcome, first_number: Int) -> Text? {
   match total {
-    :met | :absent => none
+    :met | :unfinished | :absent => none
     :by_chance => "this total may be met by chance, as its page has too many readings"
     :missed | :unreadable if slack is :misread(_) => "the total may be misread"
     :missed => "the page doesn't add up to this total, so none of its repairs was accepted"
@@ -128,10 +128,12 @@ pub fn Reporter.add_page(
   }
 
   claim every i in 0..min(lines.size, (old verdicts).size) {
-    if lines[i].role is :total and total is not :met | :absent {
+    if lines[i].role is :total and total is not :met | :unfinished | :absent {
       @report.flagged.has(first_number + i)
     }
   }
+
+  claim if total is :unfinished { @report.flagged.has(first_number + lines.size) }
 
   for i, verdict in take verdicts {
     (line, number) = (lines[i], first_number + i)
@@ -149,6 +151,10 @@ pub fn Reporter.add_page(
       @flag(number, line, problem)
       @add_slack_notes(slack)
     }
+  }
+
+  if total is :unfinished {
+    @flag_number(first_number + lines.size, "the last page has no total")
   }
 }
 
@@ -263,13 +269,18 @@ fn Reporter.flag(edit self, number: Int, line: Line, problem: Str) {
   claim @report.flagged == old @report.flagged + [number]
   claim Reporter.begin_line(number: number) called
 
+  @flag_number(number, problem)
+  @out.add("  scanned ")
+  @add_scanned(line)
+}
+
+inline fn Reporter.flag_number(edit self, number: Int, problem: Str) {
   @report.tally.flagged += 1
   @report.flagged = proof_only(@report.flagged + [number])
   @begin_line(number)
   @out.add(": CHECK: ")
   @out.add(problem)
-  @out.add("\n  scanned ")
-  @add_scanned(line)
+  @out.add("\n")
 }
 
 inline fn Reporter.add_scanned(edit self, line: Line) {

@@ -28,3 +28,10 @@ proof fn written_in_turn(first: Account, next: Account, count: Int) {
 
   if count > 0 { written_in_turn(first, next, count - 1) }
 }
+
+proof fn flags_stay(before: [Int], after: [Int]) {
+  require every number in before { after.has(number) }
+  claim before.size == 0 or after.size > 0
+
+  prove before.size == 0 or after.has(before[0])
+}
