@@ -253,6 +253,24 @@ test "a confirmed line is left alone, even if its mark doesn't follow a newline"
   })
 }
 
+test "no text is made up for a page number that has spaces after it" with scenarios {
+  with_tool(() => {
+    write_file("recipe", "line sum modulus 251 multiplier 3")
+    write_file("table", example_table)
+    expect run_on("9E 10 C=C+l\n36  \n") == CommandResult {
+      exit_code: 1,
+      stdout: "9E 10 C=C+1\n36  \n",
+      stderr: """
+        line 1: repaired, unchecked by a page total: "l" to "1" at 11
+        line 2: CHECK: no repair was found within a cost of 10, and the text gives 20
+          scanned {"36  "}
+        1 line repaired, 1 line to check
+
+        """,
+    }
+  })
+}
+
 test "shows a chart of repairs that are too many to list" with scenarios {
   with_tool(() => {
     // Any 30 of these 60 dashes could be underscores.

@@ -37,6 +37,7 @@ test "a line's readings are its repairs and a misread checksum, within the slack
 test "a line whose checksum looks misread has dearer repairs, unless it has no text" {
   expect line_readings("5B X", "B 8\nX [ 3", 2) == [(0, ""), (2, "[")]
   expect line_readings("30", "3 0\n\"\" 0 2", 5) == [(0, "")]
+  expect line_readings("50  ", "5 2\n\"\" 0 2", 5) == [(0, "")]
 }
 
 fn page_formula(settings: Str) -> Formula {
