@@ -65,6 +65,13 @@ pub fn mend_page(rules: Rules, edit bench: Workbench, lines: [Line]) -> MendedPa
     }
   }
 
+  // The harm: a page number comes back with text that was made up for it.
+  claim every i, line in lines {
+    if every byte in line.text { byte is ' ' | '\t' | '\u{C}' } {
+      result.verdicts[i] is not :repaired(_)
+    }
+  }
+
   claim every i, line in lines { (result.verdicts[i] is :left_out) == is_heading(rules, line) }
 
   // The harm: a total, a line that was right or one that the user didn't name is lost.

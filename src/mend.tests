@@ -159,6 +159,33 @@ test "no text is made up for a number that stands alone" {
   expect mended("2E", `"" .`).verdicts[0] is :kept(:unexplained)
 }
 
+// The checksum and the total are just what a dot would give. It may also have been misread, which
+// is cheaper, so that the dot is left to slack.
+test "a text of only spaces, tabs and form feeds gets no repair, accepted or shown" (seed: u64) {
+  var rng = random.new(seed)
+  text = List.filled_by(rng.below(4), _ => copy [" ", "\t", "\u{C}"][rng.below(3)]).join("")
+  magazine = recipe.parse(plain_recipe)
+  [printed, actual] = [text + ".", text].map(meant => {
+    magazine.line.digits.print(magazine.line.checksum.of(meant))
+  }) else panic("there are two")
+
+  formula = try magazine.page
+  scan = "{printed} {text}\nTOTAL {formula.digits.print(formula.checksum.of(text + "."))}"
+  is_misread = each(false, true)
+  (page, slack) = each((magazine.page, 0), (magazine.page, 1), (none, 0))
+  rules = Rules {
+    recipe: recipe.Recipe { ..magazine, page },
+    lookalikes: lookalikes.parse("\"\" . 2\n" + if is_misread { "{printed} {actual}" } else { "" }),
+    max_cost: 2,
+    slack,
+  }
+
+  var bench = Workbench(rules)
+  verdict = mended_by(rules, edit bench, scan).verdicts[0]
+  expect verdict
+    == if is_misread { :kept(:rivals([:misread_checksum])) } else { :kept(:unexplained) }
+}
+
 // Only a dot between the arrow's first two bytes gives the first checksum.
 test "nothing is inserted inside a character" {
   rules = Rules {

@@ -152,8 +152,9 @@ fn costs_of(magazine: Magazine, line: ScannedLine) -> Map<List<u8>, Int> {
     return Map.of_pairs([(copy line.text.bytes, 0)])
   }
 
+  has_text = line.text.bytes.any(byte => not " \t\u{C}".has(byte))
   var costs = readings(magazine.rows, line.text, magazine.budget).filter((text, _) => {
-    not line.text.is_empty() and value_of(line.printed, width) == checksum_of(magazine.line, text)
+    has_text and value_of(line.printed, width) == checksum_of(magazine.line, text)
   })
 
   spellings = readings(magazine.rows, line.printed, magazine.budget)

@@ -41,7 +41,7 @@ pub fn examine(rules: Rules, edit searcher: Searcher, line: Line) -> Finding {
 
 fn search_line(rules: Rules, edit searcher: Searcher, line: Line, max_cost: Int) -> Chart? {
   // A number by itself may be a page number, so no text is made up for it.
-  if line.text.is_empty() { return none }
+  if line.text.all(byte => " \t\u{C}".has(byte)) { return none }
 
   searcher.cheapest(line.text, try rules.recipe.line.parse(line.printed), max_cost)
 }
