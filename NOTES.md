@@ -41,7 +41,7 @@ None.
 - Edits that give the same text are one repair.
 - A line whose checksum and text were both misread isn't searched for as such.
 - A checksum may leave out leading zeros. Its digits are case-sensitive.
-- No text is made up for a checksum that stands alone, since it may be a page number.
+- No text is made up for a checksum that stands alone, or has only spaces, tabs and form feeds after it, since it may be a page number. It may still look misread.
 - The listing may have any bytes, and checksums are of its bytes, without the LF or CR LF. The recipe and the table are UTF-8.
 - The search runs the line checksum backward, so its multiplier can't share a factor with its modulus, and its polynomial has to be odd.
 - A cost is from 1 to 1,000,000,000. A table can't list a confusion twice, or one whose sides are the same.

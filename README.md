@@ -205,6 +205,8 @@ src/ranker.stet the one for dearer repairs.
   listed confusions, none of them inside a character. This is **checked on every repair** as the
   program runs: what's proved is that no repair gets around the check, and that its tests of the cost
   and the confusions are exact.
+- A line whose text has only spaces, tabs and form feeds is never repaired. This too is **checked on
+  every repair**. That none is shown for it is only tested.
 - A total that can be checked is checked. A heading adds nothing to it, and doesn't block it.
 - If a total is met, the page adds up to it, with the accepted repairs and one of the readings shown
   for each line that's still in doubt. That doesn't prove them right, as a total can be met by chance.

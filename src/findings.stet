@@ -111,9 +111,8 @@ fn Examiner.explain(
   misread_cost = @misread_checksum_cost(rules, line, actual)
   max_cost = misread_cost else rules.max_cost
 
-  // A number by itself may be a page number, so no text is made up for it.
   is_found = printed is some(target)
-    and not line.text.is_empty()
+    and not line.stands_alone()
     and @searcher.cheapest(line.text, actual, target, max_cost, edit @chart)
   if not is_found {
     return if misread_cost is none { :unexplained } else { :rivals([:misread_checksum]) }

@@ -24,6 +24,14 @@ pub spec fn Line.as_scanned(self) -> [u8] { @head + @text + @ending }
 // Whether the mark comes before the line's text, as it may on a total too.
 pub fn Line.has_mark(self) -> Bool { @head.contains(confirmed_mark) }
 
+// Whether only white space follows the checksum. Such a number may be a page number, so no text is
+// made up for it.
+pub fn Line.stands_alone(self) -> Bool {
+  claim result == every byte in @text { byte is ' ' | '\t' | '\u{C}' }
+
+  skip_indent(@text).is_empty()
+}
+
 // A lone carriage return doesn't end a line here, but it may have been meant to.
 pub fn Line.may_be_several(self) -> Bool { @head.has('\r') or @text.has('\r') }
 

@@ -261,6 +261,10 @@ fn choose(rules: Rules, repairs: Repairs, line: Line, take rivals: List<Rival>) 
   claim is_chosen_from(repairs, old rivals, result)
 
   [:repair(listed)] = rivals else return :kept(:rivals(rivals))
+  if line.stands_alone() {
+    panic("the search made up text for a number that stands alone")
+  }
+
   fixes = repairs.fixes_of(listed)
   text = lookalikes.apply(rules.lookalikes.rows, line.text, fixes)
     else panic("the search made an edit that isn't in the table")
@@ -292,14 +296,16 @@ fn write(lines: [Line], verdicts: [Verdict]) -> List<u8> {
   output
 }
 
-// A repair is only for a line that's open to one. It matches that line's checksum, uses only
-// listed confusions, and costs no more than the limit. Just the headings are left out.
+// A repair is only for a line that's open to one and has some text. It matches that line's
+// checksum, uses only listed confusions, and costs no more than the limit. Just the headings are
+// left out.
 pub spec fn is_sound(rules: Rules, line: Line, verdict: Verdict) -> Bool {
   match verdict {
     :kept(finding) => finding is not :heading and finding.is_true_of(rules, line)
     :left_out => is_heading(rules, line)
     :repaired(repair) => {
       is_open_to_repair(rules, line)
+        and not line.stands_alone()
         and rules.recipe.line.agrees(repair.text, line.printed)
         and lookalikes.are_listed(rules.lookalikes.rows, line.text, repair.fixes)
         and repair.text == lookalikes.fixed(rules.lookalikes.rows, line.text, repair.fixes)

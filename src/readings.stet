@@ -32,8 +32,7 @@ pub fn of_line(
   var readings = rivals.map(rival => LineReading { rival, extra: 0 })
   if max_cost == least { return readings }
 
-  // A number by itself may be a page number, so no text is made up for it.
-  if formula.parse(line.printed) is some(target) and not line.text.is_empty() {
+  if formula.parse(line.printed) is some(target) and not line.stands_alone() {
     ranker.list(line.text, target, max_cost, count, (cost, fixes) => {
       if cost == least { return }
       repair = repairs.add(rows, line.text, fixes)
