@@ -195,7 +195,7 @@ min(@reader.fill(batch_bytes) catch _ { 0 }, batch_bytes)
 
 mend: a repair doesn't wait for a total that's absent
 total is :met or rules.recipe.page is none =>
-total is :met | :absent or rules.recipe.page is none =>
+total is :met | :unfinished or rules.recipe.page is none =>
 
 report: the lines that block a total are numbered from their page
 "{first_number + i}"
@@ -276,3 +276,35 @@ not @text.contains(confirmed_mark)
 report: a heading is numbered from its page
 @add_heading(number, line)
 @add_heading(i + 1, line)
+
+page_total: exactly a hundredth of the range is too many tries
+if tries > most { return true }
+if tries >= most and tries > 1 { return true }
+
+page_total: one try is too many for a short total
+max(contest.most_readings(formula.range()), 1)
+contest.most_readings(formula.range())
+
+mend: the tries are counted again among slack's winners
+  (verdicts, total) = judge(rules, edit bench.totaler, bench.repairs, lines, found, is_crowded)
+  (verdicts, total) = judge(rules, edit bench.totaler, bench.repairs, lines, found, page_total.has_too_many_tries(rules, found))
+
+recipe: a total is weak if it just has the lines' range
+page.checksum.method == @line.checksum.method
+page.range() == @line.range()
+
+listing: a heading has a carriage return in its checksum
+@head.has('\r') or @text.has('\r')
+@text.has('\r')
+
+page_total: a confirmed line needs no total
+line.role is not :blank and found[i]
+line.role is :code and found[i]
+
+listing: text is made up for a number with a form feed after it
+skip_indent(@text)
+skip_blanks(@text)
+
+readings: slack makes up text for a number with spaces after it
+not line.stands_alone()
+not line.text.is_empty()

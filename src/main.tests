@@ -650,6 +650,17 @@ test "lines on which the winners differ stay as scanned, and the rest are repair
   })
 }
 
+// This page has one try, and three readings. Its two winners can be mixed in four ways.
+test "slack's winners don't count as tries, however many ways they can be mixed" with scenarios {
+  scan = "14 10 C=C+l\n34 70 GO5UB 10S\n9B 160 GO5UB 87S\n[ok] TOTAL 182\n"
+  with_page_checksum(`page sum modulus 300 multiplier 299 ignore " " digits 0123456789`, () => {
+    outcome = run_with("--slack 1", scan)
+    expect outcome.exit_code == 1 and outcome.stdout == scan.replace("C+l", "C+1")
+    expect outcome.stderr.count("2 readings fit the total") == 2
+    expect outcome.stderr.ends_with("1 line repaired, 2 lines to check\n")
+  })
+}
+
 // Each of the three winners has an extra of 1, and just one reads the total as it's printed.
 test "if any winner reads the total otherwise, the other values are listed, lowest first"
     with scenarios {
