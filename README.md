@@ -31,11 +31,11 @@ is, 2 for input that it can't use, and 3 if output was lost. Give `-` to read st
 If no choice of rivals gives the total, nothing on that page is repaired, and all of them are shown.
 `--slack`, below, can then look further.
 
-Nor is anything repaired if the page has no total, or its total can't be read or checked. A line with
-just one repair is then a line to check, whose repair "waits for the page's total". One line with no
-rival, such as a heading, is enough to stop a total from being checked, and the total's CHECK names
-all such lines. Put them right or take them out, and the next run can accept the repairs that waited.
-`--heading`, below, takes running heads out for you.
+Nor is anything repaired if the page has no total, or its total can't be read or checked, or may be met
+by chance. A line with just one repair is then a line to check, whose repair "waits for the page's
+total". One line with no rival, such as a heading, is enough to stop a total from being checked, and
+the total's CHECK names all such lines. Put them right or take them out, and the next run can accept
+the repairs that waited. `--heading`, below, takes running heads out for you.
 
 If the recipe has a page checksum, and the listing ends with a page that has no total and has more than
 blank lines and headings, the report's last entry is "the last page has no total". It's numbered one
@@ -115,7 +115,7 @@ missed or can't be read, and that has no line which stops a total from being che
 
 A line on which the winners differ stays as scanned, and just their readings of it are shown.
 
-Enough tries will meet any total. So each page's slack is cut until its page readings number at most
+Enough readings will meet any total. So each page's slack is cut until its page readings number at most
 a hundredth of the page checksum's range, which is 655 for 16 bits. If that leaves no winner, the
 total's CHECK says "more slack would leave this total to chance". Even so, a page whose true reading is
 out of reach can get wrong repairs, so read the report's dearer ones.
@@ -164,7 +164,7 @@ for 2,000 pages (4 MB) on four cores, with a quarter of the lines misread and th
 | Line checksum | Time | Memory | Report |
 |-|-|-|-|
 | Sum modulo 251, with a multiplier | 0.03 s | 9 MB | 6 MB |
-| Plain sum modulo 256 | 0.04 s | 19 MB | 25 MB |
+| Plain sum modulo 256 | 0.04 s | 19 MB | 30 MB |
 | 16-bit CRC | 0.04 s | 10 MB | 5 MB |
 | Fletcher modulo 255 | 0.04 s | 16 MB | 6 MB |
 | 20-bit CRC, for 200 pages | 0.01 s | 10 MB | 0.5 MB |
@@ -230,7 +230,7 @@ answer is passed on unchanged is only tested.
   cheap one that does is a winner too. There's a winner if any reading within that slack adds up.
 - There are no winners if the page readings up to their extra outnumber a hundredth of the range. This
   is **checked on every page** that slack applies to: what's proved is that the count misses none.
-  It limits the tries, and not the chance that a wrong one wins.
+  It limits the readings, and not the chance that a wrong one wins.
 
 **Proved of the listing** (src/batch.stet, src/listing.stet and src/main.stet):
 - It's cut into batches with no byte lost or repeated, as long as it doesn't change and no read fails.
