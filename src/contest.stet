@@ -87,7 +87,6 @@ fn extended(readings: [PageReading], part: Size, offers: [Offer], slack: Int) ->
   var longer = List<PageReading>()
   for done, reading in readings {
     for pick, offer in offers {
-      invariant all_extend(longer, readings, part, offers, slack)
       invariant every i in 0..done {
         has_extensions(longer, readings[i], part, offers, offers.size, slack)
       }

@@ -32,6 +32,4 @@ proof fn written_in_turn(first: Account, next: Account, count: Int) {
 proof fn flags_stay(before: [Int], after: [Int]) {
   require every number in before { after.has(number) }
   claim before.size == 0 or after.size > 0
-
-  prove before.size == 0 or after.has(before[0])
 }

@@ -58,11 +58,6 @@ proof fn moved_again(start: Int, sign: Sign, sum: Int, share: Int, range: Int) {
   require 0 <= share < range
   claim remainders.wrapped(moved(start, sign, sum, range) + term(share, sign, range), range)
     == moved(start, sign, sum + share, range)
-
-  if sign is :minus {
-    reduced_first(start - sum, range - share, range)
-    reduced_first(range, start - sum - share, range)
-  }
 }
 
 spec fn are_sums(
