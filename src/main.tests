@@ -1215,3 +1215,113 @@ test "refuses input that it can't use" with scenarios {
     expect run_on("") == refusal("table: line 2: both sides are the same")
   })
 }
+
+const letter_digits = "digits ABCDEFGHIJKLMNOPQRSTUVWXYZ"
+
+test "a tab may follow the checksum, which may be Fletcher's" with scenarios {
+  with_page_checksum(monthly_page, () => {
+    write_file("recipe", "line fletcher modulus 255\n{monthly_page}")
+    outcome = run_on("EABA\tlO FOR I=l TO SOO\nF0BD\t20 G05U8 1B0\nTOTAL D3E3\n")
+    expect outcome.stdout == "EABA\t10 FOR I=1 TO 500\nF0BD\t20 GOSUB 180\nTOTAL D3E3\n"
+    expect outcome.exit_code == 0 and outcome.stderr.ends_with(summary(2, 0))
+  })
+}
+
+test "a checksum may be in letters, and leave out its leading zero" with scenarios {
+  with_page_checksum(monthly_page, () => {
+    write_file("recipe", "line sum modulus 676 multiplier 3 {letter_digits}\n{monthly_page}")
+    outcome = run_on("YI 10 N=B190\nB 20 GOT0 9890\nTOTAL 2702\n")
+    expect outcome.stdout == "YI 10 N=8190\nB 20 GOTO 9890\nTOTAL 2702\n"
+    expect outcome.exit_code == 0 and outcome.stderr.ends_with(summary(2, 0))
+  })
+}
+
+test "a byte order mark is kept, and a repair may put in a character that isn't ASCII"
+    with scenarios {
+  with_page_checksum(monthly_page, () => {
+    write_file("table", "E £\nO 0\n")
+    outcome = run_on("\u{FEFF}DE 10 PRINT \"E\";C\nC3 20 PRINT \"←\";1O\nTOTAL BE58\n")
+    expect outcome.stdout == "\u{FEFF}DE 10 PRINT \"£\";C\nC3 20 PRINT \"←\";10\nTOTAL BE58\n"
+    expect outcome.exit_code == 0 and outcome.stderr.ends_with(summary(2, 0))
+  })
+}
+
+test "a checksum that looks misread isn't rewritten, and holds nothing back" with scenarios {
+  with_page_checksum(monthly_page, () => {
+    outcome = run_on("lE 100 C=C+1\nE7 20 N=B19O\nTOTAL AA79\n")
+    expect outcome.exit_code == 1 and outcome.stdout == "lE 100 C=C+1\nE7 20 N=8190\nTOTAL AA79\n"
+    expect outcome.stderr.starts_with("line 1: CHECK: the checksum looks misread\n")
+  })
+}
+
+test "a confirmed line that disagrees is a line to check, and holds nothing back" with scenarios {
+  with_page_checksum(monthly_page, () => {
+    outcome = run_on("[ok] 14 10 C=C+l\nE7 20 N=B19O\nTOTAL 9CAF\n")
+    expect outcome.stdout == "[ok] 14 10 C=C+l\nE7 20 N=8190\nTOTAL 9CAF\n"
+    expect outcome.exit_code == 1 and outcome.stderr.starts_with("line 1: CHECK: it's confirmed,")
+  })
+}
+
+test "ties that the total can't separate are shown, and the rest is repaired" with scenarios {
+  with_tool(() => {
+    write_file("table", "O 0\n")
+    outcome = run_on("7E 10 A=OO\n80 20 B=OO\n33 30 C=O\nTOTAL 955\n")
+    expect outcome.stdout == "7E 10 A=OO\n80 20 B=OO\n33 30 C=0\nTOTAL 955\n"
+    expect outcome.exit_code == 1 and outcome.stderr.count("2 readings are equally cheap") == 2
+  })
+}
+
+test "a line with a chart holds back the repairs on its page" with scenarios {
+  scan = "E5 10 REM {"-".repeat(50)}\n32 20 C=O\nTOTAL 353\n"
+  with_tool(() => {
+    write_file("table", "- _\nO 0\n")
+    outcome = run_on(scan)
+    expect outcome.exit_code == 1 and outcome.stdout == scan
+    expect outcome.stderr.contains("  they are the routes from #0 to ")
+    expect outcome.stderr.contains("line 2: CHECK: its repair waits for the page's total\n")
+  })
+}
+
+test "refuses a table that lists a confusion twice, even at another cost" with scenarios {
+  with_page_checksum(monthly_page, () => {
+    write_file("table", "O 0\nB 8\nO 0 2\n")
+    expect run_on("E7 20 N=B19O\nTOTAL 8531\n")
+      == refusal("table: line 3: this confusion is already listed")
+  })
+}
+
+// Each line has the heading's text. The table can take a mark out of a checksum.
+test "a line's reason goes by where it has a carriage return or a stray mark" with scenarios {
+  (scan, problem) = each(
+    ("00 MAG\rO", "it has a carriage return inside, so it may be several lines"),
+    ("00 MAG [ok]\rO", "it has a carriage return inside, so it may be several lines"),
+    ("0[ok] MAG\rO", "it has a carriage return inside, so it may be several lines"),
+    ("00 MAG [ok]", "it has [ok] after its checksum, so it may be confirmed"),
+    ("0\r0 MAG [ok]", "it has [ok] after its checksum, so it may be confirmed"),
+    ("D\r5 MAG", "the checksum can't be read, and the text gives D5"),
+    ("D\r5[ok] MAG", "the checksum can't be read, and the text gives D5"),
+    ("00[ok] MAG", "the checksum can't be read, and the text gives D5"),
+    ("D5[ok] MAG", "the checksum looks misread"),
+  )
+  with_tool(() => {
+    write_file("table", `[ok] ""`)
+    outcome = run_with("--heading MAG", scan)
+    expect outcome.exit_code == 1 and outcome.stdout == scan
+    expect outcome.stderr.lines()[0] == "line 1: CHECK: {problem}"
+  })
+}
+
+// The report's last line.
+fn summary(repaired: Int, flagged: Int) -> Text {
+  "{repaired.with_noun("line")} repaired, {flagged.with_noun("line")} to check\n"
+}
+
+test "a total that can't be read says so when its slack is cut" with scenarios {
+  with_page_checksum("page sum modulus 299 multiplier 7 digits 0123456789", () => {
+    scan = three_ways + "TOTAL O60\n"
+    note = "  scanned TOTAL O60\n  more slack would leave this total to chance\n"
+    outcome = run_with("--slack 2", scan)
+    expect outcome.stderr.contains("line 4: CHECK: this total can't be read\n{note}")
+    expect outcome.exit_code == 1 and outcome.stdout == scan
+  })
+}
