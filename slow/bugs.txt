@@ -274,8 +274,8 @@ not whole.contains(confirmed_mark)
 not @text.contains(confirmed_mark)
 
 report: a heading is numbered from its page
-@add_heading(number, line)
-@add_heading(i + 1, line)
+@add_finding(number, line, finding,
+@add_finding(if finding is :heading { i + 1 } else { number }, line, finding,
 
 page_total: exactly a hundredth of the range is too many tries
 if tries > most { return true }

@@ -256,8 +256,8 @@ spec fn Account.is_told(self, rules: Rules, first_number: Int, report: Report) -
   @verdicts.size == @lines.size and every i, line in @lines {
     match @verdicts[i] {
       :repaired(_) => true
-      :kept(_) => not disagrees(rules, line) or report.flagged.has(first_number + i)
-      :left_out => report.left_out.has(first_number + i)
+      :unrepaired(:heading) => report.left_out.has(first_number + i)
+      :unrepaired(_) => not disagrees(rules, line) or report.flagged.has(first_number + i)
     }
   }
 }

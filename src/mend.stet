@@ -13,10 +13,8 @@ part proofs/mend
 
 pub data Repair { text: List<u8>, fixes: List<Fix> }
 
-pub type Verdict =
-  | repaired(Repair)
-  | kept(Finding)  // The line stays as scanned. Rivals that lost to others are dropped.
-  | left_out       // The line is a heading.
+// A line that isn't repaired stays as scanned, or is left out if it was found to be a heading.
+pub type Verdict = repaired(Repair) | unrepaired(Finding)
 
 pub data MendedPage {
   output: List<u8>,
@@ -72,11 +70,13 @@ pub fn mend_page(rules: Rules, edit bench: Workbench, lines: [Line]) -> MendedPa
     }
   }
 
-  claim every i, line in lines { (result.verdicts[i] is :left_out) == is_heading(rules, line) }
+  claim every i, line in lines {
+    (result.verdicts[i] is :unrepaired(:heading)) == is_heading(rules, line)
+  }
 
   // The harm: a total, a line that was right or one that the user didn't name is lost.
   claim every i, line in lines {
-    if result.verdicts[i] is :left_out {
+    if result.verdicts[i] is :unrepaired(:heading) {
       line.role is not :total
         and not rules.recipe.line.agrees(line.text, line.printed)
         and any text in rules.headings { (line.head + line.text).contains(text) }
@@ -85,7 +85,7 @@ pub fn mend_page(rules: Rules, edit bench: Workbench, lines: [Line]) -> MendedPa
 
   // The harm: a line that was right is changed, or one that's wrong passes for right.
   claim every i, line in lines {
-    (result.verdicts[i] is :kept(:nothing_wrong)) == not disagrees(rules, line)
+    (result.verdicts[i] is :unrepaired(:nothing_wrong)) == not disagrees(rules, line)
   }
 
   // The harm: a page is repaired in a way that its total rules out.
@@ -147,8 +147,7 @@ fn reconsider(
   if rules.slack == 0 or total is not :missed | :unreadable { return :unused }
 
   var found = verdicts.map(verdict => match verdict {
-    :kept(finding) => finding
-    :left_out => Finding.heading
+    :unrepaired(finding) => finding
     :repaired(_) => panic("a page was changed without its total")
   })
 
@@ -158,7 +157,7 @@ fn reconsider(
   outcome = slack.narrow(rules, bench.examiner, edit ranker, lines, edit found, edit bench.repairs)
   match outcome {
     :unused | :cut => {}
-    :misread(_) => verdicts = found.map(finding => unrepaired(finding))
+    :misread(_) => verdicts = found.map(finding => Verdict.unrepaired(finding))
     :met(_) => {
       // The winning readings are judged as any rivals are, so their repairs get the same checks.
       // Choices that mix several winners were never tried, so the tries aren't counted again.
@@ -202,7 +201,7 @@ fn judge(
       every a in 0..rivals.size {
         every b in 0..rivals.size {
           if a != b and (result.1 is not :met or sum.allows(i, a) and sum.allows(i, b)) {
-            result.0[i] is :kept(:rivals(shown)) and shown.has(rivals[a])
+            result.0[i] is :unrepaired(:rivals(shown)) and shown.has(rivals[a])
           }
         }
       }
@@ -230,7 +229,7 @@ fn judge(
       }
       :rivals(rivals) if total is :met or rules.recipe.page is none =>
         choose(rules, repairs, line, rivals)
-      finding => unrepaired(finding)
+      finding => :unrepaired(finding)
     }
 
     verdicts.push(verdict)
@@ -238,10 +237,6 @@ fn judge(
 
   proof total_is_respected(rules, repairs, lines, findings, verdicts, total)
   (verdicts, total)
-}
-
-fn unrepaired(take finding: Finding) -> Verdict {
-  if finding is :heading { :left_out } else { :kept(finding) }
 }
 
 fn survivors(rivals: [Rival], allowed: [Bool]) -> List<Rival> {
@@ -260,7 +255,7 @@ fn choose(rules: Rules, repairs: Repairs, line: Line, take rivals: List<Rival>) 
   claim if is_open_to_repair(rules, line) { is_sound(rules, line, result) }
   claim is_chosen_from(repairs, old rivals, result)
 
-  [:repair(listed)] = rivals else return :kept(:rivals(rivals))
+  [:repair(listed)] = rivals else return :unrepaired(:rivals(rivals))
   if line.stands_alone() {
     panic("the search made up text for a number that stands alone")
   }
@@ -287,7 +282,7 @@ fn write(lines: [Line], verdicts: [Verdict]) -> List<u8> {
   var output = List<u8>()
   output.reserve(lines.sum(line => line.head.size + line.text.size + 4))
   for done, line in lines {
-    if verdicts[done] is :left_out { continue }
+    if verdicts[done] is :unrepaired(:heading) { continue }
     output.extend(line.head)
     output.extend(if verdicts[done] is :repaired(repair) { repair.text[..] } else { line.text })
     output.extend(line.ending)
@@ -301,8 +296,7 @@ fn write(lines: [Line], verdicts: [Verdict]) -> List<u8> {
 // left out.
 pub spec fn is_sound(rules: Rules, line: Line, verdict: Verdict) -> Bool {
   match verdict {
-    :kept(finding) => finding is not :heading and finding.is_true_of(rules, line)
-    :left_out => is_heading(rules, line)
+    :unrepaired(finding) => finding.is_true_of(rules, line)
     :repaired(repair) => {
       is_open_to_repair(rules, line)
         and not line.stands_alone()
@@ -328,8 +322,7 @@ spec fn follows(
     :rivals(rivals) if total is :met =>
       is_chosen_from(repairs, allowed_rivals(rivals, sum, i, rivals.size), verdict)
     :rivals(rivals) if rules.recipe.page is none => is_chosen_from(repairs, rivals, verdict)
-    :heading => verdict is :left_out
-    else => verdict is :kept(kept) and identical(kept, finding)
+    else => verdict is :unrepaired(kept) and identical(kept, finding)
   }
 }
 
@@ -338,7 +331,7 @@ spec fn is_chosen_from(repairs: Repairs, rivals: [Rival], verdict: Verdict) -> B
   if rivals is [:repair(only)] {
     verdict is :repaired(repair) and repair.text == repairs.listed_text(only)
   } else {
-    verdict is :kept(:rivals(kept)) and kept == rivals
+    verdict is :unrepaired(:rivals(kept)) and kept == rivals
   }
 }
 
@@ -379,7 +372,7 @@ spec fn respects_total(
     :missed | :by_chance => every verdict in verdicts { verdict is not :repaired(_) }
     :blocked(_) | :unreadable | :not_in_recipe | :unfinished | :absent => {
       page_total.printed_total(rules, lines) is none
-        or any verdict in verdicts { verdict is :kept(:unexplained | :too_many(_, _)) }
+        or any verdict in verdicts { verdict is :unrepaired(:unexplained | :too_many(_, _)) }
     }
   }
 }
@@ -411,8 +404,7 @@ spec fn adds_up(
 spec fn shares_after(rules: Rules, repairs: Repairs, line: Line, verdict: Verdict) -> List<u32> {
   match verdict {
     :repaired(repair) => [page_total.share_of(rules, repair.text)]
-    :kept(finding) => page_total.shares_for(rules, repairs, line, finding)
-    :left_out => [0]
+    :unrepaired(finding) => page_total.shares_for(rules, repairs, line, finding)
   }
 }
 
@@ -425,7 +417,7 @@ pub spec fn written(lines: [Line], verdicts: [Verdict], count: Int) -> [u8] {
 pub spec fn written_line(line: Line, verdict: Verdict) -> [u8] {
   match verdict {
     :repaired(repair) => line.head + repair.text + line.ending
-    :kept(_) => line.as_scanned()
-    :left_out => []
+    :unrepaired(:heading) => []
+    :unrepaired(_) => line.as_scanned()
   }
 }

@@ -41,13 +41,13 @@ test "the page total chooses among rivals" {
 test "rivals that the total can't separate are kept, and the rest of the page is repaired" {
   page = mended("7F OO\n7F OO\n30 O\nTOTAL 445")
   expect page.text() == "7F OO\n7F OO\n30 0\nTOTAL 445" and page.total is :met
-  expect page.verdicts[each(0, 1)] is :kept(:rivals([_, _]))
+  expect page.verdicts[each(0, 1)] is :unrepaired(:rivals([_, _]))
 }
 
 test "a total that's missed holds back even a repair that has no rival" {
   page = mended("30 O\nTOTAL 49")
   expect page.text() == "30 O\nTOTAL 49" and page.total is :missed
-  expect page.verdicts[0] is :kept(:rivals([:repair(_)]))
+  expect page.verdicts[0] is :unrepaired(:rivals([:repair(_)]))
 }
 
 // Under this total a page may have ten tries. The line with a B may have only its checksum misread.
@@ -80,7 +80,7 @@ test "with no total to go by, even a repair that has no rival waits" {
   )
   page = mended("30 O\n7F OO\n{tail}")
   expect page.text() == "30 O\n7F OO\n{tail}" and page.total == total
-  expect page.verdicts[0] is :kept(:rivals([:repair(_)]))
+  expect page.verdicts[0] is :unrepaired(:rivals([:repair(_)]))
 }
 
 test "with no page checksum in the recipe, only a repair that has no rival is accepted" {
@@ -96,19 +96,20 @@ test "with no page checksum in the recipe, only a repair that has no rival is ac
 test "a confirmed line counts toward the total as it stands, even if it could be repaired" {
   page = mended("[ok] 30 O\n7F OO\nTOTAL 917")
   expect page.text() == "[ok] 30 O\n7F O0\nTOTAL 917"
-  expect page.verdicts[0] is :kept(:confirmed_but_disagrees)
+  expect page.verdicts[0] is :unrepaired(:confirmed_but_disagrees)
 }
 
 test "a misread checksum is left as it is, and doesn't block the total" {
   page = mended("5B X\n3O 0\n7F OO\nTOTAL 974")
   expect page.text() == "5B X\n3O 0\n7F O0\nTOTAL 974"
-  expect page.verdicts[each(0, 1)] is :kept(:rivals([:misread_checksum]))
+  expect page.verdicts[each(0, 1)] is :unrepaired(:rivals([:misread_checksum]))
 }
 
 test "a misread checksum competes with a repair by its cost" {
   expect mended("5B X", "X [ 1\nB 8 2", line_recipe).text() == "5B ["
-  expect mended("5B X", "X [ 2\nB 8 1").verdicts[0] is :kept(:rivals([:misread_checksum]))
-  expect mended("5B X", "X [\nB 8").verdicts[0] is :kept(:rivals([:repair(_), :misread_checksum]))
+  expect mended("5B X", "X [ 2\nB 8 1").verdicts[0] is :unrepaired(:rivals([:misread_checksum]))
+  expect mended("5B X", "X [\nB 8").verdicts[0]
+    is :unrepaired(:rivals([:repair(_), :misread_checksum]))
   expect mended("5B X\nTOTAL 91", "X [\nB 8").text() == "5B [\nTOTAL 91"
 }
 
@@ -127,7 +128,7 @@ fn mended_without(heading: Str, scan: Str, recipe_text: Str = plain_recipe) -> M
 test "a heading is left out whole, and its page meets its total without it" {
   heading = each("7 MAG\n", "\u{FEFF}\u{C} 7 MAG\r\n", "7 MAGAZINE\n", "17 MAG May\n")
   page = mended_without("7 MAG", "{heading}7F OO\nTOTAL 838")
-  expect page.text() == "7F O0\nTOTAL 838" and page.verdicts[0] is :left_out
+  expect page.text() == "7F O0\nTOTAL 838" and page.verdicts[0] is :unrepaired(:heading)
 }
 
 test "a heading is left out whatever becomes of its page's total" {
@@ -156,7 +157,7 @@ test "a heading's text may be in its indent, but not in its ending" {
 }
 
 test "no text is made up for a number that stands alone" {
-  expect mended("2E", `"" .`).verdicts[0] is :kept(:unexplained)
+  expect mended("2E", `"" .`).verdicts[0] is :unrepaired(:unexplained)
 }
 
 // The checksum and the total are just what a dot would give. It may also have been misread, which
@@ -183,7 +184,11 @@ test "a text of only spaces, tabs and form feeds gets no repair, accepted or sho
   var bench = Workbench(rules)
   verdict = mended_by(rules, edit bench, scan).verdicts[0]
   expect verdict
-    == if is_misread { :kept(:rivals([:misread_checksum])) } else { :kept(:unexplained) }
+    == if is_misread {
+      :unrepaired(:rivals([:misread_checksum]))
+    } else {
+      :unrepaired(:unexplained)
+    }
 }
 
 // Only a dot between the arrow's first two bytes gives the first checksum.
@@ -196,7 +201,7 @@ test "nothing is inserted inside a character" {
 
   var bench = Workbench(rules)
   expect mended_by(rules, edit bench, "C6C2 ←").output == "C6C2 ←".bytes
-  expect mended("93 £", `"" .`).verdicts[0] is :kept(:rivals([_, _]))
+  expect mended("93 £", `"" .`).verdicts[0] is :unrepaired(:rivals([_, _]))
 }
 
 fn real_formula(formula: model.Formula) -> Formula {
@@ -209,8 +214,8 @@ fn real_formula(formula: model.Formula) -> Formula {
 fn candidates_in(verdict: Verdict, repairs: Repairs, scanned: [u8]) -> List<List<u8>> {
   match verdict {
     :repaired(repair) => [repair.text]
-    :kept(:nothing_wrong | :confirmed_but_disagrees) => [scanned]
-    :kept(:rivals(rivals)) => {
+    :unrepaired(:nothing_wrong | :confirmed_but_disagrees) => [scanned]
+    :unrepaired(:rivals(rivals)) => {
       rivals
         .map(rival => if rival is :repair(repair) {
           copy repairs.text_of(repair)
@@ -219,9 +224,9 @@ fn candidates_in(verdict: Verdict, repairs: Repairs, scanned: [u8]) -> List<List
         })
         .sorted()
     }
-    :kept(:unexplained) => []
-    :kept(:too_many(_, _)) => panic("a short line has few repairs")
-    :kept(:heading) | :left_out => panic("the model's pages have no headings")
+    :unrepaired(:unexplained) => []
+    :unrepaired(:too_many(_, _)) => panic("a short line has few repairs")
+    :unrepaired(:heading) => panic("the model's pages have no headings")
   }
 }
 

@@ -124,7 +124,7 @@ pub fn Reporter.add_page(
 
   claim every number in old @report.left_out { @report.left_out.has(number) }
   claim every i, verdict in old verdicts {
-    if verdict is :left_out { @report.left_out.has(first_number + i) }
+    if verdict is :unrepaired(:heading) { @report.left_out.has(first_number + i) }
   }
 
   claim every i in 0..min(lines.size, (old verdicts).size) {
@@ -138,13 +138,12 @@ pub fn Reporter.add_page(
   for i, verdict in take verdicts {
     (line, number) = (lines[i], first_number + i)
     match take verdict {
-      :kept(:nothing_wrong) => {}
+      :unrepaired(:nothing_wrong) => {}  // This is most lines, so it's worth saving the call.
       :repaired(repair) => {
         is_dearer = slack is :met(dearer) and dearer.has(i)
         @add_repair(number, line, repair.fixes, total, is_dearer)
       }
-      :left_out => @add_heading(number, line)
-      :kept(finding) => @add_finding(number, line, finding, total, slack, repairs)
+      :unrepaired(finding) => @add_finding(number, line, finding, total, slack, repairs)
     }
 
     if line.role is :total and total_problem(total, slack, first_number) is some(problem) {
@@ -159,7 +158,7 @@ pub fn Reporter.add_page(
 }
 
 pub spec fn needs_an_eye(verdict: Verdict) -> Bool {
-  verdict is not :repaired(_) | :left_out | :kept(:nothing_wrong)
+  verdict is not :repaired(_) | :unrepaired(:nothing_wrong | :heading)
 }
 
 // Returns the report so far, and begins another.
@@ -224,15 +223,18 @@ fn Reporter.add_finding(
   repairs: Repairs,
 ) {
   claim @report.flagged
-    == if old finding is :nothing_wrong {
+    == if old finding is :nothing_wrong | :heading {
       old @report.flagged
     } else {
       old @report.flagged + [number]
     }
 
+  claim @report.left_out
+    == if old finding is :heading { old @report.left_out + [number] } else { old @report.left_out }
+
   match take finding {
     :nothing_wrong => {}
-    :heading => panic("a heading was kept")
+    :heading => @add_heading(number, line)
     :confirmed_but_disagrees => @flag(number, line, "it's confirmed, but {@actual(line)}")
     :unexplained if listing.doubt_about(line.text) is some(doubt) => {
       @flag(number, line, doubt_problem(doubt))
