@@ -194,8 +194,8 @@ min(@reader.fill(batch_bytes), batch_bytes)
 min(@reader.fill(batch_bytes) catch _ { 0 }, batch_bytes)
 
 mend: a repair doesn't wait for a total that's absent
-total is :met or rules.recipe.page is none =>
-total is :met | :unfinished or rules.recipe.page is none =>
+may_repair = total.is_met() or
+may_repair = total.is_met() or total is :unfinished or
 
 report: the lines that block a total are numbered from their page
 "{first_number + i}"
@@ -286,8 +286,8 @@ max(contest.most_readings(formula.range()), 1)
 contest.most_readings(formula.range())
 
 mend: the tries are counted again among slack's winners
-  (verdicts, total) = judge(rules, edit bench.totaler, bench.repairs, lines, found, is_crowded)
-  (verdicts, total) = judge(rules, edit bench.totaler, bench.repairs, lines, found, page_total.has_too_many_tries(rules, found))
+if had_too_many_tries {
+if had_too_many_tries or page_total.has_too_many_tries(rules, found) {
 
 recipe: a total is weak if it just has the lines' range
 page.checksum.method == @line.checksum.method

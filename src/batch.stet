@@ -188,7 +188,7 @@ pub fn Mender.mend(edit self, rules: Rules, batch: Batch) -> MendedBatch {
 
   // The harm: the report isn't told of a page's rivals, or of what became of its total.
   claim after mend.mend_page(_, _, _) returned decided {
-    Reporter.add_page(verdicts: decided.verdicts, total: decided.total, slack: decided.slack) called
+    Reporter.add_page(verdicts: decided.verdicts, total: decided.total) called
   }
 
   // The harm: there's nothing to check, though a line is printed that no total vouches for.
@@ -212,7 +212,7 @@ pub fn Mender.mend(edit self, rules: Rules, batch: Batch) -> MendedBatch {
     proof explains_more(account, added, rules, earlier, output)
     output.extend(page.output)
     spec flagged_before = @reporter.report.flagged
-    @reporter.add_page(lines, first_number, page.verdicts, page.total, page.slack, @bench.repairs)
+    @reporter.add_page(lines, first_number, page.verdicts, page.total, @bench.repairs)
     proof flags_stay(flagged_before, @reporter.report.flagged)
     first_number += lines.size
     spec account = account.followed_by(added)
@@ -225,7 +225,7 @@ pub fn Mender.mend(edit self, rules: Rules, batch: Batch) -> MendedBatch {
 spec fn are_pages_vouched_for(rules: Rules) -> Bool {
   every mend.mend_page(_, _, lines) returned page {
     rules.recipe.page is none
-      or page.total is :met
+      or page.total is :met | :met_by_slack(_)
       or every line in lines { line.role is :blank or is_heading(rules, line) }
   }
 }

@@ -1,12 +1,19 @@
 // Decides which of a page's repairs to accept, and writes the page with them.
+//
+// A page goes through these steps once, in this order:
+// 1. Each line gets a finding, from its own checksum (findings.stet).
+// 2. The total is checked, and drops the rivals that can't be part of it (page_total.stet).
+// 3. If it's missed or can't be read, slack may find readings that fit it (slack.stet).
+// 4. Each finding becomes a verdict, and the page is written.
+// The report is then made from the verdicts and the total's fate (report.stet).
 import ./choices { Choice, offers }
 import ./findings { Examiner, Finding, Rival, Rules, disagrees, is_heading, is_open_to_repair }
 import ./listing { Line }
 import ./lookalikes { Fix }
-import ./page_total { Sum, TotalCheck }
+import ./page_total { TotalFate }
 import ./ranker { Ranker }
 import ./repairs { Listed, Repairs }
-import ./slack { SlackOutcome }
+import ./slack
 import ./totals { Totaler }
 
 part proofs/mend
@@ -16,12 +23,7 @@ pub data Repair { text: List<u8>, fixes: List<Fix> }
 // A line that isn't repaired stays as scanned, or is left out if it was found to be a heading.
 pub type Verdict = repaired(Repair) | unrepaired(Finding)
 
-pub data MendedPage {
-  output: List<u8>,
-  verdicts: List<Verdict>,
-  total: TotalCheck,
-  slack: SlackOutcome,
-}
+pub data MendedPage { output: List<u8>, verdicts: List<Verdict>, total: TotalFate }
 
 // The tables and scratch space that are reused from page to page. `repairs` has those that the last
 // page's verdicts refer to.
@@ -92,14 +94,14 @@ pub fn mend_page(rules: Rules, edit bench: Workbench, lines: [Line]) -> MendedPa
   claim respects_total(rules, bench.repairs, lines, result.verdicts, result.total)
 
   // The harm: the magazine printed totals, and a page is changed with none to vouch for it.
-  claim if rules.recipe.page is not none and result.total is not :met {
+  claim if rules.recipe.page is not none and not result.total.is_met() {
     every i, line in lines {
       is_heading(rules, line) or written_line(line, result.verdicts[i]) == line.as_scanned()
     }
   }
 
   // The harm: a page has so many tries that a wrong one adds up, and its total counts as met.
-  claim page_total.has_too_many_tries returned false or result.total is not :met
+  claim page_total.has_too_many_tries returned false or not result.total.is_met()
 
   claim accounts_for_ending(rules, lines, result.total)
 
@@ -112,92 +114,46 @@ pub fn mend_page(rules: Rules, edit bench: Workbench, lines: [Line]) -> MendedPa
     found.push(bench.examiner.examine(rules, line, edit bench.repairs))
   }
 
-  is_crowded = page_total.has_too_many_tries(rules, found)
-  var (verdicts, total) = judge(rules, edit bench.totaler, bench.repairs, lines, found, is_crowded)
-  outcome = reconsider(rules, edit bench, lines, is_crowded, edit verdicts, edit total)
-  MendedPage { output: write(lines, verdicts), verdicts, total, slack: outcome }
+  (verdicts, total) = decide(rules, edit bench, lines, found)
+  MendedPage { output: write(lines, verdicts), verdicts, total }
 }
 
-// Gives slack to a page whose total is missed or can't be read.
-fn reconsider(
+// Takes a page from its findings to its verdicts, and says what became of its total.
+fn decide(
   rules: Rules,
   edit bench: Workbench,
   lines: [Line],
-  is_crowded: Bool,
-  edit verdicts: List<Verdict>,
-  edit total: TotalCheck,
-) -> SlackOutcome {
-  proved require verdicts.size == lines.size
-  proved require every i, line in lines { is_sound(rules, line, verdicts[i]) }
-  proved require respects_total(rules, bench.repairs, lines, verdicts, total)
-  claim verdicts.size == lines.size
-  claim every i, line in lines { is_sound(rules, line, verdicts[i]) }
-  claim respects_total(rules, bench.repairs, lines, verdicts, total)
-
-  // The harm: slack is used where it wasn't asked for, or upsets a page that met its total.
-  claim if rules.slack == 0 or old total is not :missed | :unreadable { result is :unused }
-  claim if result is :unused | :cut { identical(verdicts, old verdicts) }
-  claim if result is :met(_) { total is :met and not is_crowded } else { total == old total }
-
-  // The harm: a page is changed on the word of a total that may be misread.
-  claim if result is :misread(_) {
-    every verdict in verdicts { verdict is not :repaired(_) }
-  }
-
-  if rules.slack == 0 or total is not :missed | :unreadable { return :unused }
-
-  var found = verdicts.map(verdict => match verdict {
-    :unrepaired(finding) => finding
-    :repaired(_) => panic("a page was changed without its total")
-  })
-
-  if not page_total.blocking_lines(found).is_empty() { return :unused }
-
-  edit ranker = bench.ranker else panic("the workbench is for rules with no slack")
-  outcome = slack.narrow(rules, bench.examiner, edit ranker, lines, edit found, edit bench.repairs)
-  match outcome {
-    :unused | :cut => {}
-    :misread(_) => verdicts = found.map(finding => Verdict.unrepaired(finding))
-    :met(_) => {
-      // The winning readings are judged as any rivals are, so their repairs get the same checks.
-      // Choices that mix several winners were never tried, so the tries aren't counted again.
-      (verdicts, total) = judge(rules, edit bench.totaler, bench.repairs, lines, found, is_crowded)
-      if total is not :met { panic("the winners don't meet the total") }
-    }
-  }
-
-  outcome
-}
-
-// Turns each line's finding into its verdict, by the page's total.
-fn judge(
-  rules: Rules,
-  edit totaler: Totaler,
-  repairs: Repairs,
-  lines: [Line],
   take found: List<Finding>,
-  is_crowded: Bool,
-) -> (List<Verdict>, TotalCheck) {
+) -> (List<Verdict>, TotalFate) {
   require found.size == lines.size
   proved require every i, line in lines { found[i].is_true_of(rules, line) }
   spec findings = old found
-  spec sum = page_total.sum_for(rules, repairs, lines, findings)
+  spec sum = page_total.sum_for(rules, old bench.repairs, lines, findings)
   claim result.0.size == lines.size
   claim every i, line in lines { is_sound(rules, line, result.0[i]) }
-  claim every i, finding in findings {
-    follows(rules, result.0[i], finding, i, sum, result.1, repairs)
+  claim respects_total(rules, bench.repairs, lines, result.0, result.1)
+  claim accounts_for_ending(rules, lines, result.1)
+  claim if page_total.are_too_many_tries(rules, findings) { not result.1.is_met() }
+  claim page_total.has_too_many_tries returned false or not result.1.is_met()
+  claim if rules.recipe.page is not none and not result.1.is_met() {
+    every verdict in result.0 { verdict is not :repaired(_) }
   }
 
-  claim respects_total(rules, repairs, lines, result.0, result.1)
-  claim if is_crowded { result.1 is not :met }
-  claim accounts_for_ending(rules, lines, result.1)
-  claim if rules.recipe.page is not none and result.1 is not :met {
-    every verdict in result.0 { verdict is not :repaired(_) }
+  // Unless slack has winners, each line is judged by its own rivals that the total allows.
+  claim if not result.1.has_winners() {
+    every i, finding in findings {
+      if finding is :rivals(rivals) and result.1 is :met {
+        left = page_total.allowed_rivals(rivals, sum, i, rivals.size)
+        is_chosen_from(bench.repairs, left, result.0[i])
+      } else {
+        follows(rules, result.0[i], finding, result.1, bench.repairs)
+      }
+    }
   }
 
   // The harm: one of two rivals that the total can't separate is picked, or isn't shown.
   claim every i, finding in findings {
-    if finding is :rivals(rivals) {
+    if finding is :rivals(rivals) and not result.1.has_winners() {
       every a in 0..rivals.size {
         every b in 0..rivals.size {
           if a != b and (result.1 is not :met or sum.allows(i, a) and sum.allows(i, b)) {
@@ -208,46 +164,94 @@ fn judge(
     }
   }
 
-  (total, allowed) = page_total.check(rules, edit totaler, repairs, lines, found, is_crowded)
-  var verdicts = List<Verdict>(), ties: Size = 0
+  var total = page_total.check(rules, edit bench.totaler, bench.repairs, lines, edit found)
+  use_slack(rules, edit bench, lines, edit found, edit total)
+  (judge(rules, bench.repairs, lines, found, total), total)
+}
+
+// Gives slack to a page whose total is missed or can't be read.
+fn use_slack(
+  rules: Rules,
+  edit bench: Workbench,
+  lines: [Line],
+  edit found: List<Finding>,
+  edit total: TotalFate,
+) {
+  proved require total.is_true_of(rules, bench.repairs, lines, found) and not total.has_winners()
+  proved require accounts_for_ending(rules, lines, total)
+  claim total.is_true_of(rules, bench.repairs, lines, found)
+  claim accounts_for_ending(rules, lines, total)
+  claim slack.differ_only_in_rivals(found, old found)
+  claim if not total.has_winners() { identical(found, old found) and total.is_like(old total) }
+  claim if total is :met_by_slack(_) { not page_total.are_too_many_tries(rules, old found) }
+  claim page_total.has_too_many_tries returned false or total is not :met_by_slack(_)
+
+  // The harm: slack is used where it wasn't asked for, or upsets a page that met its total.
+  claim if rules.slack == 0 or old total is not :missed(_) | :unreadable(_) {
+    total == old total and identical(bench.repairs, old bench.repairs)
+  }
+
+  if rules.slack == 0 or total is not :missed(_) | :unreadable(_) { return }
+  if not page_total.blocking_lines(found).is_empty() { return }
+
+  // The tries are counted from the rivals. Choices that mix several winners are never tried.
+  had_too_many_tries = page_total.has_too_many_tries(rules, found)
+  edit ranker = bench.ranker else panic("the workbench is for rules with no slack")
+  slack.narrow(
+    rules,
+    bench.examiner,
+    edit ranker,
+    lines,
+    edit found,
+    edit total,
+    edit bench.repairs,
+  )
+  if total is not :met_by_slack(_) { return }
+
+  // Finding the readings isn't proved, so the winners are checked here.
+  if had_too_many_tries { panic("slack met the total of a page with too many tries") }
+  if page_total.add_up(rules, edit bench.totaler, bench.repairs, lines, found) is none {
+    panic("the winners don't meet the total")
+  }
+}
+
+// Turns each line's finding into its verdict. A repair needs a total that's met, unless the
+// magazine printed none.
+fn judge(
+  rules: Rules,
+  repairs: Repairs,
+  lines: [Line],
+  take found: List<Finding>,
+  total: TotalFate,
+) -> List<Verdict> {
+  proved require total.is_true_of(rules, repairs, lines, found)
+  proved require every i, line in lines { found[i].is_true_of(rules, line) }
+  spec findings = old found
+  claim result.size == lines.size
+  claim every i, line in lines { is_sound(rules, line, result[i]) }
+  claim every i, finding in findings { follows(rules, result[i], finding, total, repairs) }
+  claim respects_total(rules, repairs, lines, result, total)
+
+  // The harm: a page is changed on the word of a total that may be misread.
+  claim if total is :maybe_misread(_) {
+    every verdict in result { verdict is not :repaired(_) }
+  }
+
+  may_repair = total.is_met() or rules.recipe.page is none
+  var verdicts = List<Verdict>()
   verdicts.reserve(lines.size)
-  for done, line in lines {
-    invariant verdicts.size == done and found.size == lines.size
-    invariant every i in done..lines.size { identical(found[i], findings[i]) }
-    invariant if total is :met { ties == page_total.tied_lines(sum.lines, done).size }
-    invariant every i in 0..done {
-      follows(rules, verdicts[i], findings[i], i, sum, total, repairs)
-    }
+  for done, finding in take found {
+    invariant verdicts.size == done
+    invariant every i in 0..done { follows(rules, verdicts[i], findings[i], total, repairs) }
 
-    proof lone_rival_is_allowed(sum, done, findings[done])
-    verdict: Verdict = match replace(edit found[done], :nothing_wrong) {
-      :rivals(rivals) if total is :met and rivals.size != 1 => {
-        left = survivors(rivals, allowed[ties])
-        proof flags_as_allowed(rivals, allowed[ties], sum, done, rivals.size)
-        ties += 1
-        choose(rules, repairs, line, left)
-      }
-      :rivals(rivals) if total is :met or rules.recipe.page is none =>
-        choose(rules, repairs, line, rivals)
-      finding => :unrepaired(finding)
-    }
-
-    verdicts.push(verdict)
+    verdicts.push(match take finding {
+      :rivals(rivals) if may_repair => choose(rules, repairs, lines[done], rivals)
+      other => :unrepaired(other)
+    })
   }
 
   proof total_is_respected(rules, repairs, lines, findings, verdicts, total)
-  (verdicts, total)
-}
-
-fn survivors(rivals: [Rival], allowed: [Bool]) -> List<Rival> {
-  claim result == flagged_rivals(rivals, allowed, rivals.size)
-
-  var left = List<Rival>()
-  for i, rival in rivals {
-    if allowed[i] { left.push(rival) }
-  }
-
-  left
+  verdicts
 }
 
 // Accepts a repair that has no rival. The search isn't proved, so its answer is checked here.
@@ -308,21 +312,19 @@ pub spec fn is_sound(rules: Rules, line: Line, verdict: Verdict) -> Bool {
   }
 }
 
-// Whether this is the verdict that line `i`'s finding calls for.
+// Whether this is the verdict that a finding calls for, once the total has had its say.
 spec fn follows(
   rules: Rules,
   verdict: Verdict,
   finding: Finding,
-  i: Int,
-  sum: Sum,
-  total: TotalCheck,
+  total: TotalFate,
   repairs: Repairs,
 ) -> Bool {
-  match finding {
-    :rivals(rivals) if total is :met =>
-      is_chosen_from(repairs, allowed_rivals(rivals, sum, i, rivals.size), verdict)
-    :rivals(rivals) if rules.recipe.page is none => is_chosen_from(repairs, rivals, verdict)
-    else => verdict is :unrepaired(kept) and identical(kept, finding)
+  if finding is :rivals(rivals)
+      and (total is :met | :met_by_slack(_) or rules.recipe.page is none) {
+    is_chosen_from(repairs, rivals, verdict)
+  } else {
+    verdict is :unrepaired(kept) and identical(kept, finding)
   }
 }
 
@@ -335,42 +337,23 @@ spec fn is_chosen_from(repairs: Repairs, rivals: [Rival], verdict: Verdict) -> B
   }
 }
 
-// Those of line `i`'s first `count` rivals that can be part of the total.
-spec fn allowed_rivals(rivals: [Rival], sum: Sum, i: Int, count: Int) -> List<Rival> {
-  claim if count <= rivals.size {
-    every a in 0..count {
-      if sum.allows(i, a) { result.has(rivals[a]) }
-    }
-  }
-
-  claim if count <= rivals.size {
-    every a in 0..count {
-      every b in 0..a {
-        if sum.allows(i, a) and sum.allows(i, b) { result.size > 1 }
-      }
-    }
-  }
-
-  if not 1 <= count <= rivals.size { return [] }
-  earlier = allowed_rivals(rivals, sum, i, count - 1)
-  if sum.allows(i, count - 1) { earlier + [rivals[count - 1]] } else { earlier }
-}
-
-// A total is checked unless it can't be. If it's missed or may be met by chance, nothing is
-// repaired. If it's met, the page adds up to it as it's written, with one of the rivals that are
-// shown for each line that has any.
+// A total is checked unless it can't be. If it's missed, or may be misread or met by chance,
+// nothing is repaired. If it's met, the page adds up to it as it's written, with one of the rivals
+// that are shown for each line that has any.
 spec fn respects_total(
   rules: Rules,
   repairs: Repairs,
   lines: [Line],
   verdicts: [Verdict],
-  total: TotalCheck,
+  total: TotalFate,
 ) -> Bool {
   match total {
-    :met => verdicts.size == lines.size
+    :met | :met_by_slack(_) => verdicts.size == lines.size
       and any choice: Choice { adds_up(choice, rules, repairs, lines, verdicts) }
-    :missed | :by_chance => every verdict in verdicts { verdict is not :repaired(_) }
-    :blocked(_) | :unreadable | :not_in_recipe | :unfinished | :absent => {
+    :missed(_) | :maybe_misread(_) | :by_chance => every verdict in verdicts {
+      verdict is not :repaired(_)
+    }
+    :blocked(_) | :unreadable(_) | :not_in_recipe | :unfinished | :absent => {
       page_total.printed_total(rules, lines) is none
         or any verdict in verdicts { verdict is :unrepaired(:unexplained | :too_many(_, _)) }
     }
@@ -379,7 +362,7 @@ spec fn respects_total(
 
 // A page with no total is unfinished, unless it has nothing for one to check or the recipe has no
 // page checksum.
-spec fn accounts_for_ending(rules: Rules, lines: [Line], total: TotalCheck) -> Bool {
+spec fn accounts_for_ending(rules: Rules, lines: [Line], total: TotalFate) -> Bool {
   if lines.last()?.role == :total { return total is not :unfinished | :absent }
   is_needed = rules.recipe.page is not none
     and any line in lines { line.role is not :blank and not is_heading(rules, line) }

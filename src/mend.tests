@@ -46,7 +46,7 @@ test "rivals that the total can't separate are kept, and the rest of the page is
 
 test "a total that's missed holds back even a repair that has no rival" {
   page = mended("30 O\nTOTAL 49")
-  expect page.text() == "30 O\nTOTAL 49" and page.total is :missed
+  expect page.text() == "30 O\nTOTAL 49" and page.total is :missed(false)
   expect page.verdicts[0] is :unrepaired(:rivals([:repair(_)]))
 }
 
@@ -57,7 +57,7 @@ test "tries are counted over all of a page's rivals, however many, and one is ne
   ties = each(4, 64, 200)
   scan = "7F OO\n".repeat(ties) + "TOTAL {838 * ties % 1000}"
   expect mended(scan).text() == scan and mended(scan).total is :by_chance
-  expect mended("7F OO\n".repeat(4) + "TOTAL 1").total is :missed
+  expect mended("7F OO\n".repeat(4) + "TOTAL 1").total is :missed(false)
 
   with_checksum = "7F OO\n7F OO\n7F OO\n5B X\nTOTAL 605"
   expect mended(with_checksum, "O 0\nX [").total is :met
@@ -69,14 +69,14 @@ test "tries are counted over all of a page's rivals, however many, and one is ne
 }
 
 test "a total notices a mistake that the line's checksum misses" {
-  expect mended("7F O0\nTOTAL 559").total is :missed
+  expect mended("7F O0\nTOTAL 559").total is :missed(false)
 }
 
 test "with no total to go by, even a repair that has no rival waits" {
   (tail, total) = each(
-    ("", TotalCheck.unfinished),
-    ("TOTAL 1O", TotalCheck.unreadable),
-    ("00 X\nTOTAL 1", TotalCheck.blocked([2])),
+    ("", TotalFate.unfinished),
+    ("TOTAL 1O", TotalFate.unreadable(false)),
+    ("00 X\nTOTAL 1", TotalFate.blocked([2])),
   )
   page = mended("30 O\n7F OO\n{tail}")
   expect page.text() == "30 O\n7F OO\n{tail}" and page.total == total
@@ -85,9 +85,9 @@ test "with no total to go by, even a repair that has no rival waits" {
 
 test "with no page checksum in the recipe, only a repair that has no rival is accepted" {
   (tail, total) = each(
-    ("", TotalCheck.absent),
-    ("TOTAL 1O", TotalCheck.not_in_recipe),
-    ("00 X\nTOTAL 1", TotalCheck.not_in_recipe),
+    ("", TotalFate.absent),
+    ("TOTAL 1O", TotalFate.not_in_recipe),
+    ("00 X\nTOTAL 1", TotalFate.not_in_recipe),
   )
   page = mended("30 O\n7F OO\n{tail}", recipe_text: line_recipe)
   expect page.text() == "30 0\n7F OO\n{tail}" and page.total == total
@@ -329,12 +329,12 @@ test "with slack, a misread page is mended as the model mends it" (seed: u64) {
       text += "{head_of(lines[i])}{outcome.written.utf8_lossy()}\n"
     }
 
-    expect page.text() == "{text}{label} {printed}" and (page.total is :met) == expected.is_met
-    match page.slack {
-      :unused => expect not expected.is_cut and expected.dearer + expected.other_totals == []
-      :cut => expect expected.is_cut
-      :met(dearer) => expect dearer.map(line => Int(line)) == expected.dearer
-      :misread(values) => expect values == expected.other_totals
+    expect page.text() == "{text}{label} {printed}" and page.total.is_met() == expected.is_met
+    match page.total {
+      :missed(true) | :unreadable(true) => expect expected.is_cut
+      :met_by_slack(dearer) => expect dearer.map(line => Int(line)) == expected.dearer
+      :maybe_misread(values) => expect values == expected.other_totals
+      else => expect not expected.is_cut and expected.dearer + expected.other_totals == []
     }
   }
 }

@@ -1,5 +1,5 @@
 // Checks a page's lines and their rivals against its total.
-import ./choices { Choice, Shares, are_right, can_meet, can_meet_with, reduced_first }
+import ./choices { Choice, Shares, are_right, can_meet, can_meet_with, offers, reduced_first }
 import ./contest
 import ./findings { Finding, Rival, Rules }
 import ./listing { Line }
@@ -8,21 +8,27 @@ import ./totals { Totaler }
 
 part proofs/page_total
 
-pub type TotalCheck =
-  | met                  // Some choice of rivals gives the total.
-  | by_chance            // Some choice does, but there are so many that it may well be a wrong one.
-  | missed               // No choice of rivals does.
+// What became of a page's total. Slack is cut if it would give the page too many readings.
+pub type TotalFate =
+  | met                               // Some choice of rivals gives the total.
+  | met_by_slack(dearer: List<Size>)  // The winners share a dearer reading of each of these lines.
+  | maybe_misread(values: List<Int>)  // Some winners read it as these values, from the lowest on.
+  | by_chance                         // It's met, but the page has too many tries to trust that.
+  | missed(is_slack_cut: Bool)        // No choice of rivals gives it, and there's no winner.
+  | unreadable(is_slack_cut: Bool)
   | blocked(List<Size>)  // These lines have no list of rivals, so the page can't be added up.
-  | unreadable
   | not_in_recipe
   | unfinished  // The listing ends without the total that this page needs.
   | absent      // It has none, and needs none.
 
+pub fn TotalFate.is_met(self) -> Bool { self is :met | :met_by_slack(_) }
+
+// Whether slack has replaced the page's rivals with the winners' readings.
+pub fn TotalFate.has_winners(self) -> Bool { self is :met_by_slack(_) | :maybe_misread(_) }
+
 // Each choice of rivals is one try at the total. One try is never too many.
 pub fn has_too_many_tries(rules: Rules, found: [Finding]) -> Bool {
-  spec all_tries = tries_of(found, found.size)
-  claim result
-    == (rules.recipe.page is some(page) and all_tries > 1 and 100 * all_tries > page.range())
+  claim result == are_too_many_tries(rules, found)
 
   formula = rules.recipe.page else return false
   most = max(contest.most_readings(formula.range()), 1)
@@ -37,39 +43,87 @@ pub fn has_too_many_tries(rules: Rules, found: [Finding]) -> Bool {
   false
 }
 
-// If the total is met, this also returns which rivals can be part of it, for each line that has
-// more than one.
+// Checks the total without slack. If it's met, this drops the rivals that can't be part of it.
 pub fn check(
   rules: Rules,
   edit totaler: Totaler,
   repairs: Repairs,
   lines: [Line],
-  found: [Finding],
-  is_crowded: Bool,  // Whether the page has too many tries.
-) -> (TotalCheck, List<List<Bool>>) {
+  edit found: List<Finding>,
+) -> TotalFate {
   require found.size == lines.size
-  spec sum = sum_for(rules, repairs, lines, found)
-  claim (result.0 is :met | :by_chance | :missed) == can_be_checked(rules, lines, found)
-  claim if result.0 is :met | :by_chance | :missed { (result.0 is :missed) != sum.can_be_met() }
-  claim if result.0 is :met | :by_chance { (result.0 is :by_chance) == is_crowded }
-  claim if result.0 is :met { sum.is_answered_by(result.1) }
-  claim if result.0 is :blocked(blocking) { are_blocking(blocking, found) }
-  claim (result.0 is :unfinished | :absent) == (lines.last()?.role != :total)
-  claim if result.0 is :unfinished | :absent {
-    (result.0 is :absent)
+  spec sum = sum_for(rules, repairs, lines, old found)
+  claim found.size == lines.size and result is not :met_by_slack(_) | :maybe_misread(_)
+  claim (result is :met | :by_chance | :missed(_)) == can_be_checked(rules, lines, old found)
+  claim if result is :met | :by_chance | :missed(_) { (result is :missed(_)) != sum.can_be_met() }
+  claim if result is :met | :by_chance {
+    (result is :by_chance) == are_too_many_tries(rules, old found)
+  }
+
+  claim if result is :met {
+    are_narrowed(found, old found, sum)
+  } else {
+    identical(found, old found)
+  }
+
+  claim result.is_true_of(rules, repairs, lines, found)
+  claim if result is :blocked(blocking) { are_blocking(blocking, found) }
+  claim (result is :unfinished | :absent) == (lines.last()?.role != :total)
+  claim if result is :unfinished | :absent {
+    (result is :absent)
       == (rules.recipe.page is none
         or every i, line in lines { line.role is :blank or found[i] is :heading })
   }
 
-  last = lines.last() else return (:absent, [])
+  last = lines.last() else return :absent
   if last.role is not :total {
-    return (if needs_total(rules, lines, found) { :unfinished } else { :absent }, [])
+    return if needs_total(rules, lines, found) { :unfinished } else { :absent }
   }
 
-  formula = rules.recipe.page else return (:not_in_recipe, [])
-  total = formula.parse(last.printed) else return (:unreadable, [])
+  formula = rules.recipe.page else return :not_in_recipe
+  if formula.parse(last.printed) is none { return :unreadable(is_slack_cut: false) }
   blocking = blocking_lines(found)
-  if not blocking.is_empty() { return (:blocked(blocking), []) }
+  if not blocking.is_empty() { return :blocked(blocking) }
+
+  allowed =
+    add_up(rules, edit totaler, repairs, lines, found) else return :missed(is_slack_cut: false)
+  if has_too_many_tries(rules, found) { return :by_chance }
+
+  var ties: Size = 0
+  for done in 0..lines.size {
+    invariant found.size == lines.size and ties == tied_lines(sum.lines, done).size
+    invariant every i in 0..done { is_narrowed(found[i], (old found)[i], sum, i) }
+    invariant every i in done..lines.size { identical(found[i], (old found)[i]) }
+
+    proof lone_rival_is_allowed(sum, done, found[done])
+    if found[done] is :rivals(rivals) and rivals.size != 1 {
+      proof flags_as_allowed(rivals, allowed[ties], sum, done, rivals.size)
+      found[done] = :rivals(survivors(rivals, allowed[ties]))
+      ties += 1
+    }
+  }
+
+  proof is_still_met(rules, repairs, lines, old found, found, sum)
+  :met
+}
+
+// Returns which rivals can be part of the total, for each line that has more than one, or none if
+// no choice of them gives it. The page has to end with a total, and have no line that blocks it.
+pub fn add_up(
+  rules: Rules,
+  edit totaler: Totaler,
+  repairs: Repairs,
+  lines: [Line],
+  found: [Finding],
+) -> List<List<Bool>>? {
+  require found.size == lines.size
+  proved require lines.last()?.role == :total
+  spec sum = sum_for(rules, repairs, lines, found)
+  claim (result is not none) == (printed_total(rules, lines) is not none and sum.can_be_met())
+  claim if result is some(allowed) { sum.is_answered_by(allowed) }
+
+  formula = try rules.recipe.page
+  total = try formula.parse(lines[lines.size - 1].printed)
   if totaler.range != formula.range() { panic("the totaler is for another recipe") }
 
   prove sum.total == total and sum.range == totaler.range and 0 <= total < sum.range
@@ -92,8 +146,18 @@ pub fn check(
   owed = (total - settled).floor_mod(totaler.range)
   allowed = totaler.allowed(tied, owed)
   proof only_ties_matter(sum, owed, allowed)
-  answers = allowed else return (:missed, [])
-  if is_crowded { (:by_chance, []) } else { (:met, answers) }
+  allowed
+}
+
+fn survivors(rivals: [Rival], allowed: [Bool]) -> List<Rival> {
+  claim result == flagged_rivals(rivals, allowed, rivals.size)
+
+  var left = List<Rival>()
+  for i, rival in rivals {
+    if allowed[i] { left.push(rival) }
+  }
+
+  left
 }
 
 fn needs_total(rules: Rules, lines: [Line], found: [Finding]) -> Bool {
@@ -142,6 +206,34 @@ pub spec fn can_be_checked(rules: Rules, lines: [Line], found: [Finding]) -> Boo
     and every finding in found { finding is not :unexplained | :too_many(_, _) }
 }
 
+// A total that's met is given by some choice of the readings that are left. One that wasn't checked
+// couldn't be.
+pub spec fn TotalFate.is_true_of(
+  self,
+  rules: Rules,
+  repairs: Repairs,
+  lines: [Line],
+  found: [Finding],
+) -> Bool {
+  found.size == lines.size and match self {
+    :met | :met_by_slack(_) => printed_total(rules, lines) is some((total, range))
+      and can_meet(all_shares(rules, repairs, lines, found), total, range)
+    :by_chance | :missed(_) | :maybe_misread(_) => rules.recipe.page is not none
+    :unreadable(_) => rules.recipe.page is not none and printed_total(rules, lines) is none
+    :blocked(_) | :not_in_recipe | :unfinished | :absent => not can_be_checked(rules, lines, found)
+  }
+}
+
+// Whether two fates are the same, apart from whether the slack was cut.
+pub spec fn TotalFate.is_like(self, other: TotalFate) -> Bool {
+  self == other or (self, other) is (:missed(_), :missed(_)) | (:unreadable(_), :unreadable(_))
+}
+
+pub spec fn are_too_many_tries(rules: Rules, found: [Finding]) -> Bool {
+  tries = tries_of(found, found.size)
+  rules.recipe.page is some(page) and tries > 1 and 100 * tries > page.range()
+}
+
 // The product of the numbers of rivals that the first `count` lines have, if they have any.
 spec fn tries_of(found: [Finding], count: Int) -> Int {
   claim result >= 1
@@ -166,17 +258,24 @@ pub spec data Sum { lines: List<Shares>, total: Int, range: Int }
 
 pub spec fn sum_for(rules: Rules, repairs: Repairs, lines: [Line], found: [Finding]) -> Sum {
   require found.size == lines.size
-  claim result.lines.size == lines.size
-  claim every i, line in lines {
-    result.lines[i] == shares_for(rules, repairs, line, found[i])
-  }
 
   (total, range) = printed_total(rules, lines) else (0, 0)
-  shares = range_list(0, lines.size).map(i => {
+  Sum { lines: all_shares(rules, repairs, lines, found), total, range }
+}
+
+pub spec fn all_shares(
+  rules: Rules,
+  repairs: Repairs,
+  lines: [Line],
+  found: [Finding],
+) -> List<Shares> {
+  require found.size == lines.size
+  claim result.size == lines.size
+  claim every i, line in lines { result[i] == shares_for(rules, repairs, line, found[i]) }
+
+  range_list(0, lines.size).map(i => {
     if 0 <= i < lines.size { shares_for(rules, repairs, lines[i], found[i]) } else { [] }
   })
-
-  Sum { lines: shares, total, range }
 }
 
 // A line adds the page checksum of one of its rivals, or else of its own text if it has one. A
@@ -207,6 +306,38 @@ pub spec fn Sum.can_be_met(self) -> Bool { can_meet(@lines, @total, @range) }
 pub spec fn Sum.allows(self, line: Int, rival: Int) -> Bool {
   (@lines.get(line) else []).get(rival) is some(share)
     and can_meet_with(@lines, @total, @range, line, share)
+}
+
+// Those of line `i`'s first `count` rivals that can be part of the total.
+pub spec fn allowed_rivals(rivals: [Rival], sum: Sum, i: Int, count: Int) -> List<Rival> {
+  claim if count <= rivals.size {
+    every a in 0..count {
+      if sum.allows(i, a) { result.has(rivals[a]) }
+    }
+  }
+
+  claim if count <= rivals.size {
+    every a in 0..count {
+      every b in 0..a {
+        if sum.allows(i, a) and sum.allows(i, b) { result.size > 1 }
+      }
+    }
+  }
+
+  if not 1 <= count <= rivals.size { return [] }
+  earlier = allowed_rivals(rivals, sum, i, count - 1)
+  if sum.allows(i, count - 1) { earlier + [rivals[count - 1]] } else { earlier }
+}
+
+// Whether just the rivals that can't be part of the total are gone.
+pub spec fn are_narrowed(after: [Finding], before: [Finding], sum: Sum) -> Bool {
+  after.size == before.size
+    and every i, finding in before { is_narrowed(after[i], finding, sum, i) }
+}
+
+spec fn is_narrowed(after: Finding, before: Finding, sum: Sum, i: Int) -> Bool {
+  :rivals(rivals) = before else return identical(after, before)
+  after is :rivals(left) and left == allowed_rivals(rivals, sum, i, rivals.size)
 }
 
 // Whether `allowed` has the right answers for each tied line in turn.

@@ -6,10 +6,9 @@ import ./findings { Finding, Rival, Rules }
 import ./listing { Doubt, Line }
 import ./lookalikes { Fix }
 import ./mend { Verdict }
-import ./page_total { TotalCheck }
+import ./page_total { TotalFate }
 import ./recipe { Formula }
 import ./repairs { Repairs }
-import ./slack { SlackOutcome }
 import ./wording { Columns, WordedChart, Wording, add_safely, is_plain, safe }
 
 table doubt_problem(doubt: Doubt) -> Str {
@@ -18,19 +17,33 @@ table doubt_problem(doubt: Doubt) -> Str {
 }
 
 // The page's first line has this number in the listing.
-fn total_problem(total: TotalCheck, slack: SlackOutcome, first_number: Int) -> Text? {
+fn total_problem(total: TotalFate, first_number: Int) -> Text? {
   match total {
-    :met | :unfinished | :absent => none
+    :met | :met_by_slack(_) | :unfinished | :absent => none
     :by_chance => "this total may be met by chance, as its page has too many readings"
-    :missed | :unreadable if slack is :misread(_) => "the total may be misread"
-    :missed => "the page doesn't add up to this total, so none of its repairs was accepted"
+    :maybe_misread(_) => "the total may be misread"
+    :missed(_) => "the page doesn't add up to this total, so none of its repairs was accepted"
     :blocked(blocking) => {
       numbers = blocking.map(i => "{first_number + i}").join(", ")
       subject = if blocking.size == 1 { "line {numbers} is" } else { "lines {numbers} are" }
       "this total can't be checked until {subject} put right"
     }
-    :unreadable => "this total can't be read"
+    :unreadable(_) => "this total can't be read"
     :not_in_recipe => "this total can't be checked, since the recipe has no page checksum"
+  }
+}
+
+// Why a line wasn't given one of these readings.
+fn rivals_problem(rivals: [Rival], total: TotalFate) -> Text {
+  if total is :missed(_) {
+    return "it disagrees with its checksum, on a page that doesn't add up"
+  }
+
+  match rivals {
+    [:misread_checksum] => "the checksum looks misread"
+    [:repair(_)] => "its repair waits for the page's total"
+    _ if total.has_winners() => "{rivals.size.with_commas()} readings fit the total"
+    else => "{rivals.size.with_commas()} readings are equally cheap"
   }
 }
 
@@ -113,8 +126,7 @@ pub fn Reporter.add_page(
   lines: [Line],
   first_number: Int,
   take verdicts: List<Verdict>,
-  total: TotalCheck,
-  slack: SlackOutcome,
+  total: TotalFate,
   repairs: Repairs,
 ) {
   claim every number in old @report.flagged { @report.flagged.has(number) }
@@ -128,7 +140,7 @@ pub fn Reporter.add_page(
   }
 
   claim every i in 0..min(lines.size, (old verdicts).size) {
-    if lines[i].role is :total and total is not :met | :unfinished | :absent {
+    if lines[i].role is :total and total is not :met | :met_by_slack(_) | :unfinished | :absent {
       @report.flagged.has(first_number + i)
     }
   }
@@ -140,15 +152,15 @@ pub fn Reporter.add_page(
     match take verdict {
       :unrepaired(:nothing_wrong) => {}  // This is most lines, so it's worth saving the call.
       :repaired(repair) => {
-        is_dearer = slack is :met(dearer) and dearer.has(i)
+        is_dearer = total is :met_by_slack(dearer) and dearer.has(i)
         @add_repair(number, line, repair.fixes, total, is_dearer)
       }
-      :unrepaired(finding) => @add_finding(number, line, finding, total, slack, repairs)
+      :unrepaired(finding) => @add_finding(number, line, finding, total, repairs)
     }
 
-    if line.role is :total and total_problem(total, slack, first_number) is some(problem) {
+    if line.role is :total and total_problem(total, first_number) is some(problem) {
       @flag(number, line, problem)
-      @add_slack_notes(slack)
+      @add_slack_notes(total)
     }
   }
 
@@ -183,14 +195,14 @@ fn Reporter.add_repair(
   number: Int,
   line: Line,
   fixes: [Fix],
-  total: TotalCheck,
+  total: TotalFate,
   is_dearer: Bool,
 ) {
   @report.tally.repaired += 1
   @begin_line(number)
   if is_dearer {
     @out.add(": repaired, though not the cheapest: ")
-  } else if total is :met and not @is_total_weak {
+  } else if total.is_met() and not @is_total_weak {
     @out.add(": repaired: ")
   } else {
     @out.add(": repaired, unchecked by a page total: ")
@@ -218,8 +230,7 @@ fn Reporter.add_finding(
   number: Int,
   line: Line,
   take finding: Finding,
-  total: TotalCheck,
-  slack: SlackOutcome,
+  total: TotalFate,
   repairs: Repairs,
 ) {
   claim @report.flagged
@@ -244,19 +255,7 @@ fn Reporter.add_finding(
     }
     :unexplained => @flag(number, line, "{@no_repair}, and {@actual(line)}")
     :rivals(rivals) => {
-      are_winners = slack is :met(_) | :misread(_)
-      if total is :missed and not are_winners {
-        @flag(number, line, "it disagrees with its checksum, on a page that doesn't add up")
-      } else if rivals is [:misread_checksum] {
-        @flag(number, line, "the checksum looks misread")
-      } else if rivals is [:repair(_)] {
-        @flag(number, line, "its repair waits for the page's total")
-      } else if are_winners {
-        @flag(number, line, "{rivals.size.with_commas()} readings fit the total")
-      } else {
-        @flag(number, line, "{rivals.size.with_commas()} readings are equally cheap")
-      }
-
+      @flag(number, line, rivals_problem(rivals, total))
       @add_rivals(line, rivals, repairs)
     }
     :too_many(chart, or_misread_checksum) => {
@@ -316,14 +315,12 @@ fn Reporter.add_misread_checksum(edit self, line: Line) {
   @out.add("  perhaps only the checksum is wrong, as {@actual(line)}\n")
 }
 
-fn Reporter.add_slack_notes(edit self, slack: SlackOutcome) {
-  match slack {
-    :unused | :met(_) => {}
-    :cut => @out.add("  more slack would leave this total to chance\n")
-    :misread(values) => {
-      digits = @total_digits else panic("slack needs a page checksum")
-      for value in values { @out.add("  perhaps TOTAL {digits.print(value)}\n") }
-    }
+fn Reporter.add_slack_notes(edit self, total: TotalFate) {
+  if total is :missed(true) | :unreadable(true) {
+    @out.add("  more slack would leave this total to chance\n")
+  } else if total is :maybe_misread(values) {
+    digits = @total_digits else panic("slack needs a page checksum")
+    for value in values { @out.add("  perhaps TOTAL {digits.print(value)}\n") }
   }
 }
 

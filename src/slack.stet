@@ -2,17 +2,11 @@
 import ./contest { Contest, Offer, PageReading }
 import ./findings { Examiner, Finding, Rival, Rules }
 import ./listing { Line }
-import ./page_total
+import ./page_total { TotalFate }
 import ./ranker { Ranker }
 import ./readings { LineReading, TotalReading }
 import ./recipe { Formula }
 import ./repairs { Repairs }
-
-pub type SlackOutcome =
-  | unused  // It didn't apply to the page, or there was no winner.
-  | cut  // There was no winner within what was left of it.
-  | met(dearer: List<Size>)  // The winners share a reading with an extra for each of these lines.
-  | misread(values: List<Int>)  // Some winners read the total as these, from the lowest on.
 
 // The readings of the page's line number `line`.
 type OpenLine { line: Size, readings: List<LineReading> }
@@ -25,25 +19,34 @@ type Round {
   is_cut: Bool,
 }
 
-// If there are winners, this replaces each line's rivals with its winning readings. The page has to
-// end with a total, and have no line that blocks it.
+// If there are winners, this replaces each line's rivals with its winning readings, and gives the
+// total its new fate. Otherwise it only notes whether the slack was cut. No line may block the
+// total.
 pub fn narrow(
   rules: Rules,
   examiner: Examiner,
   edit ranker: Ranker,
   lines: [Line],
   edit found: List<Finding>,
+  edit total: TotalFate,
   edit repairs: Repairs,
-) -> SlackOutcome {
+) {
+  proved require total is :missed(_) | :unreadable(_)
   claim differ_only_in_rivals(found, old found)
+  claim total.has_winners() or identical(found, old found) and total.is_like(old total)
 
   for slack in slacks_to_try(rules) {
     round = play(rules, examiner, edit ranker, lines, found, slack, edit repairs)
-    if not round.winners.is_empty() { return round.keep_winners(edit found, repairs) }
-    if round.is_cut { return :cut }
-  }
+    if not round.winners.is_empty() {
+      total = round.keep_winners(edit found, repairs)
+      return
+    }
 
-  :unused
+    if round.is_cut {
+      if edit total is :missed(is_slack_cut) | :unreadable(is_slack_cut) { is_slack_cut = true }
+      return
+    }
+  }
 }
 
 // Winners or a cut that are found with less slack are the same with more, and most pages need
@@ -112,8 +115,8 @@ fn Round.picks(self, part: Size) -> List<Size> {
   Set.of(@winners.map(winner => winner.pick(part))).keys()
 }
 
-fn Round.keep_winners(self, edit found: List<Finding>, repairs: Repairs) -> SlackOutcome {
-  claim differ_only_in_rivals(found, old found)
+fn Round.keep_winners(self, edit found: List<Finding>, repairs: Repairs) -> TotalFate {
+  claim differ_only_in_rivals(found, old found) and result.has_winners()
 
   var dearer = List<Size>()
   for i, open in @open_lines {
@@ -124,7 +127,11 @@ fn Round.keep_winners(self, edit found: List<Finding>, repairs: Repairs) -> Slac
   }
 
   others = @picks(0).map(pick => @totals[pick]).filter(total => total.extra > 0)
-  if others.is_empty() { :met(dearer) } else { :misread(others.map(total => total.value).sorted()) }
+  if others.is_empty() {
+    :met_by_slack(dearer)
+  } else {
+    :maybe_misread(others.map(total => total.value).sorted())
+  }
 }
 
 // Repairs are shown in the order of their texts, and a misread checksum after them.
@@ -135,7 +142,7 @@ fn in_shown_order(rivals: [Rival], repairs: Repairs) -> List<Rival> {
   })
 }
 
-spec fn differ_only_in_rivals(after: [Finding], before: [Finding]) -> Bool {
+pub spec fn differ_only_in_rivals(after: [Finding], before: [Finding]) -> Bool {
   after.size == before.size and every i, finding in before {
     if finding is :rivals(_) { after[i] is :rivals(_) } else { identical(after[i], finding) }
   }

@@ -1,4 +1,5 @@
-// Why the lines that have no choice can be subtracted from the total beforehand.
+// Why the lines that have no choice can be subtracted from the total beforehand, and why a total
+// that's met still is once some rivals are dropped.
 part of page_total
 
 spec fn settled_sum(lines: [Shares], count: Int) -> Int {
@@ -93,4 +94,75 @@ proof fn only_ties_matter(sum: Sum, owed: Int, allowed: List<List<Bool>>?) {
   } by {
     same_outcome(filled_out(short, lines, lines.size), short, sum, owed)
   }
+}
+
+spec fn flagged_rivals(rivals: [Rival], flags: [Bool], count: Int) -> List<Rival> {
+  if not 1 <= count <= rivals.size { return [] }
+  earlier = flagged_rivals(rivals, flags, count - 1)
+  if flags.get(count - 1) == true { earlier + [rivals[count - 1]] } else { earlier }
+}
+
+proof fn flags_as_allowed(rivals: [Rival], flags: [Bool], sum: Sum, i: Int, count: Int) {
+  require every k in 0..count { flags.get(k) == sum.allows(i, k) }
+  claim flagged_rivals(rivals, flags, count) == allowed_rivals(rivals, sum, i, count)
+
+  if count > 0 { flags_as_allowed(rivals, flags, sum, i, count - 1) }
+}
+
+proof fn lone_rival_is_allowed(sum: Sum, i: Int, finding: Finding) {
+  require 0 <= i < sum.lines.size
+  claim if sum.can_be_met()
+      and sum.lines[i].size == 1
+      and finding is :rivals(rivals)
+      and rivals.size == 1 {
+    allowed_rivals(rivals, sum, i, 1) == rivals
+  }
+}
+
+proof fn is_still_met(
+  rules: Rules,
+  repairs: Repairs,
+  lines: [Line],
+  before: [Finding],
+  after: [Finding],
+  sum: Sum,
+) {
+  require before.size == lines.size == after.size
+
+  spec narrowed = all_shares(rules, repairs, lines, after)
+
+  require sum.lines == all_shares(rules, repairs, lines, before)
+  require sum.can_be_met() and are_narrowed(after, before, sum)
+
+  claim can_meet(narrowed, sum.total, sum.range)
+
+  // Each rival in a choice that gives the total is allowed, so it's still on offer.
+  prove every choice: Choice {
+    if choice.is_from(sum.lines) and choice.total(sum.range) == sum.total {
+      choice.is_from(narrowed)
+    }
+  } by {
+    prove every i, line in lines { offers(narrowed[i], choice.shares[i]) } by {
+      if before[i] is :rivals(rivals)
+          and after[i] is :rivals(left)
+          and sum.lines[i].find_where(share => share == choice.shares[i]) is some(k) {
+        still_on_offer(rules, repairs, line, rivals, k, left)
+      }
+    }
+  }
+}
+
+proof fn still_on_offer(
+  rules: Rules,
+  repairs: Repairs,
+  line: Line,
+  rivals: List<Rival>,
+  k: Int,
+  left: List<Rival>,
+) {
+  require 0 <= k < rivals.size and left.has(rivals[k])
+  claim offers(
+    shares_for(rules, repairs, line, :rivals(left)),
+    shares_for(rules, repairs, line, :rivals(rivals))[k],
+  )
 }
