@@ -270,8 +270,8 @@ whole = @head + @text
 whole = @head + @text + @ending
 
 listing: a heading has a mark before its text
-not whole.contains(confirmed_mark)
-not @text.contains(confirmed_mark)
+if @has_mark() { :mark_in_checksum }
+if @has_mark() and @text.is_empty() { :mark_in_checksum }
 
 report: a heading is numbered from its page
 @add_finding(number, line, finding,
@@ -294,8 +294,8 @@ page.checksum.method == @line.checksum.method
 page.range() == @line.range()
 
 listing: a heading has a carriage return in its checksum
-@head.has('\r') or @text.has('\r')
-@text.has('\r')
+if @head.has('\r') {
+if @head.has('\r') and @has_mark() {
 
 page_total: a confirmed line needs no total
 line.role is not :blank and found[i]

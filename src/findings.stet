@@ -1,7 +1,7 @@
 // What a line's own checksum says about it, before the page total is asked.
 import ./chart { Chart }
 import ./lister { Lister }
-import ./listing { Line }
+import ./listing { Line, doubt_of }
 import ./lookalikes { Lookalikes, lower }
 import ./recipe { Recipe }
 import ./repairs { Listed, Repairs }
@@ -19,11 +19,14 @@ pub data Rules {
 // One way to explain why a line disagrees with its checksum.
 pub type Rival = repair(Listed) | misread_checksum
 
+// Why a line that disagrees with its checksum has no rival.
+pub type Reason = may_be_several | may_be_confirmed | unreadable_checksum | no_repair
+
 pub type Finding =
   | nothing_wrong
   | confirmed_but_disagrees
   | heading
-  | unexplained
+  | unexplained(Reason)
   | rivals(List<Rival>)  // All of the cheapest explanations.
   | too_many(chart: Box<Chart>, or_misread_checksum: Bool)
 
@@ -32,23 +35,20 @@ pub spec fn disagrees(rules: Rules, line: Line) -> Bool {
   line.role is :code | :confirmed and not rules.recipe.line.agrees(line.text, line.printed)
 }
 
-// A heading disagrees, and has one of the user's texts before its ending. It can't be confirmed, or
-// be several lines.
+// A heading disagrees, is in no doubt, and has one of the user's texts before its ending.
 pub spec fn is_heading(rules: Rules, line: Line) -> Bool {
-  whole = line.head + line.text
   disagrees(rules, line)
     and line.role is :code
-    and not whole.contains("[ok]")
-    and not whole.has('\r')
-    and any text in rules.headings { whole.contains(text) }
+    and doubt_of(line) is none
+    and any text in rules.headings { (line.head + line.text).contains(text) }
 }
 
-// Whether the line disagrees, and is surely just one program line that the user hasn't confirmed.
+// Whether the line disagrees, and its text is surely that of just one program line that the user
+// hasn't confirmed.
 pub spec fn is_open_to_repair(rules: Rules, line: Line) -> Bool {
   disagrees(rules, line)
     and line.role is :code
-    and not line.head.has('\r')
-    and not listing.is_doubtful(line.text)
+    and doubt_of(line) is none | some(:mark_in_checksum)
     and not is_heading(rules, line)
 }
 
@@ -58,7 +58,7 @@ pub spec fn Finding.is_true_of(self, rules: Rules, line: Line) -> Bool {
     :nothing_wrong => not disagrees(rules, line)
     :confirmed_but_disagrees => disagrees(rules, line) and line.role is :confirmed
     :heading => is_heading(rules, line)
-    :unexplained => disagrees(rules, line) and line.role is :code and not is_heading(rules, line)
+    :unexplained(_) => disagrees(rules, line) and line.role is :code and not is_heading(rules, line)
     :rivals(_) | :too_many(_, _) => is_open_to_repair(rules, line)
   }
 }
@@ -92,10 +92,16 @@ pub fn Examiner.examine(edit self, rules: Rules, line: Line, edit repairs: Repai
   printed = rules.recipe.line.parse(line.printed)
   if printed == actual { return :nothing_wrong }
   if line.role is :confirmed { return :confirmed_but_disagrees }
-  if line.may_be_several() { return :unexplained }
-  if line.looks_like_heading(rules.headings) { return :heading }
-  if listing.doubt_about(line.text) is not none { return :unexplained }
-  @explain(rules, line, actual, printed, edit repairs)
+
+  match line.doubt() {
+    some(:return_in_text) => :unexplained(:may_be_several)
+    some(:mark_in_text) => :unexplained(:may_be_confirmed)
+    some(:return_in_checksum) => :unexplained(:unreadable_checksum)
+    none if line.has_any_of(rules.headings) => :heading
+
+    // No repair can match a checksum that has a mark in it, but the checksum may look misread.
+    none | some(:mark_in_checksum) => @explain(rules, line, actual, printed, edit repairs)
+  }
 }
 
 fn Examiner.explain(
@@ -106,7 +112,7 @@ fn Examiner.explain(
   printed: Int?,
   edit repairs: Repairs,
 ) -> Finding {
-  claim result is :unexplained | :rivals(_) | :too_many(_, _)
+  claim result is :unexplained(_) | :rivals(_) | :too_many(_, _)
 
   misread_cost = @misread_checksum_cost(rules, line, actual)
   max_cost = misread_cost else rules.max_cost
@@ -115,7 +121,8 @@ fn Examiner.explain(
     and not line.stands_alone()
     and @searcher.cheapest(line.text, actual, target, max_cost, edit @chart)
   if not is_found {
-    return if misread_cost is none { :unexplained } else { :rivals([:misread_checksum]) }
+    if misread_cost is not none { return :rivals([:misread_checksum]) }
+    return :unexplained(if printed is none { :unreadable_checksum } else { :no_repair })
   }
 
   is_checksum_a_rival = misread_cost == @chart.cost

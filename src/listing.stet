@@ -18,6 +18,7 @@ pub type Line {
   pub readonly ending: [u8],
 }
   claim @role == role_of(@head + @text + @ending)
+  claim @text.is_empty() or @head.last() is some(' ' | '\t')
 
 pub spec fn Line.as_scanned(self) -> [u8] { @head + @text + @ending }
 
@@ -32,28 +33,35 @@ pub fn Line.stands_alone(self) -> Bool {
   skip_indent(@text).is_empty()
 }
 
-// A lone carriage return doesn't end a line here, but it may have been meant to.
-pub fn Line.may_be_several(self) -> Bool { @head.has('\r') or @text.has('\r') }
-
-// Whether one of the texts is in the line, before its ending. A line that has the mark anywhere may
-// be confirmed, so it never passes for a heading.
-pub fn Line.looks_like_heading(self, texts: [List<u8>]) -> Bool {
+// Whether one of the texts is in the line, before its ending.
+pub fn Line.has_any_of(self, texts: [List<u8>]) -> Bool {
   if texts.is_empty() { return false }
   whole = @head + @text
-  texts.any(text => whole.contains(text)) and not whole.contains(confirmed_mark)
+  texts.any(text => whole.contains(text))
 }
 
-// A sign that some of a line's text may be confirmed, or may belong to other lines.
-pub type Doubt = carriage_return | stray_mark
+// A sign that a line may be several lines run together, or may be confirmed. A lone carriage return
+// doesn't end a line here, and a mark counts only at a line's start, but they may have been meant
+// to.
+pub type Doubt = return_in_text | mark_in_text | return_in_checksum | mark_in_checksum
 
-pub fn doubt_about(text: [u8]) -> Doubt? {
-  claim (result is not none) == is_doubtful(text)
+// Returns the first of those that a program line has.
+pub fn Line.doubt(self) -> Doubt? {
+  claim result == doubt_of(self)
 
-  if text.has('\r') { return :carriage_return }
-  if text.contains(confirmed_mark) { :stray_mark } else { none }
+  if @text.has('\r') { return :return_in_text }
+  if @text.contains(confirmed_mark) { return :mark_in_text }
+  if @head.has('\r') { return :return_in_checksum }
+  if @has_mark() { :mark_in_checksum } else { none }
 }
 
-pub spec fn is_doubtful(text: [u8]) -> Bool { text.has('\r') or text.contains("[ok]") }
+pub spec fn doubt_of(line: Line) -> Doubt? {
+  whole = line.head + line.text
+  if line.text.has('\r') { return :return_in_text }
+  if line.text.contains("[ok]") { return :mark_in_text }
+  if whole.has('\r') { return :return_in_checksum }
+  if whole.contains("[ok]") { :mark_in_checksum } else { none }
+}
 
 // Replaces `page` with the input's first page, and returns its size in bytes. A page ends with its
 // total, or with the input.

@@ -355,7 +355,7 @@ spec fn respects_total(
     }
     :blocked(_) | :unreadable(_) | :not_in_recipe | :unfinished | :absent => {
       page_total.printed_total(rules, lines) is none
-        or any verdict in verdicts { verdict is :unrepaired(:unexplained | :too_many(_, _)) }
+        or any verdict in verdicts { verdict is :unrepaired(:unexplained(_) | :too_many(_, _)) }
     }
   }
 }

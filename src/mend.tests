@@ -157,7 +157,7 @@ test "a heading's text may be in its indent, but not in its ending" {
 }
 
 test "no text is made up for a number that stands alone" {
-  expect mended("2E", `"" .`).verdicts[0] is :unrepaired(:unexplained)
+  expect mended("2E", `"" .`).verdicts[0] is :unrepaired(:unexplained(:no_repair))
 }
 
 // The checksum and the total are just what a dot would give. It may also have been misread, which
@@ -187,7 +187,7 @@ test "a text of only spaces, tabs and form feeds gets no repair, accepted or sho
     == if is_misread {
       :unrepaired(:rivals([:misread_checksum]))
     } else {
-      :unrepaired(:unexplained)
+      :unrepaired(:unexplained(:no_repair))
     }
 }
 
@@ -224,7 +224,7 @@ fn candidates_in(verdict: Verdict, repairs: Repairs, scanned: [u8]) -> List<List
         })
         .sorted()
     }
-    :unrepaired(:unexplained) => []
+    :unrepaired(:unexplained(_)) => []
     :unrepaired(:too_many(_, _)) => panic("a short line has few repairs")
     :unrepaired(:heading) => panic("the model's pages have no headings")
   }

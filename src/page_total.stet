@@ -172,11 +172,11 @@ fn needs_total(rules: Rules, lines: [Line], found: [Finding]) -> Bool {
 pub fn blocking_lines(found: [Finding]) -> List<Size> {
   claim are_blocking(result, found)
   claim result.is_empty()
-    == every finding in found { finding is not :unexplained | :too_many(_, _) }
+    == every finding in found { finding is not :unexplained(_) | :too_many(_, _) }
 
   var blocking = List<Size>()
   for i, finding in found {
-    if finding is :unexplained | :too_many(_, _) { blocking.push(i) }
+    if finding is :unexplained(_) | :too_many(_, _) { blocking.push(i) }
   }
 
   blocking
@@ -203,7 +203,7 @@ pub fn printed_total(rules: Rules, lines: [Line]) -> (Int, Int)? {
 
 pub spec fn can_be_checked(rules: Rules, lines: [Line], found: [Finding]) -> Bool {
   printed_total(rules, lines) is not none
-    and every finding in found { finding is not :unexplained | :too_many(_, _) }
+    and every finding in found { finding is not :unexplained(_) | :too_many(_, _) }
 }
 
 // A total that's met is given by some choice of the readings that are left. One that wasn't checked
@@ -249,7 +249,7 @@ spec fn tries_of(found: [Finding], count: Int) -> Int {
 // Whether these are just the lines that have no list of rivals.
 spec fn are_blocking(blocking: [Size], found: [Finding]) -> Bool {
   (every i in blocking { i < found.size }) and every i, finding in found {
-    blocking.has(i) == (finding is :unexplained | :too_many(_, _))
+    blocking.has(i) == (finding is :unexplained(_) | :too_many(_, _))
   }
 }
 

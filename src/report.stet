@@ -2,19 +2,14 @@
 import ./buffer { Buffer, Phrase }
 import ./chart { Chart }
 import ./digits { Digits }
-import ./findings { Finding, Rival, Rules }
-import ./listing { Doubt, Line }
+import ./findings { Finding, Reason, Rival, Rules }
+import ./listing { Line }
 import ./lookalikes { Fix }
 import ./mend { Verdict }
 import ./page_total { TotalFate }
 import ./recipe { Formula }
 import ./repairs { Repairs }
 import ./wording { Columns, WordedChart, Wording, add_safely, is_plain, safe }
-
-table doubt_problem(doubt: Doubt) -> Str {
-  :carriage_return => "it has a carriage return inside, so it may be several lines"
-  :stray_mark      => "it has [ok] after its checksum, so it may be confirmed"
-}
 
 // The page's first line has this number in the listing.
 fn total_problem(total: TotalFate, first_number: Int) -> Text? {
@@ -247,13 +242,7 @@ fn Reporter.add_finding(
     :nothing_wrong => {}
     :heading => @add_heading(number, line)
     :confirmed_but_disagrees => @flag(number, line, "it's confirmed, but {@actual(line)}")
-    :unexplained if listing.doubt_about(line.text) is some(doubt) => {
-      @flag(number, line, doubt_problem(doubt))
-    }
-    :unexplained if @formula.parse(line.printed) is none => {
-      @flag(number, line, "the checksum can't be read, and {@actual(line)}")
-    }
-    :unexplained => @flag(number, line, "{@no_repair}, and {@actual(line)}")
+    :unexplained(reason) => @flag(number, line, @unexplained_problem(line, reason))
     :rivals(rivals) => {
       @flag(number, line, rivals_problem(rivals, total))
       @add_rivals(line, rivals, repairs)
@@ -332,6 +321,15 @@ fn Reporter.add_chart(edit self, take chart: Chart, columns: Columns) {
   } else {
     @end_piece()
     @report.pieces.push(:chart(worded))
+  }
+}
+
+fn Reporter.unexplained_problem(self, line: Line, reason: Reason) -> Text {
+  match reason {
+    :may_be_several => "it has a carriage return inside, so it may be several lines"
+    :may_be_confirmed => "it has [ok] after its checksum, so it may be confirmed"
+    :unreadable_checksum => "the checksum can't be read, and {@actual(line)}"
+    :no_repair => "{@no_repair}, and {@actual(line)}"
   }
 }
 

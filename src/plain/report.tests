@@ -3,15 +3,10 @@ import printf
 import ./chart { Chart }
 import /src/findings as tuned { Rules }
 import ./findings { Finding, Rival }
-import /src/listing { Doubt, Line }
+import /src/listing { Line }
 import /src/lookalikes { Fix }
 import /src/recipe { Recipe }
 import ./mend { MendedPage, TotalCheck }
-
-table doubt_problem(doubt: Doubt) -> Str {
-  :carriage_return => "it has a carriage return inside, so it may be several lines"
-  :stray_mark      => "it has [ok] after its checksum, so it may be confirmed"
-}
 
 fn total_problem(page: MendedPage, first_number: Int) -> Text? {
   match page.total {
@@ -101,8 +96,11 @@ fn Report.add_finding(edit self, number: Int, line: Line, finding: Finding, tota
   match finding {
     :nothing_wrong => {}
     :confirmed_but_disagrees => @flag(number, line, "it's confirmed, but {@actual(line)}")
-    :unexplained if listing.doubt_about(line.text) is some(doubt) => {
-      @flag(number, line, doubt_problem(doubt))
+    :unexplained if line.text.has('\r') => {
+      @flag(number, line, "it has a carriage return inside, so it may be several lines")
+    }
+    :unexplained if line.text.contains("[ok]") => {
+      @flag(number, line, "it has [ok] after its checksum, so it may be confirmed")
     }
     :unexplained if @rules.recipe.line.parse(line.printed) is none => {
       @flag(number, line, "the checksum can't be read, and {@actual(line)}")
