@@ -234,16 +234,16 @@ least < cost <= max_cost
 least < cost < max_cost
 
 contest: the slack is cut at exactly a hundredth
-count > most_readings(@range)
-count >= most_readings(@range)
+count > most_attempts(@range)
+count >= most_attempts(@range)
 
 slack: a line's readings stop one short of too many
-contest.most_readings(formula.range()) + 1
-contest.most_readings(formula.range())
+chance.most_attempts(formula.range()) + 1
+chance.most_attempts(formula.range())
 
-slack: a confirmed line is left out of the total
-line.role is :code | :confirmed and found[i]
-line.role is :code and found[i]
+page_total: a confirmed line is left out of the total
+line.role is :code | :confirmed and found[done]
+line.role is :code and found[done]
 
 slack: a total is met if just one winner reads it as printed
 if others.is_empty() {
@@ -257,9 +257,9 @@ slack: a confirmed total is read as other values
 if last.has_mark() { 0 }
 if last.has_mark() { 1 }
 
-slack: a heading counts toward the total
-found[i] is not :rivals(_) | :heading {
-found[i] is not :rivals(_) {
+page_total: a heading counts toward the total
+found[done] is not :rivals(_) | :heading {
+found[done] is not :rivals(_) {
 
 listing: a heading's text isn't looked for in its checksum
 text => whole.contains(text)
@@ -282,8 +282,8 @@ if tries > most { return true }
 if tries >= most and tries > 1 { return true }
 
 page_total: one try is too many for a short total
-max(contest.most_readings(formula.range()), 1)
-contest.most_readings(formula.range())
+max(chance.most_attempts(formula.range()), 1)
+chance.most_attempts(formula.range())
 
 mend: the tries are counted again among slack's winners
 if had_too_many_tries {

@@ -2,6 +2,7 @@
 //
 // A page is given a part at a time, and its total is a part like any line, with a negative share.
 // The slack is cut as the parts come in, so there are never more readings than are allowed.
+import ./chance { most_attempts }
 
 part proofs/contest
 
@@ -22,9 +23,6 @@ fn PageReading.with_offer(take self, part: Size, pick: Size, offer: Offer) -> Pa
   @sum += offer.share
   self
 }
-
-// A page may have this many readings within its slack.
-pub fn most_readings(range: Size) -> Size { range / 100 }
 
 pub type Contest {
   pub readonly range: Size,
@@ -60,7 +58,7 @@ pub fn Contest.add(edit self, offers: [Offer]) {
   require are_in_order(offers)
   claim @parts == old @parts + [offers] and @range == old @range and @slack <= old @slack
 
-  if offers is [only] and only.extra == 0 and @readings.size <= most_readings(@range) {
+  if offers is [only] and only.extra == 0 and @readings.size <= most_attempts(@range) {
     proof settling_keeps_all(@readings, @parts, @settled, @slack, offers)
     @settled += only.share
   } else {
@@ -119,7 +117,7 @@ fn Contest.cut_slack(self, offers: [Offer]) -> Int {
 fn Contest.is_crowded(self, offers: [Offer], slack: Int) -> Bool {
   count =
     @readings.sum(reading => offers.partition_point(offer => offer.extra <= slack - reading.extra))
-  count > most_readings(@range)
+  count > most_attempts(@range)
 }
 
 // Returns the readings that add up with the least extra.
@@ -145,7 +143,7 @@ pub fn Contest.winners(self) -> List<PageReading> {
     100 * @readings.size <= @range and are_complete(@readings, @parts, @settled, winner.extra)
   }
 
-  if @readings.size > most_readings(@range) { panic("the slack wasn't cut far enough") }
+  if @readings.size > most_attempts(@range) { panic("the slack wasn't cut far enough") }
 
   fitting = @readings.filter(reading => (reading.sum + @settled).floor_mod(@range) == 0)
   best = fitting.min_by(reading => reading.extra) else return []

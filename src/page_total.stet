@@ -1,6 +1,6 @@
 // Checks a page's lines and their rivals against its total.
+import ./chance
 import ./choices { Choice, Shares, are_right, can_meet, can_meet_with, offers, reduced_first }
-import ./contest
 import ./findings { Finding, Rival, Rules }
 import ./listing { Line }
 import ./repairs { Repairs }
@@ -31,7 +31,7 @@ pub fn has_too_many_tries(rules: Rules, found: [Finding]) -> Bool {
   claim result == are_too_many_tries(rules, found)
 
   formula = rules.recipe.page else return false
-  most = max(contest.most_readings(formula.range()), 1)
+  most = max(chance.most_attempts(formula.range()), 1)
   var tries = 1
   for done, finding in found {
     invariant tries == tries_of(found, done) and tries <= most
@@ -127,19 +127,19 @@ pub fn add_up(
   if totaler.range != formula.range() { panic("the totaler is for another recipe") }
 
   prove sum.total == total and sum.range == totaler.range and 0 <= total < sum.range
-  var tied = List<Shares>(), settled = 0
+  var tied = List<Shares>(), settled = standing_sum(rules, lines, found)
   for done, line in lines {
-    invariant tied == tied_lines(sum.lines, done) and settled == settled_sum(sum.lines, done)
+    invariant tied == tied_lines(sum.lines, done)
+    invariant settled - standing_shares(rules, lines, found, lines.size)
+      == settled_sum(sum.lines, done) - standing_shares(rules, lines, found, done)
 
-    match found[done] {
-      :rivals([only]) => settled += u32(formula.checksum.of(text_of(only, repairs, line)))
-      :rivals(rivals) => {
-        shares = rivals.map(rival => u32(formula.checksum.of(text_of(rival, repairs, line))))
-        prove shares == sum.lines[done]
-        tied.push(shares)
-      }
-      :heading => {}
-      else => if line.role is :code | :confirmed { settled += u32(formula.checksum.of(line.text)) }
+    :rivals(rivals) = found[done] else continue
+    if rivals is [only] {
+      settled += u32(formula.checksum.of(text_of(only, repairs, line)))
+    } else {
+      shares = rivals.map(rival => u32(formula.checksum.of(text_of(rival, repairs, line))))
+      prove shares == sum.lines[done]
+      tied.push(shares)
     }
   }
 
@@ -147,6 +147,24 @@ pub fn add_up(
   allowed = totaler.allowed(tied, owed)
   proof only_ties_matter(sum, owed, allowed)
   allowed
+}
+
+// What the lines that stand as they are add to the total. A heading adds nothing.
+pub fn standing_sum(rules: Rules, lines: [Line], found: [Finding]) -> Int {
+  require found.size == lines.size
+  claim result == standing_shares(rules, lines, found, lines.size)
+
+  formula = rules.recipe.page else panic("a total needs a page checksum")
+  var sum = 0
+  for done, line in lines {
+    invariant sum == standing_shares(rules, lines, found, done)
+
+    if line.role is :code | :confirmed and found[done] is not :rivals(_) | :heading {
+      sum += u32(formula.checksum.of(line.text))
+    }
+  }
+
+  sum
 }
 
 fn survivors(rivals: [Rival], allowed: [Bool]) -> List<Rival> {
@@ -283,10 +301,28 @@ pub spec fn all_shares(
 pub spec fn shares_for(rules: Rules, repairs: Repairs, line: Line, finding: Finding) -> Shares {
   if finding is :rivals(rivals) {
     rivals.map(rival => share_of(rules, rival_text(repairs, line, rival)))
-  } else if line.role is :code | :confirmed and finding is not :heading {
-    [share_of(rules, line.text)]
   } else {
-    [0]
+    [own_share(rules, line, finding)]
+  }
+}
+
+spec fn own_share(rules: Rules, line: Line, finding: Finding) -> u32 {
+  if line.role is :code | :confirmed and finding is not :heading {
+    share_of(rules, line.text)
+  } else {
+    0
+  }
+}
+
+// What those of the first `count` lines that have no rivals add.
+spec fn standing_shares(rules: Rules, lines: [Line], found: [Finding], count: Int) -> Int {
+  if not 1 <= count <= min(lines.size, found.size) { return 0 }
+  earlier = standing_shares(rules, lines, found, count - 1)
+  finding = found[count - 1]
+  if finding is :rivals(_) {
+    earlier
+  } else {
+    earlier + own_share(rules, lines[count - 1], finding)
   }
 }
 

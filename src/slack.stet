@@ -1,11 +1,11 @@
 // Lets the total of a page that doesn't add up choose among dearer readings.
+import ./chance
 import ./contest { Contest, Offer, PageReading }
 import ./findings { Examiner, Finding, Rival, Rules }
 import ./listing { Line }
 import ./page_total { TotalFate }
 import ./ranker { Ranker }
 import ./readings { LineReading, TotalReading }
-import ./recipe { Formula }
 import ./repairs { Repairs }
 
 // The readings of the page's line number `line`.
@@ -69,17 +69,17 @@ fn play(
   formula = rules.recipe.page else panic("slack needs a page checksum")
 
   // This many readings of any one part are too many, so the slack is cut short of any dearer ones.
-  count = contest.most_readings(formula.range()) + 1
+  count = chance.most_attempts(formula.range()) + 1
 
   // Every edit has a cost, so a total that the user has confirmed is read only as printed.
   last = lines[lines.size - 1]
   max_cost = if last.has_mark() { 0 } else { min(slack, rules.max_cost) }
   totals = readings.of_total(formula, rules.lookalikes, last.printed, max_cost, count)
-  settled = settled_sum(formula, lines, found)
+  standing = page_total.standing_sum(rules, lines, found)
   var field = Contest(formula.range(), slack), open_lines = List<OpenLine>()
 
   // allow(slow-guard): checking that the offers are in order costs less than making them.
-  field.add(totals.map(total => Offer { extra: total.extra, share: settled - total.value }))
+  field.add(totals.map(total => Offer { extra: total.extra, share: standing - total.value }))
   for i, line in lines {
     :rivals(rivals) = found[i] else continue
     room = field.room() else break
@@ -96,18 +96,6 @@ fn play(
   }
 
   Round { totals, open_lines, winners: field.winners(), is_cut: field.slack < slack }
-}
-
-// What the lines that stand as they are add to the total.
-fn settled_sum(formula: Formula, lines: [Line], found: [Finding]) -> Int {
-  var sum = 0
-  for i, line in lines {
-    if line.role is :code | :confirmed and found[i] is not :rivals(_) | :heading {
-      sum += formula.checksum.of(line.text)
-    }
-  }
-
-  sum
 }
 
 // Returns each offer that some winner takes for this part.
