@@ -6,11 +6,7 @@ import ./lookalikes { Confusion, Lookalikes }
 import ./plain/program as plain
 import ./recipe { Recipe }
 import ./report { Printer }
-import ./samples { any_cost }
-
-const example_recipe: [u8] = embed "../example/recipe.txt"
-const example_table: [u8] = embed "../example/lookalikes.txt"
-const example_scan: [u8] = embed "../example/sieve.txt"
+import ./samples { any_cost, example_recipe, example_scan, example_table }
 
 fn run(rules: Rules, input: [u8]) -> (List<u8>, Text) {
   var mender = Mender(rules), printer = Printer(), said = List<u8>()
@@ -42,8 +38,8 @@ fn unlimited(
 
 fn example_rules() -> Rules {
   Rules {
-    recipe: recipe.parse(example_recipe.utf8_lossy()),
-    lookalikes: lookalikes.parse(example_table.utf8_lossy()),
+    recipe: recipe.parse(example_recipe),
+    lookalikes: lookalikes.parse(example_table),
     max_cost: any_cost,
   }
 }

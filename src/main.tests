@@ -2,28 +2,18 @@
 import random
 import system { FakeStdout }
 import server/scenarios { CommandResult, run_command, write_file }
+import ./command/helpers {
+  Files, long_pages, monthly, monthly_line, monthly_page, monthly_with, no_total, refusal, resizing,
+  run_on, sample, with_tool,
+}
 import ./lookalikes { Confusion }
 import ./model
-import ./samples
-
-const line_recipe = "line sum modulus 256"
-const sample_recipe = "{line_recipe}\npage sum modulus 1000 multiplier 10 digits 0123456789"
-
-fn with_tool(scene: fn()) {
-  scenarios.run(
-    main,
-    autostart: false,
-    files: [("recipe", sample_recipe), ("table", "O 0\nB 8\nrn m 2\n- _")],
-    scene,
-  )
-}
-
-fn run_on(scan: Str) -> CommandResult { run_command("-r recipe -l table -", input: scan) }
+import ./samples { example_table, line_recipe, sample_recipe }
 
 test "prints the repaired listing, and says what it changed" with scenarios {
-  with_tool(() => {
+  with_tool(sample, () => {
     write_file("scan", "7F OO\nTOTAL 838\n\n02 £rnO\nTOTAL 438\n")
-    expect run_command("-r recipe -l table scan") == CommandResult {
+    expect run_on(listing: "scan") == CommandResult {
       stdout: "7F O0\nTOTAL 838\n\n02 £m0\nTOTAL 438\n",
       stderr: """
         line 1: repaired: "O" to "0" at 5
@@ -38,10 +28,9 @@ test "prints the repaired listing, and says what it changed" with scenarios {
 }
 
 test "a byte order mark takes no column, and a Latin-1 pound sign takes one" with scenarios {
-  with_tool(() => {
-    write_file("recipe", line_recipe)
+  with_tool(Files { recipe: line_recipe }, () => {
     write_file("scan", concat(["\u{FEFF}30 O\n76 ", [0xA3, 0xA3], "O\n"]))
-    expect run_command("-r recipe -l table scan").stderr == """
+    expect run_on(listing: "scan").stderr == """
       line 1: repaired, unchecked by a page total: "O" to "0" at 4
       line 2: repaired, unchecked by a page total: "O" to "0" at 6
       2 lines repaired, 0 lines to check
@@ -78,21 +67,8 @@ test "shows each kind of line that needs a human eye" with scenarios {
     0 lines repaired, 9 lines to check
 
     """
-  with_tool(() => {
+  with_tool(sample, () => {
     expect run_on(scan) == CommandResult { exit_code: 1, stdout: scan, stderr: report }
-  })
-}
-
-// The example's recipe, and part of its table.
-const monthly_line = `line sum modulus 251 multiplier 3 ignore " "`
-const monthly_page = `page crc bits 16 polynomial 0x1021 ignore " "`
-const monthly_table = "O 0\nB 8\nl 1\nrn m\n\"\" . 4"
-
-fn with_monthly(scene: fn()) {
-  with_tool(() => {
-    write_file("recipe", "{monthly_line}\n{monthly_page}")
-    write_file("table", monthly_table)
-    scene()
   })
 }
 
@@ -114,7 +90,7 @@ fn sieve_waiting(first: Int) -> Text {
 
 test "a running head after the last total comes back unchanged, as a line to check" with scenarios {
   ending = "TOTAL B9DF\n12 Benchmark Monthly, March 1983\n"
-  with_monthly(() => {
+  with_tool(resizing, () => {
     expect run_on(sieve_scan + ending) == CommandResult {
       exit_code: 1,
       stdout: sieve_mended + ending,
@@ -134,7 +110,7 @@ test "a running head after the last total comes back unchanged, as a line to che
 
 test "a heading holds back the repairs on its own page, and the total names it" with scenarios {
   page = "Listing\n{sieve_scan}TOTAL B9DF\n"
-  with_monthly(() => {
+  with_tool(resizing, () => {
     expect run_on("{page}1E 100 C=C+l\nTOTAL 2548\n") == CommandResult {
       exit_code: 1,
       stdout: "{page}1E 100 C=C+1\nTOTAL 2548\n",
@@ -153,7 +129,7 @@ test "a heading holds back the repairs on its own page, and the total names it" 
 
 test "a total names the lines that block it by their numbers, in a later batch too" with scenarios {
   earlier = each(0, 40)
-  with_tool(() => {
+  with_tool(sample, () => {
     outcome = run_on(long_pages(earlier).0 + "30 O\n00 X\n\n7F OO\nPage 7\nTOTAL 1\n")
     first = 3 * earlier + 1
     expect outcome.stderr.lines().has(
@@ -165,7 +141,7 @@ test "a total names the lines that block it by their numbers, in a later batch t
 
 test "repairs wait for a total that can't be read" with scenarios {
   scan = "{sieve_scan}TOTAL ????\n"
-  with_monthly(() => {
+  with_tool(resizing, () => {
     expect run_on(scan) == CommandResult {
       exit_code: 1,
       stdout: scan,
@@ -180,8 +156,7 @@ test "repairs wait for a total that can't be read" with scenarios {
 }
 
 test "with no page checksum in the recipe, lone repairs are accepted as unchecked" with scenarios {
-  with_monthly(() => {
-    write_file("recipe", monthly_line)
+  with_tool(Files { ..resizing, recipe: monthly_line }, () => {
     expect run_on(sieve_scan) == CommandResult {
       stdout: sieve_mended,
       stderr: """
@@ -206,7 +181,7 @@ test "form feeds between pages are passed over and kept, and each is one column"
     ^TOTAL 9202
     ^
     """.replace("^", "\u{C}")
-  with_monthly(() => {
+  with_tool(resizing, () => {
     expect run_on(scan) == CommandResult {
       stdout: scan.replace("Prirne", "Prime").replace("B19O", "8190").replace("C+l", "C+1"),
       stderr: """
@@ -224,7 +199,7 @@ test "a confirmed line is left alone after form feeds, though its total would ta
     with scenarios {
   indent = each("\u{C}", "\u{C}\u{C}", " \u{C}\t", "\u{FEFF}\u{C}")
   scan = "{indent}[ok] 30 O\nTOTAL 48\n"
-  with_tool(() => {
+  with_tool(sample, () => {
     outcome = run_on(scan)
     expect outcome.exit_code == 1 and outcome.stdout == scan
     expect outcome.stderr.starts_with("line 1: CHECK: it's confirmed, but the text gives 4F\n")
@@ -238,7 +213,7 @@ test "a confirmed line is left alone, even if its mark doesn't follow a newline"
     ("BD A[ok] 4F O", "it has [ok] after its checksum, so it may be confirmed"),
     ("E2 O [ok]", "it has [ok] after its checksum, so it may be confirmed"),
   )
-  with_tool(() => {
+  with_tool(sample, () => {
     expect run_on(scan) == CommandResult {
       exit_code: 1,
       stdout: scan,
@@ -254,9 +229,8 @@ test "a confirmed line is left alone, even if its mark doesn't follow a newline"
 }
 
 test "no text is made up for a page number that has spaces after it" with scenarios {
-  with_tool(() => {
-    write_file("recipe", "line sum modulus 251 multiplier 3")
-    write_file("table", example_table)
+  files = Files { recipe: "line sum modulus 251 multiplier 3", lookalikes: example_table }
+  with_tool(files, () => {
     expect run_on("9E 10 C=C+l\n36  \n") == CommandResult {
       exit_code: 1,
       stdout: "9E 10 C=C+1\n36  \n",
@@ -272,10 +246,10 @@ test "no text is made up for a page number that has spaces after it" with scenar
 }
 
 test "shows a chart of repairs that are too many to list" with scenarios {
-  with_tool(() => {
+  with_tool(sample, () => {
     // Any 30 of these 60 dashes could be underscores.
     scan = "68 {"-".repeat(60)}"
-    outcome = run_command("-r recipe -l table --max-cost 30 -", input: scan)
+    outcome = run_on(scan, "--max-cost 30")
     lines = outcome.stderr.lines()
     expect outcome.exit_code == 1 and outcome.stdout == scan and lines.size == 35
     expect lines[33] == "line 2: CHECK: the last page has no total"
@@ -313,8 +287,7 @@ fn offers_in(report: Str) -> List<Text> {
 test "10,000 repairs are all listed, and 10,001 are a chart" with scenarios {
   set_time_limit(120s)
   dash_for = each("_", "m")
-  with_tool(() => {
-    write_file("table", "- {dash_for}\nO 0")
+  with_tool(Files { lookalikes: "- {dash_for}\nO 0" }, () => {
     (text, readings) = crowded_line(100, 100, dash_for)
     head = checksum_of(readings[0]) + " "
     listed = run_on(head + text)
@@ -357,8 +330,8 @@ test "a total picks out one of 10,000 repairs, or leaves the two that it can't s
 
   expect fitting.size == count
   (head, total) = (checksum_of(readings[0]), shares[pick].hex(5).upper_ascii())
-  with_tool(() => {
-    write_file("recipe", "line sum modulus 256\npage sum modulus 1048573 multiplier 31")
+  files = Files { recipe: "line sum modulus 256\npage sum modulus 1048573 multiplier 31" }
+  with_tool(files, () => {
     outcome = run_on("{head} {text}\nTOTAL {total}")
     if fitting is [only] {
       expect outcome.exit_code == 0 and outcome.stdout == "{head} {only}\nTOTAL {total}"
@@ -369,10 +342,9 @@ test "a total picks out one of 10,000 repairs, or leaves the two that it can't s
   })
 }
 
+// The dashes give 8C, and 22 with any three of them as underscores.
 test "a checksum that may be misread is offered beside a chart" with scenarios {
-  with_tool(() => {
-    // The dashes give 8C, and 22 with any three of them as underscores.
-    write_file("table", "- _\n22 8C 3")
+  with_tool(Files { lookalikes: "- _\n22 8C 3" }, () => {
     lines = run_on("22 {"-".repeat(60)}").stderr.lines()
     expect lines[0] == "line 1: CHECK: over 10,000 repairs are equally cheap"
     expect lines[lines.size - 3] == "  perhaps only the checksum is wrong, as the text gives 8C"
@@ -380,10 +352,9 @@ test "a checksum that may be misread is offered beside a chart" with scenarios {
 }
 
 test "--max-cost leaves a dearer repair to the user" with scenarios {
-  with_tool(() => {
-    write_file("recipe", line_recipe)
-    expect run_command("-r recipe -l table --max-cost 3 -", input: "9D rnO").stdout == "9D m0"
-    outcome = run_command("-r recipe -l table --max-cost 2 -", input: "9D rnO")
+  with_tool(Files { recipe: line_recipe }, () => {
+    expect run_on("9D rnO", "--max-cost 3").stdout == "9D m0"
+    outcome = run_on("9D rnO", "--max-cost 2")
     expect outcome.stdout == "9D rnO" and outcome.exit_code == 1
   })
 }
@@ -393,9 +364,7 @@ const wide_recipe = "line sum modulus 65536"
 test "a repair may cost ten times the table's cheapest cost, unless --max-cost allows more"
     with scenarios {
   scan = "0527 10 DATA O,O,O,O,O,O,O,O,O,O\n0583 10 DATA O,O,O,O,O,O,O,O,O,O,O\n"
-  with_tool(() => {
-    write_file("recipe", wide_recipe)
-    write_file("table", "O 0")
+  with_tool(Files { recipe: wide_recipe, lookalikes: "O 0" }, () => {
     limited = run_on(scan)
     expect limited.exit_code == 1
     expect limited.stdout
@@ -403,15 +372,13 @@ test "a repair may cost ten times the table's cheapest cost, unless --max-cost a
     expect limited.stderr.lines()[1]
       == "line 2: CHECK: no repair was found within a cost of 10, and the text gives 06D8"
 
-    raised = run_command("-r recipe -l table --max-cost 11 -", input: scan)
+    raised = run_on(scan, "--max-cost 11")
     expect raised.exit_code == 0 and raised.stdout == scan.replace("O", "0")
   })
 }
 
 test "a repair may cost as much as the table's dearest row" with scenarios {
-  with_tool(() => {
-    write_file("recipe", wide_recipe)
-    write_file("table", "O 0 2\n? 7 25")
+  with_tool(Files { recipe: wide_recipe, lookalikes: "O 0 2\n? 7 25" }, () => {
     outcome = run_on("013B 15 A=?\n016D 25 B=?O\n")
     expect outcome.exit_code == 1 and outcome.stdout == "013B 15 A=7\n016D 25 B=?O\n"
     expect outcome.stderr.contains("line 2: CHECK: no repair was found within a cost of 25,")
@@ -464,14 +431,17 @@ test "a line has repairs just if they're within the limit, and none that's named
     reached.first_where(sum => least[sum] > limit),
   ]
 
-  option = if given is some(cost) { "--max-cost {cost} " } else { "" }
-  with_tool(() => {
-    write_file("recipe", "line sum modulus 100 digits ABCDEFGHIJ")
-    write_file("table", rows.map(row => "\"{row.seen}\" \"{row.meant}\" {row.cost}\n").join(""))
+  option = if given is some(cost) { "--max-cost {cost}" } else { "" }
+  files = Files {
+    recipe: "line sum modulus 100 digits ABCDEFGHIJ",
+    lookalikes: rows.map(row => "\"{row.seen}\" \"{row.meant}\" {row.cost}\n").join(""),
+  }
+
+  with_tool(files, () => {
     for nearest in targets {
       target = nearest else continue
       scan = "{Char(u8('A' + target / 10))}{Char(u8('A' + target % 10))} {text}"
-      outcome = run_command("-r recipe -l table {option}-", input: scan)
+      outcome = run_on(scan, option)
       costs = costs_in(outcome.stderr, rows)
       expect costs.all(cost => cost <= limit)
       expect costs.is_empty() == (least[target] > limit)
@@ -484,37 +454,22 @@ test "the report gives the limit that's in force" with scenarios {
   (table_text, option, limit) = each(
     ("", "", "0"),
     ("O 0 1000000000", "", "10000000000"),
-    ("O 0", "--max-cost 0 ", "0"),
-    ("O 0", "--max-cost 9223372036854775807 ", "9223372036854775807"),
+    ("O 0", "--max-cost 0", "0"),
+    ("O 0", "--max-cost 9223372036854775807", "9223372036854775807"),
   )
-  with_tool(() => {
-    write_file("table", table_text)
-    expect run_command("-r recipe -l table {option}-", input: "00 O").stderr.lines()[0]
+  with_tool(Files { lookalikes: table_text }, () => {
+    expect run_on("00 O", option).stderr.lines()[0]
       == "line 1: CHECK: no repair was found within a cost of {limit}, and the text gives 4F"
   })
 }
 
 test "the help gives the default limit, and explains slack and headings" with scenarios {
-  with_tool(() => {
+  with_tool(sample, () => {
     help = run_command("--help").stdout.words().list().join(" ")
     expect help.contains("ten times the table's cheapest cost, or its dearest cost if that's more")
     expect help.contains("let the total choose readings that cost up to N more than the cheapest")
     expect help.contains("--heading TEXT leave out each line that contains TEXT")
   })
-}
-
-const slack_table = "O 0\n0 O\nl 1\nB 8\n8 B\nS 5\n5 S\n"
-
-fn with_page_checksum(page: Str, scene: fn()) {
-  with_tool(() => {
-    write_file("recipe", "{monthly_line}\n{page}")
-    write_file("table", slack_table)
-    scene()
-  })
-}
-
-fn run_with(options: Str, scan: Str) -> CommandResult {
-  run_command("-r recipe -l table {options} -", input: scan)
 }
 
 // The first page needs a slack of 1, and the second a slack of 2.
@@ -524,18 +479,18 @@ const far_page = "CC 60 GO5U8 1751\n5D 70 GO5UB 3B4\nTOTAL 3EAE\n"
 const far_mended = "CC 60 GOSUB 1751\n5D 70 GOSUB 384\nTOTAL 3EAE\n"
 
 test "a total chooses dearer repairs, as far as the slack goes" with scenarios {
-  with_page_checksum(monthly_page, () => {
+  with_tool(monthly, () => {
     unmended = run_on(near_page + far_page)
     expect unmended.stdout == near_page + far_page
-    expect run_with("--slack 0", near_page + far_page) == unmended
+    expect run_on(near_page + far_page, "--slack 0") == unmended
 
-    partly = run_with("--slack 1", near_page + far_page)
+    partly = run_on(near_page + far_page, "--slack 1")
     expect partly.exit_code == 1 and partly.stdout == near_mended + far_page
     expect partly.stderr.lines().filter(line => line.contains("CHECK"))
       == unmended.stderr.lines().filter(line => line.contains("CHECK"))[3..]
 
     slack = each(2, Int.max_value())
-    expect run_with("--slack {slack}", near_page + far_page) == CommandResult {
+    expect run_on(near_page + far_page, "--slack {slack}") == CommandResult {
       stdout: near_mended + far_mended,
       stderr: """
         line 1: repaired: "l" to "1" at 11
@@ -550,14 +505,14 @@ test "a total chooses dearer repairs, as far as the slack goes" with scenarios {
 }
 
 test "slack doesn't reach past the limit on a line's cost, or on the total's" with scenarios {
-  with_page_checksum(monthly_page, () => {
-    outcome = run_with("--slack 2 --max-cost 1", near_page)
-    expect outcome == run_with("--max-cost 1", near_page) and outcome.stdout == near_page
+  with_tool(monthly, () => {
+    outcome = run_on(near_page, "--slack 2 --max-cost 1")
+    expect outcome == run_on(near_page, "--max-cost 1") and outcome.stdout == near_page
     expect outcome.exit_code == 1 and outcome.stderr.contains("doesn't add up")
 
     scan = "E7 20 N=8190\nTOTAL BS31\n"
-    expect run_with("--slack 2 --max-cost 1", scan) == run_on(scan)
-    expect run_with("--slack 2 --max-cost 2", scan).stderr.contains("perhaps TOTAL 8531")
+    expect run_on(scan, "--slack 2 --max-cost 1") == run_on(scan)
+    expect run_on(scan, "--slack 2 --max-cost 2").stderr.contains("perhaps TOTAL 8531")
   })
 }
 
@@ -565,18 +520,18 @@ test "slack doesn't reach past the limit on a line's cost, or on the total's" wi
 const three_ways = "60 20 GOSU8 6B3\nEA 40 GOSUB l00\nCC 60 GO5U8 1751\n"
 
 test "a page may have as many readings as a hundredth of its total's range" with scenarios {
-  with_page_checksum("page sum modulus 300 multiplier 7 digits 0123456789", () => {
-    outcome = run_with("--slack 1", three_ways + "TOTAL 118\n")
+  with_tool(monthly_with("page sum modulus 300 multiplier 7 digits 0123456789"), () => {
+    outcome = run_on(three_ways + "TOTAL 118\n", "--slack 1")
     expect outcome.stdout == "60 20 GOSUB 683\nEA 40 GOSUB 100\nCC 60 GO5U8 17S1\nTOTAL 118\n"
     expect outcome.exit_code == 0 and outcome.stderr.contains("though not the cheapest")
   })
 }
 
 test "with one more, its slack is cut, and the total says so" with scenarios {
-  with_page_checksum("page sum modulus 299 multiplier 7 digits 0123456789", () => {
+  with_tool(monthly_with("page sum modulus 299 multiplier 7 digits 0123456789"), () => {
     scan = three_ways + "TOTAL 060\n"
     note = "  scanned TOTAL 060\n  more slack would leave this total to chance\n"
-    expect run_with("--slack 1", scan) == CommandResult {
+    expect run_on(scan, "--slack 1") == CommandResult {
       exit_code: 1,
       stdout: scan,
       stderr: run_on(scan).stderr.replace("  scanned TOTAL 060\n", note),
@@ -587,8 +542,8 @@ test "with one more, its slack is cut, and the total says so" with scenarios {
 test "a total that may be misread changes nothing, whether or not it can be read" with scenarios {
   total = each("B531", "8S31")
   scan = "E7 20 N=B19O\nTOTAL {total}\n"
-  with_page_checksum(monthly_page, () => {
-    expect run_with("--slack 1", scan) == CommandResult {
+  with_tool(monthly, () => {
+    expect run_on(scan, "--slack 1") == CommandResult {
       exit_code: 1,
       stdout: scan,
       stderr: """
@@ -609,8 +564,8 @@ test "slack reads a confirmed total only as printed, whether or not it can be re
   mark = each("[ok] ", "[ok]", "\u{C} [ok]\t")
   (total, problem) = each(("B531", "doesn't add up"), ("8S31", "this total can't be read"))
   scan = "E7 20 N=B19O\n{mark}TOTAL {total}\n"
-  with_page_checksum(monthly_page, () => {
-    outcome = run_with("--slack 1", scan)
+  with_tool(monthly, () => {
+    outcome = run_on(scan, "--slack 1")
     expect outcome.exit_code == 1 and outcome.stdout == scan and outcome.stderr.contains(problem)
     expect outcome == run_on(scan)
   })
@@ -618,10 +573,14 @@ test "slack reads a confirmed total only as printed, whether or not it can be re
 
 // Unless it's confirmed, this total's other readings are enough to cut the slack.
 test "a confirmed total still chooses dearer repairs, and counts as one reading" with scenarios {
-  with_page_checksum("page sum modulus 300 multiplier 7 digits 0123456789", () => {
-    write_file("table", slack_table + "18 19")
-    expect run_with("--slack 1", three_ways + "TOTAL 118\n").stderr.contains("to chance")
-    outcome = run_with("--slack 1", three_ways + "[ok] TOTAL 118\n")
+  files = Files {
+    ..monthly_with("page sum modulus 300 multiplier 7 digits 0123456789"),
+    lookalikes: monthly.lookalikes + "18 19",
+  }
+
+  with_tool(files, () => {
+    expect run_on(three_ways + "TOTAL 118\n", "--slack 1").stderr.contains("to chance")
+    outcome = run_on(three_ways + "[ok] TOTAL 118\n", "--slack 1")
     expect outcome.exit_code == 0
     expect outcome.stdout == "60 20 GOSUB 683\nEA 40 GOSUB 100\nCC 60 GO5U8 17S1\n[ok] TOTAL 118\n"
   })
@@ -629,8 +588,8 @@ test "a confirmed total still chooses dearer repairs, and counts as one reading"
 
 test "lines on which the winners differ stay as scanned, and the rest are repaired" with scenarios {
   scan = "14 10 C=C+l\n34 70 GO5UB 10S\n9B 160 GO5UB 87S\nTOTAL 00B6\n"
-  with_page_checksum(`page sum modulus 65536 multiplier 65535 ignore " "`, () => {
-    expect run_with("--slack 1", scan) == CommandResult {
+  with_tool(monthly_with(`page sum modulus 65536 multiplier 65535 ignore " "`), () => {
+    expect run_on(scan, "--slack 1") == CommandResult {
       exit_code: 1,
       stdout: scan.replace("C+l", "C+1"),
       stderr: """
@@ -653,25 +612,28 @@ test "lines on which the winners differ stay as scanned, and the rest are repair
 // This page has one try, and three readings. Its two winners can be mixed in four ways.
 test "slack's winners don't count as tries, however many ways they can be mixed" with scenarios {
   scan = "14 10 C=C+l\n34 70 GO5UB 10S\n9B 160 GO5UB 87S\n[ok] TOTAL 182\n"
-  with_page_checksum(`page sum modulus 300 multiplier 299 ignore " " digits 0123456789`, () => {
-    outcome = run_with("--slack 1", scan)
-    expect outcome.exit_code == 1 and outcome.stdout == scan.replace("C+l", "C+1")
-    expect outcome.stderr.count("2 readings fit the total") == 2
-    expect outcome.stderr.ends_with("1 line repaired, 2 lines to check\n")
-  })
+  with_tool(
+    monthly_with(`page sum modulus 300 multiplier 299 ignore " " digits 0123456789`),
+    () => {
+      outcome = run_on(scan, "--slack 1")
+      expect outcome.exit_code == 1 and outcome.stdout == scan.replace("C+l", "C+1")
+      expect outcome.stderr.count("2 readings fit the total") == 2
+      expect outcome.stderr.ends_with("1 line repaired, 2 lines to check\n")
+    },
+  )
 }
 
 // Each of the three winners has an extra of 1, and just one reads the total as it's printed.
 test "if any winner reads the total otherwise, the other values are listed, lowest first"
     with scenarios {
   scan = "1 X\nTOTAL 0067\n"
-  with_tool(() => {
-    write_file(
-      "recipe",
-      "line sum modulus 2\npage sum modulus 10000 multiplier 3 digits 0123456789",
-    )
-    write_file("table", "X c\nX A\nX C 2\n67 99\n7 5")
-    expect run_with("--slack 1", scan) == CommandResult {
+  files = Files {
+    recipe: "line sum modulus 2\npage sum modulus 10000 multiplier 3 digits 0123456789",
+    lookalikes: "X c\nX A\nX C 2\n67 99\n7 5",
+  }
+
+  with_tool(files, () => {
+    expect run_on(scan, "--slack 1") == CommandResult {
       exit_code: 1,
       stdout: scan,
       stderr: """
@@ -692,9 +654,8 @@ test "if any winner reads the total otherwise, the other values are listed, lowe
 }
 
 test "a total can choose a misread checksum over a cheaper repair" with scenarios {
-  with_tool(() => {
-    write_file("table", "X [\nB 8 2\nO 0")
-    expect run_with("--slack 1", "5B X\n30 O\nTOTAL 136\n") == CommandResult {
+  with_tool(Files { lookalikes: "X [\nB 8 2\nO 0" }, () => {
+    expect run_on("5B X\n30 O\nTOTAL 136\n", "--slack 1") == CommandResult {
       exit_code: 1,
       stdout: "5B X\n30 0\nTOTAL 136\n",
       stderr: """
@@ -711,9 +672,8 @@ test "a total can choose a misread checksum over a cheaper repair" with scenario
 
 test "a misread checksum that fits the total is shown after the repairs that do" with scenarios {
   scan = "5B X\n5B X\nTOTAL 179\n"
-  with_tool(() => {
-    write_file("table", "X [ 2\nB 8")
-    outcome = run_with("--slack 1", scan)
+  with_tool(Files { lookalikes: "X [ 2\nB 8" }, () => {
+    outcome = run_on(scan, "--slack 1")
     expect outcome.exit_code == 1 and outcome.stdout == scan
     expect outcome.stderr.starts_with("""
       line 1: CHECK: 2 readings fit the total
@@ -727,25 +687,24 @@ test "a misread checksum that fits the total is shown after the repairs that do"
 
 test "slack passes over a page with no total, or with a line that would block it" with scenarios {
   ending = each("", "Listing\nTOTAL 8531\n", "Listing\nTOTAL 8S31\n", "TOTAL ????\n")
-  with_page_checksum(monthly_page, () => {
-    expect run_with("--slack 3", "E7 20 N=B19O\n{ending}") == run_on("E7 20 N=B19O\n{ending}")
+  with_tool(monthly, () => {
+    expect run_on("E7 20 N=B19O\n{ending}", "--slack 3") == run_on("E7 20 N=B19O\n{ending}")
   })
 }
 
 test "slack is refused if the recipe has no page checksum, or if it's not a whole number from 0"
     with scenarios {
-  with_page_checksum("", () => {
+  with_tool(monthly_with(""), () => {
     scan = "E7 20 N=B19O\n"
-    expect run_with("--slack 1", scan)
+    expect run_on(scan, "--slack 1")
       == refusal("recipe: there's no page checksum, which --slack needs")
-    expect run_with("--slack 0", scan) == run_on(scan)
+    expect run_on(scan, "--slack 0") == run_on(scan)
 
     write_file("recipe", "{monthly_line}\n{monthly_page}")
-    expect run_with("--slack {each("-1", "1.5", "x")}", scan).exit_code == 2
+    expect run_on(scan, "--slack {each("-1", "1.5", "x")}").exit_code == 2
   })
 }
 
-const example_table: [u8] = embed "../example/lookalikes.txt"
 const by_chance = "this total may be met by chance, as its page has too many readings"
 
 // The entries of a report that are about these lines.
@@ -774,9 +733,8 @@ test "a dirty page that adds up is reported as if it had no total, which is a li
     4E GO A(l.J)=B(J,1)/687: GOSU8 53O: IF B>97 THEN 5TOP
 
     """
-  with_monthly(() => {
-    write_file("table", example_table)
-    expect run_with(each("", "--slack 3"), "{lines}TOTAL 5A8C\n") == CommandResult {
+  with_tool(Files { ..monthly, lookalikes: example_table }, () => {
+    expect run_on("{lines}TOTAL 5A8C\n", each("", "--slack 3")) == CommandResult {
       exit_code: 1,
       stdout: "{lines}TOTAL 5A8C\n",
       stderr: """
@@ -795,8 +753,8 @@ test "a page may have as many tries as a hundredth of its total's range, and no 
     with scenarios {
   clean = "14 10 C=C+l\n4F 20 GOSU8 5l84: GOTO 39O\nTOTAL 047\n"
   dirty = "14 10 C=C+l\n60 S0 GOSU8 8359: GOT0 640\nB6 2O GO5UB 4ll5: GOTO 290\nTOTAL 278\n"
-  with_page_checksum("page sum modulus 300 multiplier 7 digits 0123456789", () => {
-    outcome = run_with("--slack 1", clean + dirty)
+  with_tool(monthly_with("page sum modulus 300 multiplier 7 digits 0123456789"), () => {
+    outcome = run_on(clean + dirty, "--slack 1")
     expect outcome.stdout == "14 10 C=C+1\n4F 20 GOSUB 5184: GOTO 390\nTOTAL 047\n" + dirty
     expect outcome.exit_code == 1 and outcome == run_on(clean + dirty)
     expect outcome.stderr.lines().filter(line => line.contains("CHECK")) == [
@@ -811,15 +769,13 @@ test "a page may have as many tries as a hundredth of its total's range, and no 
 // The U of GOSUB was read as a V, which isn't in the table.
 test "a total that uses the lines' own checksum doesn't vouch for a repair" with scenarios {
   crc = "crc bits 16 polynomial 0x1021"
-  with_tool(() => {
-    write_file("recipe", "line {crc}\npage {crc}")
-    write_file("table", example_table)
+  with_tool(Files { recipe: "line {crc}\npage {crc}", lookalikes: example_table }, () => {
     wrong = run_on("487B 10 IF B>50 THEN GOSVB 1850\nTOTAL 487B\n")
     expect wrong.stdout == "487B 1O IF 8>50 T.HEN GOSVB 1850\nTOTAL 487B\n"
     expect wrong.stderr.starts_with("line 1: repaired, unchecked by a page total: ")
 
     write_file("recipe", "line {crc}\npage {crc} start 65535")
-    write_file("table", slack_table)
+    write_file("table", monthly.lookalikes)
     expect run_on("A7F7 10 G0SUB 1850\nTOTAL 8FFB\n") == CommandResult {
       stdout: "A7F7 10 GOSUB 1850\nTOTAL 8FFB\n",
       stderr: """
@@ -833,7 +789,7 @@ test "a total that uses the lines' own checksum doesn't vouch for a repair" with
 
 test "nor does a plain sum, though a page that misses it is held back" with scenarios {
   lines = "14 10 C=C+l\nE7 20 N=B19O\n"
-  with_page_checksum("page sum modulus 50 digits 0123456789", () => {
+  with_tool(monthly_with("page sum modulus 50 digits 0123456789"), () => {
     expect run_on("{lines}TOTAL 45\n") == CommandResult {
       stdout: "14 10 C=C+1\nE7 20 N=8190\nTOTAL 45\n",
       stderr: """
@@ -855,9 +811,9 @@ const weak_refusal =
 
 test "slack is refused under a weak total" with scenarios {
   scan = "14 10 C=C+l\n34 70 GO5UB 10S\n9B 160 GO5UB 87S\nTOTAL 074E\n"
-  with_page_checksum("page sum modulus 65536", () => {
-    expect run_with("--slack 1", scan) == refusal(weak_refusal)
-    expect run_with("--slack 0", scan) == run_on(scan) and run_on(scan).exit_code == 1
+  with_tool(monthly_with("page sum modulus 65536"), () => {
+    expect run_on(scan, "--slack 1") == refusal(weak_refusal)
+    expect run_on(scan, "--slack 0") == run_on(scan) and run_on(scan).exit_code == 1
   })
 }
 
@@ -881,7 +837,7 @@ test "under any two checksums, a total vouches for repairs and takes slack just 
   methods = plain_sums + other_methods
   page_method = methods[each(0..methods.size)]
   settings = each("", "start 1", `ignore " "`, "digits 0123456789")
-  with_tool(() => {
+  with_tool(sample, () => {
     for line_method in methods {
       text = "line {line_method}\npage {page_method} {settings}"
       magazine = recipe.parse(text)
@@ -895,7 +851,7 @@ test "under any two checksums, a total vouches for repairs and takes slack just 
       outcome = run_on(scan)
       expect outcome.exit_code == 0 and outcome.stdout == "{checksum} 1 0\nTOTAL {total}\n"
       expect outcome.stderr.contains("unchecked by a page total") == is_weak
-      expect run_with("--slack 1", scan) == if is_weak { refusal(weak_refusal) } else { outcome }
+      expect run_on(scan, "--slack 1") == if is_weak { refusal(weak_refusal) } else { outcome }
     }
   })
 }
@@ -904,8 +860,8 @@ const monthly_heading = `--heading "BENCHMARK MONTHLY"`
 
 test "a running head is left out and reported, and holds nothing back" with scenarios {
   scan = "42 BENCHMARK MONTHLY March 1984\n14 10 C=C+l\nE7 20 N=B19O\nTOTAL 2157\n"
-  with_page_checksum(monthly_page, () => {
-    expect run_with(monthly_heading, scan) == CommandResult {
+  with_tool(monthly, () => {
+    expect run_on(scan, monthly_heading) == CommandResult {
       stdout: "14 10 C=C+1\nE7 20 N=8190\nTOTAL 2157\n",
       stderr: """
         line 1: heading left out: 42 BENCHMARK MONTHLY March 1984
@@ -921,8 +877,8 @@ test "a running head is left out and reported, and holds nothing back" with scen
 test "any of several texts makes a heading, wherever it is, and it's reported once" with scenarios {
   scan = "42 BENCHMARK MONTHLY\r\n14 10 C=C+l\r\nTOTAL 9C26\r\n\r\n\u{C}  Listings 43\r\n"
     + "E7 20 N=B19O\r\nListings from BENCHMARK MONTHLY\r\nTOTAL 8531\r\nListings 44"
-  with_page_checksum(monthly_page, () => {
-    expect run_with("{monthly_heading} --heading Listings", scan) == CommandResult {
+  with_tool(monthly, () => {
+    expect run_on(scan, "{monthly_heading} --heading Listings") == CommandResult {
       stdout: "14 10 C=C+1\r\nTOTAL 9C26\r\n\r\nE7 20 N=8190\r\nTOTAL 8531\r\n",
       stderr: """
         line 1: heading left out: 42 BENCHMARK MONTHLY
@@ -940,8 +896,8 @@ test "any of several texts makes a heading, wherever it is, and it's reported on
 
 test "a program line that has the text stays if it agrees with its checksum" with scenarios {
   scan = "BENCHMARK MONTHLY\nBD 10 REM BENCHMARK MONTHLY\nE7 20 N=B19O\nTOTAL 81D8\n"
-  with_page_checksum(monthly_page, () => {
-    outcome = run_with(monthly_heading, scan)
+  with_tool(monthly, () => {
+    outcome = run_on(scan, monthly_heading)
     expect outcome.stdout == "BD 10 REM BENCHMARK MONTHLY\nE7 20 N=8190\nTOTAL 81D8\n"
     expect outcome.exit_code == 0 and outcome.stderr.count("heading") == 1
   })
@@ -949,8 +905,8 @@ test "a program line that has the text stays if it agrees with its checksum" wit
 
 test "a confirmed line that has the text stays, and is checked as ever" with scenarios {
   scan = "[ok] 00 10 REM BENCHMARK MONTHLY\nE7 20 N=B19O\nTOTAL 81D8\n"
-  with_page_checksum(monthly_page, () => {
-    outcome = run_with(monthly_heading, scan)
+  with_tool(monthly, () => {
+    outcome = run_on(scan, monthly_heading)
     expect outcome.stdout == scan.replace("B19O", "8190") and outcome.exit_code == 1
     expect outcome == run_on(scan)
   })
@@ -958,8 +914,8 @@ test "a confirmed line that has the text stays, and is checked as ever" with sce
 
 test "a heading goes even if its page misses its total, and a total never does" with scenarios {
   rest = "14 10 C=C+l\nTOTAL 0000\nE7 20 N=B19O\nTOTAL 8531 BENCHMARK MONTHLY\n"
-  with_page_checksum(monthly_page, () => {
-    outcome = run_with(monthly_heading, "BENCHMARK MONTHLY\n{rest}")
+  with_tool(monthly, () => {
+    outcome = run_on("BENCHMARK MONTHLY\n{rest}", monthly_heading)
     expect outcome.exit_code == 1 and outcome.stdout == rest
     expect outcome.stderr.starts_with("line 1: heading left out: BENCHMARK MONTHLY\nline 2: CHECK")
     expect outcome.stderr.ends_with("0 lines repaired, 4 lines to check\n")
@@ -968,8 +924,8 @@ test "a heading goes even if its page misses its total, and a total never does" 
 
 test "a heading in another case, or that's misread, is a line to check" with scenarios {
   scan = "Benchmark Monthly\n14 10 C=C+l\nTOTAL 9C26\nBENCHMARK M0NTHLY\nE7 20 N=B19O\nTOTAL 8531\n"
-  with_page_checksum(monthly_page, () => {
-    outcome = run_with(monthly_heading, scan)
+  with_tool(monthly, () => {
+    outcome = run_on(scan, monthly_heading)
     expect outcome.exit_code == 1 and outcome.stdout == scan and outcome.stderr.contains("CHECK")
     expect outcome == run_on(scan)
   })
@@ -977,8 +933,8 @@ test "a heading in another case, or that's misread, is a line to check" with sce
 
 test "slack applies to a page that has a heading" with scenarios {
   scan = "14 10 C=C+l\n43 BENCHMARK MONTHLY\n60 20 GOSU8 6B3\nTOTAL B358\n"
-  with_page_checksum(monthly_page, () => {
-    expect run_with("{monthly_heading} --slack 1", scan) == CommandResult {
+  with_tool(monthly, () => {
+    expect run_on(scan, "{monthly_heading} --slack 1") == CommandResult {
       stdout: "14 10 C=C+1\n60 20 GOSUB 683\nTOTAL B358\n",
       stderr: """
         line 1: repaired: "l" to "1" at 11
@@ -989,7 +945,7 @@ test "slack applies to a page that has a heading" with scenarios {
         """,
     }
 
-    misread = run_with("{monthly_heading} --slack 1", "BENCHMARK MONTHLY\nE7 20 N=B19O\nTOTAL B531")
+    misread = run_on("BENCHMARK MONTHLY\nE7 20 N=B19O\nTOTAL B531", "{monthly_heading} --slack 1")
     expect misread.stdout == "E7 20 N=B19O\nTOTAL B531"
     expect misread.stderr.contains("line 3: CHECK: the total may be misread")
   })
@@ -998,8 +954,8 @@ test "slack applies to a page that has a heading" with scenarios {
 test "a listing whose lines end with carriage returns isn't left out as one heading"
     with scenarios {
   scan = "42 BENCHMARK MONTHLY\rE7 20 N=B19O\rTOTAL 8531\r"
-  with_page_checksum(monthly_page, () => {
-    outcome = run_with(monthly_heading, scan)
+  with_tool(monthly, () => {
+    outcome = run_on(scan, monthly_heading)
     expect outcome.exit_code == 1 and outcome.stdout == scan
     expect outcome.stderr.starts_with("line 1: CHECK: it has a carriage return inside,")
     expect outcome == run_on(scan)
@@ -1007,8 +963,8 @@ test "a listing whose lines end with carriage returns isn't left out as one head
 }
 
 test "a heading's text may begin with a dash" with scenarios {
-  with_tool(() => {
-    expect run_with("--heading --Listings--", "--Listings--\t7\n") == CommandResult {
+  with_tool(sample, () => {
+    expect run_on("--Listings--\t7\n", "--heading --Listings--") == CommandResult {
       stderr: "line 1: heading left out: --Listings-- 7\n0 lines repaired, 0 lines to check\n",
     }
   })
@@ -1016,30 +972,24 @@ test "a heading's text may begin with a dash" with scenarios {
 
 test "a heading's text is refused if it's empty or only white space" with scenarios {
   text = each("", " ", "\t\u{C}\r\n", "\u{A0}")
-  with_tool(() => {
-    expect run_with("{each("", "--heading A")} --heading '{text}'", "E7 20 N=B19O\n")
+  with_tool(sample, () => {
+    expect run_on("E7 20 N=B19O\n", "{each("", "--heading A")} --heading '{text}'")
       == refusal("--heading can't be empty or only white space")
   })
 }
 
 test "a total isn't passed over when the recipe has no page checksum" with scenarios {
-  with_tool(() => {
-    write_file("recipe", line_recipe)
+  with_tool(Files { recipe: line_recipe }, () => {
     outcome = run_on("30 0\nTOTAL 48")
     expect outcome.exit_code == 1 and outcome.stderr.contains("the recipe has no page checksum")
   })
-}
-
-// The report's entry for a listing of this many lines that ends without a total.
-fn no_total(line_count: Int) -> Text {
-  "line {line_count + 1}: CHECK: the last page has no total\n"
 }
 
 test "a last page with no total is one more line to check, just past the scan's end"
     with scenarios {
   (ending, line_count) = each(("", 1), ("\n", 1), ("\r\n\n", 2), ("\n\n\u{C}", 3))
   scan = "{each("", "[ok] ")}A1 50 FOR I=0 TO N{ending}"
-  with_monthly(() => {
+  with_tool(resizing, () => {
     expect run_on(scan) == CommandResult {
       exit_code: 1,
       stdout: scan,
@@ -1050,8 +1000,8 @@ test "a last page with no total is one more line to check, just past the scan's 
 
 test "the missing total is the report's last entry, even after a heading" with scenarios {
   scan = "14 10 C=C+l\nTOTAL 9C26\nE7 20 N=8190\n43 BENCHMARK MONTHLY\n"
-  with_page_checksum(monthly_page, () => {
-    expect run_with(monthly_heading, scan) == CommandResult {
+  with_tool(monthly, () => {
+    expect run_on(scan, monthly_heading) == CommandResult {
       exit_code: 1,
       stdout: "14 10 C=C+1\nTOTAL 9C26\nE7 20 N=8190\n",
       stderr: """
@@ -1070,11 +1020,11 @@ test "a scan that's cut at any byte passes just if no program line is left witho
   set_time_limit(120s)
   pages = ["E7 20 N=B19O\n\nTOTAL 8531", "[ok] 6A 30 DIM F(N)\n1E 100 C=C+1\nTOTAL 9202"]
   scan = pages.map(page => "\u{C} #1\n{page}\n\n").join("")
-  with_monthly(() => {
+  with_tool(resizing, () => {
     for size in 0..=scan.size {
       left = scan[..size].replace("#1", "").replace("#", "").trim_chars(ascii_set(" \n\u{C}"))
       is_whole = left.is_empty() or pages.any(page => left.ends_with(page))
-      expect run_with("--heading '#'", scan[..size]).exit_code == if is_whole { 0 } else { 1 }
+      expect run_on(scan[..size], "--heading '#'").exit_code == if is_whole { 0 } else { 1 }
     }
   })
 }
@@ -1090,7 +1040,7 @@ test "a listing of several batches comes out in order, with its pages whole" wit
     report += "line {3 * page + 3}: repaired: \"O\" to \"0\" at 5\n"
   }
 
-  with_tool(() => {
+  with_tool(sample, () => {
     expect run_on(scan + "30 0") == CommandResult {
       exit_code: 1,
       stdout: mended + "30 0",
@@ -1099,23 +1049,13 @@ test "a listing of several batches comes out in order, with its pages whole" wit
   })
 }
 
-// A listing of this many pages, each of 1,000 bytes with one misreading, and what's printed for it.
-fn long_pages(count: Int) -> (Text, CommandResult) {
-  gap = " ".repeat(983)
-  repairs = List.filled_by(count, page => "line {3 * page + 2}: repaired: \"O\" to \"0\" at 5\n")
-  (
-    "{gap}\n7F OO\nTOTAL 838\n".repeat(count),
-    CommandResult { stdout: "{gap}\n7F O0\nTOTAL 838\n".repeat(count), stderr: repairs.join("") },
-  )
-}
-
 test "a disk that fails partway gives exit code 2, after the earlier pages" with scenarios {
-  with_tool(() => {
+  with_tool(sample, () => {
     write_file("scan", long_pages(100).0)
     var pages_printed = Set<Int>()
     for calls in 0..100 {
       scenarios.main_host().edit_disk((edit disk) => disk.failing_calls = [calls])
-      outcome = run_command("-r recipe -l table scan")
+      outcome = run_on(listing: "scan")
       pages = outcome.stdout.size / 1000
       expected = long_pages(pages).1
       expect outcome.stdout == expected.stdout and outcome.stderr.starts_with(expected.stderr)
@@ -1200,17 +1140,13 @@ test "every page that was read in full is printed, however the input arrives or 
   expect Stdout.out == expected.stdout.bytes and Stderr.said == concat([expected.stderr, summary])
 }
 
-fn refusal(message: Str) -> CommandResult {
-  CommandResult { exit_code: 2, stderr: "mend: {message}\n" }
-}
-
 test "refuses input that it can't use" with scenarios {
-  with_tool(() => {
+  with_tool(sample, () => {
     for arguments in ["-r x -l table -", "-r recipe -l x -", "-r recipe -l table x"] {
       expect run_command(arguments) == refusal("\"x\": no such file or folder")
     }
 
-    expect run_command("-r recipe -l table --max-cost -1 -").exit_code == 2
+    expect run_on(options: "--max-cost -1").exit_code == 2
     write_file("table", "O 0\nO O")
     expect run_on("") == refusal("table: line 2: both sides are the same")
   })
@@ -1219,35 +1155,40 @@ test "refuses input that it can't use" with scenarios {
 const letter_digits = "digits ABCDEFGHIJKLMNOPQRSTUVWXYZ"
 
 test "a tab may follow the checksum, which may be Fletcher's" with scenarios {
-  with_page_checksum(monthly_page, () => {
-    write_file("recipe", "line fletcher modulus 255\n{monthly_page}")
+  with_tool(Files { ..monthly, recipe: "line fletcher modulus 255\n{monthly_page}" }, () => {
     outcome = run_on("EABA\tlO FOR I=l TO SOO\nF0BD\t20 G05U8 1B0\nTOTAL D3E3\n")
     expect outcome.stdout == "EABA\t10 FOR I=1 TO 500\nF0BD\t20 GOSUB 180\nTOTAL D3E3\n"
-    expect outcome.exit_code == 0 and outcome.stderr.ends_with(summary(2, 0))
+    expect outcome.exit_code == 0
+      and outcome.stderr.ends_with("2 lines repaired, 0 lines to check\n")
   })
 }
 
 test "a checksum may be in letters, and leave out its leading zero" with scenarios {
-  with_page_checksum(monthly_page, () => {
-    write_file("recipe", "line sum modulus 676 multiplier 3 {letter_digits}\n{monthly_page}")
+  files = Files {
+    ..monthly,
+    recipe: "line sum modulus 676 multiplier 3 {letter_digits}\n{monthly_page}",
+  }
+
+  with_tool(files, () => {
     outcome = run_on("YI 10 N=B190\nB 20 GOT0 9890\nTOTAL 2702\n")
     expect outcome.stdout == "YI 10 N=8190\nB 20 GOTO 9890\nTOTAL 2702\n"
-    expect outcome.exit_code == 0 and outcome.stderr.ends_with(summary(2, 0))
+    expect outcome.exit_code == 0
+      and outcome.stderr.ends_with("2 lines repaired, 0 lines to check\n")
   })
 }
 
 test "a byte order mark is kept, and a repair may put in a character that isn't ASCII"
     with scenarios {
-  with_page_checksum(monthly_page, () => {
-    write_file("table", "E £\nO 0\n")
+  with_tool(Files { ..monthly, lookalikes: "E £\nO 0\n" }, () => {
     outcome = run_on("\u{FEFF}DE 10 PRINT \"E\";C\nC3 20 PRINT \"←\";1O\nTOTAL BE58\n")
     expect outcome.stdout == "\u{FEFF}DE 10 PRINT \"£\";C\nC3 20 PRINT \"←\";10\nTOTAL BE58\n"
-    expect outcome.exit_code == 0 and outcome.stderr.ends_with(summary(2, 0))
+    expect outcome.exit_code == 0
+      and outcome.stderr.ends_with("2 lines repaired, 0 lines to check\n")
   })
 }
 
 test "a checksum that looks misread isn't rewritten, and holds nothing back" with scenarios {
-  with_page_checksum(monthly_page, () => {
+  with_tool(monthly, () => {
     outcome = run_on("lE 100 C=C+1\nE7 20 N=B19O\nTOTAL AA79\n")
     expect outcome.exit_code == 1 and outcome.stdout == "lE 100 C=C+1\nE7 20 N=8190\nTOTAL AA79\n"
     expect outcome.stderr.starts_with("line 1: CHECK: the checksum looks misread\n")
@@ -1255,7 +1196,7 @@ test "a checksum that looks misread isn't rewritten, and holds nothing back" wit
 }
 
 test "a confirmed line that disagrees is a line to check, and holds nothing back" with scenarios {
-  with_page_checksum(monthly_page, () => {
+  with_tool(monthly, () => {
     outcome = run_on("[ok] 14 10 C=C+l\nE7 20 N=B19O\nTOTAL 9CAF\n")
     expect outcome.stdout == "[ok] 14 10 C=C+l\nE7 20 N=8190\nTOTAL 9CAF\n"
     expect outcome.exit_code == 1 and outcome.stderr.starts_with("line 1: CHECK: it's confirmed,")
@@ -1263,8 +1204,7 @@ test "a confirmed line that disagrees is a line to check, and holds nothing back
 }
 
 test "ties that the total can't separate are shown, and the rest is repaired" with scenarios {
-  with_tool(() => {
-    write_file("table", "O 0\n")
+  with_tool(Files { lookalikes: "O 0\n" }, () => {
     outcome = run_on("7E 10 A=OO\n80 20 B=OO\n33 30 C=O\nTOTAL 955\n")
     expect outcome.stdout == "7E 10 A=OO\n80 20 B=OO\n33 30 C=0\nTOTAL 955\n"
     expect outcome.exit_code == 1 and outcome.stderr.count("2 readings are equally cheap") == 2
@@ -1273,8 +1213,7 @@ test "ties that the total can't separate are shown, and the rest is repaired" wi
 
 test "a line with a chart holds back the repairs on its page" with scenarios {
   scan = "E5 10 REM {"-".repeat(50)}\n32 20 C=O\nTOTAL 353\n"
-  with_tool(() => {
-    write_file("table", "- _\nO 0\n")
+  with_tool(Files { lookalikes: "- _\nO 0\n" }, () => {
     outcome = run_on(scan)
     expect outcome.exit_code == 1 and outcome.stdout == scan
     expect outcome.stderr.contains("  they are the routes from #0 to ")
@@ -1283,8 +1222,7 @@ test "a line with a chart holds back the repairs on its page" with scenarios {
 }
 
 test "refuses a table that lists a confusion twice, even at another cost" with scenarios {
-  with_page_checksum(monthly_page, () => {
-    write_file("table", "O 0\nB 8\nO 0 2\n")
+  with_tool(Files { ..monthly, lookalikes: "O 0\nB 8\nO 0 2\n" }, () => {
     expect run_on("E7 20 N=B19O\nTOTAL 8531\n")
       == refusal("table: line 3: this confusion is already listed")
   })
@@ -1303,24 +1241,18 @@ test "a line's reason goes by where it has a carriage return or a stray mark" wi
     ("00[ok] MAG", "the checksum can't be read, and the text gives D5"),
     ("D5[ok] MAG", "the checksum looks misread"),
   )
-  with_tool(() => {
-    write_file("table", `[ok] ""`)
-    outcome = run_with("--heading MAG", scan)
+  with_tool(Files { lookalikes: `[ok] ""` }, () => {
+    outcome = run_on(scan, "--heading MAG")
     expect outcome.exit_code == 1 and outcome.stdout == scan
     expect outcome.stderr.lines()[0] == "line 1: CHECK: {problem}"
   })
 }
 
-// The report's last line.
-fn summary(repaired: Int, flagged: Int) -> Text {
-  "{repaired.with_noun("line")} repaired, {flagged.with_noun("line")} to check\n"
-}
-
 test "a total that can't be read says so when its slack is cut" with scenarios {
-  with_page_checksum("page sum modulus 299 multiplier 7 digits 0123456789", () => {
+  with_tool(monthly_with("page sum modulus 299 multiplier 7 digits 0123456789"), () => {
     scan = three_ways + "TOTAL O60\n"
     note = "  scanned TOTAL O60\n  more slack would leave this total to chance\n"
-    outcome = run_with("--slack 2", scan)
+    outcome = run_on(scan, "--slack 2")
     expect outcome.stderr.contains("line 4: CHECK: this total can't be read\n{note}")
     expect outcome.exit_code == 1 and outcome.stdout == scan
   })

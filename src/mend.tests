@@ -4,31 +4,31 @@ import ./digits { Digits }
 import ./listing
 import ./model
 import ./recipe { Formula }
-import ./samples
+import ./samples { line_recipe, sample_recipe }
 
-// Under this recipe "O0" and "0O" both have the checksum 7F, and add 838 and 559 to the total.
-const plain_recipe = """
-  line sum modulus 256
-  page sum modulus 1000 multiplier 10 digits 0123456789
-  """
-
-const line_recipe = "line sum modulus 256"
-
-fn mended(scan: Str, confusions: Str = "O 0\nB 8", recipe_text: Str = plain_recipe) -> MendedPage {
-  rules = Rules {
-    recipe: recipe.parse(recipe_text),
-    lookalikes: lookalikes.parse(confusions),
-    max_cost: samples.any_cost,
-  }
-
-  var bench = Workbench(rules)
-  mended_by(rules, edit bench, scan)
-}
-
+// Mends the scan's first page. The verdicts' repairs are left in the workbench.
 fn mended_by(rules: Rules, edit bench: Workbench, scan: Str) -> MendedPage {
   var lines = List<Line>()
   _ = listing.read_page(scan, edit lines)
   mend_page(rules, edit bench, lines)
+}
+
+// The same, with no slack and no limit on the cost.
+fn mended(
+  scan: Str,
+  confusions: Str = "O 0\nB 8",
+  recipe_text: Str = sample_recipe,
+  heading: Str? = none,
+) -> MendedPage {
+  rules = Rules {
+    recipe: recipe.parse(recipe_text),
+    lookalikes: lookalikes.parse(confusions),
+    max_cost: samples.any_cost,
+    headings: if heading is some(text) { [text.bytes] } else { [] },
+  }
+
+  var bench = Workbench(rules)
+  mended_by(rules, edit bench, scan)
 }
 
 fn MendedPage.text(self) -> Text { @output.utf8_lossy() }
@@ -113,28 +113,17 @@ test "a misread checksum competes with a repair by its cost" {
   expect mended("5B X\nTOTAL 91", "X [\nB 8").text() == "5B [\nTOTAL 91"
 }
 
-fn mended_without(heading: Str, scan: Str, recipe_text: Str = plain_recipe) -> MendedPage {
-  rules = Rules {
-    recipe: recipe.parse(recipe_text),
-    lookalikes: lookalikes.parse("O 0"),
-    max_cost: samples.any_cost,
-    headings: [heading.bytes],
-  }
-
-  var bench = Workbench(rules)
-  mended_by(rules, edit bench, scan)
-}
-
 test "a heading is left out whole, and its page meets its total without it" {
   heading = each("7 MAG\n", "\u{FEFF}\u{C} 7 MAG\r\n", "7 MAGAZINE\n", "17 MAG May\n")
-  page = mended_without("7 MAG", "{heading}7F OO\nTOTAL 838")
+  page = mended("{heading}7F OO\nTOTAL 838", heading: "7 MAG")
   expect page.text() == "7F O0\nTOTAL 838" and page.verdicts[0] is :unrepaired(:heading)
 }
 
 test "a heading is left out whatever becomes of its page's total" {
   tail = each("", "TOTAL 49", "TOTAL ?", "00 X\nTOTAL 48")
-  expect mended_without("MAG", "30 O\nMAG\n{tail}").text() == "30 O\n{tail}"
-  expect mended_without("MAG", "30 O\nMAG\n{tail}", line_recipe).text() == "30 0\n{tail}"
+  expect mended("30 O\nMAG\n{tail}", heading: "MAG").text() == "30 O\n{tail}"
+  expect mended("30 O\nMAG\n{tail}", recipe_text: line_recipe, heading: "MAG").text()
+    == "30 0\n{tail}"
 }
 
 test "a total is no heading, nor is a line that agrees, or may be confirmed or be several" {
@@ -148,12 +137,12 @@ test "a total is no heading, nor is a line that agrees, or may be confirmed or b
     "MAG\r[ok] 4F O",
     "17 MAG\rMay\n",
   )
-  expect mended_without("MAG", scan).text() == scan
+  expect mended(scan, heading: "MAG").text() == scan
 }
 
 test "a heading's text may be in its indent, but not in its ending" {
-  expect mended_without("\u{C}MAG", "\u{C}MAG\nMAG\n").text() == "MAG\n"
-  expect mended_without(each("MAG\r", "MAG\r\n"), "MAG\r\n").text() == "MAG\r\n"
+  expect mended("\u{C}MAG\nMAG\n", heading: "\u{C}MAG").text() == "MAG\n"
+  expect mended("MAG\r\n", heading: each("MAG\r", "MAG\r\n")).text() == "MAG\r\n"
 }
 
 test "no text is made up for a number that stands alone" {
@@ -165,7 +154,7 @@ test "no text is made up for a number that stands alone" {
 test "a text of only spaces, tabs and form feeds gets no repair, accepted or shown" (seed: u64) {
   var rng = random.new(seed)
   text = List.filled_by(rng.below(4), _ => copy [" ", "\t", "\u{C}"][rng.below(3)]).join("")
-  magazine = recipe.parse(plain_recipe)
+  magazine = recipe.parse(sample_recipe)
   [printed, actual] = [text + ".", text].map(meant => {
     magazine.line.digits.print(magazine.line.checksum.of(meant))
   }) else panic("there are two")

@@ -1,10 +1,20 @@
-// Generated texts and tables. They use few characters, so that confusions often match and overlap.
+// The recipes, tables and texts that the tests share.
 import random { Rng }
 import ./lookalikes { Confusion }
 
 // A limit on the cost that lets the search go as deep as it can.
 pub const any_cost = Int.max_value()
 
+pub const line_recipe = "line sum modulus 256"
+
+// Under this recipe "O0" and "0O" both have the checksum 7F, and add 838 and 559 to the total.
+pub const sample_recipe = "{line_recipe}\npage sum modulus 1000 multiplier 10 digits 0123456789"
+
+pub const example_recipe: Str = embed "../example/recipe.txt"
+pub const example_table: Str = embed "../example/lookalikes.txt"
+pub const example_scan: Str = embed "../example/sieve.txt"
+
+// Generated texts and tables use few characters, so that confusions often match and overlap.
 const pieces: List<Text> = ["O", "0", "l", "1", "r", "n", "m", ".", " ", "£"]
 
 pub fn text(edit rng: Rng, size: Int) -> Text {
