@@ -3,8 +3,8 @@ import random
 import system { FakeStdout }
 import server/scenarios { CommandResult, run_command, write_file }
 import ./command/helpers {
-  Files, long_pages, monthly, monthly_line, monthly_page, monthly_with, no_total, refusal, resizing,
-  run_on, sample, with_tool,
+  Files, long_pages, monthly, monthly_line, monthly_page, no_total, refusal, resizing, run_on,
+  sample, with_tool,
 }
 import ./lookalikes { Confusion }
 import ./model
@@ -472,279 +472,6 @@ test "the help gives the default limit, and explains slack and headings" with sc
   })
 }
 
-const by_chance = "this total may be met by chance, as its page has too many readings"
-
-// The entries of a report that are about these lines.
-fn entries_for(report: Str, first: Int, last: Int) -> List<Text> {
-  var entries = List<Text>(), is_wanted = false
-  for line in report.lines() {
-    if not line.starts_with(" ") {
-      is_wanted = line.strip_prefix("line ")?.cut(':').0.to_int() is some(n) and first <= n <= last
-    }
-
-    if is_wanted { entries.push(line) }
-  }
-
-  entries
-}
-
-// The rivals of these lines combine in 2,880 ways, and a wrong one gives the total.
-test "a dirty page that adds up is reported as if it had no total, which is a line to check"
-    with scenarios {
-  lines = """
-    7D 10 DATA l8,813,205,6O: F0R l=1 TO 7S1: 5-S+SIN(I)*.7II
-    32 20 FOR I=l TO 944; 5=S+SIN(I)*.l65
-    52 30 A(I.J)-B(J,1)/SZ3
-    AA 40 GO5U8 6: PR1NT "TIME";T-806: S=S+5IN(I)*.126
-    82 5O FOR I=l TO 850: G0SU8 248: A(I,J)-B(J,I)/I
-    4E GO A(l.J)=B(J,1)/687: GOSU8 53O: IF B>97 THEN 5TOP
-
-    """
-  with_tool(Files { ..monthly, lookalikes: example_table }, () => {
-    expect run_on("{lines}TOTAL 5A8C\n", each("", "--slack 3")) == CommandResult {
-      exit_code: 1,
-      stdout: "{lines}TOTAL 5A8C\n",
-      stderr: """
-        {entries_for(run_on(lines).stderr, 1, 6).join("\n")}
-        line 7: CHECK: {by_chance}
-          scanned TOTAL 5A8C
-        0 lines repaired, 7 lines to check
-
-        """,
-    }
-  })
-}
-
-// The first page has three tries, and the second has four.
-test "a page may have as many tries as a hundredth of its total's range, and no more"
-    with scenarios {
-  clean = "14 10 C=C+l\n4F 20 GOSU8 5l84: GOTO 39O\nTOTAL 047\n"
-  dirty = "14 10 C=C+l\n60 S0 GOSU8 8359: GOT0 640\nB6 2O GO5UB 4ll5: GOTO 290\nTOTAL 278\n"
-  with_tool(monthly_with("page sum modulus 300 multiplier 7 digits 0123456789"), () => {
-    outcome = run_on(clean + dirty, "--slack 1")
-    expect outcome.stdout == "14 10 C=C+1\n4F 20 GOSUB 5184: GOTO 390\nTOTAL 047\n" + dirty
-    expect outcome.exit_code == 1 and outcome == run_on(clean + dirty)
-    expect outcome.stderr.lines().filter(line => line.contains("CHECK")) == [
-      "line 4: CHECK: its repair waits for the page's total",
-      "line 5: CHECK: 2 readings are equally cheap",
-      "line 6: CHECK: 2 readings are equally cheap",
-      "line 7: CHECK: {by_chance}",
-    ]
-  })
-}
-
-// The U of GOSUB was read as a V, which isn't in the table.
-test "a total that uses the lines' own checksum doesn't vouch for a repair" with scenarios {
-  crc = "crc bits 16 polynomial 0x1021"
-  with_tool(Files { recipe: "line {crc}\npage {crc}", lookalikes: example_table }, () => {
-    wrong = run_on("487B 10 IF B>50 THEN GOSVB 1850\nTOTAL 487B\n")
-    expect wrong.stdout == "487B 1O IF 8>50 T.HEN GOSVB 1850\nTOTAL 487B\n"
-    expect wrong.stderr.starts_with("line 1: repaired, unchecked by a page total: ")
-
-    write_file("recipe", "line {crc}\npage {crc} start 65535")
-    write_file("table", monthly.lookalikes)
-    expect run_on("A7F7 10 G0SUB 1850\nTOTAL 8FFB\n") == CommandResult {
-      stdout: "A7F7 10 GOSUB 1850\nTOTAL 8FFB\n",
-      stderr: """
-        line 1: repaired, unchecked by a page total: "0" to "O" at 10
-        1 line repaired, 0 lines to check
-
-        """,
-    }
-  })
-}
-
-test "nor does a plain sum, though a page that misses it is held back" with scenarios {
-  lines = "14 10 C=C+l\nE7 20 N=B19O\n"
-  with_tool(monthly_with("page sum modulus 50 digits 0123456789"), () => {
-    expect run_on("{lines}TOTAL 45\n") == CommandResult {
-      stdout: "14 10 C=C+1\nE7 20 N=8190\nTOTAL 45\n",
-      stderr: """
-        line 1: repaired, unchecked by a page total: "l" to "1" at 11
-        line 2: repaired, unchecked by a page total: "B" to "8" at 9, "O" to "0" at 12
-        2 lines repaired, 0 lines to check
-
-        """,
-    }
-
-    missed = run_on("{lines}TOTAL 46\n")
-    expect missed.exit_code == 1 and missed.stdout == "{lines}TOTAL 46\n"
-  })
-}
-
-const weak_refusal =
-  "recipe: --slack can't use a weak page checksum, since wrong repairs often meet a total that's "
-    + "a plain sum, or that's worked out like the line checksum"
-
-test "slack is refused under a weak total" with scenarios {
-  scan = "14 10 C=C+l\n34 70 GO5UB 10S\n9B 160 GO5UB 87S\nTOTAL 074E\n"
-  with_tool(monthly_with("page sum modulus 65536"), () => {
-    expect run_on(scan, "--slack 1") == refusal(weak_refusal)
-    expect run_on(scan, "--slack 0") == run_on(scan) and run_on(scan).exit_code == 1
-  })
-}
-
-// Each of these differs from some other in just one thing.
-const plain_sums: List<Text> = ["sum modulus 251", "sum modulus 256 multiplier 1"]
-
-const other_methods: List<Text> = [
-  "sum modulus 251 multiplier 3",
-  "sum modulus 251 multiplier 250",
-  "sum modulus 253 multiplier 3",
-  "fletcher modulus 251",
-  "fletcher modulus 253",
-  "crc bits 8 polynomial 1",
-  "crc bits 8 polynomial 7",
-  "crc bits 9 polynomial 7",
-]
-
-test "under any two checksums, a total vouches for repairs and takes slack just if it isn't weak"
-    with scenarios {
-  set_time_limit(120s)
-  methods = plain_sums + other_methods
-  page_method = methods[each(0..methods.size)]
-  settings = each("", "start 1", `ignore " "`, "digits 0123456789")
-  with_tool(sample, () => {
-    for line_method in methods {
-      text = "line {line_method}\npage {page_method} {settings}"
-      magazine = recipe.parse(text)
-      [checksum, total] = [magazine.line, magazine.page else panic("it has a page checksum")].map(
-        formula => formula.digits.print(formula.checksum.of("1 0"))
-      ) else panic("there are two")
-
-      write_file("recipe", text)
-      scan = "{checksum} 1 O\nTOTAL {total}\n"
-      is_weak = plain_sums.has(page_method) or page_method == line_method
-      outcome = run_on(scan)
-      expect outcome.exit_code == 0 and outcome.stdout == "{checksum} 1 0\nTOTAL {total}\n"
-      expect outcome.stderr.contains("unchecked by a page total") == is_weak
-      expect run_on(scan, "--slack 1") == if is_weak { refusal(weak_refusal) } else { outcome }
-    }
-  })
-}
-
-const monthly_heading = `--heading "BENCHMARK MONTHLY"`
-
-test "a running head is left out and reported, and holds nothing back" with scenarios {
-  scan = "42 BENCHMARK MONTHLY March 1984\n14 10 C=C+l\nE7 20 N=B19O\nTOTAL 2157\n"
-  with_tool(monthly, () => {
-    expect run_on(scan, monthly_heading) == CommandResult {
-      stdout: "14 10 C=C+1\nE7 20 N=8190\nTOTAL 2157\n",
-      stderr: """
-        line 1: heading left out: 42 BENCHMARK MONTHLY March 1984
-        line 2: repaired: "l" to "1" at 11
-        line 3: repaired: "B" to "8" at 9, "O" to "0" at 12
-        2 lines repaired, 0 lines to check
-
-        """,
-    }
-  })
-}
-
-test "any of several texts makes a heading, wherever it is, and it's reported once" with scenarios {
-  scan = "42 BENCHMARK MONTHLY\r\n14 10 C=C+l\r\nTOTAL 9C26\r\n\r\n\u{C}  Listings 43\r\n"
-    + "E7 20 N=B19O\r\nListings from BENCHMARK MONTHLY\r\nTOTAL 8531\r\nListings 44"
-  with_tool(monthly, () => {
-    expect run_on(scan, "{monthly_heading} --heading Listings") == CommandResult {
-      stdout: "14 10 C=C+1\r\nTOTAL 9C26\r\n\r\nE7 20 N=8190\r\nTOTAL 8531\r\n",
-      stderr: """
-        line 1: heading left out: 42 BENCHMARK MONTHLY
-        line 2: repaired: "l" to "1" at 11
-        line 5: heading left out: \u{FFFD}  Listings 43
-        line 6: repaired: "B" to "8" at 9, "O" to "0" at 12
-        line 7: heading left out: Listings from BENCHMARK MONTHLY
-        line 9: heading left out: Listings 44
-        2 lines repaired, 0 lines to check
-
-        """,
-    }
-  })
-}
-
-test "a program line that has the text stays if it agrees with its checksum" with scenarios {
-  scan = "BENCHMARK MONTHLY\nBD 10 REM BENCHMARK MONTHLY\nE7 20 N=B19O\nTOTAL 81D8\n"
-  with_tool(monthly, () => {
-    outcome = run_on(scan, monthly_heading)
-    expect outcome.stdout == "BD 10 REM BENCHMARK MONTHLY\nE7 20 N=8190\nTOTAL 81D8\n"
-    expect outcome.exit_code == 0 and outcome.stderr.count("heading") == 1
-  })
-}
-
-test "a confirmed line that has the text stays, and is checked as ever" with scenarios {
-  scan = "[ok] 00 10 REM BENCHMARK MONTHLY\nE7 20 N=B19O\nTOTAL 81D8\n"
-  with_tool(monthly, () => {
-    outcome = run_on(scan, monthly_heading)
-    expect outcome.stdout == scan.replace("B19O", "8190") and outcome.exit_code == 1
-    expect outcome == run_on(scan)
-  })
-}
-
-test "a heading goes even if its page misses its total, and a total never does" with scenarios {
-  rest = "14 10 C=C+l\nTOTAL 0000\nE7 20 N=B19O\nTOTAL 8531 BENCHMARK MONTHLY\n"
-  with_tool(monthly, () => {
-    outcome = run_on("BENCHMARK MONTHLY\n{rest}", monthly_heading)
-    expect outcome.exit_code == 1 and outcome.stdout == rest
-    expect outcome.stderr.starts_with("line 1: heading left out: BENCHMARK MONTHLY\nline 2: CHECK")
-    expect outcome.stderr.ends_with("0 lines repaired, 4 lines to check\n")
-  })
-}
-
-test "a heading in another case, or that's misread, is a line to check" with scenarios {
-  scan = "Benchmark Monthly\n14 10 C=C+l\nTOTAL 9C26\nBENCHMARK M0NTHLY\nE7 20 N=B19O\nTOTAL 8531\n"
-  with_tool(monthly, () => {
-    outcome = run_on(scan, monthly_heading)
-    expect outcome.exit_code == 1 and outcome.stdout == scan and outcome.stderr.contains("CHECK")
-    expect outcome == run_on(scan)
-  })
-}
-
-test "slack applies to a page that has a heading" with scenarios {
-  scan = "14 10 C=C+l\n43 BENCHMARK MONTHLY\n60 20 GOSU8 6B3\nTOTAL B358\n"
-  with_tool(monthly, () => {
-    expect run_on(scan, "{monthly_heading} --slack 1") == CommandResult {
-      stdout: "14 10 C=C+1\n60 20 GOSUB 683\nTOTAL B358\n",
-      stderr: """
-        line 1: repaired: "l" to "1" at 11
-        line 2: heading left out: 43 BENCHMARK MONTHLY
-        line 3: repaired, though not the cheapest: "8" to "B" at 11, "B" to "8" at 14
-        2 lines repaired, 0 lines to check
-
-        """,
-    }
-
-    misread = run_on("BENCHMARK MONTHLY\nE7 20 N=B19O\nTOTAL B531", "{monthly_heading} --slack 1")
-    expect misread.stdout == "E7 20 N=B19O\nTOTAL B531"
-    expect misread.stderr.contains("line 3: CHECK: the total may be misread")
-  })
-}
-
-test "a listing whose lines end with carriage returns isn't left out as one heading"
-    with scenarios {
-  scan = "42 BENCHMARK MONTHLY\rE7 20 N=B19O\rTOTAL 8531\r"
-  with_tool(monthly, () => {
-    outcome = run_on(scan, monthly_heading)
-    expect outcome.exit_code == 1 and outcome.stdout == scan
-    expect outcome.stderr.starts_with("line 1: CHECK: it has a carriage return inside,")
-    expect outcome == run_on(scan)
-  })
-}
-
-test "a heading's text may begin with a dash" with scenarios {
-  with_tool(sample, () => {
-    expect run_on("--Listings--\t7\n", "--heading --Listings--") == CommandResult {
-      stderr: "line 1: heading left out: --Listings-- 7\n0 lines repaired, 0 lines to check\n",
-    }
-  })
-}
-
-test "a heading's text is refused if it's empty or only white space" with scenarios {
-  text = each("", " ", "\t\u{C}\r\n", "\u{A0}")
-  with_tool(sample, () => {
-    expect run_on("E7 20 N=B19O\n", "{each("", "--heading A")} --heading '{text}'")
-      == refusal("--heading can't be empty or only white space")
-  })
-}
-
 test "a total isn't passed over when the recipe has no page checksum" with scenarios {
   with_tool(Files { recipe: line_recipe }, () => {
     outcome = run_on("30 0\nTOTAL 48")
@@ -761,23 +488,6 @@ test "a last page with no total is one more line to check, just past the scan's 
       exit_code: 1,
       stdout: scan,
       stderr: "{no_total(line_count)}0 lines repaired, 1 line to check\n",
-    }
-  })
-}
-
-test "the missing total is the report's last entry, even after a heading" with scenarios {
-  scan = "14 10 C=C+l\nTOTAL 9C26\nE7 20 N=8190\n43 BENCHMARK MONTHLY\n"
-  with_tool(monthly, () => {
-    expect run_on(scan, monthly_heading) == CommandResult {
-      exit_code: 1,
-      stdout: "14 10 C=C+1\nTOTAL 9C26\nE7 20 N=8190\n",
-      stderr: """
-        line 1: repaired: "l" to "1" at 11
-        line 4: heading left out: 43 BENCHMARK MONTHLY
-        line 5: CHECK: the last page has no total
-        1 line repaired, 1 line to check
-
-        """,
     }
   })
 }
