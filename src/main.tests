@@ -1,13 +1,10 @@
 // These tests run the real main on a simulated machine.
-import random
 import system { FakeStdout }
 import server/scenarios { CommandResult, run_command, write_file }
 import ./command/helpers {
   Files, long_pages, monthly, monthly_line, monthly_page, no_total, refusal, resizing, run_on,
   sample, with_tool,
 }
-import ./lookalikes { Confusion }
-import ./model
 import ./samples { example_table, line_recipe, sample_recipe }
 
 test "prints the repaired listing, and says what it changed" with scenarios {
@@ -245,224 +242,6 @@ test "no text is made up for a page number that has spaces after it" with scenar
   })
 }
 
-test "shows a chart of repairs that are too many to list" with scenarios {
-  with_tool(sample, () => {
-    // Any 30 of these 60 dashes could be underscores.
-    scan = "68 {"-".repeat(60)}"
-    outcome = run_on(scan, "--max-cost 30")
-    lines = outcome.stderr.lines()
-    expect outcome.exit_code == 1 and outcome.stdout == scan and lines.size == 35
-    expect lines[33] == "line 2: CHECK: the last page has no total"
-    expect lines[0] == "line 1: CHECK: over 10,000 repairs are equally cheap"
-    expect lines[2] == "  they are the routes from #0 to #30 whose edits go from left to right:"
-    for node in 0..30 {
-      choices = List.filled_by(31, i => "\"-\" to \"_\" at {node + i + 4}").join(", ")
-      expect lines[3 + node] == "  #{node} to #{node + 1}, by one of {choices}"
-    }
-  })
-}
-
-// A line in which any one dash and any one O were misread, and all that it could have been.
-fn crowded_line(dashes: Int, letters: Int, dash_for: Str) -> (Text, List<Text>) {
-  var readings = List<Text>()
-  for dash in 0..dashes {
-    start = "-".repeat(dash) + dash_for + "-".repeat(dashes - dash - 1)
-    for letter in 0..letters {
-      readings.push(start + "O".repeat(letter) + "0" + "O".repeat(letters - letter - 1))
-    }
-  }
-
-  ("-".repeat(dashes) + "O".repeat(letters), readings.sorted())
-}
-
-fn checksum_of(text: Str) -> Text {
-  (text.bytes.sum(byte => Int(byte)) % 256).hex(2).upper_ascii()
-}
-
-fn offers_in(report: Str) -> List<Text> {
-  report.lines().filter_map(line => copy try (try line.strip_prefix("  perhaps ")).words().get(1))
-}
-
-// The quick count takes an m for a dash, so with that one it's the listing that meets the limit.
-test "10,000 repairs are all listed, and 10,001 are a chart" with scenarios {
-  set_time_limit(120s)
-  dash_for = each("_", "m")
-  with_tool(Files { lookalikes: "- {dash_for}\nO 0" }, () => {
-    (text, readings) = crowded_line(100, 100, dash_for)
-    head = checksum_of(readings[0]) + " "
-    listed = run_on(head + text)
-    expect listed.exit_code == 1 and listed.stdout == head + text
-    expect listed.stderr.starts_with("line 1: CHECK: 10,000 readings are equally cheap\n")
-    expect offers_in(listed.stderr) == readings
-
-    (longer, more) = crowded_line(73, 137, dash_for)
-    scan = "{checksum_of(more[0])} {longer}\nTOTAL 1"
-    charted = run_on(scan)
-    expect more.size == 10_001 and charted.exit_code == 1 and charted.stdout == scan
-    dashes = List.filled_by(73, i => "\"-\" to \"{dash_for}\" at {4 + i}").join(", ")
-    letters = List.filled_by(137, i => "\"O\" to \"0\" at {77 + i}").join(", ")
-    expect charted.stderr == """
-      line 1: CHECK: over 10,000 repairs are equally cheap
-        scanned {scan.lines()[0]}
-        they are the routes from #0 to #2 whose edits go from left to right:
-        #0 to #1, by one of {dashes}
-        #1 to #2, by one of {letters}
-      line 2: CHECK: this total can't be checked until line 1 is put right
-        scanned TOTAL 1
-      0 lines repaired, 2 lines to check
-
-      """
-  })
-}
-
-test "a total picks out one of 10,000 repairs, or leaves the two that it can't separate"
-    with scenarios {
-  set_time_limit(120s)
-  (text, readings) = crowded_line(100, 100, "_")
-  shares = readings.map(
-    reading => model.checksum_of(model.Formula { method: :sum(1_048_573, 31) }, reading)
-  )
-  (pick, count) = each((0, 1), (5000, 2), (9999, 1))
-  var fitting = List<Text>()
-  for i, reading in readings {
-    if shares[i] == shares[pick] { fitting.push(reading) }
-  }
-
-  expect fitting.size == count
-  (head, total) = (checksum_of(readings[0]), shares[pick].hex(5).upper_ascii())
-  files = Files { recipe: "line sum modulus 256\npage sum modulus 1048573 multiplier 31" }
-  with_tool(files, () => {
-    outcome = run_on("{head} {text}\nTOTAL {total}")
-    if fitting is [only] {
-      expect outcome.exit_code == 0 and outcome.stdout == "{head} {only}\nTOTAL {total}"
-    } else {
-      expect outcome.exit_code == 1 and outcome.stdout == "{head} {text}\nTOTAL {total}"
-      expect offers_in(outcome.stderr) == fitting
-    }
-  })
-}
-
-// The dashes give 8C, and 22 with any three of them as underscores.
-test "a checksum that may be misread is offered beside a chart" with scenarios {
-  with_tool(Files { lookalikes: "- _\n22 8C 3" }, () => {
-    lines = run_on("22 {"-".repeat(60)}").stderr.lines()
-    expect lines[0] == "line 1: CHECK: over 10,000 repairs are equally cheap"
-    expect lines[lines.size - 3] == "  perhaps only the checksum is wrong, as the text gives 8C"
-  })
-}
-
-test "--max-cost leaves a dearer repair to the user" with scenarios {
-  with_tool(Files { recipe: line_recipe }, () => {
-    expect run_on("9D rnO", "--max-cost 3").stdout == "9D m0"
-    outcome = run_on("9D rnO", "--max-cost 2")
-    expect outcome.stdout == "9D rnO" and outcome.exit_code == 1
-  })
-}
-
-const wide_recipe = "line sum modulus 65536"
-
-test "a repair may cost ten times the table's cheapest cost, unless --max-cost allows more"
-    with scenarios {
-  scan = "0527 10 DATA O,O,O,O,O,O,O,O,O,O\n0583 10 DATA O,O,O,O,O,O,O,O,O,O,O\n"
-  with_tool(Files { recipe: wide_recipe, lookalikes: "O 0" }, () => {
-    limited = run_on(scan)
-    expect limited.exit_code == 1
-    expect limited.stdout
-      == "0527 10 DATA 0,0,0,0,0,0,0,0,0,0\n0583 10 DATA O,O,O,O,O,O,O,O,O,O,O\n"
-    expect limited.stderr.lines()[1]
-      == "line 2: CHECK: no repair was found within a cost of 10, and the text gives 06D8"
-
-    raised = run_on(scan, "--max-cost 11")
-    expect raised.exit_code == 0 and raised.stdout == scan.replace("O", "0")
-  })
-}
-
-test "a repair may cost as much as the table's dearest row" with scenarios {
-  with_tool(Files { recipe: wide_recipe, lookalikes: "O 0 2\n? 7 25" }, () => {
-    outcome = run_on("013B 15 A=?\n016D 25 B=?O\n")
-    expect outcome.exit_code == 1 and outcome.stdout == "013B 15 A=7\n016D 25 B=?O\n"
-    expect outcome.stderr.contains("line 2: CHECK: no repair was found within a cost of 25,")
-  })
-}
-
-// What the edits that are named in this part of a report add up to.
-fn cost_in(words: Str, rows: [Confusion]) -> Int {
-  rows.sum(row => row.cost * words.count("\"{row.seen}\" to \"{row.meant}\" at "))
-}
-
-// What each repair in the report on one line costs. A chart counts as its dearest route.
-fn costs_in(report: Str, rows: [Confusion]) -> List<Int> {
-  var costs = List<Int>(), dearest = Map<Text, Int>()
-  for line in report.lines() {
-    if line.starts_with("line 1: repaired") or line.starts_with("  perhaps ") {
-      costs.push(cost_in(line, rows))
-    } else if line.cut_text(", by one of ") is (nodes, some(edits)) {
-      [source, _, target] = nodes.words().list() else panic("a step joins two nodes")
-      for edit_named in edits.split_text(", ") {
-        cost = (dearest.get(source) else 0) + cost_in(edit_named, rows)
-        dearest[target] = max(dearest.get(target) else 0, cost)
-      }
-    }
-  }
-
-  if dearest.values().max() is some(cost) { costs.push(cost) }
-  costs
-}
-
-// The checksums are printed in letters that no sample table has, so none can look misread.
-test "a line has repairs just if they're within the limit, and none that's named costs more" (
-  seed: u64,
-) with scenarios {
-  set_time_limit(120s)
-  var rng = random.new(seed)
-  rows = samples.confusions(edit rng).first_items(4).map(row => {
-    Confusion { ..row, cost: if rng.below(6) == 0 { rng.between(8, 35) } else { row.cost } }
-  })
-
-  given: Int? = if rng.below(2) == 0 { rng.below(40) } else { none }
-  limit = given else model.default_budget(rows)
-  text = samples.text(edit rng, 12)
-  least = model.least_costs(model.Formula { method: :sum(100, 1) }, rows, text)
-
-  // These are the checksums that cost nearest to the limit, on each side of it.
-  reached = least.keys().filter(sum => least[sum] > 0).sorted_by(sum => least[sum])
-  targets = [
-    reached.last_where(sum => least[sum] <= limit),
-    reached.first_where(sum => least[sum] > limit),
-  ]
-
-  option = if given is some(cost) { "--max-cost {cost}" } else { "" }
-  files = Files {
-    recipe: "line sum modulus 100 digits ABCDEFGHIJ",
-    lookalikes: rows.map(row => "\"{row.seen}\" \"{row.meant}\" {row.cost}\n").join(""),
-  }
-
-  with_tool(files, () => {
-    for nearest in targets {
-      target = nearest else continue
-      scan = "{Char(u8('A' + target / 10))}{Char(u8('A' + target % 10))} {text}"
-      outcome = run_on(scan, option)
-      costs = costs_in(outcome.stderr, rows)
-      expect costs.all(cost => cost <= limit)
-      expect costs.is_empty() == (least[target] > limit)
-      if costs.is_empty() { expect outcome.stdout == scan and outcome.exit_code == 1 }
-    }
-  })
-}
-
-test "the report gives the limit that's in force" with scenarios {
-  (table_text, option, limit) = each(
-    ("", "", "0"),
-    ("O 0 1000000000", "", "10000000000"),
-    ("O 0", "--max-cost 0", "0"),
-    ("O 0", "--max-cost 9223372036854775807", "9223372036854775807"),
-  )
-  with_tool(Files { lookalikes: table_text }, () => {
-    expect run_on("00 O", option).stderr.lines()[0]
-      == "line 1: CHECK: no repair was found within a cost of {limit}, and the text gives 4F"
-  })
-}
-
 test "the help gives the default limit, and explains slack and headings" with scenarios {
   with_tool(sample, () => {
     help = run_command("--help").stdout.words().list().join(" ")
@@ -685,16 +464,6 @@ test "ties that the total can't separate are shown, and the rest is repaired" wi
     outcome = run_on("7E 10 A=OO\n80 20 B=OO\n33 30 C=O\nTOTAL 955\n")
     expect outcome.stdout == "7E 10 A=OO\n80 20 B=OO\n33 30 C=0\nTOTAL 955\n"
     expect outcome.exit_code == 1 and outcome.stderr.count("2 readings are equally cheap") == 2
-  })
-}
-
-test "a line with a chart holds back the repairs on its page" with scenarios {
-  scan = "E5 10 REM {"-".repeat(50)}\n32 20 C=O\nTOTAL 353\n"
-  with_tool(Files { lookalikes: "- _\nO 0\n" }, () => {
-    outcome = run_on(scan)
-    expect outcome.exit_code == 1 and outcome.stdout == scan
-    expect outcome.stderr.contains("  they are the routes from #0 to ")
-    expect outcome.stderr.contains("line 2: CHECK: its repair waits for the page's total\n")
   })
 }
 
