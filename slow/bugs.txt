@@ -258,8 +258,8 @@ if last.has_mark() { 0 }
 if last.has_mark() { 1 }
 
 page_total: a heading counts toward the total
-found[done] is not :rivals(_) | :heading {
-found[done] is not :rivals(_) {
+found[done] is not :candidates(_) | :heading {
+found[done] is not :candidates(_) {
 
 listing: a heading's text isn't looked for in its checksum
 text => whole.contains(text)
@@ -306,5 +306,5 @@ skip_indent(@text)
 skip_blanks(@text)
 
 readings: slack makes up text for a number with spaces after it
-not line.stands_alone()
+not line.has_blank_text()
 not line.text.is_empty()

@@ -186,7 +186,7 @@ pub fn Mender.new(rules: Rules) -> Mender {
 pub fn Mender.mend(edit self, rules: Rules, batch: Batch) -> MendedBatch {
   claim result.is_mended_from(rules, batch)
 
-  // The harm: the report isn't told of a page's rivals, or of what became of its total.
+  // The harm: the report isn't told of a page's candidates, or of what became of its total.
   claim after mend.mend_page(_, _, _) returned decided {
     Reporter.add_page(verdicts: decided.verdicts, total: decided.total) called
   }

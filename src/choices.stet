@@ -1,6 +1,6 @@
 // What it means for a page to add up, in the terms that the claims use.
 
-// A line's rivals, given as what each would add to the total.
+// A line's candidates, given as what each would add to the total.
 pub type Shares = List<u32>
 
 // What's chosen for each line.

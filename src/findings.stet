@@ -17,7 +17,7 @@ pub data Rules {
 }
 
 // One way to explain why a line disagrees with its checksum.
-pub type Rival = repair(Listed) | misread_checksum
+pub type Candidate = repair(Listed) | misread_checksum
 
 // Why a line that disagrees with its checksum has no rival.
 pub type Reason = may_be_several | may_be_confirmed | unreadable_checksum | no_repair
@@ -27,7 +27,10 @@ pub type Finding =
   | confirmed_but_disagrees
   | heading
   | unexplained(Reason)
-  | rivals(List<Rival>)  // All of the cheapest explanations.
+
+  // At first these are the line's rivals, which are all of its cheapest explanations. A total
+  // that's met keeps those that fit it, and slack's winners may put dearer ones in their place.
+  | candidates(List<Candidate>)
   | too_many(chart: Box<Chart>, or_misread_checksum: Bool)
 
 // Whether the line has a text to check, and its checksum isn't that text's or can't be read.
@@ -59,7 +62,7 @@ pub spec fn Finding.is_true_of(self, rules: Rules, line: Line) -> Bool {
     :confirmed_but_disagrees => disagrees(rules, line) and line.role is :confirmed
     :heading => is_heading(rules, line)
     :unexplained(_) => disagrees(rules, line) and line.role is :code and not is_heading(rules, line)
-    :rivals(_) | :too_many(_, _) => is_open_to_repair(rules, line)
+    :candidates(_) | :too_many(_, _) => is_open_to_repair(rules, line)
   }
 }
 
@@ -112,16 +115,16 @@ fn Examiner.explain(
   printed: Int?,
   edit repairs: Repairs,
 ) -> Finding {
-  claim result is :unexplained(_) | :rivals(_) | :too_many(_, _)
+  claim result is :unexplained(_) | :candidates(_) | :too_many(_, _)
 
   misread_cost = @misread_checksum_cost(rules, line, actual)
   max_cost = misread_cost else rules.max_cost
 
   is_found = printed is some(target)
-    and not line.stands_alone()
+    and not line.has_blank_text()
     and @searcher.cheapest(line.text, actual, target, max_cost, edit @chart)
   if not is_found {
-    if misread_cost is not none { return :rivals([:misread_checksum]) }
+    if misread_cost is not none { return :candidates([:misread_checksum]) }
     return :unexplained(if printed is none { :unreadable_checksum } else { :no_repair })
   }
 
@@ -132,7 +135,7 @@ fn Examiner.explain(
   }
 
   if is_checksum_a_rival { rivals.push(:misread_checksum) }
-  :rivals(rivals)
+  :candidates(rivals)
 }
 
 // Returns the chart's repairs, or none if they're too many.
@@ -141,8 +144,8 @@ fn Examiner.list_repairs(
   rules: Rules,
   line: Line,
   edit repairs: Repairs,
-) -> List<Rival>? {
-  var rivals = List<Rival>()
+) -> List<Candidate>? {
+  var rivals = List<Candidate>()
   loop {
     outcome = @lister.list(@chart, line.text, rules.max_listed, edit repairs, repair => {
       rivals.push(:repair(repair))

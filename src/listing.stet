@@ -27,7 +27,7 @@ pub fn Line.has_mark(self) -> Bool { @head.contains(confirmed_mark) }
 
 // Whether only white space follows the checksum. Such a number may be a page number, so no text is
 // made up for it.
-pub fn Line.stands_alone(self) -> Bool {
+pub fn Line.has_blank_text(self) -> Bool {
   claim result == every byte in @text { byte is ' ' | '\t' | '\u{C}' }
 
   skip_indent(@text).is_empty()

@@ -7,7 +7,7 @@
 // 4. Each finding becomes a verdict, and the page is written.
 // The report is then made from the verdicts and the total's fate (report.stet).
 import ./choices { Choice, offers }
-import ./findings { Examiner, Finding, Rival, Rules, disagrees, is_heading, is_open_to_repair }
+import ./findings { Examiner, Finding, Candidate, Rules, disagrees, is_heading, is_open_to_repair }
 import ./listing { Line }
 import ./lookalikes { Fix }
 import ./page_total { TotalFate }
@@ -142,7 +142,7 @@ fn decide(
   // Unless slack has winners, each line is judged by its own rivals that the total allows.
   claim if not result.1.has_winners() {
     every i, finding in findings {
-      if finding is :rivals(rivals) and result.1 is :met {
+      if finding is :candidates(rivals) and result.1 is :met {
         left = page_total.allowed_rivals(rivals, sum, i, rivals.size)
         is_chosen_from(bench.repairs, left, result.0[i])
       } else {
@@ -153,11 +153,11 @@ fn decide(
 
   // The harm: one of two rivals that the total can't separate is picked, or isn't shown.
   claim every i, finding in findings {
-    if finding is :rivals(rivals) and not result.1.has_winners() {
+    if finding is :candidates(rivals) and not result.1.has_winners() {
       every a in 0..rivals.size {
         every b in 0..rivals.size {
           if a != b and (result.1 is not :met or sum.allows(i, a) and sum.allows(i, b)) {
-            result.0[i] is :unrepaired(:rivals(shown)) and shown.has(rivals[a])
+            result.0[i] is :unrepaired(:candidates(shown)) and shown.has(rivals[a])
           }
         }
       }
@@ -181,7 +181,7 @@ fn use_slack(
   proved require accounts_for_ending(rules, lines, total)
   claim total.is_true_of(rules, bench.repairs, lines, found)
   claim accounts_for_ending(rules, lines, total)
-  claim slack.differ_only_in_rivals(found, old found)
+  claim slack.differ_only_in_candidates(found, old found)
   claim if not total.has_winners() { identical(found, old found) and total.is_like(old total) }
   claim if total is :met_by_slack(_) { not page_total.are_too_many_tries(rules, old found) }
   claim page_total.has_too_many_tries returned false or total is not :met_by_slack(_)
@@ -245,7 +245,7 @@ fn judge(
     invariant every i in 0..done { follows(rules, verdicts[i], findings[i], total, repairs) }
 
     verdicts.push(match take finding {
-      :rivals(rivals) if may_repair => choose(rules, repairs, lines[done], rivals)
+      :candidates(candidates) if may_repair => choose(rules, repairs, lines[done], candidates)
       other => :unrepaired(other)
     })
   }
@@ -254,15 +254,14 @@ fn judge(
   verdicts
 }
 
-// Accepts a repair that has no rival. The search isn't proved, so its answer is checked here.
-fn choose(rules: Rules, repairs: Repairs, line: Line, take rivals: List<Rival>) -> Verdict {
+// Accepts a repair that's the only candidate. The search isn't proved, so its answer is checked
+// here.
+fn choose(rules: Rules, repairs: Repairs, line: Line, take candidates: List<Candidate>) -> Verdict {
   claim if is_open_to_repair(rules, line) { is_sound(rules, line, result) }
-  claim is_chosen_from(repairs, old rivals, result)
+  claim is_chosen_from(repairs, old candidates, result)
 
-  [:repair(listed)] = rivals else return :unrepaired(:rivals(rivals))
-  if line.stands_alone() {
-    panic("the search made up text for a number that stands alone")
-  }
+  [:repair(listed)] = candidates else return :unrepaired(:candidates(candidates))
+  if line.has_blank_text() { panic("the search made up text for a number that has none") }
 
   fixes = repairs.fixes_of(listed)
   text = lookalikes.apply(rules.lookalikes.rows, line.text, fixes)
@@ -303,7 +302,7 @@ pub spec fn is_sound(rules: Rules, line: Line, verdict: Verdict) -> Bool {
     :unrepaired(finding) => finding.is_true_of(rules, line)
     :repaired(repair) => {
       is_open_to_repair(rules, line)
-        and not line.stands_alone()
+        and not line.has_blank_text()
         and rules.recipe.line.agrees(repair.text, line.printed)
         and lookalikes.are_listed(rules.lookalikes.rows, line.text, repair.fixes)
         and repair.text == lookalikes.fixed(rules.lookalikes.rows, line.text, repair.fixes)
@@ -320,26 +319,26 @@ spec fn follows(
   total: TotalFate,
   repairs: Repairs,
 ) -> Bool {
-  if finding is :rivals(rivals)
+  if finding is :candidates(candidates)
       and (total is :met | :met_by_slack(_) or rules.recipe.page is none) {
-    is_chosen_from(repairs, rivals, verdict)
+    is_chosen_from(repairs, candidates, verdict)
   } else {
     verdict is :unrepaired(kept) and identical(kept, finding)
   }
 }
 
-// A repair that stands alone is accepted. Otherwise all of the rivals are kept, to be shown.
-spec fn is_chosen_from(repairs: Repairs, rivals: [Rival], verdict: Verdict) -> Bool {
-  if rivals is [:repair(only)] {
+// A repair that's the only candidate is accepted. Otherwise all are kept, to be shown.
+spec fn is_chosen_from(repairs: Repairs, candidates: [Candidate], verdict: Verdict) -> Bool {
+  if candidates is [:repair(only)] {
     verdict is :repaired(repair) and repair.text == repairs.listed_text(only)
   } else {
-    verdict is :unrepaired(:rivals(kept)) and kept == rivals
+    verdict is :unrepaired(:candidates(kept)) and kept == candidates
   }
 }
 
 // A total is checked unless it can't be. If it's missed, or may be misread or met by chance,
-// nothing is repaired. If it's met, the page adds up to it as it's written, with one of the rivals
-// that are shown for each line that has any.
+// nothing is repaired. If it's met, the page adds up to it as it's written, with one of the
+// candidates that are shown for each line that has any.
 spec fn respects_total(
   rules: Rules,
   repairs: Repairs,

@@ -41,13 +41,13 @@ test "the page total chooses among rivals" {
 test "rivals that the total can't separate are kept, and the rest of the page is repaired" {
   page = mended("7F OO\n7F OO\n30 O\nTOTAL 445")
   expect page.text() == "7F OO\n7F OO\n30 0\nTOTAL 445" and page.total is :met
-  expect page.verdicts[each(0, 1)] is :unrepaired(:rivals([_, _]))
+  expect page.verdicts[each(0, 1)] is :unrepaired(:candidates([_, _]))
 }
 
 test "a total that's missed holds back even a repair that has no rival" {
   page = mended("30 O\nTOTAL 49")
   expect page.text() == "30 O\nTOTAL 49" and page.total is :missed(false)
-  expect page.verdicts[0] is :unrepaired(:rivals([:repair(_)]))
+  expect page.verdicts[0] is :unrepaired(:candidates([:repair(_)]))
 }
 
 // Under this total a page may have ten tries. The line with a B may have only its checksum misread.
@@ -80,7 +80,7 @@ test "with no total to go by, even a repair that has no rival waits" {
   )
   page = mended("30 O\n7F OO\n{tail}")
   expect page.text() == "30 O\n7F OO\n{tail}" and page.total == total
-  expect page.verdicts[0] is :unrepaired(:rivals([:repair(_)]))
+  expect page.verdicts[0] is :unrepaired(:candidates([:repair(_)]))
 }
 
 test "with no page checksum in the recipe, only a repair that has no rival is accepted" {
@@ -102,14 +102,14 @@ test "a confirmed line counts toward the total as it stands, even if it could be
 test "a misread checksum is left as it is, and doesn't block the total" {
   page = mended("5B X\n3O 0\n7F OO\nTOTAL 974")
   expect page.text() == "5B X\n3O 0\n7F O0\nTOTAL 974"
-  expect page.verdicts[each(0, 1)] is :unrepaired(:rivals([:misread_checksum]))
+  expect page.verdicts[each(0, 1)] is :unrepaired(:candidates([:misread_checksum]))
 }
 
 test "a misread checksum competes with a repair by its cost" {
   expect mended("5B X", "X [ 1\nB 8 2", line_recipe).text() == "5B ["
-  expect mended("5B X", "X [ 2\nB 8 1").verdicts[0] is :unrepaired(:rivals([:misread_checksum]))
+  expect mended("5B X", "X [ 2\nB 8 1").verdicts[0] is :unrepaired(:candidates([:misread_checksum]))
   expect mended("5B X", "X [\nB 8").verdicts[0]
-    is :unrepaired(:rivals([:repair(_), :misread_checksum]))
+    is :unrepaired(:candidates([:repair(_), :misread_checksum]))
   expect mended("5B X\nTOTAL 91", "X [\nB 8").text() == "5B [\nTOTAL 91"
 }
 
@@ -145,7 +145,7 @@ test "a heading's text may be in its indent, but not in its ending" {
   expect mended("MAG\r\n", heading: each("MAG\r", "MAG\r\n")).text() == "MAG\r\n"
 }
 
-test "no text is made up for a number that stands alone" {
+test "no text is made up for a number that has none" {
   expect mended("2E", `"" .`).verdicts[0] is :unrepaired(:unexplained(:no_repair))
 }
 
@@ -174,7 +174,7 @@ test "a text of only spaces, tabs and form feeds gets no repair, accepted or sho
   verdict = mended_by(rules, edit bench, scan).verdicts[0]
   expect verdict
     == if is_misread {
-      :unrepaired(:rivals([:misread_checksum]))
+      :unrepaired(:candidates([:misread_checksum]))
     } else {
       :unrepaired(:unexplained(:no_repair))
     }
@@ -190,7 +190,7 @@ test "nothing is inserted inside a character" {
 
   var bench = Workbench(rules)
   expect mended_by(rules, edit bench, "C6C2 ←").output == "C6C2 ←".bytes
-  expect mended("93 £", `"" .`).verdicts[0] is :unrepaired(:rivals([_, _]))
+  expect mended("93 £", `"" .`).verdicts[0] is :unrepaired(:candidates([_, _]))
 }
 
 fn real_formula(formula: model.Formula) -> Formula {
@@ -204,9 +204,9 @@ fn candidates_in(verdict: Verdict, repairs: Repairs, scanned: [u8]) -> List<List
   match verdict {
     :repaired(repair) => [repair.text]
     :unrepaired(:nothing_wrong | :confirmed_but_disagrees) => [scanned]
-    :unrepaired(:rivals(rivals)) => {
-      rivals
-        .map(rival => if rival is :repair(repair) {
+    :unrepaired(:candidates(candidates)) => {
+      candidates
+        .map(candidate => if candidate is :repair(repair) {
           copy repairs.text_of(repair)
         } else {
           copy scanned

@@ -1,7 +1,7 @@
 // Checks a page's lines and their rivals against its total.
 import ./chance
 import ./choices { Choice, Shares, are_right, can_meet, can_meet_with, offers, reduced_first }
-import ./findings { Finding, Rival, Rules }
+import ./findings { Finding, Candidate, Rules }
 import ./listing { Line }
 import ./repairs { Repairs }
 import ./totals { Totaler }
@@ -36,7 +36,7 @@ pub fn has_too_many_tries(rules: Rules, found: [Finding]) -> Bool {
   for done, finding in found {
     invariant tries == tries_of(found, done) and tries <= most
 
-    if finding is :rivals(rivals) and rivals.size > 1 { tries *= rivals.size }
+    if finding is :candidates(rivals) and rivals.size > 1 { tries *= rivals.size }
     if tries > most { return true }
   }
 
@@ -96,9 +96,9 @@ pub fn check(
     invariant every i in done..lines.size { identical(found[i], (old found)[i]) }
 
     proof lone_rival_is_allowed(sum, done, found[done])
-    if found[done] is :rivals(rivals) and rivals.size != 1 {
+    if found[done] is :candidates(rivals) and rivals.size != 1 {
       proof flags_as_allowed(rivals, allowed[ties], sum, done, rivals.size)
-      found[done] = :rivals(survivors(rivals, allowed[ties]))
+      found[done] = :candidates(survivors(rivals, allowed[ties]))
       ties += 1
     }
   }
@@ -107,8 +107,8 @@ pub fn check(
   :met
 }
 
-// Returns which rivals can be part of the total, for each line that has more than one, or none if
-// no choice of them gives it. The page has to end with a total, and have no line that blocks it.
+// Returns which candidates can be part of the total, for each line that has more than one, or none
+// if no choice of them gives it. The page has to end with a total, and have no line that blocks it.
 pub fn add_up(
   rules: Rules,
   edit totaler: Totaler,
@@ -133,11 +133,12 @@ pub fn add_up(
     invariant settled - standing_shares(rules, lines, found, lines.size)
       == settled_sum(sum.lines, done) - standing_shares(rules, lines, found, done)
 
-    :rivals(rivals) = found[done] else continue
-    if rivals is [only] {
+    :candidates(candidates) = found[done] else continue
+    if candidates is [only] {
       settled += u32(formula.checksum.of(text_of(only, repairs, line)))
     } else {
-      shares = rivals.map(rival => u32(formula.checksum.of(text_of(rival, repairs, line))))
+      shares =
+        candidates.map(candidate => u32(formula.checksum.of(text_of(candidate, repairs, line))))
       prove shares == sum.lines[done]
       tied.push(shares)
     }
@@ -159,7 +160,7 @@ pub fn standing_sum(rules: Rules, lines: [Line], found: [Finding]) -> Int {
   for done, line in lines {
     invariant sum == standing_shares(rules, lines, found, done)
 
-    if line.role is :code | :confirmed and found[done] is not :rivals(_) | :heading {
+    if line.role is :code | :confirmed and found[done] is not :candidates(_) | :heading {
       sum += u32(formula.checksum.of(line.text))
     }
   }
@@ -167,10 +168,10 @@ pub fn standing_sum(rules: Rules, lines: [Line], found: [Finding]) -> Int {
   sum
 }
 
-fn survivors(rivals: [Rival], allowed: [Bool]) -> List<Rival> {
+fn survivors(rivals: [Candidate], allowed: [Bool]) -> List<Candidate> {
   claim result == flagged_rivals(rivals, allowed, rivals.size)
 
-  var left = List<Rival>()
+  var left = List<Candidate>()
   for i, rival in rivals {
     if allowed[i] { left.push(rival) }
   }
@@ -200,8 +201,8 @@ pub fn blocking_lines(found: [Finding]) -> List<Size> {
   blocking
 }
 
-pub fn text_of(rival: Rival, repairs: Repairs, line: Line) -> [u8] {
-  match rival {
+pub fn text_of(candidate: Candidate, repairs: Repairs, line: Line) -> [u8] {
+  match candidate {
     :repair(repair) => repairs.text_of(repair)
     :misread_checksum => line.text
   }
@@ -261,7 +262,7 @@ spec fn tries_of(found: [Finding], count: Int) -> Int {
 
   if not 1 <= count <= found.size { return 1 }
   earlier = tries_of(found, count - 1)
-  if found[count - 1] is :rivals(rivals) { earlier * max(rivals.size, 1) } else { earlier }
+  if found[count - 1] is :candidates(rivals) { earlier * max(rivals.size, 1) } else { earlier }
 }
 
 // Whether these are just the lines that have no list of rivals.
@@ -296,11 +297,11 @@ pub spec fn all_shares(
   })
 }
 
-// A line adds the page checksum of one of its rivals, or else of its own text if it has one. A
+// A line adds the page checksum of one of its candidates, or else of its own text if it has one. A
 // heading adds nothing.
 pub spec fn shares_for(rules: Rules, repairs: Repairs, line: Line, finding: Finding) -> Shares {
-  if finding is :rivals(rivals) {
-    rivals.map(rival => share_of(rules, rival_text(repairs, line, rival)))
+  if finding is :candidates(candidates) {
+    candidates.map(candidate => share_of(rules, candidate_text(repairs, line, candidate)))
   } else {
     [own_share(rules, line, finding)]
   }
@@ -314,12 +315,12 @@ spec fn own_share(rules: Rules, line: Line, finding: Finding) -> u32 {
   }
 }
 
-// What those of the first `count` lines that have no rivals add.
+// What those of the first `count` lines that have no candidates add.
 spec fn standing_shares(rules: Rules, lines: [Line], found: [Finding], count: Int) -> Int {
   if not 1 <= count <= min(lines.size, found.size) { return 0 }
   earlier = standing_shares(rules, lines, found, count - 1)
   finding = found[count - 1]
-  if finding is :rivals(_) {
+  if finding is :candidates(_) {
     earlier
   } else {
     earlier + own_share(rules, lines[count - 1], finding)
@@ -332,20 +333,20 @@ pub spec fn share_of(rules: Rules, text: [u8]) -> u32 {
   page_checksum(rules, text) else 0
 }
 
-pub spec fn rival_text(repairs: Repairs, line: Line, rival: Rival) -> [u8] {
-  if rival is :repair(repair) { repairs.listed_text(repair) } else { line.text }
+pub spec fn candidate_text(repairs: Repairs, line: Line, candidate: Candidate) -> [u8] {
+  if candidate is :repair(repair) { repairs.listed_text(repair) } else { line.text }
 }
 
 pub spec fn Sum.can_be_met(self) -> Bool { can_meet(@lines, @total, @range) }
 
-// Whether the other lines can make up the total with this rival of this line.
-pub spec fn Sum.allows(self, line: Int, rival: Int) -> Bool {
-  (@lines.get(line) else []).get(rival) is some(share)
+// Whether the other lines can make up the total with this candidate of this line.
+pub spec fn Sum.allows(self, line: Int, candidate: Int) -> Bool {
+  (@lines.get(line) else []).get(candidate) is some(share)
     and can_meet_with(@lines, @total, @range, line, share)
 }
 
 // Those of line `i`'s first `count` rivals that can be part of the total.
-pub spec fn allowed_rivals(rivals: [Rival], sum: Sum, i: Int, count: Int) -> List<Rival> {
+pub spec fn allowed_rivals(rivals: [Candidate], sum: Sum, i: Int, count: Int) -> List<Candidate> {
   claim if count <= rivals.size {
     every a in 0..count {
       if sum.allows(i, a) { result.has(rivals[a]) }
@@ -372,8 +373,8 @@ pub spec fn are_narrowed(after: [Finding], before: [Finding], sum: Sum) -> Bool 
 }
 
 spec fn is_narrowed(after: Finding, before: Finding, sum: Sum, i: Int) -> Bool {
-  :rivals(rivals) = before else return identical(after, before)
-  after is :rivals(left) and left == allowed_rivals(rivals, sum, i, rivals.size)
+  :candidates(rivals) = before else return identical(after, before)
+  after is :candidates(left) and left == allowed_rivals(rivals, sum, i, rivals.size)
 }
 
 // Whether `allowed` has the right answers for each tied line in turn.

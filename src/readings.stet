@@ -1,5 +1,5 @@
 // The ways that slack allows a line or a total to be read.
-import ./findings { Examiner, Rival, Rules }
+import ./findings { Examiner, Candidate, Rules }
 import ./listing { Line }
 import ./lookalikes { Lookalikes }
 import ./ranker { Ranker }
@@ -7,7 +7,7 @@ import ./recipe { Formula }
 import ./repairs { Repairs }
 
 // `extra` is how much more it costs than the line's rivals.
-pub data LineReading { rival: Rival, extra: Int }
+pub data LineReading { candidate: Candidate, extra: Int }
 
 // Returns a line's readings within the slack, from the cheapest on. It may leave out those after
 // the first `count`. The dearer repairs are added to `repairs`.
@@ -16,7 +16,7 @@ pub fn of_line(
   examiner: Examiner,
   edit ranker: Ranker,
   line: Line,
-  rivals: [Rival],
+  rivals: [Candidate],
   slack: Int,
   count: Size,
   edit repairs: Repairs,
@@ -29,20 +29,20 @@ pub fn of_line(
   }
 
   max_cost = least + min(slack, rules.max_cost - least)
-  var readings = rivals.map(rival => LineReading { rival, extra: 0 })
+  var readings = rivals.map(rival => LineReading { candidate: rival, extra: 0 })
   if max_cost == least { return readings }
 
-  if formula.parse(line.printed) is some(target) and not line.stands_alone() {
+  if formula.parse(line.printed) is some(target) and not line.has_blank_text() {
     ranker.list(line.text, target, max_cost, count, (cost, fixes) => {
       if cost == least { return }
       repair = repairs.add(rows, line.text, fixes)
-      readings.push(LineReading { rival: :repair(repair), extra: cost - least })
+      readings.push(LineReading { candidate: :repair(repair), extra: cost - least })
     })
   }
 
   if misread_cost is some(cost) and least < cost <= max_cost {
     place = readings.partition_point(reading => reading.extra <= cost - least)
-    readings.insert(place, LineReading { rival: :misread_checksum, extra: cost - least })
+    readings.insert(place, LineReading { candidate: :misread_checksum, extra: cost - least })
   }
 
   readings

@@ -15,11 +15,11 @@ fn line_readings(scan: Str, table_text: Str, slack: Int, max_cost: Int = 10) -> 
   var examiner = Examiner(rules), repairs = Repairs {}
   var ranker = Ranker(rules.recipe.line.checksum, rules.lookalikes)
   line = listing.parse_line(scan)
-  :rivals(rivals) = examiner.examine(rules, line, edit repairs) else panic("it has no rivals")
+  :candidates(rivals) = examiner.examine(rules, line, edit repairs) else panic("it has no rivals")
   of_line(rules, examiner, edit ranker, line, rivals, slack, 100, edit repairs).map(
     reading => (
       reading.extra,
-      if reading.rival is :repair(repair) { repairs.text_of(repair).utf8_lossy() } else { "" },
+      if reading.candidate is :repair(repair) { repairs.text_of(repair).utf8_lossy() } else { "" },
     )
   )
 }

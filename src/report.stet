@@ -2,7 +2,7 @@
 import ./buffer { Buffer, Phrase }
 import ./chart { Chart }
 import ./digits { Digits }
-import ./findings { Finding, Reason, Rival, Rules }
+import ./findings { Finding, Reason, Candidate, Rules }
 import ./listing { Line }
 import ./lookalikes { Fix }
 import ./mend { Verdict }
@@ -29,16 +29,16 @@ fn total_problem(total: TotalFate, first_number: Int) -> Text? {
 }
 
 // Why a line wasn't given one of these readings.
-fn rivals_problem(rivals: [Rival], total: TotalFate) -> Text {
+fn candidates_problem(candidates: [Candidate], total: TotalFate) -> Text {
   if total is :missed(_) {
     return "it disagrees with its checksum, on a page that doesn't add up"
   }
 
-  match rivals {
+  match candidates {
     [:misread_checksum] => "the checksum looks misread"
     [:repair(_)] => "its repair waits for the page's total"
-    _ if total.has_winners() => "{rivals.size.with_commas()} readings fit the total"
-    else => "{rivals.size.with_commas()} readings are equally cheap"
+    _ if total.has_winners() => "{candidates.size.with_commas()} readings fit the total"
+    else => "{candidates.size.with_commas()} readings are equally cheap"
   }
 }
 
@@ -243,9 +243,9 @@ fn Reporter.add_finding(
     :heading => @add_heading(number, line)
     :confirmed_but_disagrees => @flag(number, line, "it's confirmed, but {@actual(line)}")
     :unexplained(reason) => @flag(number, line, @unexplained_problem(line, reason))
-    :rivals(rivals) => {
-      @flag(number, line, rivals_problem(rivals, total))
-      @add_rivals(line, rivals, repairs)
+    :candidates(candidates) => {
+      @flag(number, line, candidates_problem(candidates, total))
+      @add_candidates(line, candidates, repairs)
     }
     :too_many(chart, or_misread_checksum) => {
       @flag(number, line, @too_many)
@@ -279,13 +279,13 @@ inline fn Reporter.add_scanned(edit self, line: Line) {
   @out.add("\n")
 }
 
-fn Reporter.add_rivals(edit self, line: Line, rivals: [Rival], repairs: Repairs) {
+fn Reporter.add_candidates(edit self, line: Line, candidates: [Candidate], repairs: Repairs) {
   columns = Columns(line)
   head = if is_plain(line.head) { Phrase(line.head) } else { Phrase(safe(line.head)) }
   are_plain = @is_table_plain and is_plain(line.text)
-  for i, rival in rivals {
-    if rivals.get(i + 8) is some(:repair(later)) { repairs.prefetch(later) }
-    :repair(repair) = rival else {
+  for i, candidate in candidates {
+    if candidates.get(i + 8) is some(:repair(later)) { repairs.prefetch(later) }
+    :repair(repair) = candidate else {
       @add_misread_checksum(line)
       continue
     }
@@ -293,9 +293,9 @@ fn Reporter.add_rivals(edit self, line: Line, rivals: [Rival], repairs: Repairs)
     if @out.size >= piece_bytes { @end_piece() }
     (text, fixes) = (repairs.text_of(repair), repairs.fixes_of(repair))
     if are_plain {
-      @wording.add_rival(edit @out, head, text, columns, fixes)
+      @wording.add_candidate(edit @out, head, text, columns, fixes)
     } else {
-      @wording.add_rival(edit @out, head, safe(text), columns, fixes)
+      @wording.add_candidate(edit @out, head, safe(text), columns, fixes)
     }
   }
 }

@@ -1,7 +1,7 @@
 // Lets the total of a page that doesn't add up choose among dearer readings.
 import ./chance
 import ./contest { Contest, Offer, PageReading }
-import ./findings { Examiner, Finding, Rival, Rules }
+import ./findings { Examiner, Finding, Candidate, Rules }
 import ./listing { Line }
 import ./page_total { TotalFate }
 import ./ranker { Ranker }
@@ -32,7 +32,7 @@ pub fn narrow(
   edit repairs: Repairs,
 ) {
   proved require total is :missed(_) | :unreadable(_)
-  claim differ_only_in_rivals(found, old found)
+  claim differ_only_in_candidates(found, old found)
   claim total.has_winners() or identical(found, old found) and total.is_like(old total)
 
   for slack in slacks_to_try(rules) {
@@ -81,7 +81,7 @@ fn play(
   // allow(slow-guard): checking that the offers are in order costs less than making them.
   field.add(totals.map(total => Offer { extra: total.extra, share: standing - total.value }))
   for i, line in lines {
-    :rivals(rivals) = found[i] else continue
+    :candidates(rivals) = found[i] else continue
     room = field.room() else break
     options =
       readings.of_line(rules, examiner, edit ranker, line, rivals, room, count, edit repairs)
@@ -89,7 +89,7 @@ fn play(
     // allow(slow-guard): the same goes for these.
     field.add(options.map(option => Offer {
       extra: option.extra,
-      share: formula.checksum.of(page_total.text_of(option.rival, repairs, line)),
+      share: formula.checksum.of(page_total.text_of(option.candidate, repairs, line)),
     }))
 
     open_lines.push(OpenLine { line: i, readings: options })
@@ -104,14 +104,15 @@ fn Round.picks(self, part: Size) -> List<Size> {
 }
 
 fn Round.keep_winners(self, edit found: List<Finding>, repairs: Repairs) -> TotalFate {
-  claim differ_only_in_rivals(found, old found) and result.has_winners()
+  claim differ_only_in_candidates(found, old found) and result.has_winners()
 
   var dearer = List<Size>()
   for i, open in @open_lines {
-    if found[open.line] is not :rivals(_) { panic("a line with no rivals was given readings") }
+    if found[open.line] is not :candidates(_) { panic("a line with no rivals was given readings") }
     winning = @picks(i + 1).map(pick => open.readings[pick])
     if winning is [only] and only.extra > 0 { dearer.push(open.line) }
-    found[open.line] = :rivals(in_shown_order(winning.map(reading => reading.rival), repairs))
+    found[open.line] =
+      :candidates(in_shown_order(winning.map(reading => reading.candidate), repairs))
   }
 
   others = @picks(0).map(pick => @totals[pick]).filter(total => total.extra > 0)
@@ -123,15 +124,19 @@ fn Round.keep_winners(self, edit found: List<Finding>, repairs: Repairs) -> Tota
 }
 
 // Repairs are shown in the order of their texts, and a misread checksum after them.
-fn in_shown_order(rivals: [Rival], repairs: Repairs) -> List<Rival> {
-  rivals.sorted_by(rival => match rival {
+fn in_shown_order(candidates: [Candidate], repairs: Repairs) -> List<Candidate> {
+  candidates.sorted_by(candidate => match candidate {
     :repair(repair) => (0, repairs.text_of(repair))
     :misread_checksum => (1, "".bytes)
   })
 }
 
-pub spec fn differ_only_in_rivals(after: [Finding], before: [Finding]) -> Bool {
+pub spec fn differ_only_in_candidates(after: [Finding], before: [Finding]) -> Bool {
   after.size == before.size and every i, finding in before {
-    if finding is :rivals(_) { after[i] is :rivals(_) } else { identical(after[i], finding) }
+    if finding is :candidates(_) {
+      after[i] is :candidates(_)
+    } else {
+      identical(after[i], finding)
+    }
   }
 }

@@ -56,7 +56,7 @@ pub fn Wording.add_fixes(self, edit out: Buffer, columns: Columns, fixes: [Fix])
 }
 
 // Adds a line that offers one repair. Its head and its text have to be safe to print.
-pub inline fn Wording.add_rival(
+pub inline fn Wording.add_candidate(
   self,
   edit out: Buffer,
   head: Phrase,

@@ -96,13 +96,13 @@ proof fn only_ties_matter(sum: Sum, owed: Int, allowed: List<List<Bool>>?) {
   }
 }
 
-spec fn flagged_rivals(rivals: [Rival], flags: [Bool], count: Int) -> List<Rival> {
+spec fn flagged_rivals(rivals: [Candidate], flags: [Bool], count: Int) -> List<Candidate> {
   if not 1 <= count <= rivals.size { return [] }
   earlier = flagged_rivals(rivals, flags, count - 1)
   if flags.get(count - 1) == true { earlier + [rivals[count - 1]] } else { earlier }
 }
 
-proof fn flags_as_allowed(rivals: [Rival], flags: [Bool], sum: Sum, i: Int, count: Int) {
+proof fn flags_as_allowed(rivals: [Candidate], flags: [Bool], sum: Sum, i: Int, count: Int) {
   require every k in 0..count { flags.get(k) == sum.allows(i, k) }
   claim flagged_rivals(rivals, flags, count) == allowed_rivals(rivals, sum, i, count)
 
@@ -113,7 +113,7 @@ proof fn lone_rival_is_allowed(sum: Sum, i: Int, finding: Finding) {
   require 0 <= i < sum.lines.size
   claim if sum.can_be_met()
       and sum.lines[i].size == 1
-      and finding is :rivals(rivals)
+      and finding is :candidates(rivals)
       and rivals.size == 1 {
     allowed_rivals(rivals, sum, i, 1) == rivals
   }
@@ -143,8 +143,8 @@ proof fn is_still_met(
     }
   } by {
     prove every i, line in lines { offers(narrowed[i], choice.shares[i]) } by {
-      if before[i] is :rivals(rivals)
-          and after[i] is :rivals(left)
+      if before[i] is :candidates(rivals)
+          and after[i] is :candidates(left)
           and sum.lines[i].find_where(share => share == choice.shares[i]) is some(k) {
         still_on_offer(rules, repairs, line, rivals, k, left)
       }
@@ -156,13 +156,13 @@ proof fn still_on_offer(
   rules: Rules,
   repairs: Repairs,
   line: Line,
-  rivals: List<Rival>,
+  rivals: List<Candidate>,
   k: Int,
-  left: List<Rival>,
+  left: List<Candidate>,
 ) {
   require 0 <= k < rivals.size and left.has(rivals[k])
   claim offers(
-    shares_for(rules, repairs, line, :rivals(left)),
-    shares_for(rules, repairs, line, :rivals(rivals))[k],
+    shares_for(rules, repairs, line, :candidates(left)),
+    shares_for(rules, repairs, line, :candidates(rivals))[k],
   )
 }
