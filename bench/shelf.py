@@ -1,8 +1,9 @@
-"""Writes the shelf of scanned magazines that TICKET.md describes, to time the program on.
+"""Writes a shelf of scanned magazines, to time and test the program on.
 
     python3 bench/shelf.py FOLDER [PAGES] [SEED]
 
-Each magazine gets NAME.recipe, NAME.table and NAME.scan in the folder.
+Each of the MAGAZINES gets NAME.recipe, NAME.table and NAME.scan in the folder. A page has 50
+lines of BASIC, and a quarter of the lines have one to three mistakes.
 """
 import random
 import sys

@@ -103,18 +103,18 @@ fn extended(readings: [PageReading], part: Size, offers: [Offer], slack: Int) ->
 fn Contest.cut_slack(self, offers: [Offer]) -> Int {
   claim result <= @slack
 
-  if not @is_crowded(offers, @slack) { return @slack }
+  if not @has_too_many_readings(offers, @slack) { return @slack }
 
   var low = 0, high = @slack
   while low < high {
     middle = low + (high - low) / 2
-    if @is_crowded(offers, middle) { high = middle } else { low = middle + 1 }
+    if @has_too_many_readings(offers, middle) { high = middle } else { low = middle + 1 }
   }
 
   high - 1
 }
 
-fn Contest.is_crowded(self, offers: [Offer], slack: Int) -> Bool {
+fn Contest.has_too_many_readings(self, offers: [Offer], slack: Int) -> Bool {
   count =
     @readings.sum(reading => offers.partition_point(offer => offer.extra <= slack - reading.extra))
   count > most_attempts(@range)

@@ -2,9 +2,9 @@
 import ./chars { is_inside_char, splits_a_char }
 import ./words { Mistake }
 
-const max_cost = 1_000_000_000  // This keeps the cost of a whole repair far from overflowing.
+const max_row_cost = 1_000_000_000  // This keeps the cost of a whole repair far from overflowing.
 
-pub type Cost = Int where 1 <= it <= max_cost
+pub type Cost = Int where 1 <= it <= max_row_cost
 
 // The scanner may give `seen` where the magazine has `meant`. Either may be empty.
 pub data Confusion { seen: Text, meant: Text, cost: Cost = 1 }
@@ -52,7 +52,7 @@ pub fn parse(text: Str) -> Lookalikes {
 
 fn parse_cost(text: Str) -> Cost {
   if text.parse_digits(10) is some(number) and Cost.of(number) is some(cost) { return cost }
-  fail Mistake { message: "a cost has to be a whole number from 1 to {max_cost}" }
+  fail Mistake { message: "a cost has to be a whole number from 1 to {max_row_cost}" }
 }
 
 // The most that a repair may cost, unless the user says otherwise.

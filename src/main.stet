@@ -14,7 +14,7 @@ const exit_lines_to_check = 1
 const exit_bad_input = 2
 const exit_output_lost = 3
 
-type Budget = Int where it >= 0
+type NonNegative = Int where it >= 0
 
 // Repairs misread characters in a scanned listing, by its line checksums and page totals.
 data Options {
@@ -22,10 +22,10 @@ data Options {
   lookalikes: cli.File,  // the confusions that a repair may undo
   // leave a line alone if its repair would cost more than N, which by default is ten times the
   // table's cheapest cost, or its dearest cost if that's more
-  max_cost: Budget?,
+  max_cost: NonNegative?,
   // if a page misses its total or the total can't be read, let the total choose readings that cost
   // up to N more than the cheapest, over the whole page
-  slack: Budget = 0,
+  slack: NonNegative = 0,
   // leave out each line that contains TEXT, such as a running head, unless it's a total, agrees
   // with its checksum, or has [ok] or a lone carriage return in it
   headings: List<cli.AnyText>,

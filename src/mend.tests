@@ -254,7 +254,7 @@ test "a misread page is mended as the model mends it" (seed: u64) {
   line_formula = try rng.choice(model.formulas.filter(each => model.range_of(each) <= 256))
   page_formula = try rng.choice(model.formulas)
   rows = samples.confusions(edit rng)
-  budget = if rows.any(row => row.seen.is_empty()) { 2 } else { 5 }
+  max_cost = if rows.any(row => row.seen.is_empty()) { 2 } else { 5 }
 
   (lines, total) = misread_page(edit rng, line_formula, page_formula, rows, 4)
   heads = lines.map(head_of)
@@ -268,13 +268,13 @@ test "a misread page is mended as the model mends it" (seed: u64) {
   rules = Rules {
     recipe: recipe.Recipe { line: real_formula(line_formula), page: in_recipe.map(real_formula) },
     lookalikes: lookalikes.Lookalikes(rows),
-    max_cost: budget,
+    max_cost,
   }
 
   var bench = Workbench(rules)
   page = mended_by(rules, edit bench, scan + total_line)
 
-  magazine = model.Magazine { line: line_formula, page: in_recipe, rows, budget }
+  magazine = model.Magazine { line: line_formula, page: in_recipe, rows, max_cost }
   legible: Int? = if total_line == true_line { total } else { none }
   var expected = ""
   for i, outcome in model.outcomes(magazine, lines, legible) {
@@ -292,12 +292,12 @@ test "with slack, a misread page is mended as the model mends it" (seed: u64) {
   line_formula = try rng.choice(model.formulas.filter(each => model.range_of(each) <= 32))
   page_formula = try rng.choice(model.formulas.filter(each => model.range_of(each) >= 256))
   rows = samples.confusions(edit rng)
-  budget = if rows.any(row => row.seen.is_empty()) { 2 } else { 4 }
-  magazine = model.Magazine { line: line_formula, page: page_formula, rows, budget }
+  max_cost = if rows.any(row => row.seen.is_empty()) { 2 } else { 4 }
+  magazine = model.Magazine { line: line_formula, page: page_formula, rows, max_cost }
   rules = Rules {
     recipe: recipe.Recipe { line: real_formula(line_formula), page: real_formula(page_formula) },
     lookalikes: lookalikes.Lookalikes(rows),
-    max_cost: budget,
+    max_cost,
     slack: rng.between(1, 4),
   }
 

@@ -44,16 +44,16 @@ pub fn checksum_of(formula: Formula, text: [u8]) -> Int {
   state
 }
 
-// The budget if the user gives none.
-pub fn default_budget(rows: [Confusion]) -> Int {
+// The limit on a repair's cost if the user gives none.
+pub fn default_limit(rows: [Confusion]) -> Int {
   costs = rows.map(row => Int(row.cost)).sorted()
   if costs.is_empty() { 0 } else { max(10 * costs[0], costs[costs.size - 1]) }
 }
 
-// Every text that the scan could stand for within the budget, with its least cost.
-pub fn readings(rows: [Confusion], scanned: [u8], budget: Int) -> Map<List<u8>, Int> {
+// Every text that the scan could stand for within `max_cost`, with its least cost.
+pub fn readings(rows: [Confusion], scanned: [u8], max_cost: Int) -> Map<List<u8>, Int> {
   var found = Map<List<u8>, Int>()
-  add_readings(edit found, rows, [], scanned, 0, budget)
+  add_readings(edit found, rows, [], scanned, 0, max_cost)
   found
 }
 
@@ -63,18 +63,18 @@ fn add_readings(
   done: [u8],
   rest: [u8],
   cost: Int,
-  budget: Int,
+  max_cost: Int,
 ) {
   if rest.is_empty() {
     found.put(done, min(found.get(done) else cost, cost))
   } else {
-    add_readings(edit found, rows, done + rest[..1], rest[1..], cost, budget)
+    add_readings(edit found, rows, done + rest[..1], rest[1..], cost, max_cost)
   }
 
   if is_mid_char(rest) { return }
   for row in rows {
-    if cost + row.cost <= budget and rest.strip_prefix(row.seen) is some(after) {
-      add_readings(edit found, rows, done + row.meant.bytes, after, cost + row.cost, budget)
+    if cost + row.cost <= max_cost and rest.strip_prefix(row.seen) is some(after) {
+      add_readings(edit found, rows, done + row.meant.bytes, after, cost + row.cost, max_cost)
     }
   }
 }
@@ -89,7 +89,7 @@ pub fn cheapest_of(costs: Map<List<u8>, Int>) -> Cheapest? {
   Cheapest { cost, texts: costs.filter((_, each) => each == cost).keys().sorted() }
 }
 
-// The least cost of each checksum that the scan can be given, with no budget. This is the textbook
+// The least cost of each checksum that the scan can be given, with no limit. This is the textbook
 // table of offsets and states, relaxed until nothing changes.
 pub fn least_costs(formula: Formula, rows: [Confusion], scanned: [u8]) -> Map<Int, Int> {
   var costs = Map<(Int, Int), Int>(), pending = Deque<(Int, Int, Int)>()
@@ -127,7 +127,7 @@ pub fn combinations(counts: [Int]) -> List<List<Int>> {
 }
 
 // The model's magazine prints its checksums in binary, so that the samples' confusions reach them.
-pub data Magazine { line: Formula, page: Formula?, rows: List<Confusion>, budget: Int }
+pub data Magazine { line: Formula, page: Formula?, rows: List<Confusion>, max_cost: Int }
 pub data ScannedLine { is_confirmed: Bool, printed: Text, text: Text }
 pub data ScannedTotal { is_confirmed: Bool, printed: Text }
 
@@ -153,11 +153,11 @@ fn costs_of(magazine: Magazine, line: ScannedLine) -> Map<List<u8>, Int> {
   }
 
   has_text = line.text.bytes.any(byte => not " \t\u{C}".has(byte))
-  var costs = readings(magazine.rows, line.text, magazine.budget).filter((text, _) => {
+  var costs = readings(magazine.rows, line.text, magazine.max_cost).filter((text, _) => {
     has_text and value_of(line.printed, width) == checksum_of(magazine.line, text)
   })
 
-  spellings = readings(magazine.rows, line.printed, magazine.budget)
+  spellings = readings(magazine.rows, line.printed, magazine.max_cost)
   if cheapest_of(spellings.filter((text, _) => value_of(text, width) == actual)) is some(misread) {
     costs.put(line.text.bytes, misread.cost)
   }
@@ -210,7 +210,7 @@ fn page_readings(
   slack: Int,
 ) -> List<PageReading> {
   var totals = Map<Int, Int>()
-  for text, cost in readings(magazine.rows, total.printed, min(slack, magazine.budget)) {
+  for text, cost in readings(magazine.rows, total.printed, min(slack, magazine.max_cost)) {
     if total.is_confirmed and text != total.printed.bytes { continue }
     value = value_of(text, printed_as(page, 0).size) else continue
     if value < range_of(page) { totals[value] = min(totals.get(value) else cost, cost) }

@@ -32,25 +32,25 @@ test "finds just the repairs that trying every reading finds, cheapest first" (s
   var ranker = ranker_for(formula, Lookalikes(rows))
   for size in [7, 0, 4] {
     scanned = samples.text(edit rng, size)
-    budget = rng.between(1, if rows.any(row => row.seen.is_empty()) { 3 } else { 9 })
+    max_cost = rng.between(1, if rows.any(row => row.seen.is_empty()) { 3 } else { 9 })
     var by_checksum = Map<Int, List<(Int, Text)>>()
-    for text, cost in model.readings(rows, scanned, budget) {
+    for text, cost in model.readings(rows, scanned, max_cost) {
       by_checksum.get_or_insert(model.checksum_of(formula, text), [])
         .push((cost, text.utf8_lossy()))
     }
 
     for target in rng.sample(by_checksum.keys(), 6) + [0, 1, 3] {
       expected = (by_checksum.get(target) else []).sorted()
-      expect ranker.ranked(scanned, target, budget, 1_000_000).sorted() == expected
+      expect ranker.ranked(scanned, target, max_cost, 1_000_000).sorted() == expected
 
-      few = ranker.ranked(scanned, target, budget, 5)
+      few = ranker.ranked(scanned, target, max_cost, 5)
       expect few.all(repair => expected.has(repair))
       expect few.map(repair => repair.0) == expected.first_items(5).map(repair => repair.0)
     }
   }
 }
 
-test "with no budget, the first repair has the least cost, if there's any" (seed: u64) {
+test "with no limit on the cost, the first repair has the least cost, if there's any" (seed: u64) {
   var rng = random.new(seed)
   formula = try rng.choice(model.formulas.filter(each => each.method.range() <= 256))
   rows = samples.confusions(edit rng)

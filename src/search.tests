@@ -41,21 +41,23 @@ test "finds just the cheapest repairs that trying every reading finds" (seed: u6
   var searcher = searcher_for(formula, Lookalikes(rows))
   for size in [7, 0, 4] {
     scanned = samples.text(edit rng, size)
-    budget = rng.between(1, if rows.any(row => row.seen.is_empty()) { 3 } else { 9 })
+    max_cost = rng.between(1, if rows.any(row => row.seen.is_empty()) { 3 } else { 9 })
     var by_checksum = Map<Int, Map<List<u8>, Int>>()
-    for text, cost in model.readings(rows, scanned, budget) {
+    for text, cost in model.readings(rows, scanned, max_cost) {
       by_checksum.get_or_insert(model.checksum_of(formula, text), Map()).put(text, cost)
     }
 
     for target in rng.sample(by_checksum.keys(), 8) + [0, 1, 3] {
       if target == model.checksum_of(formula, scanned) { continue }
       expected = model.cheapest_of(by_checksum.get(target) else Map())
-      expect searcher.listed(scanned, target, budget) == expected
+      expect searcher.listed(scanned, target, max_cost) == expected
     }
   }
 }
 
-test "with no budget, finds the least cost of every checksum that can be reached" (seed: u64) {
+test "with no limit on the cost, finds the least cost of every checksum that can be reached" (
+  seed: u64,
+) {
   var rng = random.new(seed)
   formula = try rng.choice(model.formulas.filter(each => each.method.range() <= 256))
   rows = samples.confusions(edit rng)

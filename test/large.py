@@ -14,7 +14,7 @@ from pathlib import Path
 
 sys.dont_write_bytecode = True
 sys.path.insert(0, str(Path(__file__).parent / "../bench"))
-import shelf as ticket
+from shelf import MAGAZINES, weighted_sum, write_magazine
 
 EXAMPLE_RECIPE = (Path(__file__).parent / "../example/recipe.txt").read_text()
 EXAMPLE_TABLE = (Path(__file__).parent / "../example/lookalikes.txt").read_text()
@@ -87,7 +87,7 @@ def shelf(pages):
 
 def monthly_shelf(pages, page_lines, mistakes_in):
     """Returns pages under the example's recipe, as they were printed and as they were scanned."""
-    _, _, short_checksum = ticket.weighted_sum(251, 3)
+    _, _, short_checksum = weighted_sum(251, 3)
     printed, scan = [], []
     for _ in range(pages):
         texts = [program_line(10 * number, rng.randint(1, 2)) for number in range(1, page_lines + 1)]
@@ -136,7 +136,7 @@ def dirty_shelf(pages):
 
 def shelf_with_headings(pages):
     # The running heads are all through the shelf, so the line numbers have to hold across batches.
-    ticket.write_magazine(rng, "headed", *ticket.MAGAZINES["sum251"][:2], pages)
+    write_magazine(rng, "headed", *MAGAZINES["sum251"][:2], pages)
     deleted = Path("headed.scan").read_text().splitlines(keepends=True)
     scan, numbers, notices = [], [], []
     for line in deleted:
@@ -185,8 +185,8 @@ def page_of_ties():
 
 def on_any_number_of_cores():
     # The cores share the input, their spare tables and the output. Hard lines make them finish out of turn.
-    for name, (line, page, share) in ticket.MAGAZINES.items():
-        ticket.write_magazine(rng, name, line, page, int(200 * share))
+    for name, (line, page, share) in MAGAZINES.items():
+        write_magazine(rng, name, line, page, int(200 * share))
         command = [os.environ["PROGRAM"], "-r", f"{name}.recipe", "-l", f"{name}.table", f"{name}.scan"]
         for options in [[], ANY_COST, ["--slack", "3"]]:
             alone, together = [

@@ -31,7 +31,7 @@ test "a line with a chart holds back the repairs on its page" with scenarios {
 }
 
 // A line in which any one dash and any one O were misread, and all that it could have been.
-fn crowded_line(dashes: Int, letters: Int, dash_for: Str) -> (Text, List<Text>) {
+fn line_with_many_repairs(dashes: Int, letters: Int, dash_for: Str) -> (Text, List<Text>) {
   var readings = List<Text>()
   for dash in 0..dashes {
     start = "-".repeat(dash) + dash_for + "-".repeat(dashes - dash - 1)
@@ -56,14 +56,14 @@ test "10,000 repairs are all listed, and 10,001 are a chart" with scenarios {
   set_time_limit(120s)
   dash_for = each("_", "m")
   with_tool(Files { lookalikes: "- {dash_for}\nO 0" }, () => {
-    (text, readings) = crowded_line(100, 100, dash_for)
+    (text, readings) = line_with_many_repairs(100, 100, dash_for)
     head = checksum_of(readings[0]) + " "
     listed = run_on(head + text)
     expect listed.exit_code == 1 and listed.stdout == head + text
     expect listed.stderr.starts_with("line 1: CHECK: 10,000 readings are equally cheap\n")
     expect offers_in(listed.stderr) == readings
 
-    (longer, more) = crowded_line(73, 137, dash_for)
+    (longer, more) = line_with_many_repairs(73, 137, dash_for)
     scan = "{checksum_of(more[0])} {longer}\nTOTAL 1"
     charted = run_on(scan)
     expect more.size == 10_001 and charted.exit_code == 1 and charted.stdout == scan
@@ -86,7 +86,7 @@ test "10,000 repairs are all listed, and 10,001 are a chart" with scenarios {
 test "a total picks out one of 10,000 repairs, or leaves the two that it can't separate"
     with scenarios {
   set_time_limit(120s)
-  (text, readings) = crowded_line(100, 100, "_")
+  (text, readings) = line_with_many_repairs(100, 100, "_")
   shares = readings.map(
     reading => model.checksum_of(model.Formula { method: :sum(1_048_573, 31) }, reading)
   )

@@ -75,7 +75,7 @@ test "a line has repairs just if they're within the limit, and none that's named
   })
 
   given: Int? = if rng.below(2) == 0 { rng.below(40) } else { none }
-  limit = given else model.default_budget(rows)
+  limit = given else model.default_limit(rows)
   text = samples.text(edit rng, 12)
   least = model.least_costs(model.Formula { method: :sum(100, 1) }, rows, text)
 

@@ -1,6 +1,7 @@
-// The program as it was before it was tuned. The real one has to print the same, byte for byte,
-// down to the numbers in a chart and which edits are named when several give one text. It has no
-// slack, for which model.tests is the reference.
+// A plain, slow version of the program, which checks the tuned one (see ../compare.tests). The two
+// have to print the same, byte for byte, down to the numbers in a chart and which edits are named
+// when several give one text. So a new rule goes into both. This one has every rule but slack, for
+// which ../model.tests is the reference.
 import /src/findings { Rules }
 import ./listing
 import ./mend
