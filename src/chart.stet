@@ -27,6 +27,9 @@ pub inline fn Chart.steps_from(self, node: Size) -> [Step] {
   @steps[@firsts[node]..@firsts[node + 1]]
 }
 
+// Every node but the goal has a step. If none has two, the steps in order are the only route.
+pub inline fn Chart.has_one_route(self) -> Bool { @steps.size == @goal }
+
 // Counts stop here, so that one for each of 64 bits can be added up in a u32.
 const max_ways = 1 << 24
 
@@ -41,6 +44,8 @@ type Choice { at: Size, next: Size, bit: u64 }
 // one choice for each byte that could come out next, so the routes that it counts all give
 // different texts. Those that it leaves out nearly all repeat one of them.
 pub fn Chart.least_texts(self, limit: Size, rows: [Confusion], scanned: [u8]) -> Int {
+  // A route is a set of steps, so n steps give at most 2^n texts. If that can't be over the limit,
+  // counting them would save nothing, and there's always one.
   if @steps.size < u64(limit).bit_width() { return 1 }
 
   choices = @fixes.map(fix => choice_of(fix, rows[fix.row], scanned))

@@ -4,9 +4,18 @@ part of grid
 import cpu/simd
 import sorted/numbers
 import ./chart { Chart, Step }
+import ./checksum { max_bits }
 
 // A chart with this many steps usually has to be printed, so it's numbered before anyone asks.
 const steps_to_number_at_once = 8192
+
+// The fields of a node's sort key (see `keys_of`), from its lowest bits up. A rank or a place is
+// among the nodes of one cost, which are no more than the checksum's states. `Grid.search` keeps
+// the fixes within a u16, and the layers within the 8 bits that are left at the top.
+const place_bits = max_bits
+const fix_bits = 16
+const rank_bits = max_bits
+const layers_shift = place_bits + fix_bits + rank_bits
 
 // A state at one cost: a high half of a cell. Its slot is `cell * lanes + high`.
 type Node { cell: u32, high: u32 }
@@ -199,7 +208,7 @@ fn Grid.order_nodes(edit self, finder: MoveFinder, edit drawing: Drawing) {
     var keys = @keys_of(peers, drawing)
     numbers.sort_u64s(edit keys)
     for rank, key in keys {
-      node = peers[key % (1 << 20)].node
+      node = peers[key % (1 << place_bits)].node
       drawing.numbers[@slot(node)] = u32(rank)
       if drawing.deadlines[@slot(node)] != 0 { drawing.nodes.push(node) }
     }
@@ -288,12 +297,13 @@ simd fn Grid.keys_of(self, peers: [Ranked], drawing: Drawing) -> List<u64> {
     for first in ranked.first_edge..ranked.after_edge by 64 {
       open = @open_edges(drawing, first, ranked.after_edge, high, ranked.limit)
       @each_edge_in(open, first, edge => {
-        way = min(way, (u64(drawing.numbers[@source_slot(edge, high)]) << 16) | u64(edge.fix))
+        rank = drawing.numbers[@source_slot(edge, high)]
+        way = min(way, (u64(rank) << fix_bits) | u64(edge.fix))
       })
     }
 
     layers = @cells[ranked.node.cell].layer - @cells[@edges[ranked.first_edge].source].layer
-    keys[place] = (u64(layers) << 56) | (way << 20) | u64(place)
+    keys[place] = (u64(layers) << layers_shift) | (way << place_bits) | u64(place)
   }
 
   keys

@@ -60,7 +60,9 @@ pub fn Lister.list(
   edit repairs: Repairs,
   visit: fn(Listed),
 ) -> Outcome {
-  if chart.steps.size == chart.goal and limit > 0 {
+  // Most charts have one route, which needs no table and no sorting. Under a limit of 0, even one
+  // text is too many.
+  if chart.has_one_route() and limit > 0 {
     @fixes.clear()
     for step in chart.steps { @fixes.push(chart.fixes[step.fix]) }
     visit(repairs.add(@rows, scanned, @fixes))
@@ -99,12 +101,17 @@ fn Lister.restart(edit self, scanned: [u8], least_texts: Int) {
   @routes.clear()
   @routes.push(Route { node: 0, end: 0, parent: 0, fix: 0, key: 0 })
   @slots.clear()
-  @slots.grow_to(32 << u64(least_texts / 5).bit_width(), 0)
+  @slots.grow_to(first_slot_count(least_texts), 0)
   @pending.clear()
   @fixes.clear()
   @prefix.clear()
   @finished.clear()
 }
+
+// The table's size is a power of two, and doubles when it's half full, which places every route
+// again. This is the first that's 32 or more, and over 6.4 times the count of texts. So it has room
+// for three routes to each text, counting the unfinished ones, and is still quick to clear.
+inline fn first_slot_count(least_texts: Int) -> Size { 32 << u64(least_texts / 5).bit_width() }
 
 inline fn Lister.line_size(self) -> Size { @scanned.size - block }
 
@@ -113,8 +120,8 @@ inline fn Lister.line_size(self) -> Size { @scanned.size - block }
 fn Lister.follow_routes(edit self, chart: Chart, limit: Size, edit repairs: Repairs) -> Outcome {
   var parent: u32 = 0, hash = TextHash {}
   loop {
-    outcome = @take_steps(chart, parent, hash, edit repairs)
-    if outcome is not :listed { return outcome }
+    unsettled = @take_steps(chart, parent, hash, edit repairs)
+    if unsettled is some(cost) { return :needs_numbering(cost) }
     if @finished.size > limit { return :too_many }
 
     var next = @pending.pop() else return :listed
@@ -135,14 +142,15 @@ fn Lister.follow_routes(edit self, chart: Chart, limit: Size, edit repairs: Repa
   }
 }
 
-// Adds a route for each step that can follow the one that's being followed.
+// Adds a route for each step that can follow the one that's being followed. It stops early if
+// it needs the proper numbers of some nodes, and then returns their cost (see `unsettled_cost`).
 inline fn Lister.take_steps(
   edit self,
   chart: Chart,
   parent: u32,
   parent_hash: TextHash,
   edit repairs: Repairs,
-) -> Outcome {
+) -> Int? {
   from = @routes[parent]
   for step in chart.steps_from(from.node) {
     fix = chart.fixes[step.fix]
@@ -156,10 +164,7 @@ inline fn Lister.take_steps(
     slot = @slot_of(chart, route)
     holder = @slots[slot] & @slot_mask()
     if holder != 0 {
-      if @unsettled_cost(chart, @routes[holder], route) is some(cost) {
-        return :needs_numbering(cost)
-      }
-
+      if @unsettled_cost(chart, @routes[holder], route) is some(cost) { return cost }
       if route.node == chart.goal or @routes[holder].end <= end { continue }
       @routes[holder].is_outdone = true
     }
@@ -182,7 +187,7 @@ inline fn Lister.take_steps(
     }
   }
 
-  :listed
+  none
 }
 
 // Lists the route that's being followed, with one more fix.
