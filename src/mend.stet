@@ -240,13 +240,14 @@ fn judge(
   may_repair = total.is_met() or rules.recipe.page is none
   var verdicts = List<Verdict>()
   verdicts.reserve(lines.size)
-  for done, finding in take found {
-    invariant verdicts.size == done
+  for done, line in lines {
+    invariant verdicts.size == done and found.size == lines.size
+    invariant every i in done..lines.size { identical(found[i], findings[i]) }
     invariant every i in 0..done { follows(rules, verdicts[i], findings[i], total, repairs) }
 
-    verdicts.push(match take finding {
-      :candidates(candidates) if may_repair => choose(rules, repairs, lines[done], candidates)
-      other => :unrepaired(other)
+    verdicts.push(match replace(edit found[done], :nothing_wrong) {
+      :candidates(candidates) if may_repair => choose(rules, repairs, line, candidates)
+      finding => :unrepaired(finding)
     })
   }
 

@@ -28,20 +28,6 @@ fn total_problem(total: TotalFate, first_number: Int) -> Text? {
   }
 }
 
-// Why a line wasn't given one of these readings.
-fn candidates_problem(candidates: [Candidate], total: TotalFate) -> Text {
-  if total is :missed(_) {
-    return "it disagrees with its checksum, on a page that doesn't add up"
-  }
-
-  match candidates {
-    [:misread_checksum] => "the checksum looks misread"
-    [:repair(_)] => "its repair waits for the page's total"
-    _ if total.has_winners() => "{candidates.size.with_commas()} readings fit the total"
-    else => "{candidates.size.with_commas()} readings are equally cheap"
-  }
-}
-
 // Text is passed on in pieces of about this size, which stay in the cache as they're made.
 const piece_bytes = 64 * 1024
 
@@ -244,7 +230,7 @@ fn Reporter.add_finding(
     :confirmed_but_disagrees => @flag(number, line, "it's confirmed, but {@actual(line)}")
     :unexplained(reason) => @flag(number, line, @unexplained_problem(line, reason))
     :candidates(candidates) => {
-      @flag(number, line, candidates_problem(candidates, total))
+      @flag_undecided(number, line, candidates, total)
       @add_candidates(line, candidates, repairs)
     }
     :too_many(chart, or_misread_checksum) => {
@@ -252,6 +238,27 @@ fn Reporter.add_finding(
       @add_chart(chart, Columns(line))
       if or_misread_checksum { @add_misread_checksum(line) }
     }
+  }
+}
+
+// Says why a line wasn't given one of its candidates.
+inline fn Reporter.flag_undecided(
+  edit self,
+  number: Int,
+  line: Line,
+  candidates: [Candidate],
+  total: TotalFate,
+) {
+  if total is :missed(_) {
+    @flag(number, line, "it disagrees with its checksum, on a page that doesn't add up")
+  } else if candidates is [:misread_checksum] {
+    @flag(number, line, "the checksum looks misread")
+  } else if candidates is [:repair(_)] {
+    @flag(number, line, "its repair waits for the page's total")
+  } else if total.has_winners() {
+    @flag(number, line, "{candidates.size.with_commas()} readings fit the total")
+  } else {
+    @flag(number, line, "{candidates.size.with_commas()} readings are equally cheap")
   }
 }
 
