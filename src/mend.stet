@@ -7,7 +7,7 @@
 // 4. Each finding becomes a verdict, and the page is written.
 // The report is then made from the verdicts and the total's fate (report.stet).
 import ./choices { Choice, offers }
-import ./findings { Examiner, Finding, Candidate, Rules, disagrees, is_heading, is_open_to_repair }
+import ./findings { Candidate, Examiner, Finding, Rules, disagrees, is_heading, is_open_to_repair }
 import ./listing { Line }
 import ./lookalikes { Fix }
 import ./page_total { TotalFate }
@@ -94,14 +94,14 @@ pub fn mend_page(rules: Rules, edit bench: Workbench, lines: [Line]) -> MendedPa
   claim respects_total(rules, bench.repairs, lines, result.verdicts, result.total)
 
   // The harm: the magazine printed totals, and a page is changed with none to vouch for it.
-  claim if rules.recipe.page is not none and not result.total.is_met() {
+  claim if rules.recipe.page is not none and result.total is not :met | :met_by_slack(_) {
     every i, line in lines {
       is_heading(rules, line) or written_line(line, result.verdicts[i]) == line.as_scanned()
     }
   }
 
   // The harm: a page has so many tries that a wrong one adds up, and its total counts as met.
-  claim page_total.has_too_many_tries returned false or not result.total.is_met()
+  claim page_total.has_too_many_tries returned false or result.total is not :met | :met_by_slack(_)
 
   claim accounts_for_ending(rules, lines, result.total)
 
@@ -133,9 +133,12 @@ fn decide(
   claim every i, line in lines { is_sound(rules, line, result.0[i]) }
   claim respects_total(rules, bench.repairs, lines, result.0, result.1)
   claim accounts_for_ending(rules, lines, result.1)
-  claim if page_total.are_too_many_tries(rules, findings) { not result.1.is_met() }
-  claim page_total.has_too_many_tries returned false or not result.1.is_met()
-  claim if rules.recipe.page is not none and not result.1.is_met() {
+  claim if page_total.are_too_many_tries(rules, findings) {
+    result.1 is not :met | :met_by_slack(_)
+  }
+
+  claim page_total.has_too_many_tries returned false or result.1 is not :met | :met_by_slack(_)
+  claim if rules.recipe.page is not none and result.1 is not :met | :met_by_slack(_) {
     every verdict in result.0 { verdict is not :repaired(_) }
   }
 

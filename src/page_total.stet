@@ -1,7 +1,7 @@
 // Checks a page's lines and their rivals against its total.
 import ./chance
 import ./choices { Choice, Shares, are_right, can_meet, can_meet_with, offers, reduced_first }
-import ./findings { Finding, Candidate, Rules }
+import ./findings { Candidate, Finding, Rules }
 import ./listing { Line }
 import ./repairs { Repairs }
 import ./totals { Totaler }

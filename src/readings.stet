@@ -1,5 +1,5 @@
 // The ways that slack allows a line or a total to be read.
-import ./findings { Examiner, Candidate, Rules }
+import ./findings { Candidate, Examiner, Rules }
 import ./listing { Line }
 import ./lookalikes { Lookalikes }
 import ./ranker { Ranker }

@@ -2,7 +2,7 @@
 import ./buffer { Buffer, Phrase }
 import ./chart { Chart }
 import ./digits { Digits }
-import ./findings { Finding, Reason, Candidate, Rules }
+import ./findings { Candidate, Finding, Reason, Rules }
 import ./listing { Line }
 import ./lookalikes { Fix }
 import ./mend { Verdict }

@@ -1,7 +1,7 @@
 // Lets the total of a page that doesn't add up choose among dearer readings.
 import ./chance
 import ./contest { Contest, Offer, PageReading }
-import ./findings { Examiner, Finding, Candidate, Rules }
+import ./findings { Candidate, Examiner, Finding, Rules }
 import ./listing { Line }
 import ./page_total { TotalFate }
 import ./ranker { Ranker }
