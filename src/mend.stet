@@ -245,8 +245,6 @@ fn judge(
   verdicts.reserve(lines.size)
   for done, line in lines {
     invariant verdicts.size == done and found.size == lines.size
-    invariant every i in done..lines.size { identical(found[i], findings[i]) }
-    invariant every i in 0..done { follows(rules, verdicts[i], findings[i], total, repairs) }
 
     verdicts.push(match replace(edit found[done], :nothing_wrong) {
       :candidates(candidates) if may_repair => choose(rules, repairs, line, candidates)

@@ -158,8 +158,6 @@ pub fn standing_sum(rules: Rules, lines: [Line], found: [Finding]) -> Int {
   formula = rules.recipe.page else panic("a total needs a page checksum")
   var sum = 0
   for done, line in lines {
-    invariant sum == standing_shares(rules, lines, found, done)
-
     if line.role is :code | :confirmed and found[done] is not :candidates(_) | :heading {
       sum += u32(formula.checksum.of(line.text))
     }

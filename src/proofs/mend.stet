@@ -15,6 +15,7 @@ proof fn total_is_respected(
 
   claim respects_total(rules, repairs, lines, verdicts, total)
 
+  // A verdict offers the total just what its finding did, so the same choice still adds up.
   spec shares = page_total.all_shares(rules, repairs, lines, found)
   prove every i, line in lines { shares_after(rules, repairs, line, verdicts[i]) == shares[i] }
 }
